@@ -1,0 +1,37 @@
+# Notes
+
+## Open questions
+The brief is silent on these. Each says what the app does for now.
+
+- **Who is the editor?** Whoever starts a letter, and any neighbor may start one. The job can't be handed on, since people made their marks knowing who would see them.
+- **Who sees who would sign?** Only the letter's editor sees names. Other neighbors see counts, from which a very small group could still guess.
+- **Does someone who has marked nothing count?** No. They'd fit every draft, and swell the count. "Fine either way" is a mark, so nobody has to make a demand to be counted.
+- **Who is a neighbor?** Anyone who joins with an email address of their own. Names and streets aren't checked. share/joining.stet can make it by invitation only.
+
+## Rules that always hold
+
+### Who may see and do what
+| Who | Sees | Does |
+|-|-|-|
+| A visitor | Frozen versions, and the names signed to them | Joins |
+| A neighbor | Also drafts, proposals, counts and their own marks | Starts a letter, proposes, marks, signs, and takes their name off |
+| A letter's editor | Also who marked what on that letter | Switches and orders its paragraphs, freezes versions, and records that it was sent |
+| Staff and admins | Also the accounts, but nobody's marks | Invite and disable people, and take a letter down |
+
+### The forecast
+- I count as a likely signer only if the draft has every paragraph that I insist on, and none that I reject.
+- The people that a switch is said to gain and lose are exactly those who join and leave the likely signers when it's made.
+- Nobody else can make, change or remove my marks.
+- Only the letter's editor and I are shown which marks are mine.
+- A paragraph's words never change and it's never deleted, so my mark is always about the words that I read.
+- Nobody proposes a paragraph or starts a letter in my name.
+
+### The letter
+- Only its editor changes a letter's draft or freezes a version of it.
+- A frozen version never changes.
+- My name is on a version only if I signed that version myself. Being a likely signer puts it nowhere.
+- A signature never carries over: each version starts with none.
+- I can always take my name off.
+- Visitors see nothing of a letter but what was frozen, and who signed it.
+
+## Other rules

@@ -1,0 +1,93 @@
+// The letters that neighbors are writing, and the form that starts another.
+import editing { Draft }
+import icons { Icon }
+import widgets/dialog
+import ../../src/letters { Heading, Overview }
+import ./layout { Field, Layout }
+
+view LettersScreen() at "/letters" in Layout {
+  live overviews = await Server.letters.list()
+  var is_starting = false
+
+  <title>"Drafts"</title>
+  <main class="flow">
+    <header>
+      <hgroup>
+        <h1>"Drafts"</h1>
+        <p>"Visitors see a letter only once its editor has frozen a version."</p>
+      </hgroup>
+      <button class="primary" on.click={@is_starting = true}>
+        <Icon name={icons.plus}/>"Start a letter"
+      </button>
+    </header>
+    if @overviews.is_empty() {
+      <div class="empty">
+        <Icon name={icons.pencil_line}/>
+        <h2>"Nobody has started a letter yet"</h2>
+        <p>"Is there something that the town should hear? Start one, and send the link around."</p>
+      </div>
+    }
+    <ul class="letter-cards">
+      for letter in @overviews { <LetterCard letter={letter}/> }
+    </ul>
+  </main>
+  if @is_starting { <StartDialog on.close={@is_starting = false}/> }
+}
+
+view LetterCard(letter: Overview) {
+  <li class="card letter-card">
+    <h2>{letter.heading.title}</h2>
+    <p>"To {letter.heading.recipient}"</p>
+    <small class="editor">"Edited by {if letter.is_editor { "you" } else { letter.editor }}"</small>
+  </li>
+}
+
+view StartDialog(on.close) {
+  var draft = Draft<Heading>.blank()
+
+  <dialog.Dialog aria-label="New letter" on.close={on.close()}>
+    <form
+      edits={edit @draft}
+      key={1}
+      on.submit={
+        _ = await Server.letters.start(form)
+        on.close()
+      }
+    >
+      <hgroup>
+        <h2>"New letter"</h2>
+        <p>"You'll be its editor. Everyone proposes paragraphs, and you choose which go in."</p>
+      </hgroup>
+      <HeadingFields heading={edit @draft}/>
+      <footer>
+        <button type="button" on.click={on.close()}>"Cancel"</button>
+        <button class="primary">"Start the letter"</button>
+      </footer>
+    </form>
+  </dialog.Dialog>
+}
+
+pub view HeadingFields(edit heading: Draft<Heading>) {
+  <Field
+    label="Title"
+    value={edit @heading.title}
+    placeholder="Make Elm Street safe to cross"
+    required
+  />
+  <Field
+    label="Addressed to"
+    value={edit @heading.recipient}
+    placeholder="the Town Council"
+    required
+  />
+  <div>
+    <label>
+      "Note for your neighbors (optional)"
+      <textarea
+        rows="3"
+        value={edit @heading.background}
+        placeholder="What prompted this, and when it should go out. This isn't part of the letter."
+      ></textarea>
+    </label>
+  </div>
+}

@@ -1,0 +1,16 @@
+// What each rule in `State.rules` means. Each function compares the State before a change with the
+// State after it, and `user_id` is the person who made the change.
+import ./state { State }
+
+pub fn only_own_name(before: State, after: State, user_id: Str) -> Bool {
+  after.names.all_changes(before.names, (id, _, _) => id == user_id)
+}
+
+// A letter is never deleted and never changes hands, since its editor can see people's marks.
+pub fn only_own_letters(before: State, after: State, user_id: Str) -> Bool {
+  after.letters.all_changes(before.letters, (_, old_letter, new_letter) => {
+    letter = new_letter else return false
+    if old_letter is some(previous) and previous.editor_id != user_id { return false }
+    letter.editor_id == user_id
+  })
+}

@@ -35,3 +35,4 @@ The brief is silent on these. Each says what the app does for now.
 - Visitors see nothing of a letter but what was frozen, and who signed it.
 
 ## Other rules
+- A letter takes up to 60 paragraphs, and one neighbor may propose 20 of them. Its editor has no limit of their own.

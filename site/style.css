@@ -30,6 +30,27 @@ main { overflow-wrap: anywhere }
 .letter-card h2 a::after { content: ""; position: absolute; inset: 0 }
 .letter-card .row { --gap: 0.4rem; margin-top: auto; padding-top: 0.75rem }
 
+/* A letter's screens have the work on one side, and its tally in view on the other. */
+.with-sidebar { display: grid; grid-template-columns: minmax(0, 1fr); gap: 2rem; align-items: start }
+.with-sidebar > .stack { --gap: 1rem }
+@media (min-width: 60rem) {
+  .with-sidebar { grid-template-columns: minmax(0, 1fr) 20rem }
+  .with-sidebar > aside { order: 1; position: sticky; top: 4.5rem }
+}
+
+.paper {
+  margin: 0;
+  padding: 0;
+  list-style: none;
+  border: 1px solid var(--border);
+  border-radius: 4px;
+  background: var(--card);
+  box-shadow: 0 1px 2px #0000000d, 0 10px 24px -14px #3b2a1040;
+}
+.wording { font: 1.15rem/1.55 var(--font-letter); white-space: pre-line }
+textarea.wording { min-height: 9rem; white-space: pre-wrap }
+dialog.roomy { width: 42rem }
+
 .sign-in { width: 100%; max-width: 24rem; margin-inline: auto }
 .signed-out { visibility: hidden }
 .sign-in-again { width: 26rem; border: 0; background: none; box-shadow: none }

@@ -13,6 +13,9 @@ test "each route keeps users apart" with scenarios {
     :shared("/_calls/account/join"),
     :shared("/_calls/reset/*"),
     :shared("/_calls/letters/list"),
+    :shared("/_calls/letters/overview"),
+    :shared("/_calls/paragraphs/list"),
+    :shared("/_calls/paragraphs/propose"),
   ])
 }
 

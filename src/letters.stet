@@ -22,6 +22,10 @@ export query list(user: User, db: State) -> List<Overview> {
   access.letters(db, user).map(((id, letter)) => overview_of(db, user, id, letter))
 }
 
+export query overview(user: User, db: State, id: Text) -> Overview {
+  overview_of(db, user, id, access.letter(db, user, id))
+}
+
 // Whoever starts a letter is its editor. Returns its id.
 export mutation start(user: User, edit db: State, edit tx: Tx, heading: Heading) -> Text {
   id = tx.new_id()

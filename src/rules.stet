@@ -14,3 +14,10 @@ pub fn only_own_letters(before: State, after: State, user_id: Str) -> Bool {
     letter.editor_id == user_id
   })
 }
+
+pub fn paragraphs_keep_their_words(before: State, after: State, user_id: Str) -> Bool {
+  after.paragraphs.all_changes(before.paragraphs, (_, old_paragraph, new_paragraph) => {
+    paragraph = new_paragraph else return false
+    old_paragraph is none and paragraph.author_id == user_id
+  })
+}

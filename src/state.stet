@@ -23,10 +23,23 @@ pub data Heading { title: Title, recipient: Recipient, background: Background = 
 
 pub data Letter { editor_id: Text, heading: Heading }
 
+pub type Topic = Text
+  where not it.is_blank() and it.char_count() <= 40, "Give it a label of up to 40 characters."
+
+pub type Wording = Text
+  where not it.is_blank() and it.char_count() <= 1_500,
+    "Write a paragraph of up to 1,500 characters."
+
+// `topic` is what neighbors call it while they're drafting. Only `wording` goes in the letter.
+pub data Paragraph { author_id: Text, topic: Topic, wording: Wording }
+
 pub type State {
   // By user id. Show these to others, and not email addresses.
   pub names: store.Table<Text, UserName> = store.Table(),
   pub letters: store.Table<Text, Letter> = store.Table(),  // by id
+
+  // By letter and number. A letter's paragraphs are numbered from 1 as they're proposed.
+  pub paragraphs: store.Table<(Text, Int), Paragraph> = store.Table(),
 }
 
 pub State is store.Tables
@@ -53,7 +66,7 @@ pub State is saved_state.Stored {
   // also has `stet prove` show that no mutation can break that rule. rules.stet spells them out.
   fn rules(before: State, after: State, edit tx: saved_state.Tx) {
     // A new table won't compile until it's listed here, as a reminder to give it a rule.
-    State { names: _, letters: _ } = after
+    State { names: _, letters: _, paragraphs: _ } = after
 
     tx.guard_rule(
       "only staff can set someone else's name",
@@ -65,5 +78,11 @@ pub State is saved_state.Stored {
       rules.only_own_letters(before, after, tx.user_id),
     )
     proved require kept_letters
+
+    kept_paragraphs = tx.keeps_rule(
+      "a paragraph is its author's own, and its words never change",
+      rules.paragraphs_keep_their_words(before, after, tx.user_id),
+    )
+    proved require kept_paragraphs
   }
 }

@@ -1,15 +1,20 @@
 // These tests break each rule in `State.rules` on purpose. The mutations never do, so nothing else
 // would notice if a rule were weakened or removed.
 
-// Ann edits the letter "elm".
+// Ann edits the letter "elm", and Bo has proposed its first paragraph.
 fn sample_state() -> State {
   var sample = State {}
   sample.letters.insert("elm", letter_by("ann"))
+  sample.paragraphs.insert(("elm", 1), paragraph_by("bo"))
   sample
 }
 
 fn letter_by(editor_id: Str, title: Title = "Elm Street") -> Letter {
   Letter { editor_id, heading: Heading { title, recipient: "the council" } }
+}
+
+fn paragraph_by(author_id: Str, wording: Wording = "Slow down.") -> Paragraph {
+  Paragraph { author_id, topic: "Speed", wording }
 }
 
 fn is_allowed(user_id: Str, role: Role = :member, make_edit: fn(edit State)) -> Bool {
@@ -33,4 +38,14 @@ test "only its editor starts or changes a letter" {
   expect not is_allowed("bo", :admin, db => db.letters.put("elm", letter_by("ann", "Oak Street")))
   expect not is_allowed(each("ann", "bo"), db => db.letters.put("elm", letter_by("bo")))
   expect not is_allowed("ann", db => db.letters.remove("elm"))
+}
+
+test "a paragraph is its author's own, and its words never change" {
+  expect is_allowed("cy", db => db.paragraphs.put(("elm", 2), paragraph_by("cy")))
+  expect not is_allowed("ann", db => db.paragraphs.put(("elm", 2), paragraph_by("cy")))
+
+  anyone = each("ann", "bo")
+  expect not is_allowed(anyone, db => db.paragraphs.put(("elm", 1), paragraph_by("bo", "Hurry.")))
+  expect not is_allowed(anyone, db => db.paragraphs.put(("elm", 1), paragraph_by("ann")))
+  expect not is_allowed(anyone, db => db.paragraphs.remove(("elm", 1)))
 }

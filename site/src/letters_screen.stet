@@ -1,6 +1,7 @@
 // The letters that neighbors are writing, and the form that starts another.
 import editing { Draft }
 import icons { Icon }
+import router
 import widgets/dialog
 import ../../src/letters { Heading, Overview }
 import ./layout { Field, Layout }
@@ -36,7 +37,7 @@ view LettersScreen() at "/letters" in Layout {
 
 view LetterCard(letter: Overview) {
   <li class="card letter-card">
-    <h2>{letter.heading.title}</h2>
+    <h2><a href="/letters/{letter.id}">{letter.heading.title}</a></h2>
     <p>"To {letter.heading.recipient}"</p>
     <small class="editor">"Edited by {if letter.is_editor { "you" } else { letter.editor }}"</small>
   </li>
@@ -50,8 +51,8 @@ view StartDialog(on.close) {
       edits={edit @draft}
       key={1}
       on.submit={
-        _ = await Server.letters.start(form)
-        on.close()
+        id = await Server.letters.start(form)
+        router.push("/letters/{id}")
       }
     >
       <hgroup>

@@ -1,0 +1,7 @@
+.editors-note {
+  margin-bottom: 0.5rem;
+  padding-inline-start: 1rem;
+  border-inline-start: 3px solid var(--border);
+  color: var(--muted-foreground);
+  white-space: pre-line;
+}

@@ -1,0 +1,9 @@
+.proposal {
+  display: grid;
+  gap: 0.65rem;
+  margin: 0;
+  padding: 1.25rem clamp(1rem, 3vw, 2rem) 1.5rem;
+  scroll-margin-top: 5rem;
+}
+.proposal:not(:first-child) { border-top: 1px solid var(--border) }
+h3 { font: 600 0.95rem var(--font-sans) }

@@ -2,6 +2,8 @@
 // test the user themselves.
 import calls
 import server/backend { User }
+import server/private_rows
+import ./stance { Stance }
 import ./state { Letter, Paragraph, State }
 
 pub fn is_editor(user: User, letter: Letter) -> Bool { letter.editor_id == user.id }
@@ -19,4 +21,12 @@ pub fn letter(db: State, _user: User, id: Str) -> Letter {
 pub fn paragraphs(db: State, user: User, letter_id: Str) -> List<(Int, Paragraph)> {
   _ = letter(db, user, letter_id)
   db.paragraphs.all().under(letter_id).map(row => (row.key().1, row.value()))
+}
+
+// Returns none if they haven't weighed in on this letter.
+pub fn own_stance(db: State, user: User, letter_id: Str) -> Stance? {
+  claim if result is not none { db.stances.row((letter_id, user.id))?.owner == user.id }
+
+  stored = try db.stances.get((letter_id, user.id))
+  stored.read(private_rows.read_as(user.id))
 }

@@ -14,6 +14,7 @@ test "each route keeps users apart" with scenarios {
     :shared("/_calls/reset/*"),
     :shared("/_calls/letters/list"),
     :shared("/_calls/letters/overview"),
+    :shared("/_calls/marks/*"),
     :shared("/_calls/paragraphs/list"),
     :shared("/_calls/paragraphs/propose"),
   ])

@@ -3,6 +3,7 @@ import calls
 import server/backend { User }
 import ./access
 import ./account
+import ./stance { Mark, Stance }
 import ./state { Paragraph, State }
 
 pub type Topic = state.Topic
@@ -12,14 +13,16 @@ pub type Wording = state.Wording
 const max_per_letter = 60
 const max_per_neighbor = 20
 
-pub data Proposal { key number: Int, topic: Text, wording: Text, author: Text }
+pub data Proposal { key number: Int, topic: Text, wording: Text, author: Text, my_mark: Mark? }
 
 export query list(user: User, db: State, id: Text) -> List<Proposal> {
+  mine = access.own_stance(db, user, id) else Stance {}
   access.paragraphs(db, user, id).map(((number, paragraph)) => Proposal {
     number,
     topic: paragraph.topic,
     wording: paragraph.wording,
     author: account.name_of(db, paragraph.author_id),
+    my_mark: mine.marks.get(number),
   })
 }
 

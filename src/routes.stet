@@ -4,6 +4,7 @@ import server/http
 import ./account
 import ./account_mail
 import ./letters
+import ./marks
 import ./paragraphs
 import ./people
 import ./reset
@@ -20,6 +21,7 @@ pub fn config() -> http.Config {
 pub fn add(edit router: backend.Router) {
   account.add_routes(edit router)
   letters.add_routes(edit router)
+  marks.add_routes(edit router)
   paragraphs.add_routes(edit router)
   people.add_routes(edit router)
   reset.add_routes(edit router)

@@ -21,3 +21,9 @@ pub fn paragraphs_keep_their_words(before: State, after: State, user_id: Str) ->
     old_paragraph is none and paragraph.author_id == user_id
   })
 }
+
+pub fn only_own_marks(before: State, after: State, user_id: Str) -> Bool {
+  after.stances.all_changes(before.stances, ((_, neighbor_id), _, stance) => {
+    neighbor_id == user_id and (stance is none or stance?.owner == user_id)
+  })
+}

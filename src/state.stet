@@ -1,10 +1,12 @@
 // What the server saves, and the rules that it follows. Rows are held in memory, and each change is
 // synced to a log on disk before the reply is sent.
 import server/members
+import server/private_rows { Private }
 import server/saved_state
 import server/store
 import ./roles { Role }
 import ./rules
+import ./stance { Stance }
 
 // A form shows the message that follows each `where`.
 pub type UserName = Text
@@ -40,6 +42,9 @@ pub type State {
 
   // By letter and number. A letter's paragraphs are numbered from 1 as they're proposed.
   pub paragraphs: store.Table<(Text, Int), Paragraph> = store.Table(),
+
+  // By letter and user id. Someone is part of a letter's count once they have a row here.
+  pub stances: store.Table<(Text, Text), Private<Stance>> = store.Table(),
 }
 
 pub State is store.Tables
@@ -66,7 +71,7 @@ pub State is saved_state.Stored {
   // also has `stet prove` show that no mutation can break that rule. rules.stet spells them out.
   fn rules(before: State, after: State, edit tx: saved_state.Tx) {
     // A new table won't compile until it's listed here, as a reminder to give it a rule.
-    State { names: _, letters: _, paragraphs: _ } = after
+    State { names: _, letters: _, paragraphs: _, stances: _ } = after
 
     tx.guard_rule(
       "only staff can set someone else's name",
@@ -84,5 +89,11 @@ pub State is saved_state.Stored {
       rules.paragraphs_keep_their_words(before, after, tx.user_id),
     )
     proved require kept_paragraphs
+
+    kept_marks = tx.keeps_rule(
+      "nobody makes, changes or removes another's marks",
+      rules.only_own_marks(before, after, tx.user_id),
+    )
+    proved require kept_marks
   }
 }

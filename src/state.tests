@@ -1,11 +1,13 @@
 // These tests break each rule in `State.rules` on purpose. The mutations never do, so nothing else
 // would notice if a rule were weakened or removed.
+import ./stance { stance_of }
 
-// Ann edits the letter "elm", and Bo has proposed its first paragraph.
+// Ann edits the letter "elm", and Bo has proposed and marked its first paragraph.
 fn sample_state() -> State {
   var sample = State {}
   sample.letters.insert("elm", letter_by("ann"))
   sample.paragraphs.insert(("elm", 1), paragraph_by("bo"))
+  sample.stances.insert(("elm", "bo"), Private("bo", stance_of(essential: [1])))
   sample
 }
 
@@ -48,4 +50,14 @@ test "a paragraph is its author's own, and its words never change" {
   expect not is_allowed(anyone, db => db.paragraphs.put(("elm", 1), paragraph_by("bo", "Hurry.")))
   expect not is_allowed(anyone, db => db.paragraphs.put(("elm", 1), paragraph_by("ann")))
   expect not is_allowed(anyone, db => db.paragraphs.remove(("elm", 1)))
+}
+
+test "nobody makes, changes or removes another's marks" {
+  easy = stance_of(fine: [1])
+  expect is_allowed("bo", db => db.stances.put(("elm", "bo"), Private("bo", easy)))
+  expect is_allowed("bo", db => db.stances.remove(("elm", "bo")))
+  expect not is_allowed("ann", :admin, db => db.stances.remove(("elm", "bo")))
+
+  (neighbor, owner) = each(("bo", "bo"), ("cy", "cy"), ("bo", "ann"), ("ann", "bo"))
+  expect not is_allowed("ann", db => db.stances.put(("elm", neighbor), Private(owner, easy)))
 }

@@ -29,7 +29,7 @@ view DraftScreen(id: Text) at "/letters/{id}" in LetterLayout {
         <p class="empty">"The page is still blank. Propose the first paragraph."</p>
       } else {
         <ol class="paper">
-          for proposal in @proposals { <ProposalCard proposal={proposal}/> }
+          for proposal in @proposals { <ProposalCard letter_id={id} proposal={proposal}/> }
         </ol>
       }
     </div>

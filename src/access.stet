@@ -13,14 +13,34 @@ pub fn letters(db: State, _user: User) -> List<(Text, Letter)> {
   db.letters.all().reversed().to_list()
 }
 
-pub fn letter(db: State, _user: User, id: Str) -> Letter {
-  db.letters.get(id) else fail calls.not_found("There's no such letter.")
+// To `contribute` is to propose or mark, and to `oversee` is to see who marked what.
+pub type Action = read | contribute | oversee | shape
+
+table refusal(action: Action, as_editor: Bool) -> Str? {
+  :oversee | false => "Only this letter's editor can see who marked what."
+  :shape   | false => "Only this letter's editor can do that."
+  _        | _     => none
 }
 
-// A letter's paragraphs, with their numbers, in the order that they were proposed.
+// Returns the letter if the user may do `action` to it. Otherwise the page shows why they may not.
+pub fn letter(db: State, user: User, id: Str, action: Action) -> Letter {
+  saved = db.letters.get(id) else fail calls.not_found("There's no such letter.")
+  if refusal(action, is_editor(user, saved)) is some(reason) { fail calls.forbidden(reason) }
+  saved
+}
+
+// A letter's paragraphs, with their numbers, in the editor's order. Those that the editor hasn't
+// placed yet come last.
 pub fn paragraphs(db: State, user: User, letter_id: Str) -> List<(Int, Paragraph)> {
-  _ = letter(db, user, letter_id)
-  db.paragraphs.all().under(letter_id).map(row => (row.key().1, row.value()))
+  order = letter(db, user, letter_id, :read).order
+  numbered = db.paragraphs.all().under(letter_id).map(row => (row.key().1, row.value()))
+  numbered.sorted_by(((number, _)) => order.find(number) else order.size)
+}
+
+pub fn paragraph(db: State, user: User, letter_id: Str, number: Int) -> Paragraph {
+  _ = letter(db, user, letter_id, :read)
+  db.paragraphs.get((letter_id, number))
+    else fail calls.not_found("This letter has no such paragraph.")
 }
 
 // Returns none if they haven't weighed in on this letter.
@@ -29,4 +49,26 @@ pub fn own_stance(db: State, user: User, letter_id: Str) -> Stance? {
 
   stored = try db.stances.get((letter_id, user.id))
   stored.read(private_rows.read_as(user.id))
+}
+
+// Everyone's stances, with nothing to say whose they are, for the counts that all neighbors see.
+pub fn unnamed_stances(db: State, user: User, letter_id: Str) -> List<Stance> {
+  _ = letter(db, user, letter_id, :read)
+  counted_neighbors(db, letter_id).map(neighbor => neighbor.stance)
+}
+
+pub data Neighbor { id: Text, stance: Stance }
+
+pub fn named_stances(db: State, user: User, letter_id: Str) -> List<Neighbor> {
+  claim if succeeds { db.letters.row(letter_id)?.editor_id == user.id }
+
+  _ = letter(db, user, letter_id, :oversee)
+  counted_neighbors(db, letter_id)
+}
+
+fn counted_neighbors(db: State, letter_id: Str) -> List<Neighbor> {
+  db.stances.all().under(letter_id).values().map(stored => Neighbor {
+    id: stored.owner,
+    stance: stored.read(private_rows.read_as(stored.owner)) else panic("its owner can read a row"),
+  })
 }

@@ -1,8 +1,11 @@
 import server/access_test { Customer }
-import server/scenarios { anonymous }
+import server/scenarios { Reply, TestClient, anonymous }
 import server/two_worlds
 import ./account { joined, signed_in }
+import ./desk
+import ./elm_street { Street, humps }
 import ./main { play }
+import ./marks
 import ./people { invited }
 
 // This fails if a user can see or change what's another's, or use what's only for staff. It finds
@@ -33,6 +36,25 @@ test "only staff can tell what a member's email address is" with scenarios {
       () => admin.post_call(Server.people.invite("Ann", "amy@example.com", :member)),
     )
   })
+}
+
+test "only the editor can tell which of two neighbors rejects a paragraph" with scenarios {
+  set_time_limit(5m)
+  two_worlds.run(play, worlds => {
+    Street { id, ann, bo, cy, di } = elm_street.proposed()
+    ann.send(Server.desk.switch(id, humps, true))
+    _ = worlds.secretly_either(
+      owner: ann,
+      outsiders: [di, signed_in("admin"), anonymous()],
+      () => disagree(id, accepts: bo, rejects: cy),
+      () => disagree(id, accepts: cy, rejects: bo),
+    )
+  })
+}
+
+fn disagree(id: Str, accepts: TestClient, rejects: TestClient) -> Reply {
+  accepts.send(Server.marks.set(id, humps, :fine))
+  rejects.post_call(Server.marks.set(id, humps, :unacceptable))
 }
 
 // List what a lower role may use after `except`, so that a route that's added later is refused too.

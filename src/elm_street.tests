@@ -1,7 +1,9 @@
 // The neighborhood that most scenes take place in.
 import server/scenarios { TestClient }
 import ./account { joined }
+import ./desk
 import ./letters { Heading }
+import ./marks
 import ./paragraphs
 
 // The numbers of the letter's paragraphs.
@@ -21,4 +23,26 @@ pub fn proposed() -> Street {
   _ = cy.send(Server.paragraphs.propose(id, "Humps", "Build speed humps."))
   _ = di.send(Server.paragraphs.propose(id, "Parking", "Remove the parking."))
   Street { id, ann, bo, cy, di }
+}
+
+// The same, once they've made these marks and Ann has switched in the opening and the crosswalk. So
+// Ann and Bo would sign.
+//
+//          opening     crosswalk   humps          parking
+//     Ann  essential   fine        fine           fine
+//     Bo               essential   unacceptable
+//     Cy   fine                    essential
+//     Di                           essential      essential
+pub fn drafted() -> Street {
+  street = proposed()
+  Street { id, ann, bo, cy, di } = street
+  ann.send(Server.marks.set(id, opening, :essential))
+  ann.send(Server.marks.accept_rest(id, [crosswalk, humps, parking]))
+  bo.send(Server.marks.set(id, crosswalk, :essential))
+  bo.send(Server.marks.set(id, humps, :unacceptable))
+  cy.send(Server.marks.set(id, opening, :fine))
+  cy.send(Server.marks.set(id, humps, :essential))
+  for number in [humps, parking] { di.send(Server.marks.set(id, number, :essential)) }
+  for number in [opening, crosswalk] { ann.send(Server.desk.switch(id, number, true)) }
+  street
 }

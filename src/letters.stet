@@ -23,7 +23,7 @@ export query list(user: User, db: State) -> List<Overview> {
 }
 
 export query overview(user: User, db: State, id: Text) -> Overview {
-  overview_of(db, user, id, access.letter(db, user, id))
+  overview_of(db, user, id, access.letter(db, user, id, :read))
 }
 
 // Whoever starts a letter is its editor. Returns its id.

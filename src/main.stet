@@ -18,7 +18,11 @@ import ./routes
 import ./state { database }
 
 // Only these functions can look at anyone's saved marks.
-claim never uses private_rows.read_as except [access.own_stance]
+claim never uses private_rows.read_as except [
+  access.own_stance,
+  access.unnamed_stances,
+  access.named_stances,
+]
 
 fn main() {
   system.private_file_modes()  // so that this machine's other users can't read what it saves

@@ -1,5 +1,4 @@
 // A neighbor's marks on a letter's paragraphs.
-import calls
 import server/backend { User }
 import server/private_rows { Private }
 import ./access
@@ -28,10 +27,7 @@ export mutation accept_rest(user: User, edit db: State, id: Text, shown: List<In
 export mutation clear(user: User, edit db: State, id: Text) { db.stances.remove((id, user.id)) }
 
 fn stance_to_change(db: State, user: User, id: Str, numbers: [Int]) -> Stance {
-  _ = access.letter(db, user, id)
-  if not numbers.all(number => db.paragraphs.has((id, number))) {
-    fail calls.not_found("This letter has no such paragraph.")
-  }
-
+  _ = access.letter(db, user, id, :contribute)
+  for number in numbers { _ = access.paragraph(db, user, id, number) }
   access.own_stance(db, user, id) else Stance {}
 }

@@ -34,7 +34,7 @@ export mutation propose(
   topic: Topic,
   wording: Wording,
 ) -> Int {
-  letter = access.letter(db, user, id)
+  letter = access.letter(db, user, id, :contribute)
   earlier = access.paragraphs(db, user, id).map(((_, paragraph)) => paragraph)
   check_room(earlier)
   own_count = earlier.count(paragraph => paragraph.author_id == user.id)

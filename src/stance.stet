@@ -41,7 +41,7 @@ pub fn Stance.obstacles(self, draft: [Int]) -> List<Int> {
   found.sorted()
 }
 
-// The draft with one paragraph cut, if it was in, and otherwise added at the end.
+// The draft with one paragraph cut, if it was in, and otherwise added.
 pub fn switched(draft: [Int], number: Int) -> List<Int> {
   claim result.has(number) != draft.has(number)
   claim every other: Int { other == number or result.has(other) == draft.has(other) }

@@ -23,7 +23,9 @@ pub type Background = Text where it.char_count() <= 1_000, "Keep this to 1,000 c
 // `background` is a note for the neighbors, and is no part of the letter itself.
 pub data Heading { title: Title, recipient: Recipient, background: Background = "" }
 
-pub data Letter { editor_id: Text, heading: Heading }
+// `draft` has the numbers of the paragraphs that are switched in. Their `order` is kept apart from
+// that, so that one which is switched out and back in returns to its place.
+pub data Letter { editor_id: Text, heading: Heading, draft: List<Int> = [], order: List<Int> = [] }
 
 pub type Topic = Text
   where not it.is_blank() and it.char_count() <= 40, "Give it a label of up to 40 characters."

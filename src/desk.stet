@@ -1,0 +1,58 @@
+// The editor's desk, where paragraphs are switched in and out with the names of who that would
+// gain and lose.
+import extra/text_order
+import server/backend { User }
+import ./access
+import ./account
+import ./stance { Effect, Stance }
+import ./state { State }
+
+pub data Switch {
+  key number: Int,
+  topic: Text,
+  wording: Text,
+  is_in_draft: Bool,
+  gained: List<Text>,
+  lost: List<Text>,
+}
+
+pub data Forecast { signers: List<Text>, holdouts: List<Text>, switches: List<Switch> }
+
+data Named { name: Text, stance: Stance }
+
+export query forecast(user: User, db: State, id: Text) -> Forecast {
+  draft = access.letter(db, user, id, :oversee).draft
+  everyone = by_name(db, user, id)
+  Forecast {
+    signers: everyone.filter(it => it.stance.would_sign(draft)).map(it => it.name),
+    holdouts: everyone.filter(it => not it.stance.would_sign(draft)).map(it => it.name),
+    switches: access.paragraphs(db, user, id).map(((number, paragraph)) => Switch {
+      number,
+      topic: paragraph.topic,
+      wording: paragraph.wording,
+      is_in_draft: draft.has(number),
+      gained: moved_by(everyone, draft, number, :gained),
+      lost: moved_by(everyone, draft, number, :lost),
+    }),
+  }
+}
+
+fn by_name(db: State, user: User, id: Str) -> List<Named> {
+  neighbors = access.named_stances(db, user, id)
+  var everyone = neighbors.map(it => Named { name: account.name_of(db, it.id), stance: it.stance })
+  text_order.sort_by(edit everyone, it => it.name)
+  everyone
+}
+
+fn moved_by(everyone: [Named], draft: [Int], number: Int, effect: Effect) -> List<Text> {
+  everyone.filter(it => it.stance.effect_of_switch(draft, number) == effect).map(it => it.name)
+}
+
+// This takes the switch's new position, so a screen that's out of date can't flip it back.
+export mutation switch(user: User, edit db: State, id: Text, number: Int, is_in_draft: Bool) {
+  var letter = access.letter(db, user, id, :shape)
+  _ = access.paragraph(db, user, id, number)
+  if letter.draft.has(number) == is_in_draft { return }
+  letter.draft = stance.switched(letter.draft, number)
+  db.letters.put(id, letter)
+}

@@ -1,8 +1,11 @@
 import tasks
+import test_tabs { css, in_row }
+import server/scenarios { becomes_true }
 import server/scenarios
 import ./account { signed_in }
 import ./elm_street { Street, humps, parking }
 import ./main { play }
+import ./marks
 
 with scenarios
 
@@ -50,5 +53,51 @@ test "only the editor has the desk, and not even an admin does" {
     }
 
     expect ann.send(Server.desk.switch(id, 5, true)) fails e and e.kind is :not_found
+  })
+}
+
+// ## Through the page
+
+test "the desk names the likely signers, and who each switch would move" with test_tabs {
+  play(() => {
+    Street { id, ann, .. } = elm_street.drafted()
+    tab = ann.open_tab("/letters/{id}")
+    tab.click("Editor's desk")
+    expect tab.texts(css(".tally strong")) == ["2 of 4"]
+    expect tab.texts(css(".signers li")) == ["Ann", "Bo"]
+    expect tab.texts(css(".holdouts li")) == ["Cy", "Di"]
+    expect tab.texts(css(".outcome p"))
+      == ["Loses Ann", "Loses Bo", "Gains Cy", "Loses Bo", "Nobody moves"]
+
+    tab.click("¶4 Parking")
+    expect tab.texts(css(".outcome small"))
+      == ["If you cut it", "If you cut it", "If you add it", "If you cut it"]
+    expect tab.texts(in_row("¶3 Humps", css(".outcome :is(span, p)")))
+      == ["−1", "+2", "Gains Cy and Di", "Loses Bo"]
+    expect tab.attribute(in_row("¶3 Humps", css(".loss")), "style") == "width: 50%;"
+    expect tab.attribute(in_row("¶3 Humps", css(".gain")), "style") == "width: 100%;"
+
+    tab.click("¶3 Humps")
+    expect tab.texts(css(".signers li")) == ["Ann", "Cy", "Di"]
+    expect tab.count(css(".dots i")) == 4 and tab.count(css(".dots .filled")) == 3
+  })
+}
+
+test "the desk follows a neighbor's change of mind" with test_tabs {
+  play(() => {
+    Street { id, ann, cy, .. } = elm_street.drafted()
+    tab = ann.open_tab("/letters/{id}/desk")
+    cy.send(Server.marks.set(id, humps, :fine))
+    expect becomes_true(10s, () => tab.texts(css(".signers li")) == ["Ann", "Bo", "Cy"])
+  })
+}
+
+test "a neighbor isn't offered the desk, and is told why if they go there" with test_tabs {
+  play(() => {
+    Street { id, bo, .. } = elm_street.drafted()
+    tab = bo.open_tab("/letters/{id}")
+    expect not tab.is_visible("Editor's desk")
+    tab.visit("/letters/{id}/desk")
+    expect tab.is_visible("Only this letter's editor can see who marked what.")
   })
 }

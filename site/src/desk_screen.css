@@ -1,0 +1,5 @@
+h3 { margin-bottom: 0.4rem; font: 600 0.85rem var(--font-sans) }
+ul { display: flex; flex-wrap: wrap; gap: 0.25rem; max-height: 11rem; margin: 0; padding: 0; overflow-y: auto; list-style: none }
+li { margin: 0; padding: 0.1rem 0.55rem; border-radius: 1rem; font-size: 0.8rem }
+.signers li { background: var(--selected); color: var(--primary-text) }
+.holdouts li { background: var(--secondary); color: var(--muted-foreground) }

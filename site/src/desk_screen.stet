@@ -1,0 +1,43 @@
+// The editor's desk.
+import ../../src/desk
+import ./letter_layout { LetterLayout }
+import ./switchboard { Switchboard }
+import ./tally { Tally }
+
+view DeskScreen(id: Text) at "/letters/{id}/desk" in LetterLayout {
+  live forecast = await Server.desk.forecast(id)
+  live likely = @forecast.signers.size
+
+  <div class="with-sidebar">
+    <aside class="stack">
+      <div class="card stack">
+        <Tally likely={@likely} counted={@likely + @forecast.holdouts.size}/>
+        <Names label="Likely to sign" names={@forecast.signers} class="signers"/>
+        <Names label="Not as it stands" names={@forecast.holdouts} class="holdouts"/>
+        <small>"Only you see these names."</small>
+      </div>
+    </aside>
+    <div class="stack">
+      <hgroup>
+        <h2>"Switch paragraphs in and out"</h2>
+        <p>"Each row shows what that one switch would do."</p>
+      </hgroup>
+      if @forecast.switches.is_empty() {
+        <p class="empty">"Paragraphs will appear here as they're proposed."</p>
+      } else {
+        <Switchboard letter_id={id} switches={@forecast.switches}/>
+      }
+    </div>
+  </div>
+}
+
+view Names(label: Str, names: [Text], ...div) {
+  if not names.is_empty() {
+    <div ...>
+      <h3>{label}</h3>
+      <ul>
+        for i, name in names key i { <li>{name}</li> }
+      </ul>
+    </div>
+  }
+}

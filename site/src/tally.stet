@@ -1,0 +1,31 @@
+// The drawings of a draft's support.
+
+// A dot for each neighbor is easy to count, until there are too many to fit.
+const max_dots = 100
+
+pub view Tally(likely: Int, counted: Int) {
+  <div class="tally">
+    if counted == 0 {
+      <p role="status">"Nobody has marked a paragraph yet."</p>
+    } else {
+      <p role="status"><strong>"{likely} of {counted}"</strong>" would likely sign this draft"</p>
+      if counted <= max_dots {
+        <div class="dots" aria-hidden="true">
+          for position in 0..counted { <i class.filled={position < likely}></i> }
+        </div>
+      } else {
+        <progress aria-hidden="true" value={likely} max={counted}></progress>
+      }
+    }
+  </div>
+}
+
+// Losses grow one way from the middle and gains the other. `scale` is the count that fills a side.
+pub view SwingBar(gained: Int, lost: Int, scale: Int) {
+  <div class="swing" role="img" aria-label="Gains {gained} and loses {lost}">
+    <span class.danger={lost > 0}>"−{lost}"</span>
+    <div><i class="loss" style.width="{100 * lost / max(scale, 1)}%"></i></div>
+    <div><i class="gain" style.width="{100 * gained / max(scale, 1)}%"></i></div>
+    <span class.success={gained > 0}>"+{gained}"</span>
+  </div>
+}

@@ -4,9 +4,11 @@ import server/two_worlds
 import ./account { joined, signed_in }
 import ./desk
 import ./elm_street { Street, humps }
+import ./letters { Heading }
 import ./main { play }
 import ./marks
 import ./people { invited }
+import ./paragraphs
 
 // This fails if a user can see or change what's another's, or use what's only for staff. It finds
 // each export by itself. What's listed here is meant for every neighbor.
@@ -70,6 +72,7 @@ fn set_up_users(name: Str) -> Customer {
   expect signed_out.post("/_calls/sign_out", "").status() == 204
   ((clerk, _), (leaver, leaver_id)) =
     (invited("clerk-{name}", :staff), invited("left-{name}", :staff))
+  write_letter(user, name)
   Customer {
     people: [user],
     staff: [copy admin, copy clerk],  // They may see every user's data.
@@ -77,4 +80,15 @@ fn set_up_users(name: Str) -> Customer {
     refused: [(signed_out, "/_calls/letters/*"), (clerk, only_for_admins)],
     leavers: [(leaver, admin.new_call(Server.people.set_disabled(leaver_id, true)))],
   }
+}
+
+fn write_letter(editor: TestClient, name: Str) {
+  id = editor.send(Server.letters.start(Heading {
+    title: "{name}'s letter",
+    recipient: "the mayor",
+  }))
+
+  number = editor.send(Server.paragraphs.propose(id, "By {name}", "{name} wants more trees."))
+  editor.send(Server.marks.set(id, number, :essential))
+  editor.send(Server.desk.switch(id, number, true))
 }

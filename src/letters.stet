@@ -6,15 +6,36 @@ import ./state { Letter, State }
 
 pub type Heading = state.Heading
 
+pub type Standing = not_counted | likely | holding_out
+
 // A letter as one neighbor sees it, in a list or at the top of its screens.
-pub data Overview { key id: Text, heading: Heading, editor: Text, is_editor: Bool }
+pub data Overview {
+  key id: Text,
+  heading: Heading,
+  editor: Text,
+  is_editor: Bool,
+  counted: Int,
+  likely: Int,
+  my_standing: Standing,
+  unanswered: List<Int>,
+}
 
 fn overview_of(db: State, user: User, id: Str, letter: Letter) -> Overview {
+  everyone = access.unnamed_stances(db, user, id)
+  mine = access.own_stance(db, user, id)
+  numbers = access.paragraphs(db, user, id).map(((number, _)) => number)
   Overview {
     id,
     heading: letter.heading,
     editor: account.name_of(db, letter.editor_id),
     is_editor: access.is_editor(user, letter),
+    counted: everyone.size,
+    likely: everyone.count(stance => stance.would_sign(letter.draft)),
+    my_standing: match mine {
+      none => :not_counted
+      some(stance) => if stance.would_sign(letter.draft) { :likely } else { :holding_out }
+    },
+    unanswered: numbers.filter(number => mine?.marks.has(number) != true),
   }
 }
 

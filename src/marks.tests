@@ -1,9 +1,10 @@
 import tasks
 import test_tabs { css, in_row }
-import server/scenarios { TestClient, wait }
-import ./elm_street { crosswalk, humps, opening, parking }
+import server/scenarios { TestClient, becomes_true, wait }
+import ./elm_street { Street, crosswalk, humps, opening, parking }
 import ./main { play }
 import ./paragraphs
+import ./desk
 
 with scenarios
 
@@ -76,5 +77,57 @@ test "a paragraph that hasn't been proposed can't be marked" {
       Server.marks.accept_rest(street.id, [parking, 5]),
     )
     expect street.bo.send(call) fails e and e.message == "This letter has no such paragraph."
+  })
+}
+
+// ## What the marks add up to
+
+test "a neighbor sees each paragraph's counts, in and out of the draft" with test_tabs {
+  play(() => {
+    Street { id, bo, .. } = elm_street.drafted()
+    tab = bo.open_tab("/letters")
+    expect tab.texts(css(".letter-card .badge")) == ["2 of 4 would sign", "2 for you to answer"]
+    tab.click("Elm Street")
+    expect tab.texts(css(".left-out h3")) == ["¶3 Humps", "¶4 Parking"]
+    expect tab.texts(css(".counts")) == [
+      "Essential to 1 · Unacceptable to 0",
+      "Essential to 1 · Unacceptable to 0",
+      "Essential to 2 · Unacceptable to 1",
+      "Essential to 1 · Unacceptable to 0",
+    ]
+    expect tab.texts(css(".swing span")) == ["−1", "+0", "−1", "+0", "−1", "+1", "−0", "+0"]
+    expect tab.texts(css(".left-out .forecast small")) == ["Signers if added", "Signers if added"]
+
+    tab.click("The rest are fine")
+    expect marks_of(bo, id) == [:fine, :essential, :unacceptable, :fine]
+  })
+}
+
+test "a neighbor is told what keeps them from signing, as the draft changes" with test_tabs {
+  play(() => {
+    Street { id, ann, di, .. } = elm_street.drafted()
+    tab = di.open_tab("/letters/{id}")
+    tab.click(in_row("¶2 Crosswalk", "Unacceptable"))
+    expect tab.is_visible("You wouldn't sign this draft")
+    expect tab.texts(css(".obstacles li"))
+      == ["It has ¶2 Crosswalk", "It lacks ¶3 Humps", "It lacks ¶4 Parking"]
+
+    for number in [crosswalk, humps, parking] {
+      ann.send(Server.desk.switch(id, number, number != crosswalk))
+    }
+
+    expect becomes_true(10s, () => tab.is_visible("You count as a likely signer"))
+    expect tab.texts(css(".tally strong")) == ["3 of 4"]
+  })
+}
+
+test "clearing your marks takes you out of the count" with test_tabs {
+  play(() => {
+    Street { id, bo, .. } = elm_street.drafted()
+    tab = bo.open_tab("/letters/{id}")
+    tab.click("Stop counting me")
+    tab.click("Clear my marks")
+    expect tab.is_visible("You aren't counted yet")
+      and tab.texts(css(".tally strong")) == ["1 of 3"]
   })
 }

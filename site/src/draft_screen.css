@@ -5,3 +5,5 @@
   color: var(--muted-foreground);
   white-space: pre-line;
 }
+.later { margin-top: 1.5rem }
+.left-out { border: 1px dashed var(--input); background: none; box-shadow: none }

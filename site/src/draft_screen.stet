@@ -1,10 +1,12 @@
 // Where every neighbor reads a letter's paragraphs and has their say.
 import icons { Icon }
 import ../../src/letters
-import ../../src/paragraphs
+import ../../src/paragraphs { Proposal }
 import ./letter_layout { LetterLayout }
+import ./my_standing { MyStanding }
 import ./proposal_card { ProposalCard }
 import ./propose_dialog { ProposeDialog }
+import ./tally { Tally }
 
 view DraftScreen(id: Text) at "/letters/{id}" in LetterLayout {
   live letter = await Server.letters.overview(id)
@@ -12,6 +14,10 @@ view DraftScreen(id: Text) at "/letters/{id}" in LetterLayout {
   var is_proposing = false
 
   <div class="with-sidebar">
+    <aside class="stack">
+      <div class="card"><Tally likely={@letter.likely} counted={@letter.counted}/></div>
+      <MyStanding letter={@letter} proposals={@proposals}/>
+    </aside>
     <div class="stack">
       if not @letter.heading.background.is_blank() {
         <p class="editors-note">
@@ -19,22 +25,38 @@ view DraftScreen(id: Text) at "/letters/{id}" in LetterLayout {
         </p>
       }
       <div class="row">
-        <h2>"Proposed paragraphs"</h2>
+        <h2>"In the draft"</h2>
         <button class="end" on.click={@is_proposing = true}>
           <Icon name={icons.plus}/>
           "Propose a paragraph"
         </button>
       </div>
-      if @proposals.is_empty() {
-        <p class="empty">"The page is still blank. Propose the first paragraph."</p>
-      } else {
-        <ol class="paper">
-          for proposal in @proposals { <ProposalCard letter_id={id} proposal={proposal}/> }
-        </ol>
-      }
+      <Proposals letter_id={id} all={@proposals} in_draft={true}>
+        "The editor hasn't put anything in the draft yet."
+      </Proposals>
+      <h2 class="later">"Proposed, but not in the draft"</h2>
+      <Proposals letter_id={id} all={@proposals} in_draft={false}>
+        "Is something missing? Propose a paragraph."
+      </Proposals>
     </div>
   </div>
   if @is_proposing {
     <ProposeDialog letter_id={id} on.close={@is_proposing = false}/>
+  }
+}
+
+// `children` is what to say if there are none.
+view Proposals(letter_id: Text, all: [Proposal], in_draft: Bool, children: view()) {
+  live shown = all.filter(proposal => proposal.is_in_draft == in_draft)
+  live scale = all.map(it => max(it.support.gained, it.support.lost)).max() else 0
+
+  if @shown.is_empty() {
+    <p class="empty">children()</p>
+  } else {
+    <ol class="paper" class.left-out={not in_draft}>
+      for proposal in @shown {
+        <ProposalCard letter_id={letter_id} proposal={proposal} scale={@scale}/>
+      }
+    </ol>
   }
 }

@@ -40,6 +40,14 @@ view LetterCard(letter: Overview) {
     <h2><a href="/letters/{letter.id}">{letter.heading.title}</a></h2>
     <p>"To {letter.heading.recipient}"</p>
     <small class="editor">"Edited by {if letter.is_editor { "you" } else { letter.editor }}"</small>
+    <div class="row">
+      if letter.counted > 0 {
+        <span class="badge">"{letter.likely} of {letter.counted} would sign"</span>
+      }
+      if not letter.unanswered.is_empty() {
+        <span class="badge warning">"{letter.unanswered.size} for you to answer"</span>
+      }
+    </div>
   </li>
 }
 

@@ -7,3 +7,5 @@
 }
 .proposal:not(:first-child) { border-top: 1px solid var(--border) }
 h3 { font: 600 0.95rem var(--font-sans) }
+.forecast { display: grid; grid-template-columns: auto 10rem; align-items: center }
+@media (max-width: 40rem) { .end { margin-inline-start: 0 } }

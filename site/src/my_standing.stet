@@ -1,0 +1,67 @@
+// Tells a neighbor whether they count as a likely signer, and if not, why.
+import icons { Icon }
+import widgets/dialog
+import ../../src/letters { Overview }
+import ../../src/marks
+import ../../src/paragraphs { Proposal }
+
+pub view MyStanding(letter: Overview, proposals: [Proposal]) {
+  <div class="card stack">
+    match letter.my_standing {
+      :not_counted => {
+        <h2>"You aren't counted yet"</h2>
+        <p>
+          "Mark a paragraph " <b>"essential"</b> " if you wouldn't sign without it, or "
+          <b>"unacceptable"</b> " if you couldn't sign with it."
+        </p>
+      }
+      :likely => {
+        <h2 class="success"><Icon name={icons.circle_check}/>"You count as a likely signer"</h2>
+        <p>"That's only a forecast. Your name goes nowhere until you sign."</p>
+      }
+      :holding_out => {
+        <h2 class="danger"><Icon name={icons.circle_slash}/>"You wouldn't sign this draft"</h2>
+        <Obstacles proposals={proposals}/>
+      }
+    }
+    if not letter.unanswered.is_empty() { <Unanswered letter={letter}/> }
+    <small>
+      "Only the editor sees which marks are yours. "
+      if letter.my_standing != :not_counted {
+        <button class="link" on.click={await stop_counting(letter.id)}>"Stop counting me"</button>
+      }
+    </small>
+  </div>
+}
+
+view Obstacles(proposals: [Proposal]) {
+  <ul class="obstacles">
+    for proposal in proposals if proposal.is_my_obstacle {
+      <li>
+        if proposal.is_in_draft { "It has " } else { "It lacks " }
+        <a href="#paragraph-{proposal.number}">"¶{proposal.number} {proposal.topic}"</a>
+      </li>
+    }
+  </ul>
+}
+
+view Unanswered(letter: Overview) {
+  first = letter.unanswered.first() else return
+
+  <div class="row">
+    <a href="#paragraph-{first}">"{letter.unanswered.size} not answered"</a>
+    <button
+      class="end small"
+      on.click={await Server.marks.accept_rest(letter.id, letter.unanswered)}
+    >
+      "The rest are fine"
+    </button>
+  </div>
+}
+
+fn stop_counting(letter_id: Text) {
+  detail = "This clears your marks on this letter. Anything that you've signed stays signed."
+  if await dialog.confirm("Leave the count?", detail: detail, accept: "Clear my marks") {
+    await Server.marks.clear(letter_id)
+  }
+}

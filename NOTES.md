@@ -38,3 +38,4 @@ The brief is silent on these. Each says what the app does for now.
 - A letter takes up to 60 paragraphs, and one neighbor may propose 20 of them. Its editor has no limit of their own.
 - Proposing a paragraph doesn't mark it, and a paragraph that someone hasn't answered doesn't keep them from counting.
 - "The rest are fine" answers just the paragraphs that were on the screen, and never replaces a mark.
+- A new paragraph starts out of the draft, and last in order. One that's switched out and back in keeps its place.

@@ -37,6 +37,10 @@ pub fn paragraphs(db: State, user: User, letter_id: Str) -> List<(Int, Paragraph
   numbered.sorted_by(((number, _)) => order.find(number) else order.size)
 }
 
+pub fn paragraph_numbers(db: State, user: User, letter_id: Str) -> List<Int> {
+  paragraphs(db, user, letter_id).map(((number, _)) => number)
+}
+
 pub fn paragraph(db: State, user: User, letter_id: Str, number: Int) -> Paragraph {
   _ = letter(db, user, letter_id, :read)
   db.paragraphs.get((letter_id, number))

@@ -2,6 +2,7 @@
 // gain and lose.
 import extra/text_order
 import server/backend { User }
+import ../share/order { moved }
 import ./access
 import ./account
 import ./stance { Effect, Stance }
@@ -54,5 +55,13 @@ export mutation switch(user: User, edit db: State, id: Text, number: Int, is_in_
   _ = access.paragraph(db, user, id, number)
   if letter.draft.has(number) == is_in_draft { return }
   letter.draft = stance.switched(letter.draft, number)
+  db.letters.put(id, letter)
+}
+
+// Puts a paragraph just before the one numbered `before`, or else last.
+export mutation move(user: User, edit db: State, id: Text, number: Int, before: Int?) {
+  var letter = access.letter(db, user, id, :shape)
+  _ = access.paragraph(db, user, id, number)
+  letter.order = moved(access.paragraph_numbers(db, user, id), number, before)
   db.letters.put(id, letter)
 }

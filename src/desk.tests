@@ -6,6 +6,7 @@ import ./account { signed_in }
 import ./elm_street { Street, humps, parking }
 import ./main { play }
 import ./marks
+import ./paragraphs
 
 with scenarios
 
@@ -99,5 +100,21 @@ test "a neighbor isn't offered the desk, and is told why if they go there" with 
     expect not tab.is_visible("Editor's desk")
     tab.visit("/letters/{id}/desk")
     expect tab.is_visible("Only this letter's editor can see who marked what.")
+  })
+}
+
+test "the editor reorders paragraphs, and one that's cut and put back keeps its place"
+    with test_tabs {
+  play(() => {
+    Street { id, ann, bo, .. } = elm_street.drafted()
+    tab = ann.open_tab("/letters/{id}/desk")
+    tab.press_in(in_row("¶2 Crosswalk", css("button")), "space")
+    tab.press("up")
+    tab.press("space")
+    for _ in 0..2 { tab.click("¶2 Crosswalk") }
+    _ = bo.send(Server.paragraphs.propose(id, "Trees", "Plant some trees."))
+    expect bo.open_tab("/letters/{id}").texts(css(".proposal h3"))
+      == ["¶2 Crosswalk", "¶1 Opening", "¶3 Humps", "¶4 Parking", "¶5 Trees"]
+    expect bo.send(Server.desk.move(id, humps, none)) fails e and e.kind is :forbidden
   })
 }

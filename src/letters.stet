@@ -23,7 +23,7 @@ pub data Overview {
 fn overview_of(db: State, user: User, id: Str, letter: Letter) -> Overview {
   everyone = access.unnamed_stances(db, user, id)
   mine = access.own_stance(db, user, id)
-  numbers = access.paragraphs(db, user, id).map(((number, _)) => number)
+  numbers = access.paragraph_numbers(db, user, id)
   Overview {
     id,
     heading: letter.heading,

@@ -20,7 +20,7 @@ view DeskScreen(id: Text) at "/letters/{id}/desk" in LetterLayout {
     <div class="stack">
       <hgroup>
         <h2>"Switch paragraphs in and out"</h2>
-        <p>"Each row shows what that one switch would do."</p>
+        <p>"Each row shows what that one switch would do. Drag a row to reorder the letter."</p>
       </hgroup>
       if @forecast.switches.is_empty() {
         <p class="empty">"Paragraphs will appear here as they're proposed."</p>

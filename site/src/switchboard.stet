@@ -1,16 +1,36 @@
 // A switch for each paragraph, beside who it would gain and lose.
 import locale
+import extra/sortable { Sortable }
+import ../../share/order { moved }
 import ../../src/desk { Switch }
 import ./tally { SwingBar }
 
 pub view Switchboard(letter_id: Text, switches: List<Switch>) {
   live scale = switches.map(it => max(it.gained.size, it.lost.size)).max() else 0
 
-  <ul class="paper">
-    for paragraph in switches {
-      <li><SwitchRow letter_id={letter_id} paragraph={paragraph} scale={@scale}/></li>
+  // A move that's still being saved is drawn too, so that the row stays where it was dropped.
+  live in_order = {
+    var order = switches.map(it => it.number)
+    for call in Server.desk.move.pending {
+      if call.args.id == letter_id { order = moved(order, call.args.number, call.args.before) }
     }
-  </ul>
+
+    switches.sorted_by(it => order.find(it.number) else order.size)
+  }
+
+  <Sortable
+    class="switchboard"
+    label="Paragraphs"
+    items={@in_order}
+    id={it => it.number}
+    name={it => it.topic}
+    by_handle_only={true}
+    on.move={Server.desk.move(letter_id, value.id, value.before)}
+  >
+    view row(paragraph) {
+      <SwitchRow letter_id={letter_id} paragraph={paragraph} scale={@scale}/>
+    }
+  </Sortable>
 }
 
 view SwitchRow(letter_id: Text, paragraph: Switch, scale: Int) {

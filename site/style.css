@@ -13,7 +13,9 @@
 .shell { background: var(--desk) }
 .brand { font-family: var(--font-letter); font-size: 1.15rem }
 h1 { font-size: clamp(1.6rem, 4vw, 2.1rem); line-height: 1.15 }
-h2 { font-size: 1.3rem }
+h2 { font-family: var(--font-letter); font-size: 1.4rem }
+small { color: var(--muted-foreground) }
+:where(.paper, .card, .switch-row) p { margin-block: 0 }
 main { overflow-wrap: anywhere }
 
 /* The title's link covers its whole card. */
@@ -31,7 +33,7 @@ main { overflow-wrap: anywhere }
 .letter-card .row { --gap: 0.4rem; margin-top: auto; padding-top: 0.75rem }
 
 /* A letter's screens have the work on one side, and its tally in view on the other. */
-.with-sidebar { display: grid; grid-template-columns: minmax(0, 1fr); gap: 2rem; align-items: start }
+.with-sidebar { margin-top: 1.75rem; display: grid; grid-template-columns: minmax(0, 1fr); gap: 2rem; align-items: start }
 .with-sidebar > .stack { --gap: 1rem }
 @media (min-width: 60rem) {
   .with-sidebar { grid-template-columns: minmax(0, 1fr) 20rem }

@@ -95,7 +95,7 @@ test "a neighbor sees each paragraph's counts, in and out of the draft" with tes
       "Essential to 2 · Unacceptable to 1",
       "Essential to 1 · Unacceptable to 0",
     ]
-    expect tab.texts(css(".swing span")) == ["−1", "+0", "−1", "+0", "−1", "+1", "−0", "+0"]
+    expect tab.texts(css(".swing span")) == ["−1", "0", "−1", "0", "−1", "+1", "0", "0"]
     expect tab.texts(css(".left-out .forecast small")) == ["Signers if added", "Signers if added"]
 
     tab.click("The rest are fine")

@@ -1,5 +1,6 @@
 .marks { display: flex; flex-wrap: wrap; gap: 0.4rem }
-button { border-radius: 999px; color: var(--muted-foreground); font-size: 0.875rem; box-shadow: none }
+button { border: 1px solid var(--border); border-radius: 999px; background: none; color: var(--muted-foreground); font-size: 0.875rem; box-shadow: none }
+button:hover { background: var(--secondary) }
 button[aria-pressed="true"] { border-color: currentColor; background: var(--secondary); color: var(--foreground) }
 .essential[aria-pressed="true"] { background: var(--selected); color: var(--primary-text) }
 .essential[aria-pressed="true"] :global(svg) { fill: currentColor }

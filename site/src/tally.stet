@@ -23,9 +23,13 @@ pub view Tally(likely: Int, counted: Int) {
 // Losses grow one way from the middle and gains the other. `scale` is the count that fills a side.
 pub view SwingBar(gained: Int, lost: Int, scale: Int) {
   <div class="swing" role="img" aria-label="Gains {gained} and loses {lost}">
-    <span class.danger={lost > 0}>"−{lost}"</span>
+    <span class.danger={lost > 0}>
+      if lost > 0 { "−{lost}" } else { "0" }
+    </span>
     <div><i class="loss" style.width="{100 * lost / max(scale, 1)}%"></i></div>
     <div><i class="gain" style.width="{100 * gained / max(scale, 1)}%"></i></div>
-    <span class.success={gained > 0}>"+{gained}"</span>
+    <span class.success={gained > 0}>
+      if gained > 0 { "+{gained}" } else { "0" }
+    </span>
   </div>
 }

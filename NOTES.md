@@ -39,3 +39,4 @@ The brief is silent on these. Each says what the app does for now.
 - Proposing a paragraph doesn't mark it, and a paragraph that someone hasn't answered doesn't keep them from counting.
 - "The rest are fine" answers just the paragraphs that were on the screen, and never replaces a mark.
 - A new paragraph starts out of the draft, and last in order. One that's switched out and back in keeps its place.
+- An empty draft can't be frozen, and nor can one that reads the same as the newest version, since that would only discard its signatures.

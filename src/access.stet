@@ -4,7 +4,7 @@ import calls
 import server/backend { User }
 import server/private_rows
 import ./stance { Stance }
-import ./state { Letter, Paragraph, State }
+import ./state { Letter, Paragraph, State, Version }
 
 pub fn is_editor(user: User, letter: Letter) -> Bool { letter.editor_id == user.id }
 
@@ -75,4 +75,15 @@ fn counted_neighbors(db: State, letter_id: Str) -> List<Neighbor> {
     id: stored.owner,
     stance: stored.read(private_rows.read_as(stored.owner)) else panic("its owner can read a row"),
   })
+}
+
+// ## What's public
+
+// The ids of the letters that anyone may read a version of, newest first.
+pub fn published(db: State) -> List<Text> {
+  db.letters.all().reversed().keys().filter(id => db.newest_version(id) > 0)
+}
+
+pub fn version(db: State, letter_id: Str, number: Int) -> Version {
+  db.versions.get((letter_id, number)) else fail calls.not_found("There's no such letter.")
 }

@@ -1,3 +1,4 @@
+import calls { Seen }
 import server/access_test { Customer }
 import server/scenarios { Reply, TestClient, anonymous }
 import server/two_worlds
@@ -9,6 +10,7 @@ import ./main { play }
 import ./marks
 import ./people { invited }
 import ./paragraphs
+import ./freezing
 
 // This fails if a user can see or change what's another's, or use what's only for staff. It finds
 // each export by itself. What's listed here is meant for every neighbor.
@@ -22,6 +24,7 @@ test "each route keeps users apart" with scenarios {
     :shared("/_calls/marks/*"),
     :shared("/_calls/paragraphs/list"),
     :shared("/_calls/paragraphs/propose"),
+    :shared("/_calls/published/*"),
   ])
 }
 
@@ -59,6 +62,21 @@ fn disagree(id: Str, accepts: TestClient, rejects: TestClient) -> Reply {
   rejects.post_call(Server.marks.set(id, humps, :unacceptable))
 }
 
+test "a visitor learns nothing of what has been proposed, marked or drafted since the freeze"
+    with scenarios {
+  set_time_limit(5m)
+  two_worlds.run(play, worlds => {
+    street = elm_street.drafted()
+    Street { id, ann, bo, .. } = street
+    street.freeze()
+    _ = worlds.secretly(owner: ann, outsiders: [anonymous()], () => {
+      trees = bo.send(Server.paragraphs.propose(id, "Trees", "Plant some trees."))
+      bo.send(Server.marks.set(id, trees, :essential))
+      ann.post_call(Server.desk.switch(id, trees, true))
+    })
+  })
+}
+
 // List what a lower role may use after `except`, so that a route that's added later is refused too.
 const only_for_admins = """
   /_calls/people/* except /_calls/people/list /_calls/people/invite /_calls/people/withdraw
@@ -91,4 +109,5 @@ fn write_letter(editor: TestClient, name: Str) {
   number = editor.send(Server.paragraphs.propose(id, "By {name}", "{name} wants more trees."))
   editor.send(Server.marks.set(id, number, :essential))
   editor.send(Server.desk.switch(id, number, true))
+  _ = editor.send(Server.freezing.freeze(id, Seen.of(editor.send(Server.freezing.preview(id)))))
 }

@@ -1,7 +1,9 @@
 // The neighborhood that most scenes take place in.
+import calls { Seen }
 import server/scenarios { TestClient }
 import ./account { joined }
 import ./desk
+import ./freezing
 import ./letters { Heading }
 import ./marks
 import ./paragraphs
@@ -45,4 +47,10 @@ pub fn drafted() -> Street {
   for number in [humps, parking] { di.send(Server.marks.set(id, number, :essential)) }
   for number in [opening, crosswalk] { ann.send(Server.desk.switch(id, number, true)) }
   street
+}
+
+// Has Ann freeze the draft as it is, and returns the version's number.
+pub fn Street.freeze(self) -> ignorable Int {
+  preview = @ann.send(Server.freezing.preview(@id))
+  @ann.send(Server.freezing.freeze(@id, Seen.of(preview)))
 }

@@ -4,10 +4,12 @@ import server/http
 import ./account
 import ./account_mail
 import ./desk
+import ./freezing
 import ./letters
 import ./marks
 import ./paragraphs
 import ./people
+import ./published
 import ./reset
 import ./state { database }
 
@@ -22,10 +24,12 @@ pub fn config() -> http.Config {
 pub fn add(edit router: backend.Router) {
   account.add_routes(edit router)
   desk.add_routes(edit router)
+  freezing.add_routes(edit router)
   letters.add_routes(edit router)
   marks.add_routes(edit router)
   paragraphs.add_routes(edit router)
   people.add_routes(edit router)
+  published.add_routes(edit router)
   reset.add_routes(edit router)
   backend.add_sign_out(edit router, database)
   router.background(() => account_mail.send_codes(database))

@@ -27,3 +27,9 @@ pub fn only_own_marks(before: State, after: State, user_id: Str) -> Bool {
     neighbor_id == user_id and (stance is none or stance?.owner == user_id)
   })
 }
+
+pub fn versions_stay_frozen(before: State, after: State, user_id: Str) -> Bool {
+  after.versions.all_changes(before.versions, ((letter_id, _), old_version, _) => {
+    old_version is none and before.letters.get(letter_id)?.editor_id == user_id
+  })
+}

@@ -37,6 +37,12 @@ pub type Wording = Text
 // `topic` is what neighbors call it while they're drafting. Only `wording` goes in the letter.
 pub data Paragraph { author_id: Text, topic: Topic, wording: Wording }
 
+// All the words that a signer puts their name to.
+pub data Contents { title: Text, recipient: Text, paragraphs: List<Text> }
+
+// `draft` has the numbers of the paragraphs that `contents` was made from.
+pub data Version { contents: Contents, draft: List<Int>, frozen_at: Moment }
+
 pub type State {
   // By user id. Show these to others, and not email addresses.
   pub names: store.Table<Text, UserName> = store.Table(),
@@ -47,9 +53,15 @@ pub type State {
 
   // By letter and user id. Someone is part of a letter's count once they have a row here.
   pub stances: store.Table<(Text, Text), Private<Stance>> = store.Table(),
+
+  // By letter and number. A letter's versions are numbered from 1 as they're frozen.
+  pub versions: store.Table<(Text, Int), Version> = store.Table(),
 }
 
 pub State is store.Tables
+
+// This is 0 if none has been frozen.
+pub fn State.newest_version(self, letter_id: Str) -> Int { @versions.count_under(letter_id) }
 
 pub const database = saved_state.Database<State>.new()
 
@@ -73,7 +85,7 @@ pub State is saved_state.Stored {
   // also has `stet prove` show that no mutation can break that rule. rules.stet spells them out.
   fn rules(before: State, after: State, edit tx: saved_state.Tx) {
     // A new table won't compile until it's listed here, as a reminder to give it a rule.
-    State { names: _, letters: _, paragraphs: _, stances: _ } = after
+    State { names: _, letters: _, paragraphs: _, stances: _, versions: _ } = after
 
     tx.guard_rule(
       "only staff can set someone else's name",
@@ -97,5 +109,11 @@ pub State is saved_state.Stored {
       rules.only_own_marks(before, after, tx.user_id),
     )
     proved require kept_marks
+
+    kept_versions = tx.keeps_rule(
+      "only the editor freezes a version, and then it never changes",
+      rules.versions_stay_frozen(before, after, tx.user_id),
+    )
+    proved require kept_versions
   }
 }

@@ -2,12 +2,13 @@
 // would notice if a rule were weakened or removed.
 import ./stance { stance_of }
 
-// Ann edits the letter "elm", and Bo has proposed and marked its first paragraph.
+// Ann edits the letter "elm" and has frozen a version. Bo has proposed and marked its paragraph.
 fn sample_state() -> State {
   var sample = State {}
   sample.letters.insert("elm", letter_by("ann"))
   sample.paragraphs.insert(("elm", 1), paragraph_by("bo"))
   sample.stances.insert(("elm", "bo"), Private("bo", stance_of(essential: [1])))
+  sample.versions.insert(("elm", 1), version_saying("Slow down."))
   sample
 }
 
@@ -17,6 +18,11 @@ fn letter_by(editor_id: Str, title: Title = "Elm Street") -> Letter {
 
 fn paragraph_by(author_id: Str, wording: Wording = "Slow down.") -> Paragraph {
   Paragraph { author_id, topic: "Speed", wording }
+}
+
+fn version_saying(wording: Text) -> Version {
+  contents = Contents { title: "Elm Street", recipient: "the council", paragraphs: [wording] }
+  Version { contents, draft: [1], frozen_at: Moment.epoch() }
 }
 
 fn is_allowed(user_id: Str, role: Role = :member, make_edit: fn(edit State)) -> Bool {
@@ -60,4 +66,12 @@ test "nobody makes, changes or removes another's marks" {
 
   (neighbor, owner) = each(("bo", "bo"), ("cy", "cy"), ("bo", "ann"), ("ann", "bo"))
   expect not is_allowed("ann", db => db.stances.put(("elm", neighbor), Private(owner, easy)))
+}
+
+test "only the editor freezes a version, and then it never changes" {
+  other = version_saying("Hurry.")
+  expect is_allowed("ann", db => db.versions.put(("elm", 2), other))
+  expect not is_allowed("bo", :admin, db => db.versions.put(("elm", 2), other))
+  expect not is_allowed("ann", db => db.versions.put(("elm", 1), other))
+  expect not is_allowed("ann", db => db.versions.remove(("elm", 1)))
 }

@@ -10,7 +10,7 @@
   --desk: light-dark(#faf7f1, #171513);
 }
 
-.shell { background: var(--desk) }
+@media screen { .shell { background: var(--desk) } }
 .brand { font-family: var(--font-letter); font-size: 1.15rem }
 h1 { font-size: clamp(1.6rem, 4vw, 2.1rem); line-height: 1.15 }
 h2 { font-family: var(--font-letter); font-size: 1.4rem }

@@ -9,6 +9,7 @@ import ./draft_screen
 import ./home_screen
 import ./letters_screen
 import ./people_screen
+import ./read_screen
 import ./reset_screens
 import ./sign_in { SignInForm }
 

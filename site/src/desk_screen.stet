@@ -1,5 +1,7 @@
 // The editor's desk.
+import icons { Icon }
 import ../../src/desk
+import ./freeze_dialog { FreezeDialog }
 import ./letter_layout { LetterLayout }
 import ./switchboard { Switchboard }
 import ./tally { Tally }
@@ -7,6 +9,7 @@ import ./tally { Tally }
 view DeskScreen(id: Text) at "/letters/{id}/desk" in LetterLayout {
   live forecast = await Server.desk.forecast(id)
   live likely = @forecast.signers.size
+  var is_freezing = false
 
   <div class="with-sidebar">
     <aside class="stack">
@@ -15,6 +18,14 @@ view DeskScreen(id: Text) at "/letters/{id}/desk" in LetterLayout {
         <Names label="Likely to sign" names={@forecast.signers} class="signers"/>
         <Names label="Not as it stands" names={@forecast.holdouts} class="holdouts"/>
         <small>"Only you see these names."</small>
+        <button
+          class="primary"
+          disabled={not @forecast.switches.any(it => it.is_in_draft)}
+          on.click={@is_freezing = true}
+        >
+          <Icon name={icons.snowflake}/>
+          "Freeze for signing"
+        </button>
       </div>
     </aside>
     <div class="stack">
@@ -29,6 +40,9 @@ view DeskScreen(id: Text) at "/letters/{id}/desk" in LetterLayout {
       }
     </div>
   </div>
+  if @is_freezing {
+    <FreezeDialog letter_id={id} on.close={@is_freezing = false}/>
+  }
 }
 
 view Names(label: Str, names: [Text], ...div) {

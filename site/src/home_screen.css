@@ -17,3 +17,11 @@
   font: italic 2.5rem/1 var(--font-letter);
   color: var(--primary-text);
 }
+
+.opening {
+  display: -webkit-box;
+  overflow: hidden;
+  font: 1.05rem/1.45 var(--font-letter);
+  -webkit-box-orient: vertical;
+  -webkit-line-clamp: 3;
+}

@@ -1,8 +1,11 @@
 // The front page, which anyone may read.
 import icons { Icon }
+import ../../src/published { Listing }
 import ./layout { Layout }
 
 view HomeScreen() at "/" in Layout {
+  live listings = await Server.published.list()
+
   <main class="flow">
     <div class="hero">
       <div class="stack">
@@ -29,9 +32,24 @@ view HomeScreen() at "/" in Layout {
         </Step>
       </ol>
     </div>
+    <section>
+      <h2>"Open letters"</h2>
+      if @listings.is_empty() { <p class="empty">"No letter has been published yet."</p> }
+      <ul class="letter-cards">
+        for listing in @listings { <ListingCard listing={listing}/> }
+      </ul>
+    </section>
   </main>
 }
 
 view Step(title: Str, children: view()) {
   <li><strong>{title}</strong><p class="muted">children()</p></li>
+}
+
+view ListingCard(listing: Listing) {
+  <li class="card letter-card">
+    <h2><a href="/read/{listing.id}/{listing.number}">{listing.title}</a></h2>
+    <small>"To {listing.recipient}"</small>
+    <p class="opening">{listing.opening}</p>
+  </li>
 }

@@ -1,0 +1,68 @@
+// A frozen version, which anyone may read. The address names the version, so the words on the
+// screen never change under a reader.
+import browser { window }
+import icons { Icon }
+import locale
+import widgets/toasts
+import ../../src/published { VersionSummary }
+import ./layout { Layout }
+import ./letter_sheet { LetterSheet }
+
+view ReadScreen(id: Text, number: Int) at "/read/{id}/{number}" in Layout {
+  live letter = await Server.published.version(id, number)
+  live date = locale.moment_date(@letter.frozen_at, :long)
+
+  <title>{@letter.contents.title}</title>
+  <main class="flow">
+    if number < @letter.newest {
+      <p class="alert warning">
+        <span>
+          "The editor has since frozen a newer version. "
+          <a href="/read/{id}/{@letter.newest}">"Read version {@letter.newest}"</a>
+        </span>
+      </p>
+    }
+    <div class="with-sidebar">
+      <LetterSheet contents={@letter.contents} dateline="Open letter · Version {number} · {@date}"/>
+      <aside class="stack">
+        <History id={id} shown={number} history={@letter.history}/>
+        <div class="row">
+          <button on.click={await copy_link(id, number)}>
+            <Icon name={icons.link}/>"Copy link"
+          </button>
+          <button on.click={Window.print()}><Icon name={icons.printer}/>"Print"</button>
+        </div>
+      </aside>
+    </div>
+  </main>
+}
+
+view History(id: Text, shown: Int, history: [VersionSummary]) {
+  if history.size < 2 { return }
+
+  <nav class="card" aria-label="Versions">
+    <ul class="list history">
+      for version in history {
+        <li>
+          <div>
+            <a
+              href="/read/{id}/{version.number}"
+              aria-current={if version.number == shown { "page" }}
+            >
+              "Version {version.number}"
+            </a>
+            <small>{locale.moment_date(version.frozen_at)}</small>
+          </div>
+        </li>
+      }
+    </ul>
+  </nav>
+}
+
+fn copy_link(id: Text, number: Int) {
+  if await Clipboard.write("{window.origin}/read/{id}/{number}") {
+    toasts.show("The link is copied.", kind: :success)
+  } else {
+    toasts.show("The link couldn't be copied. You can take it from the address bar.", kind: :error)
+  }
+}

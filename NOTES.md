@@ -40,3 +40,6 @@ The brief is silent on these. Each says what the app does for now.
 - "The rest are fine" answers just the paragraphs that were on the screen, and never replaces a mark.
 - A new paragraph starts out of the draft, and last in order. One that's switched out and back in keeps its place.
 - An empty draft can't be frozen, and nor can one that reads the same as the newest version, since that would only discard its signatures.
+- Only a letter's newest version takes signatures. Earlier ones stay public, each with its own.
+- Any neighbor may sign, even one who marked nothing. If the version goes against their marks, they're told so first, and may still sign.
+- Names are listed in the order that they were signed.

@@ -4,7 +4,7 @@ import calls
 import server/backend { User }
 import server/private_rows
 import ./stance { Stance }
-import ./state { Letter, Paragraph, State, Version }
+import ./state { Letter, Paragraph, Signature, State, Version }
 
 pub fn is_editor(user: User, letter: Letter) -> Bool { letter.editor_id == user.id }
 
@@ -13,7 +13,7 @@ pub fn letters(db: State, _user: User) -> List<(Text, Letter)> {
   db.letters.all().reversed().to_list()
 }
 
-// To `contribute` is to propose or mark, and to `oversee` is to see who marked what.
+// To `contribute` is to propose, mark or sign, and to `oversee` is to see who marked what.
 pub type Action = read | contribute | oversee | shape
 
 table refusal(action: Action, as_editor: Bool) -> Str? {
@@ -86,4 +86,10 @@ pub fn published(db: State) -> List<Text> {
 
 pub fn version(db: State, letter_id: Str, number: Int) -> Version {
   db.versions.get((letter_id, number)) else fail calls.not_found("There's no such letter.")
+}
+
+// A version's signatures, in the order that they were made.
+pub fn signatures(db: State, letter_id: Str, number: Int) -> List<Signature> {
+  _ = version(db, letter_id, number)
+  db.signatures.all().under((letter_id, number)).values().sorted_by(it => it.signed_at)
 }

@@ -11,6 +11,7 @@ import ./marks
 import ./people { invited }
 import ./paragraphs
 import ./freezing
+import ./signing
 
 // This fails if a user can see or change what's another's, or use what's only for staff. It finds
 // each export by itself. What's listed here is meant for every neighbor.
@@ -25,6 +26,7 @@ test "each route keeps users apart" with scenarios {
     :shared("/_calls/paragraphs/list"),
     :shared("/_calls/paragraphs/propose"),
     :shared("/_calls/published/*"),
+    :shared("/_calls/signing/*"),
   ])
 }
 
@@ -109,5 +111,7 @@ fn write_letter(editor: TestClient, name: Str) {
   number = editor.send(Server.paragraphs.propose(id, "By {name}", "{name} wants more trees."))
   editor.send(Server.marks.set(id, number, :essential))
   editor.send(Server.desk.switch(id, number, true))
-  _ = editor.send(Server.freezing.freeze(id, Seen.of(editor.send(Server.freezing.preview(id)))))
+  preview = editor.send(Server.freezing.preview(id))
+  version = editor.send(Server.freezing.freeze(id, Seen.of(preview)))
+  editor.send(Server.signing.sign(id, version, "{name}'s street"))
 }

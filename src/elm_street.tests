@@ -54,3 +54,10 @@ pub fn Street.freeze(self) -> ignorable Int {
   preview = @ann.send(Server.freezing.preview(@id))
   @ann.send(Server.freezing.freeze(@id, Seen.of(preview)))
 }
+
+// The same as `drafted`, once Ann has frozen that as version 1.
+pub fn frozen() -> Street {
+  street = drafted()
+  street.freeze()
+  street
+}

@@ -3,14 +3,23 @@ import ./access
 import ./freezing { Contents }
 import ./state { State }
 
-pub data Listing { key id: Text, number: Int, title: Text, recipient: Text, opening: Text }
+pub data Listing {
+  key id: Text,
+  number: Int,
+  title: Text,
+  recipient: Text,
+  opening: Text,
+  signature_count: Int,
+}
 
-pub data VersionSummary { key number: Int, frozen_at: Moment }
+pub data VersionSummary { key number: Int, frozen_at: Moment, signature_count: Int }
+pub data Signer { name: Text, detail: Text }
 
 // `history` has every version of the letter, newest first.
 pub data OpenLetter {
   contents: Contents,
   frozen_at: Moment,
+  signers: List<Signer>,
   newest: Int,
   history: List<VersionSummary>,
 }
@@ -20,7 +29,8 @@ export query list(db: State) -> List<Listing> by anyone {
   access.published(db).map(id => {
     number = db.newest_version(id)
     Contents { title, recipient, paragraphs } = access.version(db, id, number).contents
-    Listing { id, number, title, recipient, opening: paragraphs[0] }
+    signature_count = db.signatures.count_under((id, number))
+    Listing { id, number, title, recipient, opening: paragraphs[0], signature_count }
   })
 }
 
@@ -30,11 +40,17 @@ export query version(db: State, id: Text, number: Int) -> OpenLetter by anyone {
   OpenLetter {
     contents: frozen.contents,
     frozen_at: frozen.frozen_at,
+    signers: access.signatures(db, id, number)
+      .map(it => Signer { name: it.name, detail: it.detail }),
     newest,
     history: List.filled_by(newest, age => summary(db, id, newest - age)),
   }
 }
 
 fn summary(db: State, id: Str, number: Int) -> VersionSummary {
-  VersionSummary { number, frozen_at: access.version(db, id, number).frozen_at }
+  VersionSummary {
+    number,
+    frozen_at: access.version(db, id, number).frozen_at,
+    signature_count: db.signatures.count_under((id, number)),
+  }
 }

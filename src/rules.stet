@@ -33,3 +33,24 @@ pub fn versions_stay_frozen(before: State, after: State, user_id: Str) -> Bool {
     old_version is none and before.letters.get(letter_id)?.editor_id == user_id
   })
 }
+
+pub fn only_own_signature(before: State, after: State, user_id: Str) -> Bool {
+  after.signatures.all_changes(before.signatures, ((_, _, signer_id), _, new_signature) => {
+    signature = new_signature else return true
+    signer_id == user_id and before.names.get(user_id) == signature.name
+  })
+}
+
+// The version has to be there before the change, so the one that freezes it can't bring any along.
+pub fn signatures_follow_the_freeze(before: State, after: State) -> Bool {
+  after.signatures.all_changes(before.signatures, ((letter_id, number, _), _, signature) => {
+    if signature is none { return true }
+    before.versions.has((letter_id, number)) and number == before.newest_version(letter_id)
+  })
+}
+
+pub fn signatures_stay(before: State, after: State, user_id: Str) -> Bool {
+  after.signatures.all_changes(before.signatures, ((_, _, signer_id), _, signature) => {
+    signature is not none or signer_id == user_id
+  })
+}

@@ -43,6 +43,11 @@ pub data Contents { title: Text, recipient: Text, paragraphs: List<Text> }
 // `draft` has the numbers of the paragraphs that `contents` was made from.
 pub data Version { contents: Contents, draft: List<Int>, frozen_at: Moment }
 
+pub type SignerDetail = Text where it.char_count() <= 60, "Keep this to 60 characters."
+
+// This has the name as it was when they signed, and whatever they put under it, such as a street.
+pub data Signature { name: UserName, detail: SignerDetail, signed_at: Moment }
+
 pub type State {
   // By user id. Show these to others, and not email addresses.
   pub names: store.Table<Text, UserName> = store.Table(),
@@ -56,6 +61,9 @@ pub type State {
 
   // By letter and number. A letter's versions are numbered from 1 as they're frozen.
   pub versions: store.Table<(Text, Int), Version> = store.Table(),
+
+  // By letter, version and user id, so that a signature belongs to just one version.
+  pub signatures: store.Table<(Text, Int, Text), Signature> = store.Table(),
 }
 
 pub State is store.Tables
@@ -85,7 +93,7 @@ pub State is saved_state.Stored {
   // also has `stet prove` show that no mutation can break that rule. rules.stet spells them out.
   fn rules(before: State, after: State, edit tx: saved_state.Tx) {
     // A new table won't compile until it's listed here, as a reminder to give it a rule.
-    State { names: _, letters: _, paragraphs: _, stances: _, versions: _ } = after
+    State { names: _, letters: _, paragraphs: _, stances: _, versions: _, signatures: _ } = after
 
     tx.guard_rule(
       "only staff can set someone else's name",
@@ -115,5 +123,23 @@ pub State is saved_state.Stored {
       rules.versions_stay_frozen(before, after, tx.user_id),
     )
     proved require kept_versions
+
+    kept_signers = tx.keeps_rule(
+      "only its owner puts a name on a letter",
+      rules.only_own_signature(before, after, tx.user_id),
+    )
+    proved require kept_signers
+
+    kept_apart = tx.keeps_rule(
+      "a version starts with no signatures, and only the newest takes any",
+      rules.signatures_follow_the_freeze(before, after),
+    )
+    proved require kept_apart
+
+    kept_signatures = tx.keeps_rule(
+      "only its owner takes a name off",
+      rules.signatures_stay(before, after, tx.user_id),
+    )
+    proved require kept_signatures
   }
 }

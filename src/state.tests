@@ -2,13 +2,17 @@
 // would notice if a rule were weakened or removed.
 import ./stance { stance_of }
 
-// Ann edits the letter "elm" and has frozen a version. Bo has proposed and marked its paragraph.
+// Ann edits the letter "elm" and has frozen a version. Bo has proposed and marked its paragraph,
+// and signed it.
 fn sample_state() -> State {
   var sample = State {}
+  sample.names.insert("ann", "Ann")
+  sample.names.insert("bo", "Bo")
   sample.letters.insert("elm", letter_by("ann"))
   sample.paragraphs.insert(("elm", 1), paragraph_by("bo"))
   sample.stances.insert(("elm", "bo"), Private("bo", stance_of(essential: [1])))
   sample.versions.insert(("elm", 1), version_saying("Slow down."))
+  sample.signatures.insert(("elm", 1, "bo"), signed("Bo"))
   sample
 }
 
@@ -23,6 +27,10 @@ fn paragraph_by(author_id: Str, wording: Wording = "Slow down.") -> Paragraph {
 fn version_saying(wording: Text) -> Version {
   contents = Contents { title: "Elm Street", recipient: "the council", paragraphs: [wording] }
   Version { contents, draft: [1], frozen_at: Moment.epoch() }
+}
+
+fn signed(name: UserName, detail: SignerDetail = "") -> Signature {
+  Signature { name, detail, signed_at: Moment.epoch() }
 }
 
 fn is_allowed(user_id: Str, role: Role = :member, make_edit: fn(edit State)) -> Bool {
@@ -74,4 +82,24 @@ test "only the editor freezes a version, and then it never changes" {
   expect not is_allowed("bo", :admin, db => db.versions.put(("elm", 2), other))
   expect not is_allowed("ann", db => db.versions.put(("elm", 1), other))
   expect not is_allowed("ann", db => db.versions.remove(("elm", 1)))
+}
+
+test "only its owner puts a name on a letter" {
+  expect is_allowed("ann", db => db.signatures.put(("elm", 1, "ann"), signed("Ann")))
+  expect not is_allowed("ann", :admin, db => db.signatures.put(("elm", 1, "ann"), signed("Bo")))
+  expect not is_allowed("ann", :admin, db => db.signatures.put(("elm", 1, "cy"), signed("Ann")))
+  expect not is_allowed("ann", db => db.signatures.put(("elm", 1, "bo"), signed("Bo", "Mayor")))
+}
+
+test "a version starts with no signatures, not even its editor's" {
+  expect not is_allowed("ann", db => db.signatures.put(("elm", 2, "ann"), signed("Ann")))
+  expect not is_allowed("ann", db => {
+    db.versions.put(("elm", 2), version_saying("Hurry."))
+    db.signatures.put(("elm", 2, "ann"), signed("Ann"))
+  })
+}
+
+test "another neighbor can't take a name off" {
+  expect is_allowed("bo", db => db.signatures.remove(("elm", 1, "bo")))
+  expect not is_allowed("cy", db => db.signatures.remove(("elm", 1, "bo")))
 }

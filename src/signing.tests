@@ -1,0 +1,80 @@
+import tasks
+import server/scenarios { anonymous, kill, start, wait }
+import ./desk
+import ./elm_street { Street, humps }
+import ./main { play }
+import ./published
+
+with scenarios
+
+pub fn names_on(id: Str, number: Int) -> List<Text> {
+  anonymous().send(Server.published.version(id, number)).signers.map(signer => signer.name)
+}
+
+test "a version has the names of those who signed it, and not of those who were likely to" {
+  play(() => {
+    Street { id, bo, di, .. } = elm_street.frozen()
+    expect names_on(id, 1).is_empty()
+    for signer in [copy di, copy bo] {
+      signer.send(Server.signing.sign(id, 1, ""))
+      wait(1s)
+    }
+
+    expect bo.send(Server.signing.sign(id, 1, "")) fails e
+      and e.message == "You've already signed this version."
+    expect anonymous().send(Server.signing.sign(id, 1, "")) fails e and e.kind is :signed_out
+    kill()
+    start([])
+    expect names_on(id, 1) == ["Di", "Bo"]
+  })
+}
+
+test "signatures never carry over, even to a version with the same words" {
+  play(() => {
+    street = elm_street.frozen()
+    Street { id, ann, bo, cy, .. } = street
+    bo.send(Server.signing.sign(id, 1, ""))
+    expect bo.send(Server.signing.sign(id, 2, "")) fails e and e.kind is :not_found
+    for has_humps in [true, false] {
+      ann.send(Server.desk.switch(id, humps, has_humps))
+      expect names_on(id, street.freeze()).is_empty()
+    }
+
+    cy.send(Server.signing.sign(id, 3, ""))
+    expect names_on(id, 1) == ["Bo"] and names_on(id, 3) == ["Cy"]
+    expect cy.send(Server.signing.sign(id, 1, "")) fails e and e.message.contains("a newer version")
+  })
+}
+
+test "taking your name off one version leaves other names and other versions alone" {
+  play(() => {
+    street = elm_street.frozen()
+    Street { id, ann, bo, .. } = street
+    for signer in [copy ann, copy bo] { signer.send(Server.signing.sign(id, 1, "")) }
+    ann.send(Server.desk.switch(id, humps, true))
+    bo.send(Server.signing.sign(id, street.freeze(), ""))
+    bo.send(Server.signing.withdraw(id, 1))
+    expect names_on(id, 1) == ["Ann"] and names_on(id, 2) == ["Bo"]
+  })
+}
+
+test "neighbors who sign at the same moment each appear once" {
+  play(() => {
+    simulate(only: [], () => {
+      Street { id, bo, cy, di, .. } = elm_street.frozen()
+      signers = [copy bo, cy, di, copy bo]
+      _ = tasks.map_index(4, i => signers[i].post_call(Server.signing.sign(id, 1, "")))
+      expect names_on(id, 1).sorted() == ["Bo", "Cy", "Di"]
+    })
+  })
+}
+
+test "a signature is saved once, even if the server crashes or its disk fails" {
+  play(() => {
+    Street { id, bo, .. } = elm_street.frozen()
+    same_call = bo.with_header("idempotency-key", "signing")
+    _ = simulate(() => same_call.post_call(Server.signing.sign(id, 1, "")))
+    same_call.send(Server.signing.sign(id, 1, ""))
+    expect names_on(id, 1) == ["Bo"]
+  })
+}

@@ -54,6 +54,7 @@ textarea.wording { min-height: 9rem; white-space: pre-wrap }
 dialog.roomy { width: 42rem }
 
 .sign-in { width: 100%; max-width: 24rem; margin-inline: auto }
+dialog:not(.sign-in-again) .sign-in { padding: 0; border: 0; background: none; box-shadow: none }
 .signed-out { visibility: hidden }
 .sign-in-again { width: 26rem; border: 0; background: none; box-shadow: none }
 .sign-in-again[open] { display: grid; gap: 1rem }

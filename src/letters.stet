@@ -8,6 +8,8 @@ pub type Heading = state.Heading
 
 pub type Standing = not_counted | likely | holding_out
 
+pub data NewestVersion { number: Int, signature_count: Int, is_signed_by_me: Bool }
+
 // A letter as one neighbor sees it, in a list or at the top of its screens.
 pub data Overview {
   key id: Text,
@@ -18,6 +20,7 @@ pub data Overview {
   likely: Int,
   my_standing: Standing,
   unanswered: List<Int>,
+  newest: NewestVersion?,
 }
 
 fn overview_of(db: State, user: User, id: Str, letter: Letter) -> Overview {
@@ -36,6 +39,17 @@ fn overview_of(db: State, user: User, id: Str, letter: Letter) -> Overview {
       some(stance) => if stance.would_sign(letter.draft) { :likely } else { :holding_out }
     },
     unanswered: numbers.filter(number => mine?.marks.has(number) != true),
+    newest: newest_of(db, user, id),
+  }
+}
+
+fn newest_of(db: State, user: User, id: Str) -> NewestVersion? {
+  number = db.newest_version(id)
+  if number == 0 { return none }
+  NewestVersion {
+    number,
+    signature_count: db.signatures.count_under((id, number)),
+    is_signed_by_me: db.signatures.has((id, number, user.id)),
   }
 }
 

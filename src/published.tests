@@ -1,8 +1,11 @@
 import test_tabs { css, open_tab }
-import server/scenarios { becomes_true }
+import server/scenarios { becomes_true, wait }
+import ./account { join_by_form }
 import ./desk
-import ./elm_street { humps }
+import ./elm_street { Street, crosswalk, humps }
 import ./main { play }
+import ./marks
+import ./signing { names_on }
 
 with scenarios, test_tabs
 
@@ -38,5 +41,77 @@ test "a reader keeps the words that they opened, and is told of a newer version"
     visitor.click("Read version 2")
     expect visitor.is_visible("Build speed humps.")
     expect visitor.texts(css(".history a")) == ["Version 2", "Version 1"]
+  })
+}
+
+test "a visitor joins from the letter, signs it, and takes their name off again" {
+  play(() => {
+    Street { id, bo, .. } = elm_street.frozen()
+    bo.send(Server.signing.sign(id, 1, "Crossing guard"))
+    tab = open_tab("/read/{id}/1")
+    tab.click("Sign in to add your name")
+    join_by_form(tab, "Ed")
+    tab.type("Street or role (optional)", "Oak Lane")
+    tab.set_network(:lost_reply(1))
+    tab.click("Sign version 1")
+    wait(45s)
+    expect tab.texts(css(".signatures :is(h2, span, small)"))
+      == ["Signed by 2 neighbors", "Bo", "Crossing guard", "Ed", "Oak Lane"]
+
+    tab.click("Take my name off")
+    tab.click("Take it off")
+    expect tab.texts(css(".signatures span")) == ["Bo"]
+  })
+}
+
+test "a signer is told where the version goes against their marks, whatever the draft is now" {
+  play(() => {
+    Street { id, ann, cy, .. } = elm_street.frozen()
+    ann.send(Server.desk.switch(id, humps, true))
+    cy.send(Server.marks.set(id, crosswalk, :unacceptable))
+    tab = cy.open_tab("/letters/{id}")
+    tab.click("Read and sign version 1")
+    expect tab.texts(css(".objections li")) == [
+      "It has “Crosswalk”, which you marked unacceptable.",
+      "It lacks “Humps”, which you marked essential.",
+    ]
+    tab.click("Sign version 1")
+    tab.click("Go to this letter's draft")
+    expect tab.is_visible("1 signature, including yours")
+  })
+}
+
+test "a signature that a freeze overtakes goes on neither version, and its owner is told" {
+  play(() => {
+    street = elm_street.frozen()
+    tab = street.bo.open_tab("/read/{street.id}/1")
+    tab.set_network(:late_request(5s))
+    tab.click("Sign version 1")
+    street.ann.send(Server.desk.switch(street.id, humps, true))
+    street.freeze()
+    expect becomes_true(15s, () => tab.has_text(css("body"), "You haven't signed, because"))
+    wait(10s)  // The page has sent it twice by now, and the slow one has yet to arrive.
+    expect names_on(street.id, each(1, 2)).is_empty()
+  })
+}
+
+test "every screen counts a new version's signatures from none" {
+  play(() => {
+    street = elm_street.frozen()
+    Street { id, ann, bo, cy, .. } = street
+    for signer in [copy ann, copy bo] { signer.send(Server.signing.sign(id, 1, "")) }
+    ann.send(Server.desk.switch(id, humps, true))
+    cy.send(Server.signing.sign(id, street.freeze(), ""))
+
+    tab = bo.open_tab("/")
+    expect tab.texts(css(".badge")) == ["1 signature"]
+    tab.click("Drafts")
+    expect tab.is_visible("Version 2 is ready to sign")
+    tab.click("Elm Street")
+    expect tab.texts(css(".version-link small")) == ["1 signature"]
+    tab.click("Read and sign version 2")
+    expect tab.is_visible("You signed version 1. That doesn't carry over to this one.")
+    expect tab.texts(css(".signatures span")) == ["Cy"]
+    expect tab.texts(css(".history span")) == ["1 signature", "2 signatures"]
   })
 }

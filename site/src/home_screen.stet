@@ -51,5 +51,10 @@ view ListingCard(listing: Listing) {
     <h2><a href="/read/{listing.id}/{listing.number}">{listing.title}</a></h2>
     <small>"To {listing.recipient}"</small>
     <p class="opening">{listing.opening}</p>
+    <div class="row">
+      <span class="badge primary">
+        {listing.signature_count.with_noun("signature", "signatures")}
+      </span>
+    </div>
   </li>
 }

@@ -1,6 +1,7 @@
 // What goes around each screen of a letter that's being written.
+import icons { Icon }
 import router
-import ../../src/letters
+import ../../src/letters { NewestVersion }
 import ./layout { Layout }
 
 pub view LetterLayout(id: Text, children: view()) at "/letters/{id}" in Layout {
@@ -17,6 +18,7 @@ pub view LetterLayout(id: Text, children: view()) at "/letters/{id}" in Layout {
           "Edited by {if @letter.is_editor { "you" } else { @letter.editor }}"
         </p>
       </hgroup>
+      if @letter.newest is some(version) { <VersionLink id={id} version={version}/> }
     </header>
     <nav class="screens" aria-label="This letter">
       <a href="/letters/{id}" aria-current={if @screen == "" { "page" }}>
@@ -30,4 +32,23 @@ pub view LetterLayout(id: Text, children: view()) at "/letters/{id}" in Layout {
     </nav>
     children()
   </main>
+}
+
+view VersionLink(id: Text, version: NewestVersion) {
+  live may_sign = not version.is_signed_by_me
+
+  <div class="row version-link">
+    <small>
+      {version.signature_count.with_noun("signature", "signatures")}
+      if version.is_signed_by_me { ", including yours" }
+    </small>
+    <a class="button" class.primary={@may_sign} href="/read/{id}/{version.number}">
+      <Icon name={icons.signature}/>
+      if @may_sign {
+        "Read and sign version {version.number}"
+      } else {
+        "Read version {version.number}"
+      }
+    </a>
+  </div>
 }

@@ -5,11 +5,15 @@ import icons { Icon }
 import locale
 import widgets/toasts
 import ../../src/published { VersionSummary }
+import ../../src/signing
 import ./layout { Layout }
 import ./letter_sheet { LetterSheet }
+import ./sign_card { SignCard }
+import ./signatures { Signatures }
 
 view ReadScreen(id: Text, number: Int) at "/read/{id}/{number}" in Layout {
   live letter = await Server.published.version(id, number)
+  live position = await Server.signing.my_position(id, number)
   live date = locale.moment_date(@letter.frozen_at, :long)
 
   <title>{@letter.contents.title}</title>
@@ -23,8 +27,11 @@ view ReadScreen(id: Text, number: Int) at "/read/{id}/{number}" in Layout {
       </p>
     }
     <div class="with-sidebar">
-      <LetterSheet contents={@letter.contents} dateline="Open letter · Version {number} · {@date}"/>
+      <LetterSheet contents={@letter.contents} dateline="Open letter · Version {number} · {@date}">
+        <Signatures signers={@letter.signers}/>
+      </LetterSheet>
       <aside class="stack">
+        <SignCard id={id} number={number} is_open={number == @letter.newest} position={@position}/>
         <History id={id} shown={number} history={@letter.history}/>
         <div class="row">
           <button on.click={await copy_link(id, number)}>
@@ -32,6 +39,7 @@ view ReadScreen(id: Text, number: Int) at "/read/{id}/{number}" in Layout {
           </button>
           <button on.click={Window.print()}><Icon name={icons.printer}/>"Print"</button>
         </div>
+        if @position is not none { <a href="/letters/{id}">"Go to this letter's draft"</a> }
       </aside>
     </div>
   </main>
@@ -53,6 +61,7 @@ view History(id: Text, shown: Int, history: [VersionSummary]) {
             </a>
             <small>{locale.moment_date(version.frozen_at)}</small>
           </div>
+          <span>{version.signature_count.with_noun("signature", "signatures")}</span>
         </li>
       }
     </ul>

@@ -2,7 +2,7 @@ import test_tabs { css, open_tab }
 import server/scenarios { becomes_true, wait }
 import ./account { join_by_form }
 import ./desk
-import ./elm_street { Street, crosswalk, humps }
+import ./elm_street { Street, crosswalk, humps, opening }
 import ./main { play }
 import ./marks
 import ./signing { names_on }
@@ -113,5 +113,23 @@ test "every screen counts a new version's signatures from none" {
     expect tab.is_visible("You signed version 1. That doesn't carry over to this one.")
     expect tab.texts(css(".signatures span")) == ["Cy"]
     expect tab.texts(css(".history span")) == ["1 signature", "2 signatures"]
+  })
+}
+
+test "a reader sees what has changed since the version that they signed" {
+  play(() => {
+    street = elm_street.frozen()
+    Street { id, ann, bo, .. } = street
+    bo.send(Server.signing.sign(id, 1, ""))
+    ann.send(Server.desk.switch(id, opening, false))
+    street.freeze()
+    ann.send(Server.desk.switch(id, humps, true))
+    street.freeze()
+    expect open_tab("/read/{id}/3").is_visible("What changed since version 2?")
+
+    tab = bo.open_tab("/read/{id}/3")
+    tab.click("What changed since version 1?")
+    expect tab.texts(css("dialog del")) == ["Cars go too fast."]
+    expect tab.texts(css("dialog ins")) == ["Build speed humps."]
   })
 }

@@ -6,6 +6,7 @@ import locale
 import widgets/toasts
 import ../../src/published { VersionSummary }
 import ../../src/signing
+import ./changes_dialog { ChangesDialog }
 import ./layout { Layout }
 import ./letter_sheet { LetterSheet }
 import ./sign_card { SignCard }
@@ -15,6 +16,10 @@ view ReadScreen(id: Text, number: Int) at "/read/{id}/{number}" in Layout {
   live letter = await Server.published.version(id, number)
   live position = await Server.signing.my_position(id, number)
   live date = locale.moment_date(@letter.frozen_at, :long)
+
+  // The comparison that matters to a reader is with the last version that they signed.
+  live compared_with = @position?.signed.last_where(signed => signed < number) else (number - 1)
+  var is_comparing = false
 
   <title>{@letter.contents.title}</title>
   <main class="flow">
@@ -32,6 +37,11 @@ view ReadScreen(id: Text, number: Int) at "/read/{id}/{number}" in Layout {
       </LetterSheet>
       <aside class="stack">
         <SignCard id={id} number={number} is_open={number == @letter.newest} position={@position}/>
+        if number > 1 {
+          <button on.click={@is_comparing = true}>
+            <Icon name={icons.diff}/>"What changed since version {@compared_with}?"
+          </button>
+        }
         <History id={id} shown={number} history={@letter.history}/>
         <div class="row">
           <button on.click={await copy_link(id, number)}>
@@ -43,6 +53,14 @@ view ReadScreen(id: Text, number: Int) at "/read/{id}/{number}" in Layout {
       </aside>
     </div>
   </main>
+  if @is_comparing {
+    <ChangesDialog
+      id={id}
+      since={@compared_with}
+      contents={@letter.contents}
+      on.close={@is_comparing = false}
+    />
+  }
 }
 
 view History(id: Text, shown: Int, history: [VersionSummary]) {

@@ -1,0 +1,48 @@
+import ./stance { stance_of }
+
+test "it finds two switches that help together, though neither does alone" {
+  both = stance_of(essential: [2], unacceptable: [3])
+  everyone = [copy both, both, stance_of(essential: [3])]
+  expect find(everyone, [1, 3], [1, 2, 3, 4]) == :better([2, 3])
+  expect find(everyone, [1, 2], [1, 2, 3, 4]) == :already_best
+}
+
+test "a tie is no reason to change the draft" {
+  opponents = [stance_of(essential: [1]), stance_of(unacceptable: [1])]
+  expect find(opponents, [1], [1]) == :already_best
+  expect find([], [], []) == :already_best
+}
+
+test "a search that runs out of effort doesn't call the draft the best" {
+  expect find([stance_of(essential: [2])], [1], [1, 2], effort: 0) == :gave_up
+}
+
+type Marks = (Mark?, Mark?, Mark?, Mark?, Mark?)
+
+fn stance_from(marks: Marks) -> Stance {
+  var made = Stance {}
+  for number, mark in [marks.0, marks.1, marks.2, marks.3, marks.4] {
+    if mark is some(given) { made.marks[number] = given }
+  }
+
+  made
+}
+
+// Paragraph 4 can be marked, but isn't available.
+const on_offer: List<Int> = [0, 1, 2, 3]
+
+fn draft_from(bits: Int) -> List<Int> { on_offer.filter(number => ((bits >> number) & 1) == 1) }
+
+test "it does as well as trying every draft" (marks: List<Marks>, bits: u8) {
+  (everyone, draft) = (marks.map(stance_from), draft_from(bits))
+  signers = List.filled_by(16, other => everyone.count(it => it.would_sign(draft_from(other))))
+  match find(everyone, draft, on_offer) {
+    :better(switches) => {
+      suggested = on_offer.filter(number => draft.has(number) != switches.has(number))
+      expect everyone.count(it => it.would_sign(suggested)) == signers.max()
+      expect signers[bits % 16] != signers.max()
+    }
+    :already_best => { expect signers[bits % 16] == signers.max() }
+    :gave_up => { expect false }
+  }
+}

@@ -37,7 +37,8 @@ main { overflow-wrap: anywhere }
 .with-sidebar > .stack { --gap: 1rem }
 @media (min-width: 60rem) {
   .with-sidebar { grid-template-columns: minmax(0, 1fr) 20rem }
-  .with-sidebar > aside { order: 1; position: sticky; top: 4.5rem }
+  .with-sidebar > aside { order: 1; position: sticky; top: 4.5rem; max-height: calc(100dvh - 5.5rem); overflow-y: auto }
+  .with-sidebar > aside > * { flex: none }
 }
 
 .paper {

@@ -19,7 +19,7 @@ pub data Switch {
 
 pub data Forecast { signers: List<Text>, holdouts: List<Text>, switches: List<Switch> }
 
-data Named { name: Text, stance: Stance }
+pub data Named { name: Text, stance: Stance }
 
 export query forecast(user: User, db: State, id: Text) -> Forecast {
   draft = access.letter(db, user, id, :oversee).draft
@@ -38,7 +38,7 @@ export query forecast(user: User, db: State, id: Text) -> Forecast {
   }
 }
 
-fn by_name(db: State, user: User, id: Str) -> List<Named> {
+pub fn by_name(db: State, user: User, id: Str) -> List<Named> {
   neighbors = access.named_stances(db, user, id)
   var everyone = neighbors.map(it => Named { name: account.name_of(db, it.id), stance: it.stance })
   text_order.sort_by(edit everyone, it => it.name)

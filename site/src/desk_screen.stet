@@ -1,6 +1,8 @@
 // The editor's desk.
 import icons { Icon }
 import ../../src/desk
+import ../../src/suggestions
+import ./advice_card { AdviceCard }
 import ./freeze_dialog { FreezeDialog }
 import ./letter_layout { LetterLayout }
 import ./switchboard { Switchboard }
@@ -8,13 +10,14 @@ import ./tally { Tally }
 
 view DeskScreen(id: Text) at "/letters/{id}/desk" in LetterLayout {
   live forecast = await Server.desk.forecast(id)
-  live likely = @forecast.signers.size
+  live advice = await Server.suggestions.advice(id)
+  live counted = @forecast.signers.size + @forecast.holdouts.size
   var is_freezing = false
 
   <div class="with-sidebar">
     <aside class="stack">
       <div class="card stack">
-        <Tally likely={@likely} counted={@likely + @forecast.holdouts.size}/>
+        <Tally likely={@forecast.signers.size} counted={@counted}/>
         <Names label="Likely to sign" names={@forecast.signers} class="signers"/>
         <Names label="Not as it stands" names={@forecast.holdouts} class="holdouts"/>
         <small>"Only you see these names."</small>
@@ -27,6 +30,7 @@ view DeskScreen(id: Text) at "/letters/{id}/desk" in LetterLayout {
           "Freeze for signing"
         </button>
       </div>
+      if @counted > 0 { <AdviceCard letter_id={id} advice={@advice}/> }
     </aside>
     <div class="stack">
       <hgroup>

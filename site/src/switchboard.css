@@ -2,8 +2,7 @@
 label { font-weight: 600 }
 .wording { font-size: 1rem; line-height: 1.45 }
 .left-out :is(label, .wording) { color: var(--muted-foreground) }
-.outcome { display: grid; align-content: start; gap: 0.2rem; font-size: 0.85rem }
-.outcome p { max-height: 6rem; overflow-y: auto }
+.outcome { display: grid; align-content: start; gap: 0.2rem }
 
 @media (min-width: 44rem) {
   .switch-row { grid-template: auto 1fr / minmax(0, 1fr) 14rem }

@@ -1,9 +1,8 @@
 // A switch for each paragraph, beside who it would gain and lose.
-import locale
 import extra/sortable { Sortable }
 import ../../share/order { moved }
 import ../../src/desk { Switch }
-import ./tally { SwingBar }
+import ./tally { Movers, SwingBar }
 
 pub view Switchboard(letter_id: Text, switches: List<Switch>) {
   live scale = switches.map(it => max(it.gained.size, it.lost.size)).max() else 0
@@ -63,10 +62,6 @@ view Outcome(paragraph: Switch, scale: Int) {
       if is_in_draft { "If you cut it" } else { "If you add it" }
     </small>
     <SwingBar gained={gained.size} lost={lost.size} scale={scale}/>
-    if not gained.is_empty() {
-      <p><b class="success">"Gains "</b>{locale.list(gained)}</p>
-    }
-    if not lost.is_empty() { <p><b class="danger">"Loses "</b>{locale.list(lost)}</p> }
-    if gained.is_empty() and lost.is_empty() { <p class="muted">"Nobody moves"</p> }
+    <Movers gained={gained} lost={lost}/>
   </div>
 }

@@ -13,3 +13,6 @@
 .swing i { transition: width 0.3s }
 .loss { background: var(--destructive) }
 .gain { background: var(--success-mark) }
+
+.movers { display: grid; gap: 0.25rem; font-size: 0.85rem }
+.movers p { max-height: 6rem; overflow-y: auto }

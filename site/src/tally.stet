@@ -1,4 +1,5 @@
 // The drawings of a draft's support.
+import locale
 
 // A dot for each neighbor is easy to count, until there are too many to fit.
 const max_dots = 100
@@ -31,5 +32,15 @@ pub view SwingBar(gained: Int, lost: Int, scale: Int) {
     <span class.success={gained > 0}>
       if gained > 0 { "+{gained}" } else { "0" }
     </span>
+  </div>
+}
+
+pub view Movers(gained: [Text], lost: [Text]) {
+  <div class="movers">
+    if not gained.is_empty() {
+      <p><b class="success">"Gains "</b>{locale.list(gained)}</p>
+    }
+    if not lost.is_empty() { <p><b class="danger">"Loses "</b>{locale.list(lost)}</p> }
+    if gained.is_empty() and lost.is_empty() { <p class="muted">"Nobody moves"</p> }
   </div>
 }

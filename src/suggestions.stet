@@ -1,0 +1,52 @@
+// Offers the editor a draft that more neighbors would sign.
+import server/backend { User }
+import ./access
+import ./common_ground
+import ./desk
+import ./state { State }
+
+pub data Change { key number: Int, topic: Text, is_addition: Bool }
+
+// `likely` is how many would sign once all of the changes are made.
+pub data Suggestion { changes: List<Change>, likely: Int, gained: List<Text>, lost: List<Text> }
+
+pub type Advice = consider(Suggestion) | already_best | nothing_found
+
+export query advice(user: User, db: State, id: Text) -> Advice {
+  draft = access.letter(db, user, id, :oversee).draft
+  available = access.paragraph_numbers(db, user, id)
+  switches = match common_ground.find(access.unnamed_stances(db, user, id), draft, available) {
+    :better(found) => found
+    :already_best => return :already_best
+    :gave_up => return :nothing_found
+  }
+
+  // A blank page offends nobody, but it isn't a letter.
+  suggested = available.filter(number => draft.has(number) != switches.has(number))
+  if suggested.is_empty() { return :nothing_found }
+
+  everyone = desk.by_name(db, user, id)
+  :consider(Suggestion {
+    changes: switches.map(number => Change {
+      number,
+      topic: access.paragraph(db, user, id, number).topic,
+      is_addition: suggested.has(number),
+    }),
+    likely: everyone.count(it => it.stance.would_sign(suggested)),
+    gained: signing_only(everyone, suggested, and_not: draft),
+    lost: signing_only(everyone, draft, and_not: suggested),
+  })
+}
+
+fn signing_only(everyone: [desk.Named], draft: [Int], and_not: [Int]) -> List<Text> {
+  signers = everyone.filter(it => it.stance.would_sign(draft) and not it.stance.would_sign(and_not))
+  signers.map(it => it.name)
+}
+
+// Makes all of the switches together, so that nobody sees a draft that's halfway there.
+export mutation adopt(user: User, edit db: State, id: Text, changes: List<Change>) {
+  _ = access.letter(db, user, id, :shape)
+  for change in changes {
+    desk.switch(user, edit db, id, change.number, change.is_addition)
+  }
+}

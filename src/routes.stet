@@ -11,6 +11,7 @@ import ./paragraphs
 import ./people
 import ./published
 import ./reset
+import ./roll
 import ./signing
 import ./state { database }
 import ./suggestions
@@ -33,6 +34,7 @@ pub fn add(edit router: backend.Router) {
   people.add_routes(edit router)
   published.add_routes(edit router)
   reset.add_routes(edit router)
+  roll.add_routes(edit router)
   signing.add_routes(edit router)
   suggestions.add_routes(edit router)
   backend.add_sign_out(edit router, database)

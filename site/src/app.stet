@@ -11,6 +11,7 @@ import ./letters_screen
 import ./people_screen
 import ./read_screen
 import ./reset_screens
+import ./roll_screen
 import ./sign_in { SignInForm }
 
 // The page's settings, which an ordinary app leaves as they are.

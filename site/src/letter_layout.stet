@@ -6,7 +6,6 @@ import ./layout { Layout }
 
 pub view LetterLayout(id: Text, children: view()) at "/letters/{id}" in Layout {
   live letter = await Server.letters.overview(id)
-  live screen = router.segments().get(2) else ""
 
   <title>{@letter.heading.title}</title>
   <main class="flow">
@@ -20,18 +19,25 @@ pub view LetterLayout(id: Text, children: view()) at "/letters/{id}" in Layout {
       </hgroup>
       if @letter.newest is some(version) { <VersionLink id={id} version={version}/> }
     </header>
-    <nav class="screens" aria-label="This letter">
-      <a href="/letters/{id}" aria-current={if @screen == "" { "page" }}>
-        "Read and mark"
-      </a>
-      if @letter.is_editor {
-        <a href="/letters/{id}/desk" aria-current={if @screen == "desk" { "page" }}>
-          "Editor's desk"
-        </a>
-      }
-    </nav>
+    if @letter.is_editor { <EditorScreens id={id}/> }
     children()
   </main>
+}
+
+view EditorScreens(id: Text) {
+  live screen = router.segments().get(2) else ""
+
+  <nav class="screens" aria-label="This letter">
+    <a href="/letters/{id}" aria-current={if @screen == "" { "page" }}>
+      "Read and mark"
+    </a>
+    <a href="/letters/{id}/desk" aria-current={if @screen == "desk" { "page" }}>
+      "Editor's desk"
+    </a>
+    <a href="/letters/{id}/neighbors" aria-current={if @screen == "neighbors" { "page" }}>
+      "Who stands where"
+    </a>
+  </nav>
 }
 
 view VersionLink(id: Text, version: NewestVersion) {

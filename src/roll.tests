@@ -1,0 +1,23 @@
+import test_tabs { css, in_row }
+import server/scenarios
+import ./elm_street { Street, crosswalk }
+import ./main { play }
+import ./marks
+import ./signing
+
+with scenarios
+
+test "the editor sees what each neighbor needs, and nobody else does" with test_tabs {
+  play(() => {
+    Street { id, ann, bo, di, .. } = elm_street.frozen()
+    di.send(Server.marks.set(id, crosswalk, :unacceptable))
+    bo.send(Server.signing.sign(id, 1, ""))
+    tab = ann.open_tab("/letters/{id}")
+    tab.click("Who stands where")
+    expect tab.texts(in_row("Ann", css("td"))) == ["Ann", "Likely", "", "", "0", "Not yet"]
+    expect tab.texts(in_row("Bo", css("td"))) == ["Bo", "Likely", "", "", "1", "Signed"]
+    expect tab.texts(in_row("Di", css("td")))
+      == ["Di", "Wouldn't sign", "¶3 Humps, ¶4 Parking", "¶2 Crosswalk", "1", "Not yet"]
+    expect bo.send(Server.roll.list(id)) fails e and e.kind is :forbidden
+  })
+}

@@ -52,7 +52,7 @@ type Search {
 fn Search.settle(edit self, group: [Int], undecided: [Int]) {
   if group.size <= @to_beat or @effort_left < 0 { return }
   number = undecided.first() else {
-    (@best, @to_beat) = (group, group.size)
+    (@best, @to_beat) = (copy group, group.size)
     return
   }
 

@@ -35,7 +35,7 @@ The brief is silent on these. Each says what the app does for now.
 - Visitors see nothing of a letter but what was frozen, and who signed it.
 
 ## Other rules
-- A letter takes up to 60 paragraphs, and one neighbor may propose 20 of them. Its editor has no limit of their own.
+- A letter takes up to 60 paragraphs, not counting those set aside. One neighbor may propose 20 in all. Its editor has no limit of their own.
 - Proposing a paragraph doesn't mark it, and a paragraph that someone hasn't answered doesn't keep them from counting.
 - "The rest are fine" answers just the paragraphs that were on the screen, and never replaces a mark.
 - A new paragraph starts out of the draft, and last in order. One that's switched out and back in keeps its place.
@@ -43,3 +43,6 @@ The brief is silent on these. Each says what the app does for now.
 - Only a letter's newest version takes signatures. Earlier ones stay public, each with its own.
 - Any neighbor may sign, even one who marked nothing. If the version goes against their marks, they're told so first, and may still sign.
 - Names are listed in the order that they were signed.
+- Other wording for a paragraph is a new paragraph, with no marks.
+- A paragraph that's out of the draft can be set aside by its author or the editor, and brought back only by whoever did that. It's then shown only to those two, and to those who insist on it, who aren't likely signers until they change that mark.
+- The desk suggests the draft with the most likely signers, unless that's an empty one. On a very tangled letter it suggests the best that a bounded search found.

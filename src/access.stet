@@ -6,6 +6,8 @@ import server/private_rows
 import ./stance { Stance }
 import ./state { Letter, Paragraph, Signature, State, Version }
 
+// ## Letters
+
 pub fn is_editor(user: User, letter: Letter) -> Bool { letter.editor_id == user.id }
 
 // The letters that a neighbor may read, with their ids, newest first.
@@ -29,13 +31,36 @@ pub fn letter(db: State, user: User, id: Str, action: Action) -> Letter {
   saved
 }
 
-// A letter's paragraphs, with their numbers, in the editor's order. Those that the editor hasn't
-// placed yet come last.
+// ## Paragraphs
+
+// The paragraphs that haven't been set aside, with their numbers, in the editor's order. Those that
+// the editor hasn't placed yet come last.
 pub fn paragraphs(db: State, user: User, letter_id: Str) -> List<(Int, Paragraph)> {
   order = letter(db, user, letter_id, :read).order
-  numbered = db.paragraphs.all().under(letter_id).map(row => (row.key().1, row.value()))
-  numbered.sorted_by(((number, _)) => order.find(number) else order.size)
+  open = all_paragraphs(db, letter_id).filter(((_, it)) => it.set_aside_by is none)
+  open.sorted_by(((number, _)) => order.find(number) else order.size)
 }
+
+// One that's set aside is shown only to the editor, its author, and those who still insist on it.
+pub fn set_aside_paragraphs(db: State, user: User, letter_id: Str) -> List<(Int, Paragraph)> {
+  parent = letter(db, user, letter_id, :read)
+  mine = own_stance(db, user, letter_id) else Stance {}
+  all_paragraphs(db, letter_id).filter(((number, it)) => {
+    concerns_them = may_set_aside(user, parent, it) or mine.marks.get(number) == some(:essential)
+    it.set_aside_by is not none and concerns_them
+  })
+}
+
+fn all_paragraphs(db: State, letter_id: Str) -> List<(Int, Paragraph)> {
+  db.paragraphs.all().under(letter_id).map(row => (row.key().1, row.value()))
+}
+
+pub fn may_set_aside(user: User, parent: Letter, saved: Paragraph) -> Bool {
+  is_editor(user, parent) or saved.author_id == user.id
+}
+
+// So an author can't undo the editor's decision, and the editor can't undo an author's.
+pub fn may_bring_back(user: User, saved: Paragraph) -> Bool { saved.set_aside_by == user.id }
 
 pub fn paragraph_numbers(db: State, user: User, letter_id: Str) -> List<Int> {
   paragraphs(db, user, letter_id).map(((number, _)) => number)
@@ -46,6 +71,8 @@ pub fn paragraph(db: State, user: User, letter_id: Str, number: Int) -> Paragrap
   db.paragraphs.get((letter_id, number))
     else fail calls.not_found("This letter has no such paragraph.")
 }
+
+// ## Marks
 
 // Returns none if they haven't weighed in on this letter.
 pub fn own_stance(db: State, user: User, letter_id: Str) -> Stance? {

@@ -1,5 +1,6 @@
 // The editor's desk, where paragraphs are switched in and out with the names of who that would
 // gain and lose.
+import calls
 import extra/text_order
 import server/backend { User }
 import ../share/order { moved }
@@ -52,8 +53,12 @@ fn moved_by(everyone: [Named], draft: [Int], number: Int, effect: Effect) -> Lis
 // This takes the switch's new position, so a screen that's out of date can't flip it back.
 export mutation switch(user: User, edit db: State, id: Text, number: Int, is_in_draft: Bool) {
   var letter = access.letter(db, user, id, :shape)
-  _ = access.paragraph(db, user, id, number)
+  paragraph = access.paragraph(db, user, id, number)
   if letter.draft.has(number) == is_in_draft { return }
+  if is_in_draft and paragraph.set_aside_by is not none {
+    fail calls.invalid("That paragraph has been set aside, so it can't go in the letter.")
+  }
+
   letter.draft = stance.switched(letter.draft, number)
   db.letters.put(id, letter)
 }

@@ -1,4 +1,5 @@
 // A neighbor's marks on a letter's paragraphs.
+import calls
 import server/backend { User }
 import server/private_rows { Private }
 import ./access
@@ -7,6 +8,10 @@ import ./state { State }
 
 export mutation set(user: User, edit db: State, id: Text, number: Int, mark: Mark) {
   var stance = stance_to_change(db, user, id, [number])
+  if mark == :essential and access.paragraph(db, user, id, number).set_aside_by is not none {
+    fail calls.invalid("That paragraph has been set aside, so it can't go in the letter.")
+  }
+
   stance.marks[number] = mark
   db.stances.put((id, user.id), Private(user.id, stance))
 }

@@ -16,15 +16,19 @@ const max_per_neighbor = 20
 // How many neighbors feel strongly about a paragraph, and how many switching it would move.
 pub data Support { essential: Int, unacceptable: Int, gained: Int, lost: Int }
 
+pub type Place = in_draft | left_out | set_aside
+
 pub data Proposal {
   key number: Int,
   topic: Text,
   wording: Text,
   author: Text,
-  is_in_draft: Bool,
+  place: Place,
   support: Support,
   my_mark: Mark?,
   is_my_obstacle: Bool,
+  may_set_aside: Bool,
+  may_bring_back: Bool,
 }
 
 export query list(user: User, db: State, id: Text) -> List<Proposal> {
@@ -32,16 +36,25 @@ export query list(user: User, db: State, id: Text) -> List<Proposal> {
   everyone = access.unnamed_stances(db, user, id)
   mine = access.own_stance(db, user, id) else Stance {}
   my_obstacles = mine.obstacles(letter.draft)
-  access.paragraphs(db, user, id).map(((number, paragraph)) => Proposal {
+  visible = access.paragraphs(db, user, id) + access.set_aside_paragraphs(db, user, id)
+  visible.map(((number, paragraph)) => Proposal {
     number,
     topic: paragraph.topic,
     wording: paragraph.wording,
     author: account.name_of(db, paragraph.author_id),
-    is_in_draft: letter.draft.has(number),
+    place: place_of(paragraph.set_aside_by is not none, letter.draft.has(number)),
     support: support_for(everyone, letter.draft, number),
     my_mark: mine.marks.get(number),
     is_my_obstacle: my_obstacles.has(number),
+    may_set_aside: access.may_set_aside(user, letter, paragraph),
+    may_bring_back: access.may_bring_back(user, paragraph),
   })
+}
+
+table place_of(is_set_aside: Bool, is_in_draft: Bool) -> Place {
+  _     | true  => :in_draft
+  true  | false => :set_aside
+  false | false => :left_out
 }
 
 fn support_for(everyone: [Stance], draft: [Int], number: Int) -> Support {
@@ -62,9 +75,8 @@ export mutation propose(
   wording: Wording,
 ) -> Int {
   letter = access.letter(db, user, id, :contribute)
-  earlier = access.paragraphs(db, user, id).map(((_, paragraph)) => paragraph)
-  check_room(earlier)
-  own_count = earlier.count(paragraph => paragraph.author_id == user.id)
+  check_room(db, user, id)
+  own_count = db.paragraphs.all().under(id).values().count(it => it.author_id == user.id)
   if own_count >= max_per_neighbor and not access.is_editor(user, letter) {
     fail calls.invalid(
       "You've proposed {max_per_neighbor} paragraphs, which is one neighbor's share."
@@ -76,8 +88,35 @@ export mutation propose(
   number
 }
 
-fn check_room(paragraphs: [Paragraph]) {
-  if paragraphs.size >= max_per_letter {
+export mutation set_aside(user: User, edit db: State, id: Text, number: Int) {
+  letter = access.letter(db, user, id, :contribute)
+  paragraph = access.paragraph(db, user, id, number)
+  if not access.may_set_aside(user, letter, paragraph) {
+    fail calls.forbidden("Only its author or the editor can set a paragraph aside.")
+  }
+
+  if letter.draft.has(number) {
+    fail calls.invalid("That paragraph is in the draft. The editor has to cut it first.")
+  }
+
+  if paragraph.set_aside_by is not none { return }
+  db.paragraphs.put((id, number), Paragraph { ..paragraph, set_aside_by: user.id })
+}
+
+export mutation bring_back(user: User, edit db: State, id: Text, number: Int) {
+  _ = access.letter(db, user, id, :contribute)
+  paragraph = access.paragraph(db, user, id, number)
+  if paragraph.set_aside_by is none { fail calls.invalid("That paragraph isn't set aside.") }
+  if not access.may_bring_back(user, paragraph) {
+    fail calls.forbidden("Only the person who set a paragraph aside can bring it back.")
+  }
+
+  check_room(db, user, id)
+  db.paragraphs.put((id, number), Paragraph { ..paragraph, set_aside_by: none })
+}
+
+fn check_room(db: State, user: User, id: Str) {
+  if access.paragraphs(db, user, id).size >= max_per_letter {
     fail calls.invalid("This letter already has {max_per_letter} paragraphs to choose from.")
   }
 }

@@ -1,8 +1,12 @@
 import tasks
-import test_tabs { css }
+import test_tabs { css, in_row }
 import server/scenarios { anonymous, wait }
-import ./elm_street
+import ./desk
+import ./elm_street { Street, crosswalk, humps, parking }
 import ./main { play }
+import ./suggestions
+import ./roll
+import ./marks
 
 with scenarios
 
@@ -65,5 +69,60 @@ test "proposing takes an account, and a letter that exists" {
       and e.kind is :signed_out
     expect street.bo.send(Server.paragraphs.propose("nope", "Trees", "Plant some.")) fails e
       and e.message == "There's no such letter."
+  })
+}
+
+test "other wording starts from the original, and takes none of its marks" with test_tabs {
+  play(() => {
+    Street { id, bo, .. } = elm_street.drafted()
+    tab = bo.open_tab("/letters/{id}")
+    tab.click("More for Humps")
+    tab.click("Propose other wording")
+    expect tab.value("Paragraph") == "Build speed humps."
+    tab.type("Short label", "One hump")
+    tab.type("Paragraph", "Build one speed hump.")
+    tab.click("Propose it")
+    expect tab.texts(in_row("¶5 One hump", css(".counts")))
+      == ["Essential to 0 · Unacceptable to 0"]
+    expect tab.is_visible("Build speed humps.")
+  })
+}
+
+test "setting a paragraph aside doesn't make likely signers of those who insist on it"
+    with test_tabs {
+  play(() => {
+    Street { id, ann, bo, cy, .. } = elm_street.drafted()
+    editor = ann.open_tab("/letters/{id}")
+    editor.click("More for Humps")
+    editor.click("Set it aside")
+    expect ann.send(Server.desk.forecast(id)).signers == ["Ann", "Bo"]
+    expect ann.send(Server.suggestions.advice(id)) == :already_best
+    expect ann.send(Server.roll.list(id)).any(entry => entry.to_add == "¶3 Humps (set aside)")
+    expect not bo.open_tab("/letters/{id}").received_text().contains("Build speed humps.")
+
+    insister = cy.open_tab("/letters/{id}")
+    insister.click(in_row("Build speed humps.", "Fine either way"))
+    expect insister.is_visible("You count as a likely signer")
+
+    editor.click("More for Humps")
+    editor.click("Bring it back")
+    expect bo.send(Server.paragraphs.list(id))[2].my_mark == :unacceptable
+  })
+}
+
+test "who may set a paragraph aside, and what can't be done with it then" {
+  play(() => {
+    Street { id, ann, bo, cy, di } = elm_street.drafted()
+    expect bo.send(Server.paragraphs.set_aside(id, humps)) fails e and e.kind is :forbidden
+    expect bo.send(Server.paragraphs.set_aside(id, crosswalk)) fails e
+      and e.message.contains("cut it first")
+
+    cy.send(Server.paragraphs.set_aside(id, humps))
+    for number in [humps, parking] { ann.send(Server.paragraphs.set_aside(id, number)) }
+    expect ann.send(Server.paragraphs.bring_back(id, humps)) fails e and e.kind is :forbidden
+    expect di.send(Server.paragraphs.bring_back(id, parking)) fails e and e.kind is :forbidden
+    expect ann.send(Server.desk.switch(id, humps, true)) fails e and e.message.contains("set aside")
+    expect bo.send(Server.marks.set(id, humps, :essential)) fails e
+      and e.message.contains("set aside")
   })
 }

@@ -21,8 +21,12 @@ pub Entry is fields.Fields
 
 export query list(user: User, db: State, id: Text) -> List<Entry> {
   draft = access.letter(db, user, id, :oversee).draft
-  labels =
-    Map.of(access.paragraphs(db, user, id), ((number, it)) => (number, "¶{number} {it.topic}"))
+  var labels = Map<Int, Text>()
+  for (number, it) in access.paragraphs(db, user, id) { labels[number] = "¶{number} {it.topic}" }
+  for (number, it) in access.set_aside_paragraphs(db, user, id) {
+    labels[number] = "¶{number} {it.topic} (set aside)"
+  }
+
   access.named_stances(db, user, id).map(neighbor => {
     obstacles = neighbor.stance.obstacles(draft)
     Entry {

@@ -16,10 +16,19 @@ pub fn only_own_letters(before: State, after: State, user_id: Str) -> Bool {
 }
 
 pub fn paragraphs_keep_their_words(before: State, after: State, user_id: Str) -> Bool {
-  after.paragraphs.all_changes(before.paragraphs, (_, old_paragraph, new_paragraph) => {
-    paragraph = new_paragraph else return false
-    old_paragraph is none and paragraph.author_id == user_id
-  })
+  after.paragraphs.all_changes(
+    before.paragraphs,
+    ((letter_id, _), old_paragraph, new_paragraph) => {
+      paragraph = new_paragraph else return false
+      previous = old_paragraph else return paragraph.author_id == user_id
+      may_set_aside =
+        previous.author_id == user_id or before.letters.get(letter_id)?.editor_id == user_id
+      may_set_aside
+        and paragraph.author_id == previous.author_id
+        and paragraph.topic == previous.topic
+        and paragraph.wording == previous.wording
+    },
+  )
 }
 
 pub fn only_own_marks(before: State, after: State, user_id: Str) -> Bool {

@@ -35,7 +35,8 @@ pub type Wording = Text
     "Write a paragraph of up to 1,500 characters."
 
 // `topic` is what neighbors call it while they're drafting. Only `wording` goes in the letter.
-pub data Paragraph { author_id: Text, topic: Topic, wording: Wording }
+// People's marks refer to a paragraph, so one that's unwanted is set aside instead of deleted.
+pub data Paragraph { author_id: Text, topic: Topic, wording: Wording, set_aside_by: Text? = none }
 
 // All the words that a signer puts their name to.
 pub data Contents { title: Text, recipient: Text, paragraphs: List<Text> }

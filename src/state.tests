@@ -66,6 +66,12 @@ test "a paragraph is its author's own, and its words never change" {
   expect not is_allowed(anyone, db => db.paragraphs.remove(("elm", 1)))
 }
 
+test "only its author or the editor sets a paragraph aside" {
+  user_id = each("ann", "bo", "cy")
+  aside = Paragraph { ..paragraph_by("bo"), set_aside_by: user_id }
+  expect is_allowed(user_id, db => db.paragraphs.put(("elm", 1), aside)) == (user_id != "cy")
+}
+
 test "nobody makes, changes or removes another's marks" {
   easy = stance_of(fine: [1])
   expect is_allowed("bo", db => db.stances.put(("elm", "bo"), Private("bo", easy)))

@@ -1,7 +1,7 @@
 // Where every neighbor reads a letter's paragraphs and has their say.
 import icons { Icon }
 import ../../src/letters
-import ../../src/paragraphs { Proposal }
+import ../../src/paragraphs { Place, Proposal }
 import ./letter_layout { LetterLayout }
 import ./my_standing { MyStanding }
 import ./proposal_card { ProposalCard }
@@ -31,13 +31,22 @@ view DraftScreen(id: Text) at "/letters/{id}" in LetterLayout {
           "Propose a paragraph"
         </button>
       </div>
-      <Proposals letter_id={id} all={@proposals} in_draft={true}>
+      <Proposals letter_id={id} all={@proposals} place={:in_draft}>
         "The editor hasn't put anything in the draft yet."
       </Proposals>
       <h2 class="later">"Proposed, but not in the draft"</h2>
-      <Proposals letter_id={id} all={@proposals} in_draft={false}>
+      <Proposals letter_id={id} all={@proposals} place={:left_out}>
         "Is something missing? Propose a paragraph."
       </Proposals>
+      if @proposals.any(proposal => proposal.place == :set_aside) {
+        <hgroup class="later">
+          <h2>"Set aside"</h2>
+          <p>
+            "These can't go in the letter, so anyone who still insists on one isn't a likely signer."
+          </p>
+        </hgroup>
+        <Proposals letter_id={id} all={@proposals} place={:set_aside}/>
+      }
     </div>
   </div>
   if @is_proposing {
@@ -46,14 +55,14 @@ view DraftScreen(id: Text) at "/letters/{id}" in LetterLayout {
 }
 
 // `children` is what to say if there are none.
-view Proposals(letter_id: Text, all: [Proposal], in_draft: Bool, children: view()) {
-  live shown = all.filter(proposal => proposal.is_in_draft == in_draft)
+view Proposals(letter_id: Text, all: [Proposal], place: Place, children: view()) {
+  live shown = all.filter(proposal => proposal.place == place)
   live scale = all.map(it => max(it.support.gained, it.support.lost)).max() else 0
 
   if @shown.is_empty() {
     <p class="empty">children()</p>
   } else {
-    <ol class="paper" class.left-out={not in_draft}>
+    <ol class="paper" class.left-out={place != :in_draft}>
       for proposal in @shown {
         <ProposalCard letter_id={letter_id} proposal={proposal} scale={@scale}/>
       }

@@ -38,7 +38,7 @@ view Obstacles(proposals: [Proposal]) {
   <ul class="obstacles">
     for proposal in proposals if proposal.is_my_obstacle {
       <li>
-        if proposal.is_in_draft { "It has " } else { "It lacks " }
+        if proposal.place == :in_draft { "It has " } else { "It lacks " }
         <a href="#paragraph-{proposal.number}">"¶{proposal.number} {proposal.topic}"</a>
       </li>
     }

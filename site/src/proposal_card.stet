@@ -1,6 +1,9 @@
 // One paragraph, as a neighbor sees it.
+import icons { Icon }
+import widgets/menus
 import ../../src/paragraphs { Proposal }
 import ./mark_buttons { MarkButtons }
+import ./propose_dialog { ProposeDialog }
 import ./tally { SwingBar }
 
 pub view ProposalCard(letter_id: Text, proposal: Proposal, scale: Int) {
@@ -14,16 +17,43 @@ pub view ProposalCard(letter_id: Text, proposal: Proposal, scale: Int) {
       <small class="end counts">
         "Essential to {support.essential} · Unacceptable to {support.unacceptable}"
       </small>
+      <ProposalMenu letter_id={letter_id} proposal={proposal}/>
     </div>
     <p class="wording">{proposal.wording}</p>
     <div class="row">
       <MarkButtons letter_id={letter_id} proposal={proposal}/>
       <div class="end forecast">
         <small>
-          if proposal.is_in_draft { "Signers if cut" } else { "Signers if added" }
+          if proposal.place == :in_draft { "Signers if cut" } else { "Signers if added" }
         </small>
         <SwingBar gained={support.gained} lost={support.lost} scale={scale}/>
       </div>
     </div>
   </li>
+}
+
+view ProposalMenu(letter_id: Text, proposal: Proposal) {
+  var is_rewording = false
+
+  <menus.Menu class="ghost icon small more" aria-label="More for {proposal.topic}">
+    view label() { <Icon name={icons.ellipsis}/> }
+    <menus.MenuItem on.click={@is_rewording = true}>"Propose other wording"</menus.MenuItem>
+    if proposal.may_set_aside and proposal.place == :left_out {
+      <menus.MenuItem on.click={Server.paragraphs.set_aside(letter_id, proposal.number)}>
+        "Set it aside"
+      </menus.MenuItem>
+    }
+    if proposal.may_bring_back {
+      <menus.MenuItem on.click={Server.paragraphs.bring_back(letter_id, proposal.number)}>
+        "Bring it back"
+      </menus.MenuItem>
+    }
+  </menus.Menu>
+  if @is_rewording {
+    <ProposeDialog
+      letter_id={letter_id}
+      wording={proposal.wording}
+      on.close={@is_rewording = false}
+    />
+  }
 }

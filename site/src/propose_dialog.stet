@@ -4,7 +4,8 @@ import widgets/toasts
 import ../../src/paragraphs
 import ./layout { Field }
 
-pub view ProposeDialog(letter_id: Text, on.close) {
+// `wording` is the text to start from.
+pub view ProposeDialog(letter_id: Text, wording: Str = "", on.close) {
   <dialog.Dialog aria-label="New paragraph" class="roomy" on.close={on.close()}>
     <form
       on.submit={
@@ -21,7 +22,9 @@ pub view ProposeDialog(letter_id: Text, on.close) {
       </hgroup>
       <Field label="Short label" name="topic" placeholder="Raised crosswalk" required/>
       <div>
-        <label>"Paragraph" <textarea class="wording" name="wording" required></textarea></label>
+        <label>
+          "Paragraph" <textarea class="wording" name="wording" value={wording} required></textarea>
+        </label>
       </div>
       <footer>
         <button type="button" on.click={on.close()}>"Cancel"</button>

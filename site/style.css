@@ -41,6 +41,9 @@ main { overflow-wrap: anywhere }
   .with-sidebar > aside > * { flex: none }
 }
 
+/* These fieldsets are only there to disable a sent letter's controls. */
+fieldset:is(.stack, .with-sidebar) { min-width: 0; padding: 0; border: 0 }
+
 .paper {
   margin: 0;
   padding: 0;

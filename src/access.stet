@@ -16,18 +16,22 @@ pub fn letters(db: State, _user: User) -> List<(Text, Letter)> {
 }
 
 // To `contribute` is to propose, mark or sign, and to `oversee` is to see who marked what.
-pub type Action = read | contribute | oversee | shape
+pub type Action = read | contribute | oversee | shape | send
 
-table refusal(action: Action, as_editor: Bool) -> Str? {
-  :oversee | false => "Only this letter's editor can see who marked what."
-  :shape   | false => "Only this letter's editor can do that."
-  _        | _     => none
+table refusal(action: Action, as_editor: Bool, is_sent: Bool) -> Str? {
+  :oversee              | false | _    => "Only this letter's editor can see who marked what."
+  :shape or :send       | false | _    => "Only this letter's editor can do that."
+  :contribute or :shape | _     | true => "This letter has been sent, so it's closed."
+  _                     | _     | _    => none
 }
 
 // Returns the letter if the user may do `action` to it. Otherwise the page shows why they may not.
 pub fn letter(db: State, user: User, id: Str, action: Action) -> Letter {
   saved = db.letters.get(id) else fail calls.not_found("There's no such letter.")
-  if refusal(action, is_editor(user, saved)) is some(reason) { fail calls.forbidden(reason) }
+  if refusal(action, is_editor(user, saved), saved.sent_at is not none) is some(reason) {
+    fail calls.forbidden(reason)
+  }
+
   saved
 }
 

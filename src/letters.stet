@@ -1,5 +1,6 @@
-// Starting a letter, and finding the ones that are being written.
-import server/backend { Tx, User }
+// Starting a letter, finding the ones that are being written, and recording that one was sent.
+import calls { Edit }
+import server/backend { Now, Tx, User }
 import ./access
 import ./account
 import ./state { Letter, State }
@@ -21,6 +22,7 @@ pub data Overview {
   my_standing: Standing,
   unanswered: List<Int>,
   newest: NewestVersion?,
+  sent_at: Moment?,
 }
 
 fn overview_of(db: State, user: User, id: Str, letter: Letter) -> Overview {
@@ -40,6 +42,7 @@ fn overview_of(db: State, user: User, id: Str, letter: Letter) -> Overview {
     },
     unanswered: numbers.filter(number => mine?.marks.has(number) != true),
     newest: newest_of(db, user, id),
+    sent_at: letter.sent_at,
   }
 }
 
@@ -66,4 +69,32 @@ export mutation start(user: User, edit db: State, edit tx: Tx, heading: Heading)
   id = tx.new_id()
   db.letters.insert(id, Letter { editor_id: user.id, heading })
   id
+}
+
+// Versions that are already frozen keep the title and the recipient that they were signed with.
+export mutation edit_heading(
+  user: User,
+  edit db: State,
+  id: Text,
+  heading: Edit<Heading>,
+) -> Heading {
+  var letter = access.letter(db, user, id, :shape)
+  letter.heading = heading.over(letter.heading)
+  db.letters.put(id, letter)
+  letter.heading
+}
+
+// The editor delivers the letter themselves. `number` is the version that they say they delivered.
+export mutation mark_sent(user: User, edit db: State, now: Now, id: Text, number: Int) {
+  letter = access.letter(db, user, id, :send)
+  if number == 0 or number != db.newest_version(id) {
+    fail calls.invalid("Only the newest frozen version can be marked as sent.")
+  }
+
+  if letter.sent_at is none { db.letters.put(id, Letter { ..letter, sent_at: now }) }
+}
+
+export mutation reopen(user: User, edit db: State, id: Text) {
+  letter = access.letter(db, user, id, :send)
+  db.letters.put(id, Letter { ..letter, sent_at: none })
 }

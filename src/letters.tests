@@ -1,7 +1,12 @@
-import test_tabs { css, open_tab }
+import test_tabs { css, in_row, open_tab }
 import server/scenarios { anonymous }
 import ./account { join_by_form, joined }
+import ./elm_street { Street, humps }
 import ./main { play }
+import ./signing
+import ./marks
+import ./desk
+import ./paragraphs
 
 with scenarios
 
@@ -35,5 +40,65 @@ test "neighbors see each other's letters, newest first, and visitors don't" with
     expect tab.texts(css(".letter-card h2")) == ["Buses", "Trees"]
     expect tab.texts(css(".editor")) == ["Edited by you", "Edited by ann"]
     expect anonymous().send(Server.letters.list()) fails e and e.kind is :signed_out
+  })
+}
+
+test "a new title doesn't reach a version that's already frozen" with test_tabs {
+  play(() => {
+    Street { id, ann, bo, .. } = elm_street.frozen()
+    tab = ann.open_tab("/letters/{id}")
+    tab.click("Manage")
+    tab.click("Edit the title and note")
+    tab.type("Title", "Close Elm Street")
+    tab.click("Save")
+    expect tab.texts(css("h1")) == ["Close Elm Street"]
+    expect open_tab("/read/{id}/1").texts(css("h1")) == ["Elm Street"]
+
+    heading = bo.send(Server.letters.overview(id)).heading
+    change = Edit.of(heading, Heading { ..heading, title: "Mine now" })
+    expect bo.send(Server.letters.edit_heading(id, change)) fails e and e.kind is :forbidden
+  })
+}
+
+test "the editor marks a letter as sent, and can reopen it" with test_tabs {
+  play(() => {
+    Street { id, ann, bo, .. } = elm_street.frozen()
+    tab = ann.open_tab("/letters/{id}")
+    tab.click("Manage")
+    tab.click("Mark version 1 as sent")
+    tab.click("Mark as sent")
+    expect tab.is_disabled(in_row("¶3 Humps", "Essential"))
+    reader = bo.open_tab("/read/{id}/1")
+    expect reader.is_visible("The editor marked this letter as sent on March 1, 2027.")
+    expect not reader.is_visible("Sign version 1")
+
+    tab.click("Manage")
+    tab.click("Reopen the letter")
+    bo.send(Server.signing.sign(id, 1, ""))
+  })
+}
+
+test "a sent letter refuses changes and signatures, but a name can still come off" {
+  play(() => {
+    Street { id, ann, bo, cy, .. } = elm_street.frozen()
+    cy.send(Server.signing.sign(id, 1, ""))
+    expect bo.send(Server.letters.mark_sent(id, 1)) fails e and e.kind is :forbidden
+    expect ann.send(Server.letters.mark_sent(id, 2)) fails e
+      and e.message.contains("Only the newest")
+    ann.send(Server.letters.mark_sent(id, 1))
+
+    for call in [
+      Server.signing.sign(id, 1, ""),
+      Server.marks.set(id, humps, :fine),
+      Server.desk.switch(id, humps, true),
+    ] {
+      expect ann.send(call) fails e and e.message.contains("has been sent")
+    }
+
+    expect bo.send(Server.paragraphs.propose(id, "Trees", "Plant some.")) fails e
+      and e.message.contains("has been sent")
+    expect bo.send(Server.letters.reopen(id)) fails e and e.kind is :forbidden
+    cy.send(Server.signing.withdraw(id, 1))
+    expect signing.names_on(id, 1).is_empty()
   })
 }

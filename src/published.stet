@@ -21,6 +21,7 @@ pub data OpenLetter {
   frozen_at: Moment,
   signers: List<Signer>,
   newest: Int,
+  sent_at: Moment?,
   history: List<VersionSummary>,
 }
 
@@ -43,6 +44,7 @@ export query version(db: State, id: Text, number: Int) -> OpenLetter by anyone {
     signers: access.signatures(db, id, number)
       .map(it => Signer { name: it.name, detail: it.detail }),
     newest,
+    sent_at: if number == newest { db.letters.get(id)?.sent_at } else { none },
     history: List.filled_by(newest, age => summary(db, id, newest - age)),
   }
 }

@@ -54,7 +54,10 @@ pub fn only_own_signature(before: State, after: State, user_id: Str) -> Bool {
 pub fn signatures_follow_the_freeze(before: State, after: State) -> Bool {
   after.signatures.all_changes(before.signatures, ((letter_id, number, _), _, signature) => {
     if signature is none { return true }
-    before.versions.has((letter_id, number)) and number == before.newest_version(letter_id)
+    letter = before.letters.get(letter_id) else return false
+    before.versions.has((letter_id, number))
+      and number == before.newest_version(letter_id)
+      and letter.sent_at is none
   })
 }
 

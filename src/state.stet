@@ -25,7 +25,13 @@ pub data Heading { title: Title, recipient: Recipient, background: Background = 
 
 // `draft` has the numbers of the paragraphs that are switched in. Their `order` is kept apart from
 // that, so that one which is switched out and back in returns to its place.
-pub data Letter { editor_id: Text, heading: Heading, draft: List<Int> = [], order: List<Int> = [] }
+pub data Letter {
+  editor_id: Text,
+  heading: Heading,
+  draft: List<Int> = [],
+  order: List<Int> = [],
+  sent_at: Moment? = none,
+}
 
 pub type Topic = Text
   where not it.is_blank() and it.char_count() <= 40, "Give it a label of up to 40 characters."
@@ -132,7 +138,7 @@ pub State is saved_state.Stored {
     proved require kept_signers
 
     kept_apart = tx.keeps_rule(
-      "a version starts with no signatures, and only the newest takes any",
+      "a version starts with no signatures, and only the newest takes any, until it's sent",
       rules.signatures_follow_the_freeze(before, after),
     )
     proved require kept_apart

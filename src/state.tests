@@ -34,7 +34,10 @@ fn signed(name: UserName, detail: SignerDetail = "") -> Signature {
 }
 
 fn is_allowed(user_id: Str, role: Role = :member, make_edit: fn(edit State)) -> Bool {
-  before = sample_state()
+  is_allowed_from(sample_state(), user_id, role, make_edit)
+}
+
+fn is_allowed_from(before: State, user_id: Str, role: Role, make_edit: fn(edit State)) -> Bool {
   var after = copy before, tx = saved_state.fake_tx(user_id, Moment.epoch(), role.rank())
   make_edit(edit after)
   saved_state.run_rules(before, after, edit tx)
@@ -102,6 +105,19 @@ test "a version starts with no signatures, not even its editor's" {
   expect not is_allowed("ann", db => {
     db.versions.put(("elm", 2), version_saying("Hurry."))
     db.signatures.put(("elm", 2, "ann"), signed("Ann"))
+  })
+}
+
+test "a version that has been replaced or sent takes no signatures" {
+  var before = sample_state()
+  if each(true, false) {
+    before.versions.insert(("elm", 2), version_saying("Hurry."))
+  } else {
+    before.letters.put("elm", Letter { ..letter_by("ann"), sent_at: Moment.epoch() })
+  }
+
+  expect not is_allowed_from(before, "ann", :member, db => {
+    db.signatures.put(("elm", 1, "ann"), signed("Ann"))
   })
 }
 

@@ -1,6 +1,7 @@
 // The editor's desk.
 import icons { Icon }
 import ../../src/desk
+import ../../src/letters
 import ../../src/suggestions
 import ./advice_card { AdviceCard }
 import ./freeze_dialog { FreezeDialog }
@@ -9,12 +10,13 @@ import ./switchboard { Switchboard }
 import ./tally { Tally }
 
 view DeskScreen(id: Text) at "/letters/{id}/desk" in LetterLayout {
+  live letter = await Server.letters.overview(id)
   live forecast = await Server.desk.forecast(id)
   live advice = await Server.suggestions.advice(id)
   live counted = @forecast.signers.size + @forecast.holdouts.size
   var is_freezing = false
 
-  <div class="with-sidebar">
+  <fieldset class="with-sidebar" disabled={@letter.sent_at is not none}>
     <aside class="stack">
       <div class="card stack">
         <Tally likely={@forecast.signers.size} counted={@counted}/>
@@ -43,7 +45,7 @@ view DeskScreen(id: Text) at "/letters/{id}/desk" in LetterLayout {
         <Switchboard letter_id={id} switches={@forecast.switches}/>
       }
     </div>
-  </div>
+  </fieldset>
   if @is_freezing {
     <FreezeDialog letter_id={id} on.close={@is_freezing = false}/>
   }

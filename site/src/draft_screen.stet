@@ -18,7 +18,7 @@ view DraftScreen(id: Text) at "/letters/{id}" in LetterLayout {
       <div class="card"><Tally likely={@letter.likely} counted={@letter.counted}/></div>
       <MyStanding letter={@letter} proposals={@proposals}/>
     </aside>
-    <div class="stack">
+    <fieldset class="stack" disabled={@letter.sent_at is not none}>
       if not @letter.heading.background.is_blank() {
         <p class="editors-note">
           <strong>"{@letter.editor}: "</strong>{@letter.heading.background}
@@ -47,7 +47,7 @@ view DraftScreen(id: Text) at "/letters/{id}" in LetterLayout {
         </hgroup>
         <Proposals letter_id={id} all={@proposals} place={:set_aside}/>
       }
-    </div>
+    </fieldset>
   </div>
   if @is_proposing {
     <ProposeDialog letter_id={id} on.close={@is_proposing = false}/>

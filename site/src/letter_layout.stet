@@ -2,6 +2,7 @@
 import icons { Icon }
 import router
 import ../../src/letters { NewestVersion }
+import ./editor_menu { EditorMenu }
 import ./layout { Layout }
 
 pub view LetterLayout(id: Text, children: view()) at "/letters/{id}" in Layout {
@@ -17,8 +18,16 @@ pub view LetterLayout(id: Text, children: view()) at "/letters/{id}" in Layout {
           "Edited by {if @letter.is_editor { "you" } else { @letter.editor }}"
         </p>
       </hgroup>
-      if @letter.newest is some(version) { <VersionLink id={id} version={version}/> }
+      <div class="row">
+        if @letter.newest is some(version) {
+          <VersionLink id={id} version={version} is_sent={@letter.sent_at is not none}/>
+        }
+        if @letter.is_editor { <EditorMenu letter={@letter}/> }
+      </div>
     </header>
+    if @letter.sent_at is not none {
+      <p class="alert success">"This letter has been sent, so its draft and marks are closed."</p>
+    }
     if @letter.is_editor { <EditorScreens id={id}/> }
     children()
   </main>
@@ -40,8 +49,8 @@ view EditorScreens(id: Text) {
   </nav>
 }
 
-view VersionLink(id: Text, version: NewestVersion) {
-  live may_sign = not version.is_signed_by_me
+view VersionLink(id: Text, version: NewestVersion, is_sent: Bool) {
+  live may_sign = not version.is_signed_by_me and not is_sent
 
   <div class="row version-link">
     <small>

@@ -41,21 +41,29 @@ view LetterCard(letter: Overview) {
     <p>"To {letter.heading.recipient}"</p>
     <small class="editor">"Edited by {if letter.is_editor { "you" } else { letter.editor }}"</small>
     <div class="row">
-      if letter.newest is some(version) {
-        if version.is_signed_by_me {
-          <span class="badge success">"You signed version {version.number}"</span>
-        } else {
-          <span class="badge primary">"Version {version.number} is ready to sign"</span>
-        }
-      }
-      if letter.counted > 0 {
-        <span class="badge">"{letter.likely} of {letter.counted} would sign"</span>
-      }
-      if not letter.unanswered.is_empty() {
-        <span class="badge warning">"{letter.unanswered.size} for you to answer"</span>
+      if letter.sent_at is none {
+        <Progress letter={letter}/>
+      } else {
+        <span class="badge success">"Sent"</span>
       }
     </div>
   </li>
+}
+
+view Progress(letter: Overview) {
+  if letter.newest is some(version) {
+    if version.is_signed_by_me {
+      <span class="badge success">"You signed version {version.number}"</span>
+    } else {
+      <span class="badge primary">"Version {version.number} is ready to sign"</span>
+    }
+  }
+  if letter.counted > 0 {
+    <span class="badge">"{letter.likely} of {letter.counted} would sign"</span>
+  }
+  if not letter.unanswered.is_empty() {
+    <span class="badge warning">"{letter.unanswered.size} for you to answer"</span>
+  }
 }
 
 view StartDialog(on.close) {

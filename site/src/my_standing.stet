@@ -24,7 +24,7 @@ pub view MyStanding(letter: Overview, proposals: [Proposal]) {
         <Obstacles proposals={proposals}/>
       }
     }
-    if not letter.unanswered.is_empty() { <Unanswered letter={letter}/> }
+    if letter.sent_at is none { <Unanswered letter={letter}/> }
     <small>
       "Only the editor sees which marks are yours. "
       if letter.my_standing != :not_counted {

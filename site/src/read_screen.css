@@ -3,5 +3,5 @@ nav.card { padding-block: 0.5rem }
 
 @media print {
   .with-sidebar { display: block }
-  aside { display: none }
+  aside, .alert { display: none }
 }

@@ -31,12 +31,22 @@ view ReadScreen(id: Text, number: Int) at "/read/{id}/{number}" in Layout {
         </span>
       </p>
     }
+    if @letter.sent_at is some(sent_at) {
+      <p class="alert success">
+        "The editor marked this letter as sent on {locale.moment_date(sent_at, :long)}."
+      </p>
+    }
     <div class="with-sidebar">
       <LetterSheet contents={@letter.contents} dateline="Open letter · Version {number} · {@date}">
         <Signatures signers={@letter.signers}/>
       </LetterSheet>
       <aside class="stack">
-        <SignCard id={id} number={number} is_open={number == @letter.newest} position={@position}/>
+        <SignCard
+          id={id}
+          number={number}
+          is_open={number == @letter.newest and @letter.sent_at is none}
+          position={@position}
+        />
         if number > 1 {
           <button on.click={@is_comparing = true}>
             <Icon name={icons.diff}/>"What changed since version {@compared_with}?"

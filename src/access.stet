@@ -64,7 +64,9 @@ pub fn may_set_aside(user: User, parent: Letter, saved: Paragraph) -> Bool {
 }
 
 // So an author can't undo the editor's decision, and the editor can't undo an author's.
-pub fn may_bring_back(user: User, saved: Paragraph) -> Bool { saved.set_aside_by == user.id }
+pub fn may_bring_back(user: User, parent: Letter, saved: Paragraph) -> Bool {
+  may_set_aside(user, parent, saved) and saved.set_aside_by == user.id
+}
 
 pub fn paragraph_numbers(db: State, user: User, letter_id: Str) -> List<Int> {
   paragraphs(db, user, letter_id).map(((number, _)) => number)

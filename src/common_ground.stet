@@ -50,6 +50,8 @@ type Search {
 
 // `group` has no disputes left, except perhaps over the `undecided` paragraphs.
 fn Search.settle(edit self, group: [Int], undecided: [Int]) {
+  claim terminates
+
   if group.size <= @to_beat or @effort_left < 0 { return }
   number = undecided.first() else {
     (@best, @to_beat) = (copy group, group.size)

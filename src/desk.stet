@@ -7,7 +7,7 @@ import ../share/order { moved }
 import ./access
 import ./account
 import ./stance { Effect, Stance }
-import ./state { State }
+import ./state { Paragraph, State }
 
 pub data Switch {
   key number: Int,
@@ -53,14 +53,16 @@ fn moved_by(everyone: [Named], draft: [Int], number: Int, effect: Effect) -> Lis
 // This takes the switch's new position, so a screen that's out of date can't flip it back.
 export mutation switch(user: User, edit db: State, id: Text, number: Int, is_in_draft: Bool) {
   var letter = access.letter(db, user, id, :shape)
-  paragraph = access.paragraph(db, user, id, number)
-  if letter.draft.has(number) == is_in_draft { return }
+  set_switch(edit letter.draft, number, access.paragraph(db, user, id, number), is_in_draft)
+  db.letters.put(id, letter)
+}
+
+pub fn set_switch(edit draft: List<Int>, number: Int, paragraph: Paragraph, is_in_draft: Bool) {
   if is_in_draft and paragraph.set_aside_by is not none {
     fail calls.invalid("That paragraph has been set aside, so it can't go in the letter.")
   }
 
-  letter.draft = stance.switched(letter.draft, number)
-  db.letters.put(id, letter)
+  if draft.has(number) != is_in_draft { draft = stance.switched(draft, number) }
 }
 
 // Puts a paragraph just before the one numbered `before`, or else last.

@@ -47,7 +47,7 @@ export query list(user: User, db: State, id: Text) -> List<Proposal> {
     my_mark: mine.marks.get(number),
     is_my_obstacle: my_obstacles.has(number),
     may_set_aside: access.may_set_aside(user, letter, paragraph),
-    may_bring_back: access.may_bring_back(user, paragraph),
+    may_bring_back: access.may_bring_back(user, letter, paragraph),
   })
 }
 
@@ -104,10 +104,10 @@ export mutation set_aside(user: User, edit db: State, id: Text, number: Int) {
 }
 
 export mutation bring_back(user: User, edit db: State, id: Text, number: Int) {
-  _ = access.letter(db, user, id, :contribute)
+  letter = access.letter(db, user, id, :contribute)
   paragraph = access.paragraph(db, user, id, number)
   if paragraph.set_aside_by is none { fail calls.invalid("That paragraph isn't set aside.") }
-  if not access.may_bring_back(user, paragraph) {
+  if not access.may_bring_back(user, letter, paragraph) {
     fail calls.forbidden("Only the person who set a paragraph aside can bring it back.")
   }
 

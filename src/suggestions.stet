@@ -45,8 +45,11 @@ fn signing_only(everyone: [desk.Named], draft: [Int], and_not: [Int]) -> List<Te
 
 // Makes all of the switches together, so that nobody sees a draft that's halfway there.
 export mutation adopt(user: User, edit db: State, id: Text, changes: List<Change>) {
-  _ = access.letter(db, user, id, :shape)
+  var letter = access.letter(db, user, id, :shape)
   for change in changes {
-    desk.switch(user, edit db, id, change.number, change.is_addition)
+    paragraph = access.paragraph(db, user, id, change.number)
+    desk.set_switch(edit letter.draft, change.number, paragraph, change.is_addition)
   }
+
+  db.letters.put(id, letter)
 }

@@ -37,12 +37,18 @@ main { overflow-wrap: anywhere }
 .with-sidebar > .stack { --gap: 1rem }
 @media (min-width: 60rem) {
   .with-sidebar { grid-template-columns: minmax(0, 1fr) 20rem }
-  .with-sidebar > aside { order: 1; position: sticky; top: 4.5rem; max-height: calc(100dvh - 5.5rem); overflow-y: auto }
-  .with-sidebar > aside > * { flex: none }
+  .with-sidebar > .in-view {
+    order: 1;
+    position: sticky;
+    top: 4.5rem;
+    max-height: calc(100dvh - 5.5rem);
+    overflow-y: auto;
+  }
+  .in-view > * { flex: none }
 }
 
 /* These fieldsets are only there to disable a sent letter's controls. */
-fieldset:is(.stack, .with-sidebar) { min-width: 0; padding: 0; border: 0 }
+fieldset:is(.stack, .with-sidebar) { min-width: 0; max-width: none; padding: 0; border: 0 }
 
 .paper {
   margin: 0;
@@ -56,9 +62,11 @@ fieldset:is(.stack, .with-sidebar) { min-width: 0; padding: 0; border: 0 }
 .wording { font: 1.15rem/1.55 var(--font-letter); white-space: pre-line }
 textarea.wording { min-height: 9rem; white-space: pre-wrap }
 dialog.roomy { width: 42rem }
+dialog.roomy form { max-width: none }
 
 .sign-in { width: 100%; max-width: 24rem; margin-inline: auto }
 dialog:not(.sign-in-again) .sign-in { padding: 0; border: 0; background: none; box-shadow: none }
+.sign-in button { width: 100% }
 .signed-out { visibility: hidden }
 .sign-in-again { width: 26rem; border: 0; background: none; box-shadow: none }
 .sign-in-again[open] { display: grid; gap: 1rem }

@@ -118,3 +118,16 @@ test "the editor reorders paragraphs, and one that's cut and put back keeps its 
     expect bo.send(Server.desk.move(id, humps, none)) fails e and e.kind is :forbidden
   })
 }
+
+test "the switches and the paragraphs have room, on a laptop and on a phone" with test_tabs {
+  play(() => {
+    Street { id, ann, .. } = elm_street.frozen()
+    (tab, width) = (ann.open_tab("/letters/{id}"), each(1280, 390))
+    tab.resize(width, 800)
+    for (screen, row) in [("Read and mark", ".proposal"), ("Editor's desk", ".switch-row")] {
+      tab.click(screen)
+      expect tab.bounding_boxes(css(row)).all(box => box.width > F64(width) / 2.0)
+      expect not tab.overflows_horizontally(css("html"))
+    }
+  })
+}

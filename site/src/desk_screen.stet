@@ -17,12 +17,21 @@ view DeskScreen(id: Text) at "/letters/{id}/desk" in LetterLayout {
   var is_freezing = false
 
   <fieldset class="with-sidebar" disabled={@letter.sent_at is not none}>
-    <aside class="stack">
+    <aside class="stack in-view">
       <div class="card stack">
         <Tally likely={@forecast.signers.size} counted={@counted}/>
         <Names label="Likely to sign" names={@forecast.signers} class="signers"/>
         <Names label="Not as it stands" names={@forecast.holdouts} class="holdouts"/>
         <small>"Only you see these names."</small>
+      </div>
+      if @counted > 0 { <AdviceCard letter_id={id} advice={@advice}/> }
+    </aside>
+    <div class="stack">
+      <div class="row">
+        <hgroup>
+          <h2>"Switch paragraphs in and out"</h2>
+          <p>"Each row shows what that one switch would do. Drag rows to reorder."</p>
+        </hgroup>
         <button
           class="primary"
           disabled={not @forecast.switches.any(it => it.is_in_draft)}
@@ -32,13 +41,9 @@ view DeskScreen(id: Text) at "/letters/{id}/desk" in LetterLayout {
           "Freeze for signing"
         </button>
       </div>
-      if @counted > 0 { <AdviceCard letter_id={id} advice={@advice}/> }
-    </aside>
-    <div class="stack">
-      <hgroup>
-        <h2>"Switch paragraphs in and out"</h2>
-        <p>"Each row shows what that one switch would do. Drag a row to reorder the letter."</p>
-      </hgroup>
+      <p class="narrow-only running-count" aria-hidden="true">
+        "{@forecast.signers.size} of {@counted} would likely sign"
+      </p>
       if @forecast.switches.is_empty() {
         <p class="empty">"Paragraphs will appear here as they're proposed."</p>
       } else {

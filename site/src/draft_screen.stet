@@ -14,7 +14,7 @@ view DraftScreen(id: Text) at "/letters/{id}" in LetterLayout {
   var is_proposing = false
 
   <div class="with-sidebar">
-    <aside class="stack">
+    <aside class="stack in-view">
       <div class="card"><Tally likely={@letter.likely} counted={@letter.counted}/></div>
       <MyStanding letter={@letter} proposals={@proposals}/>
     </aside>

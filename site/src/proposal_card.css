@@ -8,4 +8,9 @@
 .proposal:not(:first-child) { border-top: 1px solid var(--border) }
 h3 { font: 600 0.95rem var(--font-sans) }
 .forecast { display: grid; grid-template-columns: auto 10rem; align-items: center }
-@media (max-width: 40rem) { .end { margin-inline-start: 0 } }
+
+@media (max-width: 40rem) {
+  .counts { order: 1; width: 100% }
+  .more { margin-inline-start: auto }
+  .forecast { grid-template-columns: auto 1fr; width: 100% }
+}

@@ -47,3 +47,4 @@ The brief is silent on these. Each says what the app does for now.
 - A paragraph that's out of the draft can be set aside by its author or the editor, and brought back only by whoever did that. It's then shown only to those two, and to those who insist on it, who aren't likely signers until they change that mark.
 - The desk suggests the draft with the most likely signers, unless that's an empty one. On a very tangled letter it suggests the best that a bounded search found.
 - The app delivers nothing. Marking a letter as sent closes its proposals, marks, draft and signing until the editor reopens it. People can still clear their marks and take their names off.
+- A signature has the account's name as it was at signing. Changing that name later changes no letter.

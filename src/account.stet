@@ -1,5 +1,5 @@
 // Joining, signing in, and a user's own account.
-import calls
+import calls { Edit }
 import server/backend { Password, Session, User }
 import ../share/joining { anyone_may_join }
 import ./account_mail
@@ -10,8 +10,19 @@ pub type UserName = state.UserName
 
 pub fn name_of(db: State, user_id: Str) -> Text { db.names.get(user_id) else "" }
 
+pub fn own_name(db: State, user: User) -> UserName {
+  db.names.get(user.id) else panic("every account is saved with a name")
+}
+
 // Gives none to a visitor.
-export query my_name(user: User?, db: State) -> Text? by anyone { name_of(db, (try user).id) }
+export query my_name(user: User?, db: State) -> UserName? by anyone { own_name(db, try user) }
+
+// A signature keeps the name that it was made with.
+export mutation rename(user: User, edit db: State, name: Edit<UserName>) -> UserName {
+  new_name = name.over(own_name(db, user))
+  db.names.put(user.id, new_name)
+  new_name
+}
 
 export query is_staff(user: User) -> Bool { user.role >= Role.staff.rank() }
 export query is_admin(user: User) -> Bool { user.role >= Role.admin.rank() }

@@ -2,6 +2,7 @@
 import calls
 import server/backend { Now, User }
 import ./access
+import ./account { own_name }
 import ./state { Signature, State }
 
 pub type SignerDetail = state.SignerDetail
@@ -63,8 +64,4 @@ export mutation withdraw(user: User, edit db: State, id: Text, number: Int) {
   claim succeeds and db.signatures.row((id, number, user.id)) is none
 
   db.signatures.remove((id, number, user.id))
-}
-
-fn own_name(db: State, user: User) -> state.UserName {
-  db.names.get(user.id) else panic("every account is saved with a name")
 }

@@ -1,4 +1,5 @@
 import tasks
+import test_tabs
 import server/scenarios { anonymous, kill, start, wait }
 import ./desk
 import ./elm_street { Street, humps }
@@ -76,5 +77,19 @@ test "a signature is saved once, even if the server crashes or its disk fails" {
     _ = simulate(() => same_call.post_call(Server.signing.sign(id, 1, "")))
     same_call.send(Server.signing.sign(id, 1, ""))
     expect names_on(id, 1) == ["Bo"]
+  })
+}
+
+test "a new name is used from then on, and changes no signature" with test_tabs {
+  play(() => {
+    street = elm_street.frozen()
+    Street { id, ann, bo, .. } = street
+    bo.send(Server.signing.sign(id, 1, ""))
+    tab = bo.open_tab("/account")
+    tab.type("The name you sign with", "Bo Larsen")
+    tab.click("Save name")
+    ann.send(Server.desk.switch(id, humps, true))
+    bo.send(Server.signing.sign(id, street.freeze(), ""))
+    expect names_on(id, 1) == ["Bo"] and names_on(id, 2) == ["Bo Larsen"]
   })
 }

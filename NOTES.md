@@ -15,8 +15,8 @@ The brief is silent on these. Each says what the app does for now.
 |-|-|-|
 | A visitor | Frozen versions, and the names signed to them | Joins |
 | A neighbor | Also drafts, proposals, counts and their own marks | Starts a letter, proposes, marks, signs, and takes their name off |
-| A letter's editor | Also who marked what on that letter | Switches and orders its paragraphs, freezes versions, and records that it was sent |
-| Staff and admins | Also the accounts, but nobody's marks | Invite and disable people, and take a letter down |
+| A letter's editor | Also who marked what on that letter | Switches and orders its paragraphs, freezes versions, removes a false name, and records that it was sent |
+| Staff and admins | Also the accounts, but nobody's marks | Invite and disable people, remove a false name, and take a letter down |
 
 ### The forecast
 - I count as a likely signer only if the draft has every paragraph that I insist on, and none that I reject.
@@ -31,7 +31,7 @@ The brief is silent on these. Each says what the app does for now.
 - A frozen version never changes.
 - My name is on a version only if I signed that version myself. Being a likely signer puts it nowhere.
 - A signature never carries over: each version starts with none.
-- I can always take my name off.
+- I can always take my name off. Nobody else can, but the editor and staff.
 - Visitors see nothing of a letter but what was frozen, and who signed it.
 
 ## Other rules
@@ -48,3 +48,6 @@ The brief is silent on these. Each says what the app does for now.
 - The desk suggests the draft with the most likely signers, unless that's an empty one. On a very tangled letter it suggests the best that a bounded search found.
 - The app delivers nothing. Marking a letter as sent closes its proposals, marks, draft and signing until the editor reopens it. People can still clear their marks and take their names off.
 - A signature has the account's name as it was at signing. Changing that name later changes no letter.
+- A letter that's taken down is hidden from everyone but staff, who can put it back as it was.
+- A disabled account's marks aren't counted, but its signatures stay.
+- Someone whose name was removed isn't notified, and can sign again unless they're disabled.

@@ -3,6 +3,7 @@
 import calls
 import server/backend { User }
 import server/private_rows
+import ./roles { Role }
 import ./stance { Stance }
 import ./state { Letter, Paragraph, Signature, State, Version }
 
@@ -10,9 +11,20 @@ import ./state { Letter, Paragraph, Signature, State, Version }
 
 pub fn is_editor(user: User, letter: Letter) -> Bool { letter.editor_id == user.id }
 
+pub fn is_staff(user: User) -> Bool { user.role >= Role.staff.rank() }
+
+fn check_not_taken_down(db: State, id: Str) {
+  if db.taken_down.has(id) {
+    fail calls.forbidden("This site's staff have taken that letter down.")
+  }
+}
+
 // The letters that a neighbor may read, with their ids, newest first.
-pub fn letters(db: State, _user: User) -> List<(Text, Letter)> {
-  db.letters.all().reversed().to_list()
+pub fn letters(db: State, user: User) -> List<(Text, Letter)> {
+  db.letters.all()
+    .reversed()
+    .to_list()
+    .filter(((id, _)) => is_staff(user) or not db.taken_down.has(id))
 }
 
 // To `contribute` is to propose, mark or sign, and to `oversee` is to see who marked what.
@@ -28,6 +40,7 @@ table refusal(action: Action, as_editor: Bool, is_sent: Bool) -> Str? {
 // Returns the letter if the user may do `action` to it. Otherwise the page shows why they may not.
 pub fn letter(db: State, user: User, id: Str, action: Action) -> Letter {
   saved = db.letters.get(id) else fail calls.not_found("There's no such letter.")
+  if not is_staff(user) or action != :read { check_not_taken_down(db, id) }
   if refusal(action, is_editor(user, saved), saved.sent_at is not none) is some(reason) {
     fail calls.forbidden(reason)
   }
@@ -104,7 +117,8 @@ pub fn named_stances(db: State, user: User, letter_id: Str) -> List<Neighbor> {
 }
 
 fn counted_neighbors(db: State, letter_id: Str) -> List<Neighbor> {
-  db.stances.all().under(letter_id).values().map(stored => Neighbor {
+  stances = db.stances.all().under(letter_id).values()
+  stances.filter(stored => not db.disabled.has(stored.owner)).map(stored => Neighbor {
     id: stored.owner,
     stance: stored.read(private_rows.read_as(stored.owner)) else panic("its owner can read a row"),
   })
@@ -114,10 +128,14 @@ fn counted_neighbors(db: State, letter_id: Str) -> List<Neighbor> {
 
 // The ids of the letters that anyone may read a version of, newest first.
 pub fn published(db: State) -> List<Text> {
-  db.letters.all().reversed().keys().filter(id => db.newest_version(id) > 0)
+  db.letters.all()
+    .reversed()
+    .keys()
+    .filter(id => db.newest_version(id) > 0 and not db.taken_down.has(id))
 }
 
 pub fn version(db: State, letter_id: Str, number: Int) -> Version {
+  check_not_taken_down(db, letter_id)
   db.versions.get((letter_id, number)) else fail calls.not_found("There's no such letter.")
 }
 
@@ -125,4 +143,15 @@ pub fn version(db: State, letter_id: Str, number: Int) -> Version {
 pub fn signatures(db: State, letter_id: Str, number: Int) -> List<Signature> {
   _ = version(db, letter_id, number)
   db.signatures.all().under((letter_id, number)).values().sorted_by(it => it.signed_at)
+}
+
+// Names aren't verified, so someone has to be able to remove a false or abusive one.
+pub fn may_strike(db: State, user: User, letter_id: Str) -> Bool {
+  is_editor(user, letter(db, user, letter_id, :read)) or is_staff(user)
+}
+
+pub fn check_may_strike(db: State, user: User, letter_id: Str) {
+  if not may_strike(db, user, letter_id) {
+    fail calls.forbidden("Only the editor or this site's staff can remove someone else's name.")
+  }
 }

@@ -23,6 +23,8 @@ pub data Overview {
   unanswered: List<Int>,
   newest: NewestVersion?,
   sent_at: Moment?,
+  is_taken_down: Bool,
+  may_take_down: Bool,
 }
 
 fn overview_of(db: State, user: User, id: Str, letter: Letter) -> Overview {
@@ -43,6 +45,8 @@ fn overview_of(db: State, user: User, id: Str, letter: Letter) -> Overview {
     unanswered: numbers.filter(number => mine?.marks.has(number) != true),
     newest: newest_of(db, user, id),
     sent_at: letter.sent_at,
+    is_taken_down: db.taken_down.has(id),
+    may_take_down: access.is_staff(user),
   }
 }
 

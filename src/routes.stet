@@ -7,6 +7,7 @@ import ./desk
 import ./freezing
 import ./letters
 import ./marks
+import ./moderation
 import ./paragraphs
 import ./people
 import ./published
@@ -30,6 +31,7 @@ pub fn add(edit router: backend.Router) {
   freezing.add_routes(edit router)
   letters.add_routes(edit router)
   marks.add_routes(edit router)
+  moderation.add_routes(edit router)
   paragraphs.add_routes(edit router)
   people.add_routes(edit router)
   published.add_routes(edit router)

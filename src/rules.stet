@@ -62,7 +62,13 @@ pub fn signatures_follow_the_freeze(before: State, after: State) -> Bool {
 }
 
 pub fn signatures_stay(before: State, after: State, user_id: Str) -> Bool {
-  after.signatures.all_changes(before.signatures, ((_, _, signer_id), _, signature) => {
-    signature is not none or signer_id == user_id
+  after.signatures.all_changes(before.signatures, ((letter_id, _, signer_id), _, signature) => {
+    if signature is not none { return true }
+    signer_id == user_id or before.letters.get(letter_id)?.editor_id == user_id
   })
+}
+
+pub fn nothing_is_moderated(before: State, after: State) -> Bool {
+  after.taken_down.all_changes(before.taken_down, (_, _, _) => false)
+    and after.disabled.all_changes(before.disabled, (_, _, _) => false)
 }

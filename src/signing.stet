@@ -11,7 +11,7 @@ pub type SignerDetail = state.SignerDetail
 pub data Objection { key number: Int, topic: Text, is_included: Bool }
 
 // `signed` has the numbers of the letter's versions that their name is on.
-pub data Position { name: Text, signed: List<Int>, objections: List<Objection> }
+pub data Position { name: Text, signed: List<Int>, objections: List<Objection>, may_strike: Bool }
 
 // Gives none to a visitor.
 export query my_position(user: User?, db: State, id: Text, number: Int) -> Position? by anyone {
@@ -28,6 +28,7 @@ export query my_position(user: User?, db: State, id: Text, number: Int) -> Posit
       topic: access.paragraph(db, neighbor, id, obstacle).topic,
       is_included: draft.has(obstacle),
     }),
+    may_strike: access.may_strike(db, neighbor, id),
   }
 }
 

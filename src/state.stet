@@ -71,6 +71,10 @@ pub type State {
 
   // By letter, version and user id, so that a signature belongs to just one version.
   pub signatures: store.Table<(Text, Int, Text), Signature> = store.Table(),
+
+  // When staff took a letter down, by its id, and when they disabled an account, by user id.
+  pub taken_down: store.Table<Text, Moment> = store.Table(),
+  pub disabled: store.Table<Text, Moment> = store.Table(),
 }
 
 pub State is store.Tables
@@ -100,11 +104,27 @@ pub State is saved_state.Stored {
   // also has `stet prove` show that no mutation can break that rule. rules.stet spells them out.
   fn rules(before: State, after: State, edit tx: saved_state.Tx) {
     // A new table won't compile until it's listed here, as a reminder to give it a rule.
-    State { names: _, letters: _, paragraphs: _, stances: _, versions: _, signatures: _ } = after
+    State {
+      names: _,
+      letters: _,
+      paragraphs: _,
+      stances: _,
+      versions: _,
+      signatures: _,
+      taken_down: _,
+      disabled: _,
+    } = after
+
+    is_staff = tx.role >= Role.staff.rank()
 
     tx.guard_rule(
       "only staff can set someone else's name",
-      rules.only_own_name(before, after, tx.user_id) or tx.role >= Role.staff.rank(),
+      is_staff or rules.only_own_name(before, after, tx.user_id),
+    )
+
+    tx.guard_rule(
+      "only staff take a letter down or leave a neighbor out of the count",
+      is_staff or rules.nothing_is_moderated(before, after),
     )
 
     kept_letters = tx.keeps_rule(
@@ -144,8 +164,8 @@ pub State is saved_state.Stored {
     proved require kept_apart
 
     kept_signatures = tx.keeps_rule(
-      "only its owner takes a name off",
-      rules.signatures_stay(before, after, tx.user_id),
+      "only its owner, the editor or staff take a name off",
+      is_staff or rules.signatures_stay(before, after, tx.user_id),
     )
     proved require kept_signatures
   }

@@ -125,3 +125,9 @@ test "another neighbor can't take a name off" {
   expect is_allowed("bo", db => db.signatures.remove(("elm", 1, "bo")))
   expect not is_allowed("cy", db => db.signatures.remove(("elm", 1, "bo")))
 }
+
+test "only staff take a letter down or leave a neighbor out of the count" {
+  role = each(Role.member, Role.staff)
+  expect is_allowed("ann", role, db => db.taken_down.put("elm", Moment.epoch())) == (role == :staff)
+  expect is_allowed("ann", role, db => db.disabled.put("bo", Moment.epoch())) == (role == :staff)
+}

@@ -4,6 +4,7 @@ import router
 import ../../src/letters { NewestVersion }
 import ./editor_menu { EditorMenu }
 import ./layout { Layout }
+import ./moderating { TakeDownButton }
 
 pub view LetterLayout(id: Text, children: view()) at "/letters/{id}" in Layout {
   live letter = await Server.letters.overview(id)
@@ -23,8 +24,12 @@ pub view LetterLayout(id: Text, children: view()) at "/letters/{id}" in Layout {
           <VersionLink id={id} version={version} is_sent={@letter.sent_at is not none}/>
         }
         if @letter.is_editor { <EditorMenu letter={@letter}/> }
+        if @letter.may_take_down { <TakeDownButton letter={@letter}/> }
       </div>
     </header>
+    if @letter.is_taken_down {
+      <p class="alert danger">"This letter has been taken down. Only staff can see it."</p>
+    }
     if @letter.sent_at is not none {
       <p class="alert success">"This letter has been sent, so its draft and marks are closed."</p>
     }

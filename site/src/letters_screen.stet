@@ -41,7 +41,9 @@ view LetterCard(letter: Overview) {
     <p>"To {letter.heading.recipient}"</p>
     <small class="editor">"Edited by {if letter.is_editor { "you" } else { letter.editor }}"</small>
     <div class="row">
-      if letter.sent_at is none {
+      if letter.is_taken_down {
+        <span class="badge danger">"Taken down"</span>
+      } else if letter.sent_at is none {
         <Progress letter={letter}/>
       } else {
         <span class="badge success">"Sent"</span>

@@ -9,6 +9,7 @@ import ../../src/signing
 import ./changes_dialog { ChangesDialog }
 import ./layout { Layout }
 import ./letter_sheet { LetterSheet }
+import ./moderating { StrikeButton }
 import ./sign_card { SignCard }
 import ./signatures { Signatures }
 
@@ -60,6 +61,9 @@ view ReadScreen(id: Text, number: Int) at "/read/{id}/{number}" in Layout {
           <button on.click={Window.print()}><Icon name={icons.printer}/>"Print"</button>
         </div>
         if @position is not none { <a href="/letters/{id}">"Go to this letter's draft"</a> }
+        if @position?.may_strike == true and not @letter.signers.is_empty() {
+          <StrikeButton id={id} number={number}/>
+        }
       </aside>
     </div>
   </main>

@@ -1,0 +1,30 @@
+// Anyone can join and publish, so there have to be ways to deal with abuse.
+import server/backend { Now, Staff, User }
+import ./access
+import ./state { State }
+
+export mutation set_taken_down(
+  staff: Staff,
+  edit db: State,
+  now: Now,
+  id: Text,
+  is_taken_down: Bool,
+) {
+  _ = access.letter(db, User.of_staff(staff), id, :read)
+  if is_taken_down { db.taken_down.put(id, now) } else { db.taken_down.remove(id) }
+}
+
+pub data Strikable { key signer_id: Text, name: Text, detail: Text }
+
+export query signatures(user: User, db: State, id: Text, number: Int) -> List<Strikable> {
+  access.check_may_strike(db, user, id)
+  db.signatures.all().under((id, number)).map(row => {
+    signature = row.value()
+    Strikable { signer_id: row.key().2, name: signature.name, detail: signature.detail }
+  })
+}
+
+export mutation strike(user: User, edit db: State, id: Text, number: Int, signer_id: Text) {
+  access.check_may_strike(db, user, id)
+  db.signatures.remove((id, number, signer_id))
+}

@@ -1,0 +1,64 @@
+import test_tabs { open_tab }
+import server/scenarios { anonymous }
+import ./account { signed_in }
+import ./desk
+import ./elm_street { Street, opening }
+import ./letters
+import ./main { play }
+import ./marks
+import ./paragraphs
+import ./people { invited }
+import ./published
+import ./signing { names_on }
+
+with scenarios
+
+test "staff take a letter down, and put it back with its signatures" with test_tabs {
+  play(() => {
+    Street { id, ann, bo, .. } = elm_street.frozen()
+    bo.send(Server.signing.sign(id, 1, ""))
+    office = signed_in("admin").open_tab("/letters/{id}")
+    office.click("Take down")
+    office.click("Take it down")
+    expect open_tab("/read/{id}/1").is_visible("This site's staff have taken that letter down.")
+    expect anonymous().send(Server.published.list()).is_empty()
+    expect bo.send(Server.letters.list()).is_empty()
+    expect bo.send(Server.paragraphs.list(id)) fails e and e.kind is :forbidden
+    expect ann.send(Server.moderation.set_taken_down(id, false)) fails e and e.kind is :forbidden
+
+    office.click("Put it back up")
+    expect names_on(id, 1) == ["Bo"]
+  })
+}
+
+test "the editor or staff can remove a false name, and another neighbor can't" with test_tabs {
+  play(() => {
+    Street { id, ann, bo, cy, .. } = elm_street.frozen()
+    for signer in [copy bo, copy cy] { signer.send(Server.signing.sign(id, 1, "")) }
+    tab = ann.open_tab("/read/{id}/1")
+    tab.click("Remove a false name")
+    tab.click("Remove Cy")
+    tab.click("Remove the name")
+    expect names_on(id, 1) == ["Bo"]
+
+    left = ann.send(Server.moderation.signatures(id, 1))
+    strike_bo = Server.moderation.strike(id, 1, left[0].signer_id)
+    expect not cy.open_tab("/read/{id}/1").is_visible("Remove a false name")
+    expect cy.send(strike_bo) fails e and e.kind is :forbidden
+    signed_in("admin").send(strike_bo)
+    expect names_on(id, 1).is_empty()
+  })
+}
+
+test "a disabled account isn't counted until it's enabled again" {
+  play(() => {
+    Street { id, ann, .. } = elm_street.drafted()
+    (admin, (ed, ed_id)) = (signed_in("admin"), invited("ed"))
+    ed.send(Server.marks.set(id, opening, :fine))
+    admin.send(Server.people.set_disabled(ed_id, true))
+    expect ann.send(Server.desk.forecast(id)).signers == ["Ann", "Bo"]
+    expect ann.send(Server.letters.overview(id)).counted == 4
+    admin.send(Server.people.set_disabled(ed_id, false))
+    expect ann.send(Server.desk.forecast(id)).signers == ["Ann", "Bo", "ed"]
+  })
+}

@@ -14,6 +14,8 @@ pub data Switch {
   topic: Text,
   wording: Text,
   is_in_draft: Bool,
+  essential_to: Int,
+  unacceptable_to: Int,
   gained: List<Text>,
   lost: List<Text>,
 }
@@ -33,6 +35,8 @@ export query forecast(user: User, db: State, id: Text) -> Forecast {
       topic: paragraph.topic,
       wording: paragraph.wording,
       is_in_draft: draft.has(number),
+      essential_to: everyone.count(it => it.stance.marks.get(number) == some(:essential)),
+      unacceptable_to: everyone.count(it => it.stance.marks.get(number) == some(:unacceptable)),
       gained: moved_by(everyone, draft, number, :gained),
       lost: moved_by(everyone, draft, number, :lost),
     }),

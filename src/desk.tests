@@ -69,6 +69,7 @@ test "the desk names the likely signers, and who each switch would move" with te
     expect tab.texts(css(".holdouts li")) == ["Cy", "Di"]
     expect tab.texts(css(".outcome p"))
       == ["Loses Ann", "Loses Bo", "Gains Cy", "Loses Bo", "Nobody moves"]
+    expect tab.texts(in_row("¶3 Humps", css(".counts"))) == ["Essential to 2 · Unacceptable to 1"]
 
     tab.click("¶4 Parking")
     expect tab.texts(css(".outcome small"))

@@ -102,3 +102,17 @@ test "a sent letter refuses changes and signatures, but a name can still come of
     expect signing.names_on(id, 1).is_empty()
   })
 }
+
+test "a neighbor who is sent a letter's link joins, and lands on that letter" with test_tabs {
+  play(() => {
+    Street { id, ann, .. } = elm_street.proposed()
+    sender = ann.open_tab("/letters/{id}")
+    sender.click("Copy a link for a neighbor")
+    expect sender.copied()?.ends_with("/letters/{id}") == true
+
+    newcomer = open_tab("/letters/{id}")
+    join_by_form(newcomer, "Ed")
+    expect newcomer.texts(css("h1")) == ["Elm Street"]
+    expect newcomer.is_visible("Nobody has marked a paragraph yet.")
+  })
+}

@@ -6,6 +6,7 @@ import ./letter_layout { LetterLayout }
 import ./my_standing { MyStanding }
 import ./proposal_card { ProposalCard }
 import ./propose_dialog { ProposeDialog }
+import ./sharing { copy_link }
 import ./tally { Tally }
 
 view DraftScreen(id: Text) at "/letters/{id}" in LetterLayout {
@@ -17,6 +18,9 @@ view DraftScreen(id: Text) at "/letters/{id}" in LetterLayout {
     <aside class="stack in-view">
       <div class="card"><Tally likely={@letter.likely} counted={@letter.counted}/></div>
       <MyStanding letter={@letter} proposals={@proposals}/>
+      <button class="ghost" on.click={await copy_link("/letters/{id}")}>
+        <Icon name={icons.link}/>"Copy a link for a neighbor"
+      </button>
     </aside>
     <fieldset class="stack" disabled={@letter.sent_at is not none}>
       if not @letter.heading.background.is_blank() {
@@ -32,7 +36,11 @@ view DraftScreen(id: Text) at "/letters/{id}" in LetterLayout {
         </button>
       </div>
       <Proposals letter_id={id} all={@proposals} place={:in_draft}>
-        "The editor hasn't put anything in the draft yet."
+        if @letter.is_editor and not @proposals.is_empty() {
+          <a href="/letters/{id}/desk">"Switch paragraphs in at your desk"</a>
+        } else {
+          "There's nothing in the draft yet."
+        }
       </Proposals>
       <h2 class="later">"Proposed, but not in the draft"</h2>
       <Proposals letter_id={id} all={@proposals} place={:left_out}>

@@ -1,15 +1,14 @@
 // A frozen version, which anyone may read. The address names the version, so the words on the
 // screen never change under a reader.
-import browser { window }
 import icons { Icon }
 import locale
-import widgets/toasts
 import ../../src/published { VersionSummary }
 import ../../src/signing
 import ./changes_dialog { ChangesDialog }
 import ./layout { Layout }
 import ./letter_sheet { LetterSheet }
 import ./moderating { StrikeButton }
+import ./sharing { copy_link }
 import ./sign_card { SignCard }
 import ./signatures { Signatures }
 
@@ -55,7 +54,7 @@ view ReadScreen(id: Text, number: Int) at "/read/{id}/{number}" in Layout {
         }
         <History id={id} shown={number} history={@letter.history}/>
         <div class="row">
-          <button on.click={await copy_link(id, number)}>
+          <button on.click={await copy_link("/read/{id}/{number}")}>
             <Icon name={icons.link}/>"Copy link"
           </button>
           <button on.click={Window.print()}><Icon name={icons.printer}/>"Print"</button>
@@ -98,12 +97,4 @@ view History(id: Text, shown: Int, history: [VersionSummary]) {
       }
     </ul>
   </nav>
-}
-
-fn copy_link(id: Text, number: Int) {
-  if await Clipboard.write("{window.origin}/read/{id}/{number}") {
-    toasts.show("The link is copied.", kind: :success)
-  } else {
-    toasts.show("The link couldn't be copied. You can take it from the address bar.", kind: :error)
-  }
 }

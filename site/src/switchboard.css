@@ -5,6 +5,6 @@ label { font-weight: 600 }
 .outcome { display: grid; align-content: start; gap: 0.2rem }
 
 @media (min-width: 44rem) {
-  .switch-row { grid-template: auto 1fr / minmax(0, 1fr) 14rem }
-  .outcome { grid-area: 1 / 2 / span 2 }
+  .switch-row { grid-template: auto auto 1fr / minmax(0, 1fr) 14rem }
+  .outcome { grid-area: 1 / 2 / span 3 }
 }

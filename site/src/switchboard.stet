@@ -50,6 +50,9 @@ view SwitchRow(letter_id: Text, paragraph: Switch, scale: Int) {
       "¶{paragraph.number} {paragraph.topic}"
     </label>
     <p class="wording">{paragraph.wording}</p>
+    <small class="counts">
+      "Essential to {paragraph.essential_to} · Unacceptable to {paragraph.unacceptable_to}"
+    </small>
     <Outcome paragraph={paragraph} scale={scale}/>
   </div>
 }

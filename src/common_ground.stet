@@ -49,6 +49,7 @@ type Search {
 }
 
 // `group` has no disputes left, except perhaps over the `undecided` paragraphs.
+// allow(deep-input): it goes one level down for each paragraph, and a letter has at most 60.
 fn Search.settle(edit self, group: [Int], undecided: [Int]) {
   claim terminates
 
@@ -65,8 +66,6 @@ fn Search.settle(edit self, group: [Int], undecided: [Int]) {
 
   // The editor's own choice is tried first, so that it wins a tie.
   sides = if @draft.has(number) { [if_in, if_out] } else { [if_out, if_in] }
-
-  // allow(deep-input): it goes one level down for each paragraph, and a letter has at most 60.
   for side in sides { @settle(side, undecided[1..]) }
 }
 

@@ -1,3 +1,4 @@
+import random
 import ./stance { stance_of }
 
 test "it finds two switches that help together, though neither does alone" {
@@ -44,5 +45,25 @@ test "it does as well as trying every draft" (marks: List<Marks>, bits: u8) {
     }
     :already_best => { expect signers[bits % 16] == signers.max() }
     :gave_up => { expect false }
+  }
+}
+
+test "in a town of 500 with 60 paragraphs, it does at least as well as any one switch" {
+  var rng = random.new(7), everyone = List.filled(500, Stance {})
+  demands = each(1, 3, 12)
+  for edit neighbor in everyone {
+    for _ in 0..demands {
+      neighbor.marks[rng.below(60)] = if rng.below(2) == 0 { :essential } else { :unacceptable }
+    }
+  }
+
+  available = List.filled_by(60, number => number)
+  draft = available.filter(number => number % 2 == 0)
+  :better(switches) = find(everyone, draft, available) else panic("it found nothing")
+  suggested = available.filter(number => draft.has(number) != switches.has(number))
+  likely = everyone.count(it => it.would_sign(suggested))
+  for number in available {
+    nearby = stance.switched(draft, number)
+    expect likely >= everyone.count(it => it.would_sign(nearby))
   }
 }

@@ -1,5 +1,6 @@
 import calls { Seen }
 import server/access_test { Customer }
+import server/request_search
 import server/scenarios { Reply, TestClient, anonymous }
 import server/two_worlds
 import ./account { joined, signed_in }
@@ -8,7 +9,7 @@ import ./elm_street { Street, humps }
 import ./letters { Heading }
 import ./main { play }
 import ./marks
-import ./people { invited }
+import ./people { id_of, invited }
 import ./paragraphs
 import ./freezing
 import ./signing
@@ -30,7 +31,13 @@ test "each route keeps users apart" with scenarios {
   ])
 }
 
-// The test above lets a `:shared` route send anything. This one plays a scene twice, changing only
+test "no request panics, or gets as far as breaking a rule" (seed: request_search.Seed)
+    with scenarios {
+  set_time_limit(10m)
+  request_search.run(play, seed, set_up_users)
+}
+
+// The first test lets a `:shared` route send anything. This one plays a scene twice, changing only
 // a secret, and fails if any route then sends an outsider something different.
 test "only staff can tell what a member's email address is" with scenarios {
   set_time_limit(5m)
@@ -92,6 +99,8 @@ fn set_up_users(name: Str) -> Customer {
   expect signed_out.post("/_calls/sign_out", "").status() == 204
   ((clerk, _), (leaver, leaver_id)) =
     (invited("clerk-{name}", :staff), invited("left-{name}", :staff))
+  admin.send(Server.people.invite("Guest of {name}", "guest-{name}@example.com", :member))
+  admin.send(Server.people.withdraw(id_of(admin, "guest-{name}")))
   write_letter(user, name)
   Customer {
     people: [user],
@@ -109,6 +118,8 @@ fn write_letter(editor: TestClient, name: Str) {
   }))
 
   number = editor.send(Server.paragraphs.propose(id, "By {name}", "{name} wants more trees."))
+  editor.send(Server.paragraphs.set_aside(id, number))
+  editor.send(Server.paragraphs.bring_back(id, number))
   editor.send(Server.marks.set(id, number, :essential))
   editor.send(Server.desk.switch(id, number, true))
   preview = editor.send(Server.freezing.preview(id))

@@ -91,7 +91,7 @@ test "other wording starts from the original, and takes none of its marks" with 
 test "setting a paragraph aside doesn't make likely signers of those who insist on it"
     with test_tabs {
   play(() => {
-    Street { id, ann, bo, cy, .. } = elm_street.drafted()
+    Street { id, ann, bo, cy, di } = elm_street.drafted()
     editor = ann.open_tab("/letters/{id}")
     editor.click("More for Humps")
     editor.click("Set it aside")
@@ -100,6 +100,7 @@ test "setting a paragraph aside doesn't make likely signers of those who insist 
     expect ann.send(Server.roll.list(id)).any(entry => entry.to_add == "¶3 Humps (set aside)")
     expect not bo.open_tab("/letters/{id}").received_text().contains("Build speed humps.")
 
+    expect di.open_tab("/letters/{id}").is_visible("Build speed humps.")
     insister = cy.open_tab("/letters/{id}")
     insister.click(in_row("Build speed humps.", "Fine either way"))
     expect insister.is_visible("You count as a likely signer")

@@ -6,6 +6,7 @@ import ./elm_street { Street, crosswalk, humps, opening }
 import ./main { play }
 import ./marks
 import ./signing { names_on }
+import ./letters
 
 with scenarios, test_tabs
 
@@ -131,5 +132,17 @@ test "a reader sees what has changed since the version that they signed" {
     tab.click("What changed since version 1?")
     expect tab.texts(css("dialog del")) == ["Cars go too fast."]
     expect tab.texts(css("dialog ins")) == ["Build speed humps."]
+  })
+}
+
+test "only the version that went out says that it was sent" {
+  play(() => {
+    street = elm_street.frozen()
+    Street { id, ann, .. } = street
+    ann.send(Server.desk.switch(id, humps, true))
+    ann.send(Server.letters.mark_sent(id, street.freeze()))
+    for number in [1, 2] {
+      expect open_tab("/read/{id}/{number}").has_text(css("main"), "as sent on") == (number == 2)
+    }
   })
 }

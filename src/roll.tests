@@ -4,6 +4,7 @@ import ./elm_street { Street, crosswalk }
 import ./main { play }
 import ./marks
 import ./signing
+import ./desk
 
 with scenarios
 
@@ -19,5 +20,16 @@ test "the editor sees what each neighbor needs, and nobody else does" with test_
     expect tab.texts(in_row("Di", css("td")))
       == ["Di", "Wouldn't sign", "¶3 Humps, ¶4 Parking", "¶2 Crosswalk", "1", "Not yet"]
     expect bo.send(Server.roll.list(id)) fails e and e.kind is :forbidden
+  })
+}
+
+test "someone who signed only an earlier version isn't listed as having signed" {
+  play(() => {
+    street = elm_street.frozen()
+    Street { id, ann, bo, .. } = street
+    bo.send(Server.signing.sign(id, 1, ""))
+    ann.send(Server.desk.switch(id, crosswalk, false))
+    street.freeze()
+    expect ann.send(Server.roll.list(id)).map(it => it.has_signed) == [false, false, false, false]
   })
 }

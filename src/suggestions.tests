@@ -35,3 +35,15 @@ test "only the editor gets advice, or can adopt it" {
     expect bo.send(Server.suggestions.adopt(id, [change])) fails e and e.kind is :forbidden
   })
 }
+
+test "a cut is suggested too" with test_tabs {
+  play(() => {
+    Street { id, ann, bo, .. } = elm_street.proposed()
+    for number in [opening, humps] { ann.send(Server.desk.switch(id, number, true)) }
+    bo.send(Server.marks.set(id, humps, :unacceptable))
+    tab = ann.open_tab("/letters/{id}/desk")
+    expect tab.texts(css(".advice :is(li, p)")) == ["Cut ¶3 Humps", "Gains Bo"]
+    tab.click("Make 1 switch")
+    expect tab.is_checked("¶1 Opening") and not tab.is_checked("¶3 Humps")
+  })
+}

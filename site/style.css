@@ -16,6 +16,7 @@ h1 { font-size: clamp(1.6rem, 4vw, 2.1rem); line-height: 1.15 }
 h2 { font-family: var(--font-letter); font-size: 1.4rem }
 small { color: var(--muted-foreground) }
 :where(.paper, .card, .switch-row) p { margin-block: 0 }
+.empty { max-width: none; border: 1px dashed var(--input); border-radius: 4px }
 main { overflow-wrap: anywhere }
 
 /* The title's link covers its whole card. */

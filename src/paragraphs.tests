@@ -74,13 +74,17 @@ test "proposing takes an account, and a letter that exists" {
 
 test "other wording starts from the original, and takes none of its marks" with test_tabs {
   play(() => {
-    Street { id, bo, .. } = elm_street.drafted()
+    Street { id, ann, bo, .. } = elm_street.drafted()
     tab = bo.open_tab("/letters/{id}")
     tab.click("More for Humps")
     tab.click("Propose other wording")
     expect tab.value("Paragraph") == "Build speed humps."
     tab.type("Short label", "One hump")
     tab.type("Paragraph", "Build one speed hump.")
+
+    // The form has to stay open while its paragraph moves into the draft.
+    ann.send(Server.desk.switch(id, humps, true))
+    wait(5s)
     tab.click("Propose it")
     expect tab.texts(in_row("¶5 One hump", css(".counts")))
       == ["Essential to 0 · Unacceptable to 0"]

@@ -12,7 +12,10 @@ import ./tally { Tally }
 view DraftScreen(id: Text) at "/letters/{id}" in LetterLayout {
   live letter = await Server.letters.overview(id)
   live proposals = await Server.paragraphs.list(id)
-  var is_proposing = false
+
+  // The wording that the open form started from. It's kept here and not in a paragraph's card,
+  // which is drawn afresh whenever the editor switches that paragraph.
+  var proposing: Text? = none
 
   <div class="with-sidebar">
     <aside class="stack in-view">
@@ -30,12 +33,12 @@ view DraftScreen(id: Text) at "/letters/{id}" in LetterLayout {
       }
       <div class="row">
         <h2>"In the draft"</h2>
-        <button class="end" on.click={@is_proposing = true}>
+        <button class="end" on.click={@proposing = ""}>
           <Icon name={icons.plus}/>
           "Propose a paragraph"
         </button>
       </div>
-      <Proposals letter_id={id} all={@proposals} place={:in_draft}>
+      <Proposals letter_id={id} all={@proposals} place={:in_draft} on.reword={@proposing = value}>
         if @letter.is_editor and not @proposals.is_empty() {
           <a href="/letters/{id}/desk">"Switch paragraphs in at your desk"</a>
         } else {
@@ -43,7 +46,7 @@ view DraftScreen(id: Text) at "/letters/{id}" in LetterLayout {
         }
       </Proposals>
       <h2 class="later">"Proposed, but not in the draft"</h2>
-      <Proposals letter_id={id} all={@proposals} place={:left_out}>
+      <Proposals letter_id={id} all={@proposals} place={:left_out} on.reword={@proposing = value}>
         "Is something missing? Propose a paragraph."
       </Proposals>
       if @proposals.any(proposal => proposal.place == :set_aside) {
@@ -53,17 +56,22 @@ view DraftScreen(id: Text) at "/letters/{id}" in LetterLayout {
             "These can't go in the letter, so anyone who still insists on one isn't a likely signer."
           </p>
         </hgroup>
-        <Proposals letter_id={id} all={@proposals} place={:set_aside}/>
+        <Proposals
+          letter_id={id}
+          all={@proposals}
+          place={:set_aside}
+          on.reword={@proposing = value}
+        />
       }
     </fieldset>
   </div>
-  if @is_proposing {
-    <ProposeDialog letter_id={id} on.close={@is_proposing = false}/>
+  if @proposing is some(wording) {
+    <ProposeDialog letter_id={id} wording={wording} on.close={@proposing = none}/>
   }
 }
 
 // `children` is what to say if there are none.
-view Proposals(letter_id: Text, all: [Proposal], place: Place, children: view()) {
+view Proposals(letter_id: Text, all: [Proposal], place: Place, on.reword: Text, children: view()) {
   live shown = all.filter(proposal => proposal.place == place)
   live scale = all.map(it => max(it.support.gained, it.support.lost)).max() else 0
 
@@ -72,7 +80,12 @@ view Proposals(letter_id: Text, all: [Proposal], place: Place, children: view())
   } else {
     <ol class="paper" class.left-out={place != :in_draft}>
       for proposal in @shown {
-        <ProposalCard letter_id={letter_id} proposal={proposal} scale={@scale}/>
+        <ProposalCard
+          letter_id={letter_id}
+          proposal={proposal}
+          scale={@scale}
+          on.reword={on.reword(proposal.wording)}
+        />
       }
     </ol>
   }

@@ -3,10 +3,9 @@ import icons { Icon }
 import widgets/menus
 import ../../src/paragraphs { Proposal }
 import ./mark_buttons { MarkButtons }
-import ./propose_dialog { ProposeDialog }
 import ./tally { SwingBar }
 
-pub view ProposalCard(letter_id: Text, proposal: Proposal, scale: Int) {
+pub view ProposalCard(letter_id: Text, proposal: Proposal, scale: Int, on.reword) {
   support = proposal.support
 
   <li class="proposal" id="paragraph-{proposal.number}">
@@ -17,27 +16,27 @@ pub view ProposalCard(letter_id: Text, proposal: Proposal, scale: Int) {
       <small class="end counts">
         "Essential to {support.essential} · Unacceptable to {support.unacceptable}"
       </small>
-      <ProposalMenu letter_id={letter_id} proposal={proposal}/>
+      <ProposalMenu letter_id={letter_id} proposal={proposal} on.reword={on.reword()}/>
     </div>
     <p class="wording">{proposal.wording}</p>
     <div class="row">
       <MarkButtons letter_id={letter_id} proposal={proposal}/>
-      <div class="end forecast">
-        <small>
-          if proposal.place == :in_draft { "Signers if cut" } else { "Signers if added" }
-        </small>
-        <SwingBar gained={support.gained} lost={support.lost} scale={scale}/>
-      </div>
+      if proposal.place != :set_aside {
+        <div class="end forecast">
+          <small>
+            if proposal.place == :in_draft { "Signers if cut" } else { "Signers if added" }
+          </small>
+          <SwingBar gained={support.gained} lost={support.lost} scale={scale}/>
+        </div>
+      }
     </div>
   </li>
 }
 
-view ProposalMenu(letter_id: Text, proposal: Proposal) {
-  var is_rewording = false
-
+view ProposalMenu(letter_id: Text, proposal: Proposal, on.reword) {
   <menus.Menu class="ghost icon small more" aria-label="More for {proposal.topic}">
     view label() { <Icon name={icons.ellipsis}/> }
-    <menus.MenuItem on.click={@is_rewording = true}>"Propose other wording"</menus.MenuItem>
+    <menus.MenuItem on.click={on.reword()}>"Propose other wording"</menus.MenuItem>
     if proposal.may_set_aside and proposal.place == :left_out {
       <menus.MenuItem on.click={Server.paragraphs.set_aside(letter_id, proposal.number)}>
         "Set it aside"
@@ -49,11 +48,4 @@ view ProposalMenu(letter_id: Text, proposal: Proposal) {
       </menus.MenuItem>
     }
   </menus.Menu>
-  if @is_rewording {
-    <ProposeDialog
-      letter_id={letter_id}
-      wording={proposal.wording}
-      on.close={@is_rewording = false}
-    />
-  }
 }

@@ -5,7 +5,7 @@ import ../../src/paragraphs
 import ./layout { Field }
 
 // `wording` is the text to start from.
-pub view ProposeDialog(letter_id: Text, wording: Str = "", on.close) {
+pub view ProposeDialog(letter_id: Text, wording: Str, on.close) {
   <dialog.Dialog aria-label="New paragraph" class="roomy" on.close={on.close()}>
     // allow(unchecked-edit): it adds a paragraph, and leaves the one that it starts from alone.
     <form

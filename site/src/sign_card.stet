@@ -7,7 +7,7 @@ import ./sign_in { SignInForm }
 
 // `position` is none for a visitor.
 pub view SignCard(id: Text, number: Int, is_open: Bool, position: Position?) {
-  <div class="card stack" id="sign">
+  <div class="card stack">
     if position is some(mine) and mine.signed.has(number) {
       <h2 class="success"><Icon name={icons.circle_check}/>"You've signed version {number}"</h2>
       <p>"Your name is on these words only. If they change, it's up to you to sign again."</p>

@@ -18,7 +18,6 @@ pub view Switchboard(letter_id: Text, switches: List<Switch>) {
   }
 
   <Sortable
-    class="switchboard"
     label="Paragraphs"
     items={@in_order}
     id={it => it.number}

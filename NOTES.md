@@ -15,7 +15,7 @@ The brief is silent on these. Each says what the app does for now.
 |-|-|-|
 | A visitor | Frozen versions, and the names signed to them | Joins |
 | A neighbor | Also drafts, proposals, counts and their own marks | Starts a letter, proposes, marks, signs, and takes their name off |
-| A letter's editor | Also who marked what on that letter | Switches and orders its paragraphs, freezes versions, removes a false name, and records that it was sent |
+| A letter's editor | Also who would sign that letter, and which marks decide it | Switches and orders its paragraphs, freezes versions, removes a false name, and records that it was sent |
 | Staff and admins | Also the accounts, but nobody's marks | Invite and disable people, remove a false name, and take a letter down |
 
 ### The forecast

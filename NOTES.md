@@ -48,6 +48,6 @@ The brief is silent on these. Each says what the app does for now.
 - The desk suggests the draft with the most likely signers, unless that's an empty one. On a very tangled letter it suggests the best that a bounded search found.
 - The app delivers nothing. Marking a letter as sent closes its proposals, marks, draft and signing until the editor reopens it. People can still clear their marks and take their names off.
 - A signature has the account's name as it was at signing. Changing that name later changes no letter.
-- A letter that's taken down is hidden from everyone but staff, who can put it back as it was.
+- A letter that's taken down is hidden from everyone but staff, who can put it back as it was. Meanwhile its names are hidden too, so there is no screen for taking one off.
 - A disabled account's marks aren't counted, but its signatures stay.
 - Someone whose name was removed isn't notified, and can sign again unless they're disabled.

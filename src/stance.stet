@@ -18,7 +18,7 @@ pub fn Stance.would_sign(self, draft: [Int]) -> Bool {
     (mark != :essential or draft.has(number)) and (mark != :unacceptable or not draft.has(number))
   }
 
-  // Nobody is ever counted behind words that they reject.
+  // Nobody is ever counted behind a paragraph that they reject.
   claim if result {
     every number in draft { @marks.get(number) != some(:unacceptable) }
   }
@@ -26,14 +26,23 @@ pub fn Stance.would_sign(self, draft: [Int]) -> Bool {
   @marks.all((number, mark) => not mark.objects(draft.has(number)))
 }
 
-// The paragraphs that would all have to be switched before they'd sign.
+// The draft lacks this paragraph though they insist on it, or has it though they reject it.
+pub spec fn Stance.is_put_off_by(self, draft: [Int], number: Int) -> Bool {
+  @marks.get(number) == some(if draft.has(number) { Mark.unacceptable } else { Mark.essential })
+}
+
+// The paragraphs that would all have to be switched before they'd sign, each listed once.
 pub fn Stance.obstacles(self, draft: [Int]) -> List<Int> {
   claim result.is_empty() == @would_sign(draft)
+  claim every number: Int { result.has(number) == @is_put_off_by(draft, number) }
+  claim every i in 1..result.size { result[i - 1] < result[i] }
 
   var found = List<Int>()
   for number, mark in @marks {
-    invariant found.is_empty()
-      == every done, it in @marks { _rest.has(done) or not it.objects(draft.has(done)) }
+    invariant found.all_distinct(it => it)
+    invariant every other: Int {
+      found.has(other) == (not _rest.has(other) and @is_put_off_by(draft, other))
+    }
 
     if mark.objects(draft.has(number)) { found.push(number) }
   }
@@ -67,4 +76,19 @@ pub proof fn forecast_comes_true(stance: Stance, draft: [Int], number: Int) {
   spec signs_afterward = stance.would_sign(switched(draft, number))
   claim (stance.effect_of_switch(draft, number) == :gained) == (signs_afterward and not signs_now)
   claim (stance.effect_of_switch(draft, number) == :lost) == (signs_now and not signs_afterward)
+}
+
+// Nobody is misled about what it would take: switching all of someone's obstacles wins them, and no
+// draft that leaves one of those as it is does.
+pub proof fn obstacles_are_what_it_takes(stance: Stance, draft: [Int], other: [Int]) {
+  spec obstacles = stance.obstacles(draft)
+  claim if every number: Int {
+    obstacles.has(number) == (other.has(number) != draft.has(number))
+  } {
+    stance.would_sign(other)
+  }
+
+  claim if stance.would_sign(other) {
+    every number in obstacles { other.has(number) != draft.has(number) }
+  }
 }

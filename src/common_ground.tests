@@ -1,21 +1,39 @@
 import random
 import ./stance { stance_of }
 
+const already_best = Finding { better: none, is_complete: true }
+
 test "it finds two switches that help together, though neither does alone" {
   both = stance_of(essential: [2], unacceptable: [3])
   everyone = [copy both, both, stance_of(essential: [3])]
-  expect find(everyone, [1, 3], [1, 2, 3, 4]) == :better([2, 3])
-  expect find(everyone, [1, 2], [1, 2, 3, 4]) == :already_best
+  expect find(everyone, [1, 3], [1, 2, 3, 4]) == Finding { better: [1, 2], is_complete: true }
+  expect find(everyone, [1, 2], [1, 2, 3, 4]) == already_best
 }
 
 test "a tie is no reason to change the draft" {
   opponents = [stance_of(essential: [1]), stance_of(unacceptable: [1])]
-  expect find(opponents, [1], [1]) == :already_best
-  expect find([], [], []) == :already_best
+  expect find(opponents, [1], [1]) == already_best
+  expect find([], [], []) == already_best
 }
 
 test "a search that runs out of effort doesn't call the draft the best" {
-  expect find([stance_of(essential: [2])], [1], [1, 2], effort: 0) == :gave_up
+  expect find([stance_of(essential: [2])], [1], [1, 2], effort: 0)
+    == Finding { better: none, is_complete: false }
+}
+
+test "if only a blank page suits everyone, it finds the letter that suits the most" {
+  everyone = [
+    stance_of(unacceptable: [1, 2]),
+    stance_of(unacceptable: [1, 3]),
+    stance_of(unacceptable: [1, 2]),
+  ]
+
+  expect find(everyone, [1], [1, 2, 3]).better == some([3])
+}
+
+test "of letters that suit as many, it prefers one that keeps some of the draft" {
+  everyone = [1, 2, 3].map(number => stance_of(unacceptable: [number]))
+  expect find(everyone, [2, 3], [1, 2, 3]).better == some([2])
 }
 
 type Marks = (Mark?, Mark?, Mark?, Mark?, Mark?)
@@ -37,14 +55,11 @@ fn draft_from(bits: Int) -> List<Int> { on_offer.filter(number => ((bits >> numb
 test "it does as well as trying every draft" (marks: List<Marks>, bits: u8) {
   (everyone, draft) = (marks.map(stance_from), draft_from(bits))
   signers = List.filled_by(16, other => everyone.count(it => it.would_sign(draft_from(other))))
-  match find(everyone, draft, on_offer) {
-    :better(switches) => {
-      suggested = on_offer.filter(number => draft.has(number) != switches.has(number))
-      expect everyone.count(it => it.would_sign(suggested)) == signers.max()
-      expect signers[bits % 16] != signers.max()
-    }
-    :already_best => { expect signers[bits % 16] == signers.max() }
-    :gave_up => { expect false }
+  (now, most) = (signers[bits % 16], signers[1..].max() else 0)  // The first is the blank page.
+  finding = find(everyone, draft, on_offer)
+  expect finding.is_complete and (finding.better is none) == (most <= now)
+  if finding.better is some(suggested) {
+    expect not suggested.is_empty() and everyone.count(it => it.would_sign(suggested)) == most
   }
 }
 
@@ -59,8 +74,7 @@ test "in a town of 500 with 60 paragraphs, it does at least as well as any one s
 
   available = List.filled_by(60, number => number)
   draft = available.filter(number => number % 2 == 0)
-  :better(switches) = find(everyone, draft, available) else panic("it found nothing")
-  suggested = available.filter(number => draft.has(number) != switches.has(number))
+  suggested = find(everyone, draft, available).better else panic("it found nothing")
   likely = everyone.count(it => it.would_sign(suggested))
   for number in available {
     nearby = stance.switched(draft, number)

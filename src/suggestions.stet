@@ -15,16 +15,17 @@ pub type Advice = consider(Suggestion) | already_best | nothing_found
 export query advice(user: User, db: State, id: Text) -> Advice {
   draft = access.letter(db, user, id, :oversee).draft
   available = access.paragraph_numbers(db, user, id)
-  switches = match common_ground.find(access.unnamed_stances(db, user, id), draft, available) {
-    :better(found) => found
-    :already_best => return :already_best
-    :gave_up => return :nothing_found
+  stances = access.unnamed_stances(db, user, id)
+  finding = common_ground.find(stances, draft, available)
+  suggested = finding.better else {
+    // If cutting everything would gain someone, the switches say so, and "best" would contradict
+    // them.
+    is_blank_better =
+      stances.count(it => it.would_sign([])) > stances.count(it => it.would_sign(draft))
+    return if finding.is_complete and not is_blank_better { :already_best } else { :nothing_found }
   }
 
-  // A blank page offends nobody, but it isn't a letter.
-  suggested = available.filter(number => draft.has(number) != switches.has(number))
-  if suggested.is_empty() { return :nothing_found }
-
+  switches = available.filter(number => draft.has(number) != suggested.has(number))
   everyone = desk.by_name(db, user, id)
   :consider(Suggestion {
     changes: switches.map(number => Change {

@@ -1,8 +1,12 @@
 import test_tabs { css }
+import server/backend { fake_user }
 import server/scenarios
-import ./elm_street { Street, humps, opening }
+import ./elm_street { Street, crosswalk, humps, opening, parking }
 import ./main { play }
 import ./marks
+import ./paragraphs
+import ./stance { Mark }
+import ./state { Heading, Letter }
 
 with scenarios
 
@@ -22,8 +26,22 @@ test "a blank page is never suggested" {
   play(() => {
     Street { id, ann, bo, .. } = elm_street.proposed()
     ann.send(Server.desk.switch(id, opening, true))
-    bo.send(Server.marks.set(id, opening, :unacceptable))
+    for number in [opening, crosswalk, humps, parking] {
+      bo.send(Server.marks.set(id, number, :unacceptable))
+    }
+
     expect ann.send(Server.suggestions.advice(id)) == :nothing_found
+  })
+}
+
+test "when the only paragraph has to go, another is suggested in its place" with test_tabs {
+  play(() => {
+    Street { id, ann, bo, cy, .. } = elm_street.proposed()
+    ann.send(Server.desk.switch(id, opening, true))
+    for who in [copy bo, copy cy] { who.send(Server.marks.set(id, opening, :unacceptable)) }
+    for who in [copy ann, bo, cy] { who.send(Server.marks.set(id, crosswalk, :fine)) }
+    expect ann.open_tab("/letters/{id}/desk").texts(css(".advice :is(h2, li, p)"))
+      == ["3 would sign if you", "Cut ¶1 Opening", "Add ¶2 Crosswalk", "Gains Bo and Cy"]
   })
 }
 
@@ -46,4 +64,80 @@ test "a cut is suggested too" with test_tabs {
     tab.click("Make 1 switch")
     expect tab.is_checked("¶1 Opening") and not tab.is_checked("¶3 Humps")
   })
+}
+
+// ## The desk's advice, against trying every draft
+
+// One neighbor's marks on paragraphs 1 to 4.
+type Marks = [Mark?; 4]
+
+// Paragraph 4 is set aside once they've marked it.
+const every_draft: List<List<Int>> = [[], [1], [2], [3], [1, 2], [1, 3], [2, 3], [1, 2, 3]]
+
+fn letter_with(neighbors: [Marks], draft: [Int]) -> State {
+  var db = State {}
+  editor = fake_user("editor")
+  heading = Heading { title: "Elm Street", recipient: "the council" }
+  db.letters.insert("elm", Letter { editor_id: editor.id, heading, draft })
+  for _ in 1..=4 {
+    _ = paragraphs.propose(editor, edit db, "elm", "Speed", "Slow down.")
+  }
+
+  for who, answers in neighbors {
+    for at, answer in answers {
+      if answer is some(mark) { marks.set(fake_user("{who}"), edit db, "elm", at + 1, mark) }
+    }
+  }
+
+  paragraphs.set_aside(editor, edit db, "elm", 4)
+  db
+}
+
+// This is the spec's rule, and calls none of the code that it checks.
+fn signer_count(neighbors: [Marks], draft: [Int]) -> Int {
+  neighbors.count(answers => {
+    answers.any(answer => answer is not none) and [1, 2, 3, 4].all(number => {
+      answers[number - 1]
+        != some(if draft.has(number) { Mark.unacceptable } else { Mark.essential })
+    })
+  })
+}
+
+fn expect_best_advice(neighbors: [Marks], draft: [Int]) {
+  var db = letter_with(neighbors, draft)
+  editor = fake_user("editor")
+  (now, if_blank) = (signer_count(neighbors, draft), signer_count(neighbors, []))
+  most = every_draft[1..].map(other => signer_count(neighbors, other)).max() else 0
+  match advice(editor, db, "elm") {
+    :already_best => { expect most <= now and if_blank <= now }
+    :nothing_found => { expect most <= now < if_blank }
+    :consider(suggestion) => {
+      expect suggestion.likely == most and most > now
+      expect suggestion.gained.size - suggestion.lost.size == most - now
+      adopt(editor, edit db, "elm", suggestion.changes)
+      adopted = access.letter(db, editor, "elm", :read).draft
+      expect not adopted.is_empty() and signer_count(neighbors, adopted) == most
+    }
+  }
+}
+
+test "adopting the advice wins as many as any letter could" (neighbors: List<Marks>) {
+  for draft in every_draft { expect_best_advice(neighbors, draft) }
+}
+
+// Generated neighbors usually insist on something, which keeps the blank page from winning.
+test "that's so for any three neighbors who only reject paragraphs" {
+  objectors: List<Marks> = every_draft.map(rejected => {
+    var answers: Marks = [none, none, none, some(:fine)]
+    for number in rejected { answers[number - 1] = :unacceptable }
+    answers
+  })
+
+  for i, ann in objectors {
+    for j, bo in objectors[..i + 1] {
+      for cy in objectors[..j + 1] {
+        for draft in every_draft { expect_best_advice([ann, bo, cy], draft) }
+      }
+    }
+  }
 }

@@ -3,7 +3,9 @@
 import calls
 import server/backend { User }
 import server/private_rows
+import ./facts
 import ./roles { Role }
+import ./rows
 import ./stance { Stance }
 import ./state { Letter, Paragraph, Signature, State, Version }
 
@@ -39,6 +41,14 @@ table refusal(action: Action, as_editor: Bool, is_sent: Bool) -> Str? {
 
 // Returns the letter if the user may do `action` to it. Otherwise the page shows why they may not.
 pub fn letter(db: State, user: User, id: Str, action: Action) -> Letter {
+  claim if succeeds { identical(db.letters.row(id), some(result)) }
+  claim succeeds == match action {
+    :read => facts.may_read(db, user, id)
+    :contribute => facts.is_open(db, id)
+    :oversee | :send => facts.is_up(db, id) and facts.is_editor(db, user, id)
+    :shape => facts.is_open(db, id) and facts.is_editor(db, user, id)
+  }
+
   saved = db.letters.get(id) else fail calls.not_found("There's no such letter.")
   if not is_staff(user) or action != :read { check_not_taken_down(db, id) }
   if refusal(action, is_editor(user, saved), saved.sent_at is not none) is some(reason) {
@@ -53,6 +63,18 @@ pub fn letter(db: State, user: User, id: Str, action: Action) -> Letter {
 // The paragraphs that haven't been set aside, with their numbers, in the editor's order. Those that
 // the editor hasn't placed yet come last.
 pub fn paragraphs(db: State, user: User, letter_id: Str) -> List<(Int, Paragraph)> {
+  claim if succeeds {
+    every (number, it) in result { identical(db.paragraphs.row((letter_id, number)), some(it)) }
+  }
+
+  claim if succeeds {
+    every number: Int {
+      result.map(it => it.0).has(number) == facts.is_on_offer(db, letter_id, number)
+    }
+  }
+
+  claim if succeeds { facts.is_in_order(db, letter_id, result.map(it => it.0)) }
+
   order = letter(db, user, letter_id, :read).order
   open = all_paragraphs(db, letter_id).filter(((_, it)) => it.set_aside_by is none)
   open.sorted_by(((number, _)) => order.find(number) else order.size)
@@ -69,7 +91,14 @@ pub fn set_aside_paragraphs(db: State, user: User, letter_id: Str) -> List<(Int,
 }
 
 fn all_paragraphs(db: State, letter_id: Str) -> List<(Int, Paragraph)> {
-  db.paragraphs.all().under(letter_id).map(row => (row.key().1, row.value()))
+  claim every (number, it) in result { identical(db.paragraphs.row((letter_id, number)), some(it)) }
+  claim every number: Int {
+    db.paragraphs.row((letter_id, number)) is none or any it in result { it.0 == number }
+  }
+
+  claim result.strictly_sorted((a, b) => a.0 < b.0)
+
+  rows.under(db.paragraphs, letter_id).map(((key, saved)) => (key.1, saved))
 }
 
 pub fn may_set_aside(user: User, parent: Letter, saved: Paragraph) -> Bool {
@@ -103,6 +132,11 @@ pub fn own_stance(db: State, user: User, letter_id: Str) -> Stance? {
 
 // Everyone's stances, with nothing to say whose they are, for the counts that all neighbors see.
 pub fn unnamed_stances(db: State, user: User, letter_id: Str) -> List<Stance> {
+  claim succeeds == facts.may_read(db, user, letter_id)
+  claim if succeeds {
+    identical(result, facts.counted(db, letter_id).map(it => it.stance))
+  }
+
   _ = letter(db, user, letter_id, :read)
   counted_neighbors(db, letter_id).map(neighbor => neighbor.stance)
 }
@@ -111,13 +145,16 @@ pub data Neighbor { id: Text, stance: Stance }
 
 pub fn named_stances(db: State, user: User, letter_id: Str) -> List<Neighbor> {
   claim if succeeds { db.letters.row(letter_id)?.editor_id == user.id }
+  claim if succeeds { identical(result, facts.counted(db, letter_id)) }
 
   _ = letter(db, user, letter_id, :oversee)
   counted_neighbors(db, letter_id)
 }
 
 fn counted_neighbors(db: State, letter_id: Str) -> List<Neighbor> {
-  stances = db.stances.all().under(letter_id).values()
+  claim identical(result, facts.counted(db, letter_id))
+
+  stances = rows.under(db.stances, letter_id).map(row => row.1)
   stances.filter(stored => not db.disabled.has(stored.owner)).map(stored => Neighbor {
     id: stored.owner,
     stance: stored.read(private_rows.read_as(stored.owner)) else panic("its owner can read a row"),

@@ -1,11 +1,14 @@
 // The editor's desk, where paragraphs are switched in and out with the names of who that would
 // gain and lose.
+part proofs/desk
+
 import calls
 import extra/text_order
 import server/backend { User }
 import ../share/order { moved }
 import ./access
 import ./account
+import ./facts
 import ./stance { Effect, Stance }
 import ./state { Paragraph, State }
 
@@ -20,33 +23,86 @@ pub data Switch {
   lost: List<Text>,
 }
 
+spec fn Switch.is_right(self, db: State, id: Str) -> Bool {
+  draft = facts.draft(db, id)
+  saved = db.paragraphs.row((id, @number)) else return false
+  @topic == saved.topic
+    and @wording == saved.wording
+    and @is_in_draft == draft.has(@number)
+    and @essential_to == facts.how_many(db, id, it => facts.has_marked(it, @number, :essential))
+    and @unacceptable_to
+      == facts.how_many(db, id, it => facts.has_marked(it, @number, :unacceptable))
+    and facts.are_names_of(@gained, db, id, it => facts.is_gained(it, draft, @number))
+    and facts.are_names_of(@lost, db, id, it => facts.is_lost(it, draft, @number))
+}
+
 pub data Forecast { signers: List<Text>, holdouts: List<Text>, switches: List<Switch> }
 
 pub data Named { name: Text, stance: Stance }
 
 export query forecast(user: User, db: State, id: Text) -> Forecast {
+  spec saved_draft = facts.draft(db, id)
+  claim succeeds == (facts.is_up(db, id) and facts.is_editor(db, user, id))
+  claim if succeeds {
+    facts.are_names_of(result.signers, db, id, it => facts.signs(it, saved_draft))
+      and facts.are_names_of(result.holdouts, db, id, it => not facts.signs(it, saved_draft))
+  }
+
+  // There's a switch for each paragraph on offer, in the editor's order.
+  claim if succeeds {
+    every number: Int {
+      result.switches.map(it => it.number).has(number) == facts.is_on_offer(db, id, number)
+    }
+  }
+
+  claim if succeeds {
+    facts.is_in_order(db, id, result.switches.map(it => it.number))
+  }
+
+  claim if succeeds {
+    every shown in result.switches { shown.is_right(db, id) }
+  }
+
   draft = access.letter(db, user, id, :oversee).draft
   everyone = by_name(db, user, id)
+  offered = access.paragraphs(db, user, id)
+  proof signers_are_right(everyone, db, id, draft)
+  prove every (number, saved) in offered {
+    switch_for(everyone, draft, number, saved).is_right(db, id)
+  } by {
+    switch_is_right(everyone, db, id, draft, number, saved)
+  }
+
   Forecast {
     signers: everyone.filter(it => it.stance.would_sign(draft)).map(it => it.name),
     holdouts: everyone.filter(it => not it.stance.would_sign(draft)).map(it => it.name),
-    switches: access.paragraphs(db, user, id).map(((number, paragraph)) => Switch {
-      number,
-      topic: paragraph.topic,
-      wording: paragraph.wording,
-      is_in_draft: draft.has(number),
-      essential_to: everyone.count(it => it.stance.marks.get(number) == some(:essential)),
-      unacceptable_to: everyone.count(it => it.stance.marks.get(number) == some(:unacceptable)),
-      gained: moved_by(everyone, draft, number, :gained),
-      lost: moved_by(everyone, draft, number, :lost),
-    }),
+    switches: offered.map(((number, saved)) => switch_for(everyone, draft, number, saved)),
+  }
+}
+
+fn switch_for(everyone: [Named], draft: [Int], number: Int, paragraph: Paragraph) -> Switch {
+  Switch {
+    number,
+    topic: paragraph.topic,
+    wording: paragraph.wording,
+    is_in_draft: draft.has(number),
+    essential_to: everyone.count(it => it.stance.marks.get(number) == some(:essential)),
+    unacceptable_to: everyone.count(it => it.stance.marks.get(number) == some(:unacceptable)),
+    gained: moved_by(everyone, draft, number, :gained),
+    lost: moved_by(everyone, draft, number, :lost),
   }
 }
 
 pub fn by_name(db: State, user: User, id: Str) -> List<Named> {
+  claim succeeds == (facts.is_up(db, id) and facts.is_editor(db, user, id))
+  claim if succeeds { is_permutation(result, facts.named(db, id)) }
+
   neighbors = access.named_stances(db, user, id)
   var everyone = neighbors.map(it => Named { name: account.name_of(db, it.id), stance: it.stance })
+  spec unsorted = everyone
+  prove identical(everyone, facts.named(db, id))
   text_order.sort_by(edit everyone, it => it.name)
+  prove is_permutation(everyone, unsorted)
   everyone
 }
 
@@ -56,6 +112,25 @@ fn moved_by(everyone: [Named], draft: [Int], number: Int, effect: Effect) -> Lis
 
 // This takes the switch's new position, so a screen that's out of date can't flip it back.
 export mutation switch(user: User, edit db: State, id: Text, number: Int, is_in_draft: Bool) {
+  // The switch does what the forecast supposed, and no more.
+  claim succeeds
+    == (facts.is_open(old db, id)
+      and facts.is_editor(old db, user, id)
+      and if is_in_draft {
+        facts.is_on_offer(old db, id, number)
+      } else {
+        (old db).paragraphs.row((id, number)) is not none
+      })
+
+  claim if succeeds {
+    every other: Int {
+      facts.draft(db, id).has(other)
+        == if other == number { is_in_draft } else { facts.draft(old db, id).has(other) }
+    }
+  }
+
+  claim identical(db, State { ..old db, letters: db.letters })
+
   var letter = access.letter(db, user, id, :shape)
   set_switch(edit letter.draft, number, access.paragraph(db, user, id, number), is_in_draft)
   db.letters.put(id, letter)

@@ -1,5 +1,6 @@
 // Where one neighbor stands on a letter, and what that means for a draft. A draft is a list of
 // paragraph numbers.
+import ./facts
 
 pub type Mark = essential | fine | unacceptable
 
@@ -62,6 +63,9 @@ pub type Effect = gained | lost | unmoved
 
 // What switching just this paragraph would do to their place among the likely signers.
 pub fn Stance.effect_of_switch(self, draft: [Int], number: Int) -> Effect {
+  claim (result == :gained) == facts.is_gained(self, draft, number)
+  claim (result == :lost) == facts.is_lost(self, draft, number)
+
   mark = @marks.get(number) else return :unmoved
   if mark == :fine { return :unmoved }
 

@@ -1,0 +1,108 @@
+// What the saved rows say about a letter, worked out in the plainest way. The claims on what people
+// are shown are written in these terms. Nothing here runs, and nothing here may call the code that
+// it checks, or one slip would change both.
+import server/backend { User }
+import server/private_rows { Private }
+import ./access { Neighbor }
+import ./desk { Named }
+import ./roles { Role }
+import ./stance { Mark, Stance }
+import ./state { State }
+
+// ## Who is asking
+
+pub spec fn is_up(db: State, id: Str) -> Bool {
+  db.letters.row(id) is not none and db.taken_down.row(id) is none
+}
+
+pub spec fn is_open(db: State, id: Str) -> Bool {
+  is_up(db, id) and db.letters.row(id) is some(letter) and letter.sent_at is none
+}
+
+// Staff can still read a letter that they've taken down.
+pub spec fn may_read(db: State, user: User, id: Str) -> Bool {
+  is_up(db, id) or (db.letters.row(id) is not none and user.role >= Role.staff.rank())
+}
+
+pub spec fn is_editor(db: State, user: User, id: Str) -> Bool {
+  db.letters.row(id)?.editor_id == user.id
+}
+
+pub spec fn name(db: State, user_id: Str) -> Text { db.names.row(user_id) else "" }
+
+// ## Paragraphs
+
+pub spec fn draft(db: State, id: Str) -> [Int] { db.letters.row(id)?.draft else [] }
+
+pub spec fn is_on_offer(db: State, id: Str, number: Int) -> Bool {
+  db.paragraphs.row((id, number)) is some(paragraph) and paragraph.set_aside_by is none
+}
+
+// Those that the editor hasn't placed come last.
+pub spec fn place(db: State, id: Str, number: Int) -> Int {
+  letter = db.letters.row(id) else return 0
+  letter.order.find(number) else letter.order.size
+}
+
+pub spec fn comes_before(db: State, id: Str, first: Int, second: Int) -> Bool {
+  place(db, id, first) < place(db, id, second)
+    or (place(db, id, first) == place(db, id, second) and first < second)
+}
+
+// This also means that none comes twice.
+pub spec fn is_in_order(db: State, id: Str, numbers: [Int]) -> Bool {
+  every j in 0..numbers.size {
+    every i in 0..j { comes_before(db, id, numbers[i], numbers[j]) }
+  }
+}
+
+// ## Who would sign
+
+pub spec fn opened(stored: Private<Stance>) -> Stance {
+  stored.read(private_rows.read_as(stored.owner)) else Stance {}
+}
+
+// Everyone who has marked this letter, unless their account is disabled.
+pub spec fn counted(db: State, id: Str) -> [Neighbor] {
+  db.stances.entries()
+    .filter(row => row.0.0 == id)
+    .map(row => row.1)
+    .filter(stored => db.disabled.row(stored.owner) is none)
+    .map(stored => Neighbor { id: stored.owner, stance: opened(stored) })
+}
+
+pub spec fn how_many(db: State, id: Str, test: fn(Stance) -> Bool) -> Int {
+  counted(db, id).count(it => test(it.stance))
+}
+
+pub spec fn named(db: State, id: Str) -> [Named] {
+  counted(db, id).map(it => Named { name: name(db, it.id), stance: it.stance })
+}
+
+// If two of them have the same name, it has to be there twice.
+pub spec fn are_names_of(names: [Text], db: State, id: Str, test: fn(Stance) -> Bool) -> Bool {
+  is_permutation(names, named(db, id).filter(it => test(it.stance)).map(it => it.name))
+}
+
+pub spec fn has_marked(stance: Stance, number: Int, mark: Mark) -> Bool {
+  stance.marks.get(number) == some(mark)
+}
+
+pub spec fn signs(stance: Stance, numbers: [Int]) -> Bool {
+  every number, mark in stance.marks {
+    (mark != :essential or numbers.has(number))
+      and (mark != :unacceptable or not numbers.has(number))
+  }
+}
+
+pub spec fn with_switch(numbers: [Int], number: Int) -> [Int] {
+  if numbers.has(number) { numbers.filter(other => other != number) } else { numbers + [number] }
+}
+
+pub spec fn is_gained(stance: Stance, numbers: [Int], number: Int) -> Bool {
+  signs(stance, with_switch(numbers, number)) and not signs(stance, numbers)
+}
+
+pub spec fn is_lost(stance: Stance, numbers: [Int], number: Int) -> Bool {
+  signs(stance, numbers) and not signs(stance, with_switch(numbers, number))
+}

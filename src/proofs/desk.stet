@@ -1,0 +1,88 @@
+// Lemmas that sorting the neighbors by name changes no list or count on the desk.
+part of desk
+
+// The names that `test` picks from a sorted list are the ones that `meaning` picks from the rows.
+pub proof fn picks_the_same_names(
+  everyone: [Named],
+  db: State,
+  id: Str,
+  test: fn(Stance) -> Bool,
+  meaning: fn(Stance) -> Bool,
+) {
+  require is_permutation(everyone, facts.named(db, id))
+  require every it in everyone { test(it.stance) == meaning(it.stance) }
+  claim facts.are_names_of(
+    everyone.filter(it => test(it.stance)).map(it => it.name),
+    db,
+    id,
+    meaning,
+  )
+
+  filter_same(everyone, it => test(it.stance), it => meaning(it.stance))
+  permutation_filter(everyone, facts.named(db, id), it => meaning(it.stance))
+  permutation_map(
+    everyone.filter(it => meaning(it.stance)),
+    facts.named(db, id).filter(it => meaning(it.stance)),
+    it => it.name,
+  )
+}
+
+proof fn signers_are_right(everyone: [Named], db: State, id: Str, draft: [Int]) {
+  require is_permutation(everyone, facts.named(db, id))
+  claim facts.are_names_of(
+    everyone.filter(it => it.stance.would_sign(draft)).map(it => it.name),
+    db,
+    id,
+    it => facts.signs(it, draft),
+  )
+  claim facts.are_names_of(
+    everyone.filter(it => not it.stance.would_sign(draft)).map(it => it.name),
+    db,
+    id,
+    it => not facts.signs(it, draft),
+  )
+
+  picks_the_same_names(everyone, db, id, it => it.would_sign(draft), it => facts.signs(it, draft))
+  picks_the_same_names(
+    everyone,
+    db,
+    id,
+    it => not it.would_sign(draft),
+    it => not facts.signs(it, draft),
+  )
+}
+
+pub proof fn counts_the_same(everyone: [Named], db: State, id: Str, test: fn(Stance) -> Bool) {
+  require is_permutation(everyone, facts.named(db, id))
+  claim everyone.count(it => test(it.stance)) == facts.how_many(db, id, test)
+}
+
+proof fn switch_is_right(
+  everyone: [Named],
+  db: State,
+  id: Str,
+  draft: [Int],
+  number: Int,
+  saved: Paragraph,
+) {
+  require is_permutation(everyone, facts.named(db, id))
+  require draft == facts.draft(db, id), identical(db.paragraphs.row((id, number)), some(saved))
+  claim switch_for(everyone, draft, number, saved).is_right(db, id)
+
+  counts_the_same(everyone, db, id, it => facts.has_marked(it, number, :essential))
+  counts_the_same(everyone, db, id, it => facts.has_marked(it, number, :unacceptable))
+  picks_the_same_names(
+    everyone,
+    db,
+    id,
+    it => it.effect_of_switch(draft, number) == :gained,
+    it => facts.is_gained(it, draft, number),
+  )
+  picks_the_same_names(
+    everyone,
+    db,
+    id,
+    it => it.effect_of_switch(draft, number) == :lost,
+    it => facts.is_lost(it, draft, number),
+  )
+}

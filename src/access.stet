@@ -63,6 +63,7 @@ pub fn letter(db: State, user: User, id: Str, action: Action) -> Letter {
 // The paragraphs that haven't been set aside, with their numbers, in the editor's order. Those that
 // the editor hasn't placed yet come last.
 pub fn paragraphs(db: State, user: User, letter_id: Str) -> List<(Int, Paragraph)> {
+  claim succeeds == facts.may_read(db, user, letter_id)
   claim if succeeds {
     every (number, it) in result { identical(db.paragraphs.row((letter_id, number)), some(it)) }
   }
@@ -82,6 +83,17 @@ pub fn paragraphs(db: State, user: User, letter_id: Str) -> List<(Int, Paragraph
 
 // One that's set aside is shown only to the editor, its author, and those who still insist on it.
 pub fn set_aside_paragraphs(db: State, user: User, letter_id: Str) -> List<(Int, Paragraph)> {
+  claim succeeds == facts.may_read(db, user, letter_id)
+  claim if succeeds {
+    every (number, it) in result { identical(db.paragraphs.row((letter_id, number)), some(it)) }
+  }
+
+  claim if succeeds {
+    every number: Int {
+      result.map(it => it.0).has(number) == facts.is_shown_aside(db, user, letter_id, number)
+    }
+  }
+
   parent = letter(db, user, letter_id, :read)
   mine = own_stance(db, user, letter_id) else Stance {}
   all_paragraphs(db, letter_id).filter(((number, it)) => {
@@ -125,6 +137,7 @@ pub fn paragraph(db: State, user: User, letter_id: Str, number: Int) -> Paragrap
 // Returns none if they haven't weighed in on this letter.
 pub fn own_stance(db: State, user: User, letter_id: Str) -> Stance? {
   claim if result is not none { db.stances.row((letter_id, user.id))?.owner == user.id }
+  claim identical(result, facts.own_stance(db, user, letter_id))
 
   stored = try db.stances.get((letter_id, user.id))
   stored.read(private_rows.read_as(user.id))
@@ -133,9 +146,7 @@ pub fn own_stance(db: State, user: User, letter_id: Str) -> Stance? {
 // Everyone's stances, with nothing to say whose they are, for the counts that all neighbors see.
 pub fn unnamed_stances(db: State, user: User, letter_id: Str) -> List<Stance> {
   claim succeeds == facts.may_read(db, user, letter_id)
-  claim if succeeds {
-    identical(result, facts.counted(db, letter_id).map(it => it.stance))
-  }
+  claim if succeeds { identical(result, facts.stances(db, letter_id)) }
 
   _ = letter(db, user, letter_id, :read)
   counted_neighbors(db, letter_id).map(neighbor => neighbor.stance)

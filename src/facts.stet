@@ -38,6 +38,14 @@ pub spec fn is_on_offer(db: State, id: Str, number: Int) -> Bool {
   db.paragraphs.row((id, number)) is some(paragraph) and paragraph.set_aside_by is none
 }
 
+pub spec fn is_shown_aside(db: State, user: User, id: Str, number: Int) -> Bool {
+  paragraph = db.paragraphs.row((id, number)) else return false
+  paragraph.set_aside_by is not none
+    and (is_editor(db, user, id)
+      or paragraph.author_id == user.id
+      or own_mark(db, user, id, number) == some(:essential))
+}
+
 // Those that the editor hasn't placed come last.
 pub spec fn place(db: State, id: Str, number: Int) -> Int {
   letter = db.letters.row(id) else return 0
@@ -62,6 +70,22 @@ pub spec fn opened(stored: Private<Stance>) -> Stance {
   stored.read(private_rows.read_as(stored.owner)) else Stance {}
 }
 
+pub spec fn own_stance(db: State, user: User, id: Str) -> Stance? {
+  stored = db.stances.row((id, user.id)) else return none
+  if stored.owner == user.id { some(opened(stored)) } else { none }
+}
+
+pub spec fn own_mark(db: State, user: User, id: Str, number: Int) -> Mark? {
+  mine = own_stance(db, user, id) else return none
+  mine.marks.get(number)
+}
+
+// A letter with these `numbers` lacks the paragraph though the user insists on it, or has it though
+// they reject it.
+pub spec fn is_own_obstacle(db: State, user: User, id: Str, numbers: [Int], number: Int) -> Bool {
+  own_stance(db, user, id) is some(mine) and mine.is_put_off_by(numbers, number)
+}
+
 // Everyone who has marked this letter, unless their account is disabled.
 pub spec fn counted(db: State, id: Str) -> [Neighbor] {
   db.stances.entries()
@@ -71,8 +95,10 @@ pub spec fn counted(db: State, id: Str) -> [Neighbor] {
     .map(stored => Neighbor { id: stored.owner, stance: opened(stored) })
 }
 
+pub spec fn stances(db: State, id: Str) -> [Stance] { counted(db, id).map(it => it.stance) }
+
 pub spec fn how_many(db: State, id: Str, test: fn(Stance) -> Bool) -> Int {
-  counted(db, id).count(it => test(it.stance))
+  stances(db, id).count(test)
 }
 
 pub spec fn named(db: State, id: Str) -> [Named] {

@@ -3,6 +3,7 @@ import calls { Edit }
 import server/backend { Now, Tx, User }
 import ./access
 import ./account
+import ./facts
 import ./state { Letter, State }
 
 pub type Heading = state.Heading
@@ -27,7 +28,30 @@ pub data Overview {
   may_take_down: Bool,
 }
 
+spec fn Overview.has_right_counts(self, db: State, user: User) -> Bool {
+  draft = facts.draft(db, @id)
+  standing: Standing = match facts.own_stance(db, user, @id) {
+    none => :not_counted
+    some(mine) => if facts.signs(mine, draft) { :likely } else { :holding_out }
+  }
+
+  number = db.versions.count_in(:under(@id))
+  @counted == facts.counted(db, @id).size
+    and @likely == facts.how_many(db, @id, it => facts.signs(it, draft))
+    and @my_standing == standing
+    and match @newest {
+      none => number == 0
+      some(newest) => newest.number == number
+        and newest.signature_count == db.signatures.count_in(:under((@id, newest.number)))
+        and newest.is_signed_by_me == (db.signatures.row((@id, newest.number, user.id)) is not none)
+    }
+}
+
 fn overview_of(db: State, user: User, id: Str, letter: Letter) -> Overview {
+  proved require identical(db.letters.row(id), some(letter))
+  claim succeeds == facts.may_read(db, user, id)
+  claim if succeeds { result.id == id and result.has_right_counts(db, user) }
+
   everyone = access.unnamed_stances(db, user, id)
   mine = access.own_stance(db, user, id)
   numbers = access.paragraph_numbers(db, user, id)
@@ -61,10 +85,15 @@ fn newest_of(db: State, user: User, id: Str) -> NewestVersion? {
 }
 
 export query list(user: User, db: State) -> List<Overview> {
+  claim succeeds and every shown in result { shown.has_right_counts(db, user) }
+
   access.letters(db, user).map(((id, letter)) => overview_of(db, user, id, letter))
 }
 
 export query overview(user: User, db: State, id: Text) -> Overview {
+  claim succeeds == facts.may_read(db, user, id)
+  claim if succeeds { result.id == id and result.has_right_counts(db, user) }
+
   overview_of(db, user, id, access.letter(db, user, id, :read))
 }
 

@@ -3,6 +3,7 @@ import calls
 import server/backend { User }
 import ./access
 import ./account
+import ./facts
 import ./stance { Mark, Stance }
 import ./state { Paragraph, State }
 
@@ -15,6 +16,14 @@ const max_per_neighbor = 20
 
 // How many neighbors feel strongly about a paragraph, and how many switching it would move.
 pub data Support { essential: Int, unacceptable: Int, gained: Int, lost: Int }
+
+spec fn Support.is_right(self, db: State, id: Str, number: Int) -> Bool {
+  draft = facts.draft(db, id)
+  @essential == facts.how_many(db, id, it => facts.has_marked(it, number, :essential))
+    and @unacceptable == facts.how_many(db, id, it => facts.has_marked(it, number, :unacceptable))
+    and @gained == facts.how_many(db, id, it => facts.is_gained(it, draft, number))
+    and @lost == facts.how_many(db, id, it => facts.is_lost(it, draft, number))
+}
 
 pub type Place = in_draft | left_out | set_aside
 
@@ -31,7 +40,31 @@ pub data Proposal {
   may_bring_back: Bool,
 }
 
+spec fn Proposal.is_right(self, db: State, user: User, id: Str) -> Bool {
+  draft = facts.draft(db, id)
+  saved = db.paragraphs.row((id, @number)) else return false
+  @topic == saved.topic
+    and @wording == saved.wording
+    and @author == facts.name(db, saved.author_id)
+    and (@place == :in_draft) == draft.has(@number)
+    and @support.is_right(db, id, @number)
+    and @my_mark == facts.own_mark(db, user, id, @number)
+    and @is_my_obstacle == facts.is_own_obstacle(db, user, id, draft, @number)
+}
+
 export query list(user: User, db: State, id: Text) -> List<Proposal> {
+  claim succeeds == facts.may_read(db, user, id)
+  claim if succeeds {
+    every number: Int {
+      result.map(it => it.number).has(number)
+        == (facts.is_on_offer(db, id, number) or facts.is_shown_aside(db, user, id, number))
+    }
+  }
+
+  claim if succeeds {
+    every shown in result { shown.is_right(db, user, id) }
+  }
+
   letter = access.letter(db, user, id, :read)
   everyone = access.unnamed_stances(db, user, id)
   mine = access.own_stance(db, user, id) else Stance {}
@@ -58,6 +91,11 @@ table place_of(is_set_aside: Bool, is_in_draft: Bool) -> Place {
 }
 
 fn support_for(everyone: [Stance], draft: [Int], number: Int) -> Support {
+  claim result.essential == everyone.count(it => facts.has_marked(it, number, :essential))
+  claim result.unacceptable == everyone.count(it => facts.has_marked(it, number, :unacceptable))
+  claim result.gained == everyone.count(it => facts.is_gained(it, draft, number))
+  claim result.lost == everyone.count(it => facts.is_lost(it, draft, number))
+
   Support {
     essential: everyone.count(it => it.marks.get(number) == some(:essential)),
     unacceptable: everyone.count(it => it.marks.get(number) == some(:unacceptable)),

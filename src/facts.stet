@@ -132,3 +132,11 @@ pub spec fn is_gained(stance: Stance, numbers: [Int], number: Int) -> Bool {
 pub spec fn is_lost(stance: Stance, numbers: [Int], number: Int) -> Bool {
   signs(stance, numbers) and not signs(stance, with_switch(numbers, number))
 }
+
+// ## Versions and signatures
+
+pub spec fn newest_version(db: State, id: Str) -> Int { db.versions.count_in(:under(id)) }
+
+pub spec fn has_signed(db: State, id: Str, number: Int, user_id: Str) -> Bool {
+  db.signatures.row((id, number, user_id)) is not none
+}

@@ -35,7 +35,7 @@ spec fn Overview.has_right_counts(self, db: State, user: User) -> Bool {
     some(mine) => if facts.signs(mine, draft) { :likely } else { :holding_out }
   }
 
-  number = db.versions.count_in(:under(@id))
+  number = facts.newest_version(db, @id)
   @counted == facts.counted(db, @id).size
     and @likely == facts.how_many(db, @id, it => facts.signs(it, draft))
     and @my_standing == standing
@@ -43,7 +43,7 @@ spec fn Overview.has_right_counts(self, db: State, user: User) -> Bool {
       none => number == 0
       some(newest) => newest.number == number
         and newest.signature_count == db.signatures.count_in(:under((@id, newest.number)))
-        and newest.is_signed_by_me == (db.signatures.row((@id, newest.number, user.id)) is not none)
+        and newest.is_signed_by_me == facts.has_signed(db, @id, newest.number, user.id)
     }
 }
 

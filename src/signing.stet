@@ -3,6 +3,7 @@ import calls
 import server/backend { Now, User }
 import ./access
 import ./account { own_name }
+import ./facts
 import ./state { Signature, State }
 
 pub type SignerDetail = state.SignerDetail
@@ -13,16 +14,41 @@ pub data Objection { key number: Int, topic: Text, is_included: Bool }
 // `signed` has the numbers of the letter's versions that their name is on.
 pub data Position { name: Text, signed: List<Int>, objections: List<Objection>, may_strike: Bool }
 
+spec fn Position.warns_rightly(self, db: State, user: User, id: Str, number: Int) -> Bool {
+  frozen = db.versions.row((id, number)) else return false
+  has_just_obstacles = every paragraph: Int {
+    @objections.map(it => it.number).has(paragraph)
+      == facts.is_own_obstacle(db, user, id, frozen.draft, paragraph)
+  }
+
+  has_just_obstacles and every it in @objections {
+    it.is_included == frozen.draft.has(it.number)
+      and db.paragraphs.row((id, it.number)) is some(saved)
+      and it.topic == saved.topic
+  }
+}
+
 // Gives none to a visitor.
 export query my_position(user: User?, db: State, id: Text, number: Int) -> Position? by anyone {
+  // The warning lists just their obstacles to this version, whatever the draft has become.
+  claim if succeeds and user is some(reader) {
+    result is some(position) and position.warns_rightly(db, reader, id, number)
+  }
+
+  claim if succeeds and user is some(reader) and result is some(position) {
+    every version: Int {
+      position.signed.has(version)
+        == (1 <= version <= facts.newest_version(db, id)
+          and facts.has_signed(db, id, version, reader.id))
+    }
+  }
+
   neighbor = try user
   draft = access.version(db, id, number).draft
   obstacles = access.own_stance(db, neighbor, id)?.obstacles(draft) else []
   Position {
     name: own_name(db, neighbor),
-    signed: List
-      .filled_by(db.newest_version(id), i => i + 1)
-      .filter(version => db.signatures.has((id, version, neighbor.id))),
+    signed: signed_versions(db, id, neighbor.id),
     objections: obstacles.map(obstacle => Objection {
       number: obstacle,
       topic: access.paragraph(db, neighbor, id, obstacle).topic,
@@ -30,6 +56,17 @@ export query my_position(user: User?, db: State, id: Text, number: Int) -> Posit
     }),
     may_strike: access.may_strike(db, neighbor, id),
   }
+}
+
+fn signed_versions(db: State, id: Str, user_id: Str) -> List<Int> {
+  claim every number: Int {
+    result.has(number)
+      == (1 <= number <= facts.newest_version(db, id) and facts.has_signed(db, id, number, user_id))
+  }
+
+  numbers = List.filled_by(db.newest_version(id), i => i + 1)
+  prove every number in 1..=numbers.size { numbers[number - 1] == number and numbers.has(number) }
+  numbers.filter(number => db.signatures.has((id, number, user_id)))
 }
 
 // `number` is the version that they read, so a freeze meanwhile can't put their name on new words.

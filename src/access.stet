@@ -183,14 +183,30 @@ pub fn published(db: State) -> List<Text> {
 }
 
 pub fn version(db: State, letter_id: Str, number: Int) -> Version {
+  claim succeeds == facts.is_public(db, letter_id, number)
+  claim if succeeds {
+    identical(db.versions.row((letter_id, number)), some(result))
+  }
+
   check_not_taken_down(db, letter_id)
   db.versions.get((letter_id, number)) else fail calls.not_found("There's no such letter.")
 }
 
 // A version's signatures, in the order that they were made.
 pub fn signatures(db: State, letter_id: Str, number: Int) -> List<Signature> {
+  claim succeeds == facts.is_public(db, letter_id, number)
+  claim if succeeds {
+    is_permutation(result, facts.signatures(db, letter_id, number))
+  }
+
+  claim if succeeds {
+    every i in 1..result.size { result[i - 1].signed_at <= result[i].signed_at }
+  }
+
   _ = version(db, letter_id, number)
-  db.signatures.all().under((letter_id, number)).values().sorted_by(it => it.signed_at)
+  saved = rows.under(db.signatures, (letter_id, number)).map(row => row.1)
+  prove identical(saved, facts.signatures(db, letter_id, number))
+  saved.sorted_by(it => it.signed_at)
 }
 
 // Names aren't verified, so someone has to be able to remove a false or abusive one.

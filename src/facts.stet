@@ -7,7 +7,7 @@ import ./access { Neighbor }
 import ./desk { Named }
 import ./roles { Role }
 import ./stance { Mark, Stance }
-import ./state { State }
+import ./state { Signature, State }
 
 // ## Who is asking
 
@@ -139,4 +139,16 @@ pub spec fn newest_version(db: State, id: Str) -> Int { db.versions.count_in(:un
 
 pub spec fn has_signed(db: State, id: Str, number: Int, user_id: Str) -> Bool {
   db.signatures.row((id, number, user_id)) is not none
+}
+
+pub spec fn is_public(db: State, id: Str, number: Int) -> Bool {
+  db.versions.row((id, number)) is not none and db.taken_down.row(id) is none
+}
+
+pub spec fn signatures(db: State, id: Str, number: Int) -> [Signature] {
+  db.signatures.entries().filter(row => row.0.0 == id and row.0.1 == number).map(row => row.1)
+}
+
+pub spec fn signature_count(db: State, id: Str, number: Int) -> Int {
+  db.signatures.count_in(:under((id, number)))
 }

@@ -42,7 +42,7 @@ spec fn Overview.has_right_counts(self, db: State, user: User) -> Bool {
     and match @newest {
       none => number == 0
       some(newest) => newest.number == number
-        and newest.signature_count == db.signatures.count_in(:under((@id, newest.number)))
+        and newest.signature_count == facts.signature_count(db, @id, newest.number)
         and newest.is_signed_by_me == facts.has_signed(db, @id, newest.number, user.id)
     }
 }

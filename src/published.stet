@@ -1,5 +1,6 @@
 // The frozen versions, which anyone may read.
 import ./access
+import ./facts
 import ./freezing { Contents }
 import ./state { State }
 
@@ -10,6 +11,15 @@ pub data Listing {
   recipient: Text,
   opening: Text,
   signature_count: Int,
+}
+
+spec fn Listing.is_right(self, db: State) -> Bool {
+  frozen = db.versions.row((@id, @number)) else return false
+  @number == facts.newest_version(db, @id)
+    and @title == frozen.contents.title
+    and @recipient == frozen.contents.recipient
+    and frozen.contents.paragraphs.first() == some(@opening)
+    and @signature_count == facts.signature_count(db, @id, @number)
 }
 
 pub data VersionSummary { key number: Int, frozen_at: Moment, signature_count: Int }
@@ -27,6 +37,16 @@ pub data OpenLetter {
 
 // Gives the newest version of each letter.
 export query list(db: State) -> List<Listing> by anyone {
+  claim if succeeds {
+    every listing in result { listing.is_right(db) }
+  }
+
+  claim if succeeds {
+    every id: Text {
+      result.any(it => it.id == id) == (facts.is_up(db, id) and facts.newest_version(db, id) > 0)
+    }
+  }
+
   access.published(db).map(id => {
     number = db.newest_version(id)
     Contents { title, recipient, paragraphs } = access.version(db, id, number).contents
@@ -36,6 +56,42 @@ export query list(db: State) -> List<Listing> by anyone {
 }
 
 export query version(db: State, id: Text, number: Int) -> OpenLetter by anyone {
+  claim if succeeds { facts.is_public(db, id, number) }
+  claim if facts.is_public(db, id, number) and every other in 1..=facts.newest_version(db, id) {
+    db.versions.row((id, other)) is not none
+  } {
+    succeeds
+  }
+
+  claim if succeeds {
+    db.versions.row((id, number)) is some(saved)
+      and result.contents == saved.contents
+      and result.frozen_at == saved.frozen_at
+  }
+
+  claim if succeeds {
+    is_permutation(result.signers, facts.signatures(db, id, number)
+      .map(it => Signer { name: it.name, detail: it.detail }))
+  }
+
+  // No name is ever shown under words that its owner didn't sign.
+  claim if succeeds {
+    every signer in result.signers {
+      any user_id: Text {
+        db.signatures.row((id, number, user_id)) is some(it) and it.name == signer.name
+      }
+    }
+  }
+
+  claim if succeeds {
+    result.newest == facts.newest_version(db, id)
+      and result.history.size == result.newest
+      and every age, it in result.history {
+        it.number == result.newest - age
+          and it.signature_count == facts.signature_count(db, id, it.number)
+      }
+  }
+
   frozen = access.version(db, id, number)
   newest = db.newest_version(id)
   OpenLetter {

@@ -38,6 +38,15 @@ pub spec fn is_on_offer(db: State, id: Str, number: Int) -> Bool {
   db.paragraphs.row((id, number)) is some(paragraph) and paragraph.set_aside_by is none
 }
 
+// No draft has a paragraph that's missing or set aside. `State.invariants` keeps this true.
+pub spec fn drafts_are_sound(db: State) -> Bool {
+  every id: Text {
+    if db.letters.row(id) is some(letter) {
+      every number in letter.draft { is_on_offer(db, id, number) }
+    }
+  }
+}
+
 pub spec fn is_shown_aside(db: State, user: User, id: Str, number: Int) -> Bool {
   paragraph = db.paragraphs.row((id, number)) else return false
   paragraph.set_aside_by is not none

@@ -72,3 +72,26 @@ pub fn nothing_is_moderated(before: State, after: State) -> Bool {
   after.taken_down.all_changes(before.taken_down, (_, _, _) => false)
     and after.disabled.all_changes(before.disabled, (_, _, _) => false)
 }
+
+// ## Invariants
+
+// The forecast counts every number in a draft, but only paragraphs on offer are shown and frozen.
+// These two keep those the same.
+pub fn additions_are_on_offer(before: State, after: State) -> Bool {
+  after.letters.all_changes(before.letters, (id, old_letter, new_letter) => {
+    letter = new_letter else return true
+    letter.draft.all(
+      number => old_letter?.draft.has(number) == true or is_on_offer(after, id, number)
+    )
+  })
+}
+
+pub fn drafted_paragraphs_stay(before: State, after: State) -> Bool {
+  after.paragraphs.all_changes(before.paragraphs, ((id, number), _, _) => {
+    is_on_offer(after, id, number) or after.letters.get(id)?.draft.has(number) != true
+  })
+}
+
+fn is_on_offer(db: State, letter_id: Str, number: Int) -> Bool {
+  db.paragraphs.get((letter_id, number)) is some(paragraph) and paragraph.set_aside_by is none
+}

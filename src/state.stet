@@ -4,6 +4,7 @@ import server/members
 import server/private_rows { Private }
 import server/saved_state
 import server/store
+import ./facts
 import ./roles { Role }
 import ./rules
 import ./stance { Stance }
@@ -169,4 +170,25 @@ pub State is saved_state.Stored {
     )
     proved require kept_signatures
   }
+
+  // These run after every change too, and a new release tests them on the rows that it starts with.
+  fn invariants(before: State, after: State, edit checks: saved_state.Checks) {
+    kept_additions = checks.keeps_rule(
+      "only a paragraph that's on offer goes in a draft",
+      rules.additions_are_on_offer(before, after),
+    )
+    proved require kept_additions
+
+    kept_drafts = checks.keeps_rule(
+      "a paragraph that's in a draft stays on offer",
+      rules.drafted_paragraphs_stay(before, after),
+    )
+    proved require kept_drafts
+
+    proved require if facts.drafts_are_sound(before) and checks.have_passed() {
+      facts.drafts_are_sound(after)
+    }
+  }
 }
+
+pub proof fn drafts_start_sound() { claim facts.drafts_are_sound(State {}) }

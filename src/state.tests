@@ -131,3 +131,16 @@ test "only staff take a letter down or leave a neighbor out of the count" {
   expect is_allowed("ann", role, db => db.taken_down.put("elm", Moment.epoch())) == (role == :staff)
   expect is_allowed("ann", role, db => db.disabled.put("bo", Moment.epoch())) == (role == :staff)
 }
+
+test "a draft never has a paragraph that's missing or set aside" {
+  drafted = Letter { ..letter_by("ann"), draft: [1] }
+  aside = Paragraph { ..paragraph_by("bo"), set_aside_by: "ann" }
+  expect is_allowed("ann", db => db.letters.put("elm", drafted))
+  expect not is_allowed("ann", db => db.letters.put("elm", Letter { ..drafted, draft: [1, 2] }))
+
+  var with_aside = sample_state(), with_draft = sample_state()
+  with_aside.paragraphs.put(("elm", 1), aside)
+  expect not is_allowed_from(with_aside, "ann", :member, db => db.letters.put("elm", drafted))
+  with_draft.letters.put("elm", drafted)
+  expect not is_allowed_from(with_draft, "ann", :member, db => db.paragraphs.put(("elm", 1), aside))
+}

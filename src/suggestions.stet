@@ -3,6 +3,7 @@ import server/backend { User }
 import ./access
 import ./common_ground
 import ./desk
+import ./facts
 import ./state { State }
 
 pub data Change { key number: Int, topic: Text, is_addition: Bool }
@@ -48,6 +49,10 @@ fn signing_only(everyone: [desk.Named], draft: [Int], and_not: [Int]) -> List<Te
 export mutation adopt(user: User, edit db: State, id: Text, changes: List<Change>) {
   var letter = access.letter(db, user, id, :shape)
   for change in changes {
+    invariant every number in letter.draft {
+      facts.draft(db, id).has(number) or facts.is_on_offer(db, id, number)
+    }
+
     paragraph = access.paragraph(db, user, id, change.number)
     desk.set_switch(edit letter.draft, change.number, paragraph, change.is_addition)
   }

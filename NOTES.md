@@ -29,6 +29,7 @@ The brief is silent on these. Each says what the app does for now.
 ### The letter
 - Only its editor changes a letter's draft or freezes a version of it.
 - A draft has only paragraphs that were proposed for it, and aren't set aside.
+- A version has just the draft's paragraphs, in the words and the order that the editor saw.
 - A frozen version never changes.
 - My name is on a version only if I signed that version myself. Being a likely signer puts it nowhere.
 - A signature never carries over: each version starts with none.

@@ -7,7 +7,7 @@ import ./access { Neighbor }
 import ./desk { Named }
 import ./roles { Role }
 import ./stance { Mark, Stance }
-import ./state { Signature, State }
+import ./state { Contents, Signature, State, Version }
 
 // ## Who is asking
 
@@ -145,6 +145,24 @@ pub spec fn is_lost(stance: Stance, numbers: [Int], number: Int) -> Bool {
 // ## Versions and signatures
 
 pub spec fn newest_version(db: State, id: Str) -> Int { db.versions.count_in(:under(id)) }
+
+// It has the letter's heading, and the words of just these paragraphs, in this order.
+pub spec fn has_words_of(contents: Contents, db: State, id: Str, numbers: [Int]) -> Bool {
+  letter = db.letters.row(id) else return false
+  contents.title == letter.heading.title
+    and contents.recipient == letter.heading.recipient
+    and contents.paragraphs.size == numbers.size
+    and every i, number in numbers {
+      db.paragraphs.row((id, number)) is some(saved) and contents.paragraphs[i] == saved.wording
+    }
+}
+
+pub spec fn is_the_draft(version: Version, db: State, id: Str) -> Bool {
+  has_words_of(version.contents, db, id, version.draft)
+    and is_in_order(db, id, version.draft)
+    and not version.draft.is_empty()
+    and every number: Int { version.draft.has(number) == draft(db, id).has(number) }
+}
 
 pub spec fn has_signed(db: State, id: Str, number: Int, user_id: Str) -> Bool {
   db.signatures.row((id, number, user_id)) is not none

@@ -2,6 +2,7 @@
 import calls { Seen }
 import server/backend { Now, User }
 import ./access
+import ./facts
 import ./state { State, Version }
 
 pub type Contents = state.Contents
@@ -10,6 +11,24 @@ pub type Contents = state.Contents
 pub data Preview { number: Int, contents: Contents }
 
 export query preview(user: User, db: State, id: Text) -> Preview {
+  claim succeeds == (facts.is_open(db, id) and facts.is_editor(db, user, id))
+
+  (_, contents) = draft_in_full(db, user, id)
+  Preview { number: db.newest_version(id) + 1, contents }
+}
+
+// The numbers of the draft's paragraphs, and its words.
+fn draft_in_full(db: State, user: User, id: Str) -> (List<Int>, Contents) {
+  claim succeeds == (facts.is_open(db, id) and facts.is_editor(db, user, id))
+  claim if succeeds { facts.has_words_of(result.1, db, id, result.0) }
+  claim if succeeds { facts.is_in_order(db, id, result.0) }
+  claim if succeeds {
+    every number: Int {
+      result.0.has(number)
+        == (facts.draft(db, id).has(number) and facts.is_on_offer(db, id, number))
+    }
+  }
+
   letter = access.letter(db, user, id, :shape)
   included = access.paragraphs(db, user, id).filter(((number, _)) => letter.draft.has(number))
   contents = Contents {
@@ -18,18 +37,35 @@ export query preview(user: User, db: State, id: Text) -> Preview {
     paragraphs: included.map(((_, paragraph)) => Text(paragraph.wording)),
   }
 
-  Preview { number: db.newest_version(id) + 1, contents }
+  (included.map(((number, _)) => number), contents)
 }
 
 // Returns the new version's number.
 export mutation freeze(user: User, edit db: State, now: Now, id: Text, seen: Seen<Preview>) -> Int {
-  draft = access.letter(db, user, id, :shape).draft
-  next = preview(user, db, id)
+  // The version is the one that the editor saw. `State.rules` has the proof that it's the draft.
+  claim if succeeds {
+    result == seen.value.number and db.versions.row((id, result))?.contents == seen.value.contents
+  }
+
+  // Nobody's signature is left behind for the sake of the very same words.
+  claim if succeeds {
+    db.versions.row((id, result - 1))?.contents != seen.value.contents
+  }
+
+  // The editor can freeze any other draft that has a paragraph.
+  claim if preview(user, old db, id) returns current
+      and seen.value == current
+      and not current.contents.paragraphs.is_empty()
+      and (old db).versions.row((id, current.number - 1))?.contents != current.contents {
+    succeeds
+  }
+
+  (draft, contents) = draft_in_full(db, user, id)
+  number = db.newest_version(id) + 1
   seen.check_unchanged(
-    next,
+    Preview { number, contents },
     message: "The draft has changed since you read it. Read it again before you freeze it.",
   )
-  Preview { number, contents } = next
   if contents.paragraphs.is_empty() {
     fail calls.invalid("Switch in at least one paragraph first.")
   }

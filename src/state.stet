@@ -48,7 +48,8 @@ pub data Paragraph { author_id: Text, topic: Topic, wording: Wording, set_aside_
 // All the words that a signer puts their name to.
 pub data Contents { title: Text, recipient: Text, paragraphs: List<Text> }
 
-// `draft` has the numbers of the paragraphs that `contents` was made from.
+// `draft` has the numbers of the paragraphs in `contents`, in the same order. The first release
+// saved them in the order that they were switched in, so don't rely on the order in an older row.
 pub data Version { contents: Contents, draft: List<Int>, frozen_at: Moment }
 
 pub type SignerDetail = Text where it.char_count() <= 60, "Keep this to 60 characters."
@@ -169,6 +170,20 @@ pub State is saved_state.Stored {
       is_staff or rules.signatures_stay(before, after, tx.user_id),
     )
     proved require kept_signatures
+
+    // Whichever change adds a version, it's the next one, and it's the draft word for word.
+    if not tx.skips_proof {
+      proved require every id: Text {
+        every number: Int {
+          if facts.drafts_are_sound(before)
+              and before.versions.row((id, number)) is none
+              and after.versions.row((id, number)) is some(version) {
+            number == facts.newest_version(before, id) + 1
+              and facts.is_the_draft(version, before, id)
+          }
+        }
+      }
+    }
   }
 
   // These run after every change too, and a new release tests them on the rows that it starts with.

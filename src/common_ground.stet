@@ -6,6 +6,9 @@
 //
 // A blank page offends nobody, but it isn't a letter. So a group also needs a paragraph that none
 // of them rejects.
+part proofs/common_ground
+
+import ./facts
 import ./stance { Mark, Stance }
 
 // `better` is a draft with more likely signers. If the search isn't complete, it ran out of effort.
@@ -15,6 +18,14 @@ pub data Finding { better: List<Int>?, is_complete: Bool }
 // neighbor's mark.
 const usual_effort = 1_000_000
 
+pub spec fn likely(everyone: [Stance], draft: [Int]) -> Int {
+  everyone.count(it => facts.signs(it, draft))
+}
+
+pub spec fn is_letter(draft: [Int], available: [Int]) -> Bool {
+  not draft.is_empty() and every number in draft { available.has(number) }
+}
+
 // Only the paragraphs that are `available` may be in a draft.
 pub fn find(
   everyone: [Stance],
@@ -22,6 +33,21 @@ pub fn find(
   available: [Int],
   effort: Int = usual_effort,
 ) -> Finding {
+  claim if result.better is some(better) {
+    is_letter(better, available) and likely(everyone, better) > likely(everyone, draft)
+  }
+
+  claim every rival: List<Int> {
+    if result.is_complete and is_letter(rival, available) {
+      likely(everyone, rival)
+        <= if result.better is some(better) {
+          likely(everyone, better)
+        } else {
+          likely(everyone, draft)
+        }
+    }
+  }
+
   var search = Search {
     everyone,
     draft,
@@ -31,11 +57,16 @@ pub fn find(
   }
 
   positions = List.filled_by(everyone.size, i => i)
-  search.settle(positions.filter(i => can_be_won(everyone[i], available)), available)
-  Finding {
-    better: search.best.map(best => draft_for(best, everyone, draft, available)),
-    is_complete: search.effort_left >= 0,
-  }
+  winnable = positions.filter(i => can_be_won(everyone[i], available))
+  prove every number: Int { search.anchors.has(number) == available.has(number) }
+  prove search.to_beat == likely(everyone, draft)
+  prove winnable == positions.filter(i => can_be_won(at(everyone, i), available))
+  proof only_the_winnable_matter(everyone, available, search.anchors, positions, winnable)
+  search.settle(winnable, available)
+  is_complete = search.effort_left >= 0
+  best = search.best else return Finding { better: none, is_complete }
+  proof same_anchors(best, everyone, search.anchors, available)
+  Finding { better: draft_for(best, everyone, draft, available), is_complete }
 }
 
 // Makes only the switches that the group needs.
@@ -45,9 +76,49 @@ fn draft_for(
   draft: [Int],
   available: [Int],
 ) -> List<Int> {
+  proved require agreement.holds(everyone, available)
+  claim is_letter(result, available) and likely(everyone, result) >= agreement.group.size
+
   obstacles = agreement.group.flat_map(i => everyone[i].obstacles(draft))
   nearest = available.filter(number => draft.has(number) != obstacles.has(number))
-  if nearest.is_empty() { [agreement.anchor] } else { nearest }
+  prove every number: Int {
+    obstacles.has(number)
+      == any i in agreement.group { at(everyone, i).is_put_off_by(draft, number) }
+  }
+
+  prove every number: Int {
+    nearest.has(number) == (available.has(number) and draft.has(number) != obstacles.has(number))
+  }
+
+  prove every i in agreement.group {
+    every number: Int {
+      if facts.has_marked(at(everyone, i), number, :essential)
+          or facts.has_marked(at(everyone, i), number, :unacceptable) {
+        obstacles.has(number) == at(everyone, i).is_put_off_by(draft, number)
+      }
+    }
+  }
+
+  prove every i in agreement.group {
+    every number: Int {
+      if facts.has_marked(at(everyone, i), number, :essential) { nearest.has(number) }
+    }
+  }
+
+  prove every i in agreement.group {
+    every number: Int {
+      if facts.has_marked(at(everyone, i), number, :unacceptable) { not nearest.has(number) }
+    }
+  }
+
+  prove every i in agreement.group { facts.signs(at(everyone, i), nearest) } by {
+    is_satisfied(at(everyone, i), nearest)
+  }
+
+  letter = if nearest.is_empty() { [agreement.anchor] } else { nearest }
+  prove every i in agreement.group { facts.signs(at(everyone, i), letter) }
+  prove likely_in(everyone, agreement.group, letter) == agreement.group.size
+  letter
 }
 
 fn can_be_won(stance: Stance, available: [Int]) -> Bool {
@@ -70,7 +141,10 @@ type Search {
 // `group` has no disputes left, except perhaps over the `undecided` paragraphs.
 // allow(deep-input): it goes one level down for each paragraph, and a letter has at most 60.
 fn Search.settle(edit self, group: [Int], undecided: [Int]) {
+  proved require is_group(@everyone, @anchors, group) and agree(@everyone, group, undecided)
   claim terminates
+  claim @follows(old self)
+  claim @effort_left < 0 or has_at_most(@everyone, @anchors, group, @to_beat)
 
   if group.size <= @to_beat or @effort_left < 0 { return }
   number = undecided.first() else return @anchor(group)
@@ -78,20 +152,34 @@ fn Search.settle(edit self, group: [Int], undecided: [Int]) {
   @effort_left -= group.size
   if_in = @without(group, number, :unacceptable)
   if_out = @without(group, number, :essential)
+  proof a_dispute_has_two_sides(@everyone, @anchors, group, undecided, if_in, if_out)
   if if_in.size == group.size or if_out.size == group.size { return @settle(group, undecided[1..]) }
 
   // The editor's own choice is tried first, so that it wins a tie.
-  sides = if @draft.has(number) { [if_in, if_out] } else { [if_out, if_in] }
-  for side in sides { @settle(side, undecided[1..]) }
+  (first, second) = if @draft.has(number) { (if_in, if_out) } else { (if_out, if_in) }
+  @settle(first, undecided[1..])
+  @settle(second, undecided[1..])
 }
 
 // Keeps the largest part of a settled group that can agree on a paragraph, if that's the best so
 // far.
 fn Search.anchor(edit self, group: [Int]) {
-  for anchor in @anchors {
+  proved require is_group(@everyone, @anchors, group) and agree(@everyone, group, [])
+  claim @follows(old self)
+  claim has_at_most(@everyone, @anchors, group, @to_beat)
+
+  for tried, anchor in @anchors {
+    invariant @follows(old self)
+    invariant every rival: List<Int> {
+      every i in 0..tried {
+        if rival.has(@anchors[i]) { likely_in(@everyone, group, rival) <= @to_beat }
+      }
+    }
+
     if group.size <= @to_beat { return }
     @effort_left -= group.size
     willing = @without(group, anchor, :unacceptable)
+    proof leaving_out(@everyone, @anchors, group, anchor, :unacceptable, willing)
     if willing.size > @to_beat {
       @to_beat = willing.size
       @best = Agreement { group: willing, anchor }
@@ -100,5 +188,7 @@ fn Search.anchor(edit self, group: [Int]) {
 }
 
 fn Search.without(self, group: [Int], number: Int, mark: Mark) -> List<Int> {
+  claim result == all_but(@everyone, group, number, mark)
+
   group.filter(i => @everyone[i].marks.get(number) != some(mark))
 }

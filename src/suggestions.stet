@@ -1,9 +1,12 @@
 // Offers the editor a draft that more neighbors would sign.
+part proofs/suggestions
+
 import server/backend { User }
 import ./access
 import ./common_ground
 import ./desk
 import ./facts
+import ./stance { Stance }
 import ./state { State }
 
 pub data Change { key number: Int, topic: Text, is_addition: Bool }
@@ -13,11 +16,96 @@ pub data Suggestion { changes: List<Change>, likely: Int, gained: List<Text>, lo
 
 pub type Advice = consider(Suggestion) | already_best | nothing_found
 
+spec fn likely(db: State, id: Str, draft: [Int]) -> Int {
+  facts.how_many(db, id, it => facts.signs(it, draft))
+}
+
+spec fn is_possible(db: State, id: Str, draft: [Int]) -> Bool {
+  every number in draft { facts.is_on_offer(db, id, number) }
+}
+
+// Each of them would flip a switch that the desk has now.
+spec fn are_current(changes: [Change], db: State, id: Str) -> Bool {
+  every it in changes {
+    facts.is_on_offer(db, id, it.number)
+      and it.is_addition != facts.draft(db, id).has(it.number)
+      and db.paragraphs.row((id, it.number)) is some(saved)
+      and it.topic == saved.topic
+  }
+}
+
+spec fn lead_to(changes: [Change], draft: [Int], adopted: [Int]) -> Bool {
+  every number: Int {
+    changes.map(it => it.number).has(number) == (adopted.has(number) != draft.has(number))
+  }
+}
+
+spec fn Suggestion.describes(self, db: State, id: Str, adopted: [Int]) -> Bool {
+  draft = facts.draft(db, id)
+  not adopted.is_empty()
+    and @likely == likely(db, id, adopted)
+    and facts.are_names_of(
+      @gained,
+      db,
+      id,
+      it => facts.signs(it, adopted) and not facts.signs(it, draft),
+    )
+    and facts.are_names_of(
+      @lost,
+      db,
+      id,
+      it => facts.signs(it, draft) and not facts.signs(it, adopted),
+    )
+}
+
 export query advice(user: User, db: State, id: Text) -> Advice {
+  spec present = facts.draft(db, id)
+  claim succeeds == (facts.is_up(db, id) and facts.is_editor(db, user, id))
+
+  // The editor is never told to stop looking while there's a better draft.
+  claim if succeeds and result is :already_best {
+    every rival: List<Int> {
+      if is_possible(db, id, rival) { likely(db, id, rival) <= likely(db, id, present) }
+    }
+  }
+
+  claim if succeeds and result is :consider(suggestion) {
+    are_current(suggestion.changes, db, id) and suggestion.likely > likely(db, id, present)
+  }
+
+  claim if succeeds and result is :consider(suggestion) and facts.drafts_are_sound(db) {
+    any adopted: List<Int> {
+      lead_to(suggestion.changes, present, adopted) and suggestion.describes(db, id, adopted)
+    }
+  }
+
+  // Unless the search gave up, a letter that beats the draft is matched by a suggestion.
+  claim if succeeds and every common_ground.find(_, _, _, _) returned found { found.is_complete } {
+    every rival: List<Int> {
+      if is_possible(db, id, rival) and not rival.is_empty() {
+        likely(db, id, rival)
+          <= if result is :consider(suggestion) {
+            suggestion.likely
+          } else {
+            likely(db, id, present)
+          }
+      }
+    }
+  }
+
   draft = access.letter(db, user, id, :oversee).draft
   available = access.paragraph_numbers(db, user, id)
   stances = access.unnamed_stances(db, user, id)
   finding = common_ground.find(stances, draft, available)
+  prove every number: Int { available.has(number) == facts.is_on_offer(db, id, number) }
+  prove every rival: List<Int> {
+    common_ground.likely(stances, rival) == likely(db, id, rival)
+  }
+
+  prove every rival: List<Int> {
+    stances.count(it => it.would_sign(rival)) == likely(db, id, rival)
+  }
+
   suggested = finding.better else {
     // If cutting everything would gain someone, the switches say so, and "best" would contradict
     // them.
@@ -26,9 +114,29 @@ export query advice(user: User, db: State, id: Text) -> Advice {
     return if finding.is_complete and not is_blank_better { :already_best } else { :nothing_found }
   }
 
+  :consider(suggestion_of(db, user, id, draft, available, suggested))
+}
+
+fn suggestion_of(
+  db: State,
+  user: User,
+  id: Str,
+  draft: [Int],
+  available: [Int],
+  suggested: [Int],
+) -> Suggestion {
+  proved require draft == facts.draft(db, id) and common_ground.is_letter(suggested, available)
+  proved require every number: Int { available.has(number) == facts.is_on_offer(db, id, number) }
+  claim succeeds == (facts.is_up(db, id) and facts.is_editor(db, user, id))
+  claim if succeeds { are_current(result.changes, db, id) }
+  claim if succeeds { result.describes(db, id, suggested) }
+  claim if succeeds and facts.drafts_are_sound(db) { lead_to(result.changes, draft, suggested) }
+
   switches = available.filter(number => draft.has(number) != suggested.has(number))
   everyone = desk.by_name(db, user, id)
-  :consider(Suggestion {
+  proof movers_are_right(everyone, db, id, suggested, draft)
+  proof movers_are_right(everyone, db, id, draft, suggested)
+  Suggestion {
     changes: switches.map(number => Change {
       number,
       topic: access.paragraph(db, user, id, number).topic,
@@ -37,7 +145,7 @@ export query advice(user: User, db: State, id: Text) -> Advice {
     likely: everyone.count(it => it.stance.would_sign(suggested)),
     gained: signing_only(everyone, suggested, and_not: draft),
     lost: signing_only(everyone, draft, and_not: suggested),
-  })
+  }
 }
 
 fn signing_only(everyone: [desk.Named], draft: [Int], and_not: [Int]) -> List<Text> {
@@ -47,8 +155,20 @@ fn signing_only(everyone: [desk.Named], draft: [Int], and_not: [Int]) -> List<Te
 
 // Makes all of the switches together, so that nobody sees a draft that's halfway there.
 export mutation adopt(user: User, edit db: State, id: Text, changes: List<Change>) {
+  claim if facts.is_open(old db, id)
+      and facts.is_editor(old db, user, id)
+      and are_current(changes, old db, id) {
+    succeeds and lead_to(changes, facts.draft(old db, id), facts.draft(db, id))
+  }
+
+  claim identical(db, State { ..old db, letters: db.letters })
+
   var letter = access.letter(db, user, id, :shape)
-  for change in changes {
+  for done, change in changes {
+    invariant if are_current(changes, db, id) {
+      lead_to(changes[..done], facts.draft(db, id), letter.draft)
+    }
+
     invariant every number in letter.draft {
       facts.draft(db, id).has(number) or facts.is_on_offer(db, id, number)
     }

@@ -119,7 +119,7 @@ export mutation switch(user: User, edit db: State, id: Text, number: Int, is_in_
       and if is_in_draft {
         facts.is_on_offer(old db, id, number)
       } else {
-        (old db).paragraphs.row((id, number)) is not none
+        facts.is_proposed(old db, id, number)
       })
 
   claim if succeeds {

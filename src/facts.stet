@@ -34,6 +34,10 @@ pub spec fn name(db: State, user_id: Str) -> Text { db.names.row(user_id) else "
 
 pub spec fn draft(db: State, id: Str) -> [Int] { db.letters.row(id)?.draft else [] }
 
+pub spec fn is_proposed(db: State, id: Str, number: Int) -> Bool {
+  db.paragraphs.row((id, number)) is not none
+}
+
 pub spec fn is_on_offer(db: State, id: Str, number: Int) -> Bool {
   db.paragraphs.row((id, number)) is some(paragraph) and paragraph.set_aside_by is none
 }

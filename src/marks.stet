@@ -3,10 +3,22 @@ import calls
 import server/backend { User }
 import server/private_rows { Private }
 import ./access
+import ./facts
 import ./stance { Mark, Stance }
 import ./state { State }
 
 export mutation set(user: User, edit db: State, id: Text, number: Int, mark: Mark) {
+  claim succeeds
+    == (facts.is_open(old db, id)
+      and facts.is_proposed(old db, id, number)
+      and (mark != :essential or facts.is_on_offer(old db, id, number)))
+  claim if succeeds {
+    every other: Int {
+      facts.own_mark(db, user, id, other)
+        == if other == number { some(mark) } else { facts.own_mark(old db, user, id, other) }
+    }
+  }
+
   var stance = stance_to_change(db, user, id, [number])
   if mark == :essential and access.paragraph(db, user, id, number).set_aside_by is not none {
     fail calls.invalid("That paragraph has been set aside, so it can't go in the letter.")
@@ -19,17 +31,40 @@ export mutation set(user: User, edit db: State, id: Text, number: Int, mark: Mar
 // Marks the paragraphs that they were shown as fine. Their screen may be out of date, so this
 // leaves alone any that they've answered.
 export mutation accept_rest(user: User, edit db: State, id: Text, shown: List<Int>) {
+  claim succeeds
+    == (facts.is_open(old db, id)
+      and every number in shown { facts.is_proposed(old db, id, number) })
+  claim if succeeds {
+    every number: Int {
+      facts.own_mark(db, user, id, number)
+        == filled_in(facts.own_mark(old db, user, id, number), shown.has(number))
+    }
+  }
+
   var stance = stance_to_change(db, user, id, shown)
   if shown.is_empty() { return }
-  for number in shown {
+  for done, number in shown {
+    invariant every other: Int {
+      stance.marks.get(other)
+        == filled_in(facts.own_mark(db, user, id, other), shown[..done].has(other))
+    }
+
     if not stance.marks.has(number) { stance.marks[number] = :fine }
   }
 
   db.stances.put((id, user.id), Private(user.id, stance))
 }
 
+spec fn filled_in(mark: Mark?, is_shown: Bool) -> Mark? {
+  if mark is none and is_shown { some(Mark.fine) } else { mark }
+}
+
 // Removes all of their marks, which takes them out of the count.
-export mutation clear(user: User, edit db: State, id: Text) { db.stances.remove((id, user.id)) }
+export mutation clear(user: User, edit db: State, id: Text) {
+  claim succeeds and db.stances.row((id, user.id)) is none
+
+  db.stances.remove((id, user.id))
+}
 
 fn stance_to_change(db: State, user: User, id: Str, numbers: [Int]) -> Stance {
   _ = access.letter(db, user, id, :contribute)

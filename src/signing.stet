@@ -78,6 +78,18 @@ export mutation sign(
   number: Int,
   detail: SignerDetail,
 ) {
+  claim succeeds
+    == (facts.is_open(old db, id)
+      and facts.is_public(old db, id, number)
+      and number == facts.newest_version(old db, id)
+      and not facts.has_signed(old db, id, number, user.id))
+  claim if succeeds {
+    db.signatures.row((id, number, user.id)) is some(it)
+      and it.detail == detail
+      and it.signed_at == now
+      and db.signatures.differs_only_at((old db).signatures, (id, number, user.id))
+  }
+
   _ = access.letter(db, user, id, :contribute)
   _ = access.version(db, id, number)
   if number != db.newest_version(id) {

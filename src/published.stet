@@ -57,11 +57,13 @@ export query list(db: State) -> List<Listing> by anyone {
 
 export query version(db: State, id: Text, number: Int) -> OpenLetter by anyone {
   claim if succeeds { facts.is_public(db, id, number) }
-  claim if facts.is_public(db, id, number) and every other in 1..=facts.newest_version(db, id) {
+
+  // `State.rules` has versions numbered in turn, which leaves no gaps.
+  spec has_no_gaps = every other in 1..=facts.newest_version(db, id) {
     db.versions.row((id, other)) is not none
-  } {
-    succeeds
   }
+
+  claim if facts.is_public(db, id, number) and has_no_gaps { succeeds }
 
   claim if succeeds {
     db.versions.row((id, number)) is some(saved)
@@ -94,6 +96,7 @@ export query version(db: State, id: Text, number: Int) -> OpenLetter by anyone {
 
   frozen = access.version(db, id, number)
   newest = db.newest_version(id)
+  newest_first = List.filled_by(newest, age => newest - age)
   OpenLetter {
     contents: frozen.contents,
     frozen_at: frozen.frozen_at,
@@ -101,7 +104,7 @@ export query version(db: State, id: Text, number: Int) -> OpenLetter by anyone {
       .map(it => Signer { name: it.name, detail: it.detail }),
     newest,
     sent_at: if number == newest { db.letters.get(id)?.sent_at } else { none },
-    history: List.filled_by(newest, age => summary(db, id, newest - age)),
+    history: newest_first.map(other => summary(db, id, other)),
   }
 }
 

@@ -30,6 +30,8 @@ spec fn Position.warns_rightly(self, db: State, user: User, id: Str, number: Int
 
 // Gives none to a visitor.
 export query my_position(user: User?, db: State, id: Text, number: Int) -> Position? by anyone {
+  claim if user is none { succeeds and result is none }
+
   // The warning lists just their obstacles to this version, whatever the draft has become.
   claim if succeeds and user is some(reader) {
     result is some(position) and position.warns_rightly(db, reader, id, number)

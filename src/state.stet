@@ -119,15 +119,17 @@ pub State is saved_state.Stored {
 
     is_staff = tx.role >= Role.staff.rank()
 
-    tx.guard_rule(
+    kept_names = tx.keeps_rule(
       "only staff can set someone else's name",
       is_staff or rules.only_own_name(before, after, tx.user_id),
     )
+    proved require kept_names
 
-    tx.guard_rule(
+    kept_moderation = tx.keeps_rule(
       "only staff take a letter down or leave a neighbor out of the count",
       is_staff or rules.nothing_is_moderated(before, after),
     )
+    proved require kept_moderation
 
     kept_letters = tx.keeps_rule(
       "only its editor starts or changes a letter",

@@ -1,3 +1,4 @@
+import calls { Edit }
 import tasks
 import test_tabs { css, in_row }
 import server/scenarios { becomes_true }
@@ -78,10 +79,19 @@ test "the desk names the likely signers, and who each switch would move" with te
       == ["−1", "+2", "Gains Cy and Di", "Loses Bo"]
     expect tab.attribute(in_row("¶3 Humps", css(".loss")), "style") == "width: 50%;"
     expect tab.attribute(in_row("¶3 Humps", css(".gain")), "style") == "width: 100%;"
+    expect tab.attribute(in_row("¶3 Humps", css(".swing")), "aria-label") == "Gains 2 and loses 1"
 
     tab.click("¶3 Humps")
     expect tab.texts(css(".signers li")) == ["Ann", "Cy", "Di"]
     expect tab.count(css(".dots i")) == 4 and tab.count(css(".dots .filled")) == 3
+  })
+}
+
+test "two neighbors who have the same name are both shown" with test_tabs {
+  play(() => {
+    Street { id, ann, bo, .. } = elm_street.drafted()
+    _ = bo.send(Server.account.rename(Edit.of("Bo", "Ann")))
+    expect ann.open_tab("/letters/{id}/desk").texts(css(".signers li")) == ["Ann", "Ann"]
   })
 }
 

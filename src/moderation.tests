@@ -2,7 +2,7 @@ import test_tabs { open_tab }
 import server/scenarios { anonymous }
 import ./account { signed_in }
 import ./desk
-import ./elm_street { Street, opening }
+import ./elm_street { Street, humps, opening }
 import ./letters
 import ./main { play }
 import ./marks
@@ -47,6 +47,23 @@ test "the editor or staff can remove a false name, and another neighbor can't" w
     expect cy.send(strike_bo) fails e and e.kind is :forbidden
     signed_in("admin").send(strike_bo)
     expect names_on(id, 1).is_empty()
+  })
+}
+
+test "a false name is removed from just the version that's being read" with test_tabs {
+  play(() => {
+    street = elm_street.frozen()
+    Street { id, ann, bo, cy, .. } = street
+    for signer in [copy bo, copy cy] { signer.send(Server.signing.sign(id, 1, "")) }
+    ann.send(Server.desk.switch(id, humps, true))
+    cy.send(Server.signing.sign(id, street.freeze(), ""))
+    expect ann.send(Server.moderation.signatures(id, 2)).map(it => it.name) == ["Cy"]
+
+    tab = ann.open_tab("/read/{id}/1")
+    tab.click("Remove a false name")
+    tab.click("Remove Cy")
+    tab.click("Remove the name")
+    expect names_on(id, 1) == ["Bo"] and names_on(id, 2) == ["Cy"]
   })
 }
 

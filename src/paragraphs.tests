@@ -59,6 +59,12 @@ test "one neighbor can't fill a letter, and a full one takes no more" {
     expect street.bo.send(call) fails e and e.message.contains("one neighbor's share")
     for _ in 0..37 { _ = street.ann.send(call) }
     expect street.cy.send(call) fails e and e.message.contains("already has 60 paragraphs")
+
+    // Setting one aside makes room, and it can't come back once that has been taken.
+    street.cy.send(Server.paragraphs.set_aside(street.id, humps))
+    expect street.cy.send(call) == 61
+    expect street.cy.send(Server.paragraphs.bring_back(street.id, humps)) fails e
+      and e.message.contains("already has 60 paragraphs")
   })
 }
 

@@ -141,6 +141,8 @@ test "only the version that went out says that it was sent" {
     Street { id, ann, .. } = street
     ann.send(Server.desk.switch(id, humps, true))
     ann.send(Server.letters.mark_sent(id, street.freeze()))
+    expect ann.send(Server.letters.mark_sent(id, 1)) fails e
+      and e.message.contains("Only the newest")
     for number in [1, 2] {
       expect open_tab("/read/{id}/{number}").has_text(css("main"), "as sent on") == (number == 2)
     }

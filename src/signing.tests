@@ -3,6 +3,7 @@ import test_tabs
 import server/scenarios { anonymous, kill, start, wait }
 import ./desk
 import ./elm_street { Street, humps }
+import ./letters
 import ./main { play }
 import ./published
 
@@ -56,6 +57,23 @@ test "taking your name off one version leaves other names and other versions alo
     bo.send(Server.signing.sign(id, street.freeze(), ""))
     bo.send(Server.signing.withdraw(id, 1))
     expect names_on(id, 1) == ["Ann"] and names_on(id, 2) == ["Bo"]
+  })
+}
+
+test "a version that was replaced or sent has no form to sign, but a name can come off"
+    with test_tabs {
+  play(() => {
+    street = elm_street.frozen()
+    Street { id, ann, bo, .. } = street
+    bo.send(Server.signing.sign(id, 1, ""))
+    ann.send(Server.desk.switch(id, humps, true))
+    if each(true, false) { street.freeze() } else { ann.send(Server.letters.mark_sent(id, 1)) }
+
+    tab = bo.open_tab("/read/{id}/1")
+    tab.click("Take my name off")
+    tab.click("Take it off")
+    expect names_on(id, 1).is_empty()
+    expect tab.is_visible("This version takes no more signatures.")
   })
 }
 

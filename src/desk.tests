@@ -5,6 +5,7 @@ import server/scenarios { becomes_true }
 import server/scenarios
 import ./account { signed_in }
 import ./elm_street { Street, humps, parking }
+import ./freezing
 import ./main { play }
 import ./marks
 import ./paragraphs
@@ -55,6 +56,32 @@ test "only the editor has the desk, and not even an admin does" {
     }
 
     expect ann.send(Server.desk.switch(id, 5, true)) fails e and e.kind is :not_found
+  })
+}
+
+type Number = Int where 1 <= it <= 4
+data Move { number: Number, before: Number? }
+type Moves = List<Move> where it.size <= 6
+
+test "each move shifts just one paragraph, and every screen has the same order" (moves: Moves) {
+  play(() => {
+    Street { id, ann, bo, .. } = elm_street.proposed()
+    for number in 1..=4 { ann.send(Server.desk.switch(id, number, true)) }
+    ann.send(Server.desk.move(id, parking, 1))
+    var order: List<Int> = [4, 1, 2, 3]
+    for Move { number, before } in moves {
+      ann.send(Server.desk.move(id, number, before.map(it => Int(it))))
+      switches = ann.send(Server.desk.forecast(id)).switches
+      now = switches.map(it => it.number)
+      expect now.filter(it => it != number) == order.filter(it => it != number)
+      next = now.get((now.find(number) else panic("it has gone")) + 1)
+      expect if before is some(other) and other != number { next == other } else { next is none }
+
+      expect bo.send(Server.paragraphs.list(id)).map(it => it.number) == now
+      expect ann.send(Server.freezing.preview(id)).contents.paragraphs
+        == switches.map(it => it.wording)
+      order = now
+    }
   })
 }
 

@@ -35,10 +35,16 @@ spec fn Overview.has_right_counts(self, db: State, user: User) -> Bool {
     some(mine) => if facts.signs(mine, draft) { :likely } else { :holding_out }
   }
 
+  lists_unanswered = every it: Int {
+    @unanswered.has(it)
+      == (facts.is_on_offer(db, @id, it) and facts.own_mark(db, user, @id, it) is none)
+  }
+
   number = facts.newest_version(db, @id)
   @counted == facts.counted(db, @id).size
     and @likely == facts.how_many(db, @id, it => facts.signs(it, draft))
     and @my_standing == standing
+    and lists_unanswered
     and match @newest {
       none => number == 0
       some(newest) => newest.number == number

@@ -47,6 +47,7 @@ spec fn Proposal.is_right(self, db: State, user: User, id: Str) -> Bool {
     and @wording == saved.wording
     and @author == facts.name(db, saved.author_id)
     and (@place == :in_draft) == draft.has(@number)
+    and (@place == :in_draft or (@place == :left_out) == (saved.set_aside_by is none))
     and @support.is_right(db, id, @number)
     and @my_mark == facts.own_mark(db, user, id, @number)
     and @is_my_obstacle == facts.is_own_obstacle(db, user, id, draft, @number)

@@ -58,14 +58,11 @@ pub fn find(
 
   positions = List.filled_by(everyone.size, i => i)
   winnable = positions.filter(i => can_be_won(everyone[i], available))
-  prove every number: Int { search.anchors.has(number) == available.has(number) }
   prove search.to_beat == likely(everyone, draft)
-  prove winnable == positions.filter(i => can_be_won(at(everyone, i), available))
   proof only_the_winnable_matter(everyone, available, search.anchors, positions, winnable)
   search.settle(winnable, available)
   is_complete = search.effort_left >= 0
   best = search.best else return Finding { better: none, is_complete }
-  proof same_anchors(best, everyone, search.anchors, available)
   Finding { better: draft_for(best, everyone, draft, available), is_complete }
 }
 
@@ -81,40 +78,7 @@ fn draft_for(
 
   obstacles = agreement.group.flat_map(i => everyone[i].obstacles(draft))
   nearest = available.filter(number => draft.has(number) != obstacles.has(number))
-  prove every number: Int {
-    obstacles.has(number)
-      == any i in agreement.group { at(everyone, i).is_put_off_by(draft, number) }
-  }
-
-  prove every number: Int {
-    nearest.has(number) == (available.has(number) and draft.has(number) != obstacles.has(number))
-  }
-
-  prove every i in agreement.group {
-    every number: Int {
-      if facts.has_marked(at(everyone, i), number, :essential)
-          or facts.has_marked(at(everyone, i), number, :unacceptable) {
-        obstacles.has(number) == at(everyone, i).is_put_off_by(draft, number)
-      }
-    }
-  }
-
-  prove every i in agreement.group {
-    every number: Int {
-      if facts.has_marked(at(everyone, i), number, :essential) { nearest.has(number) }
-    }
-  }
-
-  prove every i in agreement.group {
-    every number: Int {
-      if facts.has_marked(at(everyone, i), number, :unacceptable) { not nearest.has(number) }
-    }
-  }
-
-  prove every i in agreement.group { facts.signs(at(everyone, i), nearest) } by {
-    is_satisfied(at(everyone, i), nearest)
-  }
-
+  proof nearest_suits_them_all(agreement, everyone, draft, available, obstacles, nearest)
   letter = if nearest.is_empty() { [agreement.anchor] } else { nearest }
   prove every i in agreement.group { facts.signs(at(everyone, i), letter) }
   prove likely_in(everyone, agreement.group, letter) == agreement.group.size
@@ -169,7 +133,6 @@ fn Search.anchor(edit self, group: [Int]) {
   claim has_at_most(@everyone, @anchors, group, @to_beat)
 
   for tried, anchor in @anchors {
-    invariant @follows(old self)
     invariant every rival: List<Int> {
       every i in 0..tried {
         if rival.has(@anchors[i]) { likely_in(@everyone, group, rival) <= @to_beat }

@@ -112,7 +112,7 @@ fn moved_by(everyone: [Named], draft: [Int], number: Int, effect: Effect) -> Lis
 
 // This takes the switch's new position, so a screen that's out of date can't flip it back.
 export mutation switch(user: User, edit db: State, id: Text, number: Int, is_in_draft: Bool) {
-  // The switch does what the forecast supposed, and no more.
+  // As the forecast supposes, no other paragraph goes in or out, and nobody's marks change.
   claim succeeds
     == (facts.is_open(old db, id)
       and facts.is_editor(old db, user, id)

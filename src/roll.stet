@@ -118,12 +118,5 @@ fn listed(numbers: [Int], labels: Map<Int, Text>) -> Text {
     }
   }
 
-  texts = numbers.map(number => labels[number])
-  prove every db: State {
-    every id: Text {
-      if are_right(labels, db, id) { texts == numbers.map(number => label(db, id, number)) }
-    }
-  }
-
-  texts.join(", ")
+  numbers.map(number => labels[number]).join(", ")
 }

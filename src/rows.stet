@@ -7,8 +7,9 @@ pub fn under<K: SavedKey, V: Copy + Owned>(table: Table<K, V>, prefix: Prefix<K>
   claim identical(result, wanted)
 
   rows = table.all().under(prefix).to_list()
+
+  // Both lists are in the order of their keys, and have the same rows, so they're the same list.
   prove rows.strictly_sorted((a, b) => a.0 < b.0)
-  prove table.entries().strictly_sorted((a, b) => a.0 < b.0)
   prove wanted.strictly_sorted((a, b) => a.0 < b.0)
   prove every row in rows {
     prefix.covers(row.0) and identical(table.row(row.0), some(row.1))
@@ -16,14 +17,6 @@ pub fn under<K: SavedKey, V: Copy + Owned>(table: Table<K, V>, prefix: Prefix<K>
 
   prove every row in rows {
     any other in table.entries() { identical(row, other) }
-  }
-
-  prove every row in rows {
-    any other in wanted { identical(row, other) }
-  }
-
-  prove every row in wanted {
-    any other in rows { identical(row, other) }
   }
 
   proof same_members_sorted(rows, wanted, (a, b) => a.0 < b.0)

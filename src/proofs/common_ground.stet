@@ -66,12 +66,6 @@ spec fn Search.follows(self, earlier: Search) -> Bool {
     }
 }
 
-proof fn same_anchors(best: Agreement, everyone: [Stance], anchors: [Int], available: [Int]) {
-  require best.holds(everyone, anchors),
-    every number: Int { anchors.has(number) == available.has(number) }
-  claim best.holds(everyone, available)
-}
-
 proof fn only_the_winnable_matter(
   everyone: [Stance],
   available: [Int],
@@ -89,7 +83,6 @@ proof fn only_the_winnable_matter(
     }
   }
 
-  prove identical(positions.map(i => at(everyone, i)), everyone)
   prove every rival: List<Int> {
     likely_in(everyone, positions, rival) == likely(everyone, rival)
   }
@@ -159,4 +152,51 @@ proof fn is_satisfied(stance: Stance, draft: [Int]) {
   }
 
   claim facts.signs(stance, draft)
+}
+
+// A switch that one member needs can't put off another, since they have no disputes.
+proof fn nearest_suits_them_all(
+  agreement: Agreement,
+  everyone: [Stance],
+  draft: [Int],
+  available: [Int],
+  obstacles: [Int],
+  nearest: [Int],
+) {
+  require agreement.holds(everyone, available)
+  require every number: Int {
+    obstacles.has(number)
+      == any i in agreement.group { at(everyone, i).is_put_off_by(draft, number) }
+  }
+
+  require every number: Int {
+    nearest.has(number) == (available.has(number) and draft.has(number) != obstacles.has(number))
+  }
+
+  claim every i in agreement.group { facts.signs(at(everyone, i), nearest) }
+
+  prove every i in agreement.group {
+    every number: Int {
+      if facts.has_marked(at(everyone, i), number, :essential)
+          or facts.has_marked(at(everyone, i), number, :unacceptable) {
+        obstacles.has(number) == at(everyone, i).is_put_off_by(draft, number)
+      }
+    }
+  }
+
+  prove every i in agreement.group {
+    every number: Int {
+      if facts.has_marked(at(everyone, i), number, :essential) { nearest.has(number) }
+    }
+  }
+
+  prove every i in agreement.group {
+    every number: Int {
+      if facts.has_marked(at(everyone, i), number, :unacceptable) { not nearest.has(number) }
+    }
+  }
+
+  prove every i in agreement.group { facts.signs(at(everyone, i), nearest) } by {
+    is_satisfied(at(everyone, i), nearest)
+  }
 }

@@ -18,8 +18,6 @@ pub proof fn picks_the_same_names(
     meaning,
   )
 
-  filter_same(everyone, it => test(it.stance), it => meaning(it.stance))
-  permutation_filter(everyone, facts.named(db, id), it => meaning(it.stance))
   permutation_map(
     everyone.filter(it => meaning(it.stance)),
     facts.named(db, id).filter(it => meaning(it.stance)),

@@ -11,25 +11,48 @@ Create an account with the code that `stet run` prints, and start a letter. That
 NOTES.md has the rules and the open questions. To read the code, start with src/stance.stet for who would sign, src/state.stet and src/rules.stet for what's saved, and src/access.stet for who may see it. The screens are in site/src/. After changing a saved type, run `stet accept`.
 
 ## What's proved
-For any one neighbor's marks and any draft:
-- They're a likely signer exactly when the draft has all of their essential paragraphs, and none that they reject.
-- A switch is said to gain or lose them exactly when making it would.
+The claims on a query compare its reply with the saved rows, as src/facts.stet reads them. They stop at the reply, so drawing it is only tested. They cover the calls that don't panic, and they trust Stet's store and sign-in. They also say that a valid request is answered. For a public page that supposes no gap in its letter's version numbers, and for the list of public letters and the warning before signing it's only tested.
 
-Fetching everyone's marks, adding up those answers and drawing them is only tested.
+**Who would sign** (src/stance.stet, desk.stet, letters.stet, paragraphs.stet and roll.stet)
+- Someone is a likely signer exactly when the draft has all of their essential paragraphs, and none that they reject. Their obstacles are exactly the paragraphs that go against that.
+- Everyone who has marked a letter is counted once, unless they're disabled, and nobody else is.
+- The desk names exactly the likely signers and the rest. It has a switch for each paragraph that isn't set aside, naming exactly who making that switch would gain and lose. Making it switches no other paragraph.
+- The counts that neighbors see are of those same people. Their own standing, marks and obstacles are shown correctly.
+- "Who stands where" has one row for each of them, with just what they need added and cut, and whether they've signed the newest version.
 
-For every change that the server can save:
-- A signature is only ever made by its own account, under that account's name. Only they, the editor or staff can remove it, and their own request to remove it is never refused.
-- A signature goes only on a version that was already frozen, so freezing brings none along.
+**The suggestion** (src/common_ground.stet and suggestions.stet)
+- It's never a blank page, and it has more likely signers than the draft. If nothing has changed meanwhile, adopting it gives the count, gains and losses that it showed.
+- Unless the search runs out of effort, no letter beats it, and there is one whenever some letter beats the draft. That the search finishes is only tested, on small letters.
+- When the desk says that no other mix would have more likely signers, none would.
+
+**The letter** (src/freezing.stet, signing.stet and published.stet)
+- A version has the words of the preview that the editor's page sent back.
+- A version's public page has that version's words, and exactly its own signers. The counts in its history and in the list of public letters are each version's own. A letter that's taken down has no public page, and isn't listed.
+- The warning before signing lists exactly the signer's obstacles to that version.
+- A mark or a signature is saved as it was given. "The rest are fine" replaces no mark. Taking your name off, or clearing your marks, is never refused.
+
+**Every change that the server can save** (src/state.stet and rules.stet)
+- A signature is only ever made by its own account, under that account's name. Only they, the editor or staff can remove it.
+- A signature goes only on the newest version, once that's already frozen, so freezing brings none along.
 - Only a letter's editor switches its paragraphs or freezes it, and a frozen version never changes.
+- A draft never has a paragraph that's missing or set aside.
 - Nobody changes another's marks, or a paragraph's words.
+- Only staff set someone else's name, take a letter down, or leave someone else out of the count.
+- A new version has the letter's title and recipient, and just the draft's paragraphs, word for word and in the editor's order. The numbers that are kept with it are those paragraphs'.
 
-Marks are private rows, which the compiler lets just three functions read. The one that says whose they are is proved to refuse everyone but the letter's editor.
+All but the last of those are also checked at run time, on each change. The last doesn't cover versions that an earlier release froze.
+
+**What stays private** (src/privacy.stet)
+- Marks are private rows, which the compiler lets just three functions read. The one that says whose they are refuses everyone but the letter's editor.
+- So do the desk, "Who stands where" and the suggestion, and their refusals don't depend on anyone's marks.
+- A version's public page, or its refusal, depends only on what was frozen, signed, sent and taken down.
 
 ## What's only tested
 Everything else, including the whole page. In particular:
-- A version has the words that the editor saw, and its page lists its own signers and no others.
-- No reply tells another neighbor or an admin who made a mark, or tells a visitor about a draft. Counts are shown, so in a small group people can still guess.
-- The suggested draft is the best one. That's compared with trying every draft of four paragraphs.
+- The screens show what the server sent, and the preview that's sent back is the one on the editor's screen.
+- No other reply tells a neighbor or an admin who made a mark, or tells a visitor about a draft. Counts are shown, so in a small group people can still guess.
+- Which letters are in a neighbor's list, moving a paragraph, the order of names and of a neighbor's list of paragraphs, the limits on proposals, who may bring a paragraph back, and which signature the editor or staff remove.
+- On small letters, the desk's advice is as good as trying every draft.
 - Stale screens, people acting at once, lost replies, crashes and restarts.
 
 The server hasn't been tried under load.

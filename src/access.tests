@@ -5,7 +5,7 @@ import server/scenarios { Reply, TestClient, anonymous }
 import server/two_worlds
 import ./account { joined, signed_in }
 import ./desk
-import ./elm_street { Street, humps }
+import ./elm_street { Street, humps, parking }
 import ./letters { Heading }
 import ./main { play }
 import ./marks
@@ -63,6 +63,10 @@ test "only the editor can tell which of two neighbors rejects a paragraph" with 
       () => disagree(id, accepts: bo, rejects: cy),
       () => disagree(id, accepts: cy, rejects: bo),
     )
+
+    // The test can't make up a call that brings a paragraph back.
+    di.send(Server.paragraphs.set_aside(id, parking))
+    di.send(Server.paragraphs.bring_back(id, parking))
   })
 }
 

@@ -7,7 +7,7 @@ import ./letters
 import ./main { play }
 import ./marks
 import ./paragraphs
-import ./people { invited }
+import ./people { id_of, invited }
 import ./published
 import ./signing { names_on }
 
@@ -77,5 +77,14 @@ test "a disabled account isn't counted until it's enabled again" {
     expect ann.send(Server.letters.overview(id)).counted == 4
     admin.send(Server.people.set_disabled(ed_id, false))
     expect ann.send(Server.desk.forecast(id)).signers == ["Ann", "Bo", "ed"]
+  })
+}
+
+test "staff can't read someone's marks by disabling them and comparing the counts" {
+  play(() => {
+    (id, admin) = (elm_street.drafted().id, signed_in("admin"))
+    before = admin.send(Server.paragraphs.list(id)).map(it => it.support)
+    admin.send(Server.people.set_disabled(id_of(admin, "Bo"), true))
+    expect admin.send(Server.paragraphs.list(id)).map(it => it.support) == before
   })
 }

@@ -146,7 +146,7 @@ pub fn own_stance(db: State, user: User, letter_id: Str) -> Stance? {
 // Everyone's stances, with nothing to say whose they are, for the counts that all neighbors see.
 pub fn unnamed_stances(db: State, user: User, letter_id: Str) -> List<Stance> {
   claim succeeds == facts.may_read(db, user, letter_id)
-  claim if succeeds { identical(result, facts.stances(db, letter_id)) }
+  claim if succeeds { identical(result, facts.stances_for(db, user, letter_id)) }
 
   _ = letter(db, user, letter_id, :read)
   counted_neighbors(db, letter_id).map(neighbor => neighbor.stance)

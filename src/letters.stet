@@ -41,8 +41,9 @@ spec fn Overview.has_right_counts(self, db: State, user: User) -> Bool {
   }
 
   number = facts.newest_version(db, @id)
-  @counted == facts.counted(db, @id).size
-    and @likely == facts.how_many(db, @id, it => facts.signs(it, draft))
+  everyone = facts.stances_for(db, user, @id)
+  @counted == everyone.size
+    and @likely == everyone.count(it => facts.signs(it, draft))
     and @my_standing == standing
     and lists_unanswered
     and match @newest {

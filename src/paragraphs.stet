@@ -17,12 +17,13 @@ const max_per_neighbor = 20
 // How many neighbors feel strongly about a paragraph, and how many switching it would move.
 pub data Support { essential: Int, unacceptable: Int, gained: Int, lost: Int }
 
-spec fn Support.is_right(self, db: State, id: Str, number: Int) -> Bool {
+spec fn Support.is_right(self, db: State, user: User, id: Str, number: Int) -> Bool {
   draft = facts.draft(db, id)
-  @essential == facts.how_many(db, id, it => facts.has_marked(it, number, :essential))
-    and @unacceptable == facts.how_many(db, id, it => facts.has_marked(it, number, :unacceptable))
-    and @gained == facts.how_many(db, id, it => facts.is_gained(it, draft, number))
-    and @lost == facts.how_many(db, id, it => facts.is_lost(it, draft, number))
+  everyone = facts.stances_for(db, user, id)
+  @essential == everyone.count(it => facts.has_marked(it, number, :essential))
+    and @unacceptable == everyone.count(it => facts.has_marked(it, number, :unacceptable))
+    and @gained == everyone.count(it => facts.is_gained(it, draft, number))
+    and @lost == everyone.count(it => facts.is_lost(it, draft, number))
 }
 
 pub type Place = in_draft | left_out | set_aside
@@ -48,7 +49,7 @@ spec fn Proposal.is_right(self, db: State, user: User, id: Str) -> Bool {
     and @author == facts.name(db, saved.author_id)
     and (@place == :in_draft) == draft.has(@number)
     and (@place == :in_draft or (@place == :left_out) == (saved.set_aside_by is none))
-    and @support.is_right(db, id, @number)
+    and @support.is_right(db, user, id, @number)
     and @my_mark == facts.own_mark(db, user, id, @number)
     and @is_my_obstacle == facts.is_own_obstacle(db, user, id, draft, @number)
 }

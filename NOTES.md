@@ -51,5 +51,5 @@ The brief is silent on these. Each says what the app does for now.
 - The app delivers nothing. Marking a letter as sent closes its proposals, marks, draft and signing until the editor reopens it. Its newest version tells visitors when it was sent. People can still clear their marks and take their names off.
 - A signature has the account's name as it was at signing. Changing that name later changes no letter.
 - A letter that's taken down is hidden from everyone but staff, who can put it back as it was. Meanwhile its names are hidden too, so there is no screen for taking one off.
-- A disabled account's marks aren't counted, but its signatures stay.
+- A disabled account's marks are left out of all that the editor sees. They stay in everyone else's counts, since a drop there would show staff what they were. Its signatures stay.
 - Someone whose name was removed isn't notified, and can sign again unless they're disabled.

@@ -2,7 +2,7 @@
 // test the user themselves.
 import calls
 import server/backend { User }
-import server/private_rows
+import server/private_rows { Private }
 import ./facts
 import ./roles { Role }
 import ./rows
@@ -144,12 +144,17 @@ pub fn own_stance(db: State, user: User, letter_id: Str) -> Stance? {
 }
 
 // Everyone's stances, with nothing to say whose they are, for the counts that all neighbors see.
+// Only the editor's leave out disabled accounts, or staff could read someone's marks by disabling
+// them.
 pub fn unnamed_stances(db: State, user: User, letter_id: Str) -> List<Stance> {
   claim succeeds == facts.may_read(db, user, letter_id)
   claim if succeeds { identical(result, facts.stances_for(db, user, letter_id)) }
 
-  _ = letter(db, user, letter_id, :read)
-  counted_neighbors(db, letter_id).map(neighbor => neighbor.stance)
+  if is_editor(user, letter(db, user, letter_id, :read)) {
+    counted_neighbors(db, letter_id).map(neighbor => neighbor.stance)
+  } else {
+    rows.under(db.stances, letter_id).map(row => row.1).map(stored => opened(stored))
+  }
 }
 
 pub data Neighbor { id: Text, stance: Stance }
@@ -166,10 +171,13 @@ fn counted_neighbors(db: State, letter_id: Str) -> List<Neighbor> {
   claim identical(result, facts.counted(db, letter_id))
 
   stances = rows.under(db.stances, letter_id).map(row => row.1)
-  stances.filter(stored => not db.disabled.has(stored.owner)).map(stored => Neighbor {
-    id: stored.owner,
-    stance: stored.read(private_rows.read_as(stored.owner)) else panic("its owner can read a row"),
-  })
+  stances
+    .filter(stored => not db.disabled.has(stored.owner))
+    .map(stored => Neighbor { id: stored.owner, stance: opened(stored) })
+}
+
+fn opened(stored: Private<Stance>) -> Stance {
+  stored.read(private_rows.read_as(stored.owner)) else panic("its owner can read a row")
 }
 
 // ## What's public

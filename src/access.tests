@@ -78,18 +78,22 @@ fn disagree(id: Str, accepts: TestClient, rejects: TestClient) -> Reply {
 // Otherwise staff could compare what a second account of theirs is sent, before and after.
 test "disabling someone who has made marks changes nothing that a neighbor is sent" with scenarios {
   set_time_limit(5m)
-  two_worlds.run(play, worlds => {
-    Street { id, di, .. } = elm_street.frozen()
-    admin = signed_in("admin")
-    disabling = Server.people.set_disabled(id_of(admin, "Bo"), true)
-    _ = worlds.secretly(
-      owner: admin,
-      outsiders: [di, anonymous()],
-      () => admin.post_call(disabling),
-    )
-    di.send(Server.paragraphs.set_aside(id, parking))
-    di.send(Server.paragraphs.bring_back(id, parking))
-  })
+  two_worlds.run(
+    play,
+    worlds => {
+      Street { id, di, .. } = elm_street.frozen()
+      admin = signed_in("admin")
+      disabling = Server.people.set_disabled(id_of(admin, "Bo"), true)
+      _ = worlds.secretly(
+        owner: admin,
+        outsiders: [di, anonymous()],
+        () => admin.post_call(disabling),
+      )
+      di.send(Server.paragraphs.set_aside(id, parking))
+      di.send(Server.paragraphs.bring_back(id, parking))
+    },
+    except: ["POST /_calls/account/sign_in"],
+  )  // Bo's own password is meant to stop working.
 }
 
 test "a visitor learns nothing of what has been proposed, marked or drafted since the freeze"

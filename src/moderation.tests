@@ -67,7 +67,7 @@ test "a false name is removed from just the version that's being read" with test
   })
 }
 
-test "a disabled account isn't counted until it's enabled again" {
+test "the editor's counts leave out a disabled account until it's enabled again" {
   play(() => {
     Street { id, ann, .. } = elm_street.drafted()
     (admin, (ed, ed_id)) = (signed_in("admin"), invited("ed"))

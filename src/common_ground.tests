@@ -81,3 +81,20 @@ test "in a town of 500 with 60 paragraphs, it does at least as well as any one s
     expect likely >= everyone.count(it => it.would_sign(nearby))
   }
 }
+
+test "a search that runs out of effort still sees the one cut that a quarter of the street wants" {
+  var rng = random.new(7), everyone = List.filled(74, Stance {})
+  for edit neighbor in everyone {
+    neighbor.marks[1 + rng.below(29)] = :essential
+    neighbor.marks[1 + rng.below(29)] = :unacceptable
+  }
+
+  everyone += List.filled(25, stance_of(unacceptable: [0])) + [stance_of(essential: [0])]
+  available = List.filled_by(30, number => number)
+  draft = available.filter(number => number % 2 == 0)
+  finding = find(everyone, draft, available)
+  suggested = finding.better else panic("it found nothing")
+  expect not finding.is_complete
+  expect everyone.count(it => it.would_sign(suggested))
+    >= everyone.count(it => it.would_sign(draft[1..]))
+}

@@ -26,6 +26,10 @@ pub spec fn is_letter(draft: [Int], available: [Int]) -> Bool {
   not draft.is_empty() and every number in draft { available.has(number) }
 }
 
+pub spec fn Finding.signers(self, everyone: [Stance], draft: [Int]) -> Int {
+  if @better is some(better) { likely(everyone, better) } else { likely(everyone, draft) }
+}
+
 // Only the paragraphs that are `available` may be in a draft.
 pub fn find(
   everyone: [Stance],
@@ -39,12 +43,14 @@ pub fn find(
 
   claim every rival: List<Int> {
     if result.is_complete and is_letter(rival, available) {
-      likely(everyone, rival)
-        <= if result.better is some(better) {
-          likely(everyone, better)
-        } else {
-          likely(everyone, draft)
-        }
+      likely(everyone, rival) <= result.signers(everyone, draft)
+    }
+  }
+
+  // Even if it gives up, it does as well as any one switch.
+  claim every number in available {
+    if is_letter(facts.with_switch(draft, number), available) {
+      likely(everyone, facts.with_switch(draft, number)) <= result.signers(everyone, draft)
     }
   }
 

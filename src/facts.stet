@@ -114,8 +114,8 @@ pub spec fn how_many(db: State, id: Str, test: fn(Stance) -> Bool) -> Int {
   stances(db, id).count(test)
 }
 
-// Staff choose who is disabled, and any of them can have a neighbor's account too. So if disabling
-// someone moved a neighbor's counts, that would give away their marks. The editor knows them anyway.
+// Only the editor's leave out disabled accounts. If disabling someone moved a neighbor's counts,
+// staff could read their marks from a second account.
 pub spec fn stances_for(db: State, user: User, id: Str) -> [Stance] {
   if is_editor(db, user, id) { return stances(db, id) }
   db.stances.entries().filter(row => row.0.0 == id).map(row => row.1).map(stored => opened(stored))

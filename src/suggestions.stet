@@ -20,6 +20,14 @@ spec fn likely(db: State, id: Str, draft: [Int]) -> Int {
   facts.how_many(db, id, it => facts.signs(it, draft))
 }
 
+spec fn Advice.signers(self, db: State, id: Str) -> Int {
+  if self is :consider(suggestion) {
+    suggestion.likely
+  } else {
+    likely(db, id, facts.draft(db, id))
+  }
+}
+
 spec fn is_possible(db: State, id: Str, draft: [Int]) -> Bool {
   every number in draft { facts.is_on_offer(db, id, number) }
 }
@@ -83,12 +91,16 @@ export query advice(user: User, db: State, id: Text) -> Advice {
   claim if succeeds and every common_ground.find(_, _, _, _) returned found { found.is_complete } {
     every rival: List<Int> {
       if is_possible(db, id, rival) and not rival.is_empty() {
-        likely(db, id, rival)
-          <= if result is :consider(suggestion) {
-            suggestion.likely
-          } else {
-            likely(db, id, present)
-          }
+        likely(db, id, rival) <= result.signers(db, id)
+      }
+    }
+  }
+
+  // Following the advice is never worse than making one of the switches that are shown beside it.
+  claim if succeeds and facts.drafts_are_sound(db) {
+    every number: Int {
+      if facts.is_on_offer(db, id, number) and not facts.with_switch(present, number).is_empty() {
+        likely(db, id, facts.with_switch(present, number)) <= result.signers(db, id)
       }
     }
   }

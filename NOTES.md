@@ -47,7 +47,7 @@ The brief is silent on these. Each says what the app does for now.
 - Names are listed in the order that they were signed.
 - Other wording for a paragraph is a new paragraph, with no marks.
 - A paragraph that's out of the draft can be set aside by its author or the editor, and brought back only by whoever did that. It's then shown only to those two, and to those who insist on it, who aren't likely signers until they change that mark.
-- Of the drafts that have at least one paragraph, the desk suggests the one with the most likely signers, if that beats the present draft. If only an empty draft would, it says nothing. On a very tangled letter it suggests the best that a bounded search found.
+- Of the drafts that have at least one paragraph, the desk suggests the one with the most likely signers, if that beats the present draft. If only an empty draft would, it says nothing. On a tangled letter, from about 100 neighbors and 30 disputed paragraphs, it suggests the best that a bounded search found, which is at least as good as any one switch.
 - The app delivers nothing. Marking a letter as sent closes its proposals, marks, draft and signing until the editor reopens it. Its newest version tells visitors when it was sent. People can still clear their marks and take their names off.
 - A signature has the account's name as it was at signing. Changing that name later changes no letter.
 - A letter that's taken down is hidden from everyone but staff, who can put it back as it was. Meanwhile its names are hidden too, so there is no screen for taking one off.

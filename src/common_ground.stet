@@ -9,7 +9,7 @@
 part proofs/common_ground
 
 import ./facts
-import ./stance { Mark, Stance }
+import ./stance { Mark, Stance, switched }
 
 // `better` is a draft with more likely signers. If the search isn't complete, it ran out of effort.
 pub data Finding { better: List<Int>?, is_complete: Bool }
@@ -26,6 +26,11 @@ pub spec fn is_letter(draft: [Int], available: [Int]) -> Bool {
   not draft.is_empty() and every number in draft { available.has(number) }
 }
 
+pub spec fn Finding.is_sound(self, everyone: [Stance], draft: [Int], available: [Int]) -> Bool {
+  better = @better else return true
+  is_letter(better, available) and likely(everyone, better) > likely(everyone, draft)
+}
+
 pub spec fn Finding.signers(self, everyone: [Stance], draft: [Int]) -> Int {
   if @better is some(better) { likely(everyone, better) } else { likely(everyone, draft) }
 }
@@ -37,10 +42,7 @@ pub fn find(
   available: [Int],
   effort: Int = usual_effort,
 ) -> Finding {
-  claim if result.better is some(better) {
-    is_letter(better, available) and likely(everyone, better) > likely(everyone, draft)
-  }
-
+  claim result.is_sound(everyone, draft, available)
   claim every rival: List<Int> {
     if result.is_complete and is_letter(rival, available) {
       likely(everyone, rival) <= result.signers(everyone, draft)
@@ -67,9 +69,46 @@ pub fn find(
   prove search.to_beat == likely(everyone, draft)
   proof only_the_winnable_matter(everyone, available, search.anchors, positions, winnable)
   search.settle(winnable, available)
-  is_complete = search.effort_left >= 0
-  best = search.best else return Finding { better: none, is_complete }
-  Finding { better: draft_for(best, everyone, draft, available), is_complete }
+  found = Finding {
+    better: search.best.map(best => draft_for(best, everyone, draft, available)),
+    is_complete: search.effort_left >= 0,
+  }
+
+  or_one_switch(found, everyone, draft, available)
+}
+
+// A search that gave up may never have reconsidered the first paragraphs.
+fn or_one_switch(found: Finding, everyone: [Stance], draft: [Int], available: [Int]) -> Finding {
+  proved require found.is_sound(everyone, draft, available)
+  claim result.is_sound(everyone, draft, available) and result.is_complete == found.is_complete
+  claim result.signers(everyone, draft) >= found.signers(everyone, draft)
+  claim every number in available {
+    if is_letter(facts.with_switch(draft, number), available) {
+      likely(everyone, facts.with_switch(draft, number)) <= result.signers(everyone, draft)
+    }
+  }
+
+  var best = copy found
+  var to_beat = everyone.count(it => it.would_sign(found.better else draft))
+  for tried, number in available {
+    invariant best.is_sound(everyone, draft, available) and best.is_complete == found.is_complete
+    invariant to_beat == best.signers(everyone, draft) and to_beat >= found.signers(everyone, draft)
+    invariant every other in available[..tried] {
+      if is_letter(facts.with_switch(draft, other), available) {
+        likely(everyone, facts.with_switch(draft, other)) <= to_beat
+      }
+    }
+
+    nearby = switched(draft, number)
+    if nearby.is_empty() or not nearby.all(it => available.has(it)) { continue }
+    signers = everyone.count(it => it.would_sign(nearby))
+    if signers > to_beat {
+      to_beat = signers
+      best.better = nearby
+    }
+  }
+
+  best
 }
 
 // Makes only the switches that the group needs.

@@ -18,6 +18,8 @@ test "a tie is no reason to change the draft" {
 
 test "a search that runs out of effort doesn't call the draft the best" {
   expect find([stance_of(essential: [2])], [1], [1, 2], effort: 0)
+    == Finding { better: [1, 2], is_complete: false }
+  expect find([stance_of(essential: [2, 3])], [1], [1, 2, 3], effort: 0)
     == Finding { better: none, is_complete: false }
 }
 

@@ -88,3 +88,20 @@ test "staff can't read someone's marks by disabling them and comparing the count
     expect admin.send(Server.paragraphs.list(id)).map(it => it.support) == before
   })
 }
+
+test "a name can come off a letter that's taken down, before staff put it back" with test_tabs {
+  play(() => {
+    (Street { id, bo, cy, .. }, admin) = (elm_street.frozen(), signed_in("admin"))
+    for signer in [copy bo, cy] { signer.send(Server.signing.sign(id, 1, "")) }
+    admin.send(Server.moderation.set_taken_down(id, true))
+
+    // The letter is in no list now, so Bo may have no link to it.
+    tab = bo.open_tab("/account")
+    expect tab.is_visible("Take my name off") and not tab.received_text().contains("Elm Street")
+    tab.click("Take my name off")
+    tab.click("Take it off")
+    expect not tab.is_visible("Take my name off")
+    admin.send(Server.moderation.set_taken_down(id, false))
+    expect names_on(id, 1) == ["Cy"]
+  })
+}

@@ -1,10 +1,12 @@
 import tasks
 import test_tabs
 import server/scenarios { anonymous, kill, start, wait }
+import ./account { signed_in }
 import ./desk
 import ./elm_street { Street, humps }
 import ./letters
 import ./main { play }
+import ./moderation
 import ./published
 
 with scenarios
@@ -74,6 +76,26 @@ test "a version that was replaced or sent has no form to sign, but a name can co
     tab.click("Take it off")
     expect names_on(id, 1).is_empty()
     expect tab.is_visible("This version takes no more signatures.")
+  })
+}
+
+test "whatever has become of a letter, a name comes off at the address where it was signed"
+    with test_tabs {
+  play(() => {
+    street = elm_street.frozen()
+    (Street { id, ann, bo, cy, .. }, admin) = (copy street, signed_in("admin"))
+    for signer in [copy bo, cy] { signer.send(Server.signing.sign(id, 1, "")) }
+    ann.send(Server.desk.switch(id, humps, true))
+    newest = if each(false, true) { street.freeze() } else { 1 }
+    if each(false, true) { ann.send(Server.letters.mark_sent(id, newest)) }
+    admin.send(Server.moderation.set_taken_down(id, each(false, true)))
+
+    tab = bo.open_tab("/read/{id}/1")
+    expect tab.is_visible("Take my name off")
+    tab.click("Take my name off")
+    tab.click("Take it off")
+    admin.send(Server.moderation.set_taken_down(id, false))
+    expect names_on(id, 1) == ["Cy"]
   })
 }
 

@@ -71,6 +71,19 @@ fn signed_versions(db: State, id: Str, user_id: Str) -> List<Int> {
   numbers.filter(number => db.signatures.has((id, number, user_id)))
 }
 
+// A signature on a letter that's taken down. It has none of that letter's words.
+pub data Hidden { id: Text, number: Int, signed_at: Moment }
+
+export query my_hidden(user: User?, db: State) -> List<Hidden> by anyone {
+  signer = user else return []
+  db.taken_down.all().keys().flat_map(id => {
+    signed_versions(db, id, signer.id).map(number => {
+      signature = db.signatures.get((id, number, signer.id)) else panic("they signed that version")
+      Hidden { id, number, signed_at: signature.signed_at }
+    })
+  })
+}
+
 // `number` is the version that they read, so a freeze meanwhile can't put their name on new words.
 export mutation sign(
   user: User,

@@ -2,6 +2,7 @@
 import editing { Draft }
 import widgets/toasts
 import ../../src/account { UserName }
+import ./hidden_signatures { HiddenSignatures }
 import ./layout { Field, NarrowLayout }
 
 view AccountScreen() at "/account" in NarrowLayout {
@@ -15,6 +16,7 @@ view AccountScreen() at "/account" in NarrowLayout {
     if @is_staff { <a href="/people">"People"</a> }
   </nav>
   <h1>"Your account"</h1>
+  <HiddenSignatures/>
   if @name is some(name) { <NameForm name={name}/> }
   <form
     class="card"

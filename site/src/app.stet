@@ -1,11 +1,13 @@
 // The page. Each screen is a view with an address. To add one, write it in a file of its own and
 // import that file here.
 import calls { CallError }
+import router
 import site
 import ./layout { Layout }
 import ./account_screen
 import ./desk_screen
 import ./draft_screen
+import ./hidden_signatures { HiddenSignatures }
 import ./home_screen
 import ./letters_screen
 import ./people_screen
@@ -26,6 +28,7 @@ view ErrorPage(error: CallError) at else in Layout {
       <SignInForm/>
     } else {
       <h1>{error.message}</h1>
+      if router.segments().get(1) is some(id) { <HiddenSignatures letter_id={id}/> }
       <a href="/">"See the open letters"</a>
     }
   </main>

@@ -1,4 +1,4 @@
-import test_tabs { css, in_row, open_tab }
+import test_tabs { BrowserTab, css, in_row, open_tab }
 import server/scenarios { anonymous }
 import ./account { join_by_form, joined }
 import ./elm_street { Street, humps }
@@ -115,4 +115,32 @@ test "a neighbor who is sent a letter's link joins, and lands on that letter" wi
     expect newcomer.texts(css("h1")) == ["Elm Street"]
     expect newcomer.is_visible("Nobody has marked a paragraph yet.")
   })
+}
+
+test "a click outside a form loses nothing that was typed in it, and Escape still closes it"
+    with test_tabs {
+  set_time_limit(2m)
+  play(() => {
+    Street { id, ann, .. } = elm_street.frozen()
+    tab = ann.open_tab("/letters/{id}")
+    expect_typing_kept(tab, ["Propose a paragraph"], "Paragraph")
+    expect_typing_kept(tab, ["Manage", "Edit the title and note"], "Title")
+    expect_typing_kept(tab, ["Drafts", "Start a letter"], "Title")
+    expect_typing_kept(
+      open_tab("/read/{id}/1"),
+      ["Sign in to add your name", "Create an account"],
+      "Name",
+    )
+  })
+}
+
+fn expect_typing_kept(tab: BrowserTab, clicks: [Str], field: Str) {
+  for target in clicks { tab.click(target) }
+  tab.type(field, "Some words")
+  tab.point_at(css("dialog[open]"), -40.0, 30.0)
+  tab.pointer_down()
+  tab.pointer_up()
+  expect tab.count(css("dialog[open]")) == 1 and tab.value(field) == "Some words"
+  tab.press_in(field, "escape")
+  expect tab.count(css("dialog[open]")) == 0
 }

@@ -117,7 +117,7 @@ test "a neighbor who is sent a letter's link joins, and lands on that letter" wi
   })
 }
 
-test "a click outside a form loses nothing that was typed in it, and Escape still closes it"
+test "a click outside a form loses nothing that was typed in it, and Cancel closes it"
     with test_tabs {
   set_time_limit(2m)
   play(() => {
@@ -141,6 +141,6 @@ fn expect_typing_kept(tab: BrowserTab, clicks: [Str], field: Str) {
   tab.pointer_down()
   tab.pointer_up()
   expect tab.count(css("dialog[open]")) == 1 and tab.value(field) == "Some words"
-  tab.press_in(field, "escape")
+  tab.click("Cancel")
   expect tab.count(css("dialog[open]")) == 0
 }

@@ -45,7 +45,7 @@ pub view EditorMenu(letter: Overview) {
 view HeadingDialog(letter: Overview, on.close) {
   var draft = Draft.of(letter.heading)
 
-  <dialog.Dialog aria-label="Title and note" on.close={on.close()}>
+  <dialog.AlertDialog aria-label="Title and note" on.close={on.close()}>
     <form
       edits={edit @draft}
       key={letter.id}
@@ -64,5 +64,5 @@ view HeadingDialog(letter: Overview, on.close) {
         <button class="primary">"Save"</button>
       </footer>
     </form>
-  </dialog.Dialog>
+  </dialog.AlertDialog>
 }

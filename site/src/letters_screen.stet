@@ -71,7 +71,7 @@ view Progress(letter: Overview) {
 view StartDialog(on.close) {
   var draft = Draft<Heading>.blank()
 
-  <dialog.Dialog aria-label="New letter" on.close={on.close()}>
+  <dialog.AlertDialog aria-label="New letter" on.close={on.close()}>
     <form
       edits={edit @draft}
       key={1}
@@ -90,7 +90,7 @@ view StartDialog(on.close) {
         <button class="primary">"Start the letter"</button>
       </footer>
     </form>
-  </dialog.Dialog>
+  </dialog.AlertDialog>
 }
 
 pub view HeadingFields(edit heading: Draft<Heading>) {

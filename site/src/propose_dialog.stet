@@ -6,7 +6,7 @@ import ./layout { Field }
 
 // `wording` is the text to start from.
 pub view ProposeDialog(letter_id: Text, wording: Str, on.close) {
-  <dialog.Dialog aria-label="New paragraph" class="roomy" on.close={on.close()}>
+  <dialog.AlertDialog aria-label="New paragraph" class="roomy" on.close={on.close()}>
     // allow(unchecked-edit): it adds a paragraph, and leaves the one that it starts from alone.
     <form
       on.submit={
@@ -32,5 +32,5 @@ pub view ProposeDialog(letter_id: Text, wording: Str, on.close) {
         <button class="primary">"Propose it"</button>
       </footer>
     </form>
-  </dialog.Dialog>
+  </dialog.AlertDialog>
 }

@@ -60,9 +60,10 @@ view VisitorInvitation() {
   <p>"A name appears on this letter only when its owner signs it."</p>
   <button class="primary" on.click={@is_signing_in = true}>"Sign in to add your name"</button>
   if @is_signing_in {
-    <dialog.Dialog aria-label="Welcome" on.close={@is_signing_in = false}>
+    <dialog.AlertDialog aria-label="Welcome" on.close={@is_signing_in = false}>
       <SignInForm/>
-    </dialog.Dialog>
+      <footer><button on.click={@is_signing_in = false}>"Cancel"</button></footer>
+    </dialog.AlertDialog>
   }
 }
 

@@ -1,3 +1,4 @@
+import calls { Edit }
 import test_tabs { css, open_tab }
 import server/scenarios { becomes_true, wait }
 import ./account { join_by_form }
@@ -93,6 +94,23 @@ test "a signature that a freeze overtakes goes on neither version, and its owner
     expect becomes_true(15s, () => tab.has_text(css("body"), "You haven't signed, because"))
     wait(10s)  // The page has sent it twice by now, and the slow one has yet to arrive.
     expect names_on(street.id, each(1, 2)).is_empty()
+  })
+}
+
+test "a signature that a change of name overtakes doesn't publish the new name" {
+  play(() => {
+    Street { id, bo, .. } = elm_street.frozen()
+    tab = bo.open_tab("/read/{id}/1")
+    tab.set_network(:late_request(5s))
+    tab.click("Sign version 1")
+    _ = bo.send(Server.account.rename(Edit.of("Bo", "Bo Larsen")))
+    wait(20s)
+    expect names_on(id, 1).is_empty()
+    expect tab.has_text(css("body"), "You haven't signed, because your name has changed.")
+
+    tab.set_network(:ok)
+    tab.click("Sign version 1")
+    expect names_on(id, 1) == ["Bo Larsen"]
   })
 }
 

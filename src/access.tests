@@ -149,5 +149,5 @@ fn write_letter(editor: TestClient, name: Str) {
   editor.send(Server.desk.switch(id, number, true))
   preview = editor.send(Server.freezing.preview(id))
   version = editor.send(Server.freezing.freeze(id, Seen.of(preview)))
-  editor.send(Server.signing.sign(id, version, "{name}'s street"))
+  editor.send(Server.signing.sign(id, version, name, "{name}'s street"))
 }

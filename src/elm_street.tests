@@ -7,6 +7,7 @@ import ./freezing
 import ./letters { Heading }
 import ./marks
 import ./paragraphs
+import ./signing
 
 // The numbers of the letter's paragraphs.
 pub const opening = 1
@@ -60,4 +61,10 @@ pub fn frozen() -> Street {
   street = drafted()
   street.freeze()
   street
+}
+
+// Signs with their account's name, and nothing under it.
+pub fn sign_as(signer: TestClient, id: Str, number: Int) {
+  name = signer.send(Server.account.my_name()) else panic("they aren't signed in")
+  signer.send(Server.signing.sign(id, number, name, ""))
 }

@@ -1,7 +1,7 @@
 import test_tabs { BrowserTab, css, in_row, open_tab }
 import server/scenarios { anonymous }
 import ./account { join_by_form, joined }
-import ./elm_street { Street, humps }
+import ./elm_street { Street, humps, sign_as }
 import ./main { play }
 import ./signing
 import ./marks
@@ -74,21 +74,21 @@ test "the editor marks a letter as sent, and can reopen it" with test_tabs {
 
     tab.click("Manage")
     tab.click("Reopen the letter")
-    bo.send(Server.signing.sign(id, 1, ""))
+    sign_as(bo, id, 1)
   })
 }
 
 test "a sent letter refuses changes and signatures, but a name can still come off" {
   play(() => {
     Street { id, ann, bo, cy, .. } = elm_street.frozen()
-    cy.send(Server.signing.sign(id, 1, ""))
+    sign_as(cy, id, 1)
     expect bo.send(Server.letters.mark_sent(id, 1)) fails e and e.kind is :forbidden
     expect ann.send(Server.letters.mark_sent(id, 2)) fails e
       and e.message.contains("Only the newest")
     ann.send(Server.letters.mark_sent(id, 1))
 
     for call in [
-      Server.signing.sign(id, 1, ""),
+      Server.signing.sign(id, 1, "Ann", ""),
       Server.marks.set(id, humps, :fine),
       Server.desk.switch(id, humps, true),
     ] {

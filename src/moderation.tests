@@ -2,7 +2,7 @@ import test_tabs { open_tab }
 import server/scenarios { anonymous }
 import ./account { signed_in }
 import ./desk
-import ./elm_street { Street, humps, opening }
+import ./elm_street { Street, humps, opening, sign_as }
 import ./letters
 import ./main { play }
 import ./marks
@@ -16,7 +16,7 @@ with scenarios
 test "staff take a letter down, and put it back with its signatures" with test_tabs {
   play(() => {
     Street { id, ann, bo, .. } = elm_street.frozen()
-    bo.send(Server.signing.sign(id, 1, ""))
+    sign_as(bo, id, 1)
     office = signed_in("admin").open_tab("/letters/{id}")
     office.click("Take down")
     office.click("Take it down")
@@ -34,7 +34,7 @@ test "staff take a letter down, and put it back with its signatures" with test_t
 test "the editor or staff can remove a false name, and another neighbor can't" with test_tabs {
   play(() => {
     Street { id, ann, bo, cy, .. } = elm_street.frozen()
-    for signer in [copy bo, copy cy] { signer.send(Server.signing.sign(id, 1, "")) }
+    for signer in [copy bo, copy cy] { sign_as(signer, id, 1) }
     tab = ann.open_tab("/read/{id}/1")
     tab.click("Remove a false name")
     tab.click("Remove Cy")
@@ -54,9 +54,9 @@ test "a false name is removed from just the version that's being read" with test
   play(() => {
     street = elm_street.frozen()
     Street { id, ann, bo, cy, .. } = street
-    for signer in [copy bo, copy cy] { signer.send(Server.signing.sign(id, 1, "")) }
+    for signer in [copy bo, copy cy] { sign_as(signer, id, 1) }
     ann.send(Server.desk.switch(id, humps, true))
-    cy.send(Server.signing.sign(id, street.freeze(), ""))
+    sign_as(cy, id, street.freeze())
     expect ann.send(Server.moderation.signatures(id, 2)).map(it => it.name) == ["Cy"]
 
     tab = ann.open_tab("/read/{id}/1")
@@ -92,7 +92,7 @@ test "staff can't read someone's marks by disabling them and comparing the count
 test "a name can come off a letter that's taken down, before staff put it back" with test_tabs {
   play(() => {
     (Street { id, bo, cy, .. }, admin) = (elm_street.frozen(), signed_in("admin"))
-    for signer in [copy bo, cy] { signer.send(Server.signing.sign(id, 1, "")) }
+    for signer in [copy bo, cy] { sign_as(signer, id, 1) }
     admin.send(Server.moderation.set_taken_down(id, true))
 
     // The letter is in no list now, so Bo may have no link to it.

@@ -3,7 +3,7 @@ import test_tabs { css, open_tab }
 import server/scenarios { becomes_true, wait }
 import ./account { join_by_form }
 import ./desk
-import ./elm_street { Street, crosswalk, humps, opening }
+import ./elm_street { Street, crosswalk, humps, opening, sign_as }
 import ./main { play }
 import ./marks
 import ./signing { names_on }
@@ -49,7 +49,7 @@ test "a reader keeps the words that they opened, and is told of a newer version"
 test "a visitor joins from the letter, signs it, and takes their name off again" {
   play(() => {
     Street { id, bo, .. } = elm_street.frozen()
-    bo.send(Server.signing.sign(id, 1, "Crossing guard"))
+    bo.send(Server.signing.sign(id, 1, "Bo", "Crossing guard"))
     tab = open_tab("/read/{id}/1")
     tab.click("Sign in to add your name")
     join_by_form(tab, "Ed")
@@ -118,9 +118,9 @@ test "every screen counts a new version's signatures from none" {
   play(() => {
     street = elm_street.frozen()
     Street { id, ann, bo, cy, .. } = street
-    for signer in [copy ann, copy bo] { signer.send(Server.signing.sign(id, 1, "")) }
+    for signer in [copy ann, copy bo] { sign_as(signer, id, 1) }
     ann.send(Server.desk.switch(id, humps, true))
-    cy.send(Server.signing.sign(id, street.freeze(), ""))
+    sign_as(cy, id, street.freeze())
 
     tab = bo.open_tab("/")
     expect tab.texts(css(".badge")) == ["1 signature"]
@@ -139,7 +139,7 @@ test "a reader sees what has changed since the version that they signed" {
   play(() => {
     street = elm_street.frozen()
     Street { id, ann, bo, .. } = street
-    bo.send(Server.signing.sign(id, 1, ""))
+    sign_as(bo, id, 1)
     ann.send(Server.desk.switch(id, opening, false))
     street.freeze()
     ann.send(Server.desk.switch(id, humps, true))

@@ -1,6 +1,6 @@
 import test_tabs { css, in_row }
 import server/scenarios
-import ./elm_street { Street, crosswalk }
+import ./elm_street { Street, crosswalk, sign_as }
 import ./main { play }
 import ./marks
 import ./signing
@@ -12,7 +12,7 @@ test "the editor sees what each neighbor needs, and nobody else does" with test_
   play(() => {
     Street { id, ann, bo, di, .. } = elm_street.frozen()
     di.send(Server.marks.set(id, crosswalk, :unacceptable))
-    bo.send(Server.signing.sign(id, 1, ""))
+    sign_as(bo, id, 1)
     tab = ann.open_tab("/letters/{id}")
     tab.click("Who stands where")
     expect tab.texts(in_row("Ann", css("td"))) == ["Ann", "Likely", "", "", "0", "Not yet"]
@@ -27,7 +27,7 @@ test "someone who signed only an earlier version isn't listed as having signed" 
   play(() => {
     street = elm_street.frozen()
     Street { id, ann, bo, .. } = street
-    bo.send(Server.signing.sign(id, 1, ""))
+    sign_as(bo, id, 1)
     ann.send(Server.desk.switch(id, crosswalk, false))
     street.freeze()
     expect ann.send(Server.roll.list(id)).map(it => it.has_signed) == [false, false, false, false]

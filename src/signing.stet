@@ -85,21 +85,25 @@ export query my_hidden(user: User?, db: State) -> List<Hidden> by anyone {
 }
 
 // `number` is the version that they read, so a freeze meanwhile can't put their name on new words.
+// Likewise, `name` is the one that they were shown.
 export mutation sign(
   user: User,
   edit db: State,
   now: Now,
   id: Text,
   number: Int,
+  name: Text,
   detail: SignerDetail,
 ) {
   claim succeeds
     == (facts.is_open(old db, id)
       and facts.is_public(old db, id, number)
       and number == facts.newest_version(old db, id)
+      and name == facts.name(old db, user.id)
       and not facts.has_signed(old db, id, number, user.id))
   claim if succeeds {
     db.signatures.row((id, number, user.id)) is some(it)
+      and it.name == name
       and it.detail == detail
       and it.signed_at == now
       and db.signatures.differs_only_at((old db).signatures, (id, number, user.id))

@@ -3,7 +3,7 @@ import test_tabs
 import server/scenarios { anonymous, kill, start, wait }
 import ./account { signed_in }
 import ./desk
-import ./elm_street { Street, humps }
+import ./elm_street { Street, humps, sign_as }
 import ./letters
 import ./main { play }
 import ./moderation
@@ -20,13 +20,12 @@ test "a version has the names of those who signed it, and not of those who were 
     Street { id, bo, di, .. } = elm_street.frozen()
     expect names_on(id, 1).is_empty()
     for signer in [copy di, copy bo] {
-      signer.send(Server.signing.sign(id, 1, ""))
+      sign_as(signer, id, 1)
       wait(1s)
     }
 
-    expect bo.send(Server.signing.sign(id, 1, "")) fails e
-      and e.message == "You've already signed this version."
-    expect anonymous().send(Server.signing.sign(id, 1, "")) fails e and e.kind is :signed_out
+    expect sign_as(bo, id, 1) fails e and e.message == "You've already signed this version."
+    expect anonymous().send(Server.signing.sign(id, 1, "Bo", "")) fails e and e.kind is :signed_out
     kill()
     start([])
     expect names_on(id, 1) == ["Di", "Bo"]
@@ -37,16 +36,16 @@ test "signatures never carry over, even to a version with the same words" {
   play(() => {
     street = elm_street.frozen()
     Street { id, ann, bo, cy, .. } = street
-    bo.send(Server.signing.sign(id, 1, ""))
-    expect bo.send(Server.signing.sign(id, 2, "")) fails e and e.kind is :not_found
+    sign_as(bo, id, 1)
+    expect sign_as(bo, id, 2) fails e and e.kind is :not_found
     for has_humps in [true, false] {
       ann.send(Server.desk.switch(id, humps, has_humps))
       expect names_on(id, street.freeze()).is_empty()
     }
 
-    cy.send(Server.signing.sign(id, 3, ""))
+    sign_as(cy, id, 3)
     expect names_on(id, 1) == ["Bo"] and names_on(id, 3) == ["Cy"]
-    expect cy.send(Server.signing.sign(id, 1, "")) fails e and e.message.contains("a newer version")
+    expect sign_as(cy, id, 1) fails e and e.message.contains("a newer version")
   })
 }
 
@@ -54,9 +53,9 @@ test "taking your name off one version leaves other names and other versions alo
   play(() => {
     street = elm_street.frozen()
     Street { id, ann, bo, .. } = street
-    for signer in [copy ann, copy bo] { signer.send(Server.signing.sign(id, 1, "")) }
+    for signer in [copy ann, copy bo] { sign_as(signer, id, 1) }
     ann.send(Server.desk.switch(id, humps, true))
-    bo.send(Server.signing.sign(id, street.freeze(), ""))
+    sign_as(bo, id, street.freeze())
     bo.send(Server.signing.withdraw(id, 1))
     expect names_on(id, 1) == ["Ann"] and names_on(id, 2) == ["Bo"]
   })
@@ -67,7 +66,7 @@ test "a version that was replaced or sent has no form to sign, but a name can co
   play(() => {
     street = elm_street.frozen()
     Street { id, ann, bo, .. } = street
-    bo.send(Server.signing.sign(id, 1, ""))
+    sign_as(bo, id, 1)
     ann.send(Server.desk.switch(id, humps, true))
     if each(true, false) { street.freeze() } else { ann.send(Server.letters.mark_sent(id, 1)) }
 
@@ -84,7 +83,7 @@ test "whatever has become of a letter, a name comes off at the address where it 
   play(() => {
     street = elm_street.frozen()
     (Street { id, ann, bo, cy, .. }, admin) = (copy street, signed_in("admin"))
-    for signer in [copy bo, cy] { signer.send(Server.signing.sign(id, 1, "")) }
+    for signer in [copy bo, cy] { sign_as(signer, id, 1) }
     ann.send(Server.desk.switch(id, humps, true))
     newest = if each(false, true) { street.freeze() } else { 1 }
     if each(false, true) { ann.send(Server.letters.mark_sent(id, newest)) }
@@ -103,8 +102,8 @@ test "neighbors who sign at the same moment each appear once" {
   play(() => {
     simulate(only: [], () => {
       Street { id, bo, cy, di, .. } = elm_street.frozen()
-      signers = [copy bo, cy, di, copy bo]
-      _ = tasks.map_index(4, i => signers[i].post_call(Server.signing.sign(id, 1, "")))
+      (signers, names) = ([copy bo, cy, di, copy bo], ["Bo", "Cy", "Di", "Bo"])
+      _ = tasks.map_index(4, i => signers[i].post_call(Server.signing.sign(id, 1, names[i], "")))
       expect names_on(id, 1).sorted() == ["Bo", "Cy", "Di"]
     })
   })
@@ -114,8 +113,8 @@ test "a signature is saved once, even if the server crashes or its disk fails" {
   play(() => {
     Street { id, bo, .. } = elm_street.frozen()
     same_call = bo.with_header("idempotency-key", "signing")
-    _ = simulate(() => same_call.post_call(Server.signing.sign(id, 1, "")))
-    same_call.send(Server.signing.sign(id, 1, ""))
+    _ = simulate(() => same_call.post_call(Server.signing.sign(id, 1, "Bo", "")))
+    same_call.send(Server.signing.sign(id, 1, "Bo", ""))
     expect names_on(id, 1) == ["Bo"]
   })
 }
@@ -124,12 +123,12 @@ test "a new name is used from then on, and changes no signature" with test_tabs 
   play(() => {
     street = elm_street.frozen()
     Street { id, ann, bo, .. } = street
-    bo.send(Server.signing.sign(id, 1, ""))
+    sign_as(bo, id, 1)
     tab = bo.open_tab("/account")
     tab.type("The name you sign with", "Bo Larsen")
     tab.click("Save name")
     ann.send(Server.desk.switch(id, humps, true))
-    bo.send(Server.signing.sign(id, street.freeze(), ""))
+    sign_as(bo, id, street.freeze())
     expect names_on(id, 1) == ["Bo"] and names_on(id, 2) == ["Bo Larsen"]
   })
 }

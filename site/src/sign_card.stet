@@ -23,7 +23,7 @@ pub view SignCard(id: Text, number: Int, is_open: Bool, position: Position?) {
 }
 
 view SignForm(id: Text, number: Int, position: Position) {
-  <form on.submit={await Server.signing.sign(id, number, form)}>
+  <form on.submit={await Server.signing.sign(id, number, position.name, form)}>
     <h2>"Add your name"</h2>
     if position.signed.last() is some(earlier) {
       <p>"You signed version {earlier}. That doesn't carry over to this one."</p>

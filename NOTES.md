@@ -49,7 +49,7 @@ The brief is silent on these. Each says what the app does for now.
 - A paragraph that's out of the draft can be set aside by its author or the editor, and brought back only by whoever did that. It's then shown only to those two, and to those who insist on it, who aren't likely signers until they change that mark.
 - Of the drafts that have at least one paragraph, the desk suggests the one with the most likely signers, if that beats the present draft. If only an empty draft would, it says nothing. On a tangled letter, from about 100 neighbors and 30 disputed paragraphs, it suggests the best that a bounded search found, which is at least as good as any one switch.
 - The app delivers nothing. Marking a letter as sent closes its proposals, marks, draft and signing until the editor reopens it. Its newest version tells visitors when it was sent. People can still clear their marks and take their names off.
-- A signature has the account's name as it was at signing. Changing that name later changes no letter.
+- A signature has the account's name as it was shown at signing, and is refused if that has changed meanwhile. Changing that name later changes no letter.
 - A letter that's taken down is hidden from everyone but staff, who see only its draft, and can put it back as it was. Meanwhile a signer can take their name off at its address or on their account's page, which show none of its words.
 - A disabled account's marks are left out of all that the editor sees. They stay in everyone else's counts, since a drop there would show staff what they were. Its signatures stay.
 - Someone whose name was removed isn't notified, and can sign again unless they're disabled.

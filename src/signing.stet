@@ -121,6 +121,10 @@ export mutation sign(
     fail calls.invalid("You've already signed this version.")
   }
 
+  if name != own_name(db, user) {
+    fail calls.invalid("You haven't signed, because your name has changed. Please check it.")
+  }
+
   db.signatures.insert((id, number, user.id), Signature {
     name: own_name(db, user),
     detail,

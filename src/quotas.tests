@@ -1,0 +1,42 @@
+// What one account can make everyone else load, or wait for.
+import server/scenarios
+import ./desk
+import ./elm_street { Street, humps, sign_as }
+import ./letters { Heading }
+import ./main { play }
+import ./paragraphs
+
+with scenarios
+
+test "one account can start 50 letters and no more, which doesn't stop anyone else" {
+  play(() => {
+    Street { bo, cy, .. } = elm_street.proposed()
+    call = Server.letters.start(Heading { title: "Trees", recipient: "the mayor" })
+    for _ in 0..50 { _ = bo.send(call) }
+    expect bo.send(call) fails e and e.message.contains("You've started 50 letters")
+    expect cy.send(call) succeeds
+  })
+}
+
+test "an editor can propose 200 paragraphs and no more, even if they set them aside" {
+  play(() => {
+    Street { id, ann, bo, .. } = elm_street.proposed()
+    call = Server.paragraphs.propose(id, "More", "And another thing.")
+    for _ in 1..200 { ann.send(Server.paragraphs.set_aside(id, ann.send(call))) }
+    expect ann.send(call) fails e and e.message.contains("You've proposed 200 paragraphs")
+    expect bo.send(call) succeeds
+  })
+}
+
+test "a letter can have 50 versions and no more, and the last can still be signed" {
+  play(() => {
+    street = elm_street.drafted()
+    for number in 1..=50 {
+      expect street.freeze() == number
+      street.ann.send(Server.desk.switch(street.id, humps, number % 2 == 1))
+    }
+
+    expect street.freeze() fails e and e.message.contains("already has 50 versions")
+    expect sign_as(street.bo, street.id, 50) succeeds
+  })
+}

@@ -1,6 +1,7 @@
 // The paragraphs that neighbors propose for a letter.
 import calls
 import server/backend { User }
+import ../share/quotas
 import ./access
 import ./account
 import ./facts
@@ -9,10 +10,6 @@ import ./state { Paragraph, State }
 
 pub type Topic = state.Topic
 pub type Wording = state.Wording
-
-// Every neighbor is asked to read every paragraph, so a letter can't have very many.
-const max_per_letter = 60
-const max_per_neighbor = 20
 
 // How many neighbors feel strongly about a paragraph, and how many switching it would move.
 pub data Support { essential: Int, unacceptable: Int, gained: Int, lost: Int }
@@ -117,9 +114,9 @@ export mutation propose(
   letter = access.letter(db, user, id, :contribute)
   check_room(db, user, id)
   own_count = db.paragraphs.all().under(id).values().count(it => it.author_id == user.id)
-  if own_count >= max_per_neighbor and not access.is_editor(user, letter) {
+  if own_count >= quotas.proposals_per_neighbor and not access.is_editor(user, letter) {
     fail calls.invalid(
-      "You've proposed {max_per_neighbor} paragraphs, which is one neighbor's share."
+      "You've proposed {quotas.proposals_per_neighbor} paragraphs, which is one neighbor's share."
     )
   }
 
@@ -156,7 +153,7 @@ export mutation bring_back(user: User, edit db: State, id: Text, number: Int) {
 }
 
 fn check_room(db: State, user: User, id: Str) {
-  if access.paragraphs(db, user, id).size >= max_per_letter {
-    fail calls.invalid("This letter already has {max_per_letter} paragraphs to choose from.")
+  if access.paragraphs(db, user, id).size >= quotas.paragraphs_on_offer {
+    fail calls.invalid("This letter already has {quotas.paragraphs_on_offer} paragraphs to choose from.")
   }
 }

@@ -1,5 +1,6 @@
 // What each rule in `State.rules` means. Each function compares the State before a change with the
 // State after it, and `user_id` is the person who made the change.
+import ../share/quotas
 import ./state { State }
 
 pub fn only_own_name(before: State, after: State, user_id: Str) -> Bool {
@@ -71,6 +72,23 @@ pub fn signatures_stay(before: State, after: State, user_id: Str) -> Bool {
 pub fn nothing_is_moderated(before: State, after: State) -> Bool {
   after.taken_down.all_changes(before.taken_down, (_, _, _) => false)
     and after.disabled.all_changes(before.disabled, (_, _, _) => false)
+}
+
+// This tests only new rows, so a letter that's over a quota that was lowered can still be edited.
+pub fn additions_are_within_quotas(before: State, after: State) -> Bool {
+  letters_fit = after.letters.all_changes(before.letters, (_, old_letter, new_letter) => {
+    (none, some(letter)) = (old_letter, new_letter) else return true
+    after.letters.count_by(it => it.editor, letter.editor_id) <= quotas.letters_per_account
+  })
+
+  paragraphs_fit = after.paragraphs.all_changes(before.paragraphs, ((id, _), old_row, new_row) => {
+    (none, some(paragraph)) = (old_row, new_row) else return true
+    after.paragraphs.count_by(it => it.letter_and_author, (id, paragraph.author_id)) <= quotas.proposals_per_editor
+  })
+
+  versions_fit = after.versions.all_changes(before.versions, ((_, number), _, _) => number <= quotas.versions_per_letter)
+
+  letters_fit and paragraphs_fit and versions_fit
 }
 
 // ## Invariants

@@ -34,6 +34,12 @@ pub data Letter {
   sent_at: Moment? = none,
 }
 
+pub data LetterIndexes { editor: store.Index<Text> }
+
+pub LetterIndexes is store.Indexes<Text, Letter> {
+  fn add_keys(edit self, _id: Text, letter: Letter) { @editor.add(letter.editor_id) }
+}
+
 pub type Topic = Text
   where not it.is_blank() and it.char_count() <= 40, "Give it a label of up to 40 characters."
 
@@ -44,6 +50,14 @@ pub type Wording = Text
 // `topic` is what neighbors call it while they're drafting. Only `wording` goes in the letter.
 // People's marks refer to a paragraph, so one that's unwanted is set aside instead of deleted.
 pub data Paragraph { author_id: Text, topic: Topic, wording: Wording, set_aside_by: Text? = none }
+
+pub data ParagraphIndexes { letter_and_author: store.Index<(Text, Text)> }
+
+pub ParagraphIndexes is store.Indexes<(Text, Int), Paragraph> {
+  fn add_keys(edit self, key: (Text, Int), paragraph: Paragraph) {
+    @letter_and_author.add((key.0, paragraph.author_id))
+  }
+}
 
 // All the words that a signer puts their name to.
 pub data Contents { title: Text, recipient: Text, paragraphs: List<Text> }
@@ -60,10 +74,11 @@ pub data Signature { name: UserName, detail: SignerDetail, signed_at: Moment }
 pub type State {
   // By user id. Show these to others, and not email addresses.
   pub names: store.Table<Text, UserName> = store.Table(),
-  pub letters: store.Table<Text, Letter> = store.Table(),  // by id
+  pub letters: store.Table<Text, Letter, store.InMemory, LetterIndexes> = store.Table(),  // by id
 
   // By letter and number. A letter's paragraphs are numbered from 1 as they're proposed.
-  pub paragraphs: store.Table<(Text, Int), Paragraph> = store.Table(),
+  pub paragraphs: store.Table<(Text, Int), Paragraph, store.InMemory, ParagraphIndexes> =
+    store.Table(),
 
   // By letter and user id. Someone is part of a letter's count once they have a row here.
   pub stances: store.Table<(Text, Text), Private<Stance>> = store.Table(),
@@ -172,6 +187,12 @@ pub State is saved_state.Stored {
       is_staff or rules.signatures_stay(before, after, tx.user_id),
     )
     proved require kept_signatures
+
+    kept_quotas = tx.keeps_rule(
+      "nobody adds letters, paragraphs or versions past their quota",
+      rules.additions_are_within_quotas(before, after),
+    )
+    proved require kept_quotas
 
     // Whichever change adds a version, it's the next one, and it's the draft word for word.
     if not tx.skips_proof {

@@ -144,3 +144,28 @@ test "a draft never has a paragraph that's missing or set aside" {
   with_draft.letters.put("elm", drafted)
   expect not is_allowed_from(with_draft, "ann", :member, db => db.paragraphs.put(("elm", 1), aside))
 }
+
+test "nobody adds letters, paragraphs or versions past their quota" {
+  extra = each(0, 1)
+  expect is_allowed("bo", db => {
+    for i in 0..50 + extra { db.letters.put("oak {i}", letter_by("bo")) }
+  }) == (extra == 0)
+
+  expect is_allowed("ann", db => {
+    for i in 0..200 + extra { db.paragraphs.put(("elm", i + 2), paragraph_by("ann")) }
+  }) == (extra == 0)
+
+  expect is_allowed("ann", db => db.versions.put(("elm", 50 + extra), version_saying("Hurry.")))
+    == (extra == 0)
+}
+
+test "someone who is over their quota can still edit their letters" {
+  var before = sample_state()
+  for i in 0..60 { before.letters.put("oak {i}", letter_by("ann")) }
+  expect is_allowed_from(
+    before,
+    "ann",
+    :member,
+    db => db.letters.put("elm", letter_by("ann", "Elm")),
+  )
+}

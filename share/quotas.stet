@@ -1,0 +1,12 @@
+// Anyone can join, and nothing is ever deleted. So these limit what one account can make the server
+// keep, and everyone else load.
+
+pub const letters_per_account = 50
+pub const versions_per_letter = 50
+
+// Every neighbor is asked to read every paragraph, so a letter can't have very many.
+pub const paragraphs_on_offer = 60
+
+// These are for one letter, and include paragraphs that were set aside.
+pub const proposals_per_neighbor = 20
+pub const proposals_per_editor = 200

@@ -37,7 +37,8 @@ The brief is silent on these. Each says what the app does for now.
 - Visitors see nothing of a letter but what was frozen, and who signed it.
 
 ## Other rules
-- A letter takes up to 60 paragraphs, not counting those set aside. One neighbor may propose 20 in all. Its editor has no limit of their own.
+- A letter takes up to 60 paragraphs, not counting those set aside. One neighbor may propose 20 in all, and its editor 200.
+- One account may start 50 letters in all, and a letter may have 50 versions.
 - Proposing a paragraph doesn't mark it, and a paragraph that someone hasn't answered doesn't keep them from counting.
 - "The rest are fine" answers just the paragraphs that were on the screen, and never replaces a mark.
 - A new paragraph starts out of the draft, and last in order. One that's switched out and back in keeps its place.

@@ -1,6 +1,7 @@
 // Turning the draft into a version that can be signed.
 import calls { Seen }
 import server/backend { Now, User }
+import ../share/quotas
 import ./access
 import ./facts
 import ./state { State, Version }
@@ -52,9 +53,11 @@ export mutation freeze(user: User, edit db: State, now: Now, id: Text, seen: See
     db.versions.row((id, result - 1))?.contents != seen.value.contents
   }
 
-  // The editor can freeze any other draft that has a paragraph.
+  // The editor can freeze any other draft that has a paragraph, until the letter has all its
+  // versions.
   claim if preview(user, old db, id) returns current
       and seen.value == current
+      and current.number <= quotas.versions_per_letter
       and not current.contents.paragraphs.is_empty()
       and (old db).versions.row((id, current.number - 1))?.contents != current.contents {
     succeeds
@@ -72,6 +75,12 @@ export mutation freeze(user: User, edit db: State, now: Now, id: Text, seen: See
 
   if db.versions.get((id, number - 1))?.contents == contents {
     fail calls.invalid("Version {number - 1} already says exactly this.")
+  }
+
+  if number > quotas.versions_per_letter {
+    fail calls.invalid(
+      "This letter already has {quotas.versions_per_letter} versions, and can't have more."
+    )
   }
 
   db.versions.insert((id, number), Version { contents, draft, frozen_at: now })

@@ -1,6 +1,7 @@
 // Starting a letter, finding the ones that are being written, and recording that one was sent.
 import calls { Edit }
 import server/backend { Now, Tx, User }
+import ../share/quotas
 import ./access
 import ./account
 import ./facts
@@ -106,6 +107,12 @@ export query overview(user: User, db: State, id: Text) -> Overview {
 
 // Whoever starts a letter is its editor. Returns its id.
 export mutation start(user: User, edit db: State, edit tx: Tx, heading: Heading) -> Text {
+  if db.letters.count_by(it => it.editor, user.id) >= quotas.letters_per_account {
+    fail calls.invalid(
+      "You've started {quotas.letters_per_account} letters, which is one neighbor's share."
+    )
+  }
+
   id = tx.new_id()
   db.letters.insert(id, Letter { editor_id: user.id, heading })
   id

@@ -113,11 +113,14 @@ export mutation propose(
 ) -> Int {
   letter = access.letter(db, user, id, :contribute)
   check_room(db, user, id)
-  own_count = db.paragraphs.all().under(id).values().count(it => it.author_id == user.id)
-  if own_count >= quotas.proposals_per_neighbor and not access.is_editor(user, letter) {
-    fail calls.invalid(
-      "You've proposed {quotas.proposals_per_neighbor} paragraphs, which is one neighbor's share."
-    )
+  share = if access.is_editor(user, letter) {
+    quotas.proposals_per_editor
+  } else {
+    quotas.proposals_per_neighbor
+  }
+
+  if db.paragraphs.count_by(it => it.letter_and_author, (id, user.id)) >= share {
+    fail calls.invalid("You've proposed {share} paragraphs, which is one neighbor's share.")
   }
 
   number = db.paragraphs.count_under(id) + 1
@@ -154,6 +157,8 @@ export mutation bring_back(user: User, edit db: State, id: Text, number: Int) {
 
 fn check_room(db: State, user: User, id: Str) {
   if access.paragraphs(db, user, id).size >= quotas.paragraphs_on_offer {
-    fail calls.invalid("This letter already has {quotas.paragraphs_on_offer} paragraphs to choose from.")
+    fail calls.invalid(
+      "This letter already has {quotas.paragraphs_on_offer} paragraphs to choose from."
+    )
   }
 }

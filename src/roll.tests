@@ -3,7 +3,6 @@ import server/scenarios
 import ./elm_street { Street, crosswalk, sign_as }
 import ./main { play }
 import ./marks
-import ./signing
 import ./desk
 
 with scenarios

@@ -2,7 +2,10 @@
 import server/store { Prefix, SavedKey, Table }
 
 // None is missed, repeated or taken from elsewhere.
-pub fn under<K: SavedKey, V: Copy + Owned, By: store.Indexes<K, V>>(table: Table<K, V, store.InMemory, By>, prefix: Prefix<K>) -> List<(K, V)> {
+pub fn under<K: SavedKey, V: Copy + Owned, By: store.Indexes<K, V>>(
+  table: Table<K, V, store.InMemory, By>,
+  prefix: Prefix<K>,
+) -> List<(K, V)> {
   spec wanted = table.entries().filter(row => prefix.covers(row.0))
   claim identical(result, wanted)
 

@@ -83,10 +83,14 @@ pub fn additions_are_within_quotas(before: State, after: State) -> Bool {
 
   paragraphs_fit = after.paragraphs.all_changes(before.paragraphs, ((id, _), old_row, new_row) => {
     (none, some(paragraph)) = (old_row, new_row) else return true
-    after.paragraphs.count_by(it => it.letter_and_author, (id, paragraph.author_id)) <= quotas.proposals_per_editor
+    after.paragraphs.count_by(it => it.letter_and_author, (id, paragraph.author_id))
+      <= quotas.proposals_per_editor
   })
 
-  versions_fit = after.versions.all_changes(before.versions, ((_, number), _, _) => number <= quotas.versions_per_letter)
+  versions_fit = after.versions.all_changes(
+    before.versions,
+    ((_, number), _, _) => number <= quotas.versions_per_letter,
+  )
 
   letters_fit and paragraphs_fit and versions_fit
 }

@@ -223,6 +223,15 @@ pub State is saved_state.Stored {
     )
     proved require kept_drafts
 
+    // This is a step toward the line after it.
+    proved require every id: Text {
+      every number in facts.draft(after, id) {
+        if checks.have_passed() {
+          facts.draft(before, id).has(number) or facts.is_on_offer(after, id, number)
+        }
+      }
+    }
+
     proved require if facts.drafts_are_sound(before) and checks.have_passed() {
       facts.drafts_are_sound(after)
     }

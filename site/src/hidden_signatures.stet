@@ -19,7 +19,15 @@ pub view HiddenSignatures(letter_id: Text? = none) {
             "Version {signature.number} of a letter that's taken down"
             <small>"You signed it on {locale.date_time(signature.signed_at)}."</small>
           </div>
-          <button on.click={await withdraw(signature.id, signature.number, "You can't sign it again while it's down.")}>
+          <button
+            on.click={
+              await withdraw(
+                signature.id,
+                signature.number,
+                "You can't sign it again while it's down.",
+              )
+            }
+          >
             "Take my name off"
           </button>
         </li>

@@ -11,7 +11,9 @@ pub view SignCard(id: Text, number: Int, is_open: Bool, position: Position?) {
     if position is some(mine) and mine.signed.has(number) {
       <h2 class="success"><Icon name={icons.circle_check}/>"You've signed version {number}"</h2>
       <p>"Your name is on these words only. If they change, it's up to you to sign again."</p>
-      <button on.click={await withdraw(id, number, second_chance(is_open))}>"Take my name off"</button>
+      <button on.click={await withdraw(id, number, second_chance(is_open))}>
+        "Take my name off"
+      </button>
     } else if not is_open {
       <p>"This version takes no more signatures."</p>
     } else if position is some(mine) {
@@ -68,7 +70,7 @@ view VisitorInvitation() {
 }
 
 table second_chance(is_open: Bool) -> Str {
-  true => "You can sign it again later."
+  true  => "You can sign it again later."
   false => "You won't be able to sign it again."
 }
 

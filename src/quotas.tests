@@ -4,6 +4,7 @@ import ./desk
 import ./elm_street { Street, humps, sign_as }
 import ./letters { Heading }
 import ./main { play }
+import ./marks
 import ./paragraphs
 
 with scenarios
@@ -38,5 +39,13 @@ test "a letter can have 50 versions and no more, and the last can still be signe
 
     expect street.freeze() fails e and e.message.contains("already has 50 versions")
     expect sign_as(street.bo, street.id, 50) succeeds
+  })
+}
+
+test "accepting the rest doesn't work through a list of any length" {
+  play(() => {
+    Street { id, bo, .. } = elm_street.proposed()
+    expect bo.send(Server.marks.accept_rest(id, List.filled(10_000, humps))) fails e
+      and e.kind is :invalid
   })
 }

@@ -6,6 +6,7 @@ import ./letters { Heading }
 import ./main { play }
 import ./marks
 import ./paragraphs
+import ./suggestions { Change }
 
 with scenarios
 
@@ -47,5 +48,22 @@ test "accepting the rest doesn't work through a list of any length" {
     Street { id, bo, .. } = elm_street.proposed()
     expect bo.send(Server.marks.accept_rest(id, List.filled(10_000, humps))) fails e
       and e.kind is :invalid
+  })
+}
+
+test "each change that takes a list accepts one as long as a full letter, and no longer" {
+  play(() => {
+    Street { id, ann, .. } = elm_street.proposed()
+    for _ in 4..60 {
+      _ = ann.send(Server.paragraphs.propose(id, "More", "And another thing."))
+    }
+
+    for size in [1, 60, 61, 1_000] {
+      numbers = List.filled_by(size, i => i % 60 + 1)
+      changes = numbers.map(number => Change { number, topic: "More", is_addition: true })
+      for call in [Server.suggestions.adopt(id, changes), Server.marks.accept_rest(id, numbers)] {
+        expect ann.post_call(call).status() == if size <= 60 { 200 } else { 400 }
+      }
+    }
   })
 }

@@ -1,9 +1,9 @@
 // Turning the draft into a version that can be signed.
 import calls { Seen }
 import server/backend { Now, User }
-import ../share/quotas
 import ./access
 import ./facts
+import ./quotas
 import ./state { State, Version }
 
 pub type Contents = state.Contents

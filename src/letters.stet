@@ -1,10 +1,10 @@
 // Starting a letter, finding the ones that are being written, and recording that one was sent.
 import calls { Edit }
 import server/backend { Now, Tx, User }
-import ../share/quotas
 import ./access
 import ./account
 import ./facts
+import ./quotas
 import ./state { Letter, State }
 
 pub type Heading = state.Heading

@@ -4,6 +4,7 @@ import server/backend { User }
 import server/private_rows { Private }
 import ./access
 import ./facts
+import ./quotas
 import ./stance { Mark, Stance }
 import ./state { State }
 
@@ -33,6 +34,7 @@ export mutation set(user: User, edit db: State, id: Text, number: Int, mark: Mar
 export mutation accept_rest(user: User, edit db: State, id: Text, shown: List<Int>) {
   claim succeeds
     == (facts.is_open(old db, id)
+      and shown.size <= quotas.paragraphs_on_offer
       and every number in shown { facts.is_proposed(old db, id, number) })
   claim if succeeds {
     every number: Int {
@@ -41,6 +43,7 @@ export mutation accept_rest(user: User, edit db: State, id: Text, shown: List<In
     }
   }
 
+  quotas.check_paragraph_count(shown.size)
   var stance = stance_to_change(db, user, id, shown)
   if shown.is_empty() { return }
   for done, number in shown {

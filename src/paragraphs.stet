@@ -1,10 +1,10 @@
 // The paragraphs that neighbors propose for a letter.
 import calls
 import server/backend { User }
-import ../share/quotas
 import ./access
 import ./account
 import ./facts
+import ./quotas
 import ./stance { Mark, Stance }
 import ./state { Paragraph, State }
 

@@ -1,6 +1,6 @@
 // What each rule in `State.rules` means. Each function compares the State before a change with the
 // State after it, and `user_id` is the person who made the change.
-import ../share/quotas
+import ./quotas
 import ./state { State }
 
 pub fn only_own_name(before: State, after: State, user_id: Str) -> Bool {

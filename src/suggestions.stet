@@ -6,6 +6,7 @@ import ./access
 import ./common_ground
 import ./desk
 import ./facts
+import ./quotas
 import ./stance { Stance }
 import ./state { State }
 
@@ -169,6 +170,7 @@ fn signing_only(everyone: [desk.Named], draft: [Int], and_not: [Int]) -> List<Te
 export mutation adopt(user: User, edit db: State, id: Text, changes: List<Change>) {
   claim if facts.is_open(old db, id)
       and facts.is_editor(old db, user, id)
+      and changes.size <= quotas.paragraphs_on_offer
       and are_current(changes, old db, id) {
     succeeds and lead_to(changes, facts.draft(old db, id), facts.draft(db, id))
   }
@@ -176,6 +178,7 @@ export mutation adopt(user: User, edit db: State, id: Text, changes: List<Change
   claim identical(db, State { ..old db, letters: db.letters })
 
   var letter = access.letter(db, user, id, :shape)
+  quotas.check_paragraph_count(changes.size)
   for done, change in changes {
     invariant if are_current(changes, db, id) {
       lead_to(changes[..done], facts.draft(db, id), letter.draft)

@@ -129,7 +129,7 @@ export mutation switch(user: User, edit db: State, id: Text, number: Int, is_in_
     }
   }
 
-  claim identical(db, State { ..old db, letters: db.letters })
+  claim db.differs_only_in_letters(old db)
 
   var letter = access.letter(db, user, id, :shape)
   set_switch(edit letter.draft, number, access.paragraph(db, user, id, number), is_in_draft)

@@ -13,9 +13,11 @@ import server/http
 import server/private_rows
 import server/saved_state
 import ./access
+import ./moderation
 import ./people
 import ./privacy
 import ./routes
+import ./signing
 import ./state { database }
 
 // Only these functions can look at anyone's saved marks.
@@ -24,6 +26,10 @@ claim never uses private_rows.read_as except [
   access.unnamed_stances,
   access.named_stances,
 ]
+
+// Nothing else that a person does puts their name on a letter, or takes anyone's off.
+claim never uses state.State.add_signature except [signing.sign]
+claim never uses state.State.remove_signature except [signing.withdraw, moderation.strike]
 
 fn main() {
   system.private_file_modes()  // so that this machine's other users can't read what it saves

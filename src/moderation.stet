@@ -25,6 +25,9 @@ export query signatures(user: User, db: State, id: Text, number: Int) -> List<St
 }
 
 export mutation strike(user: User, edit db: State, id: Text, number: Int, signer_id: Text) {
+  claim if succeeds { db.signatures.row((id, number, signer_id)) is none }
+  claim db.signatures.differs_only_at((old db).signatures, (id, number, signer_id))
+
   access.check_may_strike(db, user, id)
-  db.signatures.remove((id, number, signer_id))
+  db.remove_signature((id, number, signer_id))
 }

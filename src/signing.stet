@@ -125,7 +125,7 @@ export mutation sign(
     fail calls.invalid("You haven't signed, because your name has changed. Please check it.")
   }
 
-  db.signatures.insert((id, number, user.id), Signature {
+  db.add_signature((id, number, user.id), Signature {
     name: own_name(db, user),
     detail,
     signed_at: now,
@@ -135,6 +135,7 @@ export mutation sign(
 // Nothing about the letter can stop this.
 export mutation withdraw(user: User, edit db: State, id: Text, number: Int) {
   claim succeeds and db.signatures.row((id, number, user.id)) is none
+  claim db.signatures.differs_only_at((old db).signatures, (id, number, user.id))
 
-  db.signatures.remove((id, number, user.id))
+  db.remove_signature((id, number, user.id))
 }

@@ -86,8 +86,9 @@ pub type State {
   // By letter and number. A letter's versions are numbered from 1 as they're frozen.
   pub versions: store.Table<(Text, Int), Version> = store.Table(),
 
-  // By letter, version and user id, so that a signature belongs to just one version.
-  pub signatures: store.Table<(Text, Int, Text), Signature> = store.Table(),
+  // By letter, version and user id, so that a signature belongs to just one version. It's changed
+  // only by the two methods below, and main.stet lists who may call those.
+  pub readonly signatures: store.Table<(Text, Int, Text), Signature> = store.Table(),
 
   // When staff took a letter down, by its id, and when they disabled an account, by user id.
   pub taken_down: store.Table<Text, Moment> = store.Table(),
@@ -98,6 +99,16 @@ pub State is store.Tables
 
 // This is 0 if none has been frozen.
 pub fn State.newest_version(self, letter_id: Str) -> Int { @versions.count_under(letter_id) }
+
+pub fn State.add_signature(edit self, key: (Text, Int, Text), signature: Signature) {
+  @signatures.insert(key, signature)
+}
+
+pub fn State.remove_signature(edit self, key: (Text, Int, Text)) { @signatures.remove(key) }
+
+pub spec fn State.differs_only_in_letters(self, other: State) -> Bool {
+  identical(self, State { ..other, letters: @letters })
+}
 
 pub const database = saved_state.Database<State>.new()
 

@@ -2,6 +2,8 @@
 // would notice if a rule were weakened or removed.
 import ./stance { stance_of }
 
+pub fn empty_state() -> State { State {} }
+
 // Ann edits the letter "elm" and has frozen a version. Bo has proposed and marked its paragraph,
 // and signed it.
 fn sample_state() -> State {

@@ -175,7 +175,7 @@ export mutation adopt(user: User, edit db: State, id: Text, changes: List<Change
     succeeds and lead_to(changes, facts.draft(old db, id), facts.draft(db, id))
   }
 
-  claim identical(db, State { ..old db, letters: db.letters })
+  claim db.differs_only_in_letters(old db)
 
   var letter = access.letter(db, user, id, :shape)
   quotas.check_paragraph_count(changes.size)

@@ -75,7 +75,7 @@ type Marks = [Mark?; 4]
 const every_draft: List<List<Int>> = [[], [1], [2], [3], [1, 2], [1, 3], [2, 3], [1, 2, 3]]
 
 fn letter_with(neighbors: [Marks], draft: [Int]) -> State {
-  var db = State {}
+  var db = state.empty_state()
   editor = fake_user("editor")
   heading = Heading { title: "Elm Street", recipient: "the council" }
   db.letters.insert("elm", Letter { editor_id: editor.id, heading, draft })

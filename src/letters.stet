@@ -94,6 +94,9 @@ fn newest_of(db: State, user: User, id: Str) -> NewestVersion? {
 
 export query list(user: User, db: State) -> List<Overview> {
   claim succeeds and every shown in result { shown.has_right_counts(db, user) }
+  claim succeeds and every id: Text {
+    result.any(it => it.id == id) == facts.may_read(db, user, id)
+  }
 
   access.letters(db, user).map(((id, letter)) => overview_of(db, user, id, letter))
 }

@@ -9,6 +9,7 @@ import ./stance { Mark, Stance }
 import ./state { State }
 
 export mutation set(user: User, edit db: State, id: Text, number: Int, mark: Mark) {
+  claim db.stances.differs_only_at((old db).stances, (id, user.id))
   claim succeeds
     == (facts.is_open(old db, id)
       and facts.is_proposed(old db, id, number)
@@ -32,6 +33,7 @@ export mutation set(user: User, edit db: State, id: Text, number: Int, mark: Mar
 // Marks the paragraphs that they were shown as fine. Their screen may be out of date, so this
 // leaves alone any that they've answered.
 export mutation accept_rest(user: User, edit db: State, id: Text, shown: List<Int>) {
+  claim db.stances.differs_only_at((old db).stances, (id, user.id))
   claim succeeds
     == (facts.is_open(old db, id)
       and shown.size <= quotas.paragraphs_on_offer
@@ -64,6 +66,7 @@ spec fn filled_in(mark: Mark?, is_shown: Bool) -> Mark? {
 
 // Removes all of their marks, which takes them out of the count.
 export mutation clear(user: User, edit db: State, id: Text) {
+  claim db.stances.differs_only_at((old db).stances, (id, user.id))
   claim succeeds and db.stances.row((id, user.id)) is none
 
   db.stances.remove((id, user.id))

@@ -94,6 +94,12 @@ export query version(db: State, id: Text, number: Int) -> OpenLetter by anyone {
       }
   }
 
+  // Only the version that went out says that it was sent.
+  claim if succeeds {
+    result.sent_at
+      == if number == facts.newest_version(db, id) { db.letters.row(id)?.sent_at } else { none }
+  }
+
   frozen = access.version(db, id, number)
   newest = db.newest_version(id)
   newest_first = List.filled_by(newest, age => newest - age)

@@ -1,6 +1,6 @@
 # A Letter We Can Sign
 
-Neighbors write an open letter to their town together. They propose paragraphs, and mark each one as essential, fine or unacceptable. The letter's editor switches paragraphs in and out, and sees who would sign, who each switch would gain and lose, and which switches together would win the most. Once the editor freezes a version, neighbors sign those exact words and anyone can read them.
+Neighbors write an open letter to their town together. They propose paragraphs, and mark each one as essential, fine or unacceptable. The letter's editor switches paragraphs in and out, and sees who would sign, who each switch would gain and lose, and which switches together would win more. Once the editor freezes a version, neighbors sign those exact words and anyone can read them.
 
     stet run --watch    # serves it at http://127.0.0.1:8081, and needs Node 22.15 or later
     stet test
@@ -15,21 +15,24 @@ The claims on a query compare its reply with the saved rows, as src/facts.stet r
 
 **Who would sign** (src/stance.stet, desk.stet, letters.stet, paragraphs.stet and roll.stet)
 - Someone is a likely signer exactly when the draft has all of their essential paragraphs, and none that they reject. Their obstacles are exactly the paragraphs that go against that.
-- Everyone who has marked a letter is counted once, unless they're disabled, and nobody else is.
+- Everyone who has marked a letter is counted once, and nobody else is. The editor's counts leave out disabled accounts, and other people's don't.
 - The desk names exactly the likely signers and the rest. It has a switch for each paragraph that isn't set aside, naming exactly who making that switch would gain and lose. Making it switches no other paragraph.
-- The counts that neighbors see are of those same people. Their own standing, marks and obstacles are shown correctly.
+- A neighbor's list has just the letters that they may read. Their counts, and their own standing, marks and obstacles, are right.
 - "Who stands where" has one row for each of them, with just what they need added and cut, and whether they've signed the newest version.
 
 **The suggestion** (src/common_ground.stet and suggestions.stet)
-- It's never a blank page, and it has more likely signers than the draft. If nothing has changed meanwhile, adopting it gives the count, gains and losses that it showed.
-- Unless the search runs out of effort, no letter beats it, and there is one whenever some letter beats the draft. That the search finishes is only tested, on small letters.
+- It's never a blank page, and it has more likely signers than the draft. If nothing has changed meanwhile, adopting it gives the count, gains and losses that it showed. That supposes at most 60 paragraphs on offer, which is only tested.
+- No one switch that leaves a paragraph in the draft would do better.
+- Unless the search runs out of effort, no letter beats it, and there is one whenever some letter beats the draft. That it finishes on small letters is only tested. It can run out with 100 neighbors and 30 disputed paragraphs.
 - When the desk says that no other mix would have more likely signers, none would.
 
 **The letter** (src/freezing.stet, signing.stet and published.stet)
 - A version has the words of the preview that the editor's page sent back.
-- A version's public page has that version's words, and exactly its own signers. The counts in its history and in the list of public letters are each version's own. A letter that's taken down has no public page, and isn't listed.
+- A version's public page has that version's words, and exactly its own signers. Only the newest says that it was sent. The counts in its history and in the list of public letters are each version's own. A letter that's taken down has no public page, and isn't listed.
 - The warning before signing lists exactly the signer's obstacles to that version.
-- A mark or a signature is saved as it was given. "The rest are fine" replaces no mark. Taking your name off, or clearing your marks, is never refused.
+- A mark or a signature is saved as it was given, and a signature has the name that the signer's page sent. "The rest are fine" replaces no mark, and marking one letter changes no marks on another.
+- Once you're signed in, taking your name off, or clearing your marks, is never refused.
+- Only signing adds a signature. Only taking your name off or removing a false one takes one away, and then just the one that was asked for.
 
 **Every change that the server can save** (src/state.stet and rules.stet)
 - A signature is only ever made by its own account, under that account's name. Only they, the editor or staff can remove it.
@@ -38,6 +41,7 @@ The claims on a query compare its reply with the saved rows, as src/facts.stet r
 - A draft never has a paragraph that's missing or set aside.
 - Nobody changes another's marks, or a paragraph's words.
 - Only staff set someone else's name, take a letter down, or leave someone else out of the count.
+- Nobody starts more than 50 letters, proposes more than 200 paragraphs for one, or freezes more than 50 versions of one.
 - A new version has the letter's title and recipient, and just the draft's paragraphs, word for word and in the editor's order. The numbers that are kept with it are those paragraphs'.
 
 All but the last of those are also checked at run time, on each change. The last doesn't cover versions that an earlier release froze.
@@ -51,11 +55,12 @@ All but the last of those are also checked at run time, on each change. The last
 Everything else, including the whole page. In particular:
 - The screens show what the server sent, and the preview that's sent back is the one on the editor's screen.
 - No other reply tells a neighbor or an admin who made a mark, or tells a visitor about a draft. Counts are shown, so in a small group people can still guess.
-- Which letters are in a neighbor's list, moving a paragraph, the order of names and of a neighbor's list of paragraphs, the limits on proposals, who may bring a paragraph back, and which signature the editor or staff remove.
+- Moving a paragraph, the order of names and of a neighbor's list of paragraphs, the limits of 20 proposals each and 60 on offer, who may bring a paragraph back, and the list of your signatures on letters that are taken down.
+- A valid request to start, retitle, send or reopen a letter, or to propose a paragraph or set one aside, is carried out.
 - On small letters, the desk's advice is as good as trying every draft.
 - Stale screens, people acting at once, lost replies, crashes and restarts.
 
-The server hasn't been tried under load.
+By hand, with 500 neighbors and 60 paragraphs, the slowest query was the suggestion, at about 30 ms. The server hasn't been tried with many pages open, each of whose queries runs again after a save.
 
 ## Stet's parts
 The page uses the starter's look, sortable, data_table, diff_view, dialog, menus, toasts, avatar and icons. It leaves out tabs, because the editor's three screens each have an address and so are links, and tooltips, because the names behind a count have to be readable on a phone.

@@ -122,8 +122,9 @@ const only_for_admins = """
 fn set_up_users(name: Str) -> Customer {
   (user, signed_out, admin) = (joined(name), joined("old-{name}"), signed_in("admin"))
   expect signed_out.post("/_calls/sign_out", "").status() == 204
-  ((clerk, _), (leaver, leaver_id)) =
-    (invited("clerk-{name}", :staff), invited("left-{name}", :staff))
+  ((clerk, clerk_id), (leaver, leaver_id)) =
+    (invited("clerk-{name}"), invited("left-{name}", :staff))
+  admin.send(Server.people.set_role(clerk_id, :staff))
   admin.send(Server.people.invite("Guest of {name}", "guest-{name}@example.com", :member))
   admin.send(Server.people.withdraw(id_of(admin, "guest-{name}")))
   write_letter(user, name)

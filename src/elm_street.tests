@@ -17,10 +17,17 @@ pub const parking = 4
 
 pub data Street { id: Text, ann: TestClient, bo: TestClient, cy: TestClient, di: TestClient }
 
-// Ann is the editor of a letter for which each of the four has proposed a paragraph.
-pub fn proposed() -> Street {
+// Ann is the editor of a letter for which she has proposed a paragraph on each of these topics.
+pub fn with_topics(topics: [Str]) -> Street {
   (ann, bo, cy, di) = (joined("Ann"), joined("Bo"), joined("Cy"), joined("Di"))
   id = ann.send(Server.letters.start(Heading { title: "Elm Street", recipient: "the council" }))
+  for topic in topics { _ = ann.send(Server.paragraphs.propose(id, topic, "About {topic}.")) }
+  Street { id, ann, bo, cy, di }
+}
+
+// Ann is the editor of a letter for which each of the four has proposed a paragraph.
+pub fn proposed() -> Street {
+  Street { id, ann, bo, cy, di } = with_topics([])
   _ = ann.send(Server.paragraphs.propose(id, "Opening", "Cars go too fast."))
   _ = bo.send(Server.paragraphs.propose(id, "Crosswalk", "Paint a crosswalk."))
   _ = cy.send(Server.paragraphs.propose(id, "Humps", "Build speed humps."))

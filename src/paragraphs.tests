@@ -3,6 +3,7 @@ import test_tabs { css, in_row }
 import server/scenarios { anonymous, wait }
 import ./desk
 import ./elm_street { Street, crosswalk, humps, parking }
+import ./letters { Heading }
 import ./main { play }
 import ./suggestions
 import ./roll
@@ -135,5 +136,40 @@ test "who may set a paragraph aside, and what can't be done with it then" {
     expect ann.send(Server.desk.switch(id, humps, true)) fails e and e.message.contains("set aside")
     expect bo.send(Server.marks.set(id, humps, :essential)) fails e
       and e.message.contains("set aside")
+  })
+}
+
+// ## Copies
+
+test "words that were proposed already are refused, and what was typed stays" with test_tabs {
+  play(() => {
+    Street { id, ann, cy, .. } = elm_street.with_topics(["Opening"])
+    _ = cy.send(Server.paragraphs.propose(id, "Humps", "Build speed humps."))
+    proposer = if each(true, false) { copy cy } else { ann }
+    tab = proposer.open_tab("/letters/{id}")
+    tab.click("Propose a paragraph")
+    tab.type("Short label", "Safety")
+    tab.type("Paragraph", " Build speed humps. ")
+    tab.click("Propose it")
+    expect tab.is_visible("¶2 already says exactly this.")
+    expect tab.value("Short label") == "Safety" and tab.value("Paragraph") == " Build speed humps. "
+
+    cy.send(Server.paragraphs.set_aside(id, 2))
+    tab.click("Propose it")
+    expect tab.is_visible("¶2 already says exactly this, and has been set aside.")
+
+    tab.type("Paragraph", "Build one speed hump.")
+    tab.click("Propose it")
+    expect tab.is_visible("Your paragraph is up as ¶3.")
+  })
+}
+
+test "a near copy is accepted, and so are the same words on another letter" {
+  play(() => {
+    Street { id, ann, cy, .. } = elm_street.proposed()
+    expect cy.send(Server.paragraphs.propose(id, "Humps", "Build speed humps!")) == 5
+    expect cy.send(Server.paragraphs.propose(id, "Humps", "build speed humps.")) == 6
+    oak = ann.send(Server.letters.start(Heading { title: "Oak Street", recipient: "the council" }))
+    expect cy.send(Server.paragraphs.propose(oak, "Humps", "Build speed humps.")) == 1
   })
 }

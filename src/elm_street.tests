@@ -70,6 +70,11 @@ pub fn frozen() -> Street {
   street
 }
 
+// Proposes a paragraph to fill a letter. Each `serial` gives different words.
+pub fn propose_more(author: TestClient, id: Str, serial: Int) -> ignorable Int {
+  author.send(Server.paragraphs.propose(id, "More", "And another thing, no. {serial}."))
+}
+
 // Signs with their account's name, and nothing under it.
 pub fn sign_as(signer: TestClient, id: Str, number: Int) {
   name = signer.send(Server.account.my_name()) else panic("they aren't signed in")

@@ -2,7 +2,7 @@ import tasks
 import test_tabs { css, in_row }
 import server/scenarios { anonymous, wait }
 import ./desk
-import ./elm_street { Street, crosswalk, humps, parking }
+import ./elm_street { Street, crosswalk, humps, parking, propose_more }
 import ./letters { Heading }
 import ./main { play }
 import ./suggestions
@@ -47,18 +47,17 @@ test "paragraphs that are proposed at the same moment get different numbers" {
   play(() => {
     street = elm_street.proposed()
     authors = [street.bo, street.cy, street.di]
-    call = Server.paragraphs.propose(street.id, "Trees", "Plant some trees.")
-    expect tasks.map_index(3, i => authors[i].send(call)).sorted() == [5, 6, 7]
+    expect tasks.map_index(3, i => propose_more(authors[i], street.id, i)).sorted() == [5, 6, 7]
   })
 }
 
 test "one neighbor can't fill a letter, and a full one takes no more" {
   play(() => {
     street = elm_street.proposed()
-    call = Server.paragraphs.propose(street.id, "More", "And another thing.")
-    for _ in 0..19 { _ = street.bo.send(call) }
+    call = Server.paragraphs.propose(street.id, "More", "And one last thing.")
+    for i in 0..19 { propose_more(street.bo, street.id, i) }
     expect street.bo.send(call) fails e and e.message.contains("one neighbor's share")
-    for _ in 0..37 { _ = street.ann.send(call) }
+    for i in 19..56 { propose_more(street.ann, street.id, i) }
     expect street.cy.send(call) fails e and e.message.contains("already has 60 paragraphs")
 
     // Setting one aside makes room, and it can't come back once that has been taken.

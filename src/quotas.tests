@@ -1,7 +1,7 @@
 // What one account can make everyone else load, or wait for.
 import server/scenarios
 import ./desk
-import ./elm_street { Street, humps, sign_as }
+import ./elm_street { Street, humps, propose_more, sign_as }
 import ./letters { Heading }
 import ./main { play }
 import ./marks
@@ -24,7 +24,10 @@ test "an editor can propose 200 paragraphs and no more, even if they set them as
   play(() => {
     Street { id, ann, bo, .. } = elm_street.proposed()
     call = Server.paragraphs.propose(id, "More", "And another thing.")
-    for _ in 1..200 { ann.send(Server.paragraphs.set_aside(id, ann.send(call))) }
+    for i in 1..200 {
+      ann.send(Server.paragraphs.set_aside(id, propose_more(ann, id, i)))
+    }
+
     expect ann.send(call) fails e and e.message.contains("You've proposed 200 paragraphs")
     expect bo.send(call) succeeds
   })
@@ -54,9 +57,7 @@ test "accepting the rest doesn't work through a list of any length" {
 test "each change that takes a list accepts one as long as a full letter, and no longer" {
   play(() => {
     Street { id, ann, .. } = elm_street.proposed()
-    for _ in 4..60 {
-      _ = ann.send(Server.paragraphs.propose(id, "More", "And another thing."))
-    }
+    for i in 4..60 { propose_more(ann, id, i) }
 
     for size in [1, 60, 61, 1_000] {
       numbers = List.filled_by(size, i => i % 60 + 1)

@@ -1,6 +1,8 @@
 // What each rule in `State.rules` means. Each function compares the State before a change with the
 // State after it, and `user_id` is the person who made the change.
+import unicode
 import ./quotas
+import ./rows
 import ./state { State }
 
 pub fn only_own_name(before: State, after: State, user_id: Str) -> Bool {
@@ -30,6 +32,17 @@ pub fn paragraphs_keep_their_words(before: State, after: State, user_id: Str) ->
         and paragraph.wording == previous.wording
     },
   )
+}
+
+// A mark goes by a paragraph's number, so a copy would shed the marks of the original. This tests
+// only new rows, since an earlier release may have saved copies.
+pub fn new_paragraphs_have_new_words(before: State, after: State) -> Bool {
+  after.paragraphs.all_changes(before.paragraphs, ((id, number), old_row, new_row) => {
+    (none, some(paragraph)) = (old_row, new_row) else return true
+    rows.under(after.paragraphs, id).all(((key, other)) => {
+      key.1 == number or unicode.trim(other.wording) != unicode.trim(paragraph.wording)
+    })
+  })
 }
 
 pub fn only_own_marks(before: State, after: State, user_id: Str) -> Bool {

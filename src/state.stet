@@ -169,6 +169,12 @@ pub State is saved_state.Stored {
     )
     proved require kept_paragraphs
 
+    kept_wordings = tx.keeps_rule(
+      "a new paragraph doesn't have the words of another of its letter's",
+      rules.new_paragraphs_have_new_words(before, after),
+    )
+    proved require kept_wordings
+
     kept_marks = tx.keeps_rule(
       "nobody makes, changes or removes another's marks",
       rules.only_own_marks(before, after, tx.user_id),

@@ -62,13 +62,35 @@ test "only its editor starts or changes a letter" {
 }
 
 test "a paragraph is its author's own, and its words never change" {
-  expect is_allowed("cy", db => db.paragraphs.put(("elm", 2), paragraph_by("cy")))
-  expect not is_allowed("ann", db => db.paragraphs.put(("elm", 2), paragraph_by("cy")))
+  expect is_allowed("cy", db => db.paragraphs.put(("elm", 2), paragraph_by("cy", "Hurry.")))
+  expect not is_allowed("ann", db => db.paragraphs.put(("elm", 2), paragraph_by("cy", "Hurry.")))
 
   anyone = each("ann", "bo")
   expect not is_allowed(anyone, db => db.paragraphs.put(("elm", 1), paragraph_by("bo", "Hurry.")))
   expect not is_allowed(anyone, db => db.paragraphs.put(("elm", 1), paragraph_by("ann")))
   expect not is_allowed(anyone, db => db.paragraphs.remove(("elm", 1)))
+}
+
+test "a new paragraph doesn't have the words of another of its letter's" {
+  var before = sample_state()
+  original = paragraph_by("bo", each("Slow down.", "Slow down.\n"))
+  before.paragraphs.put(("elm", 1), Paragraph { ..original, set_aside_by: each(none, "bo") })
+  wording: Wording = each("Slow down.", " Slow down. ", "\u{a0}Slow down.\u{3000}")
+  again = Paragraph { author_id: "cy", topic: "Safety", wording }
+  expect not is_allowed_from(before, "cy", :admin, db => db.paragraphs.put(("elm", 2), again))
+  expect is_allowed_from(before, "cy", :member, db => db.paragraphs.put(("oak", 1), again))
+  expect not is_allowed("cy", db => {
+    for number in [1, 2] { db.paragraphs.put(("oak", number), again) }
+  })
+}
+
+test "a copy that an earlier release saved can still be set aside and brought back" {
+  var before = sample_state()
+  (offered, aside) = (paragraph_by("cy"), Paragraph { ..paragraph_by("cy"), set_aside_by: "cy" })
+  before.paragraphs.put(("elm", 2), offered)
+  expect is_allowed_from(before, "cy", :member, db => db.paragraphs.put(("elm", 2), aside))
+  before.paragraphs.put(("elm", 2), aside)
+  expect is_allowed_from(before, "cy", :member, db => db.paragraphs.put(("elm", 2), offered))
 }
 
 test "only its author or the editor sets a paragraph aside" {
@@ -154,7 +176,9 @@ test "nobody adds letters, paragraphs or versions past their quota" {
   }) == (extra == 0)
 
   expect is_allowed("ann", db => {
-    for i in 0..200 + extra { db.paragraphs.put(("elm", i + 2), paragraph_by("ann")) }
+    for i in 0..200 + extra {
+      db.paragraphs.put(("elm", i + 2), paragraph_by("ann", "No. {i}"))
+    }
   }) == (extra == 0)
 
   expect is_allowed("ann", db => db.versions.put(("elm", 50 + extra), version_saying("Hurry.")))

@@ -79,8 +79,8 @@ fn letter_with(neighbors: [Marks], draft: [Int]) -> State {
   editor = fake_user("editor")
   heading = Heading { title: "Elm Street", recipient: "the council" }
   db.letters.insert("elm", Letter { editor_id: editor.id, heading, draft })
-  for _ in 1..=4 {
-    _ = paragraphs.propose(editor, edit db, "elm", "Speed", "Slow down.")
+  for number in 1..=4 {
+    _ = paragraphs.propose(editor, edit db, "elm", "Speed", "Slow down to {number}0.")
   }
 
   for who, answers in neighbors {

@@ -6,7 +6,6 @@ The brief is silent on these. Each says what the app does for now.
 - **Who is the editor?** Whoever starts a letter, and any neighbor may start one. The job can't be handed on, since people made their marks knowing who would see them.
 - **Who sees who would sign?** Only the letter's editor sees names. Other neighbors see counts, from which a very small group could still guess. The counts change at once, so anyone who knows when a neighbor is marking can tell too. Only hiding them would stop that.
 - **Should a disabled account leave the neighbors' counts?** It leaves only the editor's, so the two can differ, and a fake account still sways what neighbors see. If it left them all, staff could read anyone's marks by disabling them for a moment.
-- **Does a rejection carry over to the same words under a new number?** No. If someone proposes them again and the editor switches that copy in, those who rejected the original count as likely signers until they mark it, and aren't warned before signing. Refusing exact copies would miss one with a comma changed. The sure way is to count only those who have answered every paragraph in the draft.
 - **How does a disabled person take their name off?** They can't sign in, so they have to ask the editor or staff. Disabling could hide their signatures instead, but it's also used for people who have just moved away.
 - **Does someone who has marked nothing count?** No. They'd fit every draft, and swell the count. "Fine either way" is a mark, so nobody has to make a demand to be counted.
 - **Who is a neighbor?** Anyone who joins with an email address of their own. Names and streets aren't checked, and may even be invisible characters. Someone with many addresses can sign many times, and has a quota for each, so about 500 accounts could still overload the lists of letters, which have no pages. share/joining.stet can make it by invitation only.
@@ -28,6 +27,7 @@ The brief is silent on these. Each says what the app does for now.
 - Nobody else can make, change or remove my marks.
 - Only the letter's editor and I are shown which marks are mine.
 - A paragraph's words never change and it's never deleted, so my mark is always about the words that I read.
+- Words that I've marked can't be proposed again for that letter under a new number.
 - Nobody proposes a paragraph or starts a letter in my name.
 
 ### The letter
@@ -51,6 +51,7 @@ The brief is silent on these. Each says what the app does for now.
 - Any neighbor may sign, even one who marked nothing. If the version goes against their marks, they're told so first, and may still sign.
 - A click outside a dialog that has fields doesn't close it. Cancel and Escape do, and discard what was typed.
 - Names are listed in the order that they were signed.
+- A proposal is refused if its wording, without the space at its ends, is letter for letter that of another of the letter's paragraphs, whatever its topic. The refusal gives that one's number, says if it's set aside, keeps what was typed and uses no quota. Copies that were already saved stay, and a refusal names one that's on offer if it can.
 - Other wording for a paragraph is a new paragraph, with no marks.
 - A paragraph that's out of the draft can be set aside by its author or the editor, and brought back only by whoever did that. It's then shown only to those two, and to those who insist on it, who aren't likely signers until they change that mark.
 - Of the drafts that have at least one paragraph, the desk suggests the one with the most likely signers, if that beats the present draft. If only an empty draft would, it says nothing. On a tangled letter, from about 100 neighbors and 30 disputed paragraphs, it suggests the best that a bounded search found, which is at least as good as any one switch.

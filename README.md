@@ -8,6 +8,8 @@ Neighbors write an open letter to their town together. They propose paragraphs, 
 
 Create an account with the code that `stet run` prints, and start a letter. That makes you its editor. No admin is needed until someone has to be disabled or a letter taken down: the settings below add one, who gives out roles at /people. Admins can demote or disable each other.
 
+Only an exact copy of a paragraph is refused. A near copy, even with just a capital or a comma changed, is a new paragraph with no marks, so those who rejected the original count as likely signers until they mark it.
+
 NOTES.md has the rules and the open questions. To read the code, start with src/stance.stet for who would sign, src/state.stet and src/rules.stet for what's saved, and src/access.stet for who may see it. The screens are in site/src/. After changing a saved type, run `stet accept`.
 
 ## What's proved
@@ -40,6 +42,7 @@ The claims on a query compare its reply with the saved rows, as src/facts.stet r
 - Only a letter's editor switches its paragraphs or freezes it, and a frozen version never changes.
 - A draft never has a paragraph that's missing or set aside.
 - Nobody changes another's marks, or a paragraph's words.
+- A new paragraph never has the wording of another of its letter's, even one that's set aside. Space at the ends doesn't count.
 - Only staff set someone else's name, take a letter down, or leave someone else out of the count.
 - Nobody starts more than 50 letters, proposes more than 200 paragraphs for one, or freezes more than 50 versions of one.
 - A new version has the letter's title and recipient, and just the draft's paragraphs, word for word and in the editor's order. The numbers that are kept with it are those paragraphs'.

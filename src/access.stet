@@ -1,6 +1,7 @@
 // Who may see and do what. Queries and mutations get their rows from these functions, and don't
 // test the user themselves.
 import calls
+import unicode
 import server/backend { User }
 import server/private_rows { Private }
 import ./facts
@@ -100,6 +101,25 @@ pub fn set_aside_paragraphs(db: State, user: User, letter_id: Str) -> List<(Int,
     concerns_them = may_set_aside(user, parent, it) or mine.marks.get(number) == some(:essential)
     it.set_aside_by is not none and concerns_them
   })
+}
+
+// The paragraph that has this wording, apart from the space at its ends, even if it's set aside. An
+// earlier release may have saved several, and then one that's on offer comes first.
+pub fn paragraph_saying(db: State, user: User, letter_id: Str, wording: Str) -> (Int, Paragraph)? {
+  claim succeeds == facts.may_read(db, user, letter_id)
+  claim if succeeds and result is some((number, it)) {
+    identical(db.paragraphs.row((letter_id, number)), some(it))
+      and facts.says(db, letter_id, number, wording)
+  }
+
+  claim if succeeds and result is none {
+    every number: Int { not facts.says(db, letter_id, number, wording) }
+  }
+
+  _ = letter(db, user, letter_id, :read)
+  all_paragraphs(db, letter_id)
+    .filter(((_, it)) => unicode.trim(it.wording) == unicode.trim(wording))
+    .min_by(((_, it)) => it.set_aside_by is not none)
 }
 
 fn all_paragraphs(db: State, letter_id: Str) -> List<(Int, Paragraph)> {

@@ -1,6 +1,7 @@
 // What the saved rows say about a letter, worked out in the plainest way. The claims on what people
 // are shown are written in these terms. Nothing here runs, and nothing here may call the code that
 // it checks, or one slip would change both.
+import unicode
 import server/backend { User }
 import server/private_rows { Private }
 import ./access { Neighbor }
@@ -40,6 +41,11 @@ pub spec fn is_proposed(db: State, id: Str, number: Int) -> Bool {
 
 pub spec fn is_on_offer(db: State, id: Str, number: Int) -> Bool {
   db.paragraphs.row((id, number)) is some(paragraph) and paragraph.set_aside_by is none
+}
+
+pub spec fn says(db: State, id: Str, number: Int, wording: Str) -> Bool {
+  db.paragraphs.row((id, number)) is some(paragraph)
+    and unicode.trim(paragraph.wording) == unicode.trim(wording)
 }
 
 // No draft has a paragraph that's missing or set aside. `State.invariants` keeps this true.

@@ -112,6 +112,7 @@ export mutation propose(
   wording: Wording,
 ) -> Int {
   letter = access.letter(db, user, id, :contribute)
+  check_not_a_copy(db, user, id, wording)
   check_room(db, user, id)
   share = if access.is_editor(user, letter) {
     quotas.proposals_per_editor
@@ -153,6 +154,12 @@ export mutation bring_back(user: User, edit db: State, id: Text, number: Int) {
 
   check_room(db, user, id)
   db.paragraphs.put((id, number), Paragraph { ..paragraph, set_aside_by: none })
+}
+
+fn check_not_a_copy(db: State, user: User, id: Str, wording: Str) {
+  (number, original) = access.paragraph_saying(db, user, id, wording) else return
+  aside = if original.set_aside_by is none { "" } else { ", and has been set aside" }
+  fail calls.invalid("¶{number} already says exactly this{aside}.", field: "wording")
 }
 
 fn check_room(db: State, user: User, id: Str) {

@@ -1,5 +1,6 @@
 import tasks
 import test_tabs { css, in_row }
+import server/backend { fake_user }
 import server/scenarios { anonymous, wait }
 import ./desk
 import ./elm_street { Street, crosswalk, humps, parking, propose_more }
@@ -171,4 +172,57 @@ test "a near copy is accepted, and so are the same words on another letter" {
     oak = ann.send(Server.letters.start(Heading { title: "Oak Street", recipient: "the council" }))
     expect cy.send(Server.paragraphs.propose(oak, "Humps", "Build speed humps.")) == 1
   })
+}
+
+test "no kind of space at the ends of either wording makes it a new one" {
+  play(() => {
+    Street { id, bo, cy, .. } = elm_street.proposed()
+    _ = bo.send(Server.paragraphs.propose(id, "Trees", "\u{2003}Plant some trees.\n"))
+    for space in ["", " ", "\t", "\r\n", "\u{b}", "\u{a0}", "\u{3000}"] {
+      expect cy.send(
+        Server.paragraphs.propose(id, "Shade", "{space}Plant some trees.{space}")
+      ) fails e and e.message == "¶5 already says exactly this."
+    }
+  })
+}
+
+test "a refused copy uses none of its proposer's share" {
+  play(() => {
+    Street { id, bo, .. } = elm_street.proposed()
+    for i in 1..20 {
+      expect bo.post_call(Server.paragraphs.propose(id, "Humps", "Build speed humps.")).status()
+        == 400
+      expect propose_more(bo, id, i) == parking + i
+    }
+  })
+}
+
+test "of those who propose the same words at the same moment, just one succeeds" {
+  play(() => {
+    simulate(only: [], () => {
+      Street { id, bo, cy, di, .. } = elm_street.proposed()
+      authors = [bo, cy, di]
+      call = Server.paragraphs.propose(id, "Trees", "Plant some trees.")
+      expect tasks.map_index(3, i => authors[i].post_call(call).status()).sorted()
+        == [200, 400, 400]
+    })
+  })
+}
+
+test "of copies that an earlier release saved, a refusal names one that's on offer" {
+  var db = state.empty_state()
+  ann = fake_user("ann")
+  heading = Heading { title: "Elm Street", recipient: "the council" }
+  db.letters.insert("elm", state.Letter { editor_id: ann.id, heading })
+  for number in 1..=2 {
+    db.paragraphs.insert(("elm", number), Paragraph {
+      author_id: ann.id,
+      topic: "Speed",
+      wording: "Slow down.",
+    })
+  }
+
+  set_aside(ann, edit db, "elm", 1)
+  expect propose(ann, edit db, "elm", "Safety", "Slow down.") fails calls.CallError(e)
+    and e.message == "¶2 already says exactly this."
 }

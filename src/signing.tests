@@ -1,12 +1,14 @@
 import tasks
-import test_tabs
+import test_tabs { css }
 import server/scenarios { anonymous, kill, start, wait }
 import ./account { signed_in }
 import ./desk
 import ./elm_street { Street, humps, sign_as }
 import ./letters
 import ./main { play }
+import ./marks
 import ./moderation
+import ./paragraphs
 import ./published
 
 with scenarios
@@ -130,5 +132,56 @@ test "a new name is used from then on, and changes no signature" with test_tabs 
     ann.send(Server.desk.switch(id, humps, true))
     sign_as(bo, id, street.freeze())
     expect names_on(id, 1) == ["Bo"] and names_on(id, 2) == ["Bo Larsen"]
+  })
+}
+
+// ## The warning before signing
+
+// Version 1 has ¶4, ¶1 and ¶3, in that order. Bo finds ¶1 fine, and rejects ¶2.
+fn partly_answered() -> Street {
+  street = elm_street.with_topics(["Opening", "Humps", "Safety", "Parking"])
+  Street { id, ann, bo, .. } = street
+  bo.send(Server.marks.set(id, 1, :fine))
+  bo.send(Server.marks.set(id, 2, :unacceptable))
+  for number in [1, 3, 4] { ann.send(Server.desk.switch(id, number, true)) }
+  ann.send(Server.desk.move(id, 4, 1))
+  street.freeze()
+  street
+}
+
+test "someone who has marked a letter is told what they haven't answered, and may still sign"
+    with test_tabs {
+  play(() => {
+    Street { id, bo, di, .. } = partly_answered()
+    (marker, stranger) = (bo.open_tab("/read/{id}/1"), di.open_tab("/read/{id}/1"))
+    expect marker.texts(css("form .alert")) == ["You haven't answered “Parking” and “Safety”."]
+    expect stranger.is_visible("Sign version 1") and stranger.count(css("form .alert")) == 0
+    marker.click("Sign version 1")
+    expect names_on(id, 1) == ["Bo"]
+  })
+}
+
+test "the warning follows the signer's marks, and not the draft" with test_tabs {
+  play(() => {
+    Street { id, ann, bo, .. } = partly_answered()
+    ann.send(Server.desk.switch(id, 4, false))
+    trees = ann.send(Server.paragraphs.propose(id, "Trees", "Plant some trees."))
+    ann.send(Server.desk.switch(id, trees, true))
+    if each(false, true) {
+      ann.send(Server.desk.move(id, 4, none))
+      ann.send(Server.paragraphs.set_aside(id, 4))
+    }
+
+    tab = bo.open_tab("/read/{id}/1")
+    expect tab.texts(css("form .alert")) == ["You haven't answered “Parking” and “Safety”."]
+
+    bo.send(Server.marks.set(id, 3, :unacceptable))
+    wait(10s)
+    expect tab.texts(css("form .alert"))
+      == ["It has “Safety”, which you marked unacceptable.", "You haven't answered “Parking”."]
+
+    bo.send(Server.marks.clear(id))
+    wait(10s)
+    expect tab.count(css("form .alert")) == 0
   })
 }

@@ -21,7 +21,10 @@ pub data Street { id: Text, ann: TestClient, bo: TestClient, cy: TestClient, di:
 pub fn with_topics(topics: [Str]) -> Street {
   (ann, bo, cy, di) = (joined("Ann"), joined("Bo"), joined("Cy"), joined("Di"))
   id = ann.send(Server.letters.start(Heading { title: "Elm Street", recipient: "the council" }))
-  for topic in topics { _ = ann.send(Server.paragraphs.propose(id, topic, "About {topic}.")) }
+  for topic in topics {
+    _ = ann.send(Server.paragraphs.propose(id, topic, "About {topic}."))
+  }
+
   Street { id, ann, bo, cy, di }
 }
 

@@ -99,6 +99,10 @@ pub spec fn own_mark(db: State, user: User, id: Str, number: Int) -> Mark? {
   mine.marks.get(number)
 }
 
+pub spec fn has_any_mark(db: State, user: User, id: Str) -> Bool {
+  own_stance(db, user, id) is some(mine) and mine.marks.size > 0
+}
+
 // A letter with these `numbers` lacks the paragraph though the user insists on it, or has it though
 // they reject it.
 pub spec fn is_own_obstacle(db: State, user: User, id: Str, numbers: [Int], number: Int) -> Bool {
@@ -179,6 +183,21 @@ pub spec fn is_the_draft(version: Version, db: State, id: Str) -> Bool {
     and is_in_order(db, id, version.draft)
     and not version.draft.is_empty()
     and every number: Int { version.draft.has(number) == draft(db, id).has(number) }
+}
+
+pub spec fn line_up(numbers: [Int], wordings: [Text], db: State, id: Str) -> Bool {
+  every i, number in numbers {
+    db.paragraphs.row((id, number)) is some(saved) and wordings.get(i) == saved.wording
+  }
+}
+
+// These are the version's paragraphs, in the order that it's read. Words can't tell two copies
+// apart, so the saved order stands if it fits them.
+pub spec fn is_reading_order(numbers: [Int], version: Version, db: State, id: Str) -> Bool {
+  wordings = version.contents.paragraphs
+  is_permutation(numbers, version.draft)
+    and line_up(numbers, wordings, db, id)
+    and (numbers == version.draft or not line_up(version.draft, wordings, db, id))
 }
 
 pub spec fn has_signed(db: State, id: Str, number: Int, user_id: Str) -> Bool {

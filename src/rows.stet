@@ -8,7 +8,9 @@ pub fn under<K: SavedKey, V: Copy + Owned, By: store.Indexes<K, V>>(
 ) -> List<(K, V)> {
   spec wanted = table.entries().filter(row => prefix.covers(row.0))
   claim identical(result, wanted)
-  claim every row in result { prefix.covers(row.0) and identical(table.row(row.0), some(row.1)) }
+  claim every row in result {
+    prefix.covers(row.0) and identical(table.row(row.0), some(row.1))
+  }
 
   rows = table.all().under(prefix).to_list()
 

@@ -11,8 +11,17 @@ pub type SignerDetail = state.SignerDetail
 // A paragraph that's in the version though they reject it, or is missing though they insist on it.
 pub data Objection { key number: Int, topic: Text, is_included: Bool }
 
+// A paragraph of the version that they haven't marked, though they've marked the letter.
+pub data Unanswered { key number: Int, topic: Text }
+
 // `signed` has the numbers of the letter's versions that their name is on.
-pub data Position { name: Text, signed: List<Int>, objections: List<Objection>, may_strike: Bool }
+pub data Position {
+  name: Text,
+  signed: List<Int>,
+  objections: List<Objection>,
+  unanswered: List<Unanswered>,
+  may_strike: Bool,
+}
 
 spec fn Position.warns_rightly(self, db: State, user: User, id: Str, number: Int) -> Bool {
   frozen = db.versions.row((id, number)) else return false
@@ -28,6 +37,15 @@ spec fn Position.warns_rightly(self, db: State, user: User, id: Str, number: Int
   }
 }
 
+// `order` has the numbers of the version's paragraphs.
+spec fn Position.lists_unanswered(self, db: State, user: User, id: Str, order: [Int]) -> Bool {
+  if not facts.has_any_mark(db, user, id) { return @unanswered.is_empty() }
+  @unanswered.map(it => it.number) == order.filter(it => facts.own_mark(db, user, id, it) is none)
+    and every it in @unanswered {
+      db.paragraphs.row((id, it.number)) is some(saved) and it.topic == saved.topic
+    }
+}
+
 // Gives none to a visitor.
 export query my_position(user: User?, db: State, id: Text, number: Int) -> Position? by anyone {
   claim if user is none { succeeds and result is none }
@@ -35,6 +53,25 @@ export query my_position(user: User?, db: State, id: Text, number: Int) -> Posit
   // The warning lists just their obstacles to this version, whatever the draft has become.
   claim if succeeds and user is some(reader) {
     result is some(position) and position.warns_rightly(db, reader, id, number)
+  }
+
+  claim if succeeds and user is some(reader) and result is some(position) {
+    db.versions.row((id, number)) is some(frozen) and any order: List<Int> {
+      facts.is_reading_order(order, frozen, db, id)
+        and position.lists_unanswered(db, reader, id, order)
+    }
+  }
+
+  // Someone who has marked the letter has accepted each paragraph that they aren't told of.
+  claim if succeeds
+      and user is some(reader)
+      and result is some(position)
+      and facts.has_any_mark(db, reader, id) {
+    db.versions.row((id, number)) is some(frozen) and every paragraph in frozen.draft {
+      facts.own_mark(db, reader, id, paragraph) is some(:essential | :fine)
+        or position.objections.map(it => it.number).has(paragraph)
+        or position.unanswered.map(it => it.number).has(paragraph)
+    }
   }
 
   claim if succeeds and user is some(reader) and result is some(position) {
@@ -56,6 +93,7 @@ export query my_position(user: User?, db: State, id: Text, number: Int) -> Posit
       topic: access.paragraph(db, neighbor, id, obstacle).topic,
       is_included: draft.has(obstacle),
     }),
+    unanswered: [],
     may_strike: access.may_strike(db, neighbor, id),
   }
 }

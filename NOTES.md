@@ -35,6 +35,7 @@ The brief is silent on these. Each says what the app does for now.
 - A draft has only paragraphs that were proposed for it, and aren't set aside.
 - A version has just the draft's paragraphs, in the words and the order that the editor saw.
 - A frozen version never changes.
+- If I've marked a letter, I'm told before signing of every paragraph in that version that I rejected or haven't answered.
 - My name is on a version only if I signed that version myself. Being a likely signer puts it nowhere.
 - A signature never carries over: each version starts with none.
 - As long as I can sign in, I can take my name off, whatever has become of the letter. Nobody else can, but the editor and staff.
@@ -49,6 +50,7 @@ The brief is silent on these. Each says what the app does for now.
 - An empty draft can't be frozen, and nor can one that reads the same as the newest version, since that would only discard its signatures.
 - Only a letter's newest version takes signatures. Earlier ones stay public, each with its own.
 - Any neighbor may sign, even one who marked nothing. If the version goes against their marks, they're told so first, and may still sign.
+- Before signing, someone with any mark on the letter is told the topics that they haven't answered, in the version's order. That includes a paragraph that has since been cut or set aside. They may still sign. Someone with no marks is told of none.
 - A click outside a dialog that has fields doesn't close it. Cancel and Escape do, and discard what was typed.
 - Names are listed in the order that they were signed.
 - A proposal is refused if its wording, without the space at its ends, is letter for letter that of another of the letter's paragraphs, whatever its topic. The refusal gives that one's number, says if it's set aside, keeps what was typed and uses no quota. Copies that were already saved stay, and a refusal names one that's on offer if it can.

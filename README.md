@@ -31,7 +31,7 @@ The claims on a query compare its reply with the saved rows, as src/facts.stet r
 **The letter** (src/freezing.stet, signing.stet and published.stet)
 - A version has the words of the preview that the editor's page sent back.
 - A version's public page has that version's words, and exactly its own signers. Only the newest says that it was sent. The counts in its history and in the list of public letters are each version's own. A letter that's taken down has no public page, and isn't listed.
-- The warning before signing lists exactly the signer's obstacles to that version.
+- The warning before signing lists exactly the signer's obstacles to that version. If they have any mark on the letter, it also lists exactly the version's paragraphs that they haven't answered, in the order of its words, and otherwise it lists none of those.
 - A mark or a signature is saved as it was given, and a signature has the name that the signer's page sent. "The rest are fine" replaces no mark, and marking one letter changes no marks on another.
 - Once you're signed in, taking your name off, or clearing your marks, is never refused.
 - Only signing adds a signature. Only taking your name off or removing a false one takes one away, and then just the one that was asked for.

@@ -4,7 +4,8 @@ import server/backend { Now, User }
 import ./access
 import ./account { own_name }
 import ./facts
-import ./state { Signature, State }
+import ./stance { Stance }
+import ./state { Signature, State, Version }
 
 pub type SignerDetail = state.SignerDetail
 
@@ -83,19 +84,44 @@ export query my_position(user: User?, db: State, id: Text, number: Int) -> Posit
   }
 
   neighbor = try user
-  draft = access.version(db, id, number).draft
-  obstacles = access.own_stance(db, neighbor, id)?.obstacles(draft) else []
+  version = access.version(db, id, number)
+  mine = access.own_stance(db, neighbor, id) else Stance {}
+  order = reading_order(db, neighbor, id, version)
+  unmarked = if mine.marks.is_empty() { [] } else { order.filter(it => not mine.marks.has(it)) }
   Position {
     name: own_name(db, neighbor),
     signed: signed_versions(db, id, neighbor.id),
-    objections: obstacles.map(obstacle => Objection {
+    objections: mine.obstacles(version.draft).map(obstacle => Objection {
       number: obstacle,
       topic: access.paragraph(db, neighbor, id, obstacle).topic,
-      is_included: draft.has(obstacle),
+      is_included: version.draft.has(obstacle),
     }),
-    unanswered: [],
+    unanswered: unmarked.map(it => Unanswered {
+      number: it,
+      topic: access.paragraph(db, neighbor, id, it).topic,
+    }),
     may_strike: access.may_strike(db, neighbor, id),
   }
+}
+
+// The first release didn't save a version's numbers in order, so this goes by its words.
+fn reading_order(db: State, user: User, id: Str, version: Version) -> List<Int> {
+  spec wordings = version.contents.paragraphs
+  claim if succeeds { facts.is_reading_order(result, version, db, id) }
+
+  var numbers = copy version.draft
+  for place in 0..numbers.size {
+    invariant is_permutation(numbers, version.draft)
+    invariant facts.line_up(numbers[..place], wordings, db, id)
+    invariant numbers == version.draft or not facts.line_up(version.draft, wordings, db, id)
+
+    wording = version.contents.paragraphs[place]
+    ahead = numbers[place..].find_where(it => access.paragraph(db, user, id, it).wording == wording)
+      else panic("a version has the words of its paragraphs")
+    numbers.swap(place, place + ahead)
+  }
+
+  numbers
 }
 
 fn signed_versions(db: State, id: Str, user_id: Str) -> List<Int> {

@@ -1,5 +1,6 @@
 import tasks
 import test_tabs { css }
+import server/backend { fake_user }
 import server/scenarios { anonymous, kill, start, wait }
 import ./account { signed_in }
 import ./desk
@@ -10,6 +11,7 @@ import ./marks
 import ./moderation
 import ./paragraphs
 import ./published
+import ./state { Contents, Heading, Letter, Paragraph }
 
 with scenarios
 
@@ -184,4 +186,33 @@ test "the warning follows the signer's marks, and not the draft" with test_tabs 
     wait(10s)
     expect tab.count(css("form .alert")) == 0
   })
+}
+
+// What Bo hasn't answered, of a version that an earlier release saved with these numbers and words.
+// ¶3 is a copy of ¶1, and he has marked only ¶5.
+fn unanswered_in(saved_numbers: [Int], wordings: List<Text>) -> List<Int> {
+  var db = state.empty_state()
+  (title, recipient, bo) = ("Elm Street", "the council", fake_user("bo"))
+  db.names.insert(bo.id, "Bo")
+  db.letters.insert("elm", Letter { editor_id: "ann", heading: Heading { title, recipient } })
+  for at, wording in ["A", "B", "A", "C", "D"] {
+    db.paragraphs.insert(("elm", at + 1), Paragraph { author_id: "ann", topic: "Speed", wording })
+  }
+
+  contents = Contents { title, recipient, paragraphs: wordings }
+  db.versions.insert(("elm", 1), Version {
+    contents,
+    draft: saved_numbers,
+    frozen_at: Moment.epoch(),
+  })
+
+  marks.set(bo, edit db, "elm", 5, :fine)
+  position = my_position(bo, db, "elm", 1) else panic("he's signed in")
+  position.unanswered.map(it => it.number)
+}
+
+test "the warning has a version's order, even with copies, or numbers that were saved out of order" {
+  expect unanswered_in([3, 2, 1], ["A", "B", "A"]) == [3, 2, 1]
+  expect unanswered_in([1, 2, 5, 4], ["C", "D", "A", "B"]) == [4, 1, 2]
+  expect unanswered_in([1, 3, 2], ["A", "B", "A"]) == [1, 2, 3]
 }

@@ -1,5 +1,6 @@
 // Where a reader signs a version, or takes their name off it.
 import icons { Icon }
+import locale
 import widgets/dialog
 import ../../src/signing { Objection, Position }
 import ./layout { Field }
@@ -31,6 +32,10 @@ view SignForm(id: Text, number: Int, position: Position) {
       <p>"You signed version {earlier}. That doesn't carry over to this one."</p>
     }
     if not position.objections.is_empty() { <Objections objections={position.objections}/> }
+    if not position.unanswered.is_empty() {
+      topics = position.unanswered.map(it => "“{it.topic}”")
+      <p class="alert warning">"You haven't answered {locale.list(topics)}."</p>
+    }
     <p class="signature-line">{position.name}</p>
     <Field label="Street or role (optional)" name="detail" placeholder="Elm Street"/>
     <button class="primary"><Icon name={icons.signature}/>"Sign version {number}"</button>

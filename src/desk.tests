@@ -4,7 +4,7 @@ import test_tabs { css, in_row }
 import server/scenarios { becomes_true }
 import server/scenarios
 import ./account { signed_in }
-import ./elm_street { Street, humps, parking }
+import ./elm_street { Street, humps, opening, parking }
 import ./freezing
 import ./main { play }
 import ./marks
@@ -111,6 +111,34 @@ test "the desk names the likely signers, and who each switch would move" with te
     tab.click("¶3 Humps")
     expect tab.texts(css(".signers li")) == ["Ann", "Cy", "Di"]
     expect tab.count(css(".dots i")) == 4 and tab.count(css(".dots .filled")) == 3
+  })
+}
+
+test "the desk says how many likely signers haven't answered all of the draft" with test_tabs {
+  play(() => {
+    Street { id, ann, bo, cy, .. } = elm_street.proposed()
+    for number in [opening, humps] {
+      ann.send(Server.desk.switch(id, number, true))
+      ann.send(Server.marks.set(id, number, :fine))
+    }
+
+    bo.send(Server.marks.set(id, opening, :fine))
+    cy.send(Server.marks.set(id, opening, :unacceptable))
+    tab = ann.open_tab("/letters/{id}/desk")
+    expect tab.texts(css(".tally strong, .unanswered"))
+      == ["2 of 3", "1 of them hasn't answered all of the draft."]
+
+    bo.open_tab("/letters/{id}").click("The rest are fine")
+    expect becomes_true(10s, () => tab.texts(css(".tally strong, .unanswered")) == ["2 of 3"])
+
+    // It counts people, and not the answers that they owe.
+    for i in 0..2 {
+      ann.send(Server.desk.switch(id, elm_street.propose_more(ann, id, i), true))
+    }
+
+    tab.reload()
+    expect tab.texts(css(".tally strong, .unanswered"))
+      == ["2 of 3", "2 of them haven't answered all of the draft."]
   })
 }
 

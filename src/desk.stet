@@ -36,7 +36,13 @@ spec fn Switch.is_right(self, db: State, id: Str) -> Bool {
     and facts.are_names_of(@lost, db, id, it => facts.is_lost(it, draft, @number))
 }
 
-pub data Forecast { signers: List<Text>, holdouts: List<Text>, switches: List<Switch> }
+// `yet_to_answer` is how many of the `signers` have no mark on some paragraph in the draft.
+pub data Forecast {
+  signers: List<Text>,
+  yet_to_answer: Int,
+  holdouts: List<Text>,
+  switches: List<Switch>,
+}
 
 pub data Named { name: Text, stance: Stance }
 
@@ -46,6 +52,11 @@ export query forecast(user: User, db: State, id: Text) -> Forecast {
   claim if succeeds {
     facts.are_names_of(result.signers, db, id, it => facts.signs(it, saved_draft))
       and facts.are_names_of(result.holdouts, db, id, it => not facts.signs(it, saved_draft))
+  }
+
+  claim if succeeds {
+    result.yet_to_answer
+      == facts.how_many(db, id, it => facts.signs_without_answering(it, saved_draft))
   }
 
   // There's a switch for each paragraph on offer, in the editor's order.
@@ -75,6 +86,7 @@ export query forecast(user: User, db: State, id: Text) -> Forecast {
 
   Forecast {
     signers: everyone.filter(it => it.stance.would_sign(draft)).map(it => it.name),
+    yet_to_answer: 0,
     holdouts: everyone.filter(it => not it.stance.would_sign(draft)).map(it => it.name),
     switches: offered.map(((number, saved)) => switch_for(everyone, draft, number, saved)),
   }

@@ -151,6 +151,10 @@ pub spec fn signs(stance: Stance, numbers: [Int]) -> Bool {
   }
 }
 
+pub spec fn signs_without_answering(stance: Stance, numbers: [Int]) -> Bool {
+  signs(stance, numbers) and any number in numbers { stance.marks.get(number) is none }
+}
+
 pub spec fn with_switch(numbers: [Int], number: Int) -> [Int] {
   if numbers.has(number) { numbers.filter(other => other != number) } else { numbers + [number] }
 }

@@ -18,7 +18,7 @@ The claims on a query compare its reply with the saved rows, as src/facts.stet r
 **Who would sign** (src/stance.stet, desk.stet, letters.stet, paragraphs.stet and roll.stet)
 - Someone is a likely signer exactly when the draft has all of their essential paragraphs, and none that they reject. Their obstacles are exactly the paragraphs that go against that.
 - Everyone who has marked a letter is counted once, and nobody else is. The editor's counts leave out disabled accounts, and other people's don't.
-- The desk names exactly the likely signers and the rest. It has a switch for each paragraph that isn't set aside, naming exactly who making that switch would gain and lose. Making it switches no other paragraph.
+- The desk names exactly the likely signers and the rest, and counts the likely signers who haven't answered all of the draft. It has a switch for each paragraph that isn't set aside, naming exactly who making that switch would gain and lose. Making it switches no other paragraph.
 - A neighbor's list has just the letters that they may read. Their counts, and their own standing, marks and obstacles, are right.
 - "Who stands where" has one row for each of them, with just what they need added and cut, and whether they've signed the newest version.
 

@@ -77,7 +77,12 @@ export query forecast(user: User, db: State, id: Text) -> Forecast {
   draft = access.letter(db, user, id, :oversee).draft
   everyone = by_name(db, user, id)
   offered = access.paragraphs(db, user, id)
+  signers = everyone.filter(it => it.stance.would_sign(draft)).map(it => it.name)
+  holdouts = everyone.filter(it => not it.stance.would_sign(draft)).map(it => it.name)
   proof signers_are_right(everyone, db, id, draft)
+  prove facts.are_names_of(signers, db, id, it => facts.signs(it, saved_draft))
+  prove facts.are_names_of(holdouts, db, id, it => not facts.signs(it, saved_draft))
+  proof yet_to_answer_is_right(everyone, db, id, draft)
   prove every (number, saved) in offered {
     switch_for(everyone, draft, number, saved).is_right(db, id)
   } by {
@@ -85,11 +90,15 @@ export query forecast(user: User, db: State, id: Text) -> Forecast {
   }
 
   Forecast {
-    signers: everyone.filter(it => it.stance.would_sign(draft)).map(it => it.name),
-    yet_to_answer: 0,
-    holdouts: everyone.filter(it => not it.stance.would_sign(draft)).map(it => it.name),
+    signers,
+    yet_to_answer: yet_to_answer(everyone, draft),
+    holdouts,
     switches: offered.map(((number, saved)) => switch_for(everyone, draft, number, saved)),
   }
+}
+
+fn yet_to_answer(everyone: [Named], draft: [Int]) -> Int {
+  everyone.count(it => it.stance.would_sign(draft) and not it.stance.has_answered(draft))
 }
 
 fn switch_for(everyone: [Named], draft: [Int], number: Int, paragraph: Paragraph) -> Switch {

@@ -27,6 +27,8 @@ pub fn Stance.would_sign(self, draft: [Int]) -> Bool {
   @marks.all((number, mark) => not mark.objects(draft.has(number)))
 }
 
+pub fn Stance.has_answered(self, draft: [Int]) -> Bool { draft.all(number => @marks.has(number)) }
+
 // The draft lacks this paragraph though they insist on it, or has it though they reject it.
 pub spec fn Stance.is_put_off_by(self, draft: [Int], number: Int) -> Bool {
   @marks.get(number) == some(if draft.has(number) { Mark.unacceptable } else { Mark.essential })

@@ -3,6 +3,7 @@ ul { display: flex; flex-wrap: wrap; gap: 0.25rem; max-height: 11rem; margin: 0;
 li { margin: 0; padding: 0.1rem 0.55rem; border-radius: 1rem; font-size: 0.8rem }
 .signers li { background: var(--selected); color: var(--primary-text) }
 .holdouts li { background: var(--secondary); color: var(--muted-foreground) }
+.unanswered { font-size: 0.85rem }
 .row { justify-content: space-between }
 
 /* On a phone the tally scrolls away, so this stays above the switches. */

@@ -55,6 +55,14 @@ pub proof fn counts_the_same(everyone: [Named], db: State, id: Str, test: fn(Sta
   claim everyone.count(it => test(it.stance)) == facts.how_many(db, id, test)
 }
 
+proof fn yet_to_answer_is_right(everyone: [Named], db: State, id: Str, draft: [Int]) {
+  require is_permutation(everyone, facts.named(db, id))
+  claim yet_to_answer(everyone, draft)
+    == facts.how_many(db, id, it => facts.signs_without_answering(it, draft))
+
+  counts_the_same(everyone, db, id, it => facts.signs_without_answering(it, draft))
+}
+
 proof fn switch_is_right(
   everyone: [Named],
   db: State,

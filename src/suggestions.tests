@@ -1,3 +1,4 @@
+import random
 import test_tabs { css }
 import server/backend { fake_user }
 import server/scenarios
@@ -74,22 +75,27 @@ type Marks = [Mark?; 4]
 // Paragraph 4 is set aside once they've marked it.
 const every_draft: List<List<Int>> = [[], [1], [2], [3], [1, 2], [1, 3], [2, 3], [1, 2, 3]]
 
-fn letter_with(neighbors: [Marks], draft: [Int]) -> State {
+fn unmarked_letter(paragraph_count: Int, draft: [Int]) -> State {
   var db = state.empty_state()
   editor = fake_user("editor")
   heading = Heading { title: "Elm Street", recipient: "the council" }
   db.letters.insert("elm", Letter { editor_id: editor.id, heading, draft })
-  for number in 1..=4 {
+  for number in 1..=paragraph_count {
     _ = paragraphs.propose(editor, edit db, "elm", "Speed", "Slow down to {number}0.")
   }
 
+  db
+}
+
+fn letter_with(neighbors: [Marks], draft: [Int]) -> State {
+  var db = unmarked_letter(4, draft)
   for who, answers in neighbors {
     for at, answer in answers {
       if answer is some(mark) { marks.set(fake_user("{who}"), edit db, "elm", at + 1, mark) }
     }
   }
 
-  paragraphs.set_aside(editor, edit db, "elm", 4)
+  paragraphs.set_aside(fake_user("editor"), edit db, "elm", 4)
   db
 }
 
@@ -140,4 +146,31 @@ test "that's so for any three neighbors who only reject paragraphs" {
       }
     }
   }
+}
+
+// ## Letters that are too tangled to search in full
+
+// 300 neighbors have each marked three of 60 paragraphs, of which the first 29 are in the draft.
+fn tangled_letter(seed: u64) -> State {
+  var db = unmarked_letter(60, draft: List.filled_by(29, i => i + 1))
+  var rng = random.new(seed), numbers = List.filled_by(60, i => i + 1)
+  for who in 0..300 {
+    rng.shuffle(edit numbers)
+    for number in numbers[..3] {
+      mark: Mark = if rng.below(2) == 0 { :essential } else { :unacceptable }
+      marks.set(fake_user("{who}"), edit db, "elm", number, mark)
+    }
+  }
+
+  db
+}
+
+test "with 300 neighbors, no row gains more than it loses once the suggestion is adopted" {
+  var db = tangled_letter(each(1, 2, 3))
+  editor = fake_user("editor")
+  :consider(suggestion) = advice(editor, db, "elm") else panic("it found nothing")
+  adopt(editor, edit db, "elm", suggestion.changes)
+  forecast = desk.forecast(editor, db, "elm")
+  expect forecast.signers.size == suggestion.likely
+  expect forecast.switches.count(row => row.gained.size > row.lost.size) == 0
 }

@@ -26,6 +26,20 @@ pub spec fn is_letter(draft: [Int], available: [Int]) -> Bool {
   not draft.is_empty() and every number in draft { available.has(number) }
 }
 
+// No letter that's one switch away from the draft has more than this many likely signers.
+pub spec fn no_switch_beats(
+  everyone: [Stance],
+  draft: [Int],
+  available: [Int],
+  signers: Int,
+) -> Bool {
+  every number in available {
+    if is_letter(facts.with_switch(draft, number), available) {
+      likely(everyone, facts.with_switch(draft, number)) <= signers
+    }
+  }
+}
+
 pub spec fn Finding.is_sound(self, everyone: [Stance], draft: [Int], available: [Int]) -> Bool {
   better = @better else return true
   is_letter(better, available) and likely(everyone, better) > likely(everyone, draft)
@@ -49,11 +63,10 @@ pub fn find(
     }
   }
 
-  // Even if it gives up, it does as well as any one switch.
-  claim every number in available {
-    if is_letter(facts.with_switch(draft, number), available) {
-      likely(everyone, facts.with_switch(draft, number)) <= result.signers(everyone, draft)
-    }
+  // Even if it gives up, it does as well as any one switch, and no further switch would do better.
+  claim no_switch_beats(everyone, draft, available, result.signers(everyone, draft))
+  claim if result.better is some(better) {
+    no_switch_beats(everyone, better, available, likely(everyone, better))
   }
 
   var search = Search {

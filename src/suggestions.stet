@@ -33,6 +33,15 @@ spec fn is_possible(db: State, id: Str, draft: [Int]) -> Bool {
   every number in draft { facts.is_on_offer(db, id, number) }
 }
 
+// No switch that leaves a paragraph in the draft gives it more than this many likely signers.
+spec fn no_switch_beats(db: State, id: Str, draft: [Int], signers: Int) -> Bool {
+  every number: Int {
+    if facts.is_on_offer(db, id, number) and not facts.with_switch(draft, number).is_empty() {
+      likely(db, id, facts.with_switch(draft, number)) <= signers
+    }
+  }
+}
+
 // Each of them would flip a switch that the desk has now.
 spec fn are_current(changes: [Change], db: State, id: Str) -> Bool {
   every it in changes {
@@ -84,7 +93,9 @@ export query advice(user: User, db: State, id: Text) -> Advice {
 
   claim if succeeds and result is :consider(suggestion) and facts.drafts_are_sound(db) {
     any adopted: List<Int> {
-      lead_to(suggestion.changes, present, adopted) and suggestion.describes(db, id, adopted)
+      lead_to(suggestion.changes, present, adopted)
+        and suggestion.describes(db, id, adopted)
+        and no_switch_beats(db, id, adopted, suggestion.likely)
     }
   }
 
@@ -99,11 +110,7 @@ export query advice(user: User, db: State, id: Text) -> Advice {
 
   // Following the advice is never worse than making one of the switches that are shown beside it.
   claim if succeeds and facts.drafts_are_sound(db) {
-    every number: Int {
-      if facts.is_on_offer(db, id, number) and not facts.with_switch(present, number).is_empty() {
-        likely(db, id, facts.with_switch(present, number)) <= result.signers(db, id)
-      }
-    }
+    no_switch_beats(db, id, present, result.signers(db, id))
   }
 
   draft = access.letter(db, user, id, :oversee).draft

@@ -23,7 +23,9 @@ view DeskScreen(id: Text) at "/letters/{id}/desk" in LetterLayout {
         <Names label="Likely to sign" names={@forecast.signers} class="signers"/>
         if @forecast.yet_to_answer > 0 {
           verb = if @forecast.yet_to_answer == 1 { "hasn't" } else { "haven't" }
-          <p class="unanswered">"{@forecast.yet_to_answer} of them {verb} answered all of the draft."</p>
+          <p class="unanswered">
+            "{@forecast.yet_to_answer} of them {verb} answered all of the draft."
+          </p>
         }
         <Names label="Not as it stands" names={@forecast.holdouts} class="holdouts"/>
         <small>"Only you see these names."</small>

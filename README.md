@@ -24,7 +24,7 @@ The claims on a query compare its reply with the saved rows, as src/facts.stet r
 
 **The suggestion** (src/common_ground.stet and suggestions.stet)
 - It's never a blank page, and it has more likely signers than the draft. If nothing has changed meanwhile, adopting it gives the count, gains and losses that it showed. That supposes at most 60 paragraphs on offer, which is only tested.
-- No one switch that leaves a paragraph in the draft would do better.
+- No one switch that leaves a paragraph in would do better, whether it's made to the draft or to the suggested letter.
 - Unless the search runs out of effort, no letter beats it, and there is one whenever some letter beats the draft. That it finishes on small letters is only tested. It can run out with 100 neighbors and 30 disputed paragraphs.
 - When the desk says that no other mix would have more likely signers, none would.
 

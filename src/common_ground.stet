@@ -40,8 +40,7 @@ pub spec fn no_switch_beats(
   }
 }
 
-pub spec fn Finding.is_sound(self, everyone: [Stance], draft: [Int], available: [Int]) -> Bool {
-  better = @better else return true
+pub spec fn is_better(everyone: [Stance], better: [Int], draft: [Int], available: [Int]) -> Bool {
   is_letter(better, available) and likely(everyone, better) > likely(everyone, draft)
 }
 
@@ -56,7 +55,7 @@ pub fn find(
   available: [Int],
   effort: Int = usual_effort,
 ) -> Finding {
-  claim result.is_sound(everyone, draft, available)
+  claim if result.better is some(better) { is_better(everyone, better, draft, available) }
   claim every rival: List<Int> {
     if result.is_complete and is_letter(rival, available) {
       likely(everyone, rival) <= result.signers(everyone, draft)
@@ -73,55 +72,99 @@ pub fn find(
     everyone,
     draft,
     anchors: available.sorted_by(number => not draft.has(number)),
-    to_beat: everyone.count(stance => stance.would_sign(draft)),
+    to_beat: signer_count(everyone, draft),
     effort_left: effort,
   }
 
   positions = List.filled_by(everyone.size, i => i)
   winnable = positions.filter(i => can_be_won(everyone[i], available))
-  prove search.to_beat == likely(everyone, draft)
   proof only_the_winnable_matter(everyone, available, search.anchors, positions, winnable)
   search.settle(winnable, available)
-  found = Finding {
-    better: search.best.map(best => draft_for(best, everyone, draft, available)),
+  found = search.best.map(best => draft_for(best, everyone, draft, available))
+  Finding {
+    better: improved(found else draft, everyone, draft, available),
     is_complete: search.effort_left >= 0,
   }
-
-  or_one_switch(found, everyone, draft, available)
 }
 
-// A search that gave up may never have reconsidered the first paragraphs.
-fn or_one_switch(found: Finding, everyone: [Stance], draft: [Int], available: [Int]) -> Finding {
-  proved require found.is_sound(everyone, draft, available)
-  claim result.is_sound(everyone, draft, available) and result.is_complete == found.is_complete
-  claim result.signers(everyone, draft) >= found.signers(everyone, draft)
-  claim every number in available {
-    if is_letter(facts.with_switch(draft, number), available) {
-      likely(everyone, facts.with_switch(draft, number)) <= result.signers(everyone, draft)
-    }
+// A search that gave up may never have reconsidered the first paragraphs. So single switches can
+// improve on what it found, and may get further still from the editor's own draft.
+fn improved(found: [Int], everyone: [Stance], draft: [Int], available: [Int]) -> List<Int>? {
+  proved require found == draft or is_better(everyone, found, draft, available)
+  claim likely(everyone, result else draft) >= likely(everyone, found)
+  claim no_switch_beats(everyone, draft, available, likely(everyone, result else draft))
+  claim if result is some(better) {
+    is_better(everyone, better, draft, available)
+      and no_switch_beats(everyone, better, available, likely(everyone, better))
   }
 
-  var best = copy found
-  var to_beat = everyone.count(it => it.would_sign(found.better else draft))
+  (from_found, from_draft) = (climb(everyone, found, available), climb(everyone, draft, available))
+  best = if signer_count(everyone, from_found) >= signer_count(everyone, from_draft) {
+    from_found
+  } else {
+    from_draft
+  }
+
+  if signer_count(everyone, best) > signer_count(everyone, draft) { best } else { none }
+}
+
+// Keeps making the switch that gains the most, until none gains.
+fn climb(everyone: [Stance], start: [Int], available: [Int]) -> List<Int> {
+  claim terminates
+  claim result == start or is_better(everyone, result, start, available)
+  claim no_switch_beats(everyone, start, available, likely(everyone, result))
+  claim no_switch_beats(everyone, result, available, likely(everyone, result))
+
+  var draft = after_best_switch(everyone, start, available) else return start
+  loop {
+    invariant is_better(everyone, draft, start, available)
+    invariant no_switch_beats(everyone, start, available, likely(everyone, draft))
+    decreases everyone.size - likely(everyone, draft)
+
+    draft = after_best_switch(everyone, draft, available) else return draft
+  }
+}
+
+// Returns none if no switch gains more than it loses.
+fn after_best_switch(everyone: [Stance], draft: [Int], available: [Int]) -> List<Int>? {
+  claim if result is some(better) { is_better(everyone, better, draft, available) }
+  claim no_switch_beats(everyone, draft, available, likely(everyone, result else draft))
+
+  var best: List<Int>? = none
+  var best_gain = 0
   for tried, number in available {
-    invariant best.is_sound(everyone, draft, available) and best.is_complete == found.is_complete
-    invariant to_beat == best.signers(everyone, draft) and to_beat >= found.signers(everyone, draft)
+    invariant if best is some(better) { is_better(everyone, better, draft, available) }
+    invariant best_gain == likely(everyone, best else draft) - likely(everyone, draft)
     invariant every other in available[..tried] {
       if is_letter(facts.with_switch(draft, other), available) {
-        likely(everyone, facts.with_switch(draft, other)) <= to_beat
+        likely(everyone, facts.with_switch(draft, other)) <= likely(everyone, draft) + best_gain
       }
     }
 
     nearby = switched(draft, number)
     if nearby.is_empty() or not nearby.all(it => available.has(it)) { continue }
-    signers = everyone.count(it => it.would_sign(nearby))
-    if signers > to_beat {
-      to_beat = signers
-      best.better = nearby
+    gain = net_gain(everyone, draft, number)
+    if gain > best_gain {
+      best_gain = gain
+      best = nearby
     }
   }
 
   best
+}
+
+// This is quicker than a recount, since most neighbors don't feel strongly about most paragraphs.
+fn net_gain(everyone: [Stance], draft: [Int], number: Int) -> Int {
+  claim result == likely(everyone, facts.with_switch(draft, number)) - likely(everyone, draft)
+
+  effects = everyone.map(it => it.effect_of_switch(draft, number))
+  effects.count(it => it == :gained) - effects.count(it => it == :lost)
+}
+
+fn signer_count(everyone: [Stance], draft: [Int]) -> Int {
+  claim result == likely(everyone, draft)
+
+  everyone.count(it => it.would_sign(draft))
 }
 
 // Makes only the switches that the group needs.

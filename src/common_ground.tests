@@ -23,6 +23,13 @@ test "a search that runs out of effort doesn't call the draft the best" {
     == Finding { better: none, is_complete: false }
 }
 
+test "a search that runs out of effort makes each switch that gains, short of a blank page" {
+  wishes = [2, 3].map(number => stance_of(essential: [number]))
+  expect find(wishes, [1], [1, 2, 3], effort: 0).better == some([1, 2, 3])
+  objections = [1, 2, 3].map(number => stance_of(unacceptable: [number]))
+  expect find(objections, [1, 2, 3], [1, 2, 3], effort: 0).better == some([3])
+}
+
 test "if only a blank page suits everyone, it finds the letter that suits the most" {
   everyone = [
     stance_of(unacceptable: [1, 2]),

@@ -126,6 +126,7 @@ export query advice(user: User, db: State, id: Text) -> Advice {
     stances.count(it => it.would_sign(rival)) == likely(db, id, rival)
   }
 
+  proof switches_are_the_desks(stances, available, db, id, draft, finding.signers(stances, draft))
   suggested = finding.better else {
     // If cutting everything would gain someone, the switches say so, and "best" would contradict
     // them.
@@ -134,6 +135,7 @@ export query advice(user: User, db: State, id: Text) -> Advice {
     return if finding.is_complete and not is_blank_better { :already_best } else { :nothing_found }
   }
 
+  proof switches_are_the_desks(stances, available, db, id, suggested, likely(db, id, suggested))
   :consider(suggestion_of(db, user, id, draft, available, suggested))
 }
 

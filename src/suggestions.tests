@@ -2,6 +2,7 @@ import random
 import test_tabs { css }
 import server/backend { fake_user }
 import server/scenarios
+import ./account { joined }
 import ./elm_street { Street, crosswalk, humps, opening, parking }
 import ./main { play }
 import ./marks
@@ -23,7 +24,7 @@ test "the editor is offered the two switches that win the most, and makes them" 
   })
 }
 
-test "a blank page is never suggested" {
+test "a blank page is never suggested" with test_tabs {
   play(() => {
     Street { id, ann, bo, .. } = elm_street.proposed()
     ann.send(Server.desk.switch(id, opening, true))
@@ -32,6 +33,7 @@ test "a blank page is never suggested" {
     }
 
     expect ann.send(Server.suggestions.advice(id)) == :nothing_found
+    expect ann.open_tab("/letters/{id}/desk").count(css("aside :is(.advice, .alert)")) == 0
   })
 }
 
@@ -41,8 +43,10 @@ test "when the only paragraph has to go, another is suggested in its place" with
     ann.send(Server.desk.switch(id, opening, true))
     for who in [copy bo, copy cy] { who.send(Server.marks.set(id, opening, :unacceptable)) }
     for who in [copy ann, bo, cy] { who.send(Server.marks.set(id, crosswalk, :fine)) }
-    expect ann.open_tab("/letters/{id}/desk").texts(css(".advice :is(h2, li, p)"))
+    tab = ann.open_tab("/letters/{id}/desk")
+    expect tab.texts(css(".advice :is(h2, li, p)"))
       == ["3 would sign if you", "Cut ¶1 Opening", "Add ¶2 Crosswalk", "Gains Bo and Cy"]
+    expect not tab.screen().contains("mix")
   })
 }
 
@@ -173,4 +177,49 @@ test "with 300 neighbors, no row gains more than it loses once the suggestion is
   forecast = desk.forecast(editor, db, "elm")
   expect forecast.signers.size == suggestion.likely
   expect forecast.switches.count(row => row.gained.size > row.lost.size) == 0
+}
+
+// The draft is ¶1. Each of 18 other paragraphs has one neighbor for it and one against, so every
+// mix has 18 signers, and the search can't rule any out.
+fn deadlocked() -> Street {
+  street = elm_street.with_topics(["Opening"])
+  Street { id, ann, .. } = street
+  ann.send(Server.desk.switch(id, opening, true))
+  for i in 0..18 {
+    number = elm_street.propose_more(ann, id, i)
+    joined("Pro{i}").send(Server.marks.set(id, number, :essential))
+    joined("Con{i}").send(Server.marks.set(id, number, :unacceptable))
+  }
+
+  street
+}
+
+test "the desk says when its search was cut short, whether or not it found anything"
+    with test_tabs {
+  set_time_limit(2m)
+  play(() => {
+    Street { id, ann, bo, .. } = deadlocked()
+    bo.send(Server.marks.set(id, 2, :essential))
+    tab = ann.open_tab("/letters/{id}/desk")
+    expect tab.is_visible("19 would sign if you")
+    expect tab.has_text(
+      css(".advice"),
+      "There were too many mixes to try, so a better mix may exist.",
+    )
+
+    tab.click("Make 1 switch")
+    expect tab.texts(css("aside :is(.advice, .alert)"))
+      == ["No one switch would gain more than it loses, but a mix of several might."]
+  })
+}
+
+test "a search that was cut short doesn't deny that emptying the draft would gain" with test_tabs {
+  set_time_limit(2m)
+  play(() => {
+    Street { id, ann, bo, .. } = deadlocked()
+    for number in 1..=19 { bo.send(Server.marks.set(id, number, :unacceptable)) }
+    expect ann.open_tab("/letters/{id}/desk").texts(css("aside :is(.advice, .alert)")) == [
+      "No one switch that leaves a paragraph in would gain more than it loses, but a mix of several might.",
+    ]
+  })
 }

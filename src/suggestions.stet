@@ -13,9 +13,25 @@ import ./state { State }
 pub data Change { key number: Int, topic: Text, is_addition: Bool }
 
 // `likely` is how many would sign once all of the changes are made.
-pub data Suggestion { changes: List<Change>, likely: Int, gained: List<Text>, lost: List<Text> }
+pub data Suggestion {
+  changes: List<Change>,
+  likely: Int,
+  gained: List<Text>,
+  lost: List<Text>,
+  may_be_beaten: Bool,
+}
 
-pub type Advice = consider(Suggestion) | already_best | nothing_found
+// With `nothing_found`, the search finished, and only a blank page would beat the draft. With
+// `cut_short`, it gave up before it found a better letter.
+pub type Advice =
+  | consider(Suggestion)
+  | already_best
+  | nothing_found
+  | cut_short(is_blank_better: Bool)
+
+spec fn Advice.admits_doubt(self) -> Bool {
+  self is :cut_short(_) or (self is :consider(suggestion) and suggestion.may_be_beaten)
+}
 
 spec fn likely(db: State, id: Str, draft: [Int]) -> Int {
   facts.how_many(db, id, it => facts.signs(it, draft))
@@ -99,13 +115,22 @@ export query advice(user: User, db: State, id: Text) -> Advice {
     }
   }
 
-  // Unless the search gave up, a letter that beats the draft is matched by a suggestion.
-  claim if succeeds and every common_ground.find(_, _, _, _) returned found { found.is_complete } {
+  // No letter beats the advice, or else the editor is told that one might.
+  claim if succeeds and not result.admits_doubt() {
     every rival: List<Int> {
       if is_possible(db, id, rival) and not rival.is_empty() {
         likely(db, id, rival) <= result.signers(db, id)
       }
     }
+  }
+
+  // They're only told so if the search gave up.
+  claim if succeeds and every common_ground.find(_, _, _, _) returned found { found.is_complete } {
+    not result.admits_doubt()
+  }
+
+  claim if succeeds and result is :cut_short(is_blank_better) {
+    is_blank_better == (likely(db, id, []) > likely(db, id, present))
   }
 
   // Following the advice is never worse than making one of the switches that are shown beside it.
@@ -167,6 +192,7 @@ fn suggestion_of(
     likely: everyone.count(it => it.stance.would_sign(suggested)),
     gained: signing_only(everyone, suggested, and_not: draft),
     lost: signing_only(everyone, draft, and_not: suggested),
+    may_be_beaten: false,
   }
 }
 

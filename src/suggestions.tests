@@ -121,8 +121,9 @@ fn expect_best_advice(neighbors: [Marks], draft: [Int]) {
   match advice(editor, db, "elm") {
     :already_best => { expect most <= now and if_blank <= now }
     :nothing_found => { expect most <= now < if_blank }
+    :cut_short(_) => panic("the search gave up on a small letter")
     :consider(suggestion) => {
-      expect suggestion.likely == most and most > now
+      expect suggestion.likely == most and most > now and not suggestion.may_be_beaten
       expect suggestion.gained.size - suggestion.lost.size == most - now
       adopt(editor, edit db, "elm", suggestion.changes)
       adopted = access.letter(db, editor, "elm", :read).draft

@@ -24,6 +24,7 @@ The brief is silent on these. Each says what the app does for now.
 ### The forecast
 - I count as a likely signer only if the draft has every paragraph that I insist on, and none that I reject.
 - The people that a switch is said to gain and lose are exactly those who join and leave the likely signers when it's made.
+- A suggestion is the best letter there is, or else the desk says that it may not be.
 - Nobody else can make, change or remove my marks.
 - Only the letter's editor and I are shown which marks are mine.
 - A paragraph's words never change and it's never deleted, so my mark is always about the words that I read.
@@ -56,7 +57,8 @@ The brief is silent on these. Each says what the app does for now.
 - A proposal is refused if its wording, without the space at its ends, is letter for letter that of another of the letter's paragraphs, whatever its topic. The refusal gives that one's number, says if it's set aside, keeps what was typed and uses no quota. Copies that were already saved stay, and a refusal names one that's on offer if it can.
 - Other wording for a paragraph is a new paragraph, with no marks.
 - A paragraph that's out of the draft can be set aside by its author or the editor, and brought back only by whoever did that. It's then shown only to those two, and to those who insist on it, who aren't likely signers until they change that mark.
-- Of the drafts that have at least one paragraph, the desk suggests the one with the most likely signers, if that beats the present draft. If only an empty draft would, it says nothing. On a tangled letter, from about 100 neighbors and 30 disputed paragraphs, it suggests the best that a bounded search found, which is at least as good as any one switch, and which no further switch would improve.
+- Of the drafts that have at least one paragraph, the desk suggests the one with the most likely signers, if that beats the present draft. If a finished search finds that only a blank page would, it says nothing.
+- On a tangled letter, such as one with 18 evenly disputed paragraphs, the search is cut short. The suggestion is then at least as good as any one switch, no further switch would improve it, and its card says that a better mix may exist. If there's none, the desk says that no one switch would gain, but that a mix of several might. Where a blank page would gain, it says that only of switches that leave a paragraph in.
 - The app delivers nothing. Marking a letter as sent closes its proposals, marks, draft and signing until the editor reopens it. Its newest version tells visitors when it was sent. People can still clear their marks and take their names off.
 - A signature has the account's name as it was shown at signing, and is refused if that has changed meanwhile. Changing that name later changes no letter.
 - A letter that's taken down is hidden from everyone but staff, who see only its draft, and can put it back as it was. Meanwhile a signer can take their name off at its address or on their account's page, which show none of its words.

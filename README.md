@@ -25,7 +25,7 @@ The claims on a query compare its reply with the saved rows, as src/facts.stet r
 **The suggestion** (src/common_ground.stet and suggestions.stet)
 - It's never a blank page, and it has more likely signers than the draft. If nothing has changed meanwhile, adopting it gives the count, gains and losses that it showed. That supposes at most 60 paragraphs on offer, which is only tested.
 - No one switch that leaves a paragraph in would do better, whether it's made to the draft or to the suggested letter.
-- Unless the search runs out of effort, no letter beats it, and there is one whenever some letter beats the draft. That it finishes on small letters is only tested. It can run out with 100 neighbors and 30 disputed paragraphs.
+- Unless the desk says that a better mix may exist, no letter beats it, and there is one whenever some letter beats the draft. The desk says so only when the search ran out of effort, which it can with 36 neighbors and 18 evenly disputed paragraphs. That it finishes on small letters is only tested.
 - When the desk says that no other mix would have more likely signers, none would.
 
 **The letter** (src/freezing.stet, signing.stet and published.stet)

@@ -157,11 +157,14 @@ export query advice(user: User, db: State, id: Text) -> Advice {
     // them.
     is_blank_better =
       stances.count(it => it.would_sign([])) > stances.count(it => it.would_sign(draft))
-    return if finding.is_complete and not is_blank_better { :already_best } else { :nothing_found }
+    if not finding.is_complete { return :cut_short(is_blank_better) }
+    return if is_blank_better { :nothing_found } else { :already_best }
   }
 
   proof switches_are_the_desks(stances, available, db, id, suggested, likely(db, id, suggested))
-  :consider(suggestion_of(db, user, id, draft, available, suggested))
+  :consider(
+    suggestion_of(db, user, id, draft, available, suggested, may_be_beaten: not finding.is_complete)
+  )
 }
 
 fn suggestion_of(
@@ -171,12 +174,16 @@ fn suggestion_of(
   draft: [Int],
   available: [Int],
   suggested: [Int],
+  may_be_beaten: Bool,
 ) -> Suggestion {
   proved require draft == facts.draft(db, id) and common_ground.is_letter(suggested, available)
   proved require every number: Int { available.has(number) == facts.is_on_offer(db, id, number) }
   claim succeeds == (facts.is_up(db, id) and facts.is_editor(db, user, id))
   claim if succeeds { are_current(result.changes, db, id) }
-  claim if succeeds { result.describes(db, id, suggested) }
+  claim if succeeds {
+    result.describes(db, id, suggested) and result.may_be_beaten == may_be_beaten
+  }
+
   claim if succeeds and facts.drafts_are_sound(db) { lead_to(result.changes, draft, suggested) }
 
   switches = available.filter(number => draft.has(number) != suggested.has(number))
@@ -192,7 +199,7 @@ fn suggestion_of(
     likely: everyone.count(it => it.stance.would_sign(suggested)),
     gained: signing_only(everyone, suggested, and_not: draft),
     lost: signing_only(everyone, draft, and_not: suggested),
-    may_be_beaten: false,
+    may_be_beaten,
   }
 }
 

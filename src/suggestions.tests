@@ -174,6 +174,7 @@ test "with 300 neighbors, no row gains more than it loses once the suggestion is
   var db = tangled_letter(each(1, 2, 3))
   editor = fake_user("editor")
   :consider(suggestion) = advice(editor, db, "elm") else panic("it found nothing")
+  expect suggestion.may_be_beaten
   adopt(editor, edit db, "elm", suggestion.changes)
   forecast = desk.forecast(editor, db, "elm")
   expect forecast.signers.size == suggestion.likely

@@ -4,10 +4,16 @@ import ../../src/suggestions { Advice, Suggestion }
 import ./tally { Movers }
 
 pub view AdviceCard(letter_id: Text, advice: Advice) {
-  if advice is :consider(suggestion) {
-    <SuggestionCard letter_id={letter_id} suggestion={suggestion}/>
-  } else if advice is :already_best {
-    <p class="alert success">"No other mix of these paragraphs would have more likely signers."</p>
+  match advice {
+    :consider(suggestion) => <SuggestionCard letter_id={letter_id} suggestion={suggestion}/>
+    :already_best => {
+      <p class="alert success">"No other mix of these paragraphs would have more likely signers."</p>
+    }
+    :cut_short(is_blank_better) => {
+      switch = if is_blank_better { "switch that leaves a paragraph in" } else { "switch" }
+      <p class="alert">"No one {switch} would gain more than it loses, but a mix of several might."</p>
+    }
+    :nothing_found => {}
   }
 }
 
@@ -25,6 +31,9 @@ view SuggestionCard(letter_id: Text, suggestion: Suggestion) {
       }
     </ul>
     <Movers gained={suggestion.gained} lost={suggestion.lost}/>
+    if suggestion.may_be_beaten {
+      <small>"There were too many mixes to try, so a better mix may exist."</small>
+    }
     <button on.click={await Server.suggestions.adopt(letter_id, suggestion.changes)}>
       "Make {suggestion.changes.size.with_noun("switch", "switches")}"
     </button>

@@ -71,6 +71,25 @@ test "a cut is suggested too" with test_tabs {
   })
 }
 
+test "a suggestion that a new mark has left one switch short is refused, and the next isn't" {
+  play(() => {
+    Street { id, ann, bo, cy, di } = elm_street.proposed()
+    ann.send(Server.desk.switch(id, opening, true))
+    bo.send(Server.marks.set(id, crosswalk, :essential))
+    :consider(stale) = ann.send(Server.suggestions.advice(id)) else panic("it found nothing")
+    cy.send(Server.marks.set(id, humps, :essential))
+    expect ann.send(Server.suggestions.adopt(id, stale.changes)) fails e
+      and e.message.contains("out of date")
+    expect ann.send(Server.desk.forecast(id)).signers.is_empty()
+
+    // A mark that leaves no switch to gain is no reason to refuse.
+    :consider(fresh) = ann.send(Server.suggestions.advice(id)) else panic("it found nothing")
+    di.send(Server.marks.set(id, parking, :unacceptable))
+    ann.send(Server.suggestions.adopt(id, fresh.changes))
+    expect ann.send(Server.desk.forecast(id)).signers == ["Bo", "Cy", "Di"]
+  })
+}
+
 // ## The desk's advice, against trying every draft
 
 // One neighbor's marks on paragraphs 1 to 4.

@@ -217,6 +217,11 @@ export mutation adopt(user: User, edit db: State, id: Text, changes: List<Change
     succeeds and lead_to(changes, facts.draft(old db, id), facts.draft(db, id))
   }
 
+  // However old the editor's screen was, no switch would then gain more than it loses.
+  claim if succeeds and facts.drafts_are_sound(old db) {
+    no_switch_beats(db, id, facts.draft(db, id), likely(db, id, facts.draft(db, id)))
+  }
+
   claim db.differs_only_in_letters(old db)
 
   var letter = access.letter(db, user, id, :shape)

@@ -24,6 +24,7 @@ The brief is silent on these. Each says what the app does for now.
 ### The forecast
 - I count as a likely signer only if the draft has every paragraph that I insist on, and none that I reject.
 - The people that a switch is said to gain and lose are exactly those who join and leave the likely signers when it's made.
+- Right after I adopt a suggestion, no one switch that leaves a paragraph in the draft gains more than it loses.
 - A suggestion is the best letter there is, or else the desk says that it may not be.
 - Nobody else can make, change or remove my marks.
 - Only the letter's editor and I are shown which marks are mine.
@@ -59,6 +60,7 @@ The brief is silent on these. Each says what the app does for now.
 - A paragraph that's out of the draft can be set aside by its author or the editor, and brought back only by whoever did that. It's then shown only to those two, and to those who insist on it, who aren't likely signers until they change that mark.
 - Of the drafts that have at least one paragraph, the desk suggests the one with the most likely signers, if that beats the present draft. If a finished search finds that only a blank page would, it says nothing.
 - On a tangled letter, such as one with 18 evenly disputed paragraphs, the search is cut short. The suggestion is then at least as good as any one switch, no further switch would improve it, and its card says that a better mix may exist. If there's none, the desk says that no one switch would gain, but that a mix of several might. Where a blank page would gain, it says that only of switches that leave a paragraph in.
+- If the marks or the draft have changed since a suggestion was shown, so that one more switch would now improve it, adopting it is refused as out of date, and nothing is switched.
 - The app delivers nothing. Marking a letter as sent closes its proposals, marks, draft and signing until the editor reopens it. Its newest version tells visitors when it was sent. People can still clear their marks and take their names off.
 - A signature has the account's name as it was shown at signing, and is refused if that has changed meanwhile. Changing that name later changes no letter.
 - A letter that's taken down is hidden from everyone but staff, who see only its draft, and can put it back as it was. Meanwhile a signer can take their name off at its address or on their account's page, which show none of its words.

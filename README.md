@@ -25,6 +25,7 @@ The claims on a query compare its reply with the saved rows, as src/facts.stet r
 **The suggestion** (src/common_ground.stet and suggestions.stet)
 - It's never a blank page, and it has more likely signers than the draft. If nothing has changed meanwhile, adopting it gives the count, gains and losses that it showed. That supposes at most 60 paragraphs on offer, which is only tested.
 - No one switch that leaves a paragraph in would do better, whether it's made to the draft or to the suggested letter.
+- Right after adopting it, no such switch gains more than it loses. That's checked on every call, so a suggestion that has gone out of date can be refused.
 - Unless the desk says that a better mix may exist, no letter beats it, and there is one whenever some letter beats the draft. The desk says so only when the search ran out of effort, which it can with 36 neighbors and 18 evenly disputed paragraphs. That it finishes on small letters is only tested.
 - When the desk says that no other mix would have more likely signers, none would.
 

@@ -126,7 +126,8 @@ fn climb(everyone: [Stance], start: [Int], available: [Int]) -> List<Int> {
 }
 
 // Returns none if no switch gains more than it loses.
-fn after_best_switch(everyone: [Stance], draft: [Int], available: [Int]) -> List<Int>? {
+pub fn after_best_switch(everyone: [Stance], draft: [Int], available: [Int]) -> List<Int>? {
+  claim (result is none) == no_switch_beats(everyone, draft, available, likely(everyone, draft))
   claim if result is some(better) { is_better(everyone, better, draft, available) }
   claim no_switch_beats(everyone, draft, available, likely(everyone, result else draft))
 

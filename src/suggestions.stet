@@ -1,6 +1,7 @@
 // Offers the editor a draft that more neighbors would sign.
 part proofs/suggestions
 
+import calls
 import server/backend { User }
 import ./access
 import ./common_ground
@@ -210,11 +211,20 @@ fn signing_only(everyone: [desk.Named], draft: [Int], and_not: [Int]) -> List<Te
 
 // Makes all of the switches together, so that nobody sees a draft that's halfway there.
 export mutation adopt(user: User, edit db: State, id: Text, changes: List<Change>) {
-  claim if facts.is_open(old db, id)
-      and facts.is_editor(old db, user, id)
-      and changes.size <= quotas.paragraphs_on_offer
-      and are_current(changes, old db, id) {
-    succeeds and lead_to(changes, facts.draft(old db, id), facts.draft(db, id))
+  claim every adopted: List<Int> {
+    if facts.is_open(old db, id)
+        and facts.is_editor(old db, user, id)
+        and facts.drafts_are_sound(old db)
+        and changes.size <= quotas.paragraphs_on_offer
+        and are_current(changes, old db, id)
+        and lead_to(changes, facts.draft(old db, id), adopted)
+        and no_switch_beats(old db, id, adopted, likely(old db, id, adopted)) {
+      succeeds
+    }
+  }
+
+  claim if succeeds and are_current(changes, old db, id) {
+    lead_to(changes, facts.draft(old db, id), facts.draft(db, id))
   }
 
   // However old the editor's screen was, no switch would then gain more than it loses.
@@ -239,5 +249,32 @@ export mutation adopt(user: User, edit db: State, id: Text, changes: List<Change
     desk.set_switch(edit letter.draft, change.number, paragraph, change.is_addition)
   }
 
+  prove every adopted: List<Int> {
+    if have_same_paragraphs(adopted, letter.draft)
+        and no_switch_beats(db, id, adopted, likely(db, id, adopted)) {
+      no_switch_beats(db, id, letter.draft, likely(db, id, letter.draft))
+    }
+  } by {
+    switches_ignore_order(db, id, adopted, letter.draft)
+  }
+
+  check_no_switch_gains(db, user, id, letter.draft)
   db.letters.put(id, letter)
+}
+
+// The marks or the draft may have changed since the suggestion was shown.
+fn check_no_switch_gains(db: State, user: User, id: Str, draft: [Int]) {
+  proved require facts.is_up(db, id) and facts.is_editor(db, user, id)
+  claim if is_possible(db, id, draft) {
+    succeeds == no_switch_beats(db, id, draft, likely(db, id, draft))
+  }
+
+  available = access.paragraph_numbers(db, user, id)
+  stances = access.unnamed_stances(db, user, id)
+  proof switches_are_the_desks(stances, available, db, id, draft, likely(db, id, draft))
+  if common_ground.after_best_switch(stances, draft, available) is not none {
+    fail calls.invalid(
+      "That suggestion is out of date, so nothing was switched. Please look again."
+    )
+  }
 }

@@ -7,11 +7,15 @@ pub view AdviceCard(letter_id: Text, advice: Advice) {
   match advice {
     :consider(suggestion) => <SuggestionCard letter_id={letter_id} suggestion={suggestion}/>
     :already_best => {
-      <p class="alert success">"No other mix of these paragraphs would have more likely signers."</p>
+      <p class="alert success">
+        "No other mix of these paragraphs would have more likely signers."
+      </p>
     }
     :cut_short(is_blank_better) => {
       switch = if is_blank_better { "switch that leaves a paragraph in" } else { "switch" }
-      <p class="alert">"No one {switch} would gain more than it loses, but a mix of several might."</p>
+      <p class="alert">
+        "No one {switch} would gain more than it loses, but a mix of several might."
+      </p>
     }
     :nothing_found => {}
   }

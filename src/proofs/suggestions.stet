@@ -36,3 +36,28 @@ proof fn switches_are_the_desks(
       == no_switch_beats(db, id, draft, signers)
   }
 }
+
+spec fn have_same_paragraphs(draft: [Int], other: [Int]) -> Bool {
+  every number: Int { draft.has(number) == other.has(number) }
+}
+
+proof fn switches_ignore_order(db: State, id: Str, draft: [Int], other: [Int]) {
+  claim if have_same_paragraphs(draft, other)
+      and no_switch_beats(db, id, draft, likely(db, id, draft)) {
+    no_switch_beats(db, id, other, likely(db, id, other))
+  }
+
+  if not have_same_paragraphs(draft, other) { return }
+  prove likely(db, id, draft) == likely(db, id, other)
+  prove every number: Int {
+    likely(db, id, facts.with_switch(draft, number))
+        == likely(db, id, facts.with_switch(other, number))
+      and (facts.with_switch(other, number).is_empty()
+        or not facts.with_switch(draft, number).is_empty())
+  } by {
+    prove have_same_paragraphs(facts.with_switch(draft, number), facts.with_switch(other, number))
+    prove if facts.with_switch(other, number).first() is some(first) {
+      facts.with_switch(draft, number).has(first)
+    }
+  }
+}

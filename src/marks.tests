@@ -131,3 +131,17 @@ test "clearing your marks takes you out of the count" with test_tabs {
       and tab.texts(css(".tally strong")) == ["1 of 3"]
   })
 }
+
+// ## What neighbors are promised
+
+const promise = "Only the editor sees which marks are yours."
+const caveat = "But every neighbor sees the counts change, and so may be able to guess."
+
+test "a neighbor reads that others may guess their marks, before they make any" with test_tabs {
+  play(() => {
+    Street { id, di, .. } = elm_street.proposed()
+    tab = di.open_tab("/letters/{id}")
+    expect tab.is_visible("You aren't counted yet")
+      and tab.has_text(css("aside"), "{promise} {caveat}")
+  })
+}

@@ -2,6 +2,7 @@ import tasks
 import test_tabs { css, in_row }
 import server/scenarios { TestClient, becomes_true, wait }
 import ./elm_street { Street, crosswalk, humps, opening, parking }
+import ./letters
 import ./main { play }
 import ./paragraphs
 import ./desk
@@ -143,5 +144,23 @@ test "a neighbor reads that others may guess their marks, before they make any" 
     tab = di.open_tab("/letters/{id}")
     expect tab.is_visible("You aren't counted yet")
       and tab.has_text(css("aside"), "{promise} {caveat}")
+  })
+}
+
+test "none of a letter's screens makes the promise without its caveat, to anyone" with test_tabs {
+  play(() => {
+    Street { id, ann, bo, cy, di } = elm_street.frozen()
+    di.send(Server.marks.clear(id))
+    if each(false, true) { ann.send(Server.letters.mark_sent(id, 1)) }
+
+    // They are the editor, a likely signer, a holdout and someone who isn't counted.
+    for reader in [ann, bo, cy, di] {
+      tab = reader.open_tab("/letters/{id}")
+      expect tab.has_text(css("aside"), "{promise} {caveat}")
+      for address in ["/letters", "/letters/{id}", "/letters/{id}/desk", "/read/{id}/1"] {
+        tab.visit(address)
+        expect not tab.screen().replace("{promise} {caveat}", "").contains("marks are yours")
+      }
+    }
   })
 }

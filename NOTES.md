@@ -47,6 +47,7 @@ The brief is silent on these. Each says what the app does for now.
 - A letter takes up to 60 paragraphs, not counting those set aside. One neighbor may propose 20 in all, and its editor 200.
 - One account may start 50 letters in all, and a letter may have 50 versions.
 - Proposing a paragraph doesn't mark it, and a paragraph that someone hasn't answered doesn't keep them from counting. Under the likely signers, the desk says how many of them haven't answered some paragraph in the draft, unless that's none.
+- Every neighbor sees the counts change at once, and so may be able to guess a mark. The page says so beside its promise of privacy, even to someone who has no marks yet.
 - "The rest are fine" answers just the paragraphs that were on the screen, and never replaces a mark.
 - A new paragraph starts out of the draft, and last in order. One that's switched out and back in keeps its place.
 - An empty draft can't be frozen, and nor can one that reads the same as the newest version, since that would only discard its signatures.

@@ -27,6 +27,7 @@ pub view MyStanding(letter: Overview, proposals: [Proposal]) {
     if letter.sent_at is none { <Unanswered letter={letter}/> }
     <small>
       "Only the editor sees which marks are yours. "
+      "But every neighbor sees the counts change, and so may be able to guess. "
       if letter.my_standing != :not_counted {
         <button class="link" on.click={await stop_counting(letter.id)}>"Stop counting me"</button>
       }

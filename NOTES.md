@@ -1,22 +1,14 @@
 # Notes
 
 ## Open questions
-The brief is silent on these. Each says what the app does for now.
-
-- **Who is the editor?** Whoever starts a letter, and any neighbor may start one. The job can't be handed on, since people made their marks knowing who would see them.
-- **Who sees who would sign?** Only the letter's editor sees names. Other neighbors see counts, from which a very small group could still guess. The counts change at once, so anyone who knows when a neighbor is marking can tell too. Only hiding them would stop that.
-- **Should a disabled account leave the neighbors' counts?** It leaves only the editor's, so the two can differ, and a fake account still sways what neighbors see. If it left them all, staff could read anyone's marks by disabling them for a moment.
-- **How does a disabled person take their name off?** They can't sign in, so they have to ask the editor or staff. Disabling could hide their signatures instead, but it's also used for people who have just moved away.
-- **Does someone who has marked nothing count?** No. They'd fit every draft, and swell the count. "Fine either way" is a mark, so nobody has to make a demand to be counted.
-- **Who is a neighbor?** Anyone who joins with an email address of their own. Names and streets aren't checked, and may even be invisible characters. Someone with many addresses can sign many times, and has a quota for each, so about 500 accounts could still overload the lists of letters, which have no pages. share/joining.stet can make it by invitation only.
-- **How much may one account add?** The quotas under Other rules, which are guesses at more than an honest editor needs. They're in src/quotas.stet.
+There are none.
 
 ## Rules that always hold
 
 ### Who may see and do what
 | Who | Sees | Does |
 |-|-|-|
-| A visitor | Frozen versions, and the names signed to them | Joins |
+| A visitor | Frozen versions, the names signed to them, and when a letter was sent | Joins |
 | A neighbor | Also drafts, proposals, counts and their own marks | Starts a letter, proposes, marks, signs, and takes their name off |
 | A letter's editor | Also who would sign that letter, and which marks decide it | Switches and orders its paragraphs, freezes versions, removes a false name, and records that it was sent |
 | Staff and admins | Also the accounts, but nobody's marks | Invite and disable people, remove a false name, and take a letter down |
@@ -27,12 +19,13 @@ The brief is silent on these. Each says what the app does for now.
 - Right after I adopt a suggestion, no one switch that leaves a paragraph in the draft gains more than it loses.
 - A suggestion is the best letter there is, or else the desk says that it may not be.
 - Nobody else can make, change or remove my marks.
-- Only the letter's editor and I are shown which marks are mine.
+- Only the letter's editor and I are shown which marks are mine. Only the editor sees who would sign, and other neighbors see counts.
 - A paragraph's words never change and it's never deleted, so my mark is always about the words that I read.
 - Words that I've marked can't be proposed again for that letter under a new number.
 - Nobody proposes a paragraph or starts a letter in my name.
 
 ### The letter
+- Any neighbor may start a letter, and is then its editor. The job can't be handed on, since people made their marks knowing who would see them.
 - Only its editor changes a letter's draft or freezes a version of it.
 - A draft has only paragraphs that were proposed for it, and aren't set aside.
 - A version has just the draft's paragraphs, in the words and the order that the editor saw.
@@ -41,11 +34,13 @@ The brief is silent on these. Each says what the app does for now.
 - My name is on a version only if I signed that version myself. Being a likely signer puts it nowhere.
 - A signature never carries over: each version starts with none.
 - As long as I can sign in, I can take my name off, whatever has become of the letter. Nobody else can, but the editor and staff.
-- Visitors see nothing of a letter but what was frozen, and who signed it.
+- Visitors see nothing of a letter but what was frozen, who signed it, and when it was sent.
 
 ## Other rules
+- A neighbor is anyone who joins with an email address of their own. Names and streets aren't checked, so someone with many addresses can sign many times, and has a quota for each.
 - A letter takes up to 60 paragraphs, not counting those set aside. One neighbor may propose 20 in all, and its editor 200.
 - One account may start 50 letters in all, and a letter may have 50 versions.
+- Someone who has marked nothing on a letter isn't counted. "Fine either way" is a mark, so nobody has to make a demand to be counted.
 - Proposing a paragraph doesn't mark it, and a paragraph that someone hasn't answered doesn't keep them from counting. Under the likely signers, the desk says how many of them haven't answered some paragraph in the draft, unless that's none.
 - Every neighbor sees the counts change at once, and so may be able to guess a mark. The page says so beside its promise of privacy, even to someone who has no marks yet.
 - "The rest are fine" answers just the paragraphs that were on the screen, and never replaces a mark.
@@ -66,4 +61,5 @@ The brief is silent on these. Each says what the app does for now.
 - A signature has the account's name as it was shown at signing, and is refused if that has changed meanwhile. Changing that name later changes no letter.
 - A letter that's taken down is hidden from everyone but staff, who see only its draft, and can put it back as it was. Meanwhile a signer can take their name off at its address or on their account's page, which show none of its words.
 - A disabled account's marks are left out of all that the editor sees. They stay in everyone else's counts, since a drop there would show staff what they were. Its signatures stay.
+- A disabled person can't sign in, so they ask the editor or staff to take their name off.
 - Someone whose name was removed isn't notified, and can sign again unless they're disabled.

@@ -117,8 +117,9 @@ pub fn paragraph_saying(db: State, user: User, letter_id: Str, wording: Str) -> 
   }
 
   _ = letter(db, user, letter_id, :read)
+  words = unicode.trim(wording)
   all_paragraphs(db, letter_id)
-    .filter(((_, it)) => unicode.trim(it.wording) == unicode.trim(wording))
+    .filter(((_, it)) => unicode.trim(it.wording) == words)
     .min_by(((_, it)) => it.set_aside_by is not none)
 }
 

@@ -8,7 +8,7 @@ Neighbors write an open letter to their town together. They propose paragraphs, 
 
 Create an account with the code that `stet run` prints, and start a letter. That makes you its editor. No admin is needed until someone has to be disabled or a letter taken down: the settings below add one, who gives out roles at /people. Admins can demote or disable each other.
 
-Only an exact copy of a paragraph is refused. A near copy, even with just a capital or a comma changed, is a new paragraph with no marks, so those who rejected the original count as likely signers until they mark it.
+Only an exact copy of a paragraph is refused. A near copy, even with just a capital or a comma changed, is a new paragraph with no marks, so those who rejected the original count as likely signers until they mark it. So is a copy that an earlier release saved. Either way, they're told before signing that they haven't answered it.
 
 NOTES.md has the rules and the open questions. To read the code, start with src/stance.stet for who would sign, src/state.stet and src/rules.stet for what's saved, and src/access.stet for who may see it. The screens are in site/src/. After changing a saved type, run `stet accept`.
 
@@ -43,7 +43,7 @@ The claims on a query compare its reply with the saved rows, as src/facts.stet r
 - Only a letter's editor switches its paragraphs or freezes it, and a frozen version never changes.
 - A draft never has a paragraph that's missing or set aside.
 - Nobody changes another's marks, or a paragraph's words.
-- A new paragraph never has the wording of another of its letter's, even one that's set aside. Space at the ends doesn't count.
+- A new paragraph never has the wording of another of its letter's, even one that's set aside. Space at the ends doesn't count, and which characters are space is only tested.
 - Only staff set someone else's name, take a letter down, or leave someone else out of the count.
 - Nobody starts more than 50 letters, proposes more than 200 paragraphs for one, or freezes more than 50 versions of one.
 - A new version has the letter's title and recipient, and just the draft's paragraphs, word for word and in the editor's order. The numbers that are kept with it are those paragraphs'.
@@ -61,10 +61,11 @@ Everything else, including the whole page. In particular:
 - No other reply tells a neighbor or an admin who made a mark, or tells a visitor about a draft. Counts are shown, so in a small group people can still guess.
 - Moving a paragraph, the order of names and of a neighbor's list of paragraphs, the limits of 20 proposals each and 60 on offer, who may bring a paragraph back, and the list of your signatures on letters that are taken down.
 - A valid request to start, retitle, send or reopen a letter, or to propose a paragraph or set one aside, is carried out.
+- The refusal of a copy names the right paragraph, and says if it's set aside.
 - On small letters, the desk's advice is as good as trying every draft.
 - Stale screens, people acting at once, lost replies, crashes and restarts.
 
-By hand, with 500 neighbors and 60 paragraphs, the slowest query was the suggestion, at about 30 ms. The server hasn't been tried with many pages open, each of whose queries runs again after a save.
+By hand, with 300 neighbors who each marked three of 60 paragraphs, the suggestion took about 35 ms, and the rest of the desk 5 ms. The slowest search that was found took 170 ms, with 500 neighbors who had marked all 60. The server hasn't been tried with many pages open, each of whose queries runs again after a save.
 
 ## Stet's parts
 The page uses the starter's look, sortable, data_table, diff_view, dialog, menus, toasts, avatar and icons. It leaves out tabs, because the editor's three screens each have an address and so are links, and tooltips, because the names behind a count have to be readable on a phone.

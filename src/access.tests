@@ -13,6 +13,7 @@ import ./people { id_of, invited }
 import ./paragraphs
 import ./freezing
 import ./signing
+import ./suggestions { Change }
 
 // This fails if a user can see or change what's another's, or use what's only for staff. It finds
 // each export by itself. What's listed here is meant for every neighbor.
@@ -146,6 +147,10 @@ fn write_letter(editor: TestClient, name: Str) {
   number = editor.send(Server.paragraphs.propose(id, "By {name}", "{name} wants more trees."))
   editor.send(Server.paragraphs.set_aside(id, number))
   editor.send(Server.paragraphs.bring_back(id, number))
+  for is_addition in [true, false] {
+    editor.send(Server.suggestions.adopt(id, [Change { number, topic: "By {name}", is_addition }]))
+  }
+
   editor.send(Server.marks.set(id, number, :essential))
   editor.send(Server.desk.switch(id, number, true))
   preview = editor.send(Server.freezing.preview(id))

@@ -40,9 +40,8 @@ pub fn new_paragraphs_have_new_words(before: State, after: State) -> Bool {
   after.paragraphs.all_changes(before.paragraphs, ((id, number), old_row, new_row) => {
     (none, some(paragraph)) = (old_row, new_row) else return true
     words = unicode.trim(paragraph.wording)
-    rows.under(after.paragraphs, id).all(((key, other)) => {
-      key.1 == number or unicode.trim(other.wording) != words
-    })
+    rows.under(after.paragraphs, id)
+      .all(((key, other)) => { key.1 == number or unicode.trim(other.wording) != words })
   })
 }
 

@@ -10,24 +10,27 @@ There are none.
 |-|-|-|
 | A visitor | Frozen versions, the names signed to them, and when a letter was sent | Joins |
 | A neighbor | Also drafts, proposals, counts and their own marks | Starts a letter, proposes, marks, signs, and takes their name off |
-| A letter's editor | Also who would sign that letter, and which marks decide it | Switches and orders its paragraphs, freezes versions, removes a false name, and records that it was sent |
+| A letter's editor | Also who would sign that letter, which marks decide it, and whose answers are awaited | Switches and orders its paragraphs, freezes versions, removes a false name, and records that it was sent |
 | Staff and admins | Also the accounts, but nobody's marks | Invite and disable people, remove a false name, and take a letter down |
 
 ### The forecast
-- I count as a likely signer only if the draft has every paragraph that I insist on, and none that I reject.
-- The people that a switch is said to gain and lose are exactly those who join and leave the likely signers when it's made.
+- I count as a likely signer only if the draft has each paragraph that I insist on in a wording that I marked essential, and no wording that I rejected or that awaits my answer.
+- A wording awaits my answer if I haven't marked it, and I insist on or reject another wording of its paragraph, even one that's set aside.
+- A switch is an addition, a cut or a swap. The people that one is said to gain and lose are exactly those who join and leave the likely signers when it's made.
 - Right after I adopt a suggestion, no one switch that leaves a paragraph in the draft gains more than it loses.
 - A suggestion is the best letter there is, or else the desk says that it may not be.
 - Nobody else can make, change or remove my marks.
-- Only the letter's editor and I are shown which marks are mine. Only the editor sees who would sign, and other neighbors see counts.
-- A paragraph's words never change and it's never deleted, so my mark is always about the words that I read.
+- Only the letter's editor and I are shown which marks are mine. Only the editor sees who would sign and whose answer a wording awaits, and other neighbors see counts.
+- A wording never changes and is never deleted, and a mark never carries over to another. So my mark is always about the words that I read.
+- Wordings that come from one another are one paragraph, for good.
 - Words that I've marked can't be proposed again for that letter under a new number.
 - Nobody proposes a paragraph or starts a letter in my name.
 
 ### The letter
 - Any neighbor may start a letter, and is then its editor. The job can't be handed on, since people made their marks knowing who would see them.
 - Only its editor changes a letter's draft or freezes a version of it.
-- A draft has only paragraphs that were proposed for it, and aren't set aside.
+- A draft has only wordings that were proposed for it, and aren't set aside.
+- No draft, suggestion or version ever has two wordings of one paragraph.
 - A version has just the draft's paragraphs, in the words and the order that the editor saw.
 - A frozen version never changes.
 - If I've marked a letter, I'm told before signing of every paragraph in that version that I rejected or haven't answered.
@@ -38,23 +41,30 @@ There are none.
 
 ## Other rules
 - A neighbor is anyone who joins with an email address of their own. Names and streets aren't checked, so someone with many addresses can sign many times, and has a quota for each.
-- A letter takes up to 60 paragraphs, not counting those set aside. One neighbor may propose 20 in all, and its editor 200.
+- A letter takes up to 60 wordings of all its paragraphs together, not counting those set aside. One neighbor may propose 20 in all, and its editor 200.
 - One account may start 50 letters in all, and a letter may have 50 versions.
 - Someone who has marked nothing on a letter isn't counted. "Fine either way" is a mark, so nobody has to make a demand to be counted.
-- Proposing a paragraph doesn't mark it, and a paragraph that someone hasn't answered doesn't keep them from counting. Under the likely signers, the desk says how many of them haven't answered some paragraph in the draft, unless that's none.
+- Proposing a paragraph doesn't mark it, and a wording that someone hasn't answered doesn't keep them from counting, unless it awaits their answer. Under the likely signers, the desk says how many of them haven't answered some paragraph in the draft, unless that's none.
 - Every neighbor sees the counts change at once, and so may be able to guess a mark. The page says so beside its promise of privacy, even to someone who has no marks yet.
-- "The rest are fine" answers just the paragraphs that were on the screen, and never replaces a mark.
-- A new paragraph starts out of the draft, and last in order. One that's switched out and back in keeps its place.
+- "The rest are fine" answers just the wordings that were on the screen, and never replaces a mark. It skips any that awaits my answer, even if my screen didn't show that yet.
+- If I mark several wordings of a paragraph essential, any one of those will do, and my page says so. One that I marked fine, or haven't answered, won't.
+- My page points out each wording on offer that awaits my answer, and its row at the desk names everyone whose answer it awaits.
+- My own standing and "Who stands where" tell apart a wording to cut, a paragraph to add or swap, and an answer that's awaited. They name each wording that would do, even one that's set aside. If I need a swap, and also reject the draft's wording or haven't answered it, they list both.
+- A new paragraph starts out of the draft, and last in order. One that's switched out and back in keeps its place. Its wordings share that place, and move together.
+- Switching in another wording of a paragraph that's in the draft swaps the two in one step, even from a screen or a suggestion that's out of date.
 - An empty draft can't be frozen, and nor can one that reads the same as the newest version, since that would only discard its signatures.
 - Only a letter's newest version takes signatures. Earlier ones stay public, each with its own.
 - Any neighbor may sign, even one who marked nothing. If the version goes against their marks, they're told so first, and may still sign.
+- If a version has a paragraph that I insist on, but in none of the wordings that I marked essential, I'm told that it's worded differently. If it lacks the paragraph, I'm told that. Either is said once, however many wordings I marked.
 - Before signing, someone with any mark on the letter is told the topics that they haven't answered, in the version's order. That includes a paragraph that has since been cut or set aside. They may still sign. Someone with no marks is told of none.
 - A click outside a dialog that has fields doesn't close it. Cancel and Escape do, and discard what was typed.
 - Names are listed in the order that they were signed.
-- A proposal is refused if its wording, without the space at its ends, is letter for letter that of another of the letter's paragraphs, whatever its topic. The refusal gives that one's number, says if it's set aside, keeps what was typed and uses no quota. Copies that were already saved stay, and a refusal names one that's on offer if it can.
-- Other wording for a paragraph is a new paragraph, with no marks.
-- A paragraph that's out of the draft can be set aside by its author or the editor, and brought back only by whoever did that. It's then shown only to those two, and to those who insist on it, who aren't likely signers until they change that mark.
+- A proposal is refused if its wording, without the space at its ends, is letter for letter that of another of the letter's wordings, whatever its paragraph or topic. The refusal gives that one's number, says if it's set aside, keeps what was typed and uses no quota. Copies that were already saved stay, and a refusal names one that's on offer if it can.
+- Any neighbor can propose another wording of a paragraph, from any wording of it that isn't set aside. It has the same topic, its own number and author, and no marks, and starts out of the draft. Whatever is proposed as a new paragraph is one, however like another it reads, and so is each that an earlier release saved.
+- A paragraph's wordings on offer are shown together. The one in the draft leads, or else the earliest. The others show which words differ from it, and can also be read plainly.
+- A wording that's out of the draft can be set aside by its author or the editor, and brought back only by whoever did that. It's then listed apart, and only for those two and for those who insist on it. They aren't likely signers until they change that mark, or the draft has another wording of it that they marked essential.
 - Of the drafts that have at least one paragraph, the desk suggests the one with the most likely signers, if that beats the present draft. If a finished search finds that only a blank page would, it says nothing.
+- A suggestion shows a swap as one change. Where a swap and a cut would suit the same people, a finished search keeps the paragraph.
 - On a tangled letter, such as one with 18 evenly disputed paragraphs, the search is cut short. The suggestion is then at least as good as any one switch, no further switch would improve it, and its card says that a better mix may exist. If there's none, the desk says that no one switch would gain, but that a mix of several might. Where a blank page would gain, it says that only of switches that leave a paragraph in.
 - If the marks or the draft have changed since a suggestion was shown, so that one more switch would now improve it, adopting it is refused as out of date, and nothing is switched.
 - The app delivers nothing. Marking a letter as sent closes its proposals, marks, draft and signing until the editor reopens it. Its newest version tells visitors when it was sent. People can still clear their marks and take their names off.

@@ -27,6 +27,7 @@ test "each route keeps users apart" with scenarios {
     :shared("/_calls/marks/*"),
     :shared("/_calls/paragraphs/list"),
     :shared("/_calls/paragraphs/propose"),
+    :shared("/_calls/paragraphs/reword"),
     :shared("/_calls/published/*"),
     :shared("/_calls/signing/*"),
   ])
@@ -147,6 +148,7 @@ fn write_letter(editor: TestClient, name: Str) {
   number = editor.send(Server.paragraphs.propose(id, "By {name}", "{name} wants more trees."))
   editor.send(Server.paragraphs.set_aside(id, number))
   editor.send(Server.paragraphs.bring_back(id, number))
+  _ = editor.send(Server.paragraphs.reword(id, number, "{name} wants more oaks."))
   for is_addition in [true, false] {
     editor.send(Server.suggestions.adopt(id, [Change { number, topic: "By {name}", is_addition }]))
   }

@@ -6,6 +6,7 @@ import server/backend { User }
 import server/private_rows { Private }
 import ./access { Neighbor }
 import ./desk { Named }
+import ./kinship { Kinship }
 import ./roles { Role }
 import ./stance { Mark, Stance }
 import ./state { Contents, Signature, State, Version }
@@ -34,6 +35,8 @@ pub spec fn name(db: State, user_id: Str) -> Text { db.names.row(user_id) else "
 // ## Paragraphs
 
 pub spec fn draft(db: State, id: Str) -> [Int] { db.letters.row(id)?.draft else [] }
+
+pub spec fn kinship(db: State, id: Str) -> Kinship { db.kinships.row(id) else Kinship {} }
 
 pub spec fn is_proposed(db: State, id: Str, number: Int) -> Bool {
   db.paragraphs.row((id, number)) is not none

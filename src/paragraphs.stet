@@ -111,6 +111,39 @@ export mutation propose(
   topic: Topic,
   wording: Wording,
 ) -> Int {
+  add_wording(edit db, user, id, topic, wording)
+}
+
+// Proposes another wording of the paragraph that `source` is a wording of, and returns its number.
+export mutation reword(user: User, edit db: State, id: Text, source: Int, wording: Wording) -> Int {
+  claim if succeeds {
+    facts.is_open(old db, id) and facts.is_on_offer(old db, id, source)
+  }
+
+  claim if succeeds {
+    not facts.is_proposed(old db, id, result)
+      and facts.kinship(db, id).paragraph(result) == facts.kinship(old db, id).paragraph(source)
+      and db.paragraphs.row((id, result)) is some(saved)
+      and saved.wording == wording
+      and (old db).paragraphs.row((id, source)) is some(original)
+      and saved.topic == original.topic
+  }
+
+  // No mark carries over, and the draft stays as it is.
+  claim identical(db.stances, (old db).stances) and identical(db.letters, (old db).letters)
+
+  _ = access.letter(db, user, id, :contribute)
+  original = access.paragraph(db, user, id, source)
+  if original.set_aside_by is not none {
+    fail calls.invalid("¶{source} has been set aside, so it can't be reworded.")
+  }
+
+  number = add_wording(edit db, user, id, original.topic, wording)
+  db.kinships.put(id, db.kinship(id).with_wording(number, source))
+  number
+}
+
+fn add_wording(edit db: State, user: User, id: Str, topic: Topic, wording: Wording) -> Int {
   letter = access.letter(db, user, id, :contribute)
   check_not_a_copy(db, user, id, wording)
   check_room(db, user, id)

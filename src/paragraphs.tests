@@ -226,3 +226,56 @@ test "of copies that an earlier release saved, a refusal names one that's on off
   expect propose(ann, edit db, "elm", "Safety", "Slow down.") fails calls.CallError(e)
     and e.message == "¶2 already says exactly this."
 }
+
+// ## Other wordings
+
+test "another wording has the same topic, its own number and author, and no marks" {
+  play(() => {
+    Street { id, bo, di, .. } = elm_street.drafted()
+    expect di.send(Server.paragraphs.reword(id, crosswalk, "Raise a crosswalk.")) == 5
+    added = bo.send(Server.paragraphs.list(id)).first_where(it => it.number == 5)
+      else panic("it's missing")
+    expect (added.topic, added.wording, added.author) == ("Crosswalk", "Raise a crosswalk.", "Di")
+    expect added.place == :left_out and added.my_mark is none and added.support.essential == 0
+  })
+}
+
+test "another wording can't be a copy, or come from one that's set aside or missing" {
+  play(() => {
+    Street { id, bo, cy, .. } = elm_street.proposed()
+    expect bo.send(Server.paragraphs.reword(id, humps, " Paint a crosswalk.")) fails e
+      and e.message == "¶2 already says exactly this."
+    expect bo.send(Server.paragraphs.reword(id, 5, "Build one hump.")) fails e
+      and e.kind is :not_found
+
+    one_hump = bo.send(Server.paragraphs.reword(id, humps, "Build one hump."))
+    cy.send(Server.paragraphs.set_aside(id, humps))
+    expect bo.send(Server.paragraphs.reword(id, humps, "Build two humps.")) fails e
+      and e.message == "¶3 has been set aside, so it can't be reworded."
+    expect bo.send(Server.paragraphs.reword(id, one_hump, "Build two humps.")) == 6
+  })
+}
+
+test "each wording counts toward a neighbor's share and a full letter, and a sent one takes none" {
+  play(() => {
+    Street { id, ann, bo, cy, .. } = elm_street.frozen()
+    call = Server.paragraphs.reword(id, humps, "Build one last hump.")
+    for i in 0..19 {
+      _ = bo.send(Server.paragraphs.reword(id, humps, "Build {i} humps."))
+    }
+
+    expect bo.send(call) fails e and e.message.contains("one neighbor's share")
+    expect propose_more(bo, id, 0) fails e and e.message.contains("one neighbor's share")
+
+    ann.send(Server.letters.mark_sent(id, 1))
+    expect cy.send(call) fails e and e.message == "This letter has been sent, so it's closed."
+    ann.send(Server.letters.reopen(id))
+
+    for i in 19..56 {
+      _ = ann.send(Server.paragraphs.reword(id, humps, "Build {i} humps."))
+    }
+
+    expect cy.send(call) fails e and e.message.contains("already has 60 paragraphs")
+    expect propose_more(cy, id, 0) fails e and e.message.contains("already has 60 paragraphs")
+  })
+}

@@ -45,6 +45,17 @@ pub fn new_paragraphs_have_new_words(before: State, after: State) -> Bool {
   })
 }
 
+// Only the change that adds a wording can say which paragraph it belongs to.
+pub fn wordings_keep_their_paragraph(before: State, after: State) -> Bool {
+  after.kinships.all_changes(before.kinships, (id, _, _) => {
+    (was, now) = (before.kinship(id), after.kinship(id))
+    (was.firsts.keys() + now.firsts.keys()).all(number => {
+      now.paragraph(number) == was.paragraph(number)
+        or (after.paragraphs.has((id, number)) and not before.paragraphs.has((id, number)))
+    })
+  })
+}
+
 pub fn only_own_marks(before: State, after: State, user_id: Str) -> Bool {
   after.stances.all_changes(before.stances, ((_, neighbor_id), _, stance) => {
     neighbor_id == user_id and (stance is none or stance?.owner == user_id)

@@ -5,6 +5,7 @@ import server/private_rows { Private }
 import server/saved_state
 import server/store
 import ./facts
+import ./kinship { Kinship }
 import ./roles { Role }
 import ./rules
 import ./stance { Stance }
@@ -47,8 +48,8 @@ pub type Wording = Text
   where not it.is_blank() and it.char_count() <= 1_500,
     "Write a paragraph of up to 1,500 characters."
 
-// `topic` is what neighbors call it while they're drafting. Only `wording` goes in the letter.
-// People's marks refer to a paragraph, so one that's unwanted is set aside instead of deleted.
+// One wording of a paragraph. `topic` is what neighbors call it, and only `wording` goes in the
+// letter. People's marks refer to it, so one that's unwanted is set aside instead of deleted.
 pub data Paragraph { author_id: Text, topic: Topic, wording: Wording, set_aside_by: Text? = none }
 
 pub data ParagraphIndexes { letter_and_author: store.Index<(Text, Text)> }
@@ -76,9 +77,12 @@ pub type State {
   pub names: store.Table<Text, UserName> = store.Table(),
   pub letters: store.Table<Text, Letter, store.InMemory, LetterIndexes> = store.Table(),  // by id
 
-  // By letter and number. A letter's paragraphs are numbered from 1 as they're proposed.
+  // By letter and number. A letter's wordings are numbered from 1 as they're proposed.
   pub paragraphs: store.Table<(Text, Int), Paragraph, store.InMemory, ParagraphIndexes> =
     store.Table(),
+
+  // By letter. One has a row here once any of its paragraphs has a second wording.
+  pub kinships: store.Table<Text, Kinship> = store.Table(),
 
   // By letter and user id. Someone is part of a letter's count once they have a row here.
   pub stances: store.Table<(Text, Text), Private<Stance>> = store.Table(),
@@ -99,6 +103,12 @@ pub State is store.Tables
 
 // This is 0 if none has been frozen.
 pub fn State.newest_version(self, letter_id: Str) -> Int { @versions.count_under(letter_id) }
+
+pub fn State.kinship(self, letter_id: Str) -> Kinship {
+  claim identical(result, facts.kinship(self, letter_id))
+
+  @kinships.get(letter_id) else Kinship {}
+}
 
 pub fn State.add_signature(edit self, key: (Text, Int, Text), signature: Signature) {
   @signatures.insert(key, signature)
@@ -136,6 +146,7 @@ pub State is saved_state.Stored {
       names: _,
       letters: _,
       paragraphs: _,
+      kinships: _,
       stances: _,
       versions: _,
       signatures: _,
@@ -174,6 +185,12 @@ pub State is saved_state.Stored {
       rules.new_paragraphs_have_new_words(before, after),
     )
     proved require kept_wordings
+
+    kept_kinships = tx.keeps_rule(
+      "a wording belongs to one paragraph for good",
+      rules.wordings_keep_their_paragraph(before, after),
+    )
+    proved require kept_kinships
 
     kept_marks = tx.keeps_rule(
       "nobody makes, changes or removes another's marks",

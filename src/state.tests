@@ -1,5 +1,6 @@
 // These tests break each rule in `State.rules` on purpose. The mutations never do, so nothing else
 // would notice if a rule were weakened or removed.
+import ./kinship { kinship_of }
 import ./stance { stance_of }
 
 pub fn empty_state() -> State { State {} }
@@ -91,6 +92,22 @@ test "a copy that an earlier release saved can still be set aside and brought ba
   expect is_allowed_from(before, "cy", :member, db => db.paragraphs.put(("elm", 2), aside))
   before.paragraphs.put(("elm", 2), aside)
   expect is_allowed_from(before, "cy", :member, db => db.paragraphs.put(("elm", 2), offered))
+}
+
+test "a wording belongs to one paragraph for good" {
+  var before = sample_state()
+  before.paragraphs.put(("elm", 2), paragraph_by("bo", "Hurry."))
+  before.paragraphs.put(("elm", 3), paragraph_by("bo", "Stop."))
+  before.kinships.put("elm", kinship_of([[1, 2]]))
+  expect is_allowed_from(before, "cy", :member, db => {
+    db.paragraphs.put(("elm", 4), paragraph_by("cy", "Wait."))
+    db.kinships.put("elm", kinship_of([[1, 2], [3, 4]]))
+  })
+
+  // These part two wordings, join two paragraphs, and lay claim to a wording that's yet to come.
+  changed = each(kinship_of([]), kinship_of([[1, 2, 3]]), kinship_of([[1, 2, 4]]))
+  expect not is_allowed_from(before, "ann", :admin, db => db.kinships.put("elm", changed))
+  expect not is_allowed_from(before, "ann", :admin, db => db.kinships.remove("elm"))
 }
 
 test "only its author or the editor sets a paragraph aside" {

@@ -1,0 +1,23 @@
+// Which of a letter's wordings are one paragraph. Each wording has its own number, and a paragraph
+// goes by the number of its first.
+
+// By wording. A paragraph that has just one wording isn't listed.
+pub data Kinship { firsts: Map<Int, Int> = Map() } where firsts.all((_, first) => firsts.has(first))
+
+pub fn Kinship.paragraph(self, number: Int) -> Int { @firsts.get(number) else number }
+
+// Whether they're wordings of one paragraph.
+pub fn Kinship.joins(self, a: Int, b: Int) -> Bool { @paragraph(a) == @paragraph(b) }
+
+pub fn Kinship.with_wording(self, number: Int, source: Int) -> Kinship {
+  claim result.paragraph(number) == @paragraph(source)
+  claim every other: Int {
+    other == number or result.paragraph(other) == @paragraph(other)
+  }
+
+  var firsts = copy @firsts
+  first = @paragraph(source)
+  if not firsts.has(first) { firsts[first] = first }
+  firsts[number] = first
+  Kinship { firsts }
+}

@@ -61,8 +61,8 @@ pub fn letter(db: State, user: User, id: Str, action: Action) -> Letter {
 
 // ## Paragraphs
 
-// The paragraphs that haven't been set aside, with their numbers, in the editor's order. Those that
-// the editor hasn't placed yet come last.
+// The wordings that haven't been set aside, with their numbers, in the editor's order of their
+// paragraphs. Paragraphs that the editor hasn't placed yet come last.
 pub fn paragraphs(db: State, user: User, letter_id: Str) -> List<(Int, Paragraph)> {
   claim succeeds == facts.may_read(db, user, letter_id)
   claim if succeeds {
@@ -79,7 +79,11 @@ pub fn paragraphs(db: State, user: User, letter_id: Str) -> List<(Int, Paragraph
 
   order = letter(db, user, letter_id, :read).order
   open = all_paragraphs(db, letter_id).filter(((_, it)) => it.set_aside_by is none)
-  open.sorted_by(((number, _)) => order.find(number) else order.size)
+  kin = db.kinship(letter_id)
+  open.sorted_by(((number, _)) => {
+    first = kin.paragraph(number)
+    (order.find(first) else order.size, first)
+  })
 }
 
 // One that's set aside is shown only to the editor, its author, and those who still insist on it.

@@ -165,10 +165,12 @@ pub fn set_switch(edit draft: List<Int>, number: Int, paragraph: Paragraph, is_i
   if draft.has(number) != is_in_draft { draft = stance.switched(draft, number) }
 }
 
-// Puts a paragraph just before the one numbered `before`, or else last.
+// Puts a paragraph just before another, or else last. Each is given by any of its wordings.
 export mutation move(user: User, edit db: State, id: Text, number: Int, before: Int?) {
   var letter = access.letter(db, user, id, :shape)
   _ = access.paragraph(db, user, id, number)
-  letter.order = moved(access.paragraph_numbers(db, user, id), number, before)
+  kin = db.kinship(id)
+  order = kin.paragraphs(access.paragraph_numbers(db, user, id))
+  letter.order = moved(order, kin.paragraph(number), before.map(it => kin.paragraph(it)))
   db.letters.put(id, letter)
 }

@@ -1,7 +1,7 @@
 import calls { Edit }
 import tasks
 import test_tabs { css, in_row }
-import server/scenarios { becomes_true }
+import server/scenarios { TestClient, becomes_true }
 import server/scenarios
 import ./account { signed_in }
 import ./elm_street { Street, humps, opening, parking }
@@ -83,6 +83,30 @@ test "each move shifts just one paragraph, and every screen has the same order" 
       order = now
     }
   })
+}
+
+test "a paragraph's wordings share one place, and move together" {
+  play(() => {
+    Street { id, ann, bo, .. } = elm_street.proposed()
+    expect bo.send(Server.paragraphs.reword(id, opening, "Cars go much too fast.")) == 5
+    expect order_of(ann, id) == [1, 5, 2, 3, 4]
+    ann.send(Server.desk.move(id, each(1, 5), parking))
+    expect order_of(ann, id) == [2, 3, 1, 5, 4]
+    expect bo.send(Server.paragraphs.reword(id, humps, "Build one hump.")) == 6
+    expect order_of(ann, id) == [2, 3, 6, 1, 5, 4]
+
+    // The place outlasts the paragraph's first wording.
+    ann.send(Server.paragraphs.set_aside(id, opening))
+    ann.send(Server.desk.move(id, parking, 6))
+    expect order_of(ann, id) == [2, 4, 3, 6, 5]
+    ann.send(Server.desk.move(id, 5, 2))
+    ann.send(Server.paragraphs.bring_back(id, opening))
+    expect order_of(ann, id) == [1, 5, 2, 4, 3, 6]
+  })
+}
+
+fn order_of(editor: TestClient, id: Str) -> List<Int> {
+  editor.send(Server.desk.forecast(id)).switches.map(it => it.number)
 }
 
 // ## Through the page

@@ -68,15 +68,21 @@ pub spec fn is_shown_aside(db: State, user: User, id: Str, number: Int) -> Bool 
       or own_mark(db, user, id, number) == some(:essential))
 }
 
-// Those that the editor hasn't placed come last.
+// A paragraph's wordings share its place. Those that the editor hasn't placed come last.
 pub spec fn place(db: State, id: Str, number: Int) -> Int {
   letter = db.letters.row(id) else return 0
-  letter.order.find(number) else letter.order.size
+  letter.order.find(kinship(db, id).paragraph(number)) else letter.order.size
 }
 
 pub spec fn comes_before(db: State, id: Str, first: Int, second: Int) -> Bool {
-  place(db, id, first) < place(db, id, second)
-    or (place(db, id, first) == place(db, id, second) and first < second)
+  kin = kinship(db, id)
+  if place(db, id, first) != place(db, id, second) {
+    place(db, id, first) < place(db, id, second)
+  } else if kin.paragraph(first) != kin.paragraph(second) {
+    kin.paragraph(first) < kin.paragraph(second)
+  } else {
+    first < second
+  }
 }
 
 // This also means that none comes twice.

@@ -9,6 +9,22 @@ pub fn Kinship.paragraph(self, number: Int) -> Int { @firsts.get(number) else nu
 // Whether they're wordings of one paragraph.
 pub fn Kinship.joins(self, a: Int, b: Int) -> Bool { @paragraph(a) == @paragraph(b) }
 
+// The paragraphs that these are wordings of, in the order that they first appear.
+pub fn Kinship.paragraphs(self, numbers: [Int]) -> List<Int> {
+  claim every paragraph: Int {
+    result.has(paragraph) == any number in numbers { @paragraph(number) == paragraph }
+  }
+
+  claim result.all_distinct(it => it)
+
+  var found = List<Int>()
+  for number in numbers {
+    if not found.has(@paragraph(number)) { found.push(@paragraph(number)) }
+  }
+
+  found
+}
+
 pub fn Kinship.with_wording(self, number: Int, source: Int) -> Kinship {
   claim result.paragraph(number) == @paragraph(source)
   claim every other: Int {

@@ -25,8 +25,9 @@ pub type Background = Text where it.char_count() <= 1_000, "Keep this to 1,000 c
 // `background` is a note for the neighbors, and is no part of the letter itself.
 pub data Heading { title: Title, recipient: Recipient, background: Background = "" }
 
-// `draft` has the numbers of the paragraphs that are switched in. Their `order` is kept apart from
-// that, so that one which is switched out and back in returns to its place.
+// `draft` has the numbers of the wordings that are switched in. The `order` is kept apart from
+// that, so that a paragraph which is switched out and back in returns to its place. It lists each
+// paragraph by its first wording.
 pub data Letter {
   editor_id: Text,
   heading: Heading,

@@ -9,6 +9,7 @@
 part proofs/common_ground
 
 import ./facts
+import ./kinship { Kinship }
 import ./stance { Mark, Stance, switched }
 
 // `better` is a draft with more likely signers. If the search isn't complete, it ran out of effort.
@@ -18,8 +19,8 @@ pub data Finding { better: List<Int>?, is_complete: Bool }
 // neighbor's mark.
 const usual_effort = 1_000_000
 
-pub spec fn likely(everyone: [Stance], draft: [Int]) -> Int {
-  everyone.count(it => facts.signs(it, draft))
+pub spec fn likely(everyone: [Stance], kin: Kinship, draft: [Int]) -> Int {
+  everyone.count(it => facts.signs(it, kin, draft))
 }
 
 pub spec fn is_letter(draft: [Int], available: [Int]) -> Bool {
@@ -29,122 +30,145 @@ pub spec fn is_letter(draft: [Int], available: [Int]) -> Bool {
 // No letter that's one switch away from the draft has more than this many likely signers.
 pub spec fn no_switch_beats(
   everyone: [Stance],
+  kin: Kinship,
   draft: [Int],
   available: [Int],
   signers: Int,
 ) -> Bool {
   every number in available {
     if is_letter(facts.with_switch(draft, number), available) {
-      likely(everyone, facts.with_switch(draft, number)) <= signers
+      likely(everyone, kin, facts.with_switch(draft, number)) <= signers
     }
   }
 }
 
-pub spec fn is_better(everyone: [Stance], better: [Int], draft: [Int], available: [Int]) -> Bool {
-  is_letter(better, available) and likely(everyone, better) > likely(everyone, draft)
+pub spec fn is_better(
+  everyone: [Stance],
+  kin: Kinship,
+  better: [Int],
+  draft: [Int],
+  available: [Int],
+) -> Bool {
+  is_letter(better, available) and likely(everyone, kin, better) > likely(everyone, kin, draft)
 }
 
-pub spec fn Finding.signers(self, everyone: [Stance], draft: [Int]) -> Int {
-  if @better is some(better) { likely(everyone, better) } else { likely(everyone, draft) }
+pub spec fn Finding.signers(self, everyone: [Stance], kin: Kinship, draft: [Int]) -> Int {
+  if @better is some(better) { likely(everyone, kin, better) } else { likely(everyone, kin, draft) }
 }
 
 // Only the paragraphs that are `available` may be in a draft.
 pub fn find(
   everyone: [Stance],
+  kin: Kinship,
   draft: [Int],
   available: [Int],
   effort: Int = usual_effort,
 ) -> Finding {
-  claim if result.better is some(better) { is_better(everyone, better, draft, available) }
+  claim if result.better is some(better) { is_better(everyone, kin, better, draft, available) }
   claim every rival: List<Int> {
     if result.is_complete and is_letter(rival, available) {
-      likely(everyone, rival) <= result.signers(everyone, draft)
+      likely(everyone, kin, rival) <= result.signers(everyone, kin, draft)
     }
   }
 
   // Even if it gives up, it does as well as any one switch, and no further switch would do better.
-  claim no_switch_beats(everyone, draft, available, result.signers(everyone, draft))
+  claim no_switch_beats(everyone, kin, draft, available, result.signers(everyone, kin, draft))
   claim if result.better is some(better) {
-    no_switch_beats(everyone, better, available, likely(everyone, better))
+    no_switch_beats(everyone, kin, better, available, likely(everyone, kin, better))
   }
 
   var search = Search {
     everyone,
+    kin,
     draft,
     anchors: available.sorted_by(number => not draft.has(number)),
-    to_beat: signer_count(everyone, draft),
+    to_beat: signer_count(everyone, kin, draft),
     effort_left: effort,
   }
 
   positions = List.filled_by(everyone.size, i => i)
   winnable = positions.filter(i => can_be_won(everyone[i], available))
-  proof only_the_winnable_matter(everyone, available, search.anchors, positions, winnable)
+  proof only_the_winnable_matter(everyone, kin, available, search.anchors, positions, winnable)
   search.settle(winnable, available)
-  found = search.best.map(best => draft_for(best, everyone, draft, available))
+  found = search.best.map(best => draft_for(best, everyone, kin, draft, available))
   Finding {
-    better: improved(found else draft, everyone, draft, available),
+    better: improved(found else draft, everyone, kin, draft, available),
     is_complete: search.effort_left >= 0,
   }
 }
 
 // A search that gave up may never have reconsidered the first paragraphs. So single switches can
 // improve on what it found, and may get further still from the editor's own draft.
-fn improved(found: [Int], everyone: [Stance], draft: [Int], available: [Int]) -> List<Int>? {
-  proved require found == draft or is_better(everyone, found, draft, available)
-  claim likely(everyone, result else draft) >= likely(everyone, found)
-  claim no_switch_beats(everyone, draft, available, likely(everyone, result else draft))
+fn improved(
+  found: [Int],
+  everyone: [Stance],
+  kin: Kinship,
+  draft: [Int],
+  available: [Int],
+) -> List<Int>? {
+  proved require found == draft or is_better(everyone, kin, found, draft, available)
+  claim likely(everyone, kin, result else draft) >= likely(everyone, kin, found)
+  claim no_switch_beats(everyone, kin, draft, available, likely(everyone, kin, result else draft))
   claim if result is some(better) {
-    is_better(everyone, better, draft, available)
-      and no_switch_beats(everyone, better, available, likely(everyone, better))
+    is_better(everyone, kin, better, draft, available)
+      and no_switch_beats(everyone, kin, better, available, likely(everyone, kin, better))
   }
 
-  (from_found, from_draft) = (climb(everyone, found, available), climb(everyone, draft, available))
-  best = if signer_count(everyone, from_found) >= signer_count(everyone, from_draft) {
+  (from_found, from_draft) =
+    (climb(everyone, kin, found, available), climb(everyone, kin, draft, available))
+  best = if signer_count(everyone, kin, from_found) >= signer_count(everyone, kin, from_draft) {
     from_found
   } else {
     from_draft
   }
 
-  if signer_count(everyone, best) > signer_count(everyone, draft) { best } else { none }
+  if signer_count(everyone, kin, best) > signer_count(everyone, kin, draft) { best } else { none }
 }
 
 // Keeps making the switch that gains the most, until none gains.
-fn climb(everyone: [Stance], start: [Int], available: [Int]) -> List<Int> {
+fn climb(everyone: [Stance], kin: Kinship, start: [Int], available: [Int]) -> List<Int> {
   claim terminates
-  claim result == start or is_better(everyone, result, start, available)
-  claim no_switch_beats(everyone, start, available, likely(everyone, result))
-  claim no_switch_beats(everyone, result, available, likely(everyone, result))
+  claim result == start or is_better(everyone, kin, result, start, available)
+  claim no_switch_beats(everyone, kin, start, available, likely(everyone, kin, result))
+  claim no_switch_beats(everyone, kin, result, available, likely(everyone, kin, result))
 
-  var draft = after_best_switch(everyone, start, available) else return start
+  var draft = after_best_switch(everyone, kin, start, available) else return start
   loop {
-    invariant is_better(everyone, draft, start, available)
-    invariant no_switch_beats(everyone, start, available, likely(everyone, draft))
-    decreases everyone.size - likely(everyone, draft)
+    invariant is_better(everyone, kin, draft, start, available)
+    invariant no_switch_beats(everyone, kin, start, available, likely(everyone, kin, draft))
+    decreases everyone.size - likely(everyone, kin, draft)
 
-    draft = after_best_switch(everyone, draft, available) else return draft
+    draft = after_best_switch(everyone, kin, draft, available) else return draft
   }
 }
 
 // Returns none if no switch gains more than it loses.
-pub fn after_best_switch(everyone: [Stance], draft: [Int], available: [Int]) -> List<Int>? {
-  claim (result is none) == no_switch_beats(everyone, draft, available, likely(everyone, draft))
-  claim if result is some(better) { is_better(everyone, better, draft, available) }
-  claim no_switch_beats(everyone, draft, available, likely(everyone, result else draft))
+pub fn after_best_switch(
+  everyone: [Stance],
+  kin: Kinship,
+  draft: [Int],
+  available: [Int],
+) -> List<Int>? {
+  claim (result is none)
+    == no_switch_beats(everyone, kin, draft, available, likely(everyone, kin, draft))
+  claim if result is some(better) { is_better(everyone, kin, better, draft, available) }
+  claim no_switch_beats(everyone, kin, draft, available, likely(everyone, kin, result else draft))
 
   var best: List<Int>? = none
   var best_gain = 0
   for tried, number in available {
-    invariant if best is some(better) { is_better(everyone, better, draft, available) }
-    invariant best_gain == likely(everyone, best else draft) - likely(everyone, draft)
+    invariant if best is some(better) { is_better(everyone, kin, better, draft, available) }
+    invariant best_gain == likely(everyone, kin, best else draft) - likely(everyone, kin, draft)
     invariant every other in available[..tried] {
       if is_letter(facts.with_switch(draft, other), available) {
-        likely(everyone, facts.with_switch(draft, other)) <= likely(everyone, draft) + best_gain
+        likely(everyone, kin, facts.with_switch(draft, other))
+          <= likely(everyone, kin, draft) + best_gain
       }
     }
 
     nearby = switched(draft, number)
     if nearby.is_empty() or not nearby.all(it => available.has(it)) { continue }
-    gain = net_gain(everyone, draft, number)
+    gain = net_gain(everyone, kin, draft, number)
     if gain > best_gain {
       best_gain = gain
       best = nearby
@@ -155,35 +179,37 @@ pub fn after_best_switch(everyone: [Stance], draft: [Int], available: [Int]) -> 
 }
 
 // This is quicker than a recount, since most neighbors don't feel strongly about most paragraphs.
-fn net_gain(everyone: [Stance], draft: [Int], number: Int) -> Int {
-  claim result == likely(everyone, facts.with_switch(draft, number)) - likely(everyone, draft)
+fn net_gain(everyone: [Stance], kin: Kinship, draft: [Int], number: Int) -> Int {
+  claim result
+    == likely(everyone, kin, facts.with_switch(draft, number)) - likely(everyone, kin, draft)
 
-  effects = everyone.map(it => it.effect_of_switch(draft, number))
+  effects = everyone.map(it => it.effect_of_switch(kin, draft, number))
   effects.count(it => it == :gained) - effects.count(it => it == :lost)
 }
 
-fn signer_count(everyone: [Stance], draft: [Int]) -> Int {
-  claim result == likely(everyone, draft)
+fn signer_count(everyone: [Stance], kin: Kinship, draft: [Int]) -> Int {
+  claim result == likely(everyone, kin, draft)
 
-  everyone.count(it => it.would_sign(draft))
+  everyone.count(it => it.would_sign(kin, draft))
 }
 
 // Makes only the switches that the group needs.
 fn draft_for(
   agreement: Agreement,
   everyone: [Stance],
+  kin: Kinship,
   draft: [Int],
   available: [Int],
 ) -> List<Int> {
-  proved require agreement.holds(everyone, available)
-  claim is_letter(result, available) and likely(everyone, result) >= agreement.group.size
+  proved require agreement.holds(everyone, kin, available)
+  claim is_letter(result, available) and likely(everyone, kin, result) >= agreement.group.size
 
-  obstacles = agreement.group.flat_map(i => everyone[i].obstacles(draft))
+  obstacles = agreement.group.flat_map(i => everyone[i].obstacles(kin, draft))
   nearest = available.filter(number => draft.has(number) != obstacles.has(number))
-  proof nearest_suits_them_all(agreement, everyone, draft, available, obstacles, nearest)
+  proof nearest_suits_them_all(agreement, everyone, kin, draft, available, obstacles, nearest)
   letter = if nearest.is_empty() { [agreement.anchor] } else { nearest }
-  prove every i in agreement.group { facts.signs(at(everyone, i), letter) }
-  prove likely_in(everyone, agreement.group, letter) == agreement.group.size
+  prove every i in agreement.group { facts.signs(at(everyone, i), kin, letter) }
+  prove likely_in(everyone, kin, agreement.group, letter) == agreement.group.size
   letter
 }
 
@@ -197,6 +223,7 @@ data Agreement { group: List<Int>, anchor: Int }
 
 type Search {
   everyone: [Stance],
+  kin: Kinship,
   draft: [Int],
   anchors: List<Int>,  // The draft's own paragraphs come first, so that they win a tie.
   best: Agreement? = none,
@@ -207,10 +234,10 @@ type Search {
 // `group` has no disputes left, except perhaps over the `undecided` paragraphs.
 // allow(deep-input): it goes one level down for each paragraph, and a letter has at most 60.
 fn Search.settle(edit self, group: [Int], undecided: [Int]) {
-  proved require is_group(@everyone, @anchors, group) and agree(@everyone, group, undecided)
+  proved require is_group(@everyone, @kin, @anchors, group) and agree(@everyone, group, undecided)
   claim terminates
   claim @follows(old self)
-  claim @effort_left < 0 or has_at_most(@everyone, @anchors, group, @to_beat)
+  claim @effort_left < 0 or has_at_most(@everyone, @kin, @anchors, group, @to_beat)
 
   if group.size <= @to_beat or @effort_left < 0 { return }
   number = undecided.first() else return @anchor(group)
@@ -218,7 +245,7 @@ fn Search.settle(edit self, group: [Int], undecided: [Int]) {
   @effort_left -= group.size
   if_in = @without(group, number, :unacceptable)
   if_out = @without(group, number, :essential)
-  proof a_dispute_has_two_sides(@everyone, @anchors, group, undecided, if_in, if_out)
+  proof a_dispute_has_two_sides(@everyone, @kin, @anchors, group, undecided, if_in, if_out)
   if if_in.size == group.size or if_out.size == group.size { return @settle(group, undecided[1..]) }
 
   // The editor's own choice is tried first, so that it wins a tie.
@@ -230,21 +257,21 @@ fn Search.settle(edit self, group: [Int], undecided: [Int]) {
 // Keeps the largest part of a settled group that can agree on a paragraph, if that's the best so
 // far.
 fn Search.anchor(edit self, group: [Int]) {
-  proved require is_group(@everyone, @anchors, group) and agree(@everyone, group, [])
+  proved require is_group(@everyone, @kin, @anchors, group) and agree(@everyone, group, [])
   claim @follows(old self)
-  claim has_at_most(@everyone, @anchors, group, @to_beat)
+  claim has_at_most(@everyone, @kin, @anchors, group, @to_beat)
 
   for tried, anchor in @anchors {
     invariant every rival: List<Int> {
       every i in 0..tried {
-        if rival.has(@anchors[i]) { likely_in(@everyone, group, rival) <= @to_beat }
+        if rival.has(@anchors[i]) { likely_in(@everyone, @kin, group, rival) <= @to_beat }
       }
     }
 
     if group.size <= @to_beat { return }
     @effort_left -= group.size
     willing = @without(group, anchor, :unacceptable)
-    proof leaving_out(@everyone, @anchors, group, anchor, :unacceptable, willing)
+    proof leaving_out(@everyone, @kin, @anchors, group, anchor, :unacceptable, willing)
     if willing.size > @to_beat {
       @to_beat = willing.size
       @best = Agreement { group: willing, anchor }

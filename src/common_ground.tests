@@ -1,4 +1,5 @@
 import random
+import ./kinship { no_kin }
 import ./stance { stance_of }
 
 const already_best = Finding { better: none, is_complete: true }
@@ -6,28 +7,29 @@ const already_best = Finding { better: none, is_complete: true }
 test "it finds two switches that help together, though neither does alone" {
   both = stance_of(essential: [2], unacceptable: [3])
   everyone = [copy both, both, stance_of(essential: [3])]
-  expect find(everyone, [1, 3], [1, 2, 3, 4]) == Finding { better: [1, 2], is_complete: true }
-  expect find(everyone, [1, 2], [1, 2, 3, 4]) == already_best
+  expect find(everyone, no_kin, [1, 3], [1, 2, 3, 4])
+    == Finding { better: [1, 2], is_complete: true }
+  expect find(everyone, no_kin, [1, 2], [1, 2, 3, 4]) == already_best
 }
 
 test "a tie is no reason to change the draft" {
   opponents = [stance_of(essential: [1]), stance_of(unacceptable: [1])]
-  expect find(opponents, [1], [1]) == already_best
-  expect find([], [], []) == already_best
+  expect find(opponents, no_kin, [1], [1]) == already_best
+  expect find([], no_kin, [], []) == already_best
 }
 
 test "a search that runs out of effort doesn't call the draft the best" {
-  expect find([stance_of(essential: [2])], [1], [1, 2], effort: 0)
+  expect find([stance_of(essential: [2])], no_kin, [1], [1, 2], effort: 0)
     == Finding { better: [1, 2], is_complete: false }
-  expect find([stance_of(essential: [2, 3])], [1], [1, 2, 3], effort: 0)
+  expect find([stance_of(essential: [2, 3])], no_kin, [1], [1, 2, 3], effort: 0)
     == Finding { better: none, is_complete: false }
 }
 
 test "a search that runs out of effort makes each switch that gains, short of a blank page" {
   wishes = [2, 3].map(number => stance_of(essential: [number]))
-  expect find(wishes, [1], [1, 2, 3], effort: 0).better == some([1, 2, 3])
+  expect find(wishes, no_kin, [1], [1, 2, 3], effort: 0).better == some([1, 2, 3])
   objections = [1, 2, 3].map(number => stance_of(unacceptable: [number]))
-  expect find(objections, [1, 2, 3], [1, 2, 3], effort: 0).better == some([3])
+  expect find(objections, no_kin, [1, 2, 3], [1, 2, 3], effort: 0).better == some([3])
 }
 
 test "if only a blank page suits everyone, it finds the letter that suits the most" {
@@ -37,12 +39,12 @@ test "if only a blank page suits everyone, it finds the letter that suits the mo
     stance_of(unacceptable: [1, 2]),
   ]
 
-  expect find(everyone, [1], [1, 2, 3]).better == some([3])
+  expect find(everyone, no_kin, [1], [1, 2, 3]).better == some([3])
 }
 
 test "of letters that suit as many, it prefers one that keeps some of the draft" {
   everyone = [1, 2, 3].map(number => stance_of(unacceptable: [number]))
-  expect find(everyone, [2, 3], [1, 2, 3]).better == some([2])
+  expect find(everyone, no_kin, [2, 3], [1, 2, 3]).better == some([2])
 }
 
 type Marks = (Mark?, Mark?, Mark?, Mark?, Mark?)
@@ -63,12 +65,14 @@ fn draft_from(bits: Int) -> List<Int> { on_offer.filter(number => ((bits >> numb
 
 test "it does as well as trying every draft" (marks: List<Marks>, bits: u8) {
   (everyone, draft) = (marks.map(stance_from), draft_from(bits))
-  signers = List.filled_by(16, other => everyone.count(it => it.would_sign(draft_from(other))))
+  signers =
+    List.filled_by(16, other => everyone.count(it => it.would_sign(no_kin, draft_from(other))))
   (now, most) = (signers[bits % 16], signers[1..].max() else 0)  // The first is the blank page.
-  finding = find(everyone, draft, on_offer)
+  finding = find(everyone, no_kin, draft, on_offer)
   expect finding.is_complete and (finding.better is none) == (most <= now)
   if finding.better is some(suggested) {
-    expect not suggested.is_empty() and everyone.count(it => it.would_sign(suggested)) == most
+    expect not suggested.is_empty()
+      and everyone.count(it => it.would_sign(no_kin, suggested)) == most
   }
 }
 
@@ -83,11 +87,11 @@ test "in a town of 500 with 60 paragraphs, it does at least as well as any one s
 
   available = List.filled_by(60, number => number)
   draft = available.filter(number => number % 2 == 0)
-  suggested = find(everyone, draft, available).better else panic("it found nothing")
-  likely = everyone.count(it => it.would_sign(suggested))
+  suggested = find(everyone, no_kin, draft, available).better else panic("it found nothing")
+  likely = everyone.count(it => it.would_sign(no_kin, suggested))
   for number in available {
     nearby = stance.switched(draft, number)
-    expect likely >= everyone.count(it => it.would_sign(nearby))
+    expect likely >= everyone.count(it => it.would_sign(no_kin, nearby))
   }
 }
 
@@ -101,9 +105,9 @@ test "a search that runs out of effort still sees the one cut that a quarter of 
   everyone += List.filled(25, stance_of(unacceptable: [0])) + [stance_of(essential: [0])]
   available = List.filled_by(30, number => number)
   draft = available.filter(number => number % 2 == 0)
-  finding = find(everyone, draft, available)
+  finding = find(everyone, no_kin, draft, available)
   suggested = finding.better else panic("it found nothing")
   expect not finding.is_complete
-  expect everyone.count(it => it.would_sign(suggested))
-    >= everyone.count(it => it.would_sign(draft[1..]))
+  expect everyone.count(it => it.would_sign(no_kin, suggested))
+    >= everyone.count(it => it.would_sign(no_kin, draft[1..]))
 }

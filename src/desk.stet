@@ -9,6 +9,7 @@ import ../share/order { moved }
 import ./access
 import ./account
 import ./facts
+import ./kinship { Kinship }
 import ./stance { Effect, Stance }
 import ./state { Paragraph, State }
 
@@ -24,7 +25,7 @@ pub data Switch {
 }
 
 spec fn Switch.is_right(self, db: State, id: Str) -> Bool {
-  draft = facts.draft(db, id)
+  (kin, draft) = (facts.kinship(db, id), facts.draft(db, id))
   saved = db.paragraphs.row((id, @number)) else return false
   @topic == saved.topic
     and @wording == saved.wording
@@ -32,8 +33,8 @@ spec fn Switch.is_right(self, db: State, id: Str) -> Bool {
     and @essential_to == facts.how_many(db, id, it => facts.has_marked(it, @number, :essential))
     and @unacceptable_to
       == facts.how_many(db, id, it => facts.has_marked(it, @number, :unacceptable))
-    and facts.are_names_of(@gained, db, id, it => facts.is_gained(it, draft, @number))
-    and facts.are_names_of(@lost, db, id, it => facts.is_lost(it, draft, @number))
+    and facts.are_names_of(@gained, db, id, it => facts.is_gained(it, kin, draft, @number))
+    and facts.are_names_of(@lost, db, id, it => facts.is_lost(it, kin, draft, @number))
 }
 
 // `yet_to_answer` is how many of the `signers` have no mark on some paragraph in the draft.
@@ -48,15 +49,16 @@ pub data Named { name: Text, stance: Stance }
 
 export query forecast(user: User, db: State, id: Text) -> Forecast {
   spec saved_draft = facts.draft(db, id)
+  spec saved_kin = facts.kinship(db, id)
   claim succeeds == (facts.is_up(db, id) and facts.is_editor(db, user, id))
   claim if succeeds {
-    facts.are_names_of(result.signers, db, id, it => facts.signs(it, saved_draft))
-      and facts.are_names_of(result.holdouts, db, id, it => not facts.signs(it, saved_draft))
+    facts.are_names_of(result.signers, db, id, it => facts.signs(it, saved_kin, saved_draft))
+      and facts.are_names_of(result.holdouts, db, id, it => not facts.signs(it, saved_kin, saved_draft))
   }
 
   claim if succeeds {
     result.yet_to_answer
-      == facts.how_many(db, id, it => facts.signs_without_answering(it, saved_draft))
+      == facts.how_many(db, id, it => facts.signs_without_answering(it, saved_kin, saved_draft))
   }
 
   // There's a switch for each paragraph on offer, in the editor's order.
@@ -75,33 +77,34 @@ export query forecast(user: User, db: State, id: Text) -> Forecast {
   }
 
   draft = access.letter(db, user, id, :oversee).draft
+  kin = db.kinship(id)
   everyone = by_name(db, user, id)
   offered = access.paragraphs(db, user, id)
-  signers = everyone.filter(it => it.stance.would_sign(draft)).map(it => it.name)
-  holdouts = everyone.filter(it => not it.stance.would_sign(draft)).map(it => it.name)
-  proof signers_are_right(everyone, db, id, draft)
-  prove facts.are_names_of(signers, db, id, it => facts.signs(it, saved_draft))
-  prove facts.are_names_of(holdouts, db, id, it => not facts.signs(it, saved_draft))
-  proof yet_to_answer_is_right(everyone, db, id, draft)
+  signers = everyone.filter(it => it.stance.would_sign(kin, draft)).map(it => it.name)
+  holdouts = everyone.filter(it => not it.stance.would_sign(kin, draft)).map(it => it.name)
+  proof signers_are_right(everyone, db, id, kin, draft)
+  prove facts.are_names_of(signers, db, id, it => facts.signs(it, saved_kin, saved_draft))
+  prove facts.are_names_of(holdouts, db, id, it => not facts.signs(it, saved_kin, saved_draft))
+  proof yet_to_answer_is_right(everyone, db, id, kin, draft)
   prove every (number, saved) in offered {
-    switch_for(everyone, draft, number, saved).is_right(db, id)
+    switch_for(everyone, kin, draft, number, saved).is_right(db, id)
   } by {
-    switch_is_right(everyone, db, id, draft, number, saved)
+    switch_is_right(everyone, db, id, kin, draft, number, saved)
   }
 
   Forecast {
     signers,
-    yet_to_answer: yet_to_answer(everyone, draft),
+    yet_to_answer: yet_to_answer(everyone, kin, draft),
     holdouts,
-    switches: offered.map(((number, saved)) => switch_for(everyone, draft, number, saved)),
+    switches: offered.map(((number, saved)) => switch_for(everyone, kin, draft, number, saved)),
   }
 }
 
-fn yet_to_answer(everyone: [Named], draft: [Int]) -> Int {
-  everyone.count(it => it.stance.would_sign(draft) and not it.stance.has_answered(draft))
+fn yet_to_answer(everyone: [Named], kin: Kinship, draft: [Int]) -> Int {
+  everyone.count(it => it.stance.would_sign(kin, draft) and not it.stance.has_answered(draft))
 }
 
-fn switch_for(everyone: [Named], draft: [Int], number: Int, paragraph: Paragraph) -> Switch {
+fn switch_for(everyone: [Named], kin: Kinship, draft: [Int], number: Int, paragraph: Paragraph) -> Switch {
   Switch {
     number,
     topic: paragraph.topic,
@@ -109,8 +112,8 @@ fn switch_for(everyone: [Named], draft: [Int], number: Int, paragraph: Paragraph
     is_in_draft: draft.has(number),
     essential_to: everyone.count(it => it.stance.marks.get(number) == some(:essential)),
     unacceptable_to: everyone.count(it => it.stance.marks.get(number) == some(:unacceptable)),
-    gained: moved_by(everyone, draft, number, :gained),
-    lost: moved_by(everyone, draft, number, :lost),
+    gained: moved_by(everyone, kin, draft, number, :gained),
+    lost: moved_by(everyone, kin, draft, number, :lost),
   }
 }
 
@@ -127,8 +130,8 @@ pub fn by_name(db: State, user: User, id: Str) -> List<Named> {
   everyone
 }
 
-fn moved_by(everyone: [Named], draft: [Int], number: Int, effect: Effect) -> List<Text> {
-  everyone.filter(it => it.stance.effect_of_switch(draft, number) == effect).map(it => it.name)
+fn moved_by(everyone: [Named], kin: Kinship, draft: [Int], number: Int, effect: Effect) -> List<Text> {
+  everyone.filter(it => it.stance.effect_of_switch(kin, draft, number) == effect).map(it => it.name)
 }
 
 // This takes the switch's new position, so a screen that's out of date can't flip it back.

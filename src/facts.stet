@@ -38,6 +38,11 @@ pub spec fn draft(db: State, id: Str) -> [Int] { db.letters.row(id)?.draft else 
 
 pub spec fn kinship(db: State, id: Str) -> Kinship { db.kinships.row(id) else Kinship {} }
 
+// The number of the first wording of this one's paragraph.
+pub spec fn paragraph(kin: Kinship, number: Int) -> Int { kin.firsts.get(number) else number }
+
+pub spec fn are_kin(kin: Kinship, a: Int, b: Int) -> Bool { paragraph(kin, a) == paragraph(kin, b) }
+
 pub spec fn is_proposed(db: State, id: Str, number: Int) -> Bool {
   db.paragraphs.row((id, number)) is not none
 }
@@ -71,15 +76,15 @@ pub spec fn is_shown_aside(db: State, user: User, id: Str, number: Int) -> Bool 
 // A paragraph's wordings share its place. Those that the editor hasn't placed come last.
 pub spec fn place(db: State, id: Str, number: Int) -> Int {
   letter = db.letters.row(id) else return 0
-  letter.order.find(kinship(db, id).paragraph(number)) else letter.order.size
+  letter.order.find(paragraph(kinship(db, id), number)) else letter.order.size
 }
 
 pub spec fn comes_before(db: State, id: Str, first: Int, second: Int) -> Bool {
   kin = kinship(db, id)
   if place(db, id, first) != place(db, id, second) {
     place(db, id, first) < place(db, id, second)
-  } else if kin.paragraph(first) != kin.paragraph(second) {
-    kin.paragraph(first) < kin.paragraph(second)
+  } else if not are_kin(kin, first, second) {
+    paragraph(kin, first) < paragraph(kin, second)
   } else {
     first < second
   }
@@ -112,10 +117,8 @@ pub spec fn has_any_mark(db: State, user: User, id: Str) -> Bool {
   own_stance(db, user, id) is some(mine) and mine.marks.size > 0
 }
 
-// A letter with these `numbers` lacks the paragraph though the user insists on it, or has it though
-// they reject it.
 pub spec fn is_own_obstacle(db: State, user: User, id: Str, numbers: [Int], number: Int) -> Bool {
-  own_stance(db, user, id) is some(mine) and mine.is_put_off_by(numbers, number)
+  own_stance(db, user, id) is some(mine) and is_put_off(mine, kinship(db, id), numbers, number)
 }
 
 // Everyone who has marked this letter, unless their account is disabled.
@@ -153,27 +156,48 @@ pub spec fn has_marked(stance: Stance, number: Int, mark: Mark) -> Bool {
   stance.marks.get(number) == some(mark)
 }
 
-pub spec fn signs(stance: Stance, numbers: [Int]) -> Bool {
-  every number, mark in stance.marks {
-    (mark != :essential or numbers.has(number))
-      and (mark != :unacceptable or not numbers.has(number))
+pub spec fn cares_about(stance: Stance, kin: Kinship, number: Int) -> Bool {
+  any other, mark in stance.marks { mark != :fine and are_kin(kin, other, number) }
+}
+
+pub spec fn awaits(stance: Stance, kin: Kinship, number: Int) -> Bool {
+  stance.marks.get(number) is none and cares_about(stance, kin, number)
+}
+
+// The `numbers` have this wording's paragraph, in a wording that they marked essential.
+pub spec fn is_met(stance: Stance, kin: Kinship, numbers: [Int], number: Int) -> Bool {
+  any other in numbers { are_kin(kin, other, number) and has_marked(stance, other, :essential) }
+}
+
+pub spec fn signs(stance: Stance, kin: Kinship, numbers: [Int]) -> Bool {
+  (every number, mark in stance.marks { mark != :essential or is_met(stance, kin, numbers, number) })
+    and every number in numbers {
+      not has_marked(stance, number, :unacceptable) and not awaits(stance, kin, number)
+    }
+}
+
+pub spec fn is_put_off(stance: Stance, kin: Kinship, numbers: [Int], number: Int) -> Bool {
+  if numbers.has(number) {
+    has_marked(stance, number, :unacceptable) or awaits(stance, kin, number)
+  } else {
+    has_marked(stance, number, :essential) and not is_met(stance, kin, numbers, number)
   }
 }
 
-pub spec fn signs_without_answering(stance: Stance, numbers: [Int]) -> Bool {
-  signs(stance, numbers) and any number in numbers { stance.marks.get(number) is none }
+pub spec fn signs_without_answering(stance: Stance, kin: Kinship, numbers: [Int]) -> Bool {
+  signs(stance, kin, numbers) and any number in numbers { stance.marks.get(number) is none }
 }
 
 pub spec fn with_switch(numbers: [Int], number: Int) -> [Int] {
   if numbers.has(number) { numbers.filter(other => other != number) } else { numbers + [number] }
 }
 
-pub spec fn is_gained(stance: Stance, numbers: [Int], number: Int) -> Bool {
-  signs(stance, with_switch(numbers, number)) and not signs(stance, numbers)
+pub spec fn is_gained(stance: Stance, kin: Kinship, numbers: [Int], number: Int) -> Bool {
+  signs(stance, kin, with_switch(numbers, number)) and not signs(stance, kin, numbers)
 }
 
-pub spec fn is_lost(stance: Stance, numbers: [Int], number: Int) -> Bool {
-  signs(stance, numbers) and not signs(stance, with_switch(numbers, number))
+pub spec fn is_lost(stance: Stance, kin: Kinship, numbers: [Int], number: Int) -> Bool {
+  signs(stance, kin, numbers) and not signs(stance, kin, with_switch(numbers, number))
 }
 
 // ## Versions and signatures

@@ -1,3 +1,5 @@
+pub const no_kin = Kinship {}
+
 // Each list has the wordings of one paragraph, each of which came from the one before it.
 pub fn kinship_of(paragraphs: [List<Int>]) -> Kinship {
   var kin = Kinship {}

@@ -30,10 +30,10 @@ pub data Overview {
 }
 
 spec fn Overview.has_right_counts(self, db: State, user: User) -> Bool {
-  draft = facts.draft(db, @id)
+  (kin, draft) = (facts.kinship(db, @id), facts.draft(db, @id))
   standing: Standing = match facts.own_stance(db, user, @id) {
     none => :not_counted
-    some(mine) => if facts.signs(mine, draft) { :likely } else { :holding_out }
+    some(mine) => if facts.signs(mine, kin, draft) { :likely } else { :holding_out }
   }
 
   lists_unanswered = every it: Int {
@@ -44,7 +44,7 @@ spec fn Overview.has_right_counts(self, db: State, user: User) -> Bool {
   number = facts.newest_version(db, @id)
   everyone = facts.stances_for(db, user, @id)
   @counted == everyone.size
-    and @likely == everyone.count(it => facts.signs(it, draft))
+    and @likely == everyone.count(it => facts.signs(it, kin, draft))
     and @my_standing == standing
     and lists_unanswered
     and match @newest {
@@ -62,6 +62,7 @@ fn overview_of(db: State, user: User, id: Str, letter: Letter) -> Overview {
 
   everyone = access.unnamed_stances(db, user, id)
   mine = access.own_stance(db, user, id)
+  kin = db.kinship(id)
   numbers = access.paragraph_numbers(db, user, id)
   Overview {
     id,
@@ -69,10 +70,10 @@ fn overview_of(db: State, user: User, id: Str, letter: Letter) -> Overview {
     editor: account.name_of(db, letter.editor_id),
     is_editor: access.is_editor(user, letter),
     counted: everyone.size,
-    likely: everyone.count(stance => stance.would_sign(letter.draft)),
+    likely: everyone.count(stance => stance.would_sign(kin, letter.draft)),
     my_standing: match mine {
       none => :not_counted
-      some(stance) => if stance.would_sign(letter.draft) { :likely } else { :holding_out }
+      some(stance) => if stance.would_sign(kin, letter.draft) { :likely } else { :holding_out }
     },
     unanswered: numbers.filter(number => mine?.marks.has(number) != true),
     newest: newest_of(db, user, id),

@@ -4,6 +4,7 @@ import server/backend { User }
 import ./access
 import ./account
 import ./facts
+import ./kinship { Kinship }
 import ./quotas
 import ./stance { Mark, Stance }
 import ./state { Paragraph, State }
@@ -15,12 +16,12 @@ pub type Wording = state.Wording
 pub data Support { essential: Int, unacceptable: Int, gained: Int, lost: Int }
 
 spec fn Support.is_right(self, db: State, user: User, id: Str, number: Int) -> Bool {
-  draft = facts.draft(db, id)
+  (kin, draft) = (facts.kinship(db, id), facts.draft(db, id))
   everyone = facts.stances_for(db, user, id)
   @essential == everyone.count(it => facts.has_marked(it, number, :essential))
     and @unacceptable == everyone.count(it => facts.has_marked(it, number, :unacceptable))
-    and @gained == everyone.count(it => facts.is_gained(it, draft, number))
-    and @lost == everyone.count(it => facts.is_lost(it, draft, number))
+    and @gained == everyone.count(it => facts.is_gained(it, kin, draft, number))
+    and @lost == everyone.count(it => facts.is_lost(it, kin, draft, number))
 }
 
 pub type Place = in_draft | left_out | set_aside
@@ -67,7 +68,8 @@ export query list(user: User, db: State, id: Text) -> List<Proposal> {
   letter = access.letter(db, user, id, :read)
   everyone = access.unnamed_stances(db, user, id)
   mine = access.own_stance(db, user, id) else Stance {}
-  my_obstacles = mine.obstacles(letter.draft)
+  kin = db.kinship(id)
+  my_obstacles = mine.obstacles(kin, letter.draft)
   visible = access.paragraphs(db, user, id) + access.set_aside_paragraphs(db, user, id)
   visible.map(((number, paragraph)) => Proposal {
     number,
@@ -75,7 +77,7 @@ export query list(user: User, db: State, id: Text) -> List<Proposal> {
     wording: paragraph.wording,
     author: account.name_of(db, paragraph.author_id),
     place: place_of(paragraph.set_aside_by is not none, letter.draft.has(number)),
-    support: support_for(everyone, letter.draft, number),
+    support: support_for(everyone, kin, letter.draft, number),
     my_mark: mine.marks.get(number),
     is_my_obstacle: my_obstacles.has(number),
     may_set_aside: access.may_set_aside(user, letter, paragraph),
@@ -89,17 +91,17 @@ table place_of(is_set_aside: Bool, is_in_draft: Bool) -> Place {
   false | false => :left_out
 }
 
-fn support_for(everyone: [Stance], draft: [Int], number: Int) -> Support {
+fn support_for(everyone: [Stance], kin: Kinship, draft: [Int], number: Int) -> Support {
   claim result.essential == everyone.count(it => facts.has_marked(it, number, :essential))
   claim result.unacceptable == everyone.count(it => facts.has_marked(it, number, :unacceptable))
-  claim result.gained == everyone.count(it => facts.is_gained(it, draft, number))
-  claim result.lost == everyone.count(it => facts.is_lost(it, draft, number))
+  claim result.gained == everyone.count(it => facts.is_gained(it, kin, draft, number))
+  claim result.lost == everyone.count(it => facts.is_lost(it, kin, draft, number))
 
   Support {
     essential: everyone.count(it => it.marks.get(number) == some(:essential)),
     unacceptable: everyone.count(it => it.marks.get(number) == some(:unacceptable)),
-    gained: everyone.count(it => it.effect_of_switch(draft, number) == :gained),
-    lost: everyone.count(it => it.effect_of_switch(draft, number) == :lost),
+    gained: everyone.count(it => it.effect_of_switch(kin, draft, number) == :gained),
+    lost: everyone.count(it => it.effect_of_switch(kin, draft, number) == :lost),
   }
 }
 

@@ -4,6 +4,7 @@ import server/backend { User }
 import ./access { Neighbor }
 import ./account
 import ./facts
+import ./kinship { Kinship }
 import ./state { State }
 
 // `unanswered` counts only the paragraphs that are in the draft, and `has_signed` is about the
@@ -22,11 +23,11 @@ pub Entry is fields.Fields
 
 spec fn Entry.describes(self, db: State, id: Str, neighbor: Neighbor) -> Bool {
   letter = db.letters.row(id) else return false
-  (draft, stance) = (letter.draft, neighbor.stance)
-  obstacles = stance.obstacles(draft)  // Its own claims leave it just one answer.
+  (kin, draft, stance) = (facts.kinship(db, id), letter.draft, neighbor.stance)
+  obstacles = stance.obstacles(kin, draft)  // Its own claims leave it just one answer.
   @id == neighbor.id
     and @name == facts.name(db, neighbor.id)
-    and @is_likely == facts.signs(stance, draft)
+    and @is_likely == facts.signs(stance, kin, draft)
     and @to_add
       == spelled_out(db, id, obstacles.filter(it => facts.has_marked(stance, it, :essential)))
     and @to_cut
@@ -56,8 +57,8 @@ export query list(user: User, db: State, id: Text) -> List<Entry> {
   }
 
   draft = access.letter(db, user, id, :oversee).draft
-  labels = labels_of(db, user, id)
-  access.named_stances(db, user, id).map(neighbor => entry_for(db, id, neighbor, draft, labels))
+  (kin, labels) = (db.kinship(id), labels_of(db, user, id))
+  access.named_stances(db, user, id).map(neighbor => entry_for(db, id, neighbor, kin, draft, labels))
 }
 
 spec fn are_right(labels: Map<Int, Text>, db: State, id: Str) -> Bool {
@@ -81,13 +82,15 @@ fn entry_for(
   db: State,
   id: Str,
   neighbor: Neighbor,
+  kin: Kinship,
   draft: [Int],
   labels: Map<Int, Text>,
 ) -> Entry {
   proved require facts.is_up(db, id) and draft == facts.draft(db, id) and are_right(labels, db, id)
+  proved require identical(kin, facts.kinship(db, id))
   claim result.describes(db, id, neighbor)
 
-  obstacles = neighbor.stance.obstacles(draft)
+  obstacles = neighbor.stance.obstacles(kin, draft)
   (to_add, to_cut) =
     (obstacles.filter(it => not draft.has(it)), obstacles.filter(it => draft.has(it)))
   proof filter_same(

@@ -91,7 +91,7 @@ export query my_position(user: User?, db: State, id: Text, number: Int) -> Posit
   Position {
     name: own_name(db, neighbor),
     signed: signed_versions(db, id, neighbor.id),
-    objections: mine.obstacles(version.draft).map(obstacle => Objection {
+    objections: mine.obstacles(db.kinship(id), version.draft).map(obstacle => Objection {
       number: obstacle,
       topic: access.paragraph(db, neighbor, id, obstacle).topic,
       is_included: version.draft.has(obstacle),

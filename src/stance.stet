@@ -1,53 +1,85 @@
-// Where one neighbor stands on a letter, and what that means for a draft. A draft is a list of
-// paragraph numbers.
+// Where one neighbor stands on a letter, and what that means for a draft. A draft is a list of the
+// numbers of wordings, and `kin` says which of those are one paragraph.
 import ./facts
+import ./kinship { Kinship }
 
 pub type Mark = essential | fine | unacceptable
 
-// By paragraph number. A paragraph that they haven't answered has no mark.
+// By number. A wording that they haven't answered has no mark.
 pub data Stance { marks: Map<Int, Mark> = Map() }
 
-// Whether a paragraph with this mark keeps someone from signing.
-pub table Mark.objects(self, is_in_draft: Bool) -> Bool {
-  :essential    | false => true
-  :unacceptable | true  => true
-  _             | _     => false
-}
+// Whether they insist on or reject any wording of this one's paragraph.
+fn Stance.cares_about(self, kin: Kinship, number: Int) -> Bool {
+  claim result == facts.cares_about(self, kin, number)
 
-pub fn Stance.would_sign(self, draft: [Int]) -> Bool {
-  claim result == every number, mark in @marks {
-    (mark != :essential or draft.has(number)) and (mark != :unacceptable or not draft.has(number))
+  // Most paragraphs have one wording, so there's no need to look through all of their marks.
+  if not kin.firsts.has(number) {
+    return @marks.get(number) is some(:essential | :unacceptable)
   }
 
-  // Nobody is ever counted behind a paragraph that they reject.
+  @marks.any((other, mark) => mark != :fine and kin.joins(other, number))
+}
+
+pub fn Stance.owes_answer(self, kin: Kinship, number: Int) -> Bool {
+  claim result == facts.awaits(self, kin, number)
+
+  not @marks.has(number) and @cares_about(kin, number)
+}
+
+// Whether they couldn't be counted with this wording in the draft.
+fn Stance.bars(self, kin: Kinship, number: Int) -> Bool {
+  if @marks.get(number) is some(mark) { mark == :unacceptable } else { @cares_about(kin, number) }
+}
+
+// Whether they insist on this wording, and the draft has neither it nor another that will do.
+fn Stance.misses(self, kin: Kinship, draft: [Int], number: Int) -> Bool {
+  @marks.get(number) == some(:essential)
+    and not draft.has(number)
+    and not draft.any(other => kin.joins(other, number) and @marks.get(other) == some(:essential))
+}
+
+pub fn Stance.would_sign(self, kin: Kinship, draft: [Int]) -> Bool {
+  claim result == facts.signs(self, kin, draft)
+
+  // Nobody is ever counted behind a wording that they reject.
   claim if result {
     every number in draft { @marks.get(number) != some(:unacceptable) }
   }
 
-  @marks.all((number, mark) => not mark.objects(draft.has(number)))
+  // Nor does rewording a paragraph win over those who reject it, until they accept the new words.
+  claim every rejected, mark in @marks {
+    every number in draft {
+      if result and mark == :unacceptable and kin.joins(number, rejected) {
+        @marks.get(number) is some(:essential | :fine)
+      }
+    }
+  }
+
+  @marks.all((number, mark) => mark != :essential or not @misses(kin, draft, number))
+    and not draft.any(number => @bars(kin, number))
 }
 
 pub fn Stance.has_answered(self, draft: [Int]) -> Bool { draft.all(number => @marks.has(number)) }
 
-// The draft lacks this paragraph though they insist on it, or has it though they reject it.
-pub spec fn Stance.is_put_off_by(self, draft: [Int], number: Int) -> Bool {
-  @marks.get(number) == some(if draft.has(number) { Mark.unacceptable } else { Mark.essential })
-}
+// The wordings that the draft has though they reject them or owe an answer, and each that would do
+// for a paragraph that they're missing. Each is listed once.
+pub fn Stance.obstacles(self, kin: Kinship, draft: [Int]) -> List<Int> {
+  claim result.is_empty() == facts.signs(self, kin, draft)
+  claim every number: Int {
+    result.has(number) == facts.is_put_off(self, kin, draft, number)
+  }
 
-// The paragraphs that would all have to be switched before they'd sign, each listed once.
-pub fn Stance.obstacles(self, draft: [Int]) -> List<Int> {
-  claim result.is_empty() == @would_sign(draft)
-  claim every number: Int { result.has(number) == @is_put_off_by(draft, number) }
   claim every i in 1..result.size { result[i - 1] < result[i] }
 
-  var found = List<Int>()
-  for number, mark in @marks {
+  var found = @marks.keys().filter(number => @misses(kin, draft, number))
+  for done, number in draft {
     invariant found.all_distinct(it => it)
     invariant every other: Int {
-      found.has(other) == (not _rest.has(other) and @is_put_off_by(draft, other))
+      found.has(other)
+        == (@misses(kin, draft, other) or (draft[..done].has(other) and @bars(kin, other)))
     }
 
-    if mark.objects(draft.has(number)) { found.push(number) }
+    if @bars(kin, number) and not found.has(number) { found.push(number) }
   }
 
   found.sorted()
@@ -63,38 +95,49 @@ pub fn switched(draft: [Int], number: Int) -> List<Int> {
 
 pub type Effect = gained | lost | unmoved
 
-// What switching just this paragraph would do to their place among the likely signers.
-pub fn Stance.effect_of_switch(self, draft: [Int], number: Int) -> Effect {
-  claim (result == :gained) == facts.is_gained(self, draft, number)
-  claim (result == :lost) == facts.is_lost(self, draft, number)
+// What switching just this wording would do to their place among the likely signers.
+pub fn Stance.effect_of_switch(self, kin: Kinship, draft: [Int], number: Int) -> Effect {
+  claim (result == :gained) == facts.is_gained(self, kin, draft, number)
+  claim (result == :lost) == facts.is_lost(self, kin, draft, number)
 
-  mark = @marks.get(number) else return :unmoved
-  if mark == :fine { return :unmoved }
-
-  accepts_the_rest = @marks.all((other, it) => other == number or not it.objects(draft.has(other)))
-  if not accepts_the_rest { return :unmoved }
-  if mark.objects(draft.has(number)) { :gained } else { :lost }
+  if not @cares_about(kin, number) { return :unmoved }
+  signs_now = @would_sign(kin, draft)
+  if signs_now == @would_sign(kin, switched(draft, number)) { return :unmoved }
+  if signs_now { :lost } else { :gained }
 }
 
 // The editor is never surprised: whoever a switch is said to gain or lose is exactly who it does.
-pub proof fn forecast_comes_true(stance: Stance, draft: [Int], number: Int) {
-  spec signs_now = stance.would_sign(draft)
-  spec signs_afterward = stance.would_sign(switched(draft, number))
-  claim (stance.effect_of_switch(draft, number) == :gained) == (signs_afterward and not signs_now)
-  claim (stance.effect_of_switch(draft, number) == :lost) == (signs_now and not signs_afterward)
+pub proof fn forecast_comes_true(stance: Stance, kin: Kinship, draft: [Int], number: Int) {
+  spec signs_now = stance.would_sign(kin, draft)
+  spec signs_afterward = stance.would_sign(kin, switched(draft, number))
+  spec effect = stance.effect_of_switch(kin, draft, number)
+  claim (effect == :gained) == (signs_afterward and not signs_now)
+  claim (effect == :lost) == (signs_now and not signs_afterward)
 }
 
-// Nobody is misled about what it would take: switching all of someone's obstacles wins them, and no
-// draft that leaves one of those as it is does.
-pub proof fn obstacles_are_what_it_takes(stance: Stance, draft: [Int], other: [Int]) {
-  spec obstacles = stance.obstacles(draft)
-  claim if every number: Int {
-    obstacles.has(number) == (other.has(number) != draft.has(number))
-  } {
-    stance.would_sign(other)
+// Nobody is misled about what it would take. A draft that wins them has none of the obstacles that
+// this one has, and one of the wordings that are listed for each paragraph that they miss. That's
+// enough, too, if nothing else is switched.
+pub proof fn obstacles_are_what_it_takes(stance: Stance, kin: Kinship, draft: [Int], other: [Int]) {
+  spec obstacles = stance.obstacles(kin, draft)
+  spec clears_them = every number in obstacles {
+    if draft.has(number) {
+      not other.has(number)
+    } else {
+      any choice in obstacles {
+        kin.joins(choice, number) and other.has(choice) and not draft.has(choice)
+      }
+    }
   }
 
-  claim if stance.would_sign(other) {
-    every number in obstacles { other.has(number) != draft.has(number) }
+  // A swap also takes out the wording that it replaces.
+  spec switches_nothing_else = every number: Int {
+    other.has(number) == draft.has(number)
+      or obstacles.has(number)
+      or (draft.has(number)
+        and any choice in obstacles { kin.joins(choice, number) and not draft.has(choice) })
   }
+
+  claim if stance.would_sign(kin, other) { clears_them }
+  claim if clears_them and switches_nothing_else { stance.would_sign(kin, other) }
 }

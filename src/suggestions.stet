@@ -7,6 +7,7 @@ import ./access
 import ./common_ground
 import ./desk
 import ./facts
+import ./kinship { Kinship }
 import ./quotas
 import ./stance { Stance }
 import ./state { State }
@@ -35,7 +36,7 @@ spec fn Advice.admits_doubt(self) -> Bool {
 }
 
 spec fn likely(db: State, id: Str, draft: [Int]) -> Int {
-  facts.how_many(db, id, it => facts.signs(it, draft))
+  facts.how_many(db, id, it => facts.signs(it, facts.kinship(db, id), draft))
 }
 
 spec fn Advice.signers(self, db: State, id: Str) -> Int {
@@ -76,20 +77,20 @@ spec fn lead_to(changes: [Change], draft: [Int], adopted: [Int]) -> Bool {
 }
 
 spec fn Suggestion.describes(self, db: State, id: Str, adopted: [Int]) -> Bool {
-  draft = facts.draft(db, id)
+  (kin, draft) = (facts.kinship(db, id), facts.draft(db, id))
   not adopted.is_empty()
     and @likely == likely(db, id, adopted)
     and facts.are_names_of(
       @gained,
       db,
       id,
-      it => facts.signs(it, adopted) and not facts.signs(it, draft),
+      it => facts.signs(it, kin, adopted) and not facts.signs(it, kin, draft),
     )
     and facts.are_names_of(
       @lost,
       db,
       id,
-      it => facts.signs(it, draft) and not facts.signs(it, adopted),
+      it => facts.signs(it, kin, draft) and not facts.signs(it, kin, adopted),
     )
 }
 
@@ -126,7 +127,8 @@ export query advice(user: User, db: State, id: Text) -> Advice {
   }
 
   // They're only told so if the search gave up.
-  claim if succeeds and every common_ground.find(_, _, _, _) returned found { found.is_complete } {
+  claim if succeeds
+      and every common_ground.find(_, _, _, _, _) returned found { found.is_complete } {
     not result.admits_doubt()
   }
 
@@ -142,22 +144,30 @@ export query advice(user: User, db: State, id: Text) -> Advice {
   draft = access.letter(db, user, id, :oversee).draft
   available = access.paragraph_numbers(db, user, id)
   stances = access.unnamed_stances(db, user, id)
-  finding = common_ground.find(stances, draft, available)
+  kin = db.kinship(id)
+  finding = common_ground.find(stances, kin, draft, available)
   prove every number: Int { available.has(number) == facts.is_on_offer(db, id, number) }
   prove every rival: List<Int> {
-    common_ground.likely(stances, rival) == likely(db, id, rival)
+    common_ground.likely(stances, kin, rival) == likely(db, id, rival)
   }
 
   prove every rival: List<Int> {
-    stances.count(it => it.would_sign(rival)) == likely(db, id, rival)
+    stances.count(it => it.would_sign(kin, rival)) == likely(db, id, rival)
   }
 
-  proof switches_are_the_desks(stances, available, db, id, draft, finding.signers(stances, draft))
+  proof switches_are_the_desks(
+    stances,
+    available,
+    db,
+    id,
+    draft,
+    finding.signers(stances, kin, draft),
+  )
   suggested = finding.better else {
     // If cutting everything would gain someone, the switches say so, and "best" would contradict
     // them.
     is_blank_better =
-      stances.count(it => it.would_sign([])) > stances.count(it => it.would_sign(draft))
+      stances.count(it => it.would_sign(kin, [])) > stances.count(it => it.would_sign(kin, draft))
     if not finding.is_complete { return :cut_short(is_blank_better) }
     return if is_blank_better { :nothing_found } else { :already_best }
   }
@@ -187,25 +197,28 @@ fn suggestion_of(
 
   claim if succeeds and facts.drafts_are_sound(db) { lead_to(result.changes, draft, suggested) }
 
+  kin = db.kinship(id)
   switches = available.filter(number => draft.has(number) != suggested.has(number))
   everyone = desk.by_name(db, user, id)
-  proof movers_are_right(everyone, db, id, suggested, draft)
-  proof movers_are_right(everyone, db, id, draft, suggested)
+  proof movers_are_right(everyone, db, id, kin, suggested, draft)
+  proof movers_are_right(everyone, db, id, kin, draft, suggested)
   Suggestion {
     changes: switches.map(number => Change {
       number,
       topic: access.paragraph(db, user, id, number).topic,
       is_addition: suggested.has(number),
     }),
-    likely: everyone.count(it => it.stance.would_sign(suggested)),
-    gained: signing_only(everyone, suggested, and_not: draft),
-    lost: signing_only(everyone, draft, and_not: suggested),
+    likely: everyone.count(it => it.stance.would_sign(kin, suggested)),
+    gained: signing_only(everyone, kin, suggested, and_not: draft),
+    lost: signing_only(everyone, kin, draft, and_not: suggested),
     may_be_beaten,
   }
 }
 
-fn signing_only(everyone: [desk.Named], draft: [Int], and_not: [Int]) -> List<Text> {
-  signers = everyone.filter(it => it.stance.would_sign(draft) and not it.stance.would_sign(and_not))
+fn signing_only(everyone: [desk.Named], kin: Kinship, draft: [Int], and_not: [Int]) -> List<Text> {
+  signers = everyone.filter(
+    it => it.stance.would_sign(kin, draft) and not it.stance.would_sign(kin, and_not)
+  )
   signers.map(it => it.name)
 }
 
@@ -272,7 +285,7 @@ fn check_no_switch_gains(db: State, user: User, id: Str, draft: [Int]) {
   available = access.paragraph_numbers(db, user, id)
   stances = access.unnamed_stances(db, user, id)
   proof switches_are_the_desks(stances, available, db, id, draft, likely(db, id, draft))
-  if common_ground.after_best_switch(stances, draft, available) is not none {
+  if common_ground.after_best_switch(stances, db.kinship(id), draft, available) is not none {
     fail calls.invalid(
       "That suggestion is out of date, so nothing was switched. Please look again."
     )

@@ -25,28 +25,28 @@ pub proof fn picks_the_same_names(
   )
 }
 
-proof fn signers_are_right(everyone: [Named], db: State, id: Str, draft: [Int]) {
+proof fn signers_are_right(everyone: [Named], db: State, id: Str, kin: Kinship, draft: [Int]) {
   require is_permutation(everyone, facts.named(db, id))
   claim facts.are_names_of(
-    everyone.filter(it => it.stance.would_sign(draft)).map(it => it.name),
+    everyone.filter(it => it.stance.would_sign(kin, draft)).map(it => it.name),
     db,
     id,
-    it => facts.signs(it, draft),
+    it => facts.signs(it, kin, draft),
   )
   claim facts.are_names_of(
-    everyone.filter(it => not it.stance.would_sign(draft)).map(it => it.name),
+    everyone.filter(it => not it.stance.would_sign(kin, draft)).map(it => it.name),
     db,
     id,
-    it => not facts.signs(it, draft),
+    it => not facts.signs(it, kin, draft),
   )
 
-  picks_the_same_names(everyone, db, id, it => it.would_sign(draft), it => facts.signs(it, draft))
+  picks_the_same_names(everyone, db, id, it => it.would_sign(kin, draft), it => facts.signs(it, kin, draft))
   picks_the_same_names(
     everyone,
     db,
     id,
-    it => not it.would_sign(draft),
-    it => not facts.signs(it, draft),
+    it => not it.would_sign(kin, draft),
+    it => not facts.signs(it, kin, draft),
   )
 }
 
@@ -55,25 +55,27 @@ pub proof fn counts_the_same(everyone: [Named], db: State, id: Str, test: fn(Sta
   claim everyone.count(it => test(it.stance)) == facts.how_many(db, id, test)
 }
 
-proof fn yet_to_answer_is_right(everyone: [Named], db: State, id: Str, draft: [Int]) {
+proof fn yet_to_answer_is_right(everyone: [Named], db: State, id: Str, kin: Kinship, draft: [Int]) {
   require is_permutation(everyone, facts.named(db, id))
-  claim yet_to_answer(everyone, draft)
-    == facts.how_many(db, id, it => facts.signs_without_answering(it, draft))
+  claim yet_to_answer(everyone, kin, draft)
+    == facts.how_many(db, id, it => facts.signs_without_answering(it, kin, draft))
 
-  counts_the_same(everyone, db, id, it => facts.signs_without_answering(it, draft))
+  counts_the_same(everyone, db, id, it => facts.signs_without_answering(it, kin, draft))
 }
 
 proof fn switch_is_right(
   everyone: [Named],
   db: State,
   id: Str,
+  kin: Kinship,
   draft: [Int],
   number: Int,
   saved: Paragraph,
 ) {
   require is_permutation(everyone, facts.named(db, id))
+  require identical(kin, facts.kinship(db, id))
   require draft == facts.draft(db, id), identical(db.paragraphs.row((id, number)), some(saved))
-  claim switch_for(everyone, draft, number, saved).is_right(db, id)
+  claim switch_for(everyone, kin, draft, number, saved).is_right(db, id)
 
   counts_the_same(everyone, db, id, it => facts.has_marked(it, number, :essential))
   counts_the_same(everyone, db, id, it => facts.has_marked(it, number, :unacceptable))
@@ -81,14 +83,14 @@ proof fn switch_is_right(
     everyone,
     db,
     id,
-    it => it.effect_of_switch(draft, number) == :gained,
-    it => facts.is_gained(it, draft, number),
+    it => it.effect_of_switch(kin, draft, number) == :gained,
+    it => facts.is_gained(it, kin, draft, number),
   )
   picks_the_same_names(
     everyone,
     db,
     id,
-    it => it.effect_of_switch(draft, number) == :lost,
-    it => facts.is_lost(it, draft, number),
+    it => it.effect_of_switch(kin, draft, number) == :lost,
+    it => facts.is_lost(it, kin, draft, number),
   )
 }

@@ -1,23 +1,30 @@
 // Lemmas that a suggestion's count, names and switches are those of the saved rows.
 part of suggestions
 
-proof fn movers_are_right(everyone: [desk.Named], db: State, id: Str, draft: [Int], other: [Int]) {
-  require is_permutation(everyone, facts.named(db, id))
-  claim everyone.count(it => it.stance.would_sign(draft)) == likely(db, id, draft)
+proof fn movers_are_right(
+  everyone: [desk.Named],
+  db: State,
+  id: Str,
+  kin: Kinship,
+  draft: [Int],
+  other: [Int],
+) {
+  require is_permutation(everyone, facts.named(db, id)), identical(kin, facts.kinship(db, id))
+  claim everyone.count(it => it.stance.would_sign(kin, draft)) == likely(db, id, draft)
   claim facts.are_names_of(
-    signing_only(everyone, draft, other),
+    signing_only(everyone, kin, draft, other),
     db,
     id,
-    it => facts.signs(it, draft) and not facts.signs(it, other),
+    it => facts.signs(it, kin, draft) and not facts.signs(it, kin, other),
   )
 
-  desk.counts_the_same(everyone, db, id, it => facts.signs(it, draft))
+  desk.counts_the_same(everyone, db, id, it => facts.signs(it, kin, draft))
   desk.picks_the_same_names(
     everyone,
     db,
     id,
-    it => it.would_sign(draft) and not it.would_sign(other),
-    it => facts.signs(it, draft) and not facts.signs(it, other),
+    it => it.would_sign(kin, draft) and not it.would_sign(kin, other),
+    it => facts.signs(it, kin, draft) and not facts.signs(it, kin, other),
   )
 }
 
@@ -32,7 +39,7 @@ proof fn switches_are_the_desks(
   require identical(stances, facts.stances(db, id))
   require every number: Int { available.has(number) == facts.is_on_offer(db, id, number) }
   claim if is_possible(db, id, draft) {
-    common_ground.no_switch_beats(stances, draft, available, signers)
+    common_ground.no_switch_beats(stances, facts.kinship(db, id), draft, available, signers)
       == no_switch_beats(db, id, draft, signers)
   }
 }

@@ -117,6 +117,10 @@ pub spec fn has_any_mark(db: State, user: User, id: Str) -> Bool {
   own_stance(db, user, id) is some(mine) and mine.marks.size > 0
 }
 
+pub spec fn awaits_user(db: State, user: User, id: Str, number: Int) -> Bool {
+  own_stance(db, user, id) is some(mine) and awaits(mine, kinship(db, id), number)
+}
+
 pub spec fn is_own_obstacle(db: State, user: User, id: Str, numbers: [Int], number: Int) -> Bool {
   own_stance(db, user, id) is some(mine) and is_put_off(mine, kinship(db, id), numbers, number)
 }

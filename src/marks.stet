@@ -30,8 +30,8 @@ export mutation set(user: User, edit db: State, id: Text, number: Int, mark: Mar
   db.stances.put((id, user.id), Private(user.id, stance))
 }
 
-// Marks the paragraphs that they were shown as fine. Their screen may be out of date, so this
-// leaves alone any that they've answered.
+// Marks the wordings that they were shown as fine. Their screen may be out of date, so this leaves
+// alone any that they've answered, and any that awaits an answer of its own.
 export mutation accept_rest(user: User, edit db: State, id: Text, shown: List<Int>) {
   claim db.stances.differs_only_at((old db).stances, (id, user.id))
   claim succeeds
@@ -40,28 +40,39 @@ export mutation accept_rest(user: User, edit db: State, id: Text, shown: List<In
       and every number in shown { facts.is_proposed(old db, id, number) })
   claim if succeeds {
     every number: Int {
-      facts.own_mark(db, user, id, number)
-        == filled_in(facts.own_mark(old db, user, id, number), shown.has(number))
+      facts.own_mark(db, user, id, number) == filled_in(old db, user, id, number, shown.has(number))
     }
   }
 
   quotas.check_paragraph_count(shown.size)
   var stance = stance_to_change(db, user, id, shown)
   if shown.is_empty() { return }
-  for done, number in shown {
+  kin = db.kinship(id)
+  rest =
+    shown.filter(number => not stance.marks.has(number) and not stance.owes_answer(kin, number))
+  for done, number in rest {
     invariant every other: Int {
       stance.marks.get(other)
-        == filled_in(facts.own_mark(db, user, id, other), shown[..done].has(other))
+        == if rest[..done].has(other) {
+          some(Mark.fine)
+        } else {
+          facts.own_mark(db, user, id, other)
+        }
     }
 
-    if not stance.marks.has(number) { stance.marks[number] = :fine }
+    stance.marks[number] = :fine
   }
 
   db.stances.put((id, user.id), Private(user.id, stance))
 }
 
-spec fn filled_in(mark: Mark?, is_shown: Bool) -> Mark? {
-  if mark is none and is_shown { some(Mark.fine) } else { mark }
+spec fn filled_in(db: State, user: User, id: Str, number: Int, is_shown: Bool) -> Mark? {
+  mark = facts.own_mark(db, user, id, number)
+  if mark is none and is_shown and not facts.awaits_user(db, user, id, number) {
+    some(Mark.fine)
+  } else {
+    mark
+  }
 }
 
 // Removes all of their marks, which takes them out of the count.

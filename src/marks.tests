@@ -70,6 +70,20 @@ test "accepting the rest replaces no mark, and skips what wasn't shown" {
   })
 }
 
+test "accepting the rest skips a wording that awaits an answer, even from an old screen" {
+  play(() => {
+    Street { id, bo, cy, .. } = elm_street.proposed()
+    _ = cy.send(Server.paragraphs.reword(id, humps, "Build one hump."))
+    _ = cy.send(Server.paragraphs.reword(id, parking, "Remove some parking."))
+    shown = bo.send(Server.letters.overview(id)).unanswered
+    mark = each(Mark.essential, Mark.unacceptable)
+    bo.send(Server.marks.set(id, humps, mark))
+    bo.send(Server.marks.set(id, parking, :fine))
+    bo.send(Server.marks.accept_rest(id, shown))
+    expect marks_of(bo, id) == [:fine, :fine, mark, none, :fine, :fine]
+  })
+}
+
 test "a paragraph that hasn't been proposed can't be marked" {
   play(() => {
     street = elm_street.proposed()

@@ -36,8 +36,8 @@ pub spec fn no_switch_beats(
   signers: Int,
 ) -> Bool {
   every number in available {
-    if is_letter(facts.with_switch(draft, number), available) {
-      likely(everyone, kin, facts.with_switch(draft, number)) <= signers
+    if is_letter(facts.with_switch(kin, draft, number), available) {
+      likely(everyone, kin, facts.with_switch(kin, draft, number)) <= signers
     }
   }
 }
@@ -160,13 +160,13 @@ pub fn after_best_switch(
     invariant if best is some(better) { is_better(everyone, kin, better, draft, available) }
     invariant best_gain == likely(everyone, kin, best else draft) - likely(everyone, kin, draft)
     invariant every other in available[..tried] {
-      if is_letter(facts.with_switch(draft, other), available) {
-        likely(everyone, kin, facts.with_switch(draft, other))
+      if is_letter(facts.with_switch(kin, draft, other), available) {
+        likely(everyone, kin, facts.with_switch(kin, draft, other))
           <= likely(everyone, kin, draft) + best_gain
       }
     }
 
-    nearby = switched(draft, number)
+    nearby = switched(kin, draft, number)
     if nearby.is_empty() or not nearby.all(it => available.has(it)) { continue }
     gain = net_gain(everyone, kin, draft, number)
     if gain > best_gain {
@@ -181,7 +181,7 @@ pub fn after_best_switch(
 // This is quicker than a recount, since most neighbors don't feel strongly about most paragraphs.
 fn net_gain(everyone: [Stance], kin: Kinship, draft: [Int], number: Int) -> Int {
   claim result
-    == likely(everyone, kin, facts.with_switch(draft, number)) - likely(everyone, kin, draft)
+    == likely(everyone, kin, facts.with_switch(kin, draft, number)) - likely(everyone, kin, draft)
 
   effects = everyone.map(it => it.effect_of_switch(kin, draft, number))
   effects.count(it => it == :gained) - effects.count(it => it == :lost)

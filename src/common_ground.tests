@@ -90,7 +90,7 @@ test "in a town of 500 with 60 paragraphs, it does at least as well as any one s
   suggested = find(everyone, no_kin, draft, available).better else panic("it found nothing")
   likely = everyone.count(it => it.would_sign(no_kin, suggested))
   for number in available {
-    nearby = stance.switched(draft, number)
+    nearby = stance.switched(no_kin, draft, number)
     expect likely >= everyone.count(it => it.would_sign(no_kin, nearby))
   }
 }

@@ -13,8 +13,11 @@ import ./kinship { Kinship }
 import ./stance { Effect, Stance }
 import ./state { Paragraph, State }
 
+// There's one for each wording. Those of one `paragraph` share that number, and `awaited` names
+// those whose answer this one awaits.
 pub data Switch {
   key number: Int,
+  paragraph: Int,
   topic: Text,
   wording: Text,
   is_in_draft: Bool,
@@ -22,12 +25,14 @@ pub data Switch {
   unacceptable_to: Int,
   gained: List<Text>,
   lost: List<Text>,
+  awaited: List<Text>,
 }
 
 spec fn Switch.is_right(self, db: State, id: Str) -> Bool {
   (kin, draft) = (facts.kinship(db, id), facts.draft(db, id))
   saved = db.paragraphs.row((id, @number)) else return false
-  @topic == saved.topic
+  @paragraph == facts.paragraph(kin, @number)
+    and @topic == saved.topic
     and @wording == saved.wording
     and @is_in_draft == draft.has(@number)
     and @essential_to == facts.how_many(db, id, it => facts.has_marked(it, @number, :essential))
@@ -35,6 +40,7 @@ spec fn Switch.is_right(self, db: State, id: Str) -> Bool {
       == facts.how_many(db, id, it => facts.has_marked(it, @number, :unacceptable))
     and facts.are_names_of(@gained, db, id, it => facts.is_gained(it, kin, draft, @number))
     and facts.are_names_of(@lost, db, id, it => facts.is_lost(it, kin, draft, @number))
+    and facts.are_names_of(@awaited, db, id, it => facts.awaits(it, kin, @number))
 }
 
 // `yet_to_answer` is how many of the `signers` have no mark on some paragraph in the draft.
@@ -53,7 +59,12 @@ export query forecast(user: User, db: State, id: Text) -> Forecast {
   claim succeeds == (facts.is_up(db, id) and facts.is_editor(db, user, id))
   claim if succeeds {
     facts.are_names_of(result.signers, db, id, it => facts.signs(it, saved_kin, saved_draft))
-      and facts.are_names_of(result.holdouts, db, id, it => not facts.signs(it, saved_kin, saved_draft))
+      and facts.are_names_of(
+        result.holdouts,
+        db,
+        id,
+        it => not facts.signs(it, saved_kin, saved_draft),
+      )
   }
 
   claim if succeeds {
@@ -61,7 +72,7 @@ export query forecast(user: User, db: State, id: Text) -> Forecast {
       == facts.how_many(db, id, it => facts.signs_without_answering(it, saved_kin, saved_draft))
   }
 
-  // There's a switch for each paragraph on offer, in the editor's order.
+  // There's a switch for each wording on offer, in the editor's order.
   claim if succeeds {
     every number: Int {
       result.switches.map(it => it.number).has(number) == facts.is_on_offer(db, id, number)
@@ -104,9 +115,16 @@ fn yet_to_answer(everyone: [Named], kin: Kinship, draft: [Int]) -> Int {
   everyone.count(it => it.stance.would_sign(kin, draft) and not it.stance.has_answered(draft))
 }
 
-fn switch_for(everyone: [Named], kin: Kinship, draft: [Int], number: Int, paragraph: Paragraph) -> Switch {
+fn switch_for(
+  everyone: [Named],
+  kin: Kinship,
+  draft: [Int],
+  number: Int,
+  paragraph: Paragraph,
+) -> Switch {
   Switch {
     number,
+    paragraph: kin.paragraph(number),
     topic: paragraph.topic,
     wording: paragraph.wording,
     is_in_draft: draft.has(number),
@@ -114,6 +132,7 @@ fn switch_for(everyone: [Named], kin: Kinship, draft: [Int], number: Int, paragr
     unacceptable_to: everyone.count(it => it.stance.marks.get(number) == some(:unacceptable)),
     gained: moved_by(everyone, kin, draft, number, :gained),
     lost: moved_by(everyone, kin, draft, number, :lost),
+    awaited: everyone.filter(it => it.stance.owes_answer(kin, number)).map(it => it.name),
   }
 }
 
@@ -130,13 +149,22 @@ pub fn by_name(db: State, user: User, id: Str) -> List<Named> {
   everyone
 }
 
-fn moved_by(everyone: [Named], kin: Kinship, draft: [Int], number: Int, effect: Effect) -> List<Text> {
+fn moved_by(
+  everyone: [Named],
+  kin: Kinship,
+  draft: [Int],
+  number: Int,
+  effect: Effect,
+) -> List<Text> {
   everyone.filter(it => it.stance.effect_of_switch(kin, draft, number) == effect).map(it => it.name)
 }
 
 // This takes the switch's new position, so a screen that's out of date can't flip it back.
 export mutation switch(user: User, edit db: State, id: Text, number: Int, is_in_draft: Bool) {
-  // As the forecast supposes, no other paragraph goes in or out, and nobody's marks change.
+  spec was = facts.draft(old db, id)
+
+  // As the forecast supposes, nothing else goes in or out but a wording that this one replaces, and
+  // nobody's marks change.
   claim succeeds
     == (facts.is_open(old db, id)
       and facts.is_editor(old db, user, id)
@@ -149,23 +177,34 @@ export mutation switch(user: User, edit db: State, id: Text, number: Int, is_in_
   claim if succeeds {
     every other: Int {
       facts.draft(db, id).has(other)
-        == if other == number { is_in_draft } else { facts.draft(old db, id).has(other) }
+        == if was.has(number) == is_in_draft {
+          was.has(other)
+        } else {
+          facts.with_switch(facts.kinship(old db, id), was, number).has(other)
+        }
     }
   }
 
   claim db.differs_only_in_letters(old db)
 
   var letter = access.letter(db, user, id, :shape)
-  set_switch(edit letter.draft, number, access.paragraph(db, user, id, number), is_in_draft)
+  paragraph = access.paragraph(db, user, id, number)
+  set_switch(edit letter.draft, db.kinship(id), number, paragraph, is_in_draft)
   db.letters.put(id, letter)
 }
 
-pub fn set_switch(edit draft: List<Int>, number: Int, paragraph: Paragraph, is_in_draft: Bool) {
+pub fn set_switch(
+  edit draft: List<Int>,
+  kin: Kinship,
+  number: Int,
+  paragraph: Paragraph,
+  is_in_draft: Bool,
+) {
   if is_in_draft and paragraph.set_aside_by is not none {
     fail calls.invalid("That paragraph has been set aside, so it can't go in the letter.")
   }
 
-  if draft.has(number) != is_in_draft { draft = stance.switched(draft, number) }
+  if draft.has(number) != is_in_draft { draft = stance.switched(kin, draft, number) }
 }
 
 // Puts a paragraph just before another, or else last. Each is given by any of its wordings.

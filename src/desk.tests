@@ -105,6 +105,58 @@ test "a paragraph's wordings share one place, and move together" {
   })
 }
 
+test "each swap, addition and cut of a wording gains and loses just who it said it would" {
+  play(() => {
+    Street { id, ann, bo, cy, di } = elm_street.reworded()
+    _ = di.send(Server.paragraphs.reword(id, 4, "Build one hump."))
+    bo.send(Server.marks.set(id, 4, :essential))
+    cy.send(Server.marks.set(id, 4, :fine))
+    di.send(Server.marks.set(id, 5, :fine))
+    expect ann.send(Server.desk.forecast(id)).switches.map(it => it.awaited)
+      == [[], [], ["Di"], ["Bo", "Cy"], []]
+
+    // These go from each wording, and from none, to each of the others.
+    for number in [4, 2, 5, 4, 5, 2, 2, 4, 4, 5, 5, 2] {
+      before = ann.send(Server.desk.forecast(id))
+      foreseen = before.switches.first_where(it => it.number == number) else panic("it has no row")
+      ann.send(Server.desk.switch(id, number, not foreseen.is_in_draft))
+      expect draft_of(ann, id) == if foreseen.is_in_draft { [1, 3] } else { [1, number, 3] }
+      staying = before.signers.filter(name => not foreseen.lost.has(name))
+      expect staying.size == before.signers.size - foreseen.lost.size
+      expect ann.send(Server.desk.forecast(id)).signers == (staying + foreseen.gained).sorted()
+    }
+  })
+}
+
+test "wordings that are proposed and switched in at the same moment leave one in the draft" {
+  play(() => {
+    simulate(only: [], () => {
+      Street { id, ann, bo, cy, di } = elm_street.reworded()
+      authors = [bo, cy, di]
+      _ = tasks.map_index(3, i => {
+        number = authors[i].send(Server.paragraphs.reword(id, 4, "Build {i} humps."))
+        ann.send(Server.desk.switch(id, number, true))
+      })
+
+      expect order_of(ann, id) == [1, 2, 4, 5, 6, 7, 3]
+      expect draft_of(ann, id) is [1, 5..=7, 3]
+    })
+  })
+}
+
+test "an old screen that cuts a wording which has been swapped out changes nothing" {
+  play(() => {
+    Street { id, ann, .. } = elm_street.reworded()
+    ann.send(Server.desk.switch(id, 4, true))
+    ann.send(Server.desk.switch(id, 2, false))
+    expect draft_of(ann, id) == [1, 4, 3]
+  })
+}
+
+pub fn draft_of(editor: TestClient, id: Str) -> List<Int> {
+  editor.send(Server.desk.forecast(id)).switches.filter(it => it.is_in_draft).map(it => it.number)
+}
+
 fn order_of(editor: TestClient, id: Str) -> List<Int> {
   editor.send(Server.desk.forecast(id)).switches.map(it => it.number)
 }

@@ -60,6 +60,24 @@ pub fn drafted() -> Street {
   street
 }
 
+// Ann's draft is ¶1 to ¶3, and ¶2 has a typo. Bo and Cy insist on it, and Di rejects it.
+pub fn with_typo() -> Street {
+  Street { id, ann, bo, cy, di } = with_topics(["Opening"])
+  _ = ann.send(Server.paragraphs.propose(id, "Humps", "Build sped humps."))
+  _ = ann.send(Server.paragraphs.propose(id, "Parking", "Remove the parking."))
+  for number in 1..=3 { ann.send(Server.desk.switch(id, number, true)) }
+  for who in [copy bo, copy cy] { who.send(Server.marks.set(id, 2, :essential)) }
+  di.send(Server.marks.set(id, 2, :unacceptable))
+  Street { id, ann, bo, cy, di }
+}
+
+// The same, once Cy has proposed ¶4 as another wording of ¶2.
+pub fn reworded() -> Street {
+  street = with_typo()
+  _ = street.cy.send(Server.paragraphs.reword(street.id, 2, "Build speed humps."))
+  street
+}
+
 // Has Ann freeze the draft as it is, and returns the version's number.
 pub fn Street.freeze(self) -> ignorable Int {
   preview = @ann.send(Server.freezing.preview(@id))

@@ -43,6 +43,12 @@ pub spec fn paragraph(kin: Kinship, number: Int) -> Int { kin.firsts.get(number)
 
 pub spec fn are_kin(kin: Kinship, a: Int, b: Int) -> Bool { paragraph(kin, a) == paragraph(kin, b) }
 
+pub spec fn has_one_wording_each(kin: Kinship, numbers: [Int]) -> Bool {
+  every a in numbers {
+    every b in numbers { a == b or not are_kin(kin, a, b) }
+  }
+}
+
 pub spec fn is_proposed(db: State, id: Str, number: Int) -> Bool {
   db.paragraphs.row((id, number)) is not none
 }
@@ -56,11 +62,13 @@ pub spec fn says(db: State, id: Str, number: Int, wording: Str) -> Bool {
     and unicode.trim(paragraph.wording) == unicode.trim(wording)
 }
 
-// No draft has a paragraph that's missing or set aside. `State.invariants` keeps this true.
+// No draft has a wording that's missing or set aside, or two of one paragraph. `State.invariants`
+// keeps this true.
 pub spec fn drafts_are_sound(db: State) -> Bool {
   every id: Text {
     if db.letters.row(id) is some(letter) {
-      every number in letter.draft { is_on_offer(db, id, number) }
+      has_one_wording_each(kinship(db, id), letter.draft)
+        and every number in letter.draft { is_on_offer(db, id, number) }
     }
   }
 }
@@ -192,16 +200,24 @@ pub spec fn signs_without_answering(stance: Stance, kin: Kinship, numbers: [Int]
   signs(stance, kin, numbers) and any number in numbers { stance.marks.get(number) is none }
 }
 
-pub spec fn with_switch(numbers: [Int], number: Int) -> [Int] {
-  if numbers.has(number) { numbers.filter(other => other != number) } else { numbers + [number] }
+pub spec fn with_switch(kin: Kinship, numbers: [Int], number: Int) -> [Int] {
+  claim result.has(number) != numbers.has(number)
+  claim every other: Int {
+    other == number
+      or result.has(other)
+        == (numbers.has(other) and (numbers.has(number) or not are_kin(kin, other, number)))
+  }
+
+  if numbers.has(number) { return numbers.filter(other => other != number) }
+  numbers.filter(other => not are_kin(kin, other, number)) + [number]
 }
 
 pub spec fn is_gained(stance: Stance, kin: Kinship, numbers: [Int], number: Int) -> Bool {
-  signs(stance, kin, with_switch(numbers, number)) and not signs(stance, kin, numbers)
+  signs(stance, kin, with_switch(kin, numbers, number)) and not signs(stance, kin, numbers)
 }
 
 pub spec fn is_lost(stance: Stance, kin: Kinship, numbers: [Int], number: Int) -> Bool {
-  signs(stance, kin, numbers) and not signs(stance, kin, with_switch(numbers, number))
+  signs(stance, kin, numbers) and not signs(stance, kin, with_switch(kin, numbers, number))
 }
 
 // ## Versions and signatures
@@ -223,6 +239,7 @@ pub spec fn is_the_draft(version: Version, db: State, id: Str) -> Bool {
   has_words_of(version.contents, db, id, version.draft)
     and is_in_order(db, id, version.draft)
     and not version.draft.is_empty()
+    and has_one_wording_each(kinship(db, id), version.draft)
     and every number: Int { version.draft.has(number) == draft(db, id).has(number) }
 }
 

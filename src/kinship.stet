@@ -1,5 +1,6 @@
 // Which of a letter's wordings are one paragraph. Each wording has its own number, and a paragraph
 // goes by the number of its first.
+import ./facts
 
 // By wording. A paragraph that has just one wording isn't listed.
 pub data Kinship { firsts: Map<Int, Int> = Map() } where firsts.all((_, first) => firsts.has(first))
@@ -8,6 +9,12 @@ pub fn Kinship.paragraph(self, number: Int) -> Int { @firsts.get(number) else nu
 
 // Whether they're wordings of one paragraph.
 pub fn Kinship.joins(self, a: Int, b: Int) -> Bool { @paragraph(a) == @paragraph(b) }
+
+pub fn Kinship.has_one_wording_each(self, draft: [Int]) -> Bool {
+  claim result == facts.has_one_wording_each(self, draft)
+
+  draft.all(a => not @firsts.has(a) or draft.all(b => a == b or not @joins(a, b)))
+}
 
 // The paragraphs that these are wordings of, in the order that they first appear.
 pub fn Kinship.paragraphs(self, numbers: [Int]) -> List<Int> {

@@ -85,12 +85,13 @@ pub fn Stance.obstacles(self, kin: Kinship, draft: [Int]) -> List<Int> {
   found.sorted()
 }
 
-// The draft with one paragraph cut, if it was in, and otherwise added.
-pub fn switched(draft: [Int], number: Int) -> List<Int> {
-  claim result.has(number) != draft.has(number)
-  claim every other: Int { other == number or result.has(other) == draft.has(other) }
+// The draft with one wording cut, if it was in, and otherwise added in place of any other wording of
+// its paragraph.
+pub fn switched(kin: Kinship, draft: [Int], number: Int) -> List<Int> {
+  claim result == facts.with_switch(kin, draft, number)
 
-  if draft.has(number) { draft.filter(other => other != number) } else { draft + [number] }
+  if draft.has(number) { return draft.filter(other => other != number) }
+  draft.filter(other => not kin.joins(other, number)) + [number]
 }
 
 pub type Effect = gained | lost | unmoved
@@ -102,14 +103,14 @@ pub fn Stance.effect_of_switch(self, kin: Kinship, draft: [Int], number: Int) ->
 
   if not @cares_about(kin, number) { return :unmoved }
   signs_now = @would_sign(kin, draft)
-  if signs_now == @would_sign(kin, switched(draft, number)) { return :unmoved }
+  if signs_now == @would_sign(kin, switched(kin, draft, number)) { return :unmoved }
   if signs_now { :lost } else { :gained }
 }
 
 // The editor is never surprised: whoever a switch is said to gain or lose is exactly who it does.
 pub proof fn forecast_comes_true(stance: Stance, kin: Kinship, draft: [Int], number: Int) {
   spec signs_now = stance.would_sign(kin, draft)
-  spec signs_afterward = stance.would_sign(kin, switched(draft, number))
+  spec signs_afterward = stance.would_sign(kin, switched(kin, draft, number))
   spec effect = stance.effect_of_switch(kin, draft, number)
   claim (effect == :gained) == (signs_afterward and not signs_now)
   claim (effect == :lost) == (signs_now and not signs_afterward)

@@ -258,6 +258,12 @@ pub State is saved_state.Stored {
     )
     proved require kept_drafts
 
+    kept_one_each = checks.keeps_rule(
+      "a draft has at most one wording of a paragraph",
+      rules.drafts_have_one_wording_each(before, after),
+    )
+    proved require kept_one_each
+
     // This is a step toward the line after it.
     proved require every id: Text {
       every number in facts.draft(after, id) {

@@ -186,6 +186,18 @@ test "a draft never has a paragraph that's missing or set aside" {
   expect not is_allowed_from(with_draft, "ann", :member, db => db.paragraphs.put(("elm", 1), aside))
 }
 
+test "a draft never has two wordings of one paragraph" {
+  var before = sample_state()
+  before.paragraphs.put(("elm", 2), paragraph_by("bo", "Hurry."))
+  are_kin = each(false, true)
+  if are_kin { before.kinships.put("elm", kinship_of([[1, 2]])) }
+  (one, both) =
+    (Letter { ..letter_by("ann"), draft: [2] }, Letter { ..letter_by("ann"), draft: [1, 2] })
+  expect is_allowed_from(before, "ann", :member, db => db.letters.put("elm", one))
+  before.letters.put("elm", one)
+  expect is_allowed_from(before, "ann", :member, db => db.letters.put("elm", both)) != are_kin
+}
+
 test "nobody adds letters, paragraphs or versions past their quota" {
   extra = each(0, 1)
   expect is_allowed("bo", db => {

@@ -54,8 +54,9 @@ spec fn is_possible(db: State, id: Str, draft: [Int]) -> Bool {
 // No switch that leaves a paragraph in the draft gives it more than this many likely signers.
 spec fn no_switch_beats(db: State, id: Str, draft: [Int], signers: Int) -> Bool {
   every number: Int {
-    if facts.is_on_offer(db, id, number) and not facts.with_switch(draft, number).is_empty() {
-      likely(db, id, facts.with_switch(draft, number)) <= signers
+    if facts.is_on_offer(db, id, number)
+        and not facts.with_switch(facts.kinship(db, id), draft, number).is_empty() {
+      likely(db, id, facts.with_switch(facts.kinship(db, id), draft, number)) <= signers
     }
   }
 }
@@ -249,6 +250,7 @@ export mutation adopt(user: User, edit db: State, id: Text, changes: List<Change
 
   var letter = access.letter(db, user, id, :shape)
   quotas.check_paragraph_count(changes.size)
+  kin = db.kinship(id)
   for done, change in changes {
     invariant if are_current(changes, db, id) {
       lead_to(changes[..done], facts.draft(db, id), letter.draft)
@@ -259,7 +261,7 @@ export mutation adopt(user: User, edit db: State, id: Text, changes: List<Change
     }
 
     paragraph = access.paragraph(db, user, id, change.number)
-    desk.set_switch(edit letter.draft, change.number, paragraph, change.is_addition)
+    desk.set_switch(edit letter.draft, kin, change.number, paragraph, change.is_addition)
   }
 
   prove every adopted: List<Int> {

@@ -40,7 +40,13 @@ proof fn signers_are_right(everyone: [Named], db: State, id: Str, kin: Kinship, 
     it => not facts.signs(it, kin, draft),
   )
 
-  picks_the_same_names(everyone, db, id, it => it.would_sign(kin, draft), it => facts.signs(it, kin, draft))
+  picks_the_same_names(
+    everyone,
+    db,
+    id,
+    it => it.would_sign(kin, draft),
+    it => facts.signs(it, kin, draft),
+  )
   picks_the_same_names(
     everyone,
     db,
@@ -92,5 +98,12 @@ proof fn switch_is_right(
     id,
     it => it.effect_of_switch(kin, draft, number) == :lost,
     it => facts.is_lost(it, kin, draft, number),
+  )
+  picks_the_same_names(
+    everyone,
+    db,
+    id,
+    it => it.owes_answer(kin, number),
+    it => facts.awaits(it, kin, number),
   )
 }

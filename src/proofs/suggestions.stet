@@ -57,14 +57,17 @@ proof fn switches_ignore_order(db: State, id: Str, draft: [Int], other: [Int]) {
   if not have_same_paragraphs(draft, other) { return }
   prove likely(db, id, draft) == likely(db, id, other)
   prove every number: Int {
-    likely(db, id, facts.with_switch(draft, number))
-        == likely(db, id, facts.with_switch(other, number))
-      and (facts.with_switch(other, number).is_empty()
-        or not facts.with_switch(draft, number).is_empty())
+    likely(db, id, facts.with_switch(facts.kinship(db, id), draft, number))
+        == likely(db, id, facts.with_switch(facts.kinship(db, id), other, number))
+      and (facts.with_switch(facts.kinship(db, id), other, number).is_empty()
+        or not facts.with_switch(facts.kinship(db, id), draft, number).is_empty())
   } by {
-    prove have_same_paragraphs(facts.with_switch(draft, number), facts.with_switch(other, number))
-    prove if facts.with_switch(other, number).first() is some(first) {
-      facts.with_switch(draft, number).has(first)
+    prove have_same_paragraphs(
+      facts.with_switch(facts.kinship(db, id), draft, number),
+      facts.with_switch(facts.kinship(db, id), other, number),
+    )
+    prove if facts.with_switch(facts.kinship(db, id), other, number).first() is some(first) {
+      facts.with_switch(facts.kinship(db, id), draft, number).has(first)
     }
   }
 }

@@ -1,16 +1,17 @@
 // Looks for the draft that the most neighbors would sign. One switch at a time can miss it, since
 // someone may need two paragraphs changed before they'd sign at all.
 //
-// A group can share a draft unless one of them insists on a paragraph that another rejects. So the
-// search tries each side of each such dispute, and keeps the largest group that's left.
+// A group can share a draft if each paragraph has a choice that they all accept, which is one of
+// its wordings or none. So wherever they have no such choice, the search tries each in turn, and
+// keeps the largest group that's left.
 //
-// A blank page offends nobody, but it isn't a letter. So a group also needs a paragraph that none
-// of them rejects.
+// A blank page offends nobody, but it isn't a letter. So a group also needs a wording that none of
+// them bars.
 part proofs/common_ground
 
 import ./facts
 import ./kinship { Kinship }
-import ./stance { Mark, Stance, switched }
+import ./stance { Stance, switched }
 
 // `better` is a draft with more likely signers. If the search isn't complete, it ran out of effort.
 pub data Finding { better: List<Int>?, is_complete: Bool }
@@ -23,8 +24,10 @@ pub spec fn likely(everyone: [Stance], kin: Kinship, draft: [Int]) -> Int {
   everyone.count(it => facts.signs(it, kin, draft))
 }
 
-pub spec fn is_letter(draft: [Int], available: [Int]) -> Bool {
-  not draft.is_empty() and every number in draft { available.has(number) }
+pub spec fn is_letter(kin: Kinship, draft: [Int], available: [Int]) -> Bool {
+  not draft.is_empty()
+    and facts.has_one_wording_each(kin, draft)
+    and every number in draft { available.has(number) }
 }
 
 // No letter that's one switch away from the draft has more than this many likely signers.
@@ -36,7 +39,7 @@ pub spec fn no_switch_beats(
   signers: Int,
 ) -> Bool {
   every number in available {
-    if is_letter(facts.with_switch(kin, draft, number), available) {
+    if is_letter(kin, facts.with_switch(kin, draft, number), available) {
       likely(everyone, kin, facts.with_switch(kin, draft, number)) <= signers
     }
   }
@@ -49,14 +52,14 @@ pub spec fn is_better(
   draft: [Int],
   available: [Int],
 ) -> Bool {
-  is_letter(better, available) and likely(everyone, kin, better) > likely(everyone, kin, draft)
+  is_letter(kin, better, available) and likely(everyone, kin, better) > likely(everyone, kin, draft)
 }
 
 pub spec fn Finding.signers(self, everyone: [Stance], kin: Kinship, draft: [Int]) -> Int {
   if @better is some(better) { likely(everyone, kin, better) } else { likely(everyone, kin, draft) }
 }
 
-// Only the paragraphs that are `available` may be in a draft.
+// Only the wordings that are `available` may be in a draft.
 pub fn find(
   everyone: [Stance],
   kin: Kinship,
@@ -66,7 +69,7 @@ pub fn find(
 ) -> Finding {
   claim if result.better is some(better) { is_better(everyone, kin, better, draft, available) }
   claim every rival: List<Int> {
-    if result.is_complete and is_letter(rival, available) {
+    if result.is_complete and is_letter(kin, rival, available) {
       likely(everyone, kin, rival) <= result.signers(everyone, kin, draft)
     }
   }
@@ -80,17 +83,18 @@ pub fn find(
   var search = Search {
     everyone,
     kin,
-    draft,
+    available,
     anchors: available.sorted_by(number => not draft.has(number)),
     to_beat: signer_count(everyone, kin, draft),
     effort_left: effort,
   }
 
+  questions = questions_of(everyone, kin, draft, available)
   positions = List.filled_by(everyone.size, i => i)
-  winnable = positions.filter(i => can_be_won(everyone[i], available))
-  proof only_the_winnable_matter(everyone, kin, available, search.anchors, positions, winnable)
-  search.settle(winnable, available)
-  found = search.best.map(best => draft_for(best, everyone, kin, draft, available))
+  winnable = positions.filter(i => can_be_won(everyone[i], kin, available))
+  proof only_the_winnable_matter(everyone, kin, available, positions, winnable)
+  search.settle(winnable, questions)
+  found = search.best.map(best => draft_for(best, questions, everyone, kin, available))
   Finding {
     better: improved(found else draft, everyone, kin, draft, available),
     is_complete: search.effort_left >= 0,
@@ -160,7 +164,7 @@ pub fn after_best_switch(
     invariant if best is some(better) { is_better(everyone, kin, better, draft, available) }
     invariant best_gain == likely(everyone, kin, best else draft) - likely(everyone, kin, draft)
     invariant every other in available[..tried] {
-      if is_letter(facts.with_switch(kin, draft, other), available) {
+      if is_letter(kin, facts.with_switch(kin, draft, other), available) {
         likely(everyone, kin, facts.with_switch(kin, draft, other))
           <= likely(everyone, kin, draft) + best_gain
       }
@@ -169,7 +173,7 @@ pub fn after_best_switch(
     nearby = switched(kin, draft, number)
     if nearby.is_empty() or not nearby.all(it => available.has(it)) { continue }
     gain = net_gain(everyone, kin, draft, number)
-    if gain > best_gain {
+    if gain > best_gain and kin.has_one_wording_each(nearby) {
       best_gain = gain
       best = nearby
     }
@@ -193,39 +197,88 @@ fn signer_count(everyone: [Stance], kin: Kinship, draft: [Int]) -> Int {
   everyone.count(it => it.would_sign(kin, draft))
 }
 
-// Makes only the switches that the group needs.
-fn draft_for(
-  agreement: Agreement,
+// ## The search
+
+// A group is a list of positions in `everyone`, and `suits` has a place for each of those.
+data Choice { wording: Int?, suits: List<Bool> }
+
+// What to do about one paragraph. The editor's own choice comes first, so that it wins a tie, and a
+// swap comes before a cut.
+data Question { paragraph: Int, choices: List<Choice> }
+
+fn questions_of(
   everyone: [Stance],
   kin: Kinship,
   draft: [Int],
   available: [Int],
+) -> List<Question> {
+  claim are_all_questions(result, everyone, kin, available)
+
+  kin.paragraphs(available)
+    .map(paragraph => question_of(everyone, kin, draft, available, paragraph))
+}
+
+fn question_of(
+  everyone: [Stance],
+  kin: Kinship,
+  draft: [Int],
+  available: [Int],
+  paragraph: Int,
+) -> Question {
+  claim result.paragraph == paragraph and result.is_right(everyone, kin, available)
+
+  wordings = available.filter(number => kin.paragraph(number) == paragraph)
+  drafted = wordings.first_where(number => draft.has(number))
+  var options = wordings.map(number => some(number))
+  options.push(none)
+  choices = options.sorted_by(wording => wording != drafted).map(wording => Choice {
+    wording,
+    suits: everyone.map(it => it.accepts(kin, paragraph, wording)),
+  })
+
+  Question { paragraph, choices }
+}
+
+fn Question.common_choice(self, group: [Int]) -> read Choice? {
+  @choices.first_where(choice => group.all(i => choice.suits[i]))
+}
+
+fn can_be_won(stance: Stance, kin: Kinship, available: [Int]) -> Bool {
+  claim result == is_winnable(stance, kin, available)
+
+  stance.marks.all(
+    (number, mark) => mark != :essential or available.any(it => kin.joins(it, number))
+  )
+}
+
+// Its anchor is a wording that none of the group bars.
+data Agreement { group: List<Int>, anchor: Int }
+
+// Makes only the switches that the group needs.
+fn draft_for(
+  agreement: Agreement,
+  questions: [Question],
+  everyone: [Stance],
+  kin: Kinship,
+  available: [Int],
 ) -> List<Int> {
   proved require agreement.holds(everyone, kin, available)
-  claim is_letter(result, available) and likely(everyone, kin, result) >= agreement.group.size
+  proved require are_all_questions(questions, everyone, kin, available)
+  claim is_letter(kin, result, available) and likely(everyone, kin, result) >= agreement.group.size
 
-  obstacles = agreement.group.flat_map(i => everyone[i].obstacles(kin, draft))
-  nearest = available.filter(number => draft.has(number) != obstacles.has(number))
-  proof nearest_suits_them_all(agreement, everyone, kin, draft, available, obstacles, nearest)
+  nearest = questions.filter_map(it => it.common_choice(agreement.group)?.wording)
+  proof nearest_suits_them_all(agreement, questions, everyone, kin, available, nearest)
   letter = if nearest.is_empty() { [agreement.anchor] } else { nearest }
   prove every i in agreement.group { facts.signs(at(everyone, i), kin, letter) }
   prove likely_in(everyone, kin, agreement.group, letter) == agreement.group.size
   letter
 }
 
-fn can_be_won(stance: Stance, available: [Int]) -> Bool {
-  stance.marks.all((number, mark) => mark != :essential or available.has(number))
-}
-
-// A group is a list of positions in `everyone`. Its anchor is a paragraph that none of them
-// rejects.
-data Agreement { group: List<Int>, anchor: Int }
-
 type Search {
   everyone: [Stance],
   kin: Kinship,
-  draft: [Int],
-  anchors: List<Int>,  // The draft's own paragraphs come first, so that they win a tie.
+  available: [Int],
+  anchors: List<Int>,  // The draft's own wordings come first, so that they win a tie.
   best: Agreement? = none,
   to_beat: Int,
   effort_left: Int,
@@ -233,35 +286,41 @@ type Search {
 
 // `group` has no disputes left, except perhaps over the `undecided` paragraphs.
 // allow(deep-input): it goes one level down for each paragraph, and a letter has at most 60.
-fn Search.settle(edit self, group: [Int], undecided: [Int]) {
-  proved require is_group(@everyone, @kin, @anchors, group) and agree(@everyone, group, undecided)
+fn Search.settle(edit self, group: [Int], undecided: [Question]) {
+  proved require @is_ready() and is_group(@everyone, @kin, @available, group)
+  proved require every it in undecided { it.is_right(@everyone, @kin, @available) }
+  proved require agree(@everyone, @kin, @available, group, undecided)
   claim terminates
   claim @follows(old self)
-  claim @effort_left < 0 or has_at_most(@everyone, @kin, @anchors, group, @to_beat)
+  claim @effort_left < 0 or has_at_most(@everyone, @kin, @available, group, @to_beat)
 
   if group.size <= @to_beat or @effort_left < 0 { return }
-  number = undecided.first() else return @anchor(group)
+  question = undecided.first() else return @anchor(group)
 
-  @effort_left -= group.size
-  if_in = @without(group, number, :unacceptable)
-  if_out = @without(group, number, :essential)
-  proof a_dispute_has_two_sides(@everyone, @kin, @anchors, group, undecided, if_in, if_out)
-  if if_in.size == group.size or if_out.size == group.size { return @settle(group, undecided[1..]) }
+  @effort_left -= group.size * (question.choices.size - 1)
+  if question.common_choice(group) is not none { return @settle(group, undecided[1..]) }
+  for tried, choice in question.choices {
+    invariant @follows(old self)
+    invariant @effort_left < 0 or every earlier in question.choices[..tried] {
+      has_at_most(@everyone, @kin, @available, backers(group, earlier), @to_beat)
+    }
 
-  // The editor's own choice is tried first, so that it wins a tie.
-  (first, second) = if @draft.has(number) { (if_in, if_out) } else { (if_out, if_in) }
-  @settle(first, undecided[1..])
-  @settle(second, undecided[1..])
+    proof backers_agree(@everyone, @kin, @available, group, undecided, choice)
+    @settle(group.filter(i => choice.suits[i]), undecided[1..])
+  }
+
+  proof every_letter_makes_a_choice(@everyone, @kin, @available, group, question, @to_beat)
 }
 
-// Keeps the largest part of a settled group that can agree on a paragraph, if that's the best so
-// far.
+// Keeps the largest part of a settled group that can agree on a wording, if that's the best so far.
 fn Search.anchor(edit self, group: [Int]) {
-  proved require is_group(@everyone, @kin, @anchors, group) and agree(@everyone, group, [])
+  proved require @is_ready() and is_group(@everyone, @kin, @available, group)
+  proved require agree(@everyone, @kin, @available, group, [])
   claim @follows(old self)
-  claim has_at_most(@everyone, @kin, @anchors, group, @to_beat)
+  claim has_at_most(@everyone, @kin, @available, group, @to_beat)
 
   for tried, anchor in @anchors {
+    invariant @follows(old self)
     invariant every rival: List<Int> {
       every i in 0..tried {
         if rival.has(@anchors[i]) { likely_in(@everyone, @kin, group, rival) <= @to_beat }
@@ -270,17 +329,11 @@ fn Search.anchor(edit self, group: [Int]) {
 
     if group.size <= @to_beat { return }
     @effort_left -= group.size
-    willing = @without(group, anchor, :unacceptable)
-    proof leaving_out(@everyone, @kin, @anchors, group, anchor, :unacceptable, willing)
+    willing = group.filter(i => not @everyone[i].bars(@kin, anchor))
+    proof the_willing_agree(@everyone, @kin, @available, group, anchor, willing)
     if willing.size > @to_beat {
       @to_beat = willing.size
       @best = Agreement { group: willing, anchor }
     }
   }
-}
-
-fn Search.without(self, group: [Int], number: Int, mark: Mark) -> List<Int> {
-  claim result == all_but(@everyone, group, number, mark)
-
-  group.filter(i => @everyone[i].marks.get(number) != some(mark))
 }

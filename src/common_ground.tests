@@ -1,6 +1,6 @@
 import random
-import ./kinship { no_kin }
-import ./stance { stance_of }
+import ./kinship { kinship_of, no_kin }
+import ./stance { Mark, stance_of }
 
 const already_best = Finding { better: none, is_complete: true }
 
@@ -47,6 +47,29 @@ test "of letters that suit as many, it prefers one that keeps some of the draft"
   expect find(everyone, no_kin, [2, 3], [1, 2, 3]).better == some([2])
 }
 
+test "it never prints two wordings of a paragraph, though that would suit everyone" {
+  everyone = [stance_of(essential: [1], fine: [2]), stance_of(essential: [2], fine: [1])]
+  expect find(everyone, kinship_of([[1, 2]]), [1], [1, 2]) == already_best
+}
+
+test "three neighbors can't share a wording just because any two of them could" {
+  everyone = [[1, 2], [2, 3], [1, 3]].map(wordings => stance_of(essential: wordings))
+  expect find(everyone, kinship_of([[1, 2, 3]]), [each(1, 2, 3)], [1, 2, 3]) == already_best
+}
+
+test "where a swap and a cut would suit the same people, it keeps the paragraph" {
+  kin = kinship_of([[2, 3]])
+  expect find([stance_of(unacceptable: [2], fine: [3])], kin, [1, 2], [1, 2, 3]).better
+    == some([1, 3])
+  expect find([stance_of(unacceptable: [2])], kin, [1, 2], [1, 2, 3]).better == some([1])
+}
+
+test "a search that runs out of effort counts a swap as one switch" {
+  everyone = [stance_of(essential: [2], unacceptable: [1])]
+  expect find(everyone, kinship_of([[1, 2]]), [1], [1, 2], effort: -1)
+    == Finding { better: [2], is_complete: false }
+}
+
 type Marks = (Mark?, Mark?, Mark?, Mark?, Mark?)
 
 fn stance_from(marks: Marks) -> Stance {
@@ -73,6 +96,47 @@ test "it does as well as trying every draft" (marks: List<Marks>, bits: u8) {
   if finding.better is some(suggested) {
     expect not suggested.is_empty()
       and everyone.count(it => it.would_sign(no_kin, suggested)) == most
+  }
+}
+
+// This is the ticket's rule, and calls none of the code that it checks.
+fn would_sign(marks: Marks, paragraphs: [List<Int>], draft: [Int]) -> Bool {
+  answers = [marks.0, marks.1, marks.2, marks.3, marks.4]
+  paragraphs.all(wordings => {
+    insists = wordings.any(it => answers[it] == some(:essential))
+    rejects = wordings.any(it => answers[it] == some(:unacceptable))
+    drafted = wordings.first_where(it => draft.has(it)) else return not insists
+    match answers[drafted] {
+      some(:essential) => true
+      some(:fine) => not insists
+      some(:unacceptable) => false
+      none => not insists and not rejects
+    }
+  })
+}
+
+const groupings: List<List<List<Int>>> = [
+  [[0, 1], [2, 3], [4]],
+  [[0, 2, 3], [1, 4]],
+  [[4, 0, 1], [2], [3]],
+  [[0, 1, 2, 3, 4]],
+]
+
+test "it does as well as trying every mix of wordings" (marks: List<Marks>) {
+  everyone = marks.map(stance_from)
+  for paragraphs in groupings {
+    drafts = List.filled_by(16, draft_from)
+      .filter(draft => paragraphs.all(wordings => wordings.count(it => draft.has(it)) <= 1))
+    signers = drafts.map(draft => marks.count(it => would_sign(it, paragraphs, draft)))
+    most = signers[1..].max() else 0
+    for at, draft in drafts {
+      finding = find(everyone, kinship_of(paragraphs), draft, on_offer)
+      expect finding.is_complete and (finding.better is none) == (most <= signers[at])
+      if finding.better is some(suggested) {
+        place = drafts.find(suggested.sorted()) else panic("that's no draft")
+        expect place > 0 and signers[place] == most
+      }
+    }
   }
 }
 

@@ -176,6 +176,20 @@ pub spec fn awaits(stance: Stance, kin: Kinship, number: Int) -> Bool {
   stance.marks.get(number) is none and cares_about(stance, kin, number)
 }
 
+pub spec fn bars(stance: Stance, kin: Kinship, number: Int) -> Bool {
+  has_marked(stance, number, :unacceptable) or awaits(stance, kin, number)
+}
+
+pub spec fn insists_on(stance: Stance, kin: Kinship, first: Int) -> Bool {
+  any number, mark in stance.marks { mark == :essential and paragraph(kin, number) == first }
+}
+
+pub spec fn accepts(stance: Stance, kin: Kinship, first: Int, wording: Int?) -> Bool {
+  number = wording else return not insists_on(stance, kin, first)
+  has_marked(stance, number, :essential)
+    or (not bars(stance, kin, number) and not insists_on(stance, kin, first))
+}
+
 // The `numbers` have this wording's paragraph, in a wording that they marked essential.
 pub spec fn is_met(stance: Stance, kin: Kinship, numbers: [Int], number: Int) -> Bool {
   any other in numbers { are_kin(kin, other, number) and has_marked(stance, other, :essential) }
@@ -184,13 +198,13 @@ pub spec fn is_met(stance: Stance, kin: Kinship, numbers: [Int], number: Int) ->
 pub spec fn signs(stance: Stance, kin: Kinship, numbers: [Int]) -> Bool {
   (every number, mark in stance.marks { mark != :essential or is_met(stance, kin, numbers, number) })
     and every number in numbers {
-      not has_marked(stance, number, :unacceptable) and not awaits(stance, kin, number)
+      not bars(stance, kin, number)
     }
 }
 
 pub spec fn is_put_off(stance: Stance, kin: Kinship, numbers: [Int], number: Int) -> Bool {
   if numbers.has(number) {
-    has_marked(stance, number, :unacceptable) or awaits(stance, kin, number)
+    bars(stance, kin, number)
   } else {
     has_marked(stance, number, :essential) and not is_met(stance, kin, numbers, number)
   }

@@ -3,7 +3,7 @@
 import ./facts
 
 // By wording. A paragraph that has just one wording isn't listed.
-pub data Kinship { firsts: Map<Int, Int> = Map() } where firsts.all((_, first) => firsts.has(first))
+pub data Kinship { firsts: Map<Int, Int> = Map() } where firsts.all((_, first) => firsts.get(first) == some(first))
 
 pub fn Kinship.paragraph(self, number: Int) -> Int { @firsts.get(number) else number }
 

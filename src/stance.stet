@@ -27,7 +27,9 @@ pub fn Stance.owes_answer(self, kin: Kinship, number: Int) -> Bool {
 }
 
 // Whether they couldn't be counted with this wording in the draft.
-fn Stance.bars(self, kin: Kinship, number: Int) -> Bool {
+pub fn Stance.bars(self, kin: Kinship, number: Int) -> Bool {
+  claim result == facts.bars(self, kin, number)
+
   if @marks.get(number) is some(mark) { mark == :unacceptable } else { @cares_about(kin, number) }
 }
 
@@ -57,6 +59,18 @@ pub fn Stance.would_sign(self, kin: Kinship, draft: [Int]) -> Bool {
 
   @marks.all((number, mark) => mark != :essential or not @misses(kin, draft, number))
     and not draft.any(number => @bars(kin, number))
+}
+
+// Whether they could sign a draft that has this paragraph in this wording, or in none.
+pub fn Stance.accepts(self, kin: Kinship, paragraph: Int, wording: Int?) -> Bool {
+  claim result == facts.accepts(self, kin, paragraph, wording)
+
+  if wording is some(number) {
+    if @marks.get(number) == some(:essential) { return true }
+    if @bars(kin, number) { return false }
+  }
+
+  not @marks.any((other, mark) => mark == :essential and kin.paragraph(other) == paragraph)
 }
 
 pub fn Stance.has_answered(self, draft: [Int]) -> Bool { draft.all(number => @marks.has(number)) }

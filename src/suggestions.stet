@@ -48,7 +48,8 @@ spec fn Advice.signers(self, db: State, id: Str) -> Int {
 }
 
 spec fn is_possible(db: State, id: Str, draft: [Int]) -> Bool {
-  every number in draft { facts.is_on_offer(db, id, number) }
+  facts.has_one_wording_each(facts.kinship(db, id), draft)
+    and every number in draft { facts.is_on_offer(db, id, number) }
 }
 
 // No switch that leaves a paragraph in the draft gives it more than this many likely signers.
@@ -188,7 +189,8 @@ fn suggestion_of(
   suggested: [Int],
   may_be_beaten: Bool,
 ) -> Suggestion {
-  proved require draft == facts.draft(db, id) and common_ground.is_letter(suggested, available)
+  proved require draft == facts.draft(db, id)
+    and common_ground.is_letter(facts.kinship(db, id), suggested, available)
   proved require every number: Int { available.has(number) == facts.is_on_offer(db, id, number) }
   claim succeeds == (facts.is_up(db, id) and facts.is_editor(db, user, id))
   claim if succeeds { are_current(result.changes, db, id) }

@@ -9,33 +9,105 @@ spec fn likely_in(everyone: [Stance], kin: Kinship, group: [Int], draft: [Int]) 
   group.count(i => facts.signs(at(everyone, i), kin, draft))
 }
 
-spec fn all_but(everyone: [Stance], group: [Int], number: Int, mark: Mark) -> [Int] {
-  group.filter(i => not facts.has_marked(at(everyone, i), number, mark))
+// ## Questions
+
+spec fn is_option(kin: Kinship, available: [Int], paragraph: Int, wording: Int?) -> Bool {
+  number = wording else return true
+  available.has(number) and facts.paragraph(kin, number) == paragraph
 }
 
-// Its members insist only on paragraphs that are available, and nobody is in it twice over.
+spec fn Choice.is_right(self, everyone: [Stance], kin: Kinship, paragraph: Int) -> Bool {
+  @suits.size == everyone.size and every i in 0..everyone.size {
+    @suits[i] == facts.accepts(at(everyone, i), kin, paragraph, @wording)
+  }
+}
+
+spec fn Question.is_right(self, everyone: [Stance], kin: Kinship, available: [Int]) -> Bool {
+  (every choice in @choices {
+    choice.is_right(everyone, kin, @paragraph)
+      and is_option(kin, available, @paragraph, choice.wording)
+  })
+    and (any choice in @choices { choice.wording is none })
+    and every number in available {
+      if facts.paragraph(kin, number) == @paragraph {
+        any choice in @choices { choice.wording == some(number) }
+      }
+    }
+}
+
+spec fn asks_about(questions: [Question], paragraph: Int) -> Bool {
+  any it in questions { it.paragraph == paragraph }
+}
+
+// There's one for each paragraph that has a wording available.
+spec fn are_all_questions(
+  questions: [Question],
+  everyone: [Stance],
+  kin: Kinship,
+  available: [Int],
+) -> Bool {
+  (every it in questions { it.is_right(everyone, kin, available) })
+    and questions.all_distinct(it => it.paragraph)
+    and every number in available { asks_about(questions, facts.paragraph(kin, number)) }
+}
+
+// ## Groups
+
+// They insist only on paragraphs that have a wording available.
+spec fn is_winnable(stance: Stance, kin: Kinship, available: [Int]) -> Bool {
+  every number, mark in stance.marks {
+    mark != :essential or any other in available { facts.are_kin(kin, other, number) }
+  }
+}
+
+// Its members are winnable, and nobody is in it twice over.
 spec fn is_group(everyone: [Stance], kin: Kinship, available: [Int], group: [Int]) -> Bool {
   (every i in group {
-    every number: Int {
-      if facts.has_marked(at(everyone, i), number, :essential) { available.has(number) }
-    }
+    0 <= i < everyone.size and is_winnable(at(everyone, i), kin, available)
   })
     and every rival: List<Int> {
       likely_in(everyone, kin, group, rival) <= likely(everyone, kin, rival)
     }
 }
 
-spec fn agree(everyone: [Stance], group: [Int], undecided: [Int]) -> Bool {
-  every i in group {
-    every j in group {
-      every number: Int {
-        if facts.has_marked(at(everyone, i), number, :essential)
-            and facts.has_marked(at(everyone, j), number, :unacceptable) {
-          undecided.has(number)
-        }
-      }
-    }
+spec fn all_accept(
+  everyone: [Stance],
+  kin: Kinship,
+  group: [Int],
+  paragraph: Int,
+  wording: Int?,
+) -> Bool {
+  every i in group { facts.accepts(at(everyone, i), kin, paragraph, wording) }
+}
+
+spec fn agree_on(
+  everyone: [Stance],
+  kin: Kinship,
+  available: [Int],
+  group: [Int],
+  paragraph: Int,
+) -> Bool {
+  any wording: Int? {
+    is_option(kin, available, paragraph, wording)
+      and all_accept(everyone, kin, group, paragraph, wording)
   }
+}
+
+spec fn agree(
+  everyone: [Stance],
+  kin: Kinship,
+  available: [Int],
+  group: [Int],
+  undecided: [Question],
+) -> Bool {
+  every number in available {
+    asks_about(undecided, facts.paragraph(kin, number))
+      or agree_on(everyone, kin, available, group, facts.paragraph(kin, number))
+  }
+}
+
+spec fn backers(group: [Int], choice: Choice) -> [Int] {
+  group.filter(i => choice.suits.get(i) == some(true))
 }
 
 // No letter has more than this many signers in the group.
@@ -47,29 +119,35 @@ spec fn has_at_most(
   signers: Int,
 ) -> Bool {
   every rival: List<Int> {
-    if is_letter(rival, available) { likely_in(everyone, kin, group, rival) <= signers }
+    if is_letter(kin, rival, available) { likely_in(everyone, kin, group, rival) <= signers }
   }
 }
 
 spec fn Agreement.holds(self, everyone: [Stance], kin: Kinship, available: [Int]) -> Bool {
   is_group(everyone, kin, available, @group)
-    and agree(everyone, @group, [])
+    and agree(everyone, kin, available, @group, [])
     and available.has(@anchor)
-    and every i in @group {
-      not facts.has_marked(at(everyone, i), @anchor, :unacceptable)
-    }
+    and every i in @group { not facts.bars(at(everyone, i), kin, @anchor) }
+}
+
+// ## The search
+
+spec fn Search.is_ready(self) -> Bool {
+  every number: Int { @anchors.has(number) == @available.has(number) }
 }
 
 // A search only spends effort, and swaps its best agreement for a larger one.
 spec fn Search.follows(self, earlier: Search) -> Bool {
   identical(@everyone, earlier.everyone)
+    and identical(@kin, earlier.kin)
+    and @available == earlier.available
     and @anchors == earlier.anchors
     and @effort_left <= earlier.effort_left
     and if @to_beat == earlier.to_beat {
       identical(@best, earlier.best)
     } else {
       @best is some(best)
-        and best.holds(@everyone, @kin, @anchors)
+        and best.holds(@everyone, @kin, @available)
         and best.group.size == @to_beat
         and @to_beat > earlier.to_beat
     }
@@ -79,18 +157,15 @@ proof fn only_the_winnable_matter(
   everyone: [Stance],
   kin: Kinship,
   available: [Int],
-  anchors: [Int],
   positions: [Int],
   winnable: [Int],
 ) {
-  require every number: Int { anchors.has(number) == available.has(number) }
   require positions.size == everyone.size, every i, position in positions { position == i }
-  require winnable == positions.filter(i => can_be_won(at(everyone, i), available))
-  claim is_group(everyone, kin, anchors, winnable) and agree(everyone, winnable, available)
+  require winnable == positions.filter(i => is_winnable(at(everyone, i), kin, available))
+  claim is_group(everyone, kin, available, winnable)
   claim every rival: List<Int> {
-    if is_letter(rival, available) {
-      is_letter(rival, anchors)
-        and likely_in(everyone, kin, winnable, rival) == likely(everyone, kin, rival)
+    if is_letter(kin, rival, available) {
+      likely_in(everyone, kin, winnable, rival) == likely(everyone, kin, rival)
     }
   }
 
@@ -99,118 +174,72 @@ proof fn only_the_winnable_matter(
   }
 }
 
-// Those who gave a paragraph this mark are no loss to a draft that goes against it.
-proof fn leaving_out(
+proof fn backers_agree(
   everyone: [Stance],
   kin: Kinship,
   available: [Int],
   group: [Int],
-  number: Int,
-  mark: Mark,
-  rest: [Int],
+  undecided: [Question],
+  choice: Choice,
 ) {
-  require is_group(everyone, kin, available, group), rest == all_but(everyone, group, number, mark)
-  claim is_group(everyone, kin, available, rest)
-  claim every i in rest {
-    group.has(i) and not facts.has_marked(at(everyone, i), number, mark)
-  }
+  require is_group(everyone, kin, available, group),
+    agree(everyone, kin, available, group, undecided)
+  require undecided.size > 0, choice.is_right(everyone, kin, undecided[0].paragraph)
+  require is_option(kin, available, undecided[0].paragraph, choice.wording)
+  claim is_group(everyone, kin, available, backers(group, choice))
+  claim agree(everyone, kin, available, backers(group, choice), undecided[1..])
 
+  prove all_accept(everyone, kin, backers(group, choice), undecided[0].paragraph, choice.wording)
+}
+
+// A letter has one wording of the paragraph or none, and all of its signers accept that choice.
+proof fn every_letter_makes_a_choice(
+  everyone: [Stance],
+  kin: Kinship,
+  available: [Int],
+  group: [Int],
+  question: Question,
+  signers: Int,
+) {
+  require is_group(everyone, kin, available, group), question.is_right(everyone, kin, available)
+  claim if every choice in question.choices {
+    has_at_most(everyone, kin, available, backers(group, choice), signers)
+  } {
+    has_at_most(everyone, kin, available, group, signers)
+  }
+}
+
+// Those who bar a wording are no loss to a draft that has it.
+proof fn the_willing_agree(
+  everyone: [Stance],
+  kin: Kinship,
+  available: [Int],
+  group: [Int],
+  anchor: Int,
+  willing: [Int],
+) {
+  require is_group(everyone, kin, available, group), agree(everyone, kin, available, group, [])
+  require willing == group.filter(i => not facts.bars(at(everyone, i), kin, anchor))
+  claim is_group(everyone, kin, available, willing) and agree(everyone, kin, available, willing, [])
   claim every rival: List<Int> {
-    if mark == if rival.has(number) { Mark.unacceptable } else { Mark.essential } {
-      likely_in(everyone, kin, rest, rival) == likely_in(everyone, kin, group, rival)
+    if rival.has(anchor) {
+      likely_in(everyone, kin, willing, rival) == likely_in(everyone, kin, group, rival)
     }
   }
 }
 
-proof fn a_dispute_has_two_sides(
-  everyone: [Stance],
-  kin: Kinship,
-  available: [Int],
-  group: [Int],
-  undecided: [Int],
-  if_in: [Int],
-  if_out: [Int],
-) {
-  require is_group(everyone, kin, available, group),
-    agree(everyone, group, undecided),
-    undecided.size > 0
-  require if_in == all_but(everyone, group, undecided[0], :unacceptable)
-  require if_out == all_but(everyone, group, undecided[0], :essential)
-  claim is_group(everyone, kin, available, if_in) and agree(everyone, if_in, undecided[1..])
-  claim is_group(everyone, kin, available, if_out) and agree(everyone, if_out, undecided[1..])
-  claim if if_in.size == group.size or if_out.size == group.size {
-    agree(everyone, group, undecided[1..])
-  }
-
-  claim every rival: List<Int> {
-    likely_in(everyone, kin, group, rival)
-      == if rival.has(undecided[0]) {
-        likely_in(everyone, kin, if_in, rival)
-      } else {
-        likely_in(everyone, kin, if_out, rival)
-      }
-  }
-
-  leaving_out(everyone, kin, available, group, undecided[0], :unacceptable, if_in)
-  leaving_out(everyone, kin, available, group, undecided[0], :essential, if_out)
-}
-
-proof fn is_satisfied(stance: Stance, kin: Kinship, draft: [Int]) {
-  require every number: Int {
-    if facts.has_marked(stance, number, :essential) { draft.has(number) }
-  }
-
-  require every number: Int {
-    if facts.has_marked(stance, number, :unacceptable) { not draft.has(number) }
-  }
-
-  claim facts.signs(stance, kin, draft)
-}
-
-// A switch that one member needs can't put off another, since they have no disputes.
 proof fn nearest_suits_them_all(
   agreement: Agreement,
+  questions: [Question],
   everyone: [Stance],
   kin: Kinship,
-  draft: [Int],
   available: [Int],
-  obstacles: [Int],
   nearest: [Int],
 ) {
   require agreement.holds(everyone, kin, available)
-  require every number: Int {
-    obstacles.has(number)
-      == any i in agreement.group { facts.is_put_off(at(everyone, i), kin, draft, number) }
-  }
-
-  require every number: Int {
-    nearest.has(number) == (available.has(number) and draft.has(number) != obstacles.has(number))
-  }
-
+  require are_all_questions(questions, everyone, kin, available)
+  require nearest == questions.filter_map(it => it.common_choice(agreement.group)?.wording)
+  claim facts.has_one_wording_each(kin, nearest)
+    and every number in nearest { available.has(number) }
   claim every i in agreement.group { facts.signs(at(everyone, i), kin, nearest) }
-
-  prove every i in agreement.group {
-    every number: Int {
-      if facts.has_marked(at(everyone, i), number, :essential)
-          or facts.has_marked(at(everyone, i), number, :unacceptable) {
-        obstacles.has(number) == facts.is_put_off(at(everyone, i), kin, draft, number)
-      }
-    }
-  }
-
-  prove every i in agreement.group {
-    every number: Int {
-      if facts.has_marked(at(everyone, i), number, :essential) { nearest.has(number) }
-    }
-  }
-
-  prove every i in agreement.group {
-    every number: Int {
-      if facts.has_marked(at(everyone, i), number, :unacceptable) { not nearest.has(number) }
-    }
-  }
-
-  prove every i in agreement.group { facts.signs(at(everyone, i), kin, nearest) } by {
-    is_satisfied(at(everyone, i), kin, nearest)
-  }
 }

@@ -10,6 +10,14 @@ pub fn Kinship.paragraph(self, number: Int) -> Int { @firsts.get(number) else nu
 // Whether they're wordings of one paragraph.
 pub fn Kinship.joins(self, a: Int, b: Int) -> Bool { @paragraph(a) == @paragraph(b) }
 
+// The wording that the draft has of this one's paragraph, if it has any.
+pub fn Kinship.wording_in(self, draft: [Int], number: Int) -> Int? {
+  claim if result is some(found) { draft.has(found) and facts.are_kin(self, found, number) }
+  claim if result is none { every other in draft { not facts.are_kin(self, other, number) } }
+
+  draft.first_where(other => @joins(other, number))
+}
+
 pub fn Kinship.has_one_wording_each(self, draft: [Int]) -> Bool {
   claim result == facts.has_one_wording_each(self, draft)
 

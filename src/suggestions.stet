@@ -12,7 +12,8 @@ import ./quotas
 import ./stance { Stance }
 import ./state { State }
 
-pub data Change { key number: Int, topic: Text, is_addition: Bool }
+// An addition that `replaces` another wording is a swap.
+pub data Change { key number: Int, topic: Text, is_addition: Bool, replaces: Int? = none }
 
 // `likely` is how many would sign once all of the changes are made.
 pub data Suggestion {
@@ -62,25 +63,42 @@ spec fn no_switch_beats(db: State, id: Str, draft: [Int], signers: Int) -> Bool 
   }
 }
 
-// Each of them would flip a switch that the desk has now.
+spec fn swaps_out(change: Change, kin: Kinship, number: Int) -> Bool {
+  change.is_addition and change.number != number and facts.are_kin(kin, change.number, number)
+}
+
+// Each of them would flip a switch that the desk has now, and none is half of another's swap.
 spec fn are_current(changes: [Change], db: State, id: Str) -> Bool {
   every it in changes {
     facts.is_on_offer(db, id, it.number)
       and it.is_addition != facts.draft(db, id).has(it.number)
       and db.paragraphs.row((id, it.number)) is some(saved)
       and it.topic == saved.topic
+      and every other in changes { not swaps_out(other, facts.kinship(db, id), it.number) }
   }
 }
 
-spec fn lead_to(changes: [Change], draft: [Int], adopted: [Int]) -> Bool {
+spec fn Change.says_what_it_replaces(self, kin: Kinship, draft: [Int]) -> Bool {
+  replaced = @replaces else return every number in draft { not swaps_out(self, kin, number) }
+  draft.has(replaced) and swaps_out(self, kin, replaced)
+}
+
+spec fn lead_to(changes: [Change], kin: Kinship, draft: [Int], adopted: [Int]) -> Bool {
   every number: Int {
-    changes.map(it => it.number).has(number) == (adopted.has(number) != draft.has(number))
+    adopted.has(number)
+      == if any it in changes { it.number == number } {
+        not draft.has(number)
+      } else {
+        draft.has(number) and every it in changes { not swaps_out(it, kin, number) }
+      }
   }
 }
 
 spec fn Suggestion.describes(self, db: State, id: Str, adopted: [Int]) -> Bool {
   (kin, draft) = (facts.kinship(db, id), facts.draft(db, id))
   not adopted.is_empty()
+    and is_possible(db, id, adopted)
+    and (every it in @changes { it.says_what_it_replaces(kin, draft) })
     and @likely == likely(db, id, adopted)
     and facts.are_names_of(
       @gained,
@@ -113,7 +131,7 @@ export query advice(user: User, db: State, id: Text) -> Advice {
 
   claim if succeeds and result is :consider(suggestion) and facts.drafts_are_sound(db) {
     any adopted: List<Int> {
-      lead_to(suggestion.changes, present, adopted)
+      lead_to(suggestion.changes, facts.kinship(db, id), present, adopted)
         and suggestion.describes(db, id, adopted)
         and no_switch_beats(db, id, adopted, suggestion.likely)
     }
@@ -198,10 +216,21 @@ fn suggestion_of(
     result.describes(db, id, suggested) and result.may_be_beaten == may_be_beaten
   }
 
-  claim if succeeds and facts.drafts_are_sound(db) { lead_to(result.changes, draft, suggested) }
+  claim if succeeds and facts.drafts_are_sound(db) {
+    lead_to(result.changes, facts.kinship(db, id), draft, suggested)
+  }
 
   kin = db.kinship(id)
-  switches = available.filter(number => draft.has(number) != suggested.has(number))
+
+  // A wording that's swapped out isn't listed as a cut too.
+  switches = available.filter(number => {
+    if draft.has(number) {
+      kin.wording_in(suggested, number) is none
+    } else {
+      suggested.has(number)
+    }
+  })
+
   everyone = desk.by_name(db, user, id)
   proof movers_are_right(everyone, db, id, kin, suggested, draft)
   proof movers_are_right(everyone, db, id, kin, draft, suggested)
@@ -210,6 +239,7 @@ fn suggestion_of(
       number,
       topic: access.paragraph(db, user, id, number).topic,
       is_addition: suggested.has(number),
+      replaces: if draft.has(number) { none } else { kin.wording_in(draft, number) },
     }),
     likely: everyone.count(it => it.stance.would_sign(kin, suggested)),
     gained: signing_only(everyone, kin, suggested, and_not: draft),
@@ -233,14 +263,14 @@ export mutation adopt(user: User, edit db: State, id: Text, changes: List<Change
         and facts.drafts_are_sound(old db)
         and changes.size <= quotas.paragraphs_on_offer
         and are_current(changes, old db, id)
-        and lead_to(changes, facts.draft(old db, id), adopted)
+        and lead_to(changes, facts.kinship(old db, id), facts.draft(old db, id), adopted)
         and no_switch_beats(old db, id, adopted, likely(old db, id, adopted)) {
       succeeds
     }
   }
 
   claim if succeeds and are_current(changes, old db, id) {
-    lead_to(changes, facts.draft(old db, id), facts.draft(db, id))
+    lead_to(changes, facts.kinship(old db, id), facts.draft(old db, id), facts.draft(db, id))
   }
 
   // However old the editor's screen was, no switch would then gain more than it loses.
@@ -255,11 +285,15 @@ export mutation adopt(user: User, edit db: State, id: Text, changes: List<Change
   kin = db.kinship(id)
   for done, change in changes {
     invariant if are_current(changes, db, id) {
-      lead_to(changes[..done], facts.draft(db, id), letter.draft)
+      lead_to(changes[..done], kin, facts.draft(db, id), letter.draft)
     }
 
     invariant every number in letter.draft {
       facts.draft(db, id).has(number) or facts.is_on_offer(db, id, number)
+    }
+
+    invariant if facts.has_one_wording_each(kin, facts.draft(db, id)) {
+      facts.has_one_wording_each(kin, letter.draft)
     }
 
     paragraph = access.paragraph(db, user, id, change.number)

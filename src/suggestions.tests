@@ -3,6 +3,7 @@ import test_tabs { css }
 import server/backend { fake_user }
 import server/scenarios
 import ./account { joined }
+import ./desk { draft_of }
 import ./elm_street { Street, crosswalk, humps, opening, parking }
 import ./main { play }
 import ./marks
@@ -87,6 +88,61 @@ test "a suggestion that a new mark has left one switch short is refused, and the
     di.send(Server.marks.set(id, parking, :unacceptable))
     ann.send(Server.suggestions.adopt(id, fresh.changes))
     expect ann.send(Server.desk.forecast(id)).signers == ["Bo", "Cy", "Di"]
+  })
+}
+
+// ## Other wordings
+
+// The draft is ¶1, and ¶2 to ¶4 are one paragraph. Bo insists on ¶2, Cy on ¶3, and Di on ¶3 and ¶4.
+fn three_wordings() -> Street {
+  street = elm_street.with_topics(["Opening", "Humps"])
+  Street { id, ann, bo, cy, di } = street
+  ann.send(Server.desk.switch(id, opening, true))
+  _ = cy.send(Server.paragraphs.reword(id, 2, "Build one hump."))
+  _ = di.send(Server.paragraphs.reword(id, 3, "Build two humps."))
+  bo.send(Server.marks.set(id, 2, :essential))
+  cy.send(Server.marks.set(id, 3, :essential))
+  for number in [3, 4] { di.send(Server.marks.set(id, number, :essential)) }
+  street
+}
+
+test "the suggestion chooses among wordings, and shows a swap as one change" with test_tabs {
+  play(() => {
+    Street { id, ann, .. } = three_wordings()
+    tab = ann.open_tab("/letters/{id}/desk")
+    expect tab.texts(css(".advice :is(h2, li, p)"))
+      == ["2 would sign if you", "Add ¶3 Humps", "Gains Cy and Di"]
+
+    tab.click("¶2 Humps")
+    expect tab.texts(css(".advice :is(h2, li, p)"))
+      == ["2 would sign if you", "Swap ¶2 for ¶3 Humps", "Gains Cy and Di", "Loses Bo"]
+    tab.click("Make 1 switch")
+    expect draft_of(ann, id) == [1, 3] and tab.texts(css(".signers li")) == ["Cy", "Di"]
+  })
+}
+
+test "adopting from an old tab never leaves two wordings of a paragraph in the draft" {
+  play(() => {
+    Street { id, ann, .. } = three_wordings()
+    :consider(stale) = ann.send(Server.suggestions.advice(id)) else panic("it found nothing")
+    ann.send(Server.desk.switch(id, 2, true))
+    ann.send(Server.suggestions.adopt(id, stale.changes))
+    expect draft_of(ann, id) == [1, 3]
+
+    both = [4, 3].map(number => Change { number, topic: "Humps", is_addition: true })
+    ann.send(Server.suggestions.adopt(id, both))
+    expect draft_of(ann, id) == [1, 3]
+  })
+}
+
+test "a suggestion that one more swap would now improve is refused as out of date" {
+  play(() => {
+    Street { id, ann, bo, cy, .. } = three_wordings()
+    :consider(stale) = ann.send(Server.suggestions.advice(id)) else panic("it found nothing")
+    for who in [bo, cy] { who.send(Server.marks.set(id, 4, :essential)) }
+    expect ann.send(Server.suggestions.adopt(id, stale.changes)) fails e
+      and e.message.contains("out of date")
+    expect draft_of(ann, id) == [1]
   })
 }
 
@@ -177,6 +233,22 @@ test "that's so for any three neighbors who only reject paragraphs" {
 // 300 neighbors have each marked three of 60 paragraphs, of which the first 29 are in the draft.
 fn tangled_letter(seed: u64) -> State {
   var db = unmarked_letter(60, draft: List.filled_by(29, i => i + 1))
+  mark_at_random(edit db, seed)
+  db
+}
+
+// The same, but with 20 paragraphs in three wordings each, and ten of the first in the draft.
+fn reworded_letter(seed: u64) -> State {
+  var db = unmarked_letter(20, draft: List.filled_by(10, i => i + 1))
+  for source in 1..=40 {
+    _ = paragraphs.reword(fake_user("editor"), edit db, "elm", source, "Go under {source}0.")
+  }
+
+  mark_at_random(edit db, seed)
+  db
+}
+
+fn mark_at_random(edit db: State, seed: u64) {
   var rng = random.new(seed), numbers = List.filled_by(60, i => i + 1)
   for who in 0..300 {
     rng.shuffle(edit numbers)
@@ -185,8 +257,6 @@ fn tangled_letter(seed: u64) -> State {
       marks.set(fake_user("{who}"), edit db, "elm", number, mark)
     }
   }
-
-  db
 }
 
 test "with 300 neighbors, no row gains more than it loses once the suggestion is adopted" {
@@ -198,6 +268,26 @@ test "with 300 neighbors, no row gains more than it loses once the suggestion is
   forecast = desk.forecast(editor, db, "elm")
   expect forecast.signers.size == suggestion.likely
   expect forecast.switches.count(row => row.gained.size > row.lost.size) == 0
+}
+
+test "that's so with three wordings of each paragraph too, and it wins those that it named" {
+  var db = reworded_letter(each(1, 2, 3))
+  editor = fake_user("editor")
+  for who in 0..300 { db.names.insert("{who}", "Neighbor {who}") }
+  before = desk.forecast(editor, db, "elm").signers
+  :consider(suggestion) = advice(editor, db, "elm") else panic("it found nothing")
+  adopt(editor, edit db, "elm", suggestion.changes)
+
+  forecast = desk.forecast(editor, db, "elm")
+  expect forecast.signers.size == suggestion.likely
+  expect forecast.signers.sorted()
+    == (before.filter(name => not suggestion.lost.has(name)) + suggestion.gained).sorted()
+
+  drafted = forecast.switches.filter(row => row.is_in_draft).map(row => (row.number - 1) % 20)
+  expect Set.of(drafted).size == drafted.size
+  expect forecast.switches.all(row => {
+    row.gained.size <= row.lost.size or (row.is_in_draft and drafted.size == 1)
+  })
 }
 
 // The draft is ¶1. Each of 18 other paragraphs has one neighbor for it and one against, so every

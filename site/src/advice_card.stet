@@ -27,9 +27,14 @@ view SuggestionCard(letter_id: Text, suggestion: Suggestion) {
     <ul>
       for change in suggestion.changes {
         <li>
-          <b>
-            if change.is_addition { "Add " } else { "Cut " }
-          </b>
+          if change.replaces is some(replaced) {
+            <b>"Swap "</b>
+            "¶{replaced} for "
+          } else if change.is_addition {
+            <b>"Add "</b>
+          } else {
+            <b>"Cut "</b>
+          }
           "¶{change.number} {change.topic}"
         </li>
       }

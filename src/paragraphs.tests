@@ -83,18 +83,16 @@ test "other wording starts from the original, and takes none of its marks" with 
   play(() => {
     Street { id, ann, bo, .. } = elm_street.drafted()
     tab = bo.open_tab("/letters/{id}")
-    tab.click("More for Humps")
+    tab.click("More for ¶3 Humps")
     tab.click("Propose other wording")
     expect tab.value("Paragraph") == "Build speed humps."
-    tab.type("Short label", "One hump")
     tab.type("Paragraph", "Build one speed hump.")
 
     // The form has to stay open while its paragraph moves into the draft.
     ann.send(Server.desk.switch(id, humps, true))
     wait(5s)
     tab.click("Propose it")
-    expect tab.texts(in_row("¶5 One hump", css(".counts")))
-      == ["Essential to 0 · Unacceptable to 0"]
+    expect tab.texts(in_row("¶5 Humps", css(".counts"))) == ["Essential to 0 · Unacceptable to 0"]
     expect tab.is_visible("Build speed humps.")
   })
 }
@@ -104,7 +102,7 @@ test "setting a paragraph aside doesn't make likely signers of those who insist 
   play(() => {
     Street { id, ann, bo, cy, di } = elm_street.drafted()
     editor = ann.open_tab("/letters/{id}")
-    editor.click("More for Humps")
+    editor.click("More for ¶3 Humps")
     editor.click("Set it aside")
     expect ann.send(Server.desk.forecast(id)).signers == ["Ann", "Bo"]
     expect ann.send(Server.suggestions.advice(id)) == :already_best
@@ -116,7 +114,7 @@ test "setting a paragraph aside doesn't make likely signers of those who insist 
     insister.click(in_row("Build speed humps.", "Fine either way"))
     expect insister.is_visible("You count as a likely signer")
 
-    editor.click("More for Humps")
+    editor.click("More for ¶3 Humps")
     editor.click("Bring it back")
     expect bo.send(Server.paragraphs.list(id))[2].my_mark == :unacceptable
   })
@@ -277,5 +275,41 @@ test "each wording counts toward a neighbor's share and a full letter, and a sen
 
     expect cy.send(call) fails e and e.message.contains("already has 60 paragraphs")
     expect propose_more(cy, id, 0) fails e and e.message.contains("already has 60 paragraphs")
+  })
+}
+
+test "the form for another wording always starts with the words that it was opened from"
+    with test_tabs {
+  play(() => {
+    Street { id, bo, .. } = elm_street.proposed()
+    tab = bo.open_tab("/letters/{id}")
+    tab.click("More for ¶3 Humps")
+    tab.click("Propose other wording")
+    tab.type("Paragraph", "Build one hump.")
+    if each(false, true) { tab.reload() } else { tab.click("Cancel") }
+    tab.click("More for ¶4 Parking")
+    tab.click("Propose other wording")
+    expect tab.value("Paragraph") == "Remove the parking."
+  })
+}
+
+test "a wording that's set aside isn't offered for rewording, and an open form is refused"
+    with test_tabs {
+  play(() => {
+    Street { id, ann, di, .. } = elm_street.drafted()
+    tab = di.open_tab("/letters/{id}")
+    tab.click("More for ¶3 Humps")
+    tab.click("Propose other wording")
+    tab.type("Paragraph", "Build one hump.")
+    ann.send(Server.paragraphs.set_aside(id, humps))
+    tab.click("Propose it")
+    expect tab.is_visible("¶3 has been set aside, so it can't be reworded.")
+    expect tab.value("Paragraph") == "Build one hump."
+    tab.click("Cancel")
+    expect tab.is_visible("Build speed humps.") and not tab.is_visible("More for ¶3 Humps")
+
+    editor = ann.open_tab("/letters/{id}")
+    editor.click("More for ¶3 Humps")
+    expect editor.texts(css("[role=menuitem]")) == ["Bring it back"]
   })
 }

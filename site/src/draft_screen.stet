@@ -5,17 +5,18 @@ import ../../src/paragraphs { Place, Proposal }
 import ./letter_layout { LetterLayout }
 import ./my_standing { MyStanding }
 import ./proposal_card { ProposalCard }
-import ./propose_dialog { ProposeDialog }
+import ./propose_dialog { ProposeDialog, RewordDialog }
 import ./sharing { copy_link }
 import ./tally { Tally }
 
 view DraftScreen(id: Text) at "/letters/{id}" in LetterLayout {
   live letter = await Server.letters.overview(id)
   live proposals = await Server.paragraphs.list(id)
+  var is_proposing = false
 
   // The wording that the open form started from. It's kept here and not in a paragraph's card,
   // which is drawn afresh whenever the editor switches that paragraph.
-  var proposing: Text? = none
+  var rewording: Proposal? = none
 
   <div class="with-sidebar">
     <aside class="stack in-view">
@@ -33,12 +34,12 @@ view DraftScreen(id: Text) at "/letters/{id}" in LetterLayout {
       }
       <div class="row">
         <h2>"In the draft"</h2>
-        <button class="end" on.click={@proposing = ""}>
+        <button class="end" on.click={@is_proposing = true}>
           <Icon name={icons.plus}/>
           "Propose a paragraph"
         </button>
       </div>
-      <Proposals letter_id={id} all={@proposals} place={:in_draft} on.reword={@proposing = value}>
+      <Proposals letter_id={id} all={@proposals} place={:in_draft} on.reword={@rewording = value}>
         if @letter.is_editor and not @proposals.is_empty() {
           <a href="/letters/{id}/desk">"Switch paragraphs in at your desk"</a>
         } else {
@@ -46,7 +47,7 @@ view DraftScreen(id: Text) at "/letters/{id}" in LetterLayout {
         }
       </Proposals>
       <h2 class="later">"Proposed, but not in the draft"</h2>
-      <Proposals letter_id={id} all={@proposals} place={:left_out} on.reword={@proposing = value}>
+      <Proposals letter_id={id} all={@proposals} place={:left_out} on.reword={@rewording = value}>
         "Is something missing? Propose a paragraph."
       </Proposals>
       if @proposals.any(proposal => proposal.place == :set_aside) {
@@ -56,22 +57,18 @@ view DraftScreen(id: Text) at "/letters/{id}" in LetterLayout {
             "These can't go in the letter, so anyone who still insists on one isn't a likely signer."
           </p>
         </hgroup>
-        <Proposals
-          letter_id={id}
-          all={@proposals}
-          place={:set_aside}
-          on.reword={@proposing = value}
-        />
+        <Proposals letter_id={id} all={@proposals} place={:set_aside}/>
       }
     </fieldset>
   </div>
-  if @proposing is some(wording) {
-    <ProposeDialog letter_id={id} wording={wording} on.close={@proposing = none}/>
+  if @is_proposing { <ProposeDialog letter_id={id} on.close={@is_proposing = false}/> }
+  if @rewording is some(source) {
+    <RewordDialog letter_id={id} source={source} on.close={@rewording = none}/>
   }
 }
 
 // `children` is what to say if there are none.
-view Proposals(letter_id: Text, all: [Proposal], place: Place, on.reword: Text, children: view()) {
+view Proposals(letter_id: Text, all: [Proposal], place: Place, on.reword: Proposal, children: view()) {
   live shown = all.filter(proposal => proposal.place == place)
   live scale = all.map(it => max(it.support.gained, it.support.lost)).max() else 0
 
@@ -84,7 +81,7 @@ view Proposals(letter_id: Text, all: [Proposal], place: Place, on.reword: Text, 
           letter_id={letter_id}
           proposal={proposal}
           scale={@scale}
-          on.reword={on.reword(proposal.wording)}
+          on.reword={on.reword(proposal)}
         />
       }
     </ol>

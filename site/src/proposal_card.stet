@@ -34,9 +34,13 @@ pub view ProposalCard(letter_id: Text, proposal: Proposal, scale: Int, on.reword
 }
 
 view ProposalMenu(letter_id: Text, proposal: Proposal, on.reword) {
-  <menus.Menu class="ghost icon small more" aria-label="More for {proposal.topic}">
+  if proposal.place == :set_aside and not proposal.may_bring_back { return }
+
+  <menus.Menu class="ghost icon small more" aria-label="More for ¶{proposal.number} {proposal.topic}">
     view label() { <Icon name={icons.ellipsis}/> }
-    <menus.MenuItem on.click={on.reword()}>"Propose other wording"</menus.MenuItem>
+    if proposal.place != :set_aside {
+      <menus.MenuItem on.click={on.reword()}>"Propose other wording"</menus.MenuItem>
+    }
     if proposal.may_set_aside and proposal.place == :left_out {
       <menus.MenuItem on.click={Server.paragraphs.set_aside(letter_id, proposal.number)}>
         "Set it aside"

@@ -1,13 +1,11 @@
-// The form for a new paragraph.
+// The forms for a new paragraph, and for another wording of one.
 import widgets/dialog
 import widgets/toasts
-import ../../src/paragraphs
+import ../../src/paragraphs { Proposal }
 import ./layout { Field }
 
-// `wording` is the text to start from.
-pub view ProposeDialog(letter_id: Text, wording: Str, on.close) {
+pub view ProposeDialog(letter_id: Text, on.close) {
   <dialog.AlertDialog aria-label="New paragraph" class="roomy" on.close={on.close()}>
-    // allow(unchecked-edit): it adds a paragraph, and leaves the one that it starts from alone.
     <form
       on.submit={
         number = await Server.paragraphs.propose(letter_id, form)
@@ -24,7 +22,38 @@ pub view ProposeDialog(letter_id: Text, wording: Str, on.close) {
       <Field label="Short label" name="topic" placeholder="Raised crosswalk" required/>
       <div>
         <label>
-          "Paragraph" <textarea class="wording" name="wording" value={wording} required></textarea>
+          "Paragraph" <textarea class="wording" name="wording" required></textarea>
+        </label>
+      </div>
+      <footer>
+        <button type="button" on.click={on.close()}>"Cancel"</button>
+        <button class="primary">"Propose it"</button>
+      </footer>
+    </form>
+  </dialog.AlertDialog>
+}
+
+pub view RewordDialog(letter_id: Text, source: Proposal, on.close) {
+  <dialog.AlertDialog aria-label="Another wording" class="roomy" on.close={on.close()}>
+    // allow(unchecked-edit): it adds a wording, and leaves the one that it starts from alone.
+    <form
+      key={source.number}
+      on.submit={
+        number = await Server.paragraphs.reword(letter_id, source.number, form)
+        toasts.show("Your wording is up as ¶{number}.", kind: :success)
+        on.close()
+      }
+    >
+      <hgroup>
+        <h2>"Another wording of ¶{source.number} {source.topic}"</h2>
+        <p>
+          "The letter can have only one wording of a paragraph, so propose a new idea by itself. Yours starts with no marks, and can't be changed afterward."
+        </p>
+      </hgroup>
+      <div>
+        <label>
+          "Paragraph"
+          <textarea class="wording" name="wording" value={source.wording} required></textarea>
         </label>
       </div>
       <footer>

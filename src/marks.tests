@@ -147,6 +147,75 @@ test "clearing your marks takes you out of the count" with test_tabs {
   })
 }
 
+// ## Other wordings
+
+test "a paragraph's wordings are shown together, under the one in the draft or else the earliest"
+    with test_tabs {
+  play(() => {
+    Street { id, ann, bo, di, .. } = elm_street.reworded()
+    _ = di.send(Server.paragraphs.reword(id, 4, "Build two speed humps."))
+    tab = bo.open_tab("/letters/{id}")
+    expect tab.texts(css(".proposal h3"))
+      == ["¶1 Opening", "¶2 Humps", "¶4 Humps", "¶5 Humps", "¶3 Parking"]
+    expect tab.texts(css("#paragraph-4 :is(del, ins)")) == ["sped", "speed"]
+    expect tab.texts(css(".any-will-do"))
+      == ["If you mark several wordings of this paragraph essential, any one of those will do."]
+
+    ann.send(Server.desk.switch(id, 4, true))
+    tab.reload()
+    expect tab.texts(css(".other h3")) == ["¶2 Humps", "¶5 Humps"]
+    expect tab.texts(css("#paragraph-5 :is(del, ins)")).map(it => it.trim()) == ["two"]
+    expect tab.texts(css(".forecast small"))[1..4]
+      == ["Signers if cut", "Signers if swapped in", "Signers if swapped in"]
+
+    ann.send(Server.desk.switch(id, 4, false))
+    tab.reload()
+    expect tab.texts(css(".left-out h3")) == ["¶2 Humps", "¶4 Humps", "¶5 Humps"]
+    expect tab.texts(css(".other .forecast small")) == ["Signers if added", "Signers if added"]
+
+    ann.send(Server.paragraphs.set_aside(id, 2))
+    tab.reload()
+    expect tab.texts(css(".left-out h3")) == ["¶4 Humps", "¶5 Humps", "¶2 Humps"]
+    expect tab.texts(css(".other h3")) == ["¶5 Humps"]
+  })
+}
+
+test "another wording can be read plainly on a phone, even once the letter is sent" with test_tabs {
+  play(() => {
+    street = elm_street.reworded()
+    if each(false, true) {
+      street.ann.send(Server.letters.mark_sent(street.id, street.freeze()))
+    }
+
+    tab = street.bo.open_tab("/letters/{street.id}")
+    tab.resize(390, 800)
+    expect not tab.is_visible("Build speed humps.")
+    tab.click("Read it plainly")
+    expect tab.is_visible("Build speed humps.") and not tab.overflows_horizontally(css("html"))
+  })
+}
+
+test "a neighbor's page points out each wording on offer that awaits their answer" with test_tabs {
+  play(() => {
+    Street { id, cy, di, .. } = elm_street.reworded()
+    _ = di.send(Server.paragraphs.reword(id, 4, "Build one hump."))
+    tab = di.open_tab("/letters/{id}")
+    expect tab.texts(css(".awaiting li")) == ["¶4 Humps", "¶5 Humps"]
+    expect tab.count(css(".badge", text: "Awaits your answer")) == 2
+    expect tab.is_visible("2 more not answered")
+
+    di.send(Server.paragraphs.set_aside(id, 5))
+    tab.click("The rest are fine")
+    expect tab.texts(css(".awaiting li")) == ["¶4 Humps"]
+      and not tab.is_visible("The rest are fine")
+    expect tab.count(css(".badge", text: "Awaits your answer")) == 1
+
+    tab.click(css("#paragraph-4 .fine"))
+    expect tab.count(css(".awaiting")) == 0
+    expect cy.open_tab("/letters/{id}").texts(css(".awaiting li")) == ["¶4 Humps"]
+  })
+}
+
 // ## What neighbors are promised
 
 const promise = "Only the editor sees which marks are yours."

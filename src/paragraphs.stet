@@ -26,14 +26,17 @@ spec fn Support.is_right(self, db: State, user: User, id: Str, number: Int) -> B
 
 pub type Place = in_draft | left_out | set_aside
 
+// One wording. Those of one `paragraph` share that number.
 pub data Proposal {
   key number: Int,
+  paragraph: Int,
   topic: Text,
   wording: Text,
   author: Text,
   place: Place,
   support: Support,
   my_mark: Mark?,
+  awaits_me: Bool,
   is_my_obstacle: Bool,
   may_set_aside: Bool,
   may_bring_back: Bool,
@@ -42,13 +45,15 @@ pub data Proposal {
 spec fn Proposal.is_right(self, db: State, user: User, id: Str) -> Bool {
   draft = facts.draft(db, id)
   saved = db.paragraphs.row((id, @number)) else return false
-  @topic == saved.topic
+  @paragraph == facts.paragraph(facts.kinship(db, id), @number)
+    and @topic == saved.topic
     and @wording == saved.wording
     and @author == facts.name(db, saved.author_id)
     and (@place == :in_draft) == draft.has(@number)
     and (@place == :in_draft or (@place == :left_out) == (saved.set_aside_by is none))
     and @support.is_right(db, user, id, @number)
     and @my_mark == facts.own_mark(db, user, id, @number)
+    and @awaits_me == facts.awaits_user(db, user, id, @number)
     and @is_my_obstacle == facts.is_own_obstacle(db, user, id, draft, @number)
 }
 
@@ -73,12 +78,14 @@ export query list(user: User, db: State, id: Text) -> List<Proposal> {
   visible = access.paragraphs(db, user, id) + access.set_aside_paragraphs(db, user, id)
   visible.map(((number, paragraph)) => Proposal {
     number,
+    paragraph: kin.paragraph(number),
     topic: paragraph.topic,
     wording: paragraph.wording,
     author: account.name_of(db, paragraph.author_id),
     place: place_of(paragraph.set_aside_by is not none, letter.draft.has(number)),
     support: support_for(everyone, kin, letter.draft, number),
     my_mark: mine.marks.get(number),
+    awaits_me: mine.owes_answer(kin, number),
     is_my_obstacle: my_obstacles.has(number),
     may_set_aside: access.may_set_aside(user, letter, paragraph),
     may_bring_back: access.may_bring_back(user, letter, paragraph),

@@ -8,6 +8,7 @@ import ./proposal_card { ProposalCard }
 import ./propose_dialog { ProposeDialog, RewordDialog }
 import ./sharing { copy_link }
 import ./tally { Tally }
+import ./wordings { Together, together }
 
 view DraftScreen(id: Text) at "/letters/{id}" in LetterLayout {
   live letter = await Server.letters.overview(id)
@@ -54,7 +55,7 @@ view DraftScreen(id: Text) at "/letters/{id}" in LetterLayout {
         <hgroup class="later">
           <h2>"Set aside"</h2>
           <p>
-            "These can't go in the letter, so anyone who still insists on one isn't a likely signer."
+            "These can't go in the letter, so anyone who still insists on one isn't a likely signer, unless they insist on the draft's wording of it too."
           </p>
         </hgroup>
         <Proposals letter_id={id} all={@proposals} place={:set_aside}/>
@@ -67,22 +68,37 @@ view DraftScreen(id: Text) at "/letters/{id}" in LetterLayout {
   }
 }
 
+// A paragraph goes where its leading wording does, but one that's set aside stands alone.
+fn paragraphs_in(place: Place, all: [Proposal]) -> List<Together<Proposal>> {
+  if place == :set_aside {
+    return all.filter(it => it.place == place).map(it => Together { paragraph: it.number, wordings: [it] })
+  }
+
+  offered = all.filter(it => it.place != :set_aside)
+  together(offered, it => it.paragraph, it => it.place == :in_draft)
+    .filter(it => it.lead().place == place)
+}
+
 // `children` is what to say if there are none.
 view Proposals(letter_id: Text, all: [Proposal], place: Place, on.reword: Proposal, children: view()) {
-  live shown = all.filter(proposal => proposal.place == place)
+  live shown = paragraphs_in(place, all)
   live scale = all.map(it => max(it.support.gained, it.support.lost)).max() else 0
 
   if @shown.is_empty() {
     <p class="empty">children()</p>
   } else {
     <ol class="paper" class.left-out={place != :in_draft}>
-      for proposal in @shown {
-        <ProposalCard
-          letter_id={letter_id}
-          proposal={proposal}
-          scale={@scale}
-          on.reword={on.reword(proposal)}
-        />
+      for group in @shown {
+        for proposal in group.wordings {
+          <ProposalCard
+            letter_id={letter_id}
+            proposal={proposal}
+            lead={group.lead()}
+            has_others={all.count(it => it.paragraph == proposal.paragraph) > 1}
+            scale={@scale}
+            on.reword={on.reword(proposal)}
+          />
+        }
       }
     </ol>
   }

@@ -24,7 +24,7 @@ pub view MyStanding(letter: Overview, proposals: [Proposal]) {
         <Obstacles proposals={proposals}/>
       }
     }
-    if letter.sent_at is none { <Unanswered letter={letter}/> }
+    if letter.sent_at is none { <Unanswered letter={letter} proposals={proposals}/> }
     <small>
       "Only the editor sees which marks are yours. "
       "But every neighbor sees the counts change, and so may be able to guess. "
@@ -40,24 +40,40 @@ view Obstacles(proposals: [Proposal]) {
     for proposal in proposals if proposal.is_my_obstacle {
       <li>
         if proposal.place == :in_draft { "It has " } else { "It lacks " }
-        <a href="#paragraph-{proposal.number}">"¶{proposal.number} {proposal.topic}"</a>
+        <Link proposal={proposal}/>
       </li>
     }
   </ul>
 }
 
-view Unanswered(letter: Overview) {
-  first = letter.unanswered.first() else return
+view Unanswered(letter: Overview, proposals: [Proposal]) {
+  live awaiting = proposals.filter(it => it.awaits_me and it.place != :set_aside)
+  live rest = letter.unanswered.filter(number => not @awaiting.any(it => it.number == number))
+
+  if not @awaiting.is_empty() {
+    <div class="awaiting">
+      <p>"You insist on or reject another wording, so please answer:"</p>
+      <ul>
+        for proposal in @awaiting { <li><Link proposal={proposal}/></li> }
+      </ul>
+    </div>
+  }
+
+  first = @rest.first() else return
 
   <div class="row">
-    <a href="#paragraph-{first}">"{letter.unanswered.size} not answered"</a>
+    <a href="#paragraph-{first}">"{@rest.size}{if @awaiting.is_empty() { "" } else { " more" }} not answered"</a>
     <button
       class="end small"
-      on.click={await Server.marks.accept_rest(letter.id, letter.unanswered)}
+      on.click={await Server.marks.accept_rest(letter.id, @rest)}
     >
       "The rest are fine"
     </button>
   </div>
+}
+
+view Link(proposal: Proposal) {
+  <a href="#paragraph-{proposal.number}">"¶{proposal.number} {proposal.topic}"</a>
 }
 
 fn stop_counting(letter_id: Text) {

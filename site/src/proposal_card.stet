@@ -1,36 +1,61 @@
-// One paragraph, as a neighbor sees it.
+// One wording of a paragraph, as a neighbor sees it.
 import icons { Icon }
 import widgets/menus
-import ../../src/paragraphs { Proposal }
+import ../../src/paragraphs { Place, Proposal }
 import ./mark_buttons { MarkButtons }
 import ./tally { SwingBar }
+import ./wordings { Reworded }
 
-pub view ProposalCard(letter_id: Text, proposal: Proposal, scale: Int, on.reword) {
+// `lead` is the wording that its paragraph is shown under, which may be this one.
+pub view ProposalCard(letter_id: Text, proposal: Proposal, lead: Proposal, has_others: Bool, scale: Int, on.reword) {
   support = proposal.support
+  leads = proposal.number == lead.number
 
-  <li class="proposal" id="paragraph-{proposal.number}">
+  <li class="proposal" class.other={not leads} id="paragraph-{proposal.number}">
     <div class="row">
       <h3 id="topic-{proposal.number}">"¶{proposal.number} {proposal.topic}"</h3>
       <small class="author">"by {proposal.author}"</small>
-      if proposal.my_mark is none { <span class="badge warning">"Not answered"</span> }
+      if not leads {
+        <span class="badge">
+          if lead.place == :in_draft { "Other wording, not in the draft" } else { "Other wording" }
+        </span>
+      }
+      if proposal.awaits_me and proposal.place != :set_aside {
+        <span class="badge danger">"Awaits your answer"</span>
+      } else if proposal.my_mark is none {
+        <span class="badge warning">"Not answered"</span>
+      }
       <small class="end counts">
         "Essential to {support.essential} · Unacceptable to {support.unacceptable}"
       </small>
       <ProposalMenu letter_id={letter_id} proposal={proposal} on.reword={on.reword()}/>
     </div>
-    <p class="wording">{proposal.wording}</p>
+    if leads {
+      <p class="wording">{proposal.wording}</p>
+    } else {
+      <Reworded lead={lead.wording} wording={proposal.wording}/>
+    }
     <div class="row">
       <MarkButtons letter_id={letter_id} proposal={proposal}/>
       if proposal.place != :set_aside {
         <div class="end forecast">
-          <small>
-            if proposal.place == :in_draft { "Signers if cut" } else { "Signers if added" }
-          </small>
+          <small>{forecast_label(proposal.place, lead.place)}</small>
           <SwingBar gained={support.gained} lost={support.lost} scale={scale}/>
         </div>
       }
     </div>
+    if leads and has_others and proposal.place != :set_aside {
+      <small class="any-will-do">
+        "If you mark several wordings of this paragraph essential, any one of those will do."
+      </small>
+    }
   </li>
+}
+
+table forecast_label(place: Place, lead: Place) -> Str {
+  :in_draft | _         => "Signers if cut"
+  _         | :in_draft => "Signers if swapped in"
+  _         | _         => "Signers if added"
 }
 
 view ProposalMenu(letter_id: Text, proposal: Proposal, on.reword) {

@@ -1,0 +1,37 @@
+// Showing a paragraph's wordings together.
+import extra/diff_view
+import extra/prose_diff
+
+// One paragraph's wordings. The one in the draft comes first, or else the earliest.
+pub data Together<T> { key paragraph: Int, wordings: List<T> }
+
+pub fn Together.lead<T>(self) -> read T { @wordings[0] }
+
+// The server sends a paragraph's wordings next to each other, earliest first.
+pub fn together<T: Owned + Copy>(
+  offered: [T],
+  paragraph: fn(T) -> Int,
+  is_in_draft: fn(T) -> Bool,
+) -> List<Together<T>> {
+  offered.group_by(it => paragraph(it)).map((first, wordings) => Together {
+    paragraph: first,
+    wordings: wordings.sorted_by(it => not is_in_draft(it)),
+  })
+}
+
+// A wording, with the words picked out in which it differs from its paragraph's `lead`.
+pub view Reworded(lead: Str, wording: Str) {
+  <div class="reworded">
+    <diff_view.Prose
+      class="wording"
+      before={prose_diff.from_text(lead)}
+      after={prose_diff.from_text(wording)}
+      whole_text={true}
+    />
+    // This isn't a button, since a sent letter's are disabled.
+    <details>
+      <summary>"Read it plainly"</summary>
+      <p class="wording">{wording}</p>
+    </details>
+  </div>
+}

@@ -1,7 +1,7 @@
 import calls { Edit }
 import tasks
 import test_tabs { css, in_row }
-import server/scenarios { TestClient, becomes_true }
+import server/scenarios { TestClient, becomes_true, wait }
 import server/scenarios
 import ./account { signed_in }
 import ./elm_street { Street, humps, opening, parking }
@@ -261,9 +261,33 @@ test "the editor reorders paragraphs, and one that's cut and put back keeps its 
   })
 }
 
+test "a row says when its switch is a swap, and whose answer it awaits" with test_tabs {
+  play(() => {
+    Street { id, ann, bo, .. } = elm_street.reworded()
+    bo.send(Server.marks.set(id, 4, :essential))
+    tab = ann.open_tab("/letters/{id}/desk")
+    expect tab.texts(css("#switch-4 :is(del, ins, .outcome small, .outcome p)"))
+      == ["sped", "speed", "If you swap it in for ¶2", "Loses Cy", "Awaits Cy and Di"]
+
+    // Both switches flip at once, before the swap is saved.
+    tab.set_network(:late_request(5s))
+    tab.click("¶4 Humps")
+    expect tab.is_checked("¶4 Humps") and not tab.is_checked("¶2 Humps")
+    wait(20s)
+    expect tab.texts(css(".other label")) == ["¶2 Humps"]
+    tab.set_network(:ok)
+    expect tab.texts(css("#switch-2 .outcome :is(small, p)"))
+      == ["If you swap it in for ¶4", "Gains Cy"]
+
+    tab.click("¶4 Humps")
+    expect tab.texts(css(".left-out .outcome small")) == ["If you add it", "If you add it"]
+  })
+}
+
 test "the switches and the paragraphs have room, on a laptop and on a phone" with test_tabs {
   play(() => {
     Street { id, ann, .. } = elm_street.frozen()
+    _ = ann.send(Server.paragraphs.reword(id, opening, "Cars go much too fast."))
     (tab, width) = (ann.open_tab("/letters/{id}"), each(1280, 390))
     tab.resize(width, 800)
     for (screen, row) in [("Read and mark", ".proposal"), ("Editor's desk", ".switch-row")] {

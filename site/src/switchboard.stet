@@ -1,69 +1,98 @@
-// A switch for each paragraph, beside who it would gain and lose.
+// A switch for each wording, beside who it would gain and lose.
+import locale
 import extra/sortable { Sortable }
 import ../../share/order { moved }
 import ../../src/desk { Switch }
 import ./tally { Movers, SwingBar }
+import ./wordings { Reworded, Together, together }
 
 pub view Switchboard(letter_id: Text, switches: List<Switch>) {
   live scale = switches.map(it => max(it.gained.size, it.lost.size)).max() else 0
 
   // A move that's still being saved is drawn too, so that the row stays where it was dropped.
   live in_order = {
-    var order = switches.map(it => it.number)
+    paragraphs = together(switches, it => it.paragraph, it => it.is_in_draft)
+    var order = paragraphs.map(it => it.paragraph)
     for call in Server.desk.move.pending {
       if call.args.id == letter_id { order = moved(order, call.args.number, call.args.before) }
     }
 
-    switches.sorted_by(it => order.find(it.number) else order.size)
+    paragraphs.sorted_by(it => order.find(it.paragraph) else order.size)
   }
 
   <Sortable
     label="Paragraphs"
     items={@in_order}
-    id={it => it.number}
-    name={it => it.topic}
+    id={it => it.paragraph}
+    name={it => it.lead().topic}
     by_handle_only={true}
     on.move={Server.desk.move(letter_id, value.id, value.before)}
   >
-    view row(paragraph) {
-      <SwitchRow letter_id={letter_id} paragraph={paragraph} scale={@scale}/>
+    view row(group) {
+      <div class="wordings">
+        for wording in group.wordings {
+          <SwitchRow letter_id={letter_id} row={wording} group={group} scale={@scale}/>
+        }
+      </div>
     }
   </Sortable>
 }
 
-view SwitchRow(letter_id: Text, paragraph: Switch, scale: Int) {
+view SwitchRow(letter_id: Text, row: Switch, group: Together<Switch>, scale: Int) {
+  // Switching another wording in switches this one out.
   live saving = Server.desk.switch.pending.last_where(call => {
-    call.args.id == letter_id and call.args.number == paragraph.number
+    adds_kin = call.args.is_in_draft and group.wordings.any(it => it.number == call.args.number)
+    call.args.id == letter_id and (call.args.number == row.number or adds_kin)
   })
 
-  live is_on = @saving?.args.is_in_draft else paragraph.is_in_draft
+  live is_on = if @saving is some(call) {
+    call.args.number == row.number and call.args.is_in_draft
+  } else {
+    row.is_in_draft
+  }
 
-  <div class="switch-row" class.left-out={not @is_on}>
+  lead = group.lead()
+  leads = row.number == lead.number
+
+  <div class="switch-row" id="switch-{row.number}" class.left-out={not @is_on} class.other={not leads}>
     <label>
       <input
         type="checkbox"
         role="switch"
         checked={@is_on}
-        on.change={Server.desk.switch(letter_id, paragraph.number, checked)}
+        on.change={Server.desk.switch(letter_id, row.number, checked)}
       />
-      "¶{paragraph.number} {paragraph.topic}"
+      "¶{row.number} {row.topic}"
     </label>
-    <p class="wording">{paragraph.wording}</p>
+    if leads {
+      <p class="wording">{row.wording}</p>
+    } else {
+      <Reworded lead={lead.wording} wording={row.wording}/>
+    }
     <small class="counts">
-      "Essential to {paragraph.essential_to} · Unacceptable to {paragraph.unacceptable_to}"
+      "Essential to {row.essential_to} · Unacceptable to {row.unacceptable_to}"
     </small>
-    <Outcome paragraph={paragraph} scale={scale}/>
+    <Outcome row={row} lead={lead} scale={scale}/>
   </div>
 }
 
-view Outcome(paragraph: Switch, scale: Int) {
-  Switch { gained, lost, is_in_draft, .. } = paragraph
+view Outcome(row: Switch, lead: Switch, scale: Int) {
+  Switch { gained, lost, awaited, .. } = row
 
   <div class="outcome">
     <small>
-      if is_in_draft { "If you cut it" } else { "If you add it" }
+      if row.is_in_draft {
+        "If you cut it"
+      } else if lead.is_in_draft {
+        "If you swap it in for ¶{lead.number}"
+      } else {
+        "If you add it"
+      }
     </small>
     <SwingBar gained={gained.size} lost={lost.size} scale={scale}/>
     <Movers gained={gained} lost={lost}/>
+    if not awaited.is_empty() {
+      <p class="awaited"><b class="warning">"Awaits "</b>{locale.list(awaited)}</p>
+    }
   </div>
 }

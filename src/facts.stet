@@ -8,7 +8,7 @@ import ./access { Neighbor }
 import ./desk { Named }
 import ./kinship { Kinship }
 import ./roles { Role }
-import ./stance { Mark, Stance }
+import ./stance { Mark, Obstacle, Stance }
 import ./state { Contents, Signature, State, Version }
 
 // ## Who is asking
@@ -47,6 +47,11 @@ pub spec fn has_one_wording_each(kin: Kinship, numbers: [Int]) -> Bool {
   every a in numbers {
     every b in numbers { a == b or not are_kin(kin, a, b) }
   }
+}
+
+// No earlier wording of this one's paragraph is among the `numbers`.
+pub spec fn is_earliest(kin: Kinship, numbers: [Int], number: Int) -> Bool {
+  every other in numbers { other >= number or not are_kin(kin, other, number) }
 }
 
 pub spec fn is_proposed(db: State, id: Str, number: Int) -> Bool {
@@ -129,8 +134,9 @@ pub spec fn awaits_user(db: State, user: User, id: Str, number: Int) -> Bool {
   own_stance(db, user, id) is some(mine) and awaits(mine, kinship(db, id), number)
 }
 
-pub spec fn is_own_obstacle(db: State, user: User, id: Str, numbers: [Int], number: Int) -> Bool {
-  own_stance(db, user, id) is some(mine) and is_put_off(mine, kinship(db, id), numbers, number)
+pub spec fn own_obstacle(db: State, user: User, id: Str, numbers: [Int], number: Int) -> Obstacle? {
+  mine = own_stance(db, user, id) else return none
+  obstacle(mine, kinship(db, id), numbers, number)
 }
 
 // Everyone who has marked this letter, unless their account is disabled.
@@ -208,6 +214,13 @@ pub spec fn is_put_off(stance: Stance, kin: Kinship, numbers: [Int], number: Int
   } else {
     has_marked(stance, number, :essential) and not is_met(stance, kin, numbers, number)
   }
+}
+
+pub spec fn obstacle(stance: Stance, kin: Kinship, numbers: [Int], number: Int) -> Obstacle? {
+  if not is_put_off(stance, kin, numbers, number) { return none }
+  if has_marked(stance, number, :unacceptable) { return :to_cut }
+  if awaits(stance, kin, number) { return :awaited }
+  if any other in numbers { are_kin(kin, other, number) } { :to_swap } else { :to_add }
 }
 
 pub spec fn signs_without_answering(stance: Stance, kin: Kinship, numbers: [Int]) -> Bool {

@@ -24,6 +24,13 @@ pub fn Kinship.has_one_wording_each(self, draft: [Int]) -> Bool {
   draft.all(a => not @firsts.has(a) or draft.all(b => a == b or not @joins(a, b)))
 }
 
+// Leaves just the earliest of each paragraph's wordings.
+pub fn Kinship.earliest(self, numbers: [Int]) -> List<Int> {
+  claim result == numbers.filter(number => facts.is_earliest(self, numbers, number))
+
+  numbers.filter(number => not numbers.any(other => other < number and @joins(other, number)))
+}
+
 // The paragraphs that these are wordings of, in the order that they first appear.
 pub fn Kinship.paragraphs(self, numbers: [Int]) -> List<Int> {
   claim every paragraph: Int {

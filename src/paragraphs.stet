@@ -6,7 +6,7 @@ import ./account
 import ./facts
 import ./kinship { Kinship }
 import ./quotas
-import ./stance { Mark, Stance }
+import ./stance { Mark, Obstacle, Stance }
 import ./state { Paragraph, State }
 
 pub type Topic = state.Topic
@@ -37,7 +37,7 @@ pub data Proposal {
   support: Support,
   my_mark: Mark?,
   awaits_me: Bool,
-  is_my_obstacle: Bool,
+  my_obstacle: Obstacle?,
   may_set_aside: Bool,
   may_bring_back: Bool,
 }
@@ -54,7 +54,7 @@ spec fn Proposal.is_right(self, db: State, user: User, id: Str) -> Bool {
     and @support.is_right(db, user, id, @number)
     and @my_mark == facts.own_mark(db, user, id, @number)
     and @awaits_me == facts.awaits_user(db, user, id, @number)
-    and @is_my_obstacle == facts.is_own_obstacle(db, user, id, draft, @number)
+    and @my_obstacle == facts.own_obstacle(db, user, id, draft, @number)
 }
 
 export query list(user: User, db: State, id: Text) -> List<Proposal> {
@@ -74,7 +74,6 @@ export query list(user: User, db: State, id: Text) -> List<Proposal> {
   everyone = access.unnamed_stances(db, user, id)
   mine = access.own_stance(db, user, id) else Stance {}
   kin = db.kinship(id)
-  my_obstacles = mine.obstacles(kin, letter.draft)
   visible = access.paragraphs(db, user, id) + access.set_aside_paragraphs(db, user, id)
   visible.map(((number, paragraph)) => Proposal {
     number,
@@ -86,7 +85,7 @@ export query list(user: User, db: State, id: Text) -> List<Proposal> {
     support: support_for(everyone, kin, letter.draft, number),
     my_mark: mine.marks.get(number),
     awaits_me: mine.owes_answer(kin, number),
-    is_my_obstacle: my_obstacles.has(number),
+    my_obstacle: mine.obstacle(kin, letter.draft, number),
     may_set_aside: access.may_set_aside(user, letter, paragraph),
     may_bring_back: access.may_bring_back(user, letter, paragraph),
   })

@@ -5,6 +5,7 @@ import ./access { Neighbor }
 import ./account
 import ./facts
 import ./kinship { Kinship }
+import ./stance { Obstacle, Stance }
 import ./state { State }
 
 // `unanswered` counts only the paragraphs that are in the draft, and `has_signed` is about the
@@ -14,7 +15,9 @@ pub data Entry {
   name: Text,
   is_likely: Bool,
   to_add: Text,
+  to_swap: Text,
   to_cut: Text,
+  awaited: Text,
   unanswered: Int,
   has_signed: Bool,
 }
@@ -24,20 +27,34 @@ pub Entry is fields.Fields
 spec fn Entry.describes(self, db: State, id: Str, neighbor: Neighbor) -> Bool {
   letter = db.letters.row(id) else return false
   (kin, draft, stance) = (facts.kinship(db, id), letter.draft, neighbor.stance)
-  obstacles = stance.obstacles(kin, draft)  // Its own claims leave it just one answer.
   @id == neighbor.id
     and @name == facts.name(db, neighbor.id)
     and @is_likely == facts.signs(stance, kin, draft)
-    and @to_add
-      == spelled_out(db, id, obstacles.filter(it => facts.has_marked(stance, it, :essential)))
-    and @to_cut
-      == spelled_out(db, id, obstacles.filter(it => facts.has_marked(stance, it, :unacceptable)))
+    and @to_add == spelled_out(db, id, of_kind(stance, kin, draft, :to_add))
+    and @to_swap == spelled_out(db, id, of_kind(stance, kin, draft, :to_swap))
+    and @to_cut == spelled_out(db, id, of_kind(stance, kin, draft, :to_cut))
+    and @awaited == spelled_out(db, id, of_kind(stance, kin, draft, :awaited))
     and @unanswered == draft.count(number => not stance.marks.has(number))
     and @has_signed == facts.has_signed(db, id, facts.newest_version(db, id), neighbor.id)
 }
 
+// The claims on `obstacles` leave it just one answer.
+spec fn of_kind(stance: Stance, kin: Kinship, draft: [Int], kind: Obstacle) -> [Int] {
+  stance.obstacles(kin, draft).filter(it => facts.obstacle(stance, kin, draft, it) == some(kind))
+}
+
 spec fn spelled_out(db: State, id: Str, numbers: [Int]) -> [u8] {
-  numbers.map(number => label(db, id, number)).join(", ")
+  numbers
+    .filter(number => facts.is_earliest(facts.kinship(db, id), numbers, number))
+    .map(first => spelled_choice(db, id, numbers, first))
+    .join(", ")
+}
+
+spec fn spelled_choice(db: State, id: Str, numbers: [Int], first: Int) -> [u8] {
+  numbers
+    .filter(number => facts.are_kin(facts.kinship(db, id), number, first))
+    .map(number => label(db, id, number))
+    .join(" or ")
 }
 
 spec fn label(db: State, id: Str, number: Int) -> Text {
@@ -58,7 +75,8 @@ export query list(user: User, db: State, id: Text) -> List<Entry> {
 
   draft = access.letter(db, user, id, :oversee).draft
   (kin, labels) = (db.kinship(id), labels_of(db, user, id))
-  access.named_stances(db, user, id).map(neighbor => entry_for(db, id, neighbor, kin, draft, labels))
+  access.named_stances(db, user, id)
+    .map(neighbor => entry_for(db, id, neighbor, kin, draft, labels))
 }
 
 spec fn are_right(labels: Map<Int, Text>, db: State, id: Str) -> Bool {
@@ -90,36 +108,58 @@ fn entry_for(
   proved require identical(kin, facts.kinship(db, id))
   claim result.describes(db, id, neighbor)
 
-  obstacles = neighbor.stance.obstacles(kin, draft)
-  (to_add, to_cut) =
-    (obstacles.filter(it => not draft.has(it)), obstacles.filter(it => draft.has(it)))
-  proof filter_same(
-    obstacles,
-    it => not draft.has(it),
-    it => facts.has_marked(neighbor.stance, it, :essential),
-  )
-  proof filter_same(
-    obstacles,
-    it => draft.has(it),
-    it => facts.has_marked(neighbor.stance, it, :unacceptable),
-  )
+  stance = neighbor.stance
+  obstacles = stance.obstacles(kin, draft)
   Entry {
     id: neighbor.id,
     name: account.name_of(db, neighbor.id),
     is_likely: obstacles.is_empty(),
-    to_add: listed(to_add, labels),
-    to_cut: listed(to_cut, labels),
-    unanswered: draft.count(number => not neighbor.stance.marks.has(number)),
+    to_add: listed(
+      obstacles.filter(it => stance.obstacle(kin, draft, it) == some(:to_add)),
+      kin,
+      labels,
+    ),
+    to_swap: listed(
+      obstacles.filter(it => stance.obstacle(kin, draft, it) == some(:to_swap)),
+      kin,
+      labels,
+    ),
+    to_cut: listed(
+      obstacles.filter(it => stance.obstacle(kin, draft, it) == some(:to_cut)),
+      kin,
+      labels,
+    ),
+    awaited: listed(
+      obstacles.filter(it => stance.obstacle(kin, draft, it) == some(:awaited)),
+      kin,
+      labels,
+    ),
+    unanswered: draft.count(number => not stance.marks.has(number)),
     has_signed: db.signatures.has((id, db.newest_version(id), neighbor.id)),
   }
 }
 
-fn listed(numbers: [Int], labels: Map<Int, Text>) -> Text {
+fn listed(numbers: [Int], kin: Kinship, labels: Map<Int, Text>) -> Text {
   claim every db: State {
     every id: Text {
-      if are_right(labels, db, id) { result == spelled_out(db, id, numbers) }
+      if are_right(labels, db, id) and identical(kin, facts.kinship(db, id)) {
+        result == spelled_out(db, id, numbers)
+      }
     }
   }
 
-  numbers.map(number => labels[number]).join(", ")
+  kin.earliest(numbers).map(first => choice(numbers, first, kin, labels)).join(", ")
+}
+
+// Any one of a paragraph's wordings would do.
+fn choice(numbers: [Int], first: Int, kin: Kinship, labels: Map<Int, Text>) -> Text {
+  claim every db: State {
+    every id: Text {
+      if are_right(labels, db, id) and identical(kin, facts.kinship(db, id)) {
+        result == spelled_choice(db, id, numbers, first)
+      }
+    }
+  }
+
+  numbers.filter(number => kin.joins(number, first)).map(number => labels[number]).join(" or ")
 }

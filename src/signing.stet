@@ -28,7 +28,7 @@ spec fn Position.warns_rightly(self, db: State, user: User, id: Str, number: Int
   frozen = db.versions.row((id, number)) else return false
   has_just_obstacles = every paragraph: Int {
     @objections.map(it => it.number).has(paragraph)
-      == facts.is_own_obstacle(db, user, id, frozen.draft, paragraph)
+      == (facts.own_obstacle(db, user, id, frozen.draft, paragraph) is not none)
   }
 
   has_just_obstacles and every it in @objections {

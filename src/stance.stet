@@ -75,6 +75,21 @@ pub fn Stance.accepts(self, kin: Kinship, paragraph: Int, wording: Int?) -> Bool
 
 pub fn Stance.has_answered(self, draft: [Int]) -> Bool { draft.all(number => @marks.has(number)) }
 
+// A wording that's wanted is `to_swap` if the draft has another of its paragraph.
+pub type Obstacle = to_cut | to_add | to_swap | awaited
+
+// How this wording keeps them from counting, if it does.
+pub fn Stance.obstacle(self, kin: Kinship, draft: [Int], number: Int) -> Obstacle? {
+  claim result == facts.obstacle(self, kin, draft, number)
+
+  if @misses(kin, draft, number) {
+    return if kin.wording_in(draft, number) is none { :to_add } else { :to_swap }
+  }
+
+  if not draft.has(number) or not @bars(kin, number) { return none }
+  if @marks.has(number) { :to_cut } else { :awaited }
+}
+
 // The wordings that the draft has though they reject them or owe an answer, and each that would do
 // for a paragraph that they're missing. Each is listed once.
 pub fn Stance.obstacles(self, kin: Kinship, draft: [Int]) -> List<Int> {

@@ -4,6 +4,7 @@ import widgets/dialog
 import ../../src/letters { Overview }
 import ../../src/marks
 import ../../src/paragraphs { Proposal }
+import ../../src/stance { Obstacle }
 
 pub view MyStanding(letter: Overview, proposals: [Proposal]) {
   <div class="card stack">
@@ -20,7 +21,11 @@ pub view MyStanding(letter: Overview, proposals: [Proposal]) {
         <p>"That's only a forecast. Your name goes nowhere until you sign."</p>
       }
       :holding_out => {
-        <h2 class="danger"><Icon name={icons.circle_slash}/>"You wouldn't sign this draft"</h2>
+        if proposals.all(it => it.my_obstacle is none | some(:awaited)) {
+          <h2 class="warning"><Icon name={icons.hourglass}/>"You aren't a likely signer yet"</h2>
+        } else {
+          <h2 class="danger"><Icon name={icons.circle_slash}/>"You wouldn't sign this draft"</h2>
+        }
         <Obstacles proposals={proposals}/>
       }
     }
@@ -36,14 +41,31 @@ pub view MyStanding(letter: Overview, proposals: [Proposal]) {
 }
 
 view Obstacles(proposals: [Proposal]) {
+  // The wordings that would do for one paragraph share a line.
+  live lines = proposals.filter(it => it.my_obstacle is not none)
+    .group_by(it => (it.paragraph, it.place == :in_draft))
+    .values()
+
   <ul class="obstacles">
-    for proposal in proposals if proposal.is_my_obstacle {
+    for line in @lines key line[0].number {
+      obstacle = line[0].my_obstacle else continue
       <li>
-        if proposal.place == :in_draft { "It has " } else { "It lacks " }
-        <Link proposal={proposal}/>
+        {opening_words(obstacle)}
+        for i, proposal in line {
+          if i > 0 { " or " }
+          <Link proposal={proposal}/>
+          if proposal.place == :set_aside { " (set aside)" }
+        }
       </li>
     }
   </ul>
+}
+
+table opening_words(obstacle: Obstacle) -> Str {
+  :to_cut  => "It has "
+  :to_add  => "It lacks "
+  :to_swap => "It needs a swap to "
+  :awaited => "It awaits your answer on "
 }
 
 view Unanswered(letter: Overview, proposals: [Proposal]) {

@@ -9,7 +9,9 @@ view RollScreen(id: Text) at "/letters/{id}/neighbors" in LetterLayout {
     data_table.column("name", "Neighbor"),
     data_table.column("is_likely", "This draft"),
     data_table.column("to_add", "Needs added", cell_class: "wrap"),
+    data_table.column("to_swap", "Needs a swap to", cell_class: "wrap"),
     data_table.column("to_cut", "Needs cut", cell_class: "wrap"),
+    data_table.column("awaited", "Answer awaited", cell_class: "wrap"),
     data_table.column("unanswered", "Unanswered in draft"),
     data_table.column("has_signed", "Newest version"),
   ]
@@ -37,6 +39,8 @@ view RollScreen(id: Text) at "/letters/{id}/neighbors" in LetterLayout {
 view Likelihood(entry: Entry) {
   if entry.is_likely {
     <span class="status success">"Likely"</span>
+  } else if [entry.to_add, entry.to_swap, entry.to_cut].all(it => it.is_empty()) {
+    <span class="status warning">"Yet to answer"</span>
   } else {
     <span class="status danger">"Wouldn't sign"</span>
   }

@@ -4,13 +4,17 @@ import server/backend { Now, User }
 import ./access
 import ./account { own_name }
 import ./facts
+import ./kinship { Kinship }
 import ./stance { Stance }
 import ./state { Signature, State, Version }
 
 pub type SignerDetail = state.SignerDetail
 
-// A paragraph that's in the version though they reject it, or is missing though they insist on it.
-pub data Objection { key number: Int, topic: Text, is_included: Bool }
+// The version has a wording that they reject, or lacks a paragraph that they insist on, or has that
+// in none of the wordings that they marked essential.
+pub type Reason = rejected | missing | reworded
+
+pub data Objection { key number: Int, topic: Text, reason: Reason }
 
 // A paragraph of the version that they haven't marked, though they've marked the letter.
 pub data Unanswered { key number: Int, topic: Text }
@@ -24,15 +28,32 @@ pub data Position {
   may_strike: Bool,
 }
 
+// A paragraph that they're missing is mentioned once, under the earliest wording that would do.
+spec fn reason_to_warn(stance: Stance, kin: Kinship, numbers: [Int], number: Int) -> Reason? {
+  is_earliest = every other: Int {
+    other >= number
+      or not facts.are_kin(kin, other, number)
+      or not facts.has_marked(stance, other, :essential)
+  }
+
+  match facts.obstacle(stance, kin, numbers, number) {
+    some(:to_cut) => :rejected
+    some(:to_add) if is_earliest => :missing
+    some(:to_swap) if is_earliest => :reworded
+    else => none
+  }
+}
+
 spec fn Position.warns_rightly(self, db: State, user: User, id: Str, number: Int) -> Bool {
   frozen = db.versions.row((id, number)) else return false
-  has_just_obstacles = every paragraph: Int {
-    @objections.map(it => it.number).has(paragraph)
-      == (facts.own_obstacle(db, user, id, frozen.draft, paragraph) is not none)
+  (mine, kin) = (facts.own_stance(db, user, id) else Stance {}, facts.kinship(db, id))
+  has_just_obstacles = every wording: Int {
+    @objections.map(it => it.number).has(wording)
+      == (reason_to_warn(mine, kin, frozen.draft, wording) is not none)
   }
 
   has_just_obstacles and every it in @objections {
-    it.is_included == frozen.draft.has(it.number)
+    some(it.reason) == reason_to_warn(mine, kin, frozen.draft, it.number)
       and db.paragraphs.row((id, it.number)) is some(saved)
       and it.topic == saved.topic
   }
@@ -91,17 +112,46 @@ export query my_position(user: User?, db: State, id: Text, number: Int) -> Posit
   Position {
     name: own_name(db, neighbor),
     signed: signed_versions(db, id, neighbor.id),
-    objections: mine.obstacles(db.kinship(id), version.draft).map(obstacle => Objection {
-      number: obstacle,
-      topic: access.paragraph(db, neighbor, id, obstacle).topic,
-      is_included: version.draft.has(obstacle),
-    }),
+    objections: objections_to(version.draft, mine, db.kinship(id))
+      .map(((wording, reason)) => Objection {
+        number: wording,
+        topic: access.paragraph(db, neighbor, id, wording).topic,
+        reason,
+      }),
     unanswered: unmarked.map(it => Unanswered {
       number: it,
       topic: access.paragraph(db, neighbor, id, it).topic,
     }),
     may_strike: access.may_strike(db, neighbor, id),
   }
+}
+
+// A wording that awaits their answer is left to the list of those that they haven't answered.
+fn objections_to(numbers: [Int], mine: Stance, kin: Kinship) -> List<(Int, Reason)> {
+  claim every (number, reason) in result {
+    some(reason) == reason_to_warn(mine, kin, numbers, number)
+  }
+
+  claim every number: Int {
+    reason_to_warn(mine, kin, numbers, number) is none or any it in result { it.0 == number }
+  }
+
+  obstacles = mine.obstacles(kin, numbers)
+  wanted = kin.earliest(obstacles.filter(number => not numbers.has(number)))
+  obstacles
+    .filter(number => wanted.has(number) or mine.marks.get(number) == some(:unacceptable))
+    .map(
+      number => (
+        number,
+        reason_of(numbers.has(number), kin.wording_in(numbers, number) is not none),
+      )
+    )
+}
+
+table reason_of(has_wording: Bool, has_paragraph: Bool) -> Reason {
+  true  | _     => :rejected
+  false | true  => :reworded
+  false | false => :missing
 }
 
 // The first release didn't save a version's numbers in order, so this goes by its words.

@@ -1,7 +1,7 @@
 import tasks
 import test_tabs { css }
 import server/backend { fake_user }
-import server/scenarios { anonymous, kill, start, wait }
+import server/scenarios { TestClient, anonymous, kill, start, wait }
 import ./account { signed_in }
 import ./desk
 import ./elm_street { Street, humps, sign_as }
@@ -185,6 +185,36 @@ test "the warning follows the signer's marks, and not the draft" with test_tabs 
     bo.send(Server.marks.clear(id))
     wait(10s)
     expect tab.count(css("form .alert")) == 0
+  })
+}
+
+pub fn warnings_to(reader: TestClient, id: Str) -> List<Text> {
+  reader.open_tab("/read/{id}/1").texts(css("form :is(.alert li, p.alert)"))
+}
+
+test "someone who insists on several wordings is warned once, and only if it has none of them"
+    with test_tabs {
+  play(() => {
+    street = elm_street.with_topics(["Humps", "Parking"])
+    Street { id, ann, bo, cy, di } = street
+    _ = cy.send(Server.paragraphs.reword(id, 1, "Build one hump."))
+    _ = cy.send(Server.paragraphs.reword(id, 1, "Build two humps."))
+    _ = cy.send(Server.paragraphs.reword(id, 2, "Remove some parking."))
+    for number in [1, 2, 3, 5] { bo.send(Server.marks.set(id, number, :essential)) }
+    for number in [1, 4] { cy.send(Server.marks.set(id, number, :essential)) }
+    di.send(Server.marks.set(id, 3, :essential))
+    di.send(Server.marks.set(id, 4, :unacceptable))
+    ann.send(Server.desk.switch(id, 4, true))
+    street.freeze()
+
+    reworded = "“Humps” is worded differently from what you marked essential."
+    expect warnings_to(bo, id) == [
+      reworded,
+      "It lacks “Parking”, which you marked essential.",
+      "You haven't answered “Humps”.",
+    ]
+    expect warnings_to(cy, id).is_empty()
+    expect warnings_to(di, id) == [reworded, "It has “Humps”, which you marked unacceptable."]
   })
 }
 

@@ -48,10 +48,10 @@ view Objections(objections: [Objection]) {
     <ul class="objections">
       for objection in objections {
         <li>
-          if objection.is_included {
-            "It has “{objection.topic}”, which you marked unacceptable."
-          } else {
-            "It lacks “{objection.topic}”, which you marked essential."
+          match objection.reason {
+            :rejected => "It has “{objection.topic}”, which you marked unacceptable."
+            :missing => "It lacks “{objection.topic}”, which you marked essential."
+            :reworded => "“{objection.topic}” is worded differently from what you marked essential."
           }
         </li>
       }

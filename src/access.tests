@@ -72,6 +72,24 @@ test "only the editor can tell which of two neighbors rejects a paragraph" with 
   })
 }
 
+test "only the editor can tell whose answer a wording awaits" with scenarios {
+  set_time_limit(5m)
+  two_worlds.run(play, worlds => {
+    Street { id, ann, bo, cy, di } = elm_street.proposed()
+    one_hump = di.send(Server.paragraphs.reword(id, humps, "Build one hump."))
+    ann.send(Server.desk.switch(id, one_hump, true))
+    _ = worlds.secretly_either(
+      owner: ann,
+      outsiders: [di, signed_in("admin"), anonymous()],
+      () => disagree(id, accepts: bo, rejects: cy),
+      () => disagree(id, accepts: cy, rejects: bo),
+    )
+
+    di.send(Server.paragraphs.set_aside(id, parking))
+    di.send(Server.paragraphs.bring_back(id, parking))
+  })
+}
+
 fn disagree(id: Str, accepts: TestClient, rejects: TestClient) -> Reply {
   accepts.send(Server.marks.set(id, humps, :fine))
   rejects.post_call(Server.marks.set(id, humps, :unacceptable))

@@ -3,7 +3,8 @@
 import ./facts
 
 // By wording. A paragraph that has just one wording isn't listed.
-pub data Kinship { firsts: Map<Int, Int> = Map() } where firsts.all((_, first) => firsts.get(first) == some(first))
+pub data Kinship { firsts: Map<Int, Int> = Map() }
+  where firsts.all((_, first) => firsts.get(first) == some(first))
 
 pub fn Kinship.paragraph(self, number: Int) -> Int { @firsts.get(number) else number }
 
@@ -13,7 +14,9 @@ pub fn Kinship.joins(self, a: Int, b: Int) -> Bool { @paragraph(a) == @paragraph
 // The wording that the draft has of this one's paragraph, if it has any.
 pub fn Kinship.wording_in(self, draft: [Int], number: Int) -> Int? {
   claim if result is some(found) { draft.has(found) and facts.are_kin(self, found, number) }
-  claim if result is none { every other in draft { not facts.are_kin(self, other, number) } }
+  claim if result is none {
+    every other in draft { not facts.are_kin(self, other, number) }
+  }
 
   draft.first_where(other => @joins(other, number))
 }

@@ -261,6 +261,24 @@ test "the editor reorders paragraphs, and one that's cut and put back keeps its 
   })
 }
 
+test "a paragraph is dragged with all of its wordings, even if its first is set aside"
+    with test_tabs {
+  play(() => {
+    Street { id, ann, bo, .. } = elm_street.reworded()
+    _ = bo.send(Server.paragraphs.reword(id, 4, "Build one hump."))
+    ann.send(Server.desk.switch(id, 4, true))
+    ann.send(Server.paragraphs.set_aside(id, 2))
+    tab = ann.open_tab("/letters/{id}/desk")
+    tab.press_in(in_row("¶4 Humps", css("button")), "space")
+    tab.press("up")
+    tab.press("space")
+    tab.click("¶5 Humps")
+    expect tab.texts(css(".switch-row label"))
+      == ["¶5 Humps", "¶4 Humps", "¶1 Opening", "¶3 Parking"]
+    expect draft_of(ann, id) == [5, 1, 3]
+  })
+}
+
 test "a row says when its switch is a swap, and whose answer it awaits" with test_tabs {
   play(() => {
     Street { id, ann, bo, .. } = elm_street.reworded()

@@ -131,11 +131,8 @@ fn ed_rewords_it_again(street: Street, ed: TestClient) {
   reword(ed, id, 4, "Build one hump.")
   expect outcome(ann, id, 5)
     == ["If you swap it in for ¶4", "Loses Bo and Di", "Awaits Bo, Cy, and Di"]
-  tab = ann.open_tab("/letters/{id}/desk")
-  tab.press_in(in_row("¶4 Humps", css("button")), "space")
-  tab.press("up")
-  tab.press("space")
-  tab.click("¶5 Humps")
+  ann.send(Server.desk.move(id, 4, 1))
+  ann.open_tab("/letters/{id}/desk").click("¶5 Humps")
   expect draft_of(ann, id) == [5, 1, 3]
   expect_version_1(id)
   expect warnings_to(bo, id).is_empty() and warnings_to(di, id) == [unanswered]

@@ -180,6 +180,18 @@ test "a paragraph's wordings are shown together, under the one in the draft or e
   })
 }
 
+test "a wording that has little in common with the lead still shows just the words that differ"
+    with test_tabs {
+  play(() => {
+    Street { id, bo, .. } = elm_street.with_typo()
+    _ = bo.send(
+      Server.paragraphs.reword(id, 2, "Build a raised crossing by the school, and no humps.")
+    )
+    expect bo.open_tab("/letters/{id}").texts(css("#paragraph-4 :is(del, ins)"))
+      == ["sped", "a raised crossing by the school, and no"]
+  })
+}
+
 test "another wording can be read plainly on a phone, even once the letter is sent" with test_tabs {
   play(() => {
     street = elm_street.reworded()

@@ -17,7 +17,7 @@ pub view ProposalCard(letter_id: Text, proposal: Proposal, lead: Proposal, has_o
       <small class="author">"by {proposal.author}"</small>
       if not leads {
         <span class="badge">
-          if lead.place == :in_draft { "Other wording, not in the draft" } else { "Other wording" }
+          if lead.place == :in_draft { "Not in the draft" } else { "Other wording" }
         </span>
       }
       if proposal.awaits_me and proposal.place != :set_aside {

@@ -1,6 +1,5 @@
 // Showing a paragraph's wordings together.
-import extra/diff_view
-import extra/prose_diff
+import diff
 
 // One paragraph's wordings. The one in the draft comes first, or else the earliest.
 pub data Together<T> { key paragraph: Int, wordings: List<T> }
@@ -22,12 +21,15 @@ pub fn together<T: Owned + Copy>(
 // A wording, with the words picked out in which it differs from its paragraph's `lead`.
 pub view Reworded(lead: Str, wording: Str) {
   <div class="reworded">
-    <diff_view.Prose
-      class="wording"
-      before={prose_diff.from_text(lead)}
-      after={prose_diff.from_text(wording)}
-      whole_text={true}
-    />
+    <p class="wording">
+      for i, piece in diff.words(lead, wording) key i {
+        match piece.kind {
+          :removed => <del>{piece.text}</del>
+          :added => <ins>{piece.text}</ins>
+          :same | :collapsed => "{piece.text}"
+        }
+      }
+    </p>
     // This isn't a button, since a sent letter's are disabled.
     <details>
       <summary>"Read it plainly"</summary>

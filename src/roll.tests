@@ -72,3 +72,13 @@ test "the editor and each neighbor can tell a cut, an addition, a swap and an aw
       == ["You aren't a likely signer yet", "It awaits your answer on ¶4 Humps"]
   })
 }
+
+test "every column is in view on a laptop" with test_tabs {
+  play(() => {
+    Street { id, ann, .. } = elm_street.drafted()
+    tab = ann.open_tab("/letters/{id}/neighbors")
+    tab.resize(1100, 800)
+    card = tab.bounding_boxes(css(".card"))[0]
+    expect tab.bounding_boxes(css("th")).all(box => box.x + box.width <= card.x + card.width)
+  })
+}

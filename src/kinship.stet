@@ -11,6 +11,13 @@ pub fn Kinship.paragraph(self, number: Int) -> Int { @firsts.get(number) else nu
 // Whether they're wordings of one paragraph.
 pub fn Kinship.joins(self, a: Int, b: Int) -> Bool { @paragraph(a) == @paragraph(b) }
 
+// Most paragraphs have just one wording, so this saves looking for the rest.
+pub fn Kinship.has_others(self, number: Int) -> Bool {
+  claim every other: Int { result or other == number or not facts.are_kin(self, other, number) }
+
+  @firsts.has(number)
+}
+
 // The wording that the draft has of this one's paragraph, if it has any.
 pub fn Kinship.wording_in(self, draft: [Int], number: Int) -> Int? {
   claim if result is some(found) { draft.has(found) and facts.are_kin(self, found, number) }
@@ -24,7 +31,7 @@ pub fn Kinship.wording_in(self, draft: [Int], number: Int) -> Int? {
 pub fn Kinship.has_one_wording_each(self, draft: [Int]) -> Bool {
   claim result == facts.has_one_wording_each(self, draft)
 
-  draft.all(a => not @firsts.has(a) or draft.all(b => a == b or not @joins(a, b)))
+  draft.all(a => not @has_others(a) or draft.all(b => a == b or not @joins(a, b)))
 }
 
 // Leaves just the earliest of each paragraph's wordings.

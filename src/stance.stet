@@ -12,8 +12,7 @@ pub data Stance { marks: Map<Int, Mark> = Map() }
 fn Stance.cares_about(self, kin: Kinship, number: Int) -> Bool {
   claim result == facts.cares_about(self, kin, number)
 
-  // Most paragraphs have one wording, so there's no need to look through all of their marks.
-  if not kin.firsts.has(number) {
+  if not kin.has_others(number) {
     return @marks.get(number) is some(:essential | :unacceptable)
   }
 
@@ -37,7 +36,8 @@ pub fn Stance.bars(self, kin: Kinship, number: Int) -> Bool {
 fn Stance.misses(self, kin: Kinship, draft: [Int], number: Int) -> Bool {
   @marks.get(number) == some(:essential)
     and not draft.has(number)
-    and not draft.any(other => kin.joins(other, number) and @marks.get(other) == some(:essential))
+    and not (kin.has_others(number)
+      and draft.any(other => kin.joins(other, number) and @marks.get(other) == some(:essential)))
 }
 
 pub fn Stance.would_sign(self, kin: Kinship, draft: [Int]) -> Bool {
@@ -114,8 +114,8 @@ pub fn Stance.obstacles(self, kin: Kinship, draft: [Int]) -> List<Int> {
   found.sorted()
 }
 
-// The draft with one wording cut, if it was in, and otherwise added in place of any other wording of
-// its paragraph.
+// The draft with one wording cut, if it was in, and otherwise added in place of any other wording
+// of its paragraph.
 pub fn switched(kin: Kinship, draft: [Int], number: Int) -> List<Int> {
   claim result == facts.with_switch(kin, draft, number)
 
@@ -131,6 +131,19 @@ pub fn Stance.effect_of_switch(self, kin: Kinship, draft: [Int], number: Int) ->
   claim (result == :lost) == facts.is_lost(self, kin, draft, number)
 
   if not @cares_about(kin, number) { return :unmoved }
+
+  // This is quicker than a recount, and most holdouts are held back by some other paragraph.
+  is_held_back = @marks.any((other, mark) => {
+    stands_in_the_way = match mark {
+      :essential => @misses(kin, draft, other)
+      :fine => false
+      :unacceptable => draft.has(other)
+    }
+
+    stands_in_the_way and not kin.joins(other, number)
+  })
+
+  if is_held_back { return :unmoved }
   signs_now = @would_sign(kin, draft)
   if signs_now == @would_sign(kin, switched(kin, draft, number)) { return :unmoved }
   if signs_now { :lost } else { :gained }

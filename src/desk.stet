@@ -97,18 +97,12 @@ export query forecast(user: User, db: State, id: Text) -> Forecast {
   prove facts.are_names_of(signers, db, id, it => facts.signs(it, saved_kin, saved_draft))
   prove facts.are_names_of(holdouts, db, id, it => not facts.signs(it, saved_kin, saved_draft))
   proof yet_to_answer_is_right(everyone, db, id, kin, draft)
-  prove every (number, saved) in offered {
-    switch_for(everyone, kin, draft, number, saved).is_right(db, id)
-  } by {
-    switch_is_right(everyone, db, id, kin, draft, number, saved)
+  switches = offered.map(((number, saved)) => switch_for(everyone, kin, draft, number, saved))
+  prove every i, shown in switches { shown.is_right(db, id) } by {
+    switch_is_right(everyone, db, id, kin, draft, offered[i].1, shown)
   }
 
-  Forecast {
-    signers,
-    yet_to_answer: yet_to_answer(everyone, kin, draft),
-    holdouts,
-    switches: offered.map(((number, saved)) => switch_for(everyone, kin, draft, number, saved)),
-  }
+  Forecast { signers, yet_to_answer: yet_to_answer(everyone, kin, draft), holdouts, switches }
 }
 
 fn yet_to_answer(everyone: [Named], kin: Kinship, draft: [Int]) -> Int {
@@ -122,6 +116,8 @@ fn switch_for(
   number: Int,
   paragraph: Paragraph,
 ) -> Switch {
+  claim result.number == number and result.fits(everyone, kin, draft, paragraph)
+
   Switch {
     number,
     paragraph: kin.paragraph(number),
@@ -156,6 +152,14 @@ fn moved_by(
   number: Int,
   effect: Effect,
 ) -> List<Text> {
+  claim if effect == :gained {
+    result == picked(everyone, it => facts.is_gained(it, kin, draft, number))
+  }
+
+  claim if effect == :lost {
+    result == picked(everyone, it => facts.is_lost(it, kin, draft, number))
+  }
+
   everyone.filter(it => it.stance.effect_of_switch(kin, draft, number) == effect).map(it => it.name)
 }
 

@@ -198,14 +198,15 @@ pub spec fn accepts(stance: Stance, kin: Kinship, first: Int, wording: Int?) -> 
 
 // The `numbers` have this wording's paragraph, in a wording that they marked essential.
 pub spec fn is_met(stance: Stance, kin: Kinship, numbers: [Int], number: Int) -> Bool {
-  any other in numbers { are_kin(kin, other, number) and has_marked(stance, other, :essential) }
+  any other in numbers {
+    are_kin(kin, other, number) and has_marked(stance, other, :essential)
+  }
 }
 
 pub spec fn signs(stance: Stance, kin: Kinship, numbers: [Int]) -> Bool {
-  (every number, mark in stance.marks { mark != :essential or is_met(stance, kin, numbers, number) })
-    and every number in numbers {
-      not bars(stance, kin, number)
-    }
+  (every number, mark in stance.marks {
+    mark != :essential or is_met(stance, kin, numbers, number)
+  }) and every number in numbers { not bars(stance, kin, number) }
 }
 
 pub spec fn is_put_off(stance: Stance, kin: Kinship, numbers: [Int], number: Int) -> Bool {

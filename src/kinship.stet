@@ -13,7 +13,9 @@ pub fn Kinship.joins(self, a: Int, b: Int) -> Bool { @paragraph(a) == @paragraph
 
 // Most paragraphs have just one wording, so this saves looking for the rest.
 pub fn Kinship.has_others(self, number: Int) -> Bool {
-  claim every other: Int { result or other == number or not facts.are_kin(self, other, number) }
+  claim every other: Int {
+    result or other == number or not facts.are_kin(self, other, number)
+  }
 
   @firsts.has(number)
 }

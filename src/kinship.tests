@@ -8,7 +8,6 @@ import ./main { play }
 import ./marks
 import ./paragraphs
 import ./signing { names_on, warnings_to }
-import ./suggestions
 
 pub const no_kin = Kinship {}
 

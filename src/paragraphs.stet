@@ -137,6 +137,14 @@ export mutation reword(user: User, edit db: State, id: Text, source: Int, wordin
       and saved.topic == original.topic
   }
 
+  claim db.kinships.differs_only_at((old db).kinships, id)
+  claim every other: Int {
+    if succeeds and other != result {
+      facts.paragraph(facts.kinship(db, id), other)
+        == facts.paragraph(facts.kinship(old db, id), other)
+    }
+  }
+
   // No mark carries over, and the draft stays as it is.
   claim identical(db.stances, (old db).stances) and identical(db.letters, (old db).letters)
 

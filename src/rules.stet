@@ -141,15 +141,23 @@ pub fn drafted_paragraphs_stay(before: State, after: State) -> Bool {
 // Every draft is tested at a start, so this needn't ask a change to mend one that was unsound.
 pub fn drafts_have_one_wording_each(before: State, after: State) -> Bool {
   after.letters.all_changes(before.letters, (id, _, _) => keeps_one_wording_each(before, after, id))
-    and after.kinships.all_changes(before.kinships, (id, _, _) => keeps_one_wording_each(before, after, id))
+    and after.kinships.all_changes(
+      before.kinships,
+      (id, _, _) => keeps_one_wording_each(before, after, id),
+    )
 }
 
 fn keeps_one_wording_each(before: State, after: State, id: Str) -> Bool {
-  letter = after.letters.get(id) else return true
-  if after.kinship(id).has_one_wording_each(letter.draft) { return true }
-  earlier = before.letters.get(id) else return false
-  not before.kinship(id).has_one_wording_each(earlier.draft)
-    or not earlier.draft.all(number => is_on_offer(before, id, number))
+  has_one_wording_each(after, id)
+    or not has_one_wording_each(before, id)
+    or (before.letters.get(id) is some(earlier)
+      and not earlier.draft.all(number => is_on_offer(before, id, number)))
+}
+
+fn has_one_wording_each(db: State, id: Str) -> Bool {
+  letter = db.letters.get(id) else return true
+  kin = db.kinships.get(id) else return true
+  letter.draft.all(a => letter.draft.all(b => a == b or not kin.joins(a, b)))
 }
 
 fn is_on_offer(db: State, letter_id: Str, number: Int) -> Bool {

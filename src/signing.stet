@@ -137,15 +137,32 @@ fn objections_to(numbers: [Int], mine: Stance, kin: Kinship) -> List<(Int, Reaso
   }
 
   obstacles = mine.obstacles(kin, numbers)
-  wanted = kin.earliest(obstacles.filter(number => not numbers.has(number)))
-  obstacles
-    .filter(number => wanted.has(number) or mine.marks.get(number) == some(:unacceptable))
-    .map(
-      number => (
-        number,
-        reason_of(numbers.has(number), kin.wording_in(numbers, number) is not none),
-      )
-    )
+  lacking = obstacles.filter(number => not numbers.has(number))
+  wanted = kin.earliest(lacking)
+  prove every number: Int {
+    wanted.has(number) == (reason_to_warn(mine, kin, numbers, number) is some(:missing | :reworded))
+  } by {
+    prove every other: Int {
+      lacking.has(other)
+        == (facts.has_marked(mine, other, :essential)
+          and not facts.is_met(mine, kin, numbers, other))
+    }
+
+    prove every other: Int {
+      if facts.are_kin(kin, other, number) {
+        facts.is_met(mine, kin, numbers, other) == facts.is_met(mine, kin, numbers, number)
+      }
+    }
+
+    prove wanted.has(number) == (lacking.has(number) and facts.is_earliest(kin, lacking, number))
+  }
+
+  warned = obstacles.filter(it => wanted.has(it) or mine.marks.get(it) == some(:unacceptable))
+  prove every number: Int {
+    warned.has(number) == (reason_to_warn(mine, kin, numbers, number) is not none)
+  }
+
+  warned.map(it => (it, reason_of(numbers.has(it), kin.wording_in(numbers, it) is not none)))
 }
 
 table reason_of(has_wording: Bool, has_paragraph: Bool) -> Reason {

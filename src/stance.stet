@@ -162,13 +162,12 @@ pub proof fn forecast_comes_true(stance: Stance, kin: Kinship, draft: [Int], num
 // this one has, and one of the wordings that are listed for each paragraph that they miss. That's
 // enough, too, if nothing else is switched.
 pub proof fn obstacles_are_what_it_takes(stance: Stance, kin: Kinship, draft: [Int], other: [Int]) {
-  spec obstacles = stance.obstacles(kin, draft)
-  spec clears_them = every number in obstacles {
-    if draft.has(number) {
-      not other.has(number)
-    } else {
-      any choice in obstacles {
-        kin.joins(choice, number) and other.has(choice) and not draft.has(choice)
+  spec clears_them = every number: Int {
+    if facts.is_put_off(stance, kin, draft, number) {
+      if draft.has(number) {
+        not other.has(number)
+      } else {
+        any choice in other { would_do(stance, kin, draft, choice, number) }
       }
     }
   }
@@ -176,11 +175,37 @@ pub proof fn obstacles_are_what_it_takes(stance: Stance, kin: Kinship, draft: [I
   // A swap also takes out the wording that it replaces.
   spec switches_nothing_else = every number: Int {
     other.has(number) == draft.has(number)
-      or obstacles.has(number)
+      or facts.is_put_off(stance, kin, draft, number)
       or (draft.has(number)
-        and any choice in obstacles { kin.joins(choice, number) and not draft.has(choice) })
+        and any choice in other { would_do(stance, kin, draft, choice, number) })
   }
 
-  claim if stance.would_sign(kin, other) { clears_them }
-  claim if clears_them and switches_nothing_else { stance.would_sign(kin, other) }
+  claim if facts.signs(stance, kin, other) { clears_them }
+  claim if clears_them and switches_nothing_else { facts.signs(stance, kin, other) }
+
+  prove every choice in other {
+    every number: Int {
+      if facts.are_kin(kin, choice, number) {
+        facts.is_met(stance, kin, draft, choice) == facts.is_met(stance, kin, draft, number)
+      }
+    }
+  }
+
+  prove if clears_them and switches_nothing_else { facts.signs(stance, kin, other) } by {
+    prove every number in other { not facts.bars(stance, kin, number) }
+    prove every number in draft {
+      if facts.has_marked(stance, number, :essential) { other.has(number) }
+    }
+
+    prove every number, mark in stance.marks {
+      mark != :essential or facts.is_met(stance, kin, other, number)
+    }
+  }
+}
+
+// Their obstacles list `choice` as a wording that would do for the paragraph of `number`.
+spec fn would_do(stance: Stance, kin: Kinship, draft: [Int], choice: Int, number: Int) -> Bool {
+  facts.is_put_off(stance, kin, draft, choice)
+    and not draft.has(choice)
+    and facts.are_kin(kin, choice, number)
 }

@@ -264,12 +264,18 @@ pub State is saved_state.Stored {
     )
     proved require kept_one_each
 
-    // This is a step toward the line after it.
+    // These are steps toward the last line.
     proved require every id: Text {
       every number in facts.draft(after, id) {
         if checks.have_passed() {
           facts.draft(before, id).has(number) or facts.is_on_offer(after, id, number)
         }
+      }
+    }
+
+    proved require every id: Text {
+      if facts.drafts_are_sound(before) and checks.have_passed() {
+        facts.has_one_wording_each(facts.kinship(after, id), facts.draft(after, id))
       }
     }
 

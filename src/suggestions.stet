@@ -231,16 +231,30 @@ fn suggestion_of(
     }
   })
 
+  changes = switches.map(number => Change {
+    number,
+    topic: access.paragraph(db, user, id, number).topic,
+    is_addition: suggested.has(number),
+    replaces: if draft.has(number) { none } else { kin.wording_in(draft, number) },
+  })
+
+  prove every number: Int {
+    (any it in changes { it.number == number }) == switches.has(number)
+  }
+
+  prove if facts.drafts_are_sound(db) { lead_to(changes, kin, draft, suggested) } by {
+    prove every number: Int {
+      switches.has(number) == is_listed(kin, draft, suggested, number)
+    }
+
+    changes_lead_there(changes, kin, draft, suggested)
+  }
+
   everyone = desk.by_name(db, user, id)
   proof movers_are_right(everyone, db, id, kin, suggested, draft)
   proof movers_are_right(everyone, db, id, kin, draft, suggested)
   Suggestion {
-    changes: switches.map(number => Change {
-      number,
-      topic: access.paragraph(db, user, id, number).topic,
-      is_addition: suggested.has(number),
-      replaces: if draft.has(number) { none } else { kin.wording_in(draft, number) },
-    }),
+    changes,
     likely: everyone.count(it => it.stance.would_sign(kin, suggested)),
     gained: signing_only(everyone, kin, suggested, and_not: draft),
     lost: signing_only(everyone, kin, draft, and_not: suggested),

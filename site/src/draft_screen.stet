@@ -62,7 +62,9 @@ view DraftScreen(id: Text) at "/letters/{id}" in LetterLayout {
       }
     </fieldset>
   </div>
-  if @is_proposing { <ProposeDialog letter_id={id} on.close={@is_proposing = false}/> }
+  if @is_proposing {
+    <ProposeDialog letter_id={id} on.close={@is_proposing = false}/>
+  }
   if @rewording is some(source) {
     <RewordDialog letter_id={id} source={source} on.close={@rewording = none}/>
   }
@@ -71,7 +73,9 @@ view DraftScreen(id: Text) at "/letters/{id}" in LetterLayout {
 // A paragraph goes where its leading wording does, but one that's set aside stands alone.
 fn paragraphs_in(place: Place, all: [Proposal]) -> List<Together<Proposal>> {
   if place == :set_aside {
-    return all.filter(it => it.place == place).map(it => Together { paragraph: it.number, wordings: [it] })
+    return all
+      .filter(it => it.place == place)
+      .map(it => Together { paragraph: it.number, wordings: [it] })
   }
 
   offered = all.filter(it => it.place != :set_aside)
@@ -80,7 +84,13 @@ fn paragraphs_in(place: Place, all: [Proposal]) -> List<Together<Proposal>> {
 }
 
 // `children` is what to say if there are none.
-view Proposals(letter_id: Text, all: [Proposal], place: Place, on.reword: Proposal, children: view()) {
+view Proposals(
+  letter_id: Text,
+  all: [Proposal],
+  place: Place,
+  on.reword: Proposal,
+  children: view(),
+) {
   live shown = paragraphs_in(place, all)
   live scale = all.map(it => max(it.support.gained, it.support.lost)).max() else 0
 

@@ -42,7 +42,8 @@ pub view MyStanding(letter: Overview, proposals: [Proposal]) {
 
 view Obstacles(proposals: [Proposal]) {
   // The wordings that would do for one paragraph share a line.
-  live lines = proposals.filter(it => it.my_obstacle is not none)
+  live lines = proposals
+    .filter(it => it.my_obstacle is not none)
     .group_by(it => (it.paragraph, it.place == :in_draft))
     .values()
 
@@ -84,11 +85,10 @@ view Unanswered(letter: Overview, proposals: [Proposal]) {
   first = @rest.first() else return
 
   <div class="row">
-    <a href="#paragraph-{first}">"{@rest.size}{if @awaiting.is_empty() { "" } else { " more" }} not answered"</a>
-    <button
-      class="end small"
-      on.click={await Server.marks.accept_rest(letter.id, @rest)}
-    >
+    <a href="#paragraph-{first}">
+      "{@rest.size}{if @awaiting.is_empty() { "" } else { " more" }} not answered"
+    </a>
+    <button class="end small" on.click={await Server.marks.accept_rest(letter.id, @rest)}>
       "The rest are fine"
     </button>
   </div>

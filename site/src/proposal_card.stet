@@ -7,7 +7,14 @@ import ./tally { SwingBar }
 import ./wordings { Reworded }
 
 // `lead` is the wording that its paragraph is shown under, which may be this one.
-pub view ProposalCard(letter_id: Text, proposal: Proposal, lead: Proposal, has_others: Bool, scale: Int, on.reword) {
+pub view ProposalCard(
+  letter_id: Text,
+  proposal: Proposal,
+  lead: Proposal,
+  has_others: Bool,
+  scale: Int,
+  on.reword,
+) {
   support = proposal.support
   leads = proposal.number == lead.number
 
@@ -61,7 +68,10 @@ table forecast_label(place: Place, lead: Place) -> Str {
 view ProposalMenu(letter_id: Text, proposal: Proposal, on.reword) {
   if proposal.place == :set_aside and not proposal.may_bring_back { return }
 
-  <menus.Menu class="ghost icon small more" aria-label="More for ¶{proposal.number} {proposal.topic}">
+  <menus.Menu
+    class="ghost icon small more"
+    aria-label="More for ¶{proposal.number} {proposal.topic}"
+  >
     view label() { <Icon name={icons.ellipsis}/> }
     if proposal.place != :set_aside {
       <menus.MenuItem on.click={on.reword()}>"Propose other wording"</menus.MenuItem>

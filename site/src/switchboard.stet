@@ -54,7 +54,12 @@ view SwitchRow(letter_id: Text, row: Switch, group: Together<Switch>, scale: Int
   lead = group.lead()
   leads = row.number == lead.number
 
-  <div class="switch-row" id="switch-{row.number}" class.left-out={not @is_on} class.other={not leads}>
+  <div
+    class="switch-row"
+    id="switch-{row.number}"
+    class.left-out={not @is_on}
+    class.other={not leads}
+  >
     <label>
       <input
         type="checkbox"

@@ -207,6 +207,63 @@ proof fn every_letter_makes_a_choice(
   } {
     has_at_most(everyone, kin, available, group, signers)
   }
+
+  prove every rival: List<Int> {
+    if is_letter(kin, rival, available) {
+      any choice in question.choices {
+        likely_in(everyone, kin, group, rival)
+          == likely_in(everyone, kin, backers(group, choice), rival)
+      }
+    }
+  } by {
+    prove any choice in question.choices { makes(kin, rival, question.paragraph, choice.wording) }
+    prove every choice in question.choices {
+      if makes(kin, rival, question.paragraph, choice.wording) {
+        likely_in(everyone, kin, group, rival)
+          == likely_in(everyone, kin, backers(group, choice), rival)
+      }
+    } by {
+      signers_back_its_choice(everyone, kin, group, question.paragraph, choice, rival)
+    }
+  }
+}
+
+spec fn makes(kin: Kinship, draft: [Int], paragraph: Int, wording: Int?) -> Bool {
+  number = wording else return every other in draft { facts.paragraph(kin, other) != paragraph }
+  draft.has(number) and facts.paragraph(kin, number) == paragraph
+}
+
+proof fn signers_back_its_choice(
+  everyone: [Stance],
+  kin: Kinship,
+  group: [Int],
+  paragraph: Int,
+  choice: Choice,
+  rival: [Int],
+) {
+  require every i in group { 0 <= i < everyone.size }
+  require choice.is_right(everyone, kin, paragraph)
+  require facts.has_one_wording_each(kin, rival), makes(kin, rival, paragraph, choice.wording)
+  claim likely_in(everyone, kin, group, rival)
+    == likely_in(everyone, kin, backers(group, choice), rival)
+
+  prove every i in group {
+    if facts.signs(at(everyone, i), kin, rival) { choice.suits.get(i) == some(true) }
+  } by {
+    a_signer_accepts(at(everyone, i), kin, rival, paragraph, choice.wording)
+  }
+}
+
+proof fn a_signer_accepts(
+  stance: Stance,
+  kin: Kinship,
+  draft: [Int],
+  paragraph: Int,
+  wording: Int?,
+) {
+  require facts.signs(stance, kin, draft)
+  require facts.has_one_wording_each(kin, draft), makes(kin, draft, paragraph, wording)
+  claim facts.accepts(stance, kin, paragraph, wording)
 }
 
 // Those who bar a wording are no loss to a draft that has it.
@@ -238,8 +295,72 @@ proof fn nearest_suits_them_all(
 ) {
   require agreement.holds(everyone, kin, available)
   require are_all_questions(questions, everyone, kin, available)
+  require every it in questions { it.common_choice(agreement.group) returns _ }
   require nearest == questions.filter_map(it => it.common_choice(agreement.group)?.wording)
   claim facts.has_one_wording_each(kin, nearest)
     and every number in nearest { available.has(number) }
   claim every i in agreement.group { facts.signs(at(everyone, i), kin, nearest) }
+
+  group = agreement.group
+  prove every it in questions {
+    if it.common_choice(group) is some(choice) {
+      is_option(kin, available, it.paragraph, choice.wording)
+        and all_accept(everyone, kin, group, it.paragraph, choice.wording)
+    }
+  }
+
+  prove every number in nearest {
+    all_accept(everyone, kin, group, facts.paragraph(kin, number), some(number))
+  }
+
+  prove every number in available {
+    all_accept(everyone, kin, group, facts.paragraph(kin, number), none)
+      or any other in nearest { facts.are_kin(kin, other, number) }
+  } by {
+    prove every it in questions {
+      if it.paragraph == facts.paragraph(kin, number) {
+        it.common_choice(group) is some(choice)
+          and (if choice.wording is some(other) { nearest.has(other) })
+      }
+    } by {
+      finds_a_common_choice(it, everyone, kin, available, group)
+    }
+  }
+
+  prove every i in group { facts.signs(at(everyone, i), kin, nearest) } by {
+    is_satisfied(at(everyone, i), kin, available, nearest)
+  }
+}
+
+proof fn finds_a_common_choice(
+  question: Question,
+  everyone: [Stance],
+  kin: Kinship,
+  available: [Int],
+  group: [Int],
+) {
+  require every i in group { 0 <= i < everyone.size }
+  require question.is_right(everyone, kin, available)
+  require agree_on(everyone, kin, available, group, question.paragraph)
+  require question.common_choice(group) returns _
+  claim question.common_choice(group) is not none
+
+  prove any choice in question.choices {
+    all_accept(everyone, kin, group, question.paragraph, choice.wording)
+  }
+}
+
+// Someone who accepts a draft's choice on each paragraph would sign it.
+proof fn is_satisfied(stance: Stance, kin: Kinship, available: [Int], draft: [Int]) {
+  require is_winnable(stance, kin, available)
+  require every number in draft {
+    facts.accepts(stance, kin, facts.paragraph(kin, number), some(number))
+  }
+
+  require every number in available {
+    facts.accepts(stance, kin, facts.paragraph(kin, number), none)
+      or any other in draft { facts.are_kin(kin, other, number) }
+  }
+
+  claim facts.signs(stance, kin, draft)
 }

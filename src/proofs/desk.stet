@@ -18,6 +18,8 @@ pub proof fn picks_the_same_names(
     meaning,
   )
 
+  filter_same(everyone, it => test(it.stance), it => meaning(it.stance))
+  permutation_filter(everyone, facts.named(db, id), it => meaning(it.stance))
   permutation_map(
     everyone.filter(it => meaning(it.stance)),
     facts.named(db, id).filter(it => meaning(it.stance)),
@@ -66,7 +68,43 @@ proof fn yet_to_answer_is_right(everyone: [Named], db: State, id: Str, kin: Kins
   claim yet_to_answer(everyone, kin, draft)
     == facts.how_many(db, id, it => facts.signs_without_answering(it, kin, draft))
 
+  count_same(
+    everyone,
+    it => it.stance.would_sign(kin, draft) and not it.stance.has_answered(draft),
+    it => facts.signs_without_answering(it.stance, kin, draft),
+  )
   counts_the_same(everyone, db, id, it => facts.signs_without_answering(it, kin, draft))
+}
+
+spec fn picked(everyone: [Named], test: fn(Stance) -> Bool) -> [Text] {
+  everyone.filter(it => test(it.stance)).map(it => it.name)
+}
+
+// This is `is_right`, in terms of the sorted list.
+spec fn Switch.fits(self, everyone: [Named], kin: Kinship, draft: [Int], saved: Paragraph) -> Bool {
+  @paragraph == facts.paragraph(kin, @number)
+    and @topic == saved.topic
+    and @wording == saved.wording
+    and @is_in_draft == draft.has(@number)
+    and @essential_to == everyone.count(it => facts.has_marked(it.stance, @number, :essential))
+    and @unacceptable_to
+      == everyone.count(it => facts.has_marked(it.stance, @number, :unacceptable))
+    and @gained == picked(everyone, it => facts.is_gained(it, kin, draft, @number))
+    and @lost == picked(everyone, it => facts.is_lost(it, kin, draft, @number))
+    and @awaited == picked(everyone, it => facts.awaits(it, kin, @number))
+}
+
+proof fn names_the_same(
+  names: [Text],
+  everyone: [Named],
+  db: State,
+  id: Str,
+  test: fn(Stance) -> Bool,
+) {
+  require is_permutation(everyone, facts.named(db, id)), names == picked(everyone, test)
+  claim facts.are_names_of(names, db, id, test)
+
+  picks_the_same_names(everyone, db, id, test, test)
 }
 
 proof fn switch_is_right(
@@ -75,35 +113,19 @@ proof fn switch_is_right(
   id: Str,
   kin: Kinship,
   draft: [Int],
-  number: Int,
   saved: Paragraph,
+  shown: Switch,
 ) {
   require is_permutation(everyone, facts.named(db, id))
-  require identical(kin, facts.kinship(db, id))
-  require draft == facts.draft(db, id), identical(db.paragraphs.row((id, number)), some(saved))
-  claim switch_for(everyone, kin, draft, number, saved).is_right(db, id)
+  require identical(kin, facts.kinship(db, id)), draft == facts.draft(db, id)
+  require identical(db.paragraphs.row((id, shown.number)), some(saved))
+  require shown.fits(everyone, kin, draft, saved)
+  claim shown.is_right(db, id)
 
+  number = shown.number
   counts_the_same(everyone, db, id, it => facts.has_marked(it, number, :essential))
   counts_the_same(everyone, db, id, it => facts.has_marked(it, number, :unacceptable))
-  picks_the_same_names(
-    everyone,
-    db,
-    id,
-    it => it.effect_of_switch(kin, draft, number) == :gained,
-    it => facts.is_gained(it, kin, draft, number),
-  )
-  picks_the_same_names(
-    everyone,
-    db,
-    id,
-    it => it.effect_of_switch(kin, draft, number) == :lost,
-    it => facts.is_lost(it, kin, draft, number),
-  )
-  picks_the_same_names(
-    everyone,
-    db,
-    id,
-    it => it.owes_answer(kin, number),
-    it => facts.awaits(it, kin, number),
-  )
+  names_the_same(shown.gained, everyone, db, id, it => facts.is_gained(it, kin, draft, number))
+  names_the_same(shown.lost, everyone, db, id, it => facts.is_lost(it, kin, draft, number))
+  names_the_same(shown.awaited, everyone, db, id, it => facts.awaits(it, kin, number))
 }

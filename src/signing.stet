@@ -96,6 +96,18 @@ export query my_position(user: User?, db: State, id: Text, number: Int) -> Posit
     }
   }
 
+  // Nobody signs without a paragraph that they insist on, or with other words for it, unwarned.
+  claim if succeeds
+      and user is some(reader)
+      and result is some(position)
+      and facts.own_stance(db, reader, id) is some(own) {
+    db.versions.row((id, number)) is some(frozen) and every wanted, mark in own.marks {
+      mark != :essential
+        or facts.is_met(own, facts.kinship(db, id), frozen.draft, wanted)
+        or any it in position.objections { facts.are_kin(facts.kinship(db, id), it.number, wanted) }
+    }
+  }
+
   claim if succeeds and user is some(reader) and result is some(position) {
     every version: Int {
       position.signed.has(version)
@@ -136,6 +148,12 @@ fn objections_to(numbers: [Int], mine: Stance, kin: Kinship) -> List<(Int, Reaso
     reason_to_warn(mine, kin, numbers, number) is none or any it in result { it.0 == number }
   }
 
+  claim every number, mark in mine.marks {
+    mark != :essential
+      or facts.is_met(mine, kin, numbers, number)
+      or any it in result { facts.are_kin(kin, it.0, number) }
+  }
+
   obstacles = mine.obstacles(kin, numbers)
   lacking = obstacles.filter(number => not numbers.has(number))
   wanted = kin.earliest(lacking)
@@ -160,6 +178,14 @@ fn objections_to(numbers: [Int], mine: Stance, kin: Kinship) -> List<(Int, Reaso
   warned = obstacles.filter(it => wanted.has(it) or mine.marks.get(it) == some(:unacceptable))
   prove every number: Int {
     warned.has(number) == (reason_to_warn(mine, kin, numbers, number) is not none)
+  }
+
+  prove every number in lacking {
+    any it in warned { facts.are_kin(kin, it, number) }
+  } by {
+    prove lacking.filter(it => facts.are_kin(kin, it, number)).min() is some(least)
+      and facts.is_earliest(kin, lacking, least)
+      and warned.has(least)
   }
 
   warned.map(it => (it, reason_of(numbers.has(it), kin.wording_in(numbers, it) is not none)))

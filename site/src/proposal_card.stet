@@ -51,7 +51,7 @@ pub view ProposalCard(
         </div>
       }
     </div>
-    if leads and has_others and proposal.place != :set_aside {
+    if leads and has_others {
       <small class="any-will-do">
         "If you mark several wordings of this paragraph essential, any one of those will do."
       </small>

@@ -1,7 +1,7 @@
 # Notes
 
 ## Open questions
-There are none.
+- Should someone who rejects a wording that has been set aside still be shown it? They aren't, as before, yet each new wording of that paragraph awaits their answer. So they can't take that mark back, short of clearing all of theirs.
 
 ## Rules that always hold
 

@@ -1,6 +1,6 @@
 # A Letter We Can Sign
 
-Neighbors write an open letter to their town together. They propose paragraphs, and mark each one as essential, fine or unacceptable. The letter's editor switches paragraphs in and out, and sees who would sign, who each switch would gain and lose, and which switches together would win more. Once the editor freezes a version, neighbors sign those exact words and anyone can read them.
+Neighbors write an open letter to their town together. They propose paragraphs and other wordings of them, and mark each wording as essential, fine or unacceptable. The letter's editor switches paragraphs in and out or swaps their wordings, and sees who would sign, who each switch would gain and lose, and which switches together would win more. Once the editor freezes a version, neighbors sign those exact words and anyone can read them.
 
     stet run --watch    # serves it at http://127.0.0.1:8081, and needs Node 22.15 or later
     stet test
@@ -8,22 +8,24 @@ Neighbors write an open letter to their town together. They propose paragraphs, 
 
 Create an account with the code that `stet run` prints, and start a letter. That makes you its editor. No admin is needed until someone has to be disabled or a letter taken down: the settings below add one, who gives out roles at /people. Admins can demote or disable each other.
 
-Only an exact copy of a paragraph is refused. A near copy, even with just a capital or a comma changed, is a new paragraph with no marks, so those who rejected the original count as likely signers until they mark it. So is a copy that an earlier release saved. Either way, they're told before signing that they haven't answered it.
+To mend or rephrase a paragraph, use "Propose other wording" in its menu, so that those who insist on it or reject it are asked again. Only an exact copy is refused. A near copy that's proposed as a new paragraph is unrelated to the original, so those who rejected the original count as likely signers until they mark it. So is a copy that an earlier release saved. Either way, they're told before signing that they haven't answered it.
 
-NOTES.md has the rules and the open questions. To read the code, start with src/stance.stet for who would sign, src/state.stet and src/rules.stet for what's saved, and src/access.stet for who may see it. The screens are in site/src/. After changing a saved type, run `stet accept`.
+NOTES.md has the rules and the open questions. To read the code, start with src/stance.stet for who would sign, src/kinship.stet for which wordings are one paragraph, src/state.stet and src/rules.stet for what's saved, and src/access.stet for who may see it. The screens are in site/src/. After changing a saved type, run `stet accept`. Releases from before other wordings refuse this one's data, so going back to one takes a backup.
 
 ## What's proved
 The claims on a query compare its reply with the saved rows, as src/facts.stet reads them. They stop at the reply, so drawing it is only tested. They cover the calls that don't panic, and they trust Stet's store and sign-in. They also say that a valid request is answered. For a public page that supposes no gap in its letter's version numbers, and for the list of public letters and the warning before signing it's only tested.
 
-**Who would sign** (src/stance.stet, desk.stet, letters.stet, paragraphs.stet and roll.stet)
-- Someone is a likely signer exactly when the draft has all of their essential paragraphs, and none that they reject. Their obstacles are exactly the paragraphs that go against that.
+**Who would sign** (src/stance.stet, desk.stet, letters.stet, paragraphs.stet and roll.stet). A switch is an addition, a cut or a swap.
+- Someone is a likely signer exactly when the draft has each paragraph that they insist on in a wording that they marked essential, and no wording that they reject or that awaits their answer. Their obstacles are exactly the wordings that go against that, each rightly called a cut, an addition, a swap or an awaited answer.
+- Rewording a paragraph never makes a likely signer of someone who rejects it, until they accept the new words.
+- Another wording belongs to the paragraph that it was proposed from, which wasn't set aside, and has its topic. Proposing it changes no marks and no draft.
 - Everyone who has marked a letter is counted once, and nobody else is. The editor's counts leave out disabled accounts, and other people's don't.
-- The desk names exactly the likely signers and the rest, and counts the likely signers who haven't answered all of the draft. It has a switch for each paragraph that isn't set aside, naming exactly who making that switch would gain and lose. Making it switches no other paragraph.
-- A neighbor's list has just the letters that they may read. Their counts, and their own standing, marks and obstacles, are right.
-- "Who stands where" has one row for each of them, with just what they need added and cut, and whether they've signed the newest version.
+- The desk names exactly the likely signers and the rest, and counts the likely signers who haven't answered all of the draft. It has a switch for each wording that isn't set aside, naming exactly who making that switch would gain and lose, and whose answer the wording awaits. Making it switches nothing else, but for the wording that it replaces.
+- A neighbor's list has just the letters that they may read. Their counts, and their own standing, marks, obstacles and awaited answers, are right.
+- "Who stands where" has one row for each of them, with just what they need added, swapped and cut, the draft's wordings that await their answer, and whether they've signed the newest version.
 
 **The suggestion** (src/common_ground.stet and suggestions.stet)
-- It's never a blank page, and it has more likely signers than the draft. If nothing has changed meanwhile, adopting it gives the count, gains and losses that it showed. That supposes at most 60 paragraphs on offer, which is only tested.
+- It's never a blank page, never has two wordings of a paragraph, and lists a swap as one change. It has more likely signers than the draft. If nothing has changed meanwhile, adopting it gives the count, gains and losses that it showed. That supposes at most 60 wordings on offer, which is only tested.
 - No one switch that leaves a paragraph in would do better, whether it's made to the draft or to the suggested letter.
 - Right after adopting it, no such switch gains more than it loses. That's checked on every call, so a suggestion that has gone out of date can be refused.
 - Unless the desk says that a better mix may exist, no letter beats it, and there is one whenever some letter beats the draft. The desk says so only when the search ran out of effort, which it can with 36 neighbors and 18 evenly disputed paragraphs. That it finishes on small letters is only tested.
@@ -32,8 +34,8 @@ The claims on a query compare its reply with the saved rows, as src/facts.stet r
 **The letter** (src/freezing.stet, signing.stet and published.stet)
 - A version has the words of the preview that the editor's page sent back.
 - A version's public page has that version's words, and exactly its own signers. Only the newest says that it was sent. The counts in its history and in the list of public letters are each version's own. A letter that's taken down has no public page, and isn't listed.
-- The warning before signing lists exactly the signer's obstacles to that version. If they have any mark on the letter, it also lists exactly the version's paragraphs that they haven't answered, in the order of its words, and otherwise it lists none of those.
-- A mark or a signature is saved as it was given, and a signature has the name that the signer's page sent. "The rest are fine" replaces no mark, and marking one letter changes no marks on another.
+- The warning before signing lists exactly the version's wordings that the signer rejects, and the paragraphs that they insist on which it lacks or words differently, and says which. If they have any mark on the letter, it also lists exactly the version's paragraphs that they haven't answered, in the order of its words, and otherwise it lists none of those.
+- A mark or a signature is saved as it was given, and a signature has the name that the signer's page sent. "The rest are fine" replaces no mark and skips just the wordings that await an answer, and marking one letter changes no marks on another.
 - Once you're signed in, taking your name off, or clearing your marks, is never refused.
 - Only signing adds a signature. Only taking your name off or removing a false one takes one away, and then just the one that was asked for.
 
@@ -41,12 +43,12 @@ The claims on a query compare its reply with the saved rows, as src/facts.stet r
 - A signature is only ever made by its own account, under that account's name. Only they, the editor or staff can remove it.
 - A signature goes only on the newest version, once that's already frozen, so freezing brings none along.
 - Only a letter's editor switches its paragraphs or freezes it, and a frozen version never changes.
-- A draft never has a paragraph that's missing or set aside.
-- Nobody changes another's marks, or a paragraph's words.
-- A new paragraph never has the wording of another of its letter's, even one that's set aside. Space at the ends doesn't count, and which characters are space is only tested.
+- A draft never has a wording that's missing or set aside, or two of one paragraph.
+- Nobody changes another's marks, a wording, or which paragraph that belongs to.
+- A new wording never has the words of another of its letter's, even one that's set aside. Space at the ends doesn't count, and which characters are space is only tested.
 - Only staff set someone else's name, take a letter down, or leave someone else out of the count.
-- Nobody starts more than 50 letters, proposes more than 200 paragraphs for one, or freezes more than 50 versions of one.
-- A new version has the letter's title and recipient, and just the draft's paragraphs, word for word and in the editor's order. The numbers that are kept with it are those paragraphs'.
+- Nobody starts more than 50 letters, proposes more than 200 wordings for one, or freezes more than 50 versions of one.
+- A new version has the letter's title and recipient, and just the draft's paragraphs, in one wording each, word for word and in the editor's order. The numbers that are kept with it are those paragraphs'.
 
 All but the last of those are also checked at run time, on each change. The last doesn't cover versions that an earlier release froze.
 
@@ -57,18 +59,18 @@ All but the last of those are also checked at run time, on each change. The last
 
 ## What's only tested
 Everything else, including the whole page. In particular:
-- The screens show what the server sent, and the preview that's sent back is the one on the editor's screen.
+- The screens show what the server sent, with a paragraph's wordings together and their differences picked out, and the preview that's sent back is the one on the editor's screen.
 - No other reply tells a neighbor or an admin who made a mark, or tells a visitor about a draft. Counts are shown, so in a small group people can still guess.
 - Moving a paragraph, the order of names and of a neighbor's list of paragraphs, the limits of 20 proposals each and 60 on offer, who may bring a paragraph back, and the list of your signatures on letters that are taken down.
-- A valid request to start, retitle, send or reopen a letter, or to propose a paragraph or set one aside, is carried out.
+- A valid request to start, retitle, send or reopen a letter, or to propose a paragraph or another wording or set one aside, is carried out. What's proposed as a new paragraph starts with no other wordings.
 - The refusal of a copy names the right paragraph, and says if it's set aside.
-- On small letters, the desk's advice is as good as trying every draft.
+- On small letters, the desk's advice is as good as trying every draft, and it prefers a swap to a cut that suits the same people.
 - Stale screens, people acting at once, lost replies, crashes and restarts.
 
-By hand, with 300 neighbors who each marked three of 60 paragraphs, the suggestion took about 35 ms, and the rest of the desk 5 ms. The slowest search that was found took 170 ms, with 500 neighbors who had marked all 60. The server hasn't been tried with many pages open, each of whose queries runs again after a save.
+By hand, with 300 neighbors who each marked three of 60 wordings, the suggestion took about 35 ms, and the rest of the desk 5 to 10 ms. The slowest suggestion that was found took about 150 ms, when they had marked all 60. With 6,000 more wordings set aside, the editor's list for marking took 0.9 s. The server hasn't been tried with many pages open, each of whose queries runs again after a save.
 
 ## Stet's parts
-The page uses the starter's look, sortable, data_table, diff_view, dialog, menus, toasts, avatar and icons. It leaves out tabs, because the editor's three screens each have an address and so are links, and tooltips, because the names behind a count have to be readable on a phone.
+The page uses the starter's look, sortable, data_table, diff_view, dialog, menus, toasts, avatar and icons. Two wordings are compared with the diff library and not diff_view, which shows a heavy rewording as one paragraph removed and another added. It leaves out tabs, because the editor's three screens each have an address and so are links, and tooltips, because the names behind a count have to be readable on a phone.
 
 ## Putting it online
 Stet's pages are experimental, and `stet doc KNOWN.pages` lists their known bugs.

@@ -104,7 +104,9 @@ view Proposals(
             letter_id={letter_id}
             proposal={proposal}
             lead={group.lead()}
-            has_others={place != :set_aside and all.count(it => it.paragraph == proposal.paragraph) > 1}
+            has_others={
+              place != :set_aside and all.count(it => it.paragraph == proposal.paragraph) > 1
+            }
             scale={@scale}
             on.reword={on.reword(proposal)}
           />

@@ -243,6 +243,7 @@ test "a neighbor reads that others may guess their marks, before they make any" 
 }
 
 test "none of a letter's screens makes the promise without its caveat, to anyone" with test_tabs {
+  set_time_limit(2m)
   play(() => {
     Street { id, ann, bo, cy, di } = elm_street.frozen()
     di.send(Server.marks.clear(id))

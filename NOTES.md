@@ -1,7 +1,7 @@
 # Notes
 
 ## Open questions
-- Should someone who rejects a wording that has been set aside still be shown it? They aren't, as before, yet each new wording of that paragraph awaits their answer. So they can't take that mark back, short of clearing all of theirs.
+- Should putting the draft back to a version bring back a wording of it that has since been set aside? It doesn't, and is refused, since a draft never has such a wording and only whoever set one aside may bring it back. So the editor has to bring back their own first, and an author can keep a version from being put back by setting aside theirs.
 
 ## Rules that always hold
 
@@ -10,13 +10,14 @@
 |-|-|-|
 | A visitor | Frozen versions, the names signed to them, and when a letter was sent | Joins |
 | A neighbor | Also drafts, proposals, counts and their own marks | Starts a letter, proposes, marks, signs, and takes their name off |
-| A letter's editor | Also who would sign that letter, which marks decide it, and whose answers are awaited | Switches and orders its paragraphs, freezes versions, removes a false name, and records that it was sent |
+| A letter's editor | Also who would sign that letter, which marks decide it, and whose answers are awaited | Switches and orders its paragraphs, freezes versions, puts the draft back to one, removes a false name, and records that it was sent |
 | Staff and admins | Also the accounts, but nobody's marks | Invite and disable people, remove a false name, and take a letter down |
 
 ### The forecast
 - I count as a likely signer only if the draft has each paragraph that I insist on in a wording that I marked essential, and no wording that I rejected or that awaits my answer.
 - A wording awaits my answer if I haven't marked it, and I insist on or reject another wording of its paragraph, even one that's set aside.
 - A switch is an addition, a cut or a swap. The people that one is said to gain and lose are exactly those who join and leave the likely signers when it's made.
+- The people that putting the draft back to a version is said to gain and lose are exactly those who join and leave the likely signers when it's done.
 - Right after I adopt a suggestion, no one switch that leaves a paragraph in the draft gains more than it loses.
 - A suggestion is the best letter there is, or else the desk says that it may not be.
 - Nobody else can make, change or remove my marks.
@@ -33,6 +34,8 @@
 - No draft, suggestion or version ever has two wordings of one paragraph.
 - A version has just the draft's paragraphs, in the words and the order that the editor saw.
 - A frozen version never changes.
+- Once the draft has been put back to a version, its paragraphs read word for word as that version's, in the same order.
+- Putting the draft back changes no mark, version or signature.
 - If I've marked a letter, I'm told before signing of every paragraph in that version that I rejected or haven't answered.
 - My name is on a version only if I signed that version myself. Being a likely signer puts it nowhere.
 - A signature never carries over: each version starts with none.
@@ -48,11 +51,15 @@
 - Every neighbor sees the counts change at once, and so may be able to guess a mark. The page says so beside its promise of privacy, even to someone who has no marks yet.
 - "The rest are fine" answers just the wordings that were on the screen, and never replaces a mark. It skips any that awaits my answer, even if my screen didn't show that yet.
 - If I mark several wordings of a paragraph essential, any one of those will do, and my page says so. One that I marked fine, or haven't answered, won't.
-- My page points out each wording on offer that awaits my answer, and its row at the desk names everyone whose answer it awaits.
+- My page points out each wording on offer that awaits my answer, and its row at the desk names everyone whose answer it awaits. My own standing names it once, whether or not it's in the draft.
+- If I rejected a wording that has been set aside, each new wording of that paragraph still awaits my answer, and answering that one is enough.
 - My own standing and "Who stands where" tell apart a wording to cut, a paragraph to add or swap, and an answer that's awaited. They name each wording that would do, even one that's set aside. If I need a swap, and also reject the draft's wording or haven't answered it, they list both.
 - A new paragraph starts out of the draft, and last in order. One that's switched out and back in keeps its place. Its wordings share that place, and move together.
 - Switching in another wording of a paragraph that's in the draft swaps the two in one step, even from a screen or a suggestion that's out of date.
 - An empty draft can't be frozen, and nor can one that reads the same as the newest version, since that would only discard its signatures.
+- The editor can put the draft back to any of the letter's versions, until it's sent. The desk first says how many would then be likely signers, and who that gains and loses, by today's marks. If the draft already has just that version's wordings, in its order, it says so, and there's nothing to confirm.
+- In one step, that version's wordings go in and all others go out. Its paragraphs take its order, among the places that they hold. Other paragraphs keep their places, even those that are set aside. The title, recipient and background stay, and nothing is frozen.
+- Putting the draft back is refused if the count or the names that the editor was shown are no longer right. It's also refused while any of the version's wordings is set aside, and the refusal names those.
 - Only a letter's newest version takes signatures. Earlier ones stay public, each with its own.
 - Any neighbor may sign, even one who marked nothing. If the version goes against their marks, they're told so first, and may still sign.
 - If a version has a paragraph that I insist on, but in none of the wordings that I marked essential, I'm told that it's worded differently. If it lacks the paragraph, I'm told that. Either is said once, however many wordings I marked.

@@ -228,6 +228,27 @@ test "a neighbor's page points out each wording on offer that awaits their answe
   })
 }
 
+test "a neighbor's standing names a wording once when it's in the draft and awaits their answer"
+    with test_tabs {
+  play(() => {
+    Street { id, ann, cy, di, .. } = elm_street.reworded()
+    ann.send(Server.desk.switch(id, 4, true))
+    tab = di.open_tab("/letters/{id}")
+    expect tab.texts(css("aside li")) == ["It awaits your answer on ¶4 Humps"]
+    expect tab.count(css(".awaiting")) == 0 and tab.is_visible("2 more not answered")
+
+    _ = cy.send(Server.paragraphs.reword(id, 4, "Build one hump."))
+    tab.reload()
+    expect tab.texts(css("aside li")) == ["It awaits your answer on ¶4 Humps", "¶5 Humps"]
+
+    // Answering the draft's wording is enough, even once the one that she rejected is set aside.
+    ann.send(Server.paragraphs.set_aside(id, 2))
+    tab.click(css("#paragraph-4 .fine"))
+    expect tab.is_visible("You count as a likely signer")
+    expect tab.texts(css("aside li")) == ["¶5 Humps"]
+  })
+}
+
 // ## What neighbors are promised
 
 const promise = "Only the editor sees which marks are yours."

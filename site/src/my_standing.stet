@@ -73,11 +73,14 @@ view Unanswered(letter: Overview, proposals: [Proposal]) {
   live awaiting = proposals.filter(it => it.awaits_me and it.place != :set_aside)
   live rest = letter.unanswered.filter(number => not @awaiting.any(it => it.number == number))
 
-  if not @awaiting.is_empty() {
+  // One that's in the draft is already listed as an obstacle.
+  live unlisted = @awaiting.filter(it => it.my_obstacle is none)
+
+  if not @unlisted.is_empty() {
     <div class="awaiting">
       <p>"You insist on or reject another wording, so please answer:"</p>
       <ul>
-        for proposal in @awaiting { <li><Link proposal={proposal}/></li> }
+        for proposal in @unlisted { <li><Link proposal={proposal}/></li> }
       </ul>
     </div>
   }

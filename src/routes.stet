@@ -12,6 +12,7 @@ import ./paragraphs
 import ./people
 import ./published
 import ./reset
+import ./restoring
 import ./roll
 import ./signing
 import ./state { database }
@@ -36,6 +37,7 @@ pub fn add(edit router: backend.Router) {
   people.add_routes(edit router)
   published.add_routes(edit router)
   reset.add_routes(edit router)
+  restoring.add_routes(edit router)
   roll.add_routes(edit router)
   signing.add_routes(edit router)
   suggestions.add_routes(edit router)

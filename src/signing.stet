@@ -198,7 +198,7 @@ table reason_of(has_wording: Bool, has_paragraph: Bool) -> Reason {
 }
 
 // The first release didn't save a version's numbers in order, so this goes by its words.
-fn reading_order(db: State, user: User, id: Str, version: Version) -> List<Int> {
+pub fn reading_order(db: State, user: User, id: Str, version: Version) -> List<Int> {
   spec wordings = version.contents.paragraphs
   claim if succeeds { facts.is_reading_order(result, version, db, id) }
 

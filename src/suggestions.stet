@@ -262,7 +262,7 @@ fn suggestion_of(
   }
 }
 
-fn signing_only(everyone: [desk.Named], kin: Kinship, draft: [Int], and_not: [Int]) -> List<Text> {
+pub fn signing_only(everyone: [desk.Named], kin: Kinship, draft: [Int], and_not: [Int]) -> List<Text> {
   signers = everyone.filter(
     it => it.stance.would_sign(kin, draft) and not it.stance.would_sign(kin, and_not)
   )

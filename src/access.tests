@@ -12,6 +12,7 @@ import ./marks
 import ./people { id_of, invited }
 import ./paragraphs
 import ./freezing
+import ./restoring
 import ./signing
 import ./suggestions { Change }
 
@@ -176,4 +177,6 @@ fn write_letter(editor: TestClient, name: Str) {
   preview = editor.send(Server.freezing.preview(id))
   version = editor.send(Server.freezing.freeze(id, Seen.of(preview)))
   editor.send(Server.signing.sign(id, version, name, "{name}'s street"))
+  outlook = editor.send(Server.restoring.outlook(id, version))
+  editor.send(Server.restoring.restore(id, Seen.of(outlook)))
 }

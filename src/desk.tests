@@ -157,7 +157,7 @@ pub fn draft_of(editor: TestClient, id: Str) -> List<Int> {
   editor.send(Server.desk.forecast(id)).switches.filter(it => it.is_in_draft).map(it => it.number)
 }
 
-fn order_of(editor: TestClient, id: Str) -> List<Int> {
+pub fn order_of(editor: TestClient, id: Str) -> List<Int> {
   editor.send(Server.desk.forecast(id)).switches.map(it => it.number)
 }
 

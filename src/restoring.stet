@@ -1,5 +1,5 @@
 // Putting the draft back to a version that was frozen.
-import calls
+import calls { Seen }
 import server/backend { User }
 import ./access
 import ./desk
@@ -29,6 +29,35 @@ export query outlook(user: User, db: State, id: Text, number: Int) -> Outlook {
     gained: signing_only(everyone, kin, wordings, and_not: draft),
     lost: signing_only(everyone, kin, draft, and_not: wordings),
   }
+}
+
+// Makes all of the switches and moves together, so that nobody sees a draft that's halfway there.
+export mutation restore(user: User, edit db: State, id: Text, seen: Seen<Outlook>) {
+  var letter = access.letter(db, user, id, :shape)
+  number = seen.value.number
+  seen.check_unchanged(
+    outlook(user, db, id, number),
+    message: "The marks or the draft have changed, so the draft wasn't put back. Please look again.",
+  )
+
+  wordings = wordings_of(db, user, id, number)
+  kin = db.kinship(id)
+
+  // Those that the editor hasn't placed come last, and have places to keep even if they're set
+  // aside.
+  proposed = List.filled_by(db.paragraphs.count_under(id), i => i + 1)
+  order = kin.paragraphs(letter.order + proposed)
+  letter.order = rearranged(order, wordings.map(it => kin.paragraph(it)))
+  letter.draft = wordings
+  db.letters.put(id, letter)
+}
+
+// The `chosen` paragraphs take that order, among the places that they hold.
+fn rearranged(order: [Int], chosen: [Int]) -> List<Int> {
+  places = chosen.map(it => order.find(it) else panic("each paragraph has a place")).sorted()
+  var changed: List<Int> = order
+  for i, place in places { changed[place] = chosen[i] }
+  changed
 }
 
 // The version's wordings in its order, if they can all go in a draft.

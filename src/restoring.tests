@@ -1,13 +1,18 @@
+import tasks
+import server/backend { fake_user }
 import server/scenarios { TestClient }
 import server/scenarios
 import ./account { joined, signed_in }
-import ./desk
+import ./desk { draft_of, order_of }
 import ./elm_street { Street, sign_as }
+import ./freezing
+import ./kinship
 import ./letters
 import ./main { play }
 import ./marks
 import ./paragraphs
 import ./people { id_of }
+import ./state { Contents, Heading, Letter, Paragraph, Version }
 
 with scenarios
 
@@ -110,4 +115,150 @@ test "the editor is told which of a version's wordings have been set aside" {
       )
     expect outlook_for(ann, id, 2).already_matches
   })
+}
+
+// ## Putting it back
+
+fn put_back(editor: TestClient, id: Str, number: Int) {
+  editor.send(Server.restoring.restore(id, Seen.of(outlook_for(editor, id, number))))
+}
+
+test "a refusal says why, and changes nothing" {
+  play(() => {
+    Street { id, ann, bo, .. } = frozen_twice()
+    first = outlook_for(ann, id, 1)
+    call = Server.restoring.restore(id, Seen.of(first))
+    for other in [copy bo, signed_in("admin")] {
+      expect other.send(call) fails e and e.message == "Only this letter's editor can do that."
+    }
+
+    expect ann.send(Server.restoring.restore(id, Seen.of(Outlook { ..first, number: 4 }))) fails e
+      and e.message == "This letter has no version 4."
+    ann.send(Server.letters.mark_sent(id, 2))
+    expect ann.send(call) fails e and e.message == "This letter has been sent, so it's closed."
+    expect draft_of(ann, id) == [5, 3, 1] and order_of(ann, id) == [2, 5, 3, 4, 1]
+  })
+}
+
+test "going back waits until a wording that was set aside has been brought back" {
+  play(() => {
+    Street { id, ann, cy, .. } = frozen_twice()
+    put_back(ann, id, 1)
+    call = Server.restoring.restore(id, Seen.of(outlook_for(ann, id, 2)))
+    remover = if each(true, false) { copy ann } else { cy }
+    remover.send(Server.paragraphs.set_aside(id, 5))
+    expect ann.send(call) fails e and e.message.contains("set aside: ¶5 Humps.")
+    expect draft_of(ann, id) == [1, 2, 4] and order_of(ann, id) == [1, 3, 2, 4]
+
+    remover.send(Server.paragraphs.bring_back(id, 5))
+    ann.send(call)
+    expect draft_of(ann, id) == [5, 3, 1]
+  })
+}
+
+test "going back is refused if it wouldn't move just those that the editor was shown" {
+  play(() => {
+    Street { id, ann, di, .. } = frozen_twice()
+    call = Server.restoring.restore(id, Seen.of(outlook_for(ann, id, 1)))
+    if each(true, false) {
+      di.send(Server.marks.set(id, 4, :fine))
+    } else {
+      ann.send(Server.desk.switch(id, 3, false))
+    }
+
+    before = draft_of(ann, id)
+    expect ann.send(call) fails e and e.message.contains("the draft wasn't put back")
+    expect draft_of(ann, id) == before
+  })
+}
+
+test "going back while a wording is set aside and another is switched in leaves a whole draft" {
+  play(() => {
+    simulate(only: [], () => {
+      Street { id, ann, cy, .. } = frozen_twice()
+      put_back(ann, id, 1)
+      callers = [copy ann, cy, copy ann]
+      requests = [
+        Server.restoring.restore(id, Seen.of(outlook_for(ann, id, 2))),
+        Server.paragraphs.set_aside(id, 5),
+        Server.desk.switch(id, 1, true),
+      ]
+
+      statuses = tasks.map_index(3, i => callers[i].post_call(requests[i]).status())
+      expect statuses is [200, 400, 200] | [400, 200, 200]
+      expect draft_of(ann, id) == if statuses[0] == 200 { [5, 3, 1] } else { [1, 2, 4] }
+    })
+  })
+}
+
+test "a paragraph that's set aside or newer than the version keeps its place" {
+  play(() => {
+    street = elm_street.with_topics(["Opening", "Humps", "Parking"])
+    Street { id, ann, .. } = street
+    for number in [1, 3] { ann.send(Server.desk.switch(id, number, true)) }
+    street.freeze()
+    is_moved = each(false, true)
+    if is_moved {
+      ann.send(Server.desk.move(id, 3, 1))
+      ann.send(Server.desk.move(id, 1, none))
+    }
+
+    ann.send(Server.desk.switch(id, elm_street.propose_more(ann, id, 1), true))
+    ann.send(Server.paragraphs.set_aside(id, 2))
+    put_back(ann, id, 1)
+    ann.send(Server.paragraphs.bring_back(id, 2))
+    expect draft_of(ann, id) == [1, 3] and order_of(ann, id) == [1, 2, 3, 4]
+  })
+}
+
+type Number = Int where 1 <= it <= 5
+type Step = flip(Number) | drag(Number, Number?)
+type Steps = List<Step> where it.size <= 6
+
+fn paragraphs_of(numbers: [Int]) -> List<Int> { kinship.kinship_of([[2, 5]]).paragraphs(numbers) }
+
+test "from any draft and order, going back does just what was said" (steps: Steps, is_first: Bool) {
+  set_time_limit(2m)
+  play(() => {
+    Street { id, ann, .. } = frozen_twice()
+    for step in steps {
+      ann.send(match step {
+        :flip(number) => Server.desk.switch(id, number, not draft_of(ann, id).has(number))
+        :drag(number, before) => Server.desk.move(id, number, before.map(it => Int(it)))
+      })
+    }
+
+    (number, wanted) = if is_first { (1, [1, 2, 4]) } else { (2, [5, 3, 1]) }
+    (said, before) = (outlook_for(ann, id, number), ann.send(Server.desk.forecast(id)))
+    expect said.already_matches == (draft_of(ann, id) == wanted)
+    put_back(ann, id, number)
+    expect draft_of(ann, id) == wanted
+
+    signers = ann.send(Server.desk.forecast(id)).signers
+    expect said.likely == signers.size
+    expect said.gained == signers.filter(name => not before.signers.has(name))
+    expect said.lost == before.signers.filter(name => not signers.has(name))
+
+    order = paragraphs_of(order_of(ann, id))
+    for place, paragraph in paragraphs_of(before.switches.map(it => it.number)) {
+      expect paragraphs_of(wanted).has(paragraph) or order[place] == paragraph
+    }
+  })
+}
+
+test "a version whose numbers the first release saved out of order comes back as it reads" {
+  var db = state.empty_state()
+  (title, recipient, ann) = ("Elm Street", "the council", fake_user("ann"))
+  db.letters.insert("elm", Letter { editor_id: ann.id, heading: Heading { title, recipient } })
+  for at, wording in ["A", "B", "A", "C"] {
+    db.paragraphs.insert(("elm", at + 1), Paragraph { author_id: ann.id, topic: "Speed", wording })
+  }
+
+  contents = Contents { title, recipient, paragraphs: ["C", "A", "B"] }
+  db.versions.insert(("elm", 1), Version { contents, draft: [2, 3, 4], frozen_at: Moment.epoch() })
+
+  restore(ann, edit db, "elm", Seen.of(outlook(ann, db, "elm", 1)))
+  expect freezing.preview(ann, db, "elm").contents == contents
+  expect db.letters.get("elm")?.order == [1, 4, 3, 2]
+  expect outlook(ann, db, "elm", 1).already_matches
 }

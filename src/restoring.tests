@@ -1,6 +1,8 @@
+import calls { Edit }
 import tasks
+import test_tabs { BrowserTab, css }
 import server/backend { fake_user }
-import server/scenarios { TestClient }
+import server/scenarios { TestClient, becomes_true, wait }
 import server/scenarios
 import ./account { joined, signed_in }
 import ./desk { draft_of, order_of }
@@ -12,6 +14,8 @@ import ./main { play }
 import ./marks
 import ./paragraphs
 import ./people { id_of }
+import ./published
+import ./signing { names_on }
 import ./state { Contents, Heading, Letter, Paragraph, Version }
 
 with scenarios
@@ -261,4 +265,150 @@ test "a version whose numbers the first release saved out of order comes back as
   expect freezing.preview(ann, db, "elm").contents == contents
   expect db.letters.get("elm")?.order == [1, 4, 3, 2]
   expect outlook(ann, db, "elm", 1).already_matches
+}
+
+// ## Through the page
+
+// Returns the dialog's heading, and what it says of the signers.
+fn pick(tab: BrowserTab, number: Int) -> List<Text> {
+  tab.click("Put the draft back")
+  tab.click("To version {number}")
+  tab.texts(css("dialog :is(h2, .outlook p)"))
+}
+
+fn draft_on(tab: BrowserTab) -> List<Text> { tab.texts(css(".switch-row:not(.left-out) label")) }
+
+fn order_on(tab: BrowserTab) -> List<Text> { tab.texts(css(".switch-row:not(.other) label")) }
+
+fn ann_goes_back_to_version_1(street: Street, tab: BrowserTab) {
+  Street { id, ann, .. } = street
+  said: List<Text> = [
+    "Put the draft back to version 1?",
+    "2 would likely sign, by today's marks.",
+    "Gains Bo",
+    "Loses Cy and Di",
+  ]
+
+  expect pick(tab, 1) == said
+  tab.click("Cancel")
+  expect draft_on(tab) == ["¶5 Humps", "¶3 Parking", "¶1 Opening"]
+
+  expect pick(tab, 1) == said
+  tab.click("Put it back")
+  expect tab.count(css("dialog")) == 0
+  expect draft_on(tab) == ["¶1 Opening", "¶2 Humps", "¶4 Crosswalk"]
+  expect tab.texts(css(".signers li")) == ["Bo", "Ed"]
+  expect order_on(tab) == ["¶1 Opening", "¶3 Parking", "¶2 Humps", "¶4 Crosswalk"]
+  expect ann.send(Server.published.version(id, 1)).newest == 2
+  expect names_on(id, 1) == ["Bo"] and names_on(id, 2) == ["Cy"]
+
+  expect pick(tab, 1) == ["The draft already matches version 1"]
+  expect tab.texts(css("dialog button")) == ["Close"]
+  tab.click("Close")
+}
+
+fn ann_goes_back_to_version_2(street: Street, tab: BrowserTab) {
+  Street { id, ann, bo, di, .. } = street
+  di.send(Server.marks.set(id, 4, :fine))
+  bo.send(Server.marks.set(id, 5, :essential))
+  heading = Heading { title: "Safer streets", recipient: "the mayor", background: "By Friday." }
+  before = ann.send(Server.letters.overview(id)).heading
+  _ = ann.send(Server.letters.edit_heading(id, Edit.of(before, heading)))
+  expect pick(tab, 2)[1..] == ["4 would likely sign, by today's marks.", "Gains Cy"]
+  tab.click("Put it back")
+  expect draft_on(tab) == ["¶5 Humps", "¶3 Parking", "¶1 Opening"]
+  expect order_on(tab) == ["¶5 Humps", "¶3 Parking", "¶1 Opening", "¶4 Crosswalk"]
+  expect tab.texts(css("h1")) == ["Safer streets"]
+  expect ann.send(Server.letters.overview(id)).heading == heading
+
+  ann.send(Server.desk.move(id, 1, 5))
+  expect pick(tab, 2)[1..] == ["4 would likely sign, by today's marks.", "Nobody moves"]
+  tab.click("Put it back")
+  expect draft_on(tab) == ["¶5 Humps", "¶3 Parking", "¶1 Opening"]
+}
+
+test "the editor goes back and forth between versions, which keep their own names" with test_tabs {
+  set_time_limit(2m)
+  play(() => {
+    street = frozen_twice()
+    Street { id, ann, .. } = street
+    tab = ann.open_tab("/letters/{id}/desk")
+    ann_goes_back_to_version_1(street, tab)
+    expect street.freeze() == 3 and names_on(id, 3).is_empty()
+    ann_goes_back_to_version_2(street, tab)
+
+    ann.send(Server.letters.mark_sent(id, 3))
+    expect becomes_true(10s, () => tab.is_disabled("Put the draft back"))
+  })
+}
+
+test "the desk offers each version, and no way back until there is one" with test_tabs {
+  play(() => {
+    street = elm_street.drafted()
+    Street { id, ann, .. } = street
+    tab = ann.open_tab("/letters/{id}/desk")
+    expect tab.is_visible("Freeze for signing") and not tab.is_visible("Put the draft back")
+
+    street.freeze()
+    ann.send(Server.desk.switch(id, 3, true))
+    street.freeze()
+    wait(10s)
+    tab.click("Put the draft back")
+    expect tab.texts(css("[role=menuitem]")) == ["To version 2", "To version 1"]
+  })
+}
+
+test "a change of mind while the editor is deciding is shown before it takes effect"
+    with test_tabs {
+  play(() => {
+    Street { id, ann, di, .. } = frozen_twice()
+    tab = ann.open_tab("/letters/{id}/desk")
+    _ = pick(tab, 1)
+    di.send(Server.marks.set(id, 4, :fine))
+    wait(10s)
+    tab.click("Put it back")
+    expect draft_of(ann, id) == [5, 3, 1]
+    expect tab.texts(css(".outlook p"))
+      == ["3 would likely sign, by today's marks.", "Gains Bo", "Loses Cy"]
+
+    tab.click("Put it back")
+    expect draft_of(ann, id) == [1, 2, 4]
+  })
+}
+
+const humps_are_aside = "Version 1 has wording that's been set aside: ¶2 Humps. Whoever set it aside has to bring it back first."
+
+test "the desk says why it can't go back, and offers nothing to confirm" with test_tabs {
+  play(() => {
+    Street { id, ann, .. } = frozen_twice()
+    ann.send(Server.paragraphs.set_aside(id, 2))
+    tab = ann.open_tab("/letters/{id}/desk")
+    _ = pick(tab, 1)
+    expect tab.texts(css("dialog :is(h2, p, button)"))
+      == ["The draft can't be put back", humps_are_aside, "Close"]
+  })
+}
+
+test "the editor is told if a wording is set aside while they're deciding" with test_tabs {
+  play(() => {
+    Street { id, ann, .. } = frozen_twice()
+    tab = ann.open_tab("/letters/{id}/desk")
+    _ = pick(tab, 1)
+    ann.send(Server.paragraphs.set_aside(id, 2))
+    expect becomes_true(10s, () => tab.has_text(css("dialog"), humps_are_aside))
+    tab.click("Put it back")
+    expect tab.has_text(css("dialog form"), humps_are_aside) and draft_of(ann, id) == [5, 3, 1]
+  })
+}
+
+test "going back is done once, and the dialog closes, even if the reply is lost" with test_tabs {
+  play(() => {
+    Street { id, ann, .. } = frozen_twice()
+    tab = ann.open_tab("/letters/{id}/desk")
+    _ = pick(tab, 1)
+    tab.set_network(:lost_reply(1))
+    tab.click("Put it back")
+    wait(1m)
+    expect tab.count(css("dialog")) == 0 and draft_of(ann, id) == [1, 2, 4]
+  })
 }

@@ -5,6 +5,7 @@ li { margin: 0; padding: 0.1rem 0.55rem; border-radius: 1rem; font-size: 0.8rem 
 .holdouts li { background: var(--secondary); color: var(--muted-foreground) }
 .unanswered { font-size: 0.85rem }
 .row { justify-content: space-between }
+hgroup { flex: 1 1 20rem }
 
 /* On a phone the tally scrolls away, so this stays above the switches. */
 .running-count {

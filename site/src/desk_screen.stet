@@ -6,6 +6,7 @@ import ../../src/suggestions
 import ./advice_card { AdviceCard }
 import ./freeze_dialog { FreezeDialog }
 import ./letter_layout { LetterLayout }
+import ./restore_dialog { RestoreDialog, RestoreMenu }
 import ./switchboard { Switchboard }
 import ./tally { Tally }
 
@@ -15,6 +16,7 @@ view DeskScreen(id: Text) at "/letters/{id}/desk" in LetterLayout {
   live advice = await Server.suggestions.advice(id)
   live counted = @forecast.signers.size + @forecast.holdouts.size
   var is_freezing = false
+  var picked_version: Int? = none
 
   <fieldset class="with-sidebar" disabled={@letter.sent_at is not none}>
     <aside class="stack in-view">
@@ -38,14 +40,19 @@ view DeskScreen(id: Text) at "/letters/{id}/desk" in LetterLayout {
           <h2>"Switch paragraphs in and out"</h2>
           <p>"Each row shows what that one switch would do. Drag rows to reorder."</p>
         </hgroup>
-        <button
-          class="primary"
-          disabled={not @forecast.switches.any(it => it.is_in_draft)}
-          on.click={@is_freezing = true}
-        >
-          <Icon name={icons.snowflake}/>
-          "Freeze for signing"
-        </button>
+        <div class="row">
+          if @letter.newest is some(version) {
+            <RestoreMenu newest={version.number} on.pick={@picked_version = value}/>
+          }
+          <button
+            class="primary"
+            disabled={not @forecast.switches.any(it => it.is_in_draft)}
+            on.click={@is_freezing = true}
+          >
+            <Icon name={icons.snowflake}/>
+            "Freeze for signing"
+          </button>
+        </div>
       </div>
       <p class="narrow-only running-count" aria-hidden="true">
         "{@forecast.signers.size} of {@counted} would likely sign"
@@ -59,6 +66,9 @@ view DeskScreen(id: Text) at "/letters/{id}/desk" in LetterLayout {
   </fieldset>
   if @is_freezing {
     <FreezeDialog letter_id={id} on.close={@is_freezing = false}/>
+  }
+  if @picked_version is some(number) {
+    <RestoreDialog letter_id={id} number={number} on.close={@picked_version = none}/>
   }
 }
 

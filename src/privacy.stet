@@ -4,6 +4,7 @@
 import server/backend { User }
 import ./desk
 import ./published
+import ./restoring
 import ./roll
 import ./state { State }
 import ./suggestions
@@ -42,6 +43,7 @@ pub fn the_editors_screens_tell_others_nothing(
   other: State,
   user: User,
   id: Text,
+  number: Int,
 ) -> ProofOnly<Bool> fails nothing {
   claim result
 
@@ -49,13 +51,16 @@ pub fn the_editors_screens_tell_others_nothing(
   forecast = outcome(() => desk.forecast(user, db, id))
   entries = outcome(() => roll.list(user, db, id))
   advice = outcome(() => suggestions.advice(user, db, id))
+  outlook = outcome(() => restoring.outlook(user, db, id, number))
   db.stances = copy other.stances
   later_forecast = outcome(() => desk.forecast(user, db, id))
   later_entries = outcome(() => roll.list(user, db, id))
   later_advice = outcome(() => suggestions.advice(user, db, id))
+  later_outlook = outcome(() => restoring.outlook(user, db, id, number))
   proof_only(
     identical(forecast, later_forecast)
       and identical(entries, later_entries)
       and identical(advice, later_advice)
+      and identical(outlook, later_outlook)
   )
 }

@@ -1,10 +1,15 @@
 // Putting the draft back to a version that was frozen.
+part proofs/restoring
+
 import calls { Seen }
 import server/backend { User }
 import ./access
 import ./desk
+import ./facts
+import ./kinship { Kinship }
 import ./signing
-import ./state { State }
+import ./stance { Stance }
+import ./state { Letter, State }
 import ./suggestions { signing_only }
 
 // What putting the draft back to version `number` would do, by today's marks.
@@ -16,12 +21,74 @@ pub data Outlook {
   lost: List<Text>,
 }
 
+// Its count and its names are those of a change from the saved draft to `later`.
+spec fn Outlook.foretells(self, db: State, id: Str, later: [Int]) -> Bool {
+  (kin, draft) = (facts.kinship(db, id), facts.draft(db, id))
+  @likely == facts.how_many(db, id, it => facts.signs(it, kin, later))
+    and facts.are_names_of(
+      @gained,
+      db,
+      id,
+      it => facts.signs(it, kin, later) and not facts.signs(it, kin, draft),
+    )
+    and facts.are_names_of(
+      @lost,
+      db,
+      id,
+      it => facts.signs(it, kin, draft) and not facts.signs(it, kin, later),
+    )
+}
+
+spec fn is_possible(db: State, id: Str, number: Int) -> Bool {
+  db.versions.row((id, number)) is some(version)
+    and every it in version.draft { facts.is_on_offer(db, id, it) }
+}
+
+spec fn are_wordings_of(wordings: [Int], db: State, id: Str, number: Int) -> Bool {
+  db.versions.row((id, number)) is some(version)
+    and facts.is_reading_order(wordings, version, db, id)
+    and wordings.size == version.contents.paragraphs.size
+}
+
+// The draft has just these wordings, and this is the editor's order of them.
+spec fn draft_reads(db: State, id: Str, wordings: [Int]) -> Bool {
+  facts.is_in_order(db, id, wordings)
+    and every it: Int { facts.draft(db, id).has(it) == wordings.has(it) }
+}
+
 export query outlook(user: User, db: State, id: Text, number: Int) -> Outlook {
+  claim succeeds
+    == (facts.is_open(db, id) and facts.is_editor(db, user, id) and is_possible(db, id, number))
+  claim if succeeds {
+    result.number == number and any later: List<Int> {
+      are_wordings_of(later, db, id, number)
+        and result.foretells(db, id, later)
+        and (not facts.drafts_are_sound(db) or result.already_matches == draft_reads(db, id, later))
+    }
+  }
+
+  outlook_on(db, user, id, number, wordings_of(db, user, id, number))
+}
+
+fn outlook_on(db: State, user: User, id: Str, number: Int, wordings: [Int]) -> Outlook {
+  proved require facts.is_open(db, id) and facts.is_editor(db, user, id)
+  claim succeeds and result.number == number and result.foretells(db, id, wordings)
+  claim if succeeds and facts.drafts_are_sound(db) {
+    result.already_matches == draft_reads(db, id, wordings)
+  }
+
   draft = access.letter(db, user, id, :shape).draft
-  wordings = wordings_of(db, user, id, number)
   kin = db.kinship(id)
   everyone = desk.by_name(db, user, id)
-  in_order = access.paragraph_numbers(db, user, id).filter(it => draft.has(it))
+  offered = access.paragraph_numbers(db, user, id)
+  in_order = offered.filter(it => draft.has(it))
+  prove every it: Int { offered.has(it) == facts.is_on_offer(db, id, it) }
+  prove facts.is_in_order(db, id, offered)
+  prove facts.is_in_order(db, id, in_order)
+  prove if facts.drafts_are_sound(db) { draft_reads(db, id, in_order) }
+  proof suggestions.movers_are_right(everyone, db, id, kin, wordings, draft)
+  proof suggestions.movers_are_right(everyone, db, id, kin, draft, wordings)
+  proof has_one_order(db, id, in_order, wordings)
   Outlook {
     number,
     already_matches: in_order == wordings,
@@ -33,14 +100,31 @@ export query outlook(user: User, db: State, id: Text, number: Int) -> Outlook {
 
 // Makes all of the switches and moves together, so that nobody sees a draft that's halfway there.
 export mutation restore(user: User, edit db: State, id: Text, seen: Seen<Outlook>) {
-  var letter = access.letter(db, user, id, :shape)
+  claim succeeds
+    == (outlook(user, old db, id, seen.value.number) returns current and seen.value == current)
+
+  // The draft then reads word for word as the version does.
+  claim if succeeds {
+    are_wordings_of(facts.draft(db, id), db, id, seen.value.number)
+      and facts.is_in_order(db, id, facts.draft(db, id))
+  }
+
+  // However old the editor's screen was, it named just those who join and leave the likely signers.
+  claim if succeeds { seen.value.foretells(old db, id, facts.draft(db, id)) }
+
+  // No mark, version or signature changes, and nor does the heading or any other letter.
+  claim db.differs_only_in_letters(old db) and db.letters.differs_only_at((old db).letters, id)
+  claim db.letters.row(id)?.heading == (old db).letters.row(id)?.heading
+  claim if fails { identical(db, old db) }
+
   number = seen.value.number
+  wordings = wordings_of(db, user, id, number)
   seen.check_unchanged(
-    outlook(user, db, id, number),
+    outlook_on(db, user, id, number, wordings),
     message: "The marks or the draft have changed, so the draft wasn't put back. Please look again.",
   )
 
-  wordings = wordings_of(db, user, id, number)
+  var letter = access.letter(db, user, id, :shape)
   kin = db.kinship(id)
 
   // Those that the editor hasn't placed come last, and have places to keep even if they're set
@@ -54,17 +138,62 @@ export mutation restore(user: User, edit db: State, id: Text, seen: Seen<Outlook
 
 // The `chosen` paragraphs take that order, among the places that they hold.
 fn rearranged(order: [Int], chosen: [Int]) -> List<Int> {
-  places = chosen.map(it => order.find(it) else panic("each paragraph has a place")).sorted()
+  proved require order.all_distinct(it => it) and chosen.all_distinct(it => it)
+  claim result.size == order.size
+  claim every place, it in order { chosen.has(it) or result[place] == it }
+  claim every j in 0..chosen.size {
+    every i in 0..j {
+      (result.find(chosen[i]) else result.size) < (result.find(chosen[j]) else result.size)
+    }
+  }
+
+  held = chosen.map(it => order.find(it) else panic("each paragraph has a place"))
+  prove every i, place in held { 0 <= place < order.size and order[place] == chosen[i] }
+  prove held.all_distinct(it => it)
+  prove every at, it in order { chosen.has(it) == held.has(at) }
+  places = held.sorted()
+  prove places.strictly_sorted((a, b) => a < b)
+  prove every at, it in order { chosen.has(it) == places.has(at) }
   var changed: List<Int> = order
-  for i, place in places { changed[place] = chosen[i] }
+  for i, place in places {
+    invariant changed.size == order.size
+    invariant every j in 0..i { changed[places[j]] == chosen[j] }
+    invariant every at in 0..order.size { places[..i].has(at) or changed[at] == order[at] }
+
+    changed[place] = chosen[i]
+  }
+
+  prove every i, it in chosen { changed.find(it) == some(places[i]) } by {
+    prove every at in 0..order.size { changed[at] != it or at == places[i] }
+  }
+
   changed
 }
 
-// The version's wordings in its order, if they can all go in a draft.
+// The version's wordings in its order, if the user may put them in the draft.
 fn wordings_of(db: State, user: User, id: Str, number: Int) -> List<Int> {
+  claim succeeds
+    == (facts.is_open(db, id) and facts.is_editor(db, user, id) and is_possible(db, id, number))
+  claim if succeeds { are_wordings_of(result, db, id, number) }
+  claim if succeeds {
+    every it in result { facts.is_on_offer(db, id, it) }
+  }
+
+  claim if succeeds {
+    result.all_distinct(it => facts.paragraph(facts.kinship(db, id), it))
+  }
+
+  _ = access.letter(db, user, id, :shape)
   version =
     db.versions.get((id, number)) else fail calls.not_found("This letter has no version {number}.")
   wordings = signing.reading_order(db, user, id, version)
+  prove every it in version.draft { wordings.has(it) }
+  kin = db.kinship(id)
+  has_no_repeats = kin.paragraphs(wordings) == wordings.map(it => kin.paragraph(it))
+  if wordings.size != version.contents.paragraphs.size or not has_no_repeats {
+    panic("a version has one wording of each of its paragraphs")
+  }
+
   aside = wordings.filter(it => access.paragraph(db, user, id, it).set_aside_by is not none)
   if not aside.is_empty() {
     names = aside.map(it => "¶{it} {access.paragraph(db, user, id, it).topic}").join(", ")
@@ -73,5 +202,6 @@ fn wordings_of(db: State, user: User, id: Str, number: Int) -> List<Int> {
     )
   }
 
+  prove every it in wordings { facts.is_on_offer(db, id, it) }
   wordings
 }

@@ -201,6 +201,10 @@ table reason_of(has_wording: Bool, has_paragraph: Bool) -> Reason {
 pub fn reading_order(db: State, user: User, id: Str, version: Version) -> List<Int> {
   spec wordings = version.contents.paragraphs
   claim if succeeds { facts.is_reading_order(result, version, db, id) }
+  claim if facts.may_read(db, user, id)
+      and every it in version.draft { facts.is_proposed(db, id, it) } {
+    succeeds
+  }
 
   var numbers = copy version.draft
   for place in 0..numbers.size {

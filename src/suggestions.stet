@@ -262,7 +262,12 @@ fn suggestion_of(
   }
 }
 
-pub fn signing_only(everyone: [desk.Named], kin: Kinship, draft: [Int], and_not: [Int]) -> List<Text> {
+pub fn signing_only(
+  everyone: [desk.Named],
+  kin: Kinship,
+  draft: [Int],
+  and_not: [Int],
+) -> List<Text> {
   signers = everyone.filter(
     it => it.stance.would_sign(kin, draft) and not it.stance.would_sign(kin, and_not)
   )

@@ -1,7 +1,7 @@
 // Lemmas that a suggestion's count, names and switches are those of the saved rows.
 part of suggestions
 
-proof fn movers_are_right(
+pub proof fn movers_are_right(
   everyone: [desk.Named],
   db: State,
   id: Str,

@@ -1,6 +1,6 @@
 # A Letter We Can Sign
 
-Neighbors write an open letter to their town together. They propose paragraphs and other wordings of them, and mark each wording as essential, fine or unacceptable. The letter's editor switches paragraphs in and out or swaps their wordings, and sees who would sign, who each switch would gain and lose, and which switches together would win more. Once the editor freezes a version, neighbors sign those exact words and anyone can read them.
+Neighbors write an open letter to their town together. They propose paragraphs and other wordings of them, and mark each wording as essential, fine or unacceptable. The letter's editor switches paragraphs in and out or swaps their wordings, and sees who would sign, who each switch would gain and lose, and which switches together would win more. Once the editor freezes a version, neighbors sign those exact words and anyone can read them. If an earlier version was better, the editor can put the draft back to it, after seeing who that would gain and lose.
 
     stet run --watch    # serves it at http://127.0.0.1:8081, and needs Node 22.15 or later
     stet test
@@ -39,6 +39,13 @@ The claims on a query compare its reply with the saved rows, as src/facts.stet r
 - Once you're signed in, taking your name off, or clearing your marks, is never refused.
 - Only signing adds a signature. Only taking your name off or removing a false one takes one away, and then just the one that was asked for.
 
+**Putting the draft back** (src/restoring.stet)
+- The draft's paragraphs then read word for word as that version's, in the same order. That the saved version has one wording of each of its paragraphs, and just their words, is checked on every call.
+- The count, gains and losses that the editor's page sent back are exactly those that result. That's checked on every call, so ones that have gone out of date are refused.
+- The desk's count, gains and losses are right by today's marks, and it says that the draft already matches exactly when that has just the version's wordings, in its order.
+- It changes no mark, version, signature, title, recipient or background, and no other letter. A refusal changes nothing.
+- Asking is refused unless it's by the editor, on a letter that isn't sent or taken down, for a version that exists and has no wording set aside. Confirming is refused only for the same reasons, or for being out of date.
+
 **Every change that the server can save** (src/state.stet and rules.stet)
 - A signature is only ever made by its own account, under that account's name. Only they, the editor or staff can remove it.
 - A signature goes only on the newest version, once that's already frozen, so freezing brings none along.
@@ -54,7 +61,7 @@ All but the last of those are also checked at run time, on each change. The last
 
 **What stays private** (src/privacy.stet)
 - Marks are private rows, which the compiler lets just three functions read. The one that says whose they are refuses everyone but the letter's editor.
-- So do the desk, "Who stands where" and the suggestion, and their refusals don't depend on anyone's marks.
+- So do the desk, "Who stands where", the suggestion and the forecast for putting the draft back, and their refusals don't depend on anyone's marks.
 - A version's public page, or its refusal, depends only on what was frozen, signed, sent and taken down.
 
 ## What's only tested
@@ -63,11 +70,12 @@ Everything else, including the whole page. In particular:
 - No other reply tells a neighbor or an admin who made a mark, or tells a visitor about a draft. Counts are shown, so in a small group people can still guess.
 - Moving a paragraph, the order of names and of a neighbor's list of paragraphs, the limits of 20 proposals each and 60 on offer, who may bring a paragraph back, and the list of your signatures on letters that are taken down.
 - A valid request to start, retitle, send or reopen a letter, or to propose a paragraph or another wording or set one aside, is carried out. What's proposed as a new paragraph starts with no other wordings.
+- Putting the draft back leaves the other paragraphs in their places, and its refusals give the right reason.
 - The refusal of a copy names the right paragraph, and says if it's set aside.
 - On small letters, the desk's advice is as good as trying every draft, and it prefers a swap to a cut that suits the same people.
 - Stale screens, people acting at once, lost replies, crashes and restarts.
 
-By hand, with 300 neighbors who each marked three of 60 wordings, the suggestion took about 35 ms, and the rest of the desk 5 to 10 ms. The slowest suggestion that was found took about 150 ms, when they had marked all 60. With 6,000 more wordings set aside, the editor's list for marking took 0.9 s. The server hasn't been tried with many pages open, each of whose queries runs again after a save.
+By hand, with 300 neighbors who each marked three of 60 wordings, the suggestion took about 35 ms, and the rest of the desk 5 to 10 ms. The slowest suggestion that was found took about 150 ms, when they had marked all 60. With 6,000 more wordings set aside, the editor's list for marking took 0.9 s. Putting the draft back to a version of 60 paragraphs took about 6 ms, or 15 ms with those set aside. The server hasn't been tried with many pages open, each of whose queries runs again after a save.
 
 ## Stet's parts
 The page uses the starter's look, sortable, data_table, diff_view, dialog, menus, toasts, avatar and icons. Two wordings are compared with the diff library and not diff_view, which shows a heavy rewording as one paragraph removed and another added. It leaves out tabs, because the editor's three screens each have an address and so are links, and tooltips, because the names behind a count have to be readable on a phone.

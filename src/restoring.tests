@@ -172,26 +172,26 @@ test "going back is refused if it wouldn't move just those that the editor was s
 
     before = draft_of(ann, id)
     expect ann.send(call) fails e and e.message.contains("the draft wasn't put back")
+    expect ann.post_call(call).status() == 400
     expect draft_of(ann, id) == before
   })
 }
 
 test "going back while a wording is set aside and another is switched in leaves a whole draft" {
   play(() => {
-    simulate(only: [], () => {
-      Street { id, ann, cy, .. } = frozen_twice()
-      put_back(ann, id, 1)
-      callers = [copy ann, cy, copy ann]
-      requests = [
-        Server.restoring.restore(id, Seen.of(outlook_for(ann, id, 2))),
-        Server.paragraphs.set_aside(id, 5),
-        Server.desk.switch(id, 1, true),
-      ]
+    Street { id, ann, cy, .. } = frozen_twice()
+    put_back(ann, id, 1)
+    callers = [copy ann, cy, copy ann]
+    requests = [
+      Server.restoring.restore(id, Seen.of(outlook_for(ann, id, 2))),
+      Server.paragraphs.set_aside(id, 5),
+      Server.desk.switch(id, 3, true),
+    ]
 
-      statuses = tasks.map_index(3, i => callers[i].post_call(requests[i]).status())
-      expect statuses is [200, 400, 200] | [400, 200, 200]
-      expect draft_of(ann, id) == if statuses[0] == 200 { [5, 3, 1] } else { [1, 2, 4] }
-    })
+    statuses =
+      simulate(only: [], () => tasks.map_index(3, i => callers[i].post_call(requests[i]).status()))
+    expect (statuses == [200, 400, 200] and draft_of(ann, id) == [5, 3, 1])
+      or (statuses == [400, 200, 200] and draft_of(ann, id) == [1, 3, 2, 4])
   })
 }
 

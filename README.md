@@ -13,63 +13,69 @@ To mend or rephrase a paragraph, use "Propose other wording" in its menu, so tha
 NOTES.md has the rules and the open questions. To read the code, start with src/stance.stet for who would sign, src/kinship.stet for which wordings are one paragraph, src/state.stet and src/rules.stet for what's saved, and src/access.stet for who may see it. The screens are in site/src/. After changing a saved type, run `stet accept`. Releases from before other wordings refuse this one's data, so going back to one takes a backup.
 
 ## What's proved
-The claims on a query compare its reply with the saved rows, as src/facts.stet reads them. They stop at the reply, so drawing it is only tested. They cover the calls that don't panic, and they trust Stet's store and sign-in. They also say that a valid request is answered. For a public page that supposes no gap in its letter's version numbers, and for the list of public letters and the warning before signing it's only tested.
+The proofs are about what the server saves and replies, and src/facts.stet defines their terms. They share these limits:
+- They stop at the reply, so what the page draws is only tested.
+- They cover the calls that don't panic, and they trust Stet's store and sign-in.
+- They go by what's saved about which letters are sent or taken down, and which accounts are disabled. That the buttons for those save the right thing is only tested.
+
+Where a reply is proved right, it's also proved that a valid request gets one. That's only tested for the list of public letters and the warning before signing. For a public page, it supposes that the letter's version numbers have no gap.
 
 **Who would sign** (src/stance.stet, desk.stet, letters.stet, paragraphs.stet and roll.stet). A switch is an addition, a cut or a swap.
-- Someone is a likely signer exactly when the draft has each paragraph that they insist on in a wording that they marked essential, and no wording that they reject or that awaits their answer. Their obstacles are exactly the wordings that go against that, each rightly called a cut, an addition, a swap or an awaited answer.
-- Rewording a paragraph never makes a likely signer of someone who rejects it, until they accept the new words.
+- Someone is a likely signer exactly when the draft has each paragraph that they insist on in a wording that they marked essential, and no wording that they reject or that awaits their answer. A wording awaits their answer if they haven't marked it, and they insist on or reject another wording of its paragraph.
+- Someone who isn't a likely signer is told exactly which wordings are in the way, and whether each needs a cut, an addition, a swap or their answer.
+- "Propose other wording" never makes a likely signer of someone who rejects that paragraph, until they accept the new words. Words that are proposed as a new paragraph aren't covered, however alike they are.
 - Another wording belongs to the paragraph that it was proposed from, which wasn't set aside, and has its topic. Proposing it changes no marks and no draft.
-- Everyone who has marked a letter is counted once, and nobody else is. The editor's counts leave out disabled accounts, and other people's don't.
-- The desk names exactly the likely signers and the rest, and counts the likely signers who haven't answered all of the draft. It has a switch for each wording that isn't set aside, naming exactly who making that switch would gain and lose, and whose answer the wording awaits. Making it switches nothing else, but for the wording that it replaces.
-- A neighbor's list has just the letters that they may read. Their counts, and their own standing, marks, obstacles and awaited answers, are right.
-- "Who stands where" has one row for each of them, with just what they need added, swapped and cut, the draft's wordings that await their answer, and whether they've signed the newest version.
+- Everyone who has marked a letter is counted once, until they clear their marks. That nobody is counted before they've made a mark is only tested. The editor's counts leave out disabled accounts, and other people's don't.
+- The desk names exactly the likely signers and the rest, and counts the likely signers who haven't answered all of the draft. It has a switch for each wording that isn't set aside, naming exactly who making that switch would gain and lose, and whose answer the wording awaits. Making a switch changes nothing in the draft but that wording, and any that it replaces.
+- A neighbor's list has just the letters that they may read. The counts that they're sent are right, and so are their own standing, marks and awaited answers.
+- "Who stands where" has one row for each person that the desk counts, with just what they need added, swapped and cut, the draft's wordings that await their answer, and whether they've signed the newest version.
 
 **The suggestion** (src/common_ground.stet and suggestions.stet)
 - It's never a blank page, never has two wordings of a paragraph, and lists a swap as one change. It has more likely signers than the draft. If nothing has changed meanwhile, adopting it gives the count, gains and losses that it showed. That supposes at most 60 wordings on offer, which is only tested.
 - No one switch that leaves a paragraph in would do better, whether it's made to the draft or to the suggested letter.
 - Right after adopting it, no such switch gains more than it loses. That's checked on every call, so a suggestion that has gone out of date can be refused.
-- Unless the desk says that a better mix may exist, no letter beats it, and there is one whenever some letter beats the draft. The desk says so only when the search ran out of effort, which it can with 36 neighbors and 18 evenly disputed paragraphs. That it finishes on small letters is only tested.
+- If the search finishes, no letter beats the suggestion, and there's a suggestion whenever some letter beats the draft. If it gives up, as it can with 36 neighbors and 18 evenly disputed paragraphs, the desk says that a better mix may exist. That it finishes on small letters is only tested.
 - When the desk says that no other mix would have more likely signers, none would.
 
 **The letter** (src/freezing.stet, signing.stet and published.stet)
 - A version has the words of the preview that the editor's page sent back.
 - A version's public page has that version's words, and exactly its own signers. Only the newest says that it was sent. The counts in its history and in the list of public letters are each version's own. A letter that's taken down has no public page, and isn't listed.
-- The warning before signing lists exactly the version's wordings that the signer rejects, and the paragraphs that they insist on which it lacks or words differently, and says which. If they have any mark on the letter, it also lists exactly the version's paragraphs that they haven't answered, in the order of its words, and otherwise it lists none of those.
+- Before signing, a neighbor is told exactly which of the version's wordings they reject, and which of their essential paragraphs it lacks or words differently. If they have any mark on the letter, they're also told which of its paragraphs they haven't answered, in its order.
 - A mark or a signature is saved as it was given, and a signature has the name that the signer's page sent. "The rest are fine" replaces no mark and skips just the wordings that await an answer, and marking one letter changes no marks on another.
 - Once you're signed in, taking your name off, or clearing your marks, is never refused.
-- Only signing adds a signature. Only taking your name off or removing a false one takes one away, and then just the one that was asked for.
+- Only signing adds a signature. Only taking your name off or removing a false one takes one away, and then just that account's, on that version. The list that a false name is picked from isn't proved, and it's easy to pick the wrong one of two equal names there (REVIEWS.md).
 
 **Putting the draft back** (src/restoring.stet)
 - The draft's paragraphs then read word for word as that version's, in the same order. That the saved version has one wording of each of its paragraphs, and just their words, is checked on every call.
-- The count, gains and losses that the editor's page sent back are exactly those that result. That's checked on every call, so ones that have gone out of date are refused.
+- The count, gains and losses that the editor confirms are exactly those that result. That's checked on every call, and confirming is refused if they've gone out of date.
 - The desk's count, gains and losses are right by today's marks, and it says that the draft already matches exactly when that has just the version's wordings, in its order.
 - It changes no mark, version, signature, title, recipient or background, and no other letter. A refusal changes nothing.
-- Asking is refused unless it's by the editor, on a letter that isn't sent or taken down, for a version that exists and has no wording set aside. Confirming is refused only for the same reasons, or for being out of date.
+- Only the editor can ask or confirm, and only on a letter that isn't sent or taken down, for a version that exists and has no wording set aside. The only other refusal is for confirming figures that are out of date.
 
 **Every change that the server can save** (src/state.stet and rules.stet)
 - A signature is only ever made by its own account, under that account's name. Only they, the editor or staff can remove it.
 - A signature goes only on the newest version, once that's already frozen, so freezing brings none along.
 - Only a letter's editor switches its paragraphs or freezes it, and a frozen version never changes.
 - A draft never has a wording that's missing or set aside, or two of one paragraph.
-- Nobody changes another's marks, a wording, or which paragraph that belongs to.
-- A new wording never has the words of another of its letter's, even one that's set aside. Space at the ends doesn't count, and which characters are space is only tested.
+- Nobody changes another's marks. A wording's words never change, and nor does the paragraph that it belongs to.
+- A new wording is never an exact copy of another in its letter, even one that's set aside. Space at the ends doesn't count, and which characters are space is only tested.
 - Only staff set someone else's name, take a letter down, or leave someone else out of the count.
 - Nobody starts more than 50 letters, proposes more than 200 wordings for one, or freezes more than 50 versions of one.
-- A new version has the letter's title and recipient, and just the draft's paragraphs, in one wording each, word for word and in the editor's order. The numbers that are kept with it are those paragraphs'.
+- A new version has the letter's title and recipient, and just the draft's paragraphs, in one wording each, word for word and in the editor's order. It records which wordings those were.
 
 All but the last of those are also checked at run time, on each change. The last doesn't cover versions that an earlier release froze.
 
 **What stays private** (src/privacy.stet)
-- Marks are private rows, which the compiler lets just three functions read. The one that says whose they are refuses everyone but the letter's editor.
-- So do the desk, "Who stands where", the suggestion and the forecast for putting the draft back, and their refusals don't depend on anyone's marks.
+- The desk, "Who stands where", the suggestion and the forecast for putting the draft back refuse everyone but the letter's editor, and a refusal gives away nothing about anyone's marks.
+- Just three functions can read marks: one for your own, one for the editor's names and one for the counts. That no other reply tells a neighbor or an admin who made a mark is only tested. Counts are shown, so in a small group people can still guess.
 - A version's public page, or its refusal, depends only on what was frozen, signed, sent and taken down.
 
 ## What's only tested
 Everything else, including the whole page. In particular:
 - The screens show what the server sent, with a paragraph's wordings together and their differences picked out, and the preview that's sent back is the one on the editor's screen.
-- No other reply tells a neighbor or an admin who made a mark, or tells a visitor about a draft. Counts are shown, so in a small group people can still guess.
-- Moving a paragraph, the order of names and of a neighbor's list of paragraphs, the limits of 20 proposals each and 60 on offer, who may bring a paragraph back, and the list of your signatures on letters that are taken down.
-- A valid request to start, retitle, send or reopen a letter, or to propose a paragraph or another wording or set one aside, is carried out. What's proposed as a new paragraph starts with no other wordings.
+- No reply tells a visitor about a draft. That's proved just for a version's public page.
+- Moving a paragraph, the order of the names on a letter and of a neighbor's list of paragraphs, the limits of 20 proposals each and 60 on offer, who may bring a paragraph back, and the list of your signatures on letters that are taken down.
+- A valid request to start or retitle a letter, or to propose a paragraph or another wording or set one aside, is carried out. What's proposed as a new paragraph starts with no other wordings.
 - Putting the draft back leaves the other paragraphs in their places, and its refusals give the right reason.
 - The refusal of a copy names the right paragraph, and says if it's set aside.
 - On small letters, the desk's advice is as good as trying every draft, and it prefers a swap to a cut that suits the same people.

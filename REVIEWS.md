@@ -32,3 +32,39 @@ All of it was on the built server, by HTTP and in Chromium.
 - Data from the first release, with copies and versions saved out of order, put back to each version. Then a kill and a restart.
 - 50 versions, 60 paragraphs of 1,500 emoji, 60 long wordings of one paragraph, and 18 evenly disputed paragraphs, where the desk rightly said that its search was cut short.
 - 300 neighbors who had each marked 60 wordings, all reloading their lists nonstop. No call failed, the slowest reload took 0.9 s, and a mark took about 0.1 s.
+
+## 2027-01-08, second review, of f02cd56
+This looked where the first didn't. It found two minor bugs, both in how the public letter is drawn. The code hasn't changed since the first, so those two bugs are still open.
+
+### Bugs, worst first
+**1. The printed letter has the site's buttons at its head.**
+- Input: Ann Lee freezes a version, opens its public page and prints it, here to PDF in Chromium.
+- Right: the sheet has the letter and its signatures, and none of the site's controls. The app delivers nothing, so this is the copy that goes to the town.
+- Seen: above the dateline, page 1 reads "A Letter We Can Sign", "AL" and "Sign out". A visitor's copy has "Join or sign in". The words and all 60 signatures were printed correctly.
+
+**2. A right-to-left paragraph that has a Latin name in it reads in the wrong order.**
+- Input: propose and freeze `نطلب تركيب 3 مطبات في شارع Elm Street قبل نهاية العام.`, which is "We ask for 3 humps on Elm Street before the end of the year."
+- Right: read from the right, it has the request, then "Elm Street", then the deadline. It was accepted, and neighbors sign the words that they see.
+- Seen, on the public page in Chromium: read from the right, it has the period, the deadline, "Elm Street" and then the request. The saved words weren't affected.
+
+### For the owner to decide
+Each of these was seen. The first four are gaps that README.md or NOTES.md names.
+- **An out-of-date suggestion can lose signers, with no warning.** The draft is ¶1, Bo insists on ¶2 and ¶3, and Cy and Di have marked ¶1 fine. The desk says "3 would sign if you" add both, and "Gains Bo". The editor presses that while her connection is down for a few seconds, and meanwhile Cy and Di reject both. It's carried out, and the likely signers go from Cy and Di to just Bo. Putting the draft back is refused when its figures have changed, but this isn't.
+- **It can also leave a blank page.** The draft is ¶1 and ¶2, Bo rejects ¶2, and the desk suggests cutting it. On a slow connection, the editor switches ¶1 off and then presses "Make 1 switch". The draft ends up empty.
+- **Staff can't tell which account made a false signature, so they can't disable it.** Mal Jones renames himself "Mayor Kim", signs, and changes his name back. "Remove a false name" shows only "Mayor Kim", and nobody at /people is called that. Disabling is the only thing that stops a removed name from being signed again.
+- **A letter whose editor is disabled can't be closed.** It goes on taking signatures, and an admin is refused when marking it as sent. Staff can only take it down, which hides it.
+- **No screen lets staff remove a name while a letter is down.** They have to make it public again first, even if that name is why it's down. Yet `moderation.signatures` still gives them its names and streets, though NOTES.md says that they "see only its draft".
+- **The search in "Who stands where" skips the two status columns.** "Not yet", "Signed", "Likely" and "Wouldn't" each find nobody, though rows say just that. Sorting by "This draft" mixes "Yet to answer" in with "Wouldn't sign".
+
+### What was tried
+All of it was on the built server, by HTTP and in Chromium. Nothing panicked.
+- Accounts: joining from a letter's page on a phone, odd addresses, an address that's taken or invited, staff acting on an admin's invitation, used and canceled reset links, changing a password, and the admin settings naming an existing member.
+- Mail through a relay that refused, deferred or hung. Good mail wasn't held up. Mail that was waiting when the server was killed went out about five minutes after the restart.
+- A session that ended under an open dialog, Back after signing out, a reload or a freeze while typing, and two tabs editing the title. No typing was lost, and nothing private showed.
+- Marks and switches on a slow or dead connection, moving a paragraph by keyboard, and a double click on Disable.
+- "What changed" with moved, edited, split and very long paragraphs. Script tags in a letter, and the first HTML that a visitor gets at private and malformed addresses.
+- 300 simulated pages following a letter of 60 wordings for a minute, beside two real ones, with about 12 marks a second. No call failed, the slowest mark took 32 ms, the desk was under 0.8 s behind, and the server used 119 MB.
+- One account's whole quota of 50 letters, each with 200 long wordings. Another neighbor's list of drafts still took 28 ms.
+- A data file that was cut short or overwritten in the middle, and a missing folder, each of which the server refused to start on. A linked folder worked, and a second server on a folder that was in use served nothing.
+
+Not tried: `stet release`, out/backup, running behind a proxy, and any browser but Chromium.

@@ -1,6 +1,7 @@
-import test_tabs { open_tab }
-import server/scenarios { anonymous }
-import ./account { signed_in }
+import calls { Edit }
+import test_tabs { css, open_tab }
+import server/scenarios { anonymous, wait }
+import ./account { joined, signed_in }
 import ./desk
 import ./elm_street { Street, humps, opening, sign_as }
 import ./letters
@@ -47,6 +48,32 @@ test "the editor or staff can remove a false name, and another neighbor can't" w
     expect cy.send(strike_bo) fails e and e.kind is :forbidden
     signed_in("admin").send(strike_bo)
     expect names_on(id, 1).is_empty()
+  })
+}
+
+test "of two equal names, the one that's removed is the one in that place on the letter"
+    with test_tabs {
+  play(() => {
+    Street { id, ann, bo, di, .. } = elm_street.frozen()
+    (false_pat, real_pat) = (joined("Mal"), joined("Pat"))
+    _ = false_pat.send(Server.account.rename(Edit.of("Mal", "Pat Lee")))
+    _ = real_pat.send(Server.account.rename(Edit.of("Pat", "Pat Lee")))
+    for signer in [copy real_pat, di, copy false_pat, bo] {
+      sign_as(signer, id, 1)
+      wait(1s)
+    }
+
+    (office, tab) = (signed_in("admin").open_tab("/read/{id}/1"), ann.open_tab("/read/{id}/1"))
+    for remover in [office, tab] {
+      remover.click("Remove a false name")
+      expect remover.texts(css("dialog li div")) == ["Pat Lee", "Di", "Pat Lee", "Bo"]
+    }
+
+    tab.click(css("dialog li:nth-child(3) button"))
+    tab.click("Remove the name")
+    expect tab.texts(css(".signatures span")) == ["Pat Lee", "Di", "Bo"]
+    expect real_pat.send(Server.signing.my_position(id, 1))?.signed == [1]
+    expect false_pat.send(Server.signing.my_position(id, 1))?.signed == []
   })
 }
 

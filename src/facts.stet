@@ -30,6 +30,10 @@ pub spec fn is_editor(db: State, user: User, id: Str) -> Bool {
   db.letters.row(id)?.editor_id == user.id
 }
 
+pub spec fn may_strike(db: State, user: User, id: Str) -> Bool {
+  may_read(db, user, id) and (is_editor(db, user, id) or user.role >= Role.staff.rank())
+}
+
 pub spec fn name(db: State, user_id: Str) -> Text { db.names.row(user_id) else "" }
 
 // ## Paragraphs
@@ -296,6 +300,16 @@ pub spec fn is_public(db: State, id: Str, number: Int) -> Bool {
 
 pub spec fn signatures(db: State, id: Str, number: Int) -> [Signature] {
   db.signatures.entries().filter(row => row.0.0 == id and row.0.1 == number).map(row => row.1)
+}
+
+// These are all of the version's signatures, earliest first, each with its owner's id. Ties go by
+// those ids, so there's only one such list.
+pub spec fn is_signing_order(listed: [(Text, Signature)], db: State, id: Str, number: Int) -> Bool {
+  saved = db.signatures.entries().filter(row => row.0.0 == id and row.0.1 == number)
+  is_permutation(listed, saved.map(row => (row.0.2, row.1)))
+    and listed.strictly_sorted((a, b) => {
+      a.1.signed_at < b.1.signed_at or (a.1.signed_at == b.1.signed_at and a.0 < b.0)
+    })
 }
 
 pub spec fn signature_count(db: State, id: Str, number: Int) -> Int {

@@ -1,7 +1,8 @@
 // Anyone can join and publish, so there have to be ways to deal with abuse.
 import server/backend { Now, Staff, User }
 import ./access
-import ./state { State }
+import ./facts
+import ./state { Signature, State }
 
 export mutation set_taken_down(
   staff: Staff,
@@ -17,6 +18,17 @@ export mutation set_taken_down(
 pub data Strikable { key signer_id: Text, name: Text, detail: Text }
 
 export query signatures(user: User, db: State, id: Text, number: Int) -> List<Strikable> {
+  claim succeeds == facts.may_strike(db, user, id)
+
+  // Only its place tells one of two equal names from the other, so these are in the letter's order.
+  claim if succeeds {
+    any listed: List<(Text, Signature)> {
+      facts.is_signing_order(listed, db, id, number)
+        and result
+          == listed.map(it => Strikable { signer_id: it.0, name: it.1.name, detail: it.1.detail })
+    }
+  }
+
   access.check_may_strike(db, user, id)
   db.signatures.all().under((id, number)).map(row => {
     signature = row.value()
@@ -25,6 +37,7 @@ export query signatures(user: User, db: State, id: Text, number: Int) -> List<St
 }
 
 export mutation strike(user: User, edit db: State, id: Text, number: Int, signer_id: Text) {
+  claim succeeds == facts.may_strike(old db, user, id)
   claim if succeeds { db.signatures.row((id, number, signer_id)) is none }
   claim db.signatures.differs_only_at((old db).signatures, (id, number, signer_id))
 

@@ -2,7 +2,7 @@
 import ./access
 import ./facts
 import ./freezing { Contents }
-import ./state { State }
+import ./state { Signature, State }
 
 pub data Listing {
   key id: Text,
@@ -74,6 +74,13 @@ export query version(db: State, id: Text, number: Int) -> OpenLetter by anyone {
   claim if succeeds {
     is_permutation(result.signers, facts.signatures(db, id, number)
       .map(it => Signer { name: it.name, detail: it.detail }))
+  }
+
+  claim if succeeds {
+    any listed: List<(Text, Signature)> {
+      facts.is_signing_order(listed, db, id, number)
+        and result.signers == listed.map(it => Signer { name: it.1.name, detail: it.1.detail })
+    }
   }
 
   // No name is ever shown under words that its owner didn't sign.

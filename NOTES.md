@@ -40,6 +40,7 @@
 - My name is on a version only if I signed that version myself. Being a likely signer puts it nowhere.
 - A signature never carries over: each version starts with none.
 - As long as I can sign in, I can take my name off, whatever has become of the letter. Nobody else can, but the editor and staff.
+- The names that the editor or staff can remove are the letter's own, in its order, and removing one takes off just that signature.
 - Visitors see nothing of a letter but what was frozen, who signed it, and when it was sent.
 
 ## Other rules

@@ -37,13 +37,14 @@ Where a reply is proved right, it's also proved that a valid request gets one. T
 - If the search finishes, no letter beats the suggestion, and there's a suggestion whenever some letter beats the draft. If it gives up, as it can with 36 neighbors and 18 evenly disputed paragraphs, the desk says that a better mix may exist. That it finishes on small letters is only tested.
 - When the desk says that no other mix would have more likely signers, none would.
 
-**The letter** (src/freezing.stet, signing.stet and published.stet)
+**The letter** (src/freezing.stet, signing.stet, published.stet and moderation.stet)
 - A version has the words of the preview that the editor's page sent back.
 - A version's public page has that version's words, and exactly its own signers. Only the newest says that it was sent. The counts in its history and in the list of public letters are each version's own. A letter that's taken down has no public page, and isn't listed.
 - Before signing, a neighbor is told exactly which of the version's wordings they reject, and which of their essential paragraphs it lacks or words differently. If they have any mark on the letter, they're also told which of its paragraphs they haven't answered, in its order.
 - A mark or a signature is saved as it was given, and a signature has the name that the signer's page sent. "The rest are fine" replaces no mark and skips just the wordings that await an answer, and marking one letter changes no marks on another.
 - Once you're signed in, taking your name off, or clearing your marks, is never refused.
-- Only signing adds a signature. Only taking your name off or removing a false one takes one away, and then just that account's, on that version. The list that a false name is picked from isn't proved, and it's easy to pick the wrong one of two equal names there (REVIEWS.md).
+- Only signing adds a signature. Only taking your name off or removing a false one takes one away, and then just that account's, on that version.
+- A letter's names are in the order that they were signed. "Remove a false name" is sent just those names, in that order, each with its own signer. Only the editor and staff can get that list or remove a name.
 
 **Putting the draft back** (src/restoring.stet)
 - The draft's paragraphs then read word for word as that version's, in the same order. That the saved version has one wording of each of its paragraphs, and just their words, is checked on every call.
@@ -74,7 +75,7 @@ All but the last of those are also checked at run time, on each change. The last
 Everything else, including the whole page. In particular:
 - The screens show what the server sent, with a paragraph's wordings together and their differences picked out, and the preview that's sent back is the one on the editor's screen.
 - No reply tells a visitor about a draft. That's proved just for a version's public page.
-- Moving a paragraph, the order of the names on a letter and of a neighbor's list of paragraphs, the limits of 20 proposals each and 60 on offer, who may bring a paragraph back, and the list of your signatures on letters that are taken down.
+- Moving a paragraph, the order of a neighbor's list of paragraphs, the limits of 20 proposals each and 60 on offer, who may bring a paragraph back, and the list of your signatures on letters that are taken down.
 - A valid request to start or retitle a letter, or to propose a paragraph or another wording or set one aside, is carried out. What's proposed as a new paragraph starts with no other wordings.
 - Putting the draft back leaves the other paragraphs in their places, and its refusals give the right reason.
 - The refusal of a copy names the right paragraph, and says if it's set aside.

@@ -225,21 +225,43 @@ pub fn version(db: State, letter_id: Str, number: Int) -> Version {
   db.versions.get((letter_id, number)) else fail calls.not_found("There's no such letter.")
 }
 
-// A version's signatures, in the order that they were made.
-pub fn signatures(db: State, letter_id: Str, number: Int) -> List<Signature> {
+// A version's signatures with their owners' ids, in the order that they were made.
+pub fn signatures(db: State, letter_id: Str, number: Int) -> List<(Text, Signature)> {
   claim succeeds == facts.is_public(db, letter_id, number)
+  claim if succeeds { facts.is_signing_order(result, db, letter_id, number) }
   claim if succeeds {
-    is_permutation(result, facts.signatures(db, letter_id, number))
-  }
-
-  claim if succeeds {
-    every i in 1..result.size { result[i - 1].signed_at <= result[i].signed_at }
+    is_permutation(result.map(it => it.1), facts.signatures(db, letter_id, number))
   }
 
   _ = version(db, letter_id, number)
-  saved = rows.under(db.signatures, (letter_id, number)).map(row => row.1)
-  prove identical(saved, facts.signatures(db, letter_id, number))
-  saved.sorted_by(it => it.signed_at)
+  in_signing_order(db, letter_id, number)
+}
+
+// The same list, for someone who may remove a name from it.
+pub fn signatures_to_strike(
+  db: State,
+  user: User,
+  letter_id: Str,
+  number: Int,
+) -> List<(Text, Signature)> {
+  check_may_strike(db, user, letter_id)
+  in_signing_order(db, letter_id, number)
+}
+
+fn in_signing_order(db: State, letter_id: Str, number: Int) -> List<(Text, Signature)> {
+  claim facts.is_signing_order(result, db, letter_id, number)
+  claim is_permutation(result.map(it => it.1), facts.signatures(db, letter_id, number))
+
+  found = rows.under(db.signatures, (letter_id, number))
+  prove identical(
+    found,
+    db.signatures.entries().filter(row => row.0.0 == letter_id and row.0.1 == number),
+  )
+
+  saved = found.map(row => (row.0.2, row.1))
+  prove identical(saved.map(it => it.1), facts.signatures(db, letter_id, number))
+  prove saved.strictly_sorted((a, b) => a.0 < b.0)
+  saved.sorted_by(it => it.1.signed_at)
 }
 
 // Names aren't verified, so someone has to be able to remove a false or abusive one.

@@ -29,11 +29,8 @@ export query signatures(user: User, db: State, id: Text, number: Int) -> List<St
     }
   }
 
-  access.check_may_strike(db, user, id)
-  db.signatures.all().under((id, number)).map(row => {
-    signature = row.value()
-    Strikable { signer_id: row.key().2, name: signature.name, detail: signature.detail }
-  })
+  access.signatures_to_strike(db, user, id, number)
+    .map(it => Strikable { signer_id: it.0, name: it.1.name, detail: it.1.detail })
 }
 
 export mutation strike(user: User, edit db: State, id: Text, number: Int, signer_id: Text) {

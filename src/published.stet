@@ -114,6 +114,7 @@ export query version(db: State, id: Text, number: Int) -> OpenLetter by anyone {
     contents: frozen.contents,
     frozen_at: frozen.frozen_at,
     signers: access.signatures(db, id, number)
+      .map(it => it.1)
       .map(it => Signer { name: it.name, detail: it.detail }),
     newest,
     sent_at: if number == newest { db.letters.get(id)?.sent_at } else { none },

@@ -1,6 +1,7 @@
 import random
-import test_tabs { css }
+import test_tabs { BrowserTab, css }
 import server/backend { fake_user }
+import server/scenarios { wait }
 import server/scenarios
 import ./account { joined }
 import ./desk { draft_of }
@@ -88,6 +89,68 @@ test "a suggestion that a new mark has left one switch short is refused, and the
     di.send(Server.marks.set(id, parking, :unacceptable))
     ann.send(Server.suggestions.adopt(id, fresh.changes))
     expect ann.send(Server.desk.forecast(id)).signers == ["Bo", "Cy", "Di"]
+  })
+}
+
+// ## A press that's overtaken
+
+const refusal = "That suggestion is out of date, so nothing was switched. Please look again."
+
+// The draft is ¶1. Bo insists on ¶2 and ¶3, and Cy and Di have marked ¶1 fine. Ann has pressed the
+// card that adds both, and that's still on its way.
+fn press_on_its_way() -> (Street, BrowserTab) {
+  street = elm_street.with_topics(["Opening", "Humps", "Parking"])
+  Street { id, ann, bo, cy, di } = street
+  ann.send(Server.desk.switch(id, 1, true))
+  for number in [2, 3] { bo.send(Server.marks.set(id, number, :essential)) }
+  for who in [copy cy, copy di] { who.send(Server.marks.set(id, 1, :fine)) }
+  tab = ann.open_tab("/letters/{id}/desk")
+  expect tab.texts(css(".advice :is(h2, li, p)"))
+    == ["3 would sign if you", "Add ¶2 Humps", "Add ¶3 Parking", "Gains Bo"]
+  tab.set_network(:late_request(5s))
+  tab.click("Make 2 switches")
+  (street, tab)
+}
+
+test "a suggestion that would now lose signers is refused, and the editor is told" with test_tabs {
+  play(() => {
+    (Street { id, ann, cy, di, .. }, tab) = press_on_its_way()
+    for who in [cy, di] {
+      for number in [2, 3] { who.send(Server.marks.set(id, number, :unacceptable)) }
+    }
+
+    wait(20s)
+    expect draft_of(ann, id) == [1] and tab.texts(css(".signers li")) == ["Cy", "Di"]
+    expect tab.has_text(css("body"), refusal)
+  })
+}
+
+test "a new mark that leaves the card's figures right is no reason to refuse" with test_tabs {
+  play(() => {
+    (Street { id, ann, cy, .. }, tab) = press_on_its_way()
+    cy.send(Server.marks.set(id, 2, :fine))
+    wait(20s)
+    expect draft_of(ann, id) == [1, 2, 3] and tab.texts(css(".signers li")) == ["Bo", "Cy", "Di"]
+    expect not tab.has_text(css("body"), refusal)
+  })
+}
+
+test "a suggestion that would now leave a blank page is refused" with test_tabs {
+  play(() => {
+    Street { id, ann, bo, .. } = elm_street.with_topics(["Opening", "Humps"])
+    for number in [1, 2] { ann.send(Server.desk.switch(id, number, true)) }
+    bo.send(Server.marks.set(id, 2, :unacceptable))
+    tab = ann.open_tab("/letters/{id}/desk")
+    expect tab.texts(css(".advice :is(h2, li, p)"))
+      == ["1 would sign if you", "Cut ¶2 Humps", "Gains Bo"]
+
+    // Her switch arrives first, but too late to change the card that she presses.
+    tab.set_network(:late_request(5s))
+    tab.click("Make 1 switch")
+    ann.send(Server.desk.switch(id, 1, false))
+    wait(20s)
+    expect draft_of(ann, id) == [2]
+    expect tab.has_text(css("body"), refusal)
   })
 }
 

@@ -297,7 +297,9 @@ export mutation adopt(user: User, edit db: State, id: Text, changes: List<Change
     no_switch_beats(db, id, facts.draft(db, id), likely(db, id, facts.draft(db, id)))
   }
 
+  claim if succeeds { not facts.draft(db, id).is_empty() }
   claim db.differs_only_in_letters(old db)
+  claim if fails { identical(db, old db) }
 
   var letter = access.letter(db, user, id, :shape)
   quotas.check_paragraph_count(changes.size)

@@ -232,6 +232,7 @@ fn unmarked_letter(paragraph_count: Int, draft: [Int]) -> State {
 fn letter_with(neighbors: [Marks], draft: [Int]) -> State {
   var db = unmarked_letter(4, draft)
   for who, answers in neighbors {
+    db.names.insert("{who}", "Neighbor {who}")
     for at, answer in answers {
       if answer is some(mark) { marks.set(fake_user("{who}"), edit db, "elm", at + 1, mark) }
     }
@@ -242,13 +243,14 @@ fn letter_with(neighbors: [Marks], draft: [Int]) -> State {
 }
 
 // This is the spec's rule, and calls none of the code that it checks.
-fn signer_count(neighbors: [Marks], draft: [Int]) -> Int {
-  neighbors.count(answers => {
-    answers.any(answer => answer is not none) and [1, 2, 3, 4].all(number => {
-      answers[number - 1]
-        != some(if draft.has(number) { Mark.unacceptable } else { Mark.essential })
-    })
+fn signs(answers: Marks, draft: [Int]) -> Bool {
+  answers.any(answer => answer is not none) and [1, 2, 3, 4].all(number => {
+    answers[number - 1] != some(if draft.has(number) { Mark.unacceptable } else { Mark.essential })
   })
+}
+
+fn signer_count(neighbors: [Marks], draft: [Int]) -> Int {
+  neighbors.count(answers => signs(answers, draft))
 }
 
 fn expect_best_advice(neighbors: [Marks], draft: [Int]) {
@@ -287,6 +289,60 @@ test "that's so for any three neighbors who only reject paragraphs" {
       for cy in objectors[..j + 1] {
         for draft in every_draft { expect_best_advice([ann, bo, cy], draft) }
       }
+    }
+  }
+}
+
+type Number = Int where 1 <= it <= 3
+
+fn flipped(draft: [Int], number: Int) -> List<Int> {
+  [1, 2, 3].filter(it => draft.has(it) != (it == number))
+}
+
+fn movers(neighbors: [Marks], signing: [Int], but_not: [Int]) -> List<Text> {
+  List
+    .filled_by(neighbors.size, who => who)
+    .filter(who => signs(neighbors[who], signing) and not signs(neighbors[who], but_not))
+    .map(who => "Neighbor {who}")
+}
+
+// Presses a card on a letter that has since come to have these marks and this draft.
+fn expect_as_shown_or_refused(card: Suggestion, neighbors: [Marks], draft: [Int]) {
+  var db = letter_with(neighbors, draft)
+  editor = fake_user("editor")
+  later = [1, 2, 3].filter(number => {
+    card.changes.first_where(it => it.number == number)?.is_addition else draft.has(number)
+  })
+
+  is_as_shown = signer_count(neighbors, later) == card.likely
+    and movers(neighbors, later, but_not: draft) == card.gained
+    and movers(neighbors, draft, but_not: later) == card.lost
+  is_one_switch_short = [1, 2, 3]
+    .map(number => flipped(later, number))
+    .any(next => not next.is_empty() and signer_count(neighbors, next) > card.likely)
+
+  if is_as_shown and not later.is_empty() and not is_one_switch_short {
+    adopt(editor, edit db, "elm", card.changes)
+    expect access.letter(db, editor, "elm", :read).draft.sorted() == later
+  } else {
+    expect adopt(editor, edit db, "elm", card.changes) fails calls.CallError(e)
+      and e.message == refusal
+    expect access.letter(db, editor, "elm", :read).draft == draft
+  }
+}
+
+test "an old card does just what it showed, or nothing" (
+  neighbors: [Marks; 3],
+  meanwhile: [(Number, Number, Mark?); 2],
+) {
+  var remarked = copy neighbors
+  for (who, number, mark) in meanwhile { remarked[who - 1][number - 1] = mark }
+  for draft in every_draft {
+    :consider(card) =
+      advice(fake_user("editor"), letter_with(neighbors, draft), "elm") else continue
+    for since in every_draft {
+      expect_as_shown_or_refused(card, neighbors, since)
+      expect_as_shown_or_refused(card, remarked, since)
     }
   }
 }

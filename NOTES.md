@@ -19,6 +19,7 @@
 - A switch is an addition, a cut or a swap. The people that one is said to gain and lose are exactly those who join and leave the likely signers when it's made.
 - The people that putting the draft back to a version is said to gain and lose are exactly those who join and leave the likely signers when it's done.
 - Right after I adopt a suggestion, no one switch that leaves a paragraph in the draft gains more than it loses.
+- When I adopt a suggestion, I get exactly the count, gains and losses that I was shown, and never a blank page. Otherwise nothing changes.
 - A suggestion is the best letter there is, or else the desk says that it may not be.
 - Nobody else can make, change or remove my marks.
 - Only the letter's editor and I are shown which marks are mine. Only the editor sees who would sign and whose answer a wording awaits, and other neighbors see counts.
@@ -56,7 +57,7 @@
 - If I rejected a wording that has been set aside, each new wording of that paragraph still awaits my answer, and answering that one is enough.
 - My own standing and "Who stands where" tell apart a wording to cut, a paragraph to add or swap, and an answer that's awaited. They name each wording that would do, even one that's set aside. If I need a swap, and also reject the draft's wording or haven't answered it, they list both.
 - A new paragraph starts out of the draft, and last in order. One that's switched out and back in keeps its place. Its wordings share that place, and move together.
-- Switching in another wording of a paragraph that's in the draft swaps the two in one step, even from a screen or a suggestion that's out of date.
+- Switching in another wording of a paragraph that's in the draft swaps the two in one step, even from a screen or a suggestion that didn't show it as a swap.
 - An empty draft can't be frozen, and nor can one that reads the same as the newest version, since that would only discard its signatures.
 - The editor can put the draft back to any of the letter's versions, until it's sent. The desk first says how many would then be likely signers, and who that gains and loses, by today's marks. If the draft already has just that version's wordings, in its order, it says so, and there's nothing to confirm.
 - In one step, that version's wordings go in and all others go out. Its paragraphs take its order, among the places that they hold. Other paragraphs keep their places, even those that are set aside. The title, recipient and background stay, and nothing is frozen.
@@ -74,7 +75,7 @@
 - Of the drafts that have at least one paragraph, the desk suggests the one with the most likely signers, if that beats the present draft. If a finished search finds that only a blank page would, it says nothing.
 - A suggestion shows a swap as one change. Where a swap and a cut would suit the same people, a finished search keeps the paragraph.
 - On a tangled letter, such as one with 18 evenly disputed paragraphs, the search is cut short. The suggestion is then at least as good as any one switch, no further switch would improve it, and its card says that a better mix may exist. If there's none, the desk says that no one switch would gain, but that a mix of several might. Where a blank page would gain, it says that only of switches that leave a paragraph in.
-- If the marks or the draft have changed since a suggestion was shown, so that one more switch would now improve it, adopting it is refused as out of date, and nothing is switched.
+- Adopting a suggestion is refused as out of date, and nothing is switched, if its card's count, gains or losses are no longer right, if it would leave the draft empty, or if one more switch would now improve it. A new mark or switch that does none of those is no reason. Gains and losses go by the names that were shown, so a change to one of those names is a reason.
 - The app delivers nothing. Marking a letter as sent closes its proposals, marks, draft and signing until the editor reopens it. Its newest version tells visitors when it was sent. People can still clear their marks and take their names off.
 - A signature has the account's name as it was shown at signing, and is refused if that has changed meanwhile. Changing that name later changes no letter.
 - A letter that's taken down is hidden from everyone but staff, who see only its draft, and can put it back as it was. Meanwhile a signer can take their name off at its address or on their account's page, which show none of its words.

@@ -31,9 +31,9 @@ Where a reply is proved right, it's also proved that a valid request gets one. T
 - "Who stands where" has one row for each person that the desk counts, with just what they need added, swapped and cut, the draft's wordings that await their answer, and whether they've signed the newest version.
 
 **The suggestion** (src/common_ground.stet and suggestions.stet)
-- It's never a blank page, never has two wordings of a paragraph, and lists a swap as one change. It has more likely signers than the draft. If nothing has changed meanwhile, adopting it gives the count, gains and losses that it showed. That supposes at most 60 wordings on offer, which is only tested.
+- It's never a blank page, never has two wordings of a paragraph, and lists a swap as one change. It has more likely signers than the draft. If nothing has changed meanwhile, it can be adopted. That supposes at most 60 wordings on offer, which is only tested.
 - No one switch that leaves a paragraph in would do better, whether it's made to the draft or to the suggested letter.
-- Right after adopting it, no such switch gains more than it loses. That's checked on every call, so a suggestion that has gone out of date can be refused.
+- Adopting it gives exactly the count, gains and losses that the editor's page sent back, never leaves a blank page, and leaves no such switch that gains more than it loses. Those are checked on every call, so a suggestion that has gone out of date is refused, and a refusal changes nothing. New marks that leave all of that true are no reason to refuse.
 - If the search finishes, no letter beats the suggestion, and there's a suggestion whenever some letter beats the draft. If it gives up, as it can with 36 neighbors and 18 evenly disputed paragraphs, the desk says that a better mix may exist. That it finishes on small letters is only tested.
 - When the desk says that no other mix would have more likely signers, none would.
 
@@ -73,7 +73,7 @@ All but the last of those are also checked at run time, on each change. The last
 
 ## What's only tested
 Everything else, including the whole page. In particular:
-- The screens show what the server sent, with a paragraph's wordings together and their differences picked out, and the preview that's sent back is the one on the editor's screen.
+- The screens show what the server sent, with a paragraph's wordings together and their differences picked out, and the preview or suggestion that's sent back is the one on the editor's screen.
 - No reply tells a visitor about a draft. That's proved just for a version's public page.
 - Moving a paragraph, the order of a neighbor's list of paragraphs, the limits of 20 proposals each and 60 on offer, who may bring a paragraph back, and the list of your signatures on letters that are taken down.
 - A valid request to start or retitle a letter, or to propose a paragraph or another wording or set one aside, is carried out. What's proposed as a new paragraph starts with no other wordings.

@@ -14,7 +14,7 @@ import ./paragraphs
 import ./freezing
 import ./restoring
 import ./signing
-import ./suggestions { Change }
+import ./suggestions { Change, card_for }
 
 // This fails if a user can see or change what's another's, or use what's only for staff. It finds
 // each export by itself. What's listed here is meant for every neighbor.
@@ -167,9 +167,12 @@ fn write_letter(editor: TestClient, name: Str) {
   number = editor.send(Server.paragraphs.propose(id, "By {name}", "{name} wants more trees."))
   editor.send(Server.paragraphs.set_aside(id, number))
   editor.send(Server.paragraphs.bring_back(id, number))
-  _ = editor.send(Server.paragraphs.reword(id, number, "{name} wants more oaks."))
-  for is_addition in [true, false] {
-    editor.send(Server.suggestions.adopt(id, [Change { number, topic: "By {name}", is_addition }]))
+  oaks = editor.send(Server.paragraphs.reword(id, number, "{name} wants more oaks."))
+  addition = Change { number, topic: "By {name}", is_addition: true }
+  swap = Change { ..addition, number: oaks, replaces: number }
+  cut = Change { ..addition, is_addition: false }
+  for changes in [[addition], [swap], [cut]] {
+    editor.send(Server.suggestions.adopt(id, card_for(changes)))
   }
 
   editor.send(Server.marks.set(id, number, :essential))

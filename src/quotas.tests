@@ -6,7 +6,7 @@ import ./letters { Heading }
 import ./main { play }
 import ./marks
 import ./paragraphs
-import ./suggestions { Change }
+import ./suggestions { Change, card_for }
 
 with scenarios
 
@@ -58,11 +58,15 @@ test "each change that takes a list accepts one as long as a full letter, and no
   play(() => {
     Street { id, ann, .. } = elm_street.proposed()
     for i in 4..60 { propose_more(ann, id, i) }
+    ann.send(Server.marks.set(id, humps, :fine))
 
     for size in [1, 60, 61, 1_000] {
       numbers = List.filled_by(size, i => i % 60 + 1)
       changes = numbers.map(number => Change { number, topic: "More", is_addition: true })
-      for call in [Server.suggestions.adopt(id, changes), Server.marks.accept_rest(id, numbers)] {
+      for call in [
+        Server.suggestions.adopt(id, card_for(changes, likely: 1)),
+        Server.marks.accept_rest(id, numbers),
+      ] {
         expect ann.post_call(call).status() == if size <= 60 { 200 } else { 400 }
       }
     }

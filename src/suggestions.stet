@@ -99,7 +99,13 @@ spec fn Suggestion.describes(self, db: State, id: Str, adopted: [Int]) -> Bool {
   not adopted.is_empty()
     and is_possible(db, id, adopted)
     and (every it in @changes { it.says_what_it_replaces(kin, draft) })
-    and @likely == likely(db, id, adopted)
+    and @foretells(db, id, adopted)
+}
+
+// Its count and its names are those of a change from the saved draft to `adopted`.
+spec fn Suggestion.foretells(self, db: State, id: Str, adopted: [Int]) -> Bool {
+  (kin, draft) = (facts.kinship(db, id), facts.draft(db, id))
+  @likely == likely(db, id, adopted)
     and facts.are_names_of(
       @gained,
       db,
@@ -275,21 +281,23 @@ pub fn signing_only(
 }
 
 // Makes all of the switches together, so that nobody sees a draft that's halfway there.
-export mutation adopt(user: User, edit db: State, id: Text, changes: List<Change>) {
+export mutation adopt(user: User, edit db: State, id: Text, shown: Suggestion) {
   claim every adopted: List<Int> {
     if facts.is_open(old db, id)
         and facts.is_editor(old db, user, id)
         and facts.drafts_are_sound(old db)
-        and changes.size <= quotas.paragraphs_on_offer
-        and are_current(changes, old db, id)
-        and lead_to(changes, facts.kinship(old db, id), facts.draft(old db, id), adopted)
+        and shown.changes.size <= quotas.paragraphs_on_offer
+        and are_current(shown.changes, old db, id)
+        and lead_to(shown.changes, facts.kinship(old db, id), facts.draft(old db, id), adopted)
+        and not adopted.is_empty()
+        and shown.foretells(old db, id, adopted)
         and no_switch_beats(old db, id, adopted, likely(old db, id, adopted)) {
       succeeds
     }
   }
 
-  claim if succeeds and are_current(changes, old db, id) {
-    lead_to(changes, facts.kinship(old db, id), facts.draft(old db, id), facts.draft(db, id))
+  claim if succeeds and are_current(shown.changes, old db, id) {
+    lead_to(shown.changes, facts.kinship(old db, id), facts.draft(old db, id), facts.draft(db, id))
   }
 
   // However old the editor's screen was, no switch would then gain more than it loses.
@@ -297,11 +305,15 @@ export mutation adopt(user: User, edit db: State, id: Text, changes: List<Change
     no_switch_beats(db, id, facts.draft(db, id), likely(db, id, facts.draft(db, id)))
   }
 
+  // And they get just the count, gains and losses that it showed, and never a blank page.
+  claim if succeeds { shown.foretells(old db, id, facts.draft(db, id)) }
   claim if succeeds { not facts.draft(db, id).is_empty() }
+
   claim db.differs_only_in_letters(old db)
   claim if fails { identical(db, old db) }
 
   var letter = access.letter(db, user, id, :shape)
+  changes = shown.changes
   quotas.check_paragraph_count(changes.size)
   kin = db.kinship(id)
   for done, change in changes {
@@ -330,23 +342,56 @@ export mutation adopt(user: User, edit db: State, id: Text, changes: List<Change
     switches_ignore_order(db, id, adopted, letter.draft)
   }
 
-  check_no_switch_gains(db, user, id, letter.draft)
+  prove every adopted: List<Int> {
+    if have_same_paragraphs(adopted, letter.draft) {
+      adopted.is_empty() == letter.draft.is_empty()
+        and shown.foretells(db, id, adopted) == shown.foretells(db, id, letter.draft)
+    }
+  } by {
+    figures_ignore_order(shown, db, id, adopted, letter.draft)
+  }
+
+  // The marks or the draft may have changed since the suggestion was shown.
+  if letter.draft.is_empty()
+      or not has_right_figures(db, user, id, shown, letter.draft)
+      or a_switch_gains(db, user, id, letter.draft) {
+    fail calls.invalid(
+      "That suggestion is out of date, so nothing was switched. Please look again."
+    )
+  }
+
   db.letters.put(id, letter)
 }
 
-// The marks or the draft may have changed since the suggestion was shown.
-fn check_no_switch_gains(db: State, user: User, id: Str, draft: [Int]) {
+fn has_right_figures(db: State, user: User, id: Str, shown: Suggestion, adopted: [Int]) -> Bool {
   proved require facts.is_up(db, id) and facts.is_editor(db, user, id)
-  claim if is_possible(db, id, draft) {
-    succeeds == no_switch_beats(db, id, draft, likely(db, id, draft))
+  claim succeeds and result == shown.foretells(db, id, adopted)
+
+  draft = access.letter(db, user, id, :oversee).draft
+  kin = db.kinship(id)
+  everyone = desk.by_name(db, user, id)
+  proof movers_are_right(everyone, db, id, kin, adopted, draft)
+  proof movers_are_right(everyone, db, id, kin, draft, adopted)
+  shown.likely == everyone.count(it => it.stance.would_sign(kin, adopted))
+    and are_same_names(shown.gained, signing_only(everyone, kin, adopted, and_not: draft))
+    and are_same_names(shown.lost, signing_only(everyone, kin, draft, and_not: adopted))
+}
+
+fn are_same_names(names: [Text], others: [Text]) -> Bool {
+  claim result == is_permutation(names, others)
+
+  names.sorted() == others.sorted()
+}
+
+fn a_switch_gains(db: State, user: User, id: Str, draft: [Int]) -> Bool {
+  proved require facts.is_up(db, id) and facts.is_editor(db, user, id)
+  claim succeeds
+  claim if succeeds and is_possible(db, id, draft) {
+    result != no_switch_beats(db, id, draft, likely(db, id, draft))
   }
 
   available = access.paragraph_numbers(db, user, id)
   stances = access.unnamed_stances(db, user, id)
   proof switches_are_the_desks(stances, available, db, id, draft, likely(db, id, draft))
-  if common_ground.after_best_switch(stances, db.kinship(id), draft, available) is not none {
-    fail calls.invalid(
-      "That suggestion is out of date, so nothing was switched. Please look again."
-    )
-  }
+  common_ground.after_best_switch(stances, db.kinship(id), draft, available) is not none
 }

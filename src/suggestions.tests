@@ -1,4 +1,5 @@
 import random
+import tasks
 import test_tabs { BrowserTab, css }
 import server/backend { fake_user }
 import server/scenarios { wait }
@@ -52,12 +53,18 @@ test "when the only paragraph has to go, another is suggested in its place" with
   })
 }
 
+// A card which says that these changes gain and lose nobody.
+pub fn card_for(changes: List<Change>, likely: Int = 0) -> Suggestion {
+  Suggestion { changes, likely, gained: [], lost: [], may_be_beaten: false }
+}
+
 test "only the editor gets advice, or can adopt it" {
   play(() => {
     Street { id, bo, .. } = elm_street.drafted()
     expect bo.send(Server.suggestions.advice(id)) fails e and e.kind is :forbidden
     change = Change { number: humps, topic: "Humps", is_addition: true }
-    expect bo.send(Server.suggestions.adopt(id, [change])) fails e and e.kind is :forbidden
+    expect bo.send(Server.suggestions.adopt(id, card_for([change]))) fails e
+      and e.kind is :forbidden
   })
 }
 
@@ -80,15 +87,18 @@ test "a suggestion that a new mark has left one switch short is refused, and the
     bo.send(Server.marks.set(id, crosswalk, :essential))
     :consider(stale) = ann.send(Server.suggestions.advice(id)) else panic("it found nothing")
     cy.send(Server.marks.set(id, humps, :essential))
-    expect ann.send(Server.suggestions.adopt(id, stale.changes)) fails e
+    expect ann.send(Server.suggestions.adopt(id, stale)) fails e
       and e.message.contains("out of date")
     expect ann.send(Server.desk.forecast(id)).signers.is_empty()
 
-    // A mark that leaves no switch to gain is no reason to refuse.
+    // Di's first mark adds her to the count. Once she'd sign neither draft, the card is right again.
     :consider(fresh) = ann.send(Server.suggestions.advice(id)) else panic("it found nothing")
     di.send(Server.marks.set(id, parking, :unacceptable))
-    ann.send(Server.suggestions.adopt(id, fresh.changes))
-    expect ann.send(Server.desk.forecast(id)).signers == ["Bo", "Cy", "Di"]
+    expect ann.send(Server.suggestions.adopt(id, fresh)) fails e and e.message == refusal
+    di.send(Server.marks.set(id, parking, :essential))
+    di.send(Server.marks.set(id, humps, :unacceptable))
+    ann.send(Server.suggestions.adopt(id, fresh))
+    expect ann.send(Server.desk.forecast(id)).signers == ["Bo", "Cy"]
   })
 }
 
@@ -154,6 +164,25 @@ test "a suggestion that would now leave a blank page is refused" with test_tabs 
   })
 }
 
+test "of two presses that race new marks, at most one is carried out, and in full" {
+  play(() => {
+    Street { id, ann, bo, cy, .. } = elm_street.drafted()
+    :consider(card) = ann.send(Server.suggestions.advice(id)) else panic("it found nothing")
+    callers = [copy ann, copy ann, cy, bo]
+    requests = [
+      Server.suggestions.adopt(id, card),
+      Server.suggestions.adopt(id, card),
+      Server.marks.set(id, parking, :unacceptable),
+      Server.marks.set(id, opening, :fine),
+    ]
+
+    statuses =
+      simulate(only: [], () => tasks.map_index(4, i => callers[i].post_call(requests[i]).status()))
+    expect (statuses[..2].sorted() == [200, 400] and draft_of(ann, id) == [1, 2, 3, 4])
+      or (statuses[..2] == [400, 400] and draft_of(ann, id) == [1, 2])
+  })
+}
+
 // ## Other wordings
 
 // The draft is ¶1, and ¶2 to ¶4 are one paragraph. Bo insists on ¶2, Cy on ¶3, and Di on ¶3 and ¶4.
@@ -186,14 +215,18 @@ test "the suggestion chooses among wordings, and shows a swap as one change" wit
 
 test "adopting from an old tab never leaves two wordings of a paragraph in the draft" {
   play(() => {
-    Street { id, ann, .. } = three_wordings()
+    Street { id, ann, bo, .. } = three_wordings()
     :consider(stale) = ann.send(Server.suggestions.advice(id)) else panic("it found nothing")
     ann.send(Server.desk.switch(id, 2, true))
-    ann.send(Server.suggestions.adopt(id, stale.changes))
+
+    // The card didn't say that it would lose Bo.
+    expect ann.send(Server.suggestions.adopt(id, stale)) fails e and e.message == refusal
+    bo.send(Server.marks.clear(id))
+    ann.send(Server.suggestions.adopt(id, stale))
     expect draft_of(ann, id) == [1, 3]
 
     both = [4, 3].map(number => Change { number, topic: "Humps", is_addition: true })
-    ann.send(Server.suggestions.adopt(id, both))
+    ann.send(Server.suggestions.adopt(id, card_for(both, likely: 2)))
     expect draft_of(ann, id) == [1, 3]
   })
 }
@@ -203,7 +236,7 @@ test "a suggestion that one more swap would now improve is refused as out of dat
     Street { id, ann, bo, cy, .. } = three_wordings()
     :consider(stale) = ann.send(Server.suggestions.advice(id)) else panic("it found nothing")
     for who in [bo, cy] { who.send(Server.marks.set(id, 4, :essential)) }
-    expect ann.send(Server.suggestions.adopt(id, stale.changes)) fails e
+    expect ann.send(Server.suggestions.adopt(id, stale)) fails e
       and e.message.contains("out of date")
     expect draft_of(ann, id) == [1]
   })
@@ -265,7 +298,7 @@ fn expect_best_advice(neighbors: [Marks], draft: [Int]) {
     :consider(suggestion) => {
       expect suggestion.likely == most and most > now and not suggestion.may_be_beaten
       expect suggestion.gained.size - suggestion.lost.size == most - now
-      adopt(editor, edit db, "elm", suggestion.changes)
+      adopt(editor, edit db, "elm", suggestion)
       adopted = access.letter(db, editor, "elm", :read).draft
       expect not adopted.is_empty() and signer_count(neighbors, adopted) == most
     }
@@ -322,11 +355,10 @@ fn expect_as_shown_or_refused(card: Suggestion, neighbors: [Marks], draft: [Int]
     .any(next => not next.is_empty() and signer_count(neighbors, next) > card.likely)
 
   if is_as_shown and not later.is_empty() and not is_one_switch_short {
-    adopt(editor, edit db, "elm", card.changes)
+    adopt(editor, edit db, "elm", card)
     expect access.letter(db, editor, "elm", :read).draft.sorted() == later
   } else {
-    expect adopt(editor, edit db, "elm", card.changes) fails calls.CallError(e)
-      and e.message == refusal
+    expect adopt(editor, edit db, "elm", card) fails calls.CallError(e) and e.message == refusal
     expect access.letter(db, editor, "elm", :read).draft == draft
   }
 }
@@ -383,7 +415,7 @@ test "with 300 neighbors, no row gains more than it loses once the suggestion is
   editor = fake_user("editor")
   :consider(suggestion) = advice(editor, db, "elm") else panic("it found nothing")
   expect suggestion.may_be_beaten
-  adopt(editor, edit db, "elm", suggestion.changes)
+  adopt(editor, edit db, "elm", suggestion)
   forecast = desk.forecast(editor, db, "elm")
   expect forecast.signers.size == suggestion.likely
   expect forecast.switches.count(row => row.gained.size > row.lost.size) == 0
@@ -395,7 +427,7 @@ test "that's so with three wordings of each paragraph too, and it wins those tha
   for who in 0..300 { db.names.insert("{who}", "Neighbor {who}") }
   before = desk.forecast(editor, db, "elm").signers
   :consider(suggestion) = advice(editor, db, "elm") else panic("it found nothing")
-  adopt(editor, edit db, "elm", suggestion.changes)
+  adopt(editor, edit db, "elm", suggestion)
 
   forecast = desk.forecast(editor, db, "elm")
   expect forecast.signers.size == suggestion.likely

@@ -43,7 +43,7 @@ view SuggestionCard(letter_id: Text, suggestion: Suggestion) {
     if suggestion.may_be_beaten {
       <small>"There were too many mixes to try, so a better mix may exist."</small>
     }
-    <button on.click={await Server.suggestions.adopt(letter_id, suggestion.changes)}>
+    <button on.click={await Server.suggestions.adopt(letter_id, suggestion)}>
       "Make {suggestion.changes.size.with_noun("switch", "switches")}"
     </button>
   </div>

@@ -114,6 +114,38 @@ proof fn switches_ignore_order(db: State, id: Str, draft: [Int], other: [Int]) {
   }
 }
 
+proof fn figures_ignore_order(shown: Suggestion, db: State, id: Str, draft: [Int], other: [Int]) {
+  claim if have_same_paragraphs(draft, other) {
+    draft.is_empty() == other.is_empty()
+      and shown.foretells(db, id, draft) == shown.foretells(db, id, other)
+  }
+
+  if not have_same_paragraphs(draft, other) { return }
+  prove if draft.first() is some(first) { other.has(first) }
+  prove if other.first() is some(first) { draft.has(first) }
+  (kin, saved) = (facts.kinship(db, id), facts.draft(db, id))
+  prove every it: Stance { facts.signs(it, kin, draft) == facts.signs(it, kin, other) } by {
+    signing_ignores_order(it, kin, draft, other)
+    signing_ignores_order(it, kin, other, draft)
+  }
+
+  count_same(
+    facts.stances(db, id),
+    it => facts.signs(it, kin, draft),
+    it => facts.signs(it, kin, other),
+  )
+  filter_same(
+    facts.named(db, id),
+    it => facts.signs(it.stance, kin, draft) and not facts.signs(it.stance, kin, saved),
+    it => facts.signs(it.stance, kin, other) and not facts.signs(it.stance, kin, saved),
+  )
+  filter_same(
+    facts.named(db, id),
+    it => facts.signs(it.stance, kin, saved) and not facts.signs(it.stance, kin, draft),
+    it => facts.signs(it.stance, kin, saved) and not facts.signs(it.stance, kin, other),
+  )
+}
+
 // The switches that are listed make up the whole difference between the two drafts.
 proof fn changes_lead_there(changes: [Change], kin: Kinship, draft: [Int], suggested: [Int]) {
   require facts.has_one_wording_each(kin, draft), facts.has_one_wording_each(kin, suggested)

@@ -1,6 +1,6 @@
 import calls { Edit }
 import tasks
-import test_tabs { css, in_row }
+import test_tabs { BrowserTab, css, in_row }
 import server/scenarios { TestClient, becomes_true, wait }
 import server/scenarios
 import ./account { signed_in }
@@ -259,6 +259,34 @@ test "the editor reorders paragraphs, and one that's cut and put back keeps its 
       == ["¶2 Crosswalk", "¶1 Opening", "¶3 Humps", "¶4 Parking", "¶5 Trees"]
     expect bo.send(Server.desk.move(id, humps, none)) fails e and e.kind is :forbidden
   })
+}
+
+test "a paragraph that's set aside keeps its place while others are dragged" with test_tabs {
+  play(() => {
+    Street { id, ann, .. } = elm_street.proposed()
+    ann.send(Server.paragraphs.set_aside(id, 1))
+    tab = ann.open_tab("/letters/{id}/desk")
+    drag(tab, "¶4 Parking", ["up"])
+    ann.send(Server.paragraphs.bring_back(id, 1))
+    tab.reload()
+    expect tab.texts(css(".switch-row label"))
+      == ["¶1 Opening", "¶2 Crosswalk", "¶4 Parking", "¶3 Humps"]
+
+    ann.send(Server.paragraphs.set_aside(id, 2))
+    tab.reload()
+    drag(tab, "¶3 Humps", ["up"])
+    drag(tab, "¶1 Opening", ["down", "down"])
+    ann.send(Server.paragraphs.bring_back(id, 2))
+    tab.reload()
+    expect tab.texts(css(".switch-row label"))
+      == ["¶2 Crosswalk", "¶3 Humps", "¶4 Parking", "¶1 Opening"]
+  })
+}
+
+fn drag(tab: BrowserTab, row: Str, keys: [Str]) {
+  tab.press_in(in_row(row, css("button")), "space")
+  for key in keys { tab.press(key) }
+  tab.press("space")
 }
 
 test "a paragraph is dragged with all of its wordings, even if its first is set aside"

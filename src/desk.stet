@@ -211,8 +211,46 @@ pub fn set_switch(
   if draft.has(number) != is_in_draft { draft = stance.switched(kin, draft, number) }
 }
 
+// It's a wording of another paragraph than the one that's moving.
+spec fn stays(db: State, id: Str, number: Int, moving: Int) -> Bool {
+  facts.is_proposed(db, id, number) and not facts.are_kin(facts.kinship(db, id), number, moving)
+}
+
 // Puts a paragraph just before another, or else last. Each is given by any of its wordings.
 export mutation move(user: User, edit db: State, id: Text, number: Int, before: Int?) {
+  spec saved_kin = facts.kinship(old db, id)
+  claim succeeds
+    == (facts.is_open(old db, id)
+      and facts.is_editor(old db, user, id)
+      and facts.is_proposed(old db, id, number))
+
+  // All the others keep their order, even those that are set aside.
+  claim every a: Int {
+    every b: Int {
+      if succeeds
+          and stays(old db, id, a, moving: number)
+          and stays(old db, id, b, moving: number) {
+        facts.comes_before(db, id, a, b) == facts.comes_before(old db, id, a, b)
+      }
+    }
+  }
+
+  // It goes directly before the one that it's dropped above, or last.
+  claim every other: Int {
+    if succeeds and stays(old db, id, other, moving: number) {
+      if before is some(next) {
+        not stays(old db, id, next, moving: number)
+          or facts.comes_before(db, id, number, other)
+            == (facts.are_kin(saved_kin, next, other)
+              or facts.comes_before(old db, id, next, other))
+      } else {
+        facts.comes_before(db, id, other, number)
+      }
+    }
+  }
+
+  claim db.differs_only_in_letters(old db) and facts.draft(db, id) == facts.draft(old db, id)
+
   var letter = access.letter(db, user, id, :shape)
   _ = access.paragraph(db, user, id, number)
   kin = db.kinship(id)

@@ -31,6 +31,7 @@
 ### The letter
 - Any neighbor may start a letter, and is then its editor. The job can't be handed on, since people made their marks knowing who would see them.
 - Only its editor changes a letter's draft or freezes a version of it.
+- Moving one paragraph never changes the order of the others, even those that are set aside.
 - A draft has only wordings that were proposed for it, and aren't set aside.
 - No draft, suggestion or version ever has two wordings of one paragraph.
 - A version has just the draft's paragraphs, in the words and the order that the editor saw.
@@ -56,7 +57,8 @@
 - My page points out each wording on offer that awaits my answer, and its row at the desk names everyone whose answer it awaits. My own standing names it once, whether or not it's in the draft.
 - If I rejected a wording that has been set aside, each new wording of that paragraph still awaits my answer, and answering that one is enough.
 - My own standing and "Who stands where" tell apart a wording to cut, a paragraph to add or swap, and an answer that's awaited. They name each wording that would do, even one that's set aside. If I need a swap, and also reject the draft's wording or haven't answered it, they list both.
-- A new paragraph starts out of the draft, and last in order. One that's switched out and back in keeps its place. Its wordings share that place, and move together.
+- A new paragraph starts out of the draft, and last in order. One that's switched out and back in keeps its place, and so does one that's set aside and brought back. Its wordings share that place, and move together.
+- A moved paragraph goes directly before the one that it's dropped above, or last if it's dropped at the end. Either way it follows any that are set aside in that gap.
 - Switching in another wording of a paragraph that's in the draft swaps the two in one step, even from a screen or a suggestion that didn't show it as a swap.
 - An empty draft can't be frozen, and nor can one that reads the same as the newest version, since that would only discard its signatures.
 - The editor can put the draft back to any of the letter's versions, until it's sent. The desk first says how many would then be likely signers, and who that gains and loses, by today's marks. If the draft already has just that version's wordings, in its order, it says so, and there's nothing to confirm.

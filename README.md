@@ -30,6 +30,9 @@ Where a reply is proved right, it's also proved that a valid request gets one. T
 - A neighbor's list has just the letters that they may read. The counts that they're sent are right, and so are their own standing, marks and awaited answers.
 - "Who stands where" has one row for each person that the desk counts, with just what they need added, swapped and cut, the draft's wordings that await their answer, and whether they've signed the newest version.
 
+**Moving a paragraph** (src/desk.stet)
+- It goes directly before the one that it's dropped above, or last if it's dropped at the end. All the others keep their order, even those that are set aside, and nothing goes in or out of the draft.
+
 **The suggestion** (src/common_ground.stet and suggestions.stet)
 - It's never a blank page, never has two wordings of a paragraph, and lists a swap as one change. It has more likely signers than the draft. If nothing has changed meanwhile, it can be adopted. That supposes at most 60 wordings on offer, which is only tested.
 - No one switch that leaves a paragraph in would do better, whether it's made to the draft or to the suggested letter.
@@ -75,7 +78,7 @@ All but the last of those are also checked at run time, on each change. The last
 Everything else, including the whole page. In particular:
 - The screens show what the server sent, with a paragraph's wordings together and their differences picked out, and the preview or suggestion that's sent back is the one on the editor's screen.
 - No reply tells a visitor about a draft. That's proved just for a version's public page.
-- Moving a paragraph, the order of a neighbor's list of paragraphs, the limits of 20 proposals each and 60 on offer, who may bring a paragraph back, and the list of your signatures on letters that are taken down.
+- The order of a neighbor's list of paragraphs, the limits of 20 proposals each and 60 on offer, who may bring a paragraph back, and the list of your signatures on letters that are taken down.
 - A valid request to start or retitle a letter, or to propose a paragraph or another wording or set one aside, is carried out. What's proposed as a new paragraph starts with no other wordings.
 - Putting the draft back leaves the other paragraphs in their places, and its refusals give the right reason.
 - The refusal of a copy names the right paragraph, and says if it's set aside.

@@ -1,7 +1,25 @@
 // Reordering paragraphs. The page does this too, to show a move before it's saved.
 
+spec fn place(order: [Int], number: Int) -> Int { order.find(number) else order.size }
+
 // Puts `number` just before `before`, or last if that isn't among the others.
 pub fn moved(order: [Int], number: Int, before: Int?) -> List<Int> {
+  claim result.has(number)
+  claim every a in order { result.has(a) }
+  claim every a in order {
+    every b in order {
+      a == number
+        or b == number
+        or (place(result, a) < place(result, b)) == (place(order, a) < place(order, b))
+    }
+  }
+
+  claim every other in order {
+    other == number
+      or (place(result, number) < place(result, other))
+        == (before is some(next) and next != number and place(order, next) <= place(order, other))
+  }
+
   var others = order.filter(other => other != number)
   others.insert(others.find_where(other => other == before) else others.size, number)
   others

@@ -86,6 +86,66 @@ pub fn paragraphs(db: State, user: User, letter_id: Str) -> List<(Int, Paragraph
   })
 }
 
+// Every paragraph by its first wording, in the editor's order. Those that are set aside have places
+// to keep too, so a new order has to start from this.
+pub fn paragraph_order(db: State, user: User, letter_id: Str) -> List<Int> {
+  claim succeeds == facts.may_read(db, user, letter_id)
+  claim if succeeds { result.all_distinct(it => it) }
+  claim if succeeds { facts.is_whole_order(result, db, letter_id) }
+
+  order = letter(db, user, letter_id, :read).order
+  kin = db.kinship(letter_id)
+  numbers = all_paragraphs(db, letter_id).map(it => it.0)
+  prove every number: Int {
+    not facts.is_proposed(db, letter_id, number) or numbers.has(number)
+  }
+
+  firsts = kin.paragraphs(numbers)
+  prove every number: Int {
+    not facts.is_proposed(db, letter_id, number) or firsts.has(facts.paragraph(kin, number))
+  }
+
+  prove every number: Int {
+    facts.place(db, letter_id, number) == (order.find(facts.paragraph(kin, number)) else order.size)
+  }
+
+  prove every a: Int {
+    every b: Int {
+      facts.are_kin(kin, a, b)
+        or facts.comes_before(db, letter_id, a, b)
+          == (facts.is_ahead(order, facts.paragraph(kin, a), facts.paragraph(kin, b))
+            or (not facts.is_ahead(order, facts.paragraph(kin, b), facts.paragraph(kin, a))
+              and facts.paragraph(kin, a) < facts.paragraph(kin, b)))
+    }
+  }
+
+  by_place(firsts, order)
+}
+
+// Those that the `order` lacks come last, earliest first.
+fn by_place(firsts: [Int], order: [Int]) -> List<Int> {
+  proved require firsts.all_distinct(it => it)
+  claim result.all_distinct(it => it)
+  claim every first in firsts { result.has(first) }
+  claim every a in firsts {
+    every b in firsts {
+      facts.is_ahead(result, a, b)
+        == (facts.is_ahead(order, a, b) or (not facts.is_ahead(order, b, a) and a < b))
+    }
+  }
+
+  placed = firsts.map(first => (order.find(first) else order.size, first)).sorted()
+  prove every it in placed { it.0 == (order.find(it.1) else order.size) }
+  prove placed.strictly_sorted((a, b) => a.0 < b.0 or (a.0 == b.0 and a.1 < b.1))
+  sorted = placed.map(it => it.1)
+  prove every first in firsts { sorted.has(first) }
+  prove every first in firsts {
+    sorted.find(first) is some(at) and placed[at] == (order.find(first) else order.size, first)
+  }
+
+  sorted
+}
+
 // One that's set aside is shown only to the editor, its author, and those who still insist on it.
 pub fn set_aside_paragraphs(db: State, user: User, letter_id: Str) -> List<(Int, Paragraph)> {
   claim succeeds == facts.may_read(db, user, letter_id)

@@ -254,7 +254,7 @@ export mutation move(user: User, edit db: State, id: Text, number: Int, before: 
   var letter = access.letter(db, user, id, :shape)
   _ = access.paragraph(db, user, id, number)
   kin = db.kinship(id)
-  order = kin.paragraphs(access.paragraph_numbers(db, user, id))
+  order = access.paragraph_order(db, user, id)
   letter.order = moved(order, kin.paragraph(number), before.map(it => kin.paragraph(it)))
   db.letters.put(id, letter)
 }

@@ -114,6 +114,23 @@ pub spec fn is_in_order(db: State, id: Str, numbers: [Int]) -> Bool {
   }
 }
 
+// It has every paragraph that was proposed, by its first wording, in the editor's order.
+pub spec fn is_whole_order(order: [Int], db: State, id: Str) -> Bool {
+  kin = kinship(db, id)
+  every a: Int {
+    not is_proposed(db, id, a)
+      or (order.has(paragraph(kin, a)) and every b: Int {
+        not is_proposed(db, id, b)
+          or are_kin(kin, a, b)
+          or comes_before(db, id, a, b) == is_ahead(order, paragraph(kin, a), paragraph(kin, b))
+      })
+  }
+}
+
+pub spec fn is_ahead(order: [Int], first: Int, second: Int) -> Bool {
+  (order.find(first) else order.size) < (order.find(second) else order.size)
+}
+
 // ## Who would sign
 
 pub spec fn opened(stored: Private<Stance>) -> Stance {
@@ -306,10 +323,9 @@ pub spec fn signatures(db: State, id: Str, number: Int) -> [Signature] {
 // those ids, so there's only one such list.
 pub spec fn is_signing_order(listed: [(Text, Signature)], db: State, id: Str, number: Int) -> Bool {
   saved = db.signatures.entries().filter(row => row.0.0 == id and row.0.1 == number)
-  is_permutation(listed, saved.map(row => (row.0.2, row.1)))
-    and listed.strictly_sorted((a, b) => {
-      a.1.signed_at < b.1.signed_at or (a.1.signed_at == b.1.signed_at and a.0 < b.0)
-    })
+  is_permutation(listed, saved.map(row => (row.0.2, row.1))) and listed.strictly_sorted((a, b) => {
+    a.1.signed_at < b.1.signed_at or (a.1.signed_at == b.1.signed_at and a.0 < b.0)
+  })
 }
 
 pub spec fn signature_count(db: State, id: Str, number: Int) -> Int {

@@ -126,11 +126,7 @@ export mutation restore(user: User, edit db: State, id: Text, seen: Seen<Outlook
 
   var letter = access.letter(db, user, id, :shape)
   kin = db.kinship(id)
-
-  // Those that the editor hasn't placed come last, and have places to keep even if they're set
-  // aside.
-  proposed = List.filled_by(db.paragraphs.count_under(id), i => i + 1)
-  order = kin.paragraphs(letter.order + proposed)
+  order = access.paragraph_order(db, user, id)
   letter.order = rearranged(order, wordings.map(it => kin.paragraph(it)))
   letter.draft = wordings
   db.letters.put(id, letter)

@@ -91,7 +91,8 @@ test "a suggestion that a new mark has left one switch short is refused, and the
       and e.message.contains("out of date")
     expect ann.send(Server.desk.forecast(id)).signers.is_empty()
 
-    // Di's first mark adds her to the count. Once she'd sign neither draft, the card is right again.
+    // Di's first mark adds her to the count. Once she'd sign neither draft, the card is right
+    // again.
     :consider(fresh) = ann.send(Server.suggestions.advice(id)) else panic("it found nothing")
     di.send(Server.marks.set(id, parking, :unacceptable))
     expect ann.send(Server.suggestions.adopt(id, fresh)) fails e and e.message == refusal

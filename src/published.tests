@@ -1,6 +1,6 @@
 import calls { Edit }
-import test_tabs { css, open_tab }
-import server/scenarios { becomes_true, wait }
+import test_tabs { BrowserTab, css, open_tab }
+import server/scenarios { anonymous, becomes_true, wait }
 import ./account { join_by_form }
 import ./desk
 import ./elm_street { Street, crosswalk, humps, opening, sign_as }
@@ -163,6 +163,36 @@ test "only the version that went out says that it was sent" {
       and e.message.contains("Only the newest")
     for number in [1, 2] {
       expect open_tab("/read/{id}/{number}").has_text(css("main"), "as sent on") == (number == 2)
+    }
+  })
+}
+
+// ## On paper
+
+const sheet = "Open letter · Version 1 · March 1, 2027 Elm Street To the council, Cars go too fast. Paint a crosswalk. Signed by 2 neighbors Bo Di"
+
+// Bo and Di have signed version 1.
+fn signed() -> Street {
+  street = elm_street.frozen()
+  for signer in [copy street.bo, copy street.di] { sign_as(signer, street.id, 1) }
+  street
+}
+
+// All that's on the paper. A screen's first line is its address.
+fn printed(tab: BrowserTab) -> Text {
+  tab.set_printing(true)
+  words = tab.screen().lines()[1..].join(" ")
+  tab.set_printing(false)
+  words
+}
+
+test "whoever prints the letter gets it and its signatures, and nothing of the site" {
+  play(() => {
+    Street { id, ann, bo, .. } = signed()
+    for reader in [anonymous(), bo, ann] {
+      tab = reader.open_tab("/read/{id}/1")
+      expect printed(tab) == sheet
+      expect tab.is_visible("A Letter We Can Sign") and tab.is_visible("Print")
     }
   })
 }

@@ -196,3 +196,28 @@ test "whoever prints the letter gets it and its signatures, and nothing of the s
     }
   })
 }
+
+test "nothing that a reader can open on the letter's page gets onto the paper" {
+  set_time_limit(2m)
+  play(() => {
+    street = signed()
+    Street { id, ann, bo, di, .. } = street
+    ann.send(Server.desk.switch(id, humps, true))
+    street.freeze()
+    for signer in [copy bo, copy di] { sign_as(signer, id, 2) }
+    second =
+      sheet.replace("Version 1", "Version 2").replace("crosswalk.", "crosswalk. Build speed humps.")
+
+    for reader in [anonymous(), bo, ann] {
+      for (number, words) in [(1, Text(sheet)), (2, second)] {
+        tab = reader.open_tab("/read/{id}/{number}")
+        tab.resize(if number == 1 { 390 } else { 1280 }, 800)
+        for label in tab.texts(css("main button:not(form *)")) {
+          tab.click(label)
+          expect printed(tab) == words
+          tab.press("escape")
+        }
+      }
+    }
+  })
+}

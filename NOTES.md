@@ -70,6 +70,7 @@
 - Before signing, someone with any mark on the letter is told the topics that they haven't answered, in the version's order. That includes a paragraph that has since been cut or set aside. They may still sign. Someone with no marks is told of none.
 - A click outside a dialog that has fields doesn't close it. Cancel and Escape do, and discard what was typed.
 - Names are listed in the order that they were signed.
+- Whoever prints a version's public page gets the letter and its signatures, and nothing of the site's header, buttons or links. That's so even while a dialog is open over it.
 - A proposal is refused if its wording, without the space at its ends, is letter for letter that of another of the letter's wordings, whatever its paragraph or topic. The refusal gives that one's number, says if it's set aside, keeps what was typed and uses no quota. Copies that were already saved stay, and a refusal names one that's on offer if it can.
 - Any neighbor can propose another wording of a paragraph, from any wording of it that isn't set aside. It has the same topic, its own number and author, and no marks, and starts out of the draft. Whatever is proposed as a new paragraph is one, however like another it reads, and so is each that an earlier release saved.
 - A paragraph's wordings on offer are shown together. The one in the draft leads, or else the earliest. The others show which words differ from it, and can also be read plainly.

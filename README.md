@@ -77,6 +77,7 @@ All but the last of those are also checked at run time, on each change. The last
 ## What's only tested
 Everything else, including the whole page. In particular:
 - The screens show what the server sent, with a paragraph's wordings together and their differences picked out, and the preview or suggestion that's sent back is the one on the editor's screen.
+- A printed letter has just its words and its signatures, in Chromium.
 - No reply tells a visitor about a draft. That's proved just for a version's public page.
 - The order of a neighbor's list of paragraphs, the limits of 20 proposals each and 60 on offer, who may bring a paragraph back, and the list of your signatures on letters that are taken down.
 - A valid request to start or retitle a letter, or to propose a paragraph or another wording or set one aside, is carried out. What's proposed as a new paragraph starts with no other wordings.

@@ -65,6 +65,12 @@ textarea.wording { min-height: 9rem; white-space: pre-wrap }
 dialog.roomy { width: 42rem }
 dialog.roomy form { max-width: none }
 
+/* This is the copy that goes to the town, so all but the sheet is left off, whatever it is. */
+@media print {
+  body:has(.public-letter) :not(.letter-sheet, .letter-sheet *, :has(.letter-sheet)) { display: none }
+  .signed-out:has(.public-letter) { visibility: visible }
+}
+
 .sign-in { width: 100%; max-width: 24rem; margin-inline: auto }
 dialog:not(.sign-in-again) .sign-in { padding: 0; border: 0; background: none; box-shadow: none }
 .sign-in button { width: 100% }

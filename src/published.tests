@@ -1,11 +1,12 @@
 import calls { Edit }
 import test_tabs { BrowserTab, css, open_tab }
 import server/scenarios { anonymous, becomes_true, wait }
-import ./account { join_by_form }
+import ./account { join_by_form, signed_in }
 import ./desk
 import ./elm_street { Street, crosswalk, humps, opening, sign_as }
 import ./main { play }
 import ./marks
+import ./people { id_of }
 import ./signing { names_on }
 import ./letters
 
@@ -219,5 +220,17 @@ test "nothing that a reader can open on the letter's page gets onto the paper" {
         }
       }
     }
+  })
+}
+
+test "the letter is still printed once its reader's session has ended" {
+  play(() => {
+    Street { id, cy, .. } = signed()
+    (tab, admin) = (cy.open_tab("/read/{id}/1"), signed_in("admin"))
+    tab.set_network(:late_request(5s))
+    tab.click("Sign version 1")
+    admin.send(Server.people.set_disabled(id_of(admin, "Cy"), true))
+    wait(20s)
+    expect tab.is_visible("Your session has ended.") and printed(tab) == sheet
   })
 }

@@ -2,7 +2,4 @@
 nav.card { padding-block: 0.5rem }
 .history a[aria-current] { color: inherit; font-weight: 700; text-decoration: none }
 
-@media print {
-  .with-sidebar { display: block }
-  aside, .alert { display: none }
-}
+@media print { .with-sidebar { display: block } }

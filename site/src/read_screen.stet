@@ -22,7 +22,7 @@ view ReadScreen(id: Text, number: Int) at "/read/{id}/{number}" in Layout {
   var is_comparing = false
 
   <title>{@letter.contents.title}</title>
-  <main class="flow">
+  <main class="flow public-letter">
     if number < @letter.newest {
       <p class="alert warning">
         <span>

@@ -45,6 +45,10 @@
 - The names that the editor or staff can remove are the letter's own, in its order, and removing one takes off just that signature.
 - Visitors see nothing of a letter but what was frozen, who signed it, and when it was sent.
 
+### Typed text
+- Wherever a wording, title or background is shown, it runs in the direction of its own first letter.
+- No name, topic or other typed text changes how the words around it read.
+
 ## Other rules
 - A neighbor is anyone who joins with an email address of their own. Names and streets aren't checked, so someone with many addresses can sign many times, and has a quota for each.
 - A letter takes up to 60 wordings of all its paragraphs together, not counting those set aside. One neighbor may propose 20 in all, and its editor 200.
@@ -68,6 +72,7 @@
 - Any neighbor may sign, even one who marked nothing. If the version goes against their marks, they're told so first, and may still sign.
 - If a version has a paragraph that I insist on, but in none of the wordings that I marked essential, I'm told that it's worded differently. If it lacks the paragraph, I'm told that. Either is said once, however many wordings I marked.
 - Before signing, someone with any mark on the letter is told the topics that they haven't answered, in the version's order. That includes a paragraph that has since been cut or set aside. They may still sign. Someone with no marks is told of none.
+- A name, topic, recipient or street is drawn without any invisible character that overrides, embeds or isolates a direction, such as U+202E. It's saved as it was typed.
 - A click outside a dialog that has fields doesn't close it. Cancel and Escape do, and discard what was typed.
 - Names are listed in the order that they were signed.
 - Whoever prints a version's public page gets the letter and its signatures, and nothing of the site's header, buttons or links. That's so even while a dialog is open over it.

@@ -10,6 +10,8 @@ Create an account with the code that `stet run` prints, and start a letter. That
 
 To mend or rephrase a paragraph, use "Propose other wording" in its menu, so that those who insist on it or reject it are asked again. Only an exact copy is refused. A near copy that's proposed as a new paragraph is unrelated to the original, so those who rejected the original count as likely signers until they mark it. So is a copy that an earlier release saved. Either way, they're told before signing that they haven't answered it.
 
+A wording, title or background runs in the direction of its own first letter, or from the left if it has none. That's the whole rule, and so a limit: an Arabic paragraph that begins with "Elm Street" runs from the left, and there's no way to choose otherwise. Invisible direction characters in one still act on its own words, and in a form's field, a direction mark at the start counts as the first letter.
+
 NOTES.md has the rules and the open questions. To read the code, start with src/stance.stet for who would sign, src/kinship.stet for which wordings are one paragraph, src/state.stet and src/rules.stet for what's saved, and src/access.stet for who may see it. The screens are in site/src/. After changing a saved type, run `stet accept`. Releases from before other wordings refuse this one's data, so going back to one takes a backup.
 
 ## What's proved
@@ -77,6 +79,7 @@ All but the last of those are also checked at run time, on each change. The last
 ## What's only tested
 Everything else, including the whole page. In particular:
 - The screens show what the server sent, with a paragraph's wordings together and their differences picked out, and the preview or suggestion that's sent back is the one on the editor's screen.
+- Wordings, titles and backgrounds run their own way, and no typed text reorders the words around it. test/word_order.mjs measures that in Chromium.
 - A printed letter has just its words and its signatures, in Chromium.
 - No reply tells a visitor about a draft. That's proved just for a version's public page.
 - The order of a neighbor's list of paragraphs, the limits of 20 proposals each and 60 on offer, who may bring a paragraph back, and the list of your signatures on letters that are taken down.

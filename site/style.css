@@ -62,6 +62,8 @@ fieldset:is(.stack, .with-sidebar) { min-width: 0; max-width: none; padding: 0; 
 }
 .wording { font: 1.15rem/1.55 var(--font-letter); white-space: pre-line }
 textarea.wording { min-height: 9rem; white-space: pre-wrap }
+/* A field has one direction for all of its lines, and struck-out words don't reorder the rest. */
+textarea[dir], .wording del { unicode-bidi: isolate }
 dialog.roomy { width: 42rem }
 dialog.roomy form { max-width: none }
 

@@ -1,6 +1,7 @@
 // The editor's list of neighbors, for deciding whose door to knock on.
 import fields
 import server/backend { User }
+import ../share/direction { isolated }
 import ./access { Neighbor }
 import ./account
 import ./facts
@@ -60,9 +61,9 @@ spec fn spelled_choice(db: State, id: Str, numbers: [Int], first: Int) -> [u8] {
 spec fn label(db: State, id: Str, number: Int) -> Text {
   saved = db.paragraphs.row((id, number)) else return ""
   if saved.set_aside_by is none {
-    "¶{number} {saved.topic}"
+    "¶{number} {isolated(saved.topic)}"
   } else {
-    "¶{number} {saved.topic} (set aside)"
+    "¶{number} {isolated(saved.topic)} (set aside)"
   }
 }
 
@@ -88,9 +89,12 @@ fn labels_of(db: State, user: User, id: Str) -> Map<Int, Text> {
   claim if succeeds { are_right(result, db, id) }
 
   var labels = Map<Int, Text>()
-  for (number, it) in access.paragraphs(db, user, id) { labels[number] = "¶{number} {it.topic}" }
+  for (number, it) in access.paragraphs(db, user, id) {
+    labels[number] = "¶{number} {isolated(it.topic)}"
+  }
+
   for (number, it) in access.set_aside_paragraphs(db, user, id) {
-    labels[number] = "¶{number} {it.topic} (set aside)"
+    labels[number] = "¶{number} {isolated(it.topic)} (set aside)"
   }
 
   labels

@@ -1,6 +1,7 @@
 // Which way typed text runs. test/word_order.mjs measures where Chromium then draws each word.
 import calls { Edit }
 import test_tabs { BrowserTab, css }
+import server/scenarios { becomes_true }
 import server/scenarios
 import ./account
 import ./desk
@@ -55,5 +56,16 @@ test "an override at the end of one name doesn't reach the names after it" {
     expect ann.open_tab("/letters/{id}/desk").texts(css(".outcome p"))
       == ["Loses Al, Bo Diaz, and Cy Moore"]
     expect ann.send(Server.desk.forecast(id)).signers[0] == "Al\u{202e}"
+  })
+}
+
+test "a topic that's isolated in a table can still be searched for" {
+  play(() => {
+    Street { id, ann, bo, cy, .. } = elm_street.with_topics(["مطبات", "Parking"])
+    bo.send(Server.marks.set(id, 1, :essential))
+    cy.send(Server.marks.set(id, 2, :essential))
+    tab = ann.open_tab("/letters/{id}/neighbors")
+    tab.type("Search", "¶1 مطبات")
+    expect becomes_true(5s, () => tab.texts(css("td:first-child")) == ["Bo"])
   })
 }

@@ -1,5 +1,6 @@
 // The switches that would, together, win the most signers.
 import icons { Icon }
+import ../../share/direction { isolated }
 import ../../src/suggestions { Advice, Suggestion }
 import ./tally { Movers }
 
@@ -35,7 +36,7 @@ view SuggestionCard(letter_id: Text, suggestion: Suggestion) {
           } else {
             <b>"Cut "</b>
           }
-          "¶{change.number} {change.topic}"
+          "¶{change.number} {isolated(change.topic)}"
         </li>
       }
     </ul>

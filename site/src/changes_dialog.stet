@@ -2,6 +2,7 @@
 import extra/diff_view
 import extra/prose_diff
 import widgets/dialog
+import ../../share/direction { direction_of, without_controls }
 import ../../src/freezing { Contents }
 import ../../src/published
 
@@ -15,10 +16,9 @@ pub view ChangesDialog(id: Text, since: Int, contents: Contents, on.close) {
         <button class="end" on.click={on.close()}>"Close"</button>
       </div>
       if @earlier is some(earlier) {
-        <diff_view.Prose
+        <diff_view.ProseRows
           class="wording"
-          before={prose(earlier.contents)}
-          after={prose(contents)}
+          rows={compared(earlier.contents, contents)}
           whole_text={true}
         />
       }
@@ -26,7 +26,32 @@ pub view ChangesDialog(id: Text, since: Int, contents: Contents, on.close) {
   </dialog.Dialog>
 }
 
-fn prose(contents: Contents) -> List<prose_diff.Paragraph> {
-  body = contents.paragraphs.join("\n")
-  prose_diff.from_text("{contents.title}\nTo {contents.recipient},\n{body}")
+// Each line is compared by itself, but runs the way that the whole of its wording does.
+data Line { words: prose_diff.Paragraph, is_from_right: Bool }
+
+fn lines_of(contents: Contents) -> List<Line> {
+  parts = [contents.title, "To {without_controls(contents.recipient)},"] + contents.paragraphs
+  parts.flat_map(part => {
+    is_from_right = direction_of(part) == "rtl"
+    prose_diff.from_text(part).map(words => Line { words, is_from_right })
+  })
+}
+
+// diff_view takes a row's direction from its first letter, even if that's struck out. So each row
+// begins with an invisible one that runs the right way.
+fn compared(earlier: Contents, later: Contents) -> List<prose_diff.Row> {
+  (before, after) = (lines_of(earlier), lines_of(later))
+  var rows = prose_diff.compare(before.map(it => it.words), after.map(it => it.words))
+  for edit row in rows {
+    line = if row.new_index is some(at) {
+      after[at]
+    } else {
+      before[row.old_index else panic("a row is in one of the versions")]
+    }
+
+    mark = if line.is_from_right { "\u{200f}" } else { "\u{200e}" }
+    row.pieces.insert(0, prose_diff.Piece { change: :same, text: mark })
+  }
+
+  rows
 }

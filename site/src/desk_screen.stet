@@ -1,5 +1,6 @@
 // The editor's desk.
 import icons { Icon }
+import ../../share/direction { isolated }
 import ../../src/desk
 import ../../src/letters
 import ../../src/suggestions
@@ -77,7 +78,7 @@ view Names(label: Str, names: [Text], ...div) {
     <div ...>
       <h3>{label}</h3>
       <ul>
-        for i, name in names key i { <li>{name}</li> }
+        for i, name in names key i { <li>{isolated(name)}</li> }
       </ul>
     </div>
   }

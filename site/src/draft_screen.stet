@@ -1,5 +1,6 @@
 // Where every neighbor reads a letter's paragraphs and has their say.
 import icons { Icon }
+import ../../share/direction { direction_of, isolated }
 import ../../src/letters
 import ../../src/paragraphs { Place, Proposal }
 import ./letter_layout { LetterLayout }
@@ -30,7 +31,8 @@ view DraftScreen(id: Text) at "/letters/{id}" in LetterLayout {
     <fieldset class="stack" disabled={@letter.sent_at is not none}>
       if not @letter.heading.background.is_blank() {
         <p class="editors-note">
-          <strong>"{@letter.editor}: "</strong>{@letter.heading.background}
+          <strong>"{isolated(@letter.editor)}: "</strong>
+          <span dir={direction_of(@letter.heading.background)}>{@letter.heading.background}</span>
         </p>
       }
       <div class="row">

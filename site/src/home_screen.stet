@@ -1,5 +1,6 @@
 // The front page, which anyone may read.
 import icons { Icon }
+import ../../share/direction { direction_of, isolated }
 import ../../src/published { Listing }
 import ./layout { Layout }
 
@@ -48,9 +49,9 @@ view Step(title: Str, children: view()) {
 
 view ListingCard(listing: Listing) {
   <li class="card letter-card">
-    <h2><a href="/read/{listing.id}/{listing.number}">{listing.title}</a></h2>
-    <small>"To {listing.recipient}"</small>
-    <p class="opening">{listing.opening}</p>
+    <h2 dir={direction_of(listing.title)}><a href="/read/{listing.id}/{listing.number}">{listing.title}</a></h2>
+    <small>"To {isolated(listing.recipient)}"</small>
+    <p class="opening" dir={direction_of(listing.opening)}>{listing.opening}</p>
     <div class="row">
       <span class="badge primary">
         {listing.signature_count.with_noun("signature", "signatures")}

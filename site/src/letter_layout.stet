@@ -1,6 +1,7 @@
 // What goes around each screen of a letter that's being written.
 import icons { Icon }
 import router
+import ../../share/direction { direction_of, isolated }
 import ../../src/letters { NewestVersion }
 import ./editor_menu { EditorMenu }
 import ./layout { Layout }
@@ -13,10 +14,10 @@ pub view LetterLayout(id: Text, children: view()) at "/letters/{id}" in Layout {
   <main class="flow">
     <header>
       <hgroup>
-        <h1>{@letter.heading.title}</h1>
+        <h1 dir={direction_of(@letter.heading.title)}>{@letter.heading.title}</h1>
         <p>
-          "To {@letter.heading.recipient} · "
-          "Edited by {if @letter.is_editor { "you" } else { @letter.editor }}"
+          "To {isolated(@letter.heading.recipient)} · "
+          "Edited by {if @letter.is_editor { "you" } else { isolated(@letter.editor) }}"
         </p>
       </hgroup>
       <div class="row">

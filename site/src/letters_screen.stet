@@ -3,6 +3,7 @@ import editing { Draft }
 import icons { Icon }
 import router
 import widgets/dialog
+import ../../share/direction { direction_of, isolated }
 import ../../src/letters { Heading, Overview }
 import ./layout { Field, Layout }
 
@@ -37,9 +38,9 @@ view LettersScreen() at "/letters" in Layout {
 
 view LetterCard(letter: Overview) {
   <li class="card letter-card">
-    <h2><a href="/letters/{letter.id}">{letter.heading.title}</a></h2>
-    <p>"To {letter.heading.recipient}"</p>
-    <small class="editor">"Edited by {if letter.is_editor { "you" } else { letter.editor }}"</small>
+    <h2 dir={direction_of(letter.heading.title)}><a href="/letters/{letter.id}">{letter.heading.title}</a></h2>
+    <p>"To {isolated(letter.heading.recipient)}"</p>
+    <small class="editor">"Edited by {if letter.is_editor { "you" } else { isolated(letter.editor) }}"</small>
     <div class="row">
       if letter.is_taken_down {
         <span class="badge danger">"Taken down"</span>
@@ -96,6 +97,7 @@ view StartDialog(on.close) {
 pub view HeadingFields(edit heading: Draft<Heading>) {
   <Field
     label="Title"
+    dir="auto"
     value={edit @heading.title}
     placeholder="Make Elm Street safe to cross"
     required
@@ -111,6 +113,7 @@ pub view HeadingFields(edit heading: Draft<Heading>) {
       "Note for your neighbors (optional)"
       <textarea
         rows="3"
+        dir="auto"
         value={edit @heading.background}
         placeholder="What prompted this, and when it should go out. This isn't part of the letter."
       ></textarea>

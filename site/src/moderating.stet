@@ -1,5 +1,6 @@
 // The controls for dealing with an abusive letter or a false name.
 import widgets/dialog
+import ../../share/direction { isolated }
 import ../../src/letters { Overview }
 import ../../src/moderation { Strikable }
 
@@ -40,7 +41,7 @@ view StrikeDialog(id: Text, number: Int, on.close) {
     <ul class="list">
       for signature in @signatures else [] {
         <li>
-          <div>{signature.name}<small>{signature.detail}</small></div>
+          <div>{isolated(signature.name)}<small>{isolated(signature.detail)}</small></div>
           <button
             aria-label="Remove {signature.name}"
             on.click={await strike(id, number, signature)}
@@ -56,7 +57,7 @@ view StrikeDialog(id: Text, number: Int, on.close) {
 fn strike(id: Text, number: Int, signature: Strikable) {
   detail = "You can't undo this, since only they can sign."
   if await dialog.confirm(
-    "Remove “{signature.name}”?",
+    "Remove “{isolated(signature.name)}”?",
     detail: detail,
     accept: "Remove the name",
     is_destructive: true,

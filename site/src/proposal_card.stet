@@ -1,6 +1,7 @@
 // One wording of a paragraph, as a neighbor sees it.
 import icons { Icon }
 import widgets/menus
+import ../../share/direction { direction_of, isolated }
 import ../../src/paragraphs { Place, Proposal }
 import ./mark_buttons { MarkButtons }
 import ./tally { SwingBar }
@@ -20,8 +21,8 @@ pub view ProposalCard(
 
   <li class="proposal" class.other={not leads} id="paragraph-{proposal.number}">
     <div class="row">
-      <h3 id="topic-{proposal.number}">"¶{proposal.number} {proposal.topic}"</h3>
-      <small class="author">"by {proposal.author}"</small>
+      <h3 id="topic-{proposal.number}">"¶{proposal.number} {isolated(proposal.topic)}"</h3>
+      <small class="author">"by {isolated(proposal.author)}"</small>
       if not leads {
         <span class="badge">
           if lead.place == :in_draft { "Not in the draft" } else { "Other wording" }
@@ -38,7 +39,7 @@ pub view ProposalCard(
       <ProposalMenu letter_id={letter_id} proposal={proposal} on.reword={on.reword()}/>
     </div>
     if leads {
-      <p class="wording">{proposal.wording}</p>
+      <p class="wording" dir={direction_of(proposal.wording)}>{proposal.wording}</p>
     } else {
       <Reworded lead={lead.wording} wording={proposal.wording}/>
     }

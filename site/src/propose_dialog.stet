@@ -1,6 +1,7 @@
 // The forms for a new paragraph, and for another wording of one.
 import widgets/dialog
 import widgets/toasts
+import ../../share/direction { isolated }
 import ../../src/paragraphs { Proposal }
 import ./layout { Field }
 
@@ -22,7 +23,7 @@ pub view ProposeDialog(letter_id: Text, on.close) {
       <Field label="Short label" name="topic" placeholder="Raised crosswalk" required/>
       <div>
         <label>
-          "Paragraph" <textarea class="wording" name="wording" required></textarea>
+          "Paragraph" <textarea class="wording" dir="auto" name="wording" required></textarea>
         </label>
       </div>
       <footer>
@@ -45,7 +46,7 @@ pub view RewordDialog(letter_id: Text, source: Proposal, on.close) {
       }
     >
       <hgroup>
-        <h2>"Another wording of ¶{source.number} {source.topic}"</h2>
+        <h2>"Another wording of ¶{source.number} {isolated(source.topic)}"</h2>
         <p>
           "The letter can have only one wording of a paragraph, so propose a new idea by itself. Yours starts with no marks, and can't be changed afterward."
         </p>
@@ -53,7 +54,7 @@ pub view RewordDialog(letter_id: Text, source: Proposal, on.close) {
       <div>
         <label>
           "Paragraph"
-          <textarea class="wording" name="wording" value={source.wording} required></textarea>
+          <textarea class="wording" dir="auto" name="wording" value={source.wording} required></textarea>
         </label>
       </div>
       <footer>

@@ -1,5 +1,6 @@
 // The editor's table of who stands where.
 import extra/data_table
+import ../../share/direction { isolated }
 import ../../src/roll { Entry }
 import ./letter_layout { LetterLayout }
 
@@ -26,6 +27,7 @@ view RollScreen(id: Text) at "/letters/{id}/neighbors" in LetterLayout {
     >
       view cell(entry, field) {
         match field {
+          "name" => "{isolated(entry.name)}"
           "is_likely" => <Likelihood entry={entry}/>
           "has_signed" => <Signing entry={entry}/>
           else => "{@table.cell_text(entry, field)}"

@@ -2,6 +2,7 @@
 import icons { Icon }
 import locale
 import widgets/dialog
+import ../../share/direction { isolated }
 import ../../src/signing { Objection, Position }
 import ./layout { Field }
 import ./sign_in { SignInForm }
@@ -33,10 +34,10 @@ view SignForm(id: Text, number: Int, position: Position) {
     }
     if not position.objections.is_empty() { <Objections objections={position.objections}/> }
     if not position.unanswered.is_empty() {
-      topics = position.unanswered.map(it => "“{it.topic}”")
+      topics = position.unanswered.map(it => "“{isolated(it.topic)}”")
       <p class="alert warning">"You haven't answered {locale.list(topics)}."</p>
     }
-    <p class="signature-line">{position.name}</p>
+    <p class="signature-line">{isolated(position.name)}</p>
     <Field label="Street or role (optional)" name="detail" placeholder="Elm Street"/>
     <button class="primary"><Icon name={icons.signature}/>"Sign version {number}"</button>
     <small>"Both will be public. You can take them off at any time."</small>
@@ -47,11 +48,12 @@ view Objections(objections: [Objection]) {
   <div class="alert warning">
     <ul class="objections">
       for objection in objections {
+        topic = isolated(objection.topic)
         <li>
           match objection.reason {
-            :rejected => "It has “{objection.topic}”, which you marked unacceptable."
-            :missing => "It lacks “{objection.topic}”, which you marked essential."
-            :reworded => "“{objection.topic}” is worded differently from what you marked essential."
+            :rejected => "It has “{topic}”, which you marked unacceptable."
+            :missing => "It lacks “{topic}”, which you marked essential."
+            :reworded => "“{topic}” is worded differently from what you marked essential."
           }
         </li>
       }

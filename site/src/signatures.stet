@@ -1,4 +1,5 @@
 // The names at the foot of a letter.
+import ../../share/direction { isolated }
 import ../../src/published { Signer }
 
 pub view Signatures(signers: [Signer]) {
@@ -9,7 +10,7 @@ pub view Signatures(signers: [Signer]) {
       <h2>"Signed by {signers.size.with_noun("neighbor", "neighbors")}"</h2>
       <ol>
         for i, signer in signers key i {
-          <li><span>{signer.name}</span><small>{signer.detail}</small></li>
+          <li><span>{isolated(signer.name)}</span><small>{isolated(signer.detail)}</small></li>
         }
       </ol>
     }

@@ -1,6 +1,7 @@
 // A switch for each wording, beside who it would gain and lose.
 import locale
 import extra/sortable { Sortable }
+import ../../share/direction { direction_of, isolated }
 import ../../share/order { moved }
 import ../../src/desk { Switch }
 import ./tally { Movers, SwingBar }
@@ -24,7 +25,7 @@ pub view Switchboard(letter_id: Text, switches: List<Switch>) {
     label="Paragraphs"
     items={@in_order}
     id={it => it.paragraph}
-    name={it => it.lead().topic}
+    name={it => isolated(it.lead().topic)}
     by_handle_only={true}
     on.move={Server.desk.move(letter_id, value.id, value.before)}
   >
@@ -67,10 +68,10 @@ view SwitchRow(letter_id: Text, row: Switch, group: Together<Switch>, scale: Int
         checked={@is_on}
         on.change={Server.desk.switch(letter_id, row.number, checked)}
       />
-      "¶{row.number} {row.topic}"
+      "¶{row.number} {isolated(row.topic)}"
     </label>
     if leads {
-      <p class="wording">{row.wording}</p>
+      <p class="wording" dir={direction_of(row.wording)}>{row.wording}</p>
     } else {
       <Reworded lead={lead.wording} wording={row.wording}/>
     }
@@ -97,7 +98,7 @@ view Outcome(row: Switch, lead: Switch, scale: Int) {
     <SwingBar gained={gained.size} lost={lost.size} scale={scale}/>
     <Movers gained={gained} lost={lost}/>
     if not awaited.is_empty() {
-      <p class="awaited"><b class="warning">"Awaits "</b>{locale.list(awaited)}</p>
+      <p class="awaited"><b class="warning">"Awaits "</b>{locale.list(awaited.map(isolated))}</p>
     }
   </div>
 }

@@ -1,5 +1,6 @@
 // The drawings of a draft's support.
 import locale
+import ../../share/direction { isolated }
 
 // A dot for each neighbor is easy to count, until there are too many to fit.
 const max_dots = 100
@@ -38,9 +39,9 @@ pub view SwingBar(gained: Int, lost: Int, scale: Int) {
 pub view Movers(gained: [Text], lost: [Text]) {
   <div class="movers">
     if not gained.is_empty() {
-      <p><b class="success">"Gains "</b>{locale.list(gained)}</p>
+      <p><b class="success">"Gains "</b>{locale.list(gained.map(isolated))}</p>
     }
-    if not lost.is_empty() { <p><b class="danger">"Loses "</b>{locale.list(lost)}</p> }
+    if not lost.is_empty() { <p><b class="danger">"Loses "</b>{locale.list(lost.map(isolated))}</p> }
     if gained.is_empty() and lost.is_empty() { <p class="muted">"Nobody moves"</p> }
   </div>
 }

@@ -1,5 +1,6 @@
 // Showing a paragraph's wordings together.
 import diff
+import ../../share/direction { direction_of, without_controls }
 
 // One paragraph's wordings. The one in the draft comes first, or else the earliest.
 pub data Together<T> { key paragraph: Int, wordings: List<T> }
@@ -21,10 +22,10 @@ pub fn together<T: Owned + Copy>(
 // A wording, with the words picked out in which it differs from its paragraph's `lead`.
 pub view Reworded(lead: Str, wording: Str) {
   <div class="reworded">
-    <p class="wording">
+    <p class="wording" dir={direction_of(wording)}>
       for i, piece in diff.words(lead, wording) key i {
         match piece.kind {
-          :removed => <del>{piece.text}</del>
+          :removed => <del dir={direction_of(lead)}>{without_controls(piece.text)}</del>
           :added => <ins>{piece.text}</ins>
           :same | :collapsed => "{piece.text}"
         }
@@ -33,7 +34,7 @@ pub view Reworded(lead: Str, wording: Str) {
     // This isn't a button, since a sent letter's are disabled.
     <details>
       <summary>"Read it plainly"</summary>
-      <p class="wording">{wording}</p>
+      <p class="wording" dir={direction_of(wording)}>{wording}</p>
     </details>
   </div>
 }

@@ -59,6 +59,8 @@ spec fn spelled_choice(db: State, id: Str, numbers: [Int], first: Int) -> [u8] {
 }
 
 spec fn label(db: State, id: Str, number: Int) -> Text {
+  opaque
+
   saved = db.paragraphs.row((id, number)) else return ""
   if saved.set_aside_by is none {
     "¶{number} {isolated(saved.topic)}"

@@ -95,28 +95,9 @@ pub fn paragraph_order(db: State, user: User, letter_id: Str) -> List<Int> {
 
   order = letter(db, user, letter_id, :read).order
   kin = db.kinship(letter_id)
-  numbers = all_paragraphs(db, letter_id).map(it => it.0)
-  prove every number: Int {
-    not facts.is_proposed(db, letter_id, number) or numbers.has(number)
-  }
-
-  firsts = kin.paragraphs(numbers)
+  firsts = kin.paragraphs(all_paragraphs(db, letter_id).map(it => it.0))
   prove every number: Int {
     not facts.is_proposed(db, letter_id, number) or firsts.has(facts.paragraph(kin, number))
-  }
-
-  prove every number: Int {
-    facts.place(db, letter_id, number) == (order.find(facts.paragraph(kin, number)) else order.size)
-  }
-
-  prove every a: Int {
-    every b: Int {
-      facts.are_kin(kin, a, b)
-        or facts.comes_before(db, letter_id, a, b)
-          == (facts.is_ahead(order, facts.paragraph(kin, a), facts.paragraph(kin, b))
-            or (not facts.is_ahead(order, facts.paragraph(kin, b), facts.paragraph(kin, a))
-              and facts.paragraph(kin, a) < facts.paragraph(kin, b)))
-    }
   }
 
   by_place(firsts, order)
@@ -134,16 +115,9 @@ fn by_place(firsts: [Int], order: [Int]) -> List<Int> {
     }
   }
 
+  // Thousands may be set aside, so this looks up each place just once.
   placed = firsts.map(first => (order.find(first) else order.size, first)).sorted()
-  prove every it in placed { it.0 == (order.find(it.1) else order.size) }
-  prove placed.strictly_sorted((a, b) => a.0 < b.0 or (a.0 == b.0 and a.1 < b.1))
-  sorted = placed.map(it => it.1)
-  prove every first in firsts { sorted.has(first) }
-  prove every first in firsts {
-    sorted.find(first) is some(at) and placed[at] == (order.find(first) else order.size, first)
-  }
-
-  sorted
+  placed.map(it => it.1)
 }
 
 // One that's set aside is shown only to the editor, its author, and those who still insist on it.

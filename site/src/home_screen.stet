@@ -49,7 +49,9 @@ view Step(title: Str, children: view()) {
 
 view ListingCard(listing: Listing) {
   <li class="card letter-card">
-    <h2 dir={direction_of(listing.title)}><a href="/read/{listing.id}/{listing.number}">{listing.title}</a></h2>
+    <h2 dir={direction_of(listing.title)}>
+      <a href="/read/{listing.id}/{listing.number}">{listing.title}</a>
+    </h2>
     <small>"To {isolated(listing.recipient)}"</small>
     <p class="opening" dir={direction_of(listing.opening)}>{listing.opening}</p>
     <div class="row">

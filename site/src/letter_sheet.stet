@@ -8,7 +8,9 @@ pub view LetterSheet(contents: Contents, dateline: Str, children: view()) {
     <p class="dateline">{dateline}</p>
     <h1 dir={direction_of(contents.title)}>{contents.title}</h1>
     <p class="wording">"To {isolated(contents.recipient)},"</p>
-    for i, paragraph in contents.paragraphs key i { <p class="wording" dir={direction_of(paragraph)}>{paragraph}</p> }
+    for i, paragraph in contents.paragraphs key i {
+      <p class="wording" dir={direction_of(paragraph)}>{paragraph}</p>
+    }
     children()
   </article>
 }

@@ -38,9 +38,13 @@ view LettersScreen() at "/letters" in Layout {
 
 view LetterCard(letter: Overview) {
   <li class="card letter-card">
-    <h2 dir={direction_of(letter.heading.title)}><a href="/letters/{letter.id}">{letter.heading.title}</a></h2>
+    <h2 dir={direction_of(letter.heading.title)}>
+      <a href="/letters/{letter.id}">{letter.heading.title}</a>
+    </h2>
     <p>"To {isolated(letter.heading.recipient)}"</p>
-    <small class="editor">"Edited by {if letter.is_editor { "you" } else { isolated(letter.editor) }}"</small>
+    <small class="editor">
+      "Edited by {if letter.is_editor { "you" } else { isolated(letter.editor) }}"
+    </small>
     <div class="row">
       if letter.is_taken_down {
         <span class="badge danger">"Taken down"</span>

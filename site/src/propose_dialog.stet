@@ -54,7 +54,13 @@ pub view RewordDialog(letter_id: Text, source: Proposal, on.close) {
       <div>
         <label>
           "Paragraph"
-          <textarea class="wording" dir="auto" name="wording" value={source.wording} required></textarea>
+          <textarea
+            class="wording"
+            dir="auto"
+            name="wording"
+            value={source.wording}
+            required
+          ></textarea>
         </label>
       </div>
       <footer>

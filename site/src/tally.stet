@@ -41,7 +41,9 @@ pub view Movers(gained: [Text], lost: [Text]) {
     if not gained.is_empty() {
       <p><b class="success">"Gains "</b>{locale.list(gained.map(isolated))}</p>
     }
-    if not lost.is_empty() { <p><b class="danger">"Loses "</b>{locale.list(lost.map(isolated))}</p> }
+    if not lost.is_empty() {
+      <p><b class="danger">"Loses "</b>{locale.list(lost.map(isolated))}</p>
+    }
     if gained.is_empty() and lost.is_empty() { <p class="muted">"Nobody moves"</p> }
   </div>
 }

@@ -1,7 +1,7 @@
 # Notes
 
 ## Open questions
-- Should putting the draft back to a version bring back a wording of it that has since been set aside? It doesn't, and is refused, since a draft never has such a wording and only whoever set one aside may bring it back. So the editor has to bring back their own first, and an author can keep a version from being put back by setting aside theirs.
+- Should removing a name be refused if its owner has taken it off and signed again while the editor was confirming? It isn't. The account's signature on that version is removed, even if it now has another name, and they can sign again.
 
 ## Rules that always hold
 
@@ -67,7 +67,7 @@
 - An empty draft can't be frozen, and nor can one that reads the same as the newest version, since that would only discard its signatures.
 - The editor can put the draft back to any of the letter's versions, until it's sent. The desk first says how many would then be likely signers, and who that gains and loses, by today's marks. If the draft already has just that version's wordings, in its order, it says so, and there's nothing to confirm.
 - In one step, that version's wordings go in and all others go out. Its paragraphs take its order, among the places that they hold. Other paragraphs keep their places, even those that are set aside. The title, recipient and background stay, and nothing is frozen.
-- Putting the draft back is refused if the count or the names that the editor was shown are no longer right. It's also refused while any of the version's wordings is set aside, and the refusal names those.
+- Putting the draft back is refused if the count or the names that the editor was shown are no longer right. It's also refused while any of the version's wordings is set aside, since an author may withdraw their words. The refusal names those.
 - Only a letter's newest version takes signatures. Earlier ones stay public, each with its own.
 - Any neighbor may sign, even one who marked nothing. If the version goes against their marks, they're told so first, and may still sign.
 - If a version has a paragraph that I insist on, but in none of the wordings that I marked essential, I'm told that it's worded differently. If it lacks the paragraph, I'm told that. Either is said once, however many wordings I marked.

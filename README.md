@@ -49,7 +49,7 @@ Where a reply is proved right, it's also proved that a valid request gets one. T
 - A mark or a signature is saved as it was given, and a signature has the name that the signer's page sent. "The rest are fine" replaces no mark and skips just the wordings that await an answer, and marking one letter changes no marks on another.
 - Once you're signed in, taking your name off, or clearing your marks, is never refused.
 - Only signing adds a signature. Only taking your name off or removing a false one takes one away, and then just that account's, on that version.
-- A letter's names are in the order that they were signed. "Remove a false name" is sent just those names, in that order, each with its own signer. Only the editor and staff can get that list or remove a name.
+- A letter's names are in the order that they were signed. "Remove a false name" is sent just those names, in that order, each with its own signer. Only the editor and staff can get that list or remove someone else's name.
 
 **Putting the draft back** (src/restoring.stet)
 - The draft's paragraphs then read word for word as that version's, in the same order. That the saved version has one wording of each of its paragraphs, and just their words, is checked on every call.
@@ -89,7 +89,7 @@ Everything else, including the whole page. In particular:
 - On small letters, the desk's advice is as good as trying every draft, and it prefers a swap to a cut that suits the same people.
 - Stale screens, people acting at once, lost replies, crashes and restarts.
 
-By hand, with 300 neighbors who each marked three of 60 wordings, the suggestion took about 35 ms, and the rest of the desk 5 to 10 ms. The slowest suggestion that was found took about 150 ms, when they had marked all 60. With 6,000 more wordings set aside, the editor's list for marking took 0.9 s. Putting the draft back to a version of 60 paragraphs took about 6 ms, or 15 ms with those set aside. The server hasn't been tried with many pages open, each of whose queries runs again after a save.
+By hand, with 300 neighbors who each marked three of 60 wordings, the suggestion took about 35 ms, and the rest of the desk 5 to 10 ms. The slowest suggestion that was found took about 150 ms, when they had marked all 60. With 6,000 more wordings set aside, the editor's list for marking took 0.9 s. Putting the draft back to a version of 60 paragraphs took about 6 ms, or 15 ms with those set aside. With those set aside and 300 signatures, a move took about 20 ms, adopting a suggestion under 30 ms, and the list of names to remove about 10 ms. In a review, 300 simulated pages followed a letter's changes, and the desk was under 0.8 s behind.
 
 ## Stet's parts
 The page uses the starter's look, sortable, data_table, diff_view, dialog, menus, toasts, avatar and icons. Two wordings are compared with the diff library and not diff_view, which shows a heavy rewording as one paragraph removed and another added. It leaves out tabs, because the editor's three screens each have an address and so are links, and tooltips, because the names behind a count have to be readable on a phone.

@@ -78,6 +78,29 @@ test "the editor marks a letter as sent, and can reopen it" with test_tabs {
   })
 }
 
+test "reopening erases that a version was sent, and a new title makes another where a note can't"
+    with test_tabs {
+  play(() => {
+    street = elm_street.frozen()
+    Street { id, ann, bo, .. } = street
+    sign_as(bo, id, 1)
+    ann.send(Server.letters.mark_sent(id, 1))
+    expect open_tab("/read/{id}/1").has_text(css("main"), "as sent on")
+    ann.send(Server.letters.reopen(id))
+    expect not open_tab("/read/{id}/1").has_text(css("main"), "as sent on")
+
+    heading = ann.send(Server.letters.overview(id)).heading
+    noted = Heading { ..heading, background: "By Friday." }
+    _ = ann.send(Server.letters.edit_heading(id, Edit.of(heading, noted)))
+    expect street.freeze() fails e and e.message == "Version 1 already says exactly this."
+
+    retitled = Heading { ..noted, title: "Safer streets" }
+    _ = ann.send(Server.letters.edit_heading(id, Edit.of(noted, retitled)))
+    expect street.freeze() == 2
+    expect signing.names_on(id, 2).is_empty() and signing.names_on(id, 1) == ["Bo"]
+  })
+}
+
 test "a sent letter refuses changes and signatures, but a name can still come off" {
   play(() => {
     Street { id, ann, bo, cy, .. } = elm_street.frozen()

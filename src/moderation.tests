@@ -94,6 +94,61 @@ test "a false name is removed from just the version that's being read" with test
   })
 }
 
+test "a removal takes off the account's signature, even one that was made again meanwhile" {
+  play(() => {
+    Street { id, ann, bo, .. } = elm_street.frozen()
+    sign_as(bo, id, 1)
+    shown = ann.send(Server.moderation.signatures(id, 1))
+    bo.send(Server.signing.withdraw(id, 1))
+    _ = bo.send(Server.account.rename(Edit.of("Bo", "Bo Diaz")))
+    sign_as(bo, id, 1)
+    ann.send(Server.moderation.strike(id, 1, shown[0].signer_id))
+    expect names_on(id, 1).is_empty()
+
+    sign_as(bo, id, 1)
+    expect names_on(id, 1) == ["Bo Diaz"]
+  })
+}
+
+test "while a letter is down, only staff can list and remove its names, and it has no public page" {
+  play(() => {
+    (Street { id, ann, bo, cy, .. }, admin) = (elm_street.frozen(), signed_in("admin"))
+    for signer in [bo, cy] {
+      sign_as(signer, id, 1)
+      wait(1s)
+    }
+
+    admin.send(Server.moderation.set_taken_down(id, true))
+    listed = admin.send(Server.moderation.signatures(id, 1))
+    expect listed.map(it => it.name) == ["Bo", "Cy"]
+    refusal = "This site's staff have taken that letter down."
+    expect ann.send(Server.moderation.signatures(id, 1)) fails e and e.message == refusal
+    expect admin.send(Server.published.version(id, 1)) fails e and e.message == refusal
+
+    strike_cy = Server.moderation.strike(id, 1, listed[1].signer_id)
+    expect ann.send(strike_cy) fails e and e.message == refusal
+    admin.send(strike_cy)
+    admin.send(Server.moderation.set_taken_down(id, false))
+    expect names_on(id, 1) == ["Bo"]
+  })
+}
+
+test "a disabled editor's letter keeps its names and takes more, but can't be marked as sent" {
+  play(() => {
+    (Street { id, bo, cy, .. }, admin) = (elm_street.frozen(), signed_in("admin"))
+    sign_as(bo, id, 1)
+    for name in ["Ann", "Bo"] {
+      admin.send(Server.people.set_disabled(id_of(admin, name), true))
+    }
+
+    wait(1s)
+    sign_as(cy, id, 1)
+    expect names_on(id, 1) == ["Bo", "Cy"]
+    expect admin.send(Server.letters.mark_sent(id, 1)) fails e
+      and e.message == "Only this letter's editor can do that."
+  })
+}
+
 test "the editor's counts leave out a disabled account until it's enabled again" {
   play(() => {
     Street { id, ann, .. } = elm_street.drafted()

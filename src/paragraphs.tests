@@ -44,6 +44,27 @@ test "a blank paragraph is refused, and what was typed stays" with test_tabs {
   })
 }
 
+test "a label's and a wording's limits count characters, and not bytes" with test_tabs {
+  play(() => {
+    Street { id, bo, .. } = elm_street.with_topics([])
+    tab = bo.open_tab("/letters/{id}")
+    tab.click("Propose a paragraph")
+    for (label_length, wording_length, answer) in [
+      (41, 1_500, "Give it a label of up to 40 characters."),
+      (40, 1_501, "Write a paragraph of up to 1,500 characters."),
+      (40, 1_500, "Your paragraph is up as ¶1."),
+    ] {
+      tab.type("Short label", "é".repeat(label_length))
+      tab.type("Paragraph", "é".repeat(wording_length))
+      tab.click("Propose it")
+      expect tab.is_visible(answer)
+    }
+
+    expect bo.send(Server.paragraphs.list(id)).map(it => (it.topic, it.wording))
+      == [("é".repeat(40), "é".repeat(1_500))]
+  })
+}
+
 test "paragraphs that are proposed at the same moment get different numbers" {
   play(() => {
     street = elm_street.proposed()
@@ -169,6 +190,14 @@ test "a near copy is accepted, and so are the same words on another letter" {
     expect cy.send(Server.paragraphs.propose(id, "Humps", "build speed humps.")) == 6
     oak = ann.send(Server.letters.start(Heading { title: "Oak Street", recipient: "the council" }))
     expect cy.send(Server.paragraphs.propose(oak, "Humps", "Build speed humps.")) == 1
+  })
+}
+
+test "a copy that differs only in a space between its words is accepted" {
+  play(() => {
+    Street { id, bo, .. } = elm_street.with_topics([])
+    expect bo.send(Server.paragraphs.propose(id, "Humps", "Build humps.")) == 1
+    expect bo.send(Server.paragraphs.propose(id, "Humps", "Build  humps.")) == 2
   })
 }
 

@@ -177,6 +177,28 @@ test "going back is refused if it wouldn't move just those that the editor was s
   })
 }
 
+test "going back is refused if someone that it gains has changed their name, until that's shown" {
+  play(() => {
+    street = elm_street.with_topics(["Opening", "Humps"])
+    Street { id, ann, bo, .. } = street
+    for number in [1, 2] { ann.send(Server.desk.switch(id, number, true)) }
+    street.freeze()
+    ann.send(Server.desk.switch(id, 2, false))
+    bo.send(Server.marks.set(id, 2, :essential))
+    shown = outlook_for(ann, id, 1)
+    expect shown.likely == 1 and shown.gained == ["Bo"] and shown.lost.is_empty()
+
+    _ = bo.send(Server.account.rename(Edit.of("Bo", "Bo Diaz")))
+    expect ann.send(Server.restoring.restore(id, Seen.of(shown))) fails e
+      and e.message.contains("the draft wasn't put back")
+    expect draft_of(ann, id) == [1]
+
+    expect outlook_for(ann, id, 1) == Outlook { ..shown, gained: ["Bo Diaz"] }
+    put_back(ann, id, 1)
+    expect draft_of(ann, id) == [1, 2]
+  })
+}
+
 test "going back while a wording is set aside and another is switched in leaves a whole draft" {
   play(() => {
     Street { id, ann, cy, .. } = frozen_twice()

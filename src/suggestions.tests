@@ -1,3 +1,4 @@
+import calls { Edit }
 import random
 import tasks
 import test_tabs { BrowserTab, css }
@@ -143,6 +144,28 @@ test "a new mark that leaves the card's figures right is no reason to refuse" wi
     wait(20s)
     expect draft_of(ann, id) == [1, 2, 3] and tab.texts(css(".signers li")) == ["Bo", "Cy", "Di"]
     expect not tab.has_text(css("body"), refusal)
+  })
+}
+
+test "a change of name is a reason to refuse only if the card shows that name" {
+  play(() => {
+    Street { id, ann, bo, cy, .. } = elm_street.with_topics(["Opening", "Humps"])
+    ann.send(Server.desk.switch(id, 1, true))
+    bo.send(Server.marks.set(id, 2, :essential))
+    cy.send(Server.marks.set(id, 1, :fine))
+    :consider(card) = ann.send(Server.suggestions.advice(id)) else panic("it found nothing")
+    expect card.changes == [Change { number: 2, topic: "Humps", is_addition: true }]
+    expect card.likely == 2 and card.gained == ["Bo"] and card.lost.is_empty()
+
+    if each(true, false) {
+      _ = bo.send(Server.account.rename(Edit.of("Bo", "Bo Diaz")))
+      expect ann.send(Server.suggestions.adopt(id, card)) fails e and e.message == refusal
+      expect draft_of(ann, id) == [1]
+    } else {
+      _ = cy.send(Server.account.rename(Edit.of("Cy", "Cy Moore")))
+      ann.send(Server.suggestions.adopt(id, card))
+      expect draft_of(ann, id) == [1, 2]
+    }
   })
 }
 

@@ -269,6 +269,25 @@ pub spec fn is_lost(stance: Stance, kin: Kinship, numbers: [Int], number: Int) -
   signs(stance, kin, numbers) and not signs(stance, kin, with_switch(kin, numbers, number))
 }
 
+pub spec fn likely(db: State, id: Str, numbers: [Int]) -> Int {
+  how_many(db, id, it => signs(it, kinship(db, id), numbers))
+}
+
+// The count and the names are those of a change from the saved draft to `later`.
+pub spec fn are_figures_of(
+  count: Int,
+  gained: [Text],
+  lost: [Text],
+  db: State,
+  id: Str,
+  later: [Int],
+) -> Bool {
+  (kin, saved) = (kinship(db, id), draft(db, id))
+  count == likely(db, id, later)
+    and are_names_of(gained, db, id, it => signs(it, kin, later) and not signs(it, kin, saved))
+    and are_names_of(lost, db, id, it => signs(it, kin, saved) and not signs(it, kin, later))
+}
+
 // ## Versions and signatures
 
 pub spec fn newest_version(db: State, id: Str) -> Int { db.versions.count_in(:under(id)) }

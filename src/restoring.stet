@@ -5,13 +5,10 @@ import calls { Seen }
 import server/backend { User }
 import ../share/direction { isolated }
 import ./access
-import ./desk
 import ./facts
-import ./kinship { Kinship }
+import ./figures { Figures }
 import ./signing
-import ./stance { Stance }
-import ./state { Letter, State }
-import ./suggestions { signing_only }
+import ./state { State }
 
 // What putting the draft back to version `number` would do, by today's marks.
 pub data Outlook {
@@ -22,22 +19,8 @@ pub data Outlook {
   lost: List<Text>,
 }
 
-// Its count and its names are those of a change from the saved draft to `later`.
 spec fn Outlook.foretells(self, db: State, id: Str, later: [Int]) -> Bool {
-  (kin, draft) = (facts.kinship(db, id), facts.draft(db, id))
-  @likely == facts.how_many(db, id, it => facts.signs(it, kin, later))
-    and facts.are_names_of(
-      @gained,
-      db,
-      id,
-      it => facts.signs(it, kin, later) and not facts.signs(it, kin, draft),
-    )
-    and facts.are_names_of(
-      @lost,
-      db,
-      id,
-      it => facts.signs(it, kin, draft) and not facts.signs(it, kin, later),
-    )
+  facts.are_figures_of(@likely, @gained, @lost, db, id, later)
 }
 
 spec fn is_possible(db: State, id: Str, number: Int) -> Bool {
@@ -79,24 +62,15 @@ fn outlook_on(db: State, user: User, id: Str, number: Int, wordings: [Int]) -> O
   }
 
   draft = access.letter(db, user, id, :shape).draft
-  kin = db.kinship(id)
-  everyone = desk.by_name(db, user, id)
   offered = access.paragraph_numbers(db, user, id)
   in_order = offered.filter(it => draft.has(it))
   prove every it: Int { offered.has(it) == facts.is_on_offer(db, id, it) }
   prove facts.is_in_order(db, id, offered)
   prove facts.is_in_order(db, id, in_order)
   prove if facts.drafts_are_sound(db) { draft_reads(db, id, in_order) }
-  proof suggestions.movers_are_right(everyone, db, id, kin, wordings, draft)
-  proof suggestions.movers_are_right(everyone, db, id, kin, draft, wordings)
   proof has_one_order(db, id, in_order, wordings)
-  Outlook {
-    number,
-    already_matches: in_order == wordings,
-    likely: everyone.count(it => it.stance.would_sign(kin, wordings)),
-    gained: signing_only(everyone, kin, wordings, and_not: draft),
-    lost: signing_only(everyone, kin, draft, and_not: wordings),
-  }
+  Figures { likely, gained, lost } = figures.of_draft(db, user, id, wordings)
+  Outlook { number, already_matches: in_order == wordings, likely, gained, lost }
 }
 
 // Makes all of the switches and moves together, so that nobody sees a draft that's halfway there.

@@ -6,7 +6,8 @@ import server/backend { User }
 import ./access
 import ./common_ground
 import ./desk
-import ./facts
+import ./facts { likely }
+import ./figures { Figures }
 import ./kinship { Kinship }
 import ./quotas
 import ./stance { Stance }
@@ -34,10 +35,6 @@ pub type Advice =
 
 spec fn Advice.admits_doubt(self) -> Bool {
   self is :cut_short(_) or (self is :consider(suggestion) and suggestion.may_be_beaten)
-}
-
-spec fn likely(db: State, id: Str, draft: [Int]) -> Int {
-  facts.how_many(db, id, it => facts.signs(it, facts.kinship(db, id), draft))
 }
 
 spec fn Advice.signers(self, db: State, id: Str) -> Int {
@@ -102,22 +99,8 @@ spec fn Suggestion.describes(self, db: State, id: Str, adopted: [Int]) -> Bool {
     and @foretells(db, id, adopted)
 }
 
-// Its count and its names are those of a change from the saved draft to `adopted`.
 spec fn Suggestion.foretells(self, db: State, id: Str, adopted: [Int]) -> Bool {
-  (kin, draft) = (facts.kinship(db, id), facts.draft(db, id))
-  @likely == likely(db, id, adopted)
-    and facts.are_names_of(
-      @gained,
-      db,
-      id,
-      it => facts.signs(it, kin, adopted) and not facts.signs(it, kin, draft),
-    )
-    and facts.are_names_of(
-      @lost,
-      db,
-      id,
-      it => facts.signs(it, kin, draft) and not facts.signs(it, kin, adopted),
-    )
+  facts.are_figures_of(@likely, @gained, @lost, db, id, adopted)
 }
 
 export query advice(user: User, db: State, id: Text) -> Advice {
@@ -256,28 +239,8 @@ fn suggestion_of(
     changes_lead_there(changes, kin, draft, suggested)
   }
 
-  everyone = desk.by_name(db, user, id)
-  proof movers_are_right(everyone, db, id, kin, suggested, draft)
-  proof movers_are_right(everyone, db, id, kin, draft, suggested)
-  Suggestion {
-    changes,
-    likely: everyone.count(it => it.stance.would_sign(kin, suggested)),
-    gained: signing_only(everyone, kin, suggested, and_not: draft),
-    lost: signing_only(everyone, kin, draft, and_not: suggested),
-    may_be_beaten,
-  }
-}
-
-pub fn signing_only(
-  everyone: [desk.Named],
-  kin: Kinship,
-  draft: [Int],
-  and_not: [Int],
-) -> List<Text> {
-  signers = everyone.filter(
-    it => it.stance.would_sign(kin, draft) and not it.stance.would_sign(kin, and_not)
-  )
-  signers.map(it => it.name)
+  Figures { likely: count, gained, lost } = figures.of_draft(db, user, id, suggested)
+  Suggestion { changes, likely: count, gained, lost, may_be_beaten }
 }
 
 // Makes all of the switches together, so that nobody sees a draft that's halfway there.
@@ -367,14 +330,10 @@ fn has_right_figures(db: State, user: User, id: Str, shown: Suggestion, adopted:
   proved require facts.is_up(db, id) and facts.is_editor(db, user, id)
   claim succeeds and result == shown.foretells(db, id, adopted)
 
-  draft = access.letter(db, user, id, :oversee).draft
-  kin = db.kinship(id)
-  everyone = desk.by_name(db, user, id)
-  proof movers_are_right(everyone, db, id, kin, adopted, draft)
-  proof movers_are_right(everyone, db, id, kin, draft, adopted)
-  shown.likely == everyone.count(it => it.stance.would_sign(kin, adopted))
-    and are_same_names(shown.gained, signing_only(everyone, kin, adopted, and_not: draft))
-    and are_same_names(shown.lost, signing_only(everyone, kin, draft, and_not: adopted))
+  current = figures.of_draft(db, user, id, adopted)
+  shown.likely == current.likely
+    and are_same_names(shown.gained, current.gained)
+    and are_same_names(shown.lost, current.lost)
 }
 
 fn are_same_names(names: [Text], others: [Text]) -> Bool {

@@ -1,32 +1,6 @@
-// Lemmas that a suggestion's count, names and switches are those of the saved rows.
+// Lemmas that a suggestion's switches are those of the saved rows, and that nothing about a
+// draft's support depends on the order that its wordings are listed in.
 part of suggestions
-
-pub proof fn movers_are_right(
-  everyone: [desk.Named],
-  db: State,
-  id: Str,
-  kin: Kinship,
-  draft: [Int],
-  other: [Int],
-) {
-  require is_permutation(everyone, facts.named(db, id)), identical(kin, facts.kinship(db, id))
-  claim everyone.count(it => it.stance.would_sign(kin, draft)) == likely(db, id, draft)
-  claim facts.are_names_of(
-    signing_only(everyone, kin, draft, other),
-    db,
-    id,
-    it => facts.signs(it, kin, draft) and not facts.signs(it, kin, other),
-  )
-
-  desk.counts_the_same(everyone, db, id, it => facts.signs(it, kin, draft))
-  desk.picks_the_same_names(
-    everyone,
-    db,
-    id,
-    it => it.would_sign(kin, draft) and not it.would_sign(kin, other),
-    it => facts.signs(it, kin, draft) and not facts.signs(it, kin, other),
-  )
-}
 
 proof fn switches_are_the_desks(
   stances: [Stance],

@@ -276,48 +276,9 @@ export mutation adopt(user: User, edit db: State, id: Text, shown: Suggestion) {
   claim if fails { identical(db, old db) }
 
   var letter = access.letter(db, user, id, :shape)
-  changes = shown.changes
-  quotas.check_paragraph_count(changes.size)
-  kin = db.kinship(id)
-  for done, change in changes {
-    invariant if are_current(changes, db, id) {
-      lead_to(changes[..done], kin, facts.draft(db, id), letter.draft)
-    }
-
-    invariant every number in letter.draft {
-      facts.draft(db, id).has(number) or facts.is_on_offer(db, id, number)
-    }
-
-    invariant if facts.has_one_wording_each(kin, facts.draft(db, id)) {
-      facts.has_one_wording_each(kin, letter.draft)
-    }
-
-    paragraph = access.paragraph(db, user, id, change.number)
-    desk.set_switch(edit letter.draft, kin, change.number, paragraph, change.is_addition)
-  }
-
-  prove every adopted: List<Int> {
-    if have_same_paragraphs(adopted, letter.draft)
-        and no_switch_beats(db, id, adopted, likely(db, id, adopted)) {
-      no_switch_beats(db, id, letter.draft, likely(db, id, letter.draft))
-    }
-  } by {
-    switches_ignore_order(db, id, adopted, letter.draft)
-  }
-
-  prove every adopted: List<Int> {
-    if have_same_paragraphs(adopted, letter.draft) {
-      adopted.is_empty() == letter.draft.is_empty()
-        and shown.foretells(db, id, adopted) == shown.foretells(db, id, letter.draft)
-    }
-  } by {
-    figures_ignore_order(shown, db, id, adopted, letter.draft)
-  }
-
-  // The marks or the draft may have changed since the suggestion was shown.
-  if letter.draft.is_empty()
-      or not has_right_figures(db, user, id, shown, letter.draft)
-      or a_switch_gains(db, user, id, letter.draft) {
+  quotas.check_paragraph_count(shown.changes.size)
+  letter.draft = with_changes(db, user, id, letter.draft, shown.changes)
+  if not is_up_to_date(db, user, id, shown, letter.draft) {
     fail calls.invalid(
       "That suggestion is out of date, so nothing was switched. Please look again."
     )
@@ -326,14 +287,58 @@ export mutation adopt(user: User, edit db: State, id: Text, shown: Suggestion) {
   db.letters.put(id, letter)
 }
 
-fn has_right_figures(db: State, user: User, id: Str, shown: Suggestion, adopted: [Int]) -> Bool {
-  proved require facts.is_up(db, id) and facts.is_editor(db, user, id)
-  claim succeeds and result == shown.foretells(db, id, adopted)
+fn with_changes(db: State, user: User, id: Str, draft: [Int], changes: [Change]) -> List<Int> {
+  spec saved_kin = facts.kinship(db, id)
+  proved require facts.is_up(db, id) and draft == facts.draft(db, id)
+  claim if are_current(changes, db, id) { succeeds and lead_to(changes, saved_kin, draft, result) }
 
+  claim if succeeds {
+    every number in result { draft.has(number) or facts.is_on_offer(db, id, number) }
+  }
+
+  claim if succeeds and facts.has_one_wording_each(saved_kin, draft) {
+    facts.has_one_wording_each(saved_kin, result)
+  }
+
+  kin = db.kinship(id)
+  var changed: List<Int> = draft
+  for done, change in changes {
+    invariant if are_current(changes, db, id) { lead_to(changes[..done], kin, draft, changed) }
+    invariant every number in changed { draft.has(number) or facts.is_on_offer(db, id, number) }
+    invariant if facts.has_one_wording_each(kin, draft) { facts.has_one_wording_each(kin, changed) }
+
+    paragraph = access.paragraph(db, user, id, change.number)
+    desk.set_switch(edit changed, kin, change.number, paragraph, change.is_addition)
+  }
+
+  changed
+}
+
+// Its figures are right for the `adopted` draft, which isn't blank, and which no switch improves.
+spec fn Suggestion.still_holds(self, db: State, id: Str, adopted: [Int]) -> Bool {
+  not adopted.is_empty()
+    and @foretells(db, id, adopted)
+    and no_switch_beats(db, id, adopted, likely(db, id, adopted))
+}
+
+// The marks or the draft may have changed since the suggestion was shown.
+fn is_up_to_date(db: State, user: User, id: Str, shown: Suggestion, adopted: [Int]) -> Bool {
+  proved require facts.is_up(db, id) and facts.is_editor(db, user, id)
+  claim succeeds
+  claim if succeeds and result { not adopted.is_empty() and shown.foretells(db, id, adopted) }
+  claim every same: List<Int> {
+    if succeeds and is_possible(db, id, adopted) and have_same_paragraphs(same, adopted) {
+      result == shown.still_holds(db, id, same)
+    }
+  }
+
+  proof holding_ignores_order(shown, db, id, adopted)
+  if adopted.is_empty() { return false }
   current = figures.of_draft(db, user, id, adopted)
   shown.likely == current.likely
     and are_same_names(shown.gained, current.gained)
     and are_same_names(shown.lost, current.lost)
+    and not a_switch_gains(db, user, id, adopted)
 }
 
 fn are_same_names(names: [Text], others: [Text]) -> Bool {

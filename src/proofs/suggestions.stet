@@ -120,6 +120,24 @@ proof fn figures_ignore_order(shown: Suggestion, db: State, id: Str, draft: [Int
   )
 }
 
+proof fn holding_ignores_order(shown: Suggestion, db: State, id: Str, draft: [Int]) {
+  claim every other: List<Int> {
+    if have_same_paragraphs(other, draft) {
+      shown.still_holds(db, id, other) == shown.still_holds(db, id, draft)
+    }
+  }
+
+  prove every other: List<Int> {
+    if have_same_paragraphs(other, draft) {
+      shown.still_holds(db, id, other) == shown.still_holds(db, id, draft)
+    }
+  } by {
+    figures_ignore_order(shown, db, id, other, draft)
+    switches_ignore_order(db, id, other, draft)
+    switches_ignore_order(db, id, draft, other)
+  }
+}
+
 // The switches that are listed make up the whole difference between the two drafts.
 proof fn changes_lead_there(changes: [Change], kin: Kinship, draft: [Int], suggested: [Int]) {
   require facts.has_one_wording_each(kin, draft), facts.has_one_wording_each(kin, suggested)

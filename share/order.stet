@@ -1,27 +1,29 @@
 // Reordering paragraphs. The page does this too, to show a move before it's saved.
 
-spec fn place(order: [Int], number: Int) -> Int { order.find(number) else order.size }
+spec fn place(order: [Int], paragraph: Int) -> Int { order.find(paragraph) else order.size }
 
-// Puts `number` just before `before`, or last if that isn't among the others.
-pub fn moved(order: [Int], number: Int, before: Int?) -> List<Int> {
-  claim result.has(number)
+// Puts the `paragraph` just before `before`, or last if that isn't among the others.
+pub fn moved(order: [Int], paragraph: Int, before: Int?) -> List<Int> {
+  claim result.has(paragraph)
   claim every a in order { result.has(a) }
   claim every a in order {
     every b in order {
-      a == number
-        or b == number
+      a == paragraph
+        or b == paragraph
         or (place(result, a) < place(result, b)) == (place(order, a) < place(order, b))
     }
   }
 
   claim every other in order {
-    other == number
-      or (place(result, number) < place(result, other))
-        == (before is some(next) and next != number and place(order, next) <= place(order, other))
+    other == paragraph
+      or (place(result, paragraph) < place(result, other))
+        == (before is some(next)
+          and next != paragraph
+          and place(order, next) <= place(order, other))
   }
 
-  var others = order.filter(other => other != number)
-  others.insert(others.find_where(other => other == before) else others.size, number)
+  var others = order.filter(other => other != paragraph)
+  others.insert(others.find_where(other => other == before) else others.size, paragraph)
   others
 }
 

@@ -8,7 +8,7 @@ import ./facts
 import ./roles { Role }
 import ./rows
 import ./stance { Stance }
-import ./state { Letter, Paragraph, Signature, State, Version }
+import ./state { Letter, Signature, State, Version, WordingRow }
 
 // ## Letters
 
@@ -59,11 +59,11 @@ pub fn letter(db: State, user: User, id: Str, action: Action) -> Letter {
   saved
 }
 
-// ## Paragraphs
+// ## Wordings
 
 // The wordings that haven't been set aside, with their numbers, in the editor's order of their
 // paragraphs. Paragraphs that the editor hasn't placed yet come last.
-pub fn paragraphs(db: State, user: User, letter_id: Str) -> List<(Int, Paragraph)> {
+pub fn wordings_on_offer(db: State, user: User, letter_id: Str) -> List<(Int, WordingRow)> {
   claim succeeds == facts.may_read(db, user, letter_id)
   claim if succeeds {
     every (number, it) in result { identical(db.paragraphs.row((letter_id, number)), some(it)) }
@@ -78,7 +78,7 @@ pub fn paragraphs(db: State, user: User, letter_id: Str) -> List<(Int, Paragraph
   claim if succeeds { facts.is_in_order(db, letter_id, result.map(it => it.0)) }
 
   order = letter(db, user, letter_id, :read).order
-  open = all_paragraphs(db, letter_id).filter(((_, it)) => it.set_aside_by is none)
+  open = all_wordings(db, letter_id).filter(((_, it)) => it.set_aside_by is none)
   kin = db.kinship(letter_id)
   open.sorted_by(((number, _)) => {
     first = kin.paragraph(number)
@@ -95,7 +95,7 @@ pub fn paragraph_order(db: State, user: User, letter_id: Str) -> List<Int> {
 
   order = letter(db, user, letter_id, :read).order
   kin = db.kinship(letter_id)
-  firsts = kin.paragraphs(all_paragraphs(db, letter_id).map(it => it.0))
+  firsts = kin.paragraphs(all_wordings(db, letter_id).map(it => it.0))
   prove every number: Int {
     not facts.is_proposed(db, letter_id, number) or firsts.has(facts.paragraph(kin, number))
   }
@@ -121,7 +121,7 @@ fn by_place(firsts: [Int], order: [Int]) -> List<Int> {
 }
 
 // One that's set aside is shown only to the editor, its author, and those who still insist on it.
-pub fn set_aside_paragraphs(db: State, user: User, letter_id: Str) -> List<(Int, Paragraph)> {
+pub fn wordings_set_aside(db: State, user: User, letter_id: Str) -> List<(Int, WordingRow)> {
   claim succeeds == facts.may_read(db, user, letter_id)
   claim if succeeds {
     every (number, it) in result { identical(db.paragraphs.row((letter_id, number)), some(it)) }
@@ -135,15 +135,15 @@ pub fn set_aside_paragraphs(db: State, user: User, letter_id: Str) -> List<(Int,
 
   parent = letter(db, user, letter_id, :read)
   mine = own_stance(db, user, letter_id) else Stance {}
-  all_paragraphs(db, letter_id).filter(((number, it)) => {
+  all_wordings(db, letter_id).filter(((number, it)) => {
     concerns_them = may_set_aside(user, parent, it) or mine.marks.get(number) == some(:essential)
     it.set_aside_by is not none and concerns_them
   })
 }
 
-// The paragraph that has this wording, apart from the space at its ends, even if it's set aside. An
+// The wording that has these words, apart from the space at their ends, even if it's set aside. An
 // earlier release may have saved several, and then one that's on offer comes first.
-pub fn paragraph_saying(db: State, user: User, letter_id: Str, wording: Str) -> (Int, Paragraph)? {
+pub fn wording_saying(db: State, user: User, letter_id: Str, wording: Str) -> (Int, WordingRow)? {
   claim succeeds == facts.may_read(db, user, letter_id)
   claim if succeeds and result is some((number, it)) {
     identical(db.paragraphs.row((letter_id, number)), some(it))
@@ -156,12 +156,12 @@ pub fn paragraph_saying(db: State, user: User, letter_id: Str, wording: Str) -> 
 
   _ = letter(db, user, letter_id, :read)
   words = unicode.trim(wording)
-  all_paragraphs(db, letter_id)
+  all_wordings(db, letter_id)
     .filter(((_, it)) => unicode.trim(it.wording) == words)
     .min_by(((_, it)) => it.set_aside_by is not none)
 }
 
-fn all_paragraphs(db: State, letter_id: Str) -> List<(Int, Paragraph)> {
+fn all_wordings(db: State, letter_id: Str) -> List<(Int, WordingRow)> {
   claim every (number, it) in result { identical(db.paragraphs.row((letter_id, number)), some(it)) }
   claim every number: Int {
     db.paragraphs.row((letter_id, number)) is none or any it in result { it.0 == number }
@@ -172,20 +172,20 @@ fn all_paragraphs(db: State, letter_id: Str) -> List<(Int, Paragraph)> {
   rows.under(db.paragraphs, letter_id).map(((key, saved)) => (key.1, saved))
 }
 
-pub fn may_set_aside(user: User, parent: Letter, saved: Paragraph) -> Bool {
+pub fn may_set_aside(user: User, parent: Letter, saved: WordingRow) -> Bool {
   is_editor(user, parent) or saved.author_id == user.id
 }
 
 // So an author can't undo the editor's decision, and the editor can't undo an author's.
-pub fn may_bring_back(user: User, parent: Letter, saved: Paragraph) -> Bool {
+pub fn may_bring_back(user: User, parent: Letter, saved: WordingRow) -> Bool {
   may_set_aside(user, parent, saved) and saved.set_aside_by == user.id
 }
 
-pub fn paragraph_numbers(db: State, user: User, letter_id: Str) -> List<Int> {
-  paragraphs(db, user, letter_id).map(((number, _)) => number)
+pub fn numbers_on_offer(db: State, user: User, letter_id: Str) -> List<Int> {
+  wordings_on_offer(db, user, letter_id).map(((number, _)) => number)
 }
 
-pub fn paragraph(db: State, user: User, letter_id: Str, number: Int) -> Paragraph {
+pub fn wording(db: State, user: User, letter_id: Str, number: Int) -> WordingRow {
   _ = letter(db, user, letter_id, :read)
   db.paragraphs.get((letter_id, number))
     else fail calls.not_found("This letter has no such paragraph.")

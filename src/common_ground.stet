@@ -182,7 +182,7 @@ pub fn after_best_switch(
   best
 }
 
-// This is quicker than a recount, since most neighbors don't feel strongly about most paragraphs.
+// This is quicker than a recount, since most neighbors don't feel strongly about most wordings.
 fn net_gain(everyone: [Stance], kin: Kinship, draft: [Int], number: Int) -> Int {
   claim result
     == likely(everyone, kin, facts.with_switch(kin, draft, number)) - likely(everyone, kin, draft)

@@ -81,7 +81,7 @@ fn stance_from(marks: Marks) -> Stance {
   made
 }
 
-// Paragraph 4 can be marked, but isn't available.
+// Wording 4 can be marked, but isn't available.
 const on_offer: List<Int> = [0, 1, 2, 3]
 
 fn draft_from(bits: Int) -> List<Int> { on_offer.filter(number => ((bits >> number) & 1) == 1) }

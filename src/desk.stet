@@ -1,4 +1,4 @@
-// The editor's desk, where paragraphs are switched in and out with the names of who that would
+// The editor's desk, where wordings are switched in and out with the names of who that would
 // gain and lose.
 part proofs/desk
 
@@ -11,7 +11,7 @@ import ./account
 import ./facts
 import ./kinship { Kinship }
 import ./stance { Effect, Stance }
-import ./state { Paragraph, State }
+import ./state { State, WordingRow }
 
 // There's one for each wording. Those of one `paragraph` share that number, and `awaited` names
 // those whose answer this one awaits.
@@ -43,7 +43,7 @@ spec fn Switch.is_right(self, db: State, id: Str) -> Bool {
     and facts.are_names_of(@awaited, db, id, it => facts.awaits(it, kin, @number))
 }
 
-// `yet_to_answer` is how many of the `signers` have no mark on some paragraph in the draft.
+// `yet_to_answer` is how many of the `signers` have no mark on some wording in the draft.
 pub data Forecast {
   signers: List<Text>,
   yet_to_answer: Int,
@@ -90,7 +90,7 @@ export query forecast(user: User, db: State, id: Text) -> Forecast {
   draft = access.letter(db, user, id, :oversee).draft
   kin = db.kinship(id)
   everyone = by_name(db, user, id)
-  offered = access.paragraphs(db, user, id)
+  offered = access.wordings_on_offer(db, user, id)
   signers = everyone.filter(it => it.stance.would_sign(kin, draft)).map(it => it.name)
   holdouts = everyone.filter(it => not it.stance.would_sign(kin, draft)).map(it => it.name)
   proof signers_are_right(everyone, db, id, kin, draft)
@@ -114,15 +114,15 @@ fn switch_for(
   kin: Kinship,
   draft: [Int],
   number: Int,
-  paragraph: Paragraph,
+  saved: WordingRow,
 ) -> Switch {
-  claim result.number == number and result.fits(everyone, kin, draft, paragraph)
+  claim result.number == number and result.fits(everyone, kin, draft, saved)
 
   Switch {
     number,
     paragraph: kin.paragraph(number),
-    topic: paragraph.topic,
-    wording: paragraph.wording,
+    topic: saved.topic,
+    wording: saved.wording,
     is_in_draft: draft.has(number),
     essential_to: everyone.count(it => it.stance.marks.get(number) == some(:essential)),
     unacceptable_to: everyone.count(it => it.stance.marks.get(number) == some(:unacceptable)),
@@ -192,8 +192,8 @@ export mutation switch(user: User, edit db: State, id: Text, number: Int, is_in_
   claim db.differs_only_in_letters(old db)
 
   var letter = access.letter(db, user, id, :shape)
-  paragraph = access.paragraph(db, user, id, number)
-  set_switch(edit letter.draft, db.kinship(id), number, paragraph, is_in_draft)
+  saved = access.wording(db, user, id, number)
+  set_switch(edit letter.draft, db.kinship(id), number, saved, is_in_draft)
   db.letters.put(id, letter)
 }
 
@@ -201,10 +201,10 @@ pub fn set_switch(
   edit draft: List<Int>,
   kin: Kinship,
   number: Int,
-  paragraph: Paragraph,
+  saved: WordingRow,
   is_in_draft: Bool,
 ) {
-  if is_in_draft and paragraph.set_aside_by is not none {
+  if is_in_draft and saved.set_aside_by is not none {
     fail calls.invalid("That paragraph has been set aside, so it can't go in the letter.")
   }
 
@@ -252,7 +252,7 @@ export mutation move(user: User, edit db: State, id: Text, number: Int, before: 
   claim db.differs_only_in_letters(old db) and facts.draft(db, id) == facts.draft(old db, id)
 
   var letter = access.letter(db, user, id, :shape)
-  _ = access.paragraph(db, user, id, number)
+  _ = access.wording(db, user, id, number)
   kin = db.kinship(id)
   order = access.paragraph_order(db, user, id)
   letter.order = moved(order, kin.paragraph(number), before.map(it => kin.paragraph(it)))

@@ -9,7 +9,7 @@ import ./marks
 import ./paragraphs
 import ./signing
 
-// The numbers of the letter's paragraphs.
+// The numbers of the letter's first four wordings.
 pub const opening = 1
 pub const crosswalk = 2
 pub const humps = 3

@@ -36,7 +36,7 @@ pub spec fn may_strike(db: State, user: User, id: Str) -> Bool {
 
 pub spec fn name(db: State, user_id: Str) -> Text { db.names.row(user_id) else "" }
 
-// ## Paragraphs
+// ## Wordings and paragraphs
 
 pub spec fn draft(db: State, id: Str) -> [Int] { db.letters.row(id)?.draft else [] }
 
@@ -63,12 +63,12 @@ pub spec fn is_proposed(db: State, id: Str, number: Int) -> Bool {
 }
 
 pub spec fn is_on_offer(db: State, id: Str, number: Int) -> Bool {
-  db.paragraphs.row((id, number)) is some(paragraph) and paragraph.set_aside_by is none
+  db.paragraphs.row((id, number)) is some(saved) and saved.set_aside_by is none
 }
 
 pub spec fn says(db: State, id: Str, number: Int, wording: Str) -> Bool {
-  db.paragraphs.row((id, number)) is some(paragraph)
-    and unicode.trim(paragraph.wording) == unicode.trim(wording)
+  db.paragraphs.row((id, number)) is some(saved)
+    and unicode.trim(saved.wording) == unicode.trim(wording)
 }
 
 // No draft has a wording that's missing or set aside, or two of one paragraph. `State.invariants`
@@ -83,10 +83,10 @@ pub spec fn drafts_are_sound(db: State) -> Bool {
 }
 
 pub spec fn is_shown_aside(db: State, user: User, id: Str, number: Int) -> Bool {
-  paragraph = db.paragraphs.row((id, number)) else return false
-  paragraph.set_aside_by is not none
+  saved = db.paragraphs.row((id, number)) else return false
+  saved.set_aside_by is not none
     and (is_editor(db, user, id)
-      or paragraph.author_id == user.id
+      or saved.author_id == user.id
       or own_mark(db, user, id, number) == some(:essential))
 }
 
@@ -207,6 +207,7 @@ pub spec fn bars(stance: Stance, kin: Kinship, number: Int) -> Bool {
   has_marked(stance, number, :unacceptable) or awaits(stance, kin, number)
 }
 
+// `first` is a paragraph, here and in `accepts`.
 pub spec fn insists_on(stance: Stance, kin: Kinship, first: Int) -> Bool {
   any number, mark in stance.marks { mark == :essential and paragraph(kin, number) == first }
 }
@@ -292,7 +293,7 @@ pub spec fn are_figures_of(
 
 pub spec fn newest_version(db: State, id: Str) -> Int { db.versions.count_in(:under(id)) }
 
-// It has the letter's heading, and the words of just these paragraphs, in this order.
+// It has the letter's heading, and the words of just these wordings, in this order.
 pub spec fn has_words_of(contents: Contents, db: State, id: Str, numbers: [Int]) -> Bool {
   letter = db.letters.row(id) else return false
   contents.title == letter.heading.title
@@ -317,7 +318,7 @@ pub spec fn line_up(numbers: [Int], wordings: [Text], db: State, id: Str) -> Boo
   }
 }
 
-// These are the version's paragraphs, in the order that it's read. Words can't tell two copies
+// These are the version's wordings, in the order that it's read. Words can't tell two copies
 // apart, so the saved order stands if it fits them.
 pub spec fn is_reading_order(numbers: [Int], version: Version, db: State, id: Str) -> Bool {
   wordings = version.contents.paragraphs

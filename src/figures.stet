@@ -13,7 +13,9 @@ pub data Figures { likely: Int, gained: List<Text>, lost: List<Text> }
 // Compares the `later` wordings with the saved draft, by today's marks.
 pub fn of_draft(db: State, user: User, id: Str, later: [Int]) -> Figures {
   claim succeeds == (facts.is_up(db, id) and facts.is_editor(db, user, id))
-  claim if succeeds { facts.are_figures_of(result.likely, result.gained, result.lost, db, id, later) }
+  claim if succeeds {
+    facts.are_figures_of(result.likely, result.gained, result.lost, db, id, later)
+  }
 
   draft = access.letter(db, user, id, :oversee).draft
   kin = db.kinship(id)

@@ -18,7 +18,7 @@ export query preview(user: User, db: State, id: Text) -> Preview {
   Preview { number: db.newest_version(id) + 1, contents }
 }
 
-// The numbers of the draft's paragraphs, and its words.
+// The numbers of the draft's wordings, and its words.
 fn draft_in_full(db: State, user: User, id: Str) -> (List<Int>, Contents) {
   claim succeeds == (facts.is_open(db, id) and facts.is_editor(db, user, id))
   claim if succeeds { facts.has_words_of(result.1, db, id, result.0) }
@@ -31,11 +31,12 @@ fn draft_in_full(db: State, user: User, id: Str) -> (List<Int>, Contents) {
   }
 
   letter = access.letter(db, user, id, :shape)
-  included = access.paragraphs(db, user, id).filter(((number, _)) => letter.draft.has(number))
+  included =
+    access.wordings_on_offer(db, user, id).filter(((number, _)) => letter.draft.has(number))
   contents = Contents {
     title: letter.heading.title,
     recipient: letter.heading.recipient,
-    paragraphs: included.map(((_, paragraph)) => Text(paragraph.wording)),
+    paragraphs: included.map(((_, saved)) => Text(saved.wording)),
   }
 
   (included.map(((number, _)) => number), contents)

@@ -1,5 +1,9 @@
-// Which of a letter's wordings are one paragraph. Each wording has its own number, and a paragraph
-// goes by the number of its first.
+// Which of a letter's wordings are one paragraph.
+//
+// Each wording has its own `number`, which is the "¶3" that people see, and is what a draft, a mark
+// and a version hold. A `paragraph` goes by the number of its first wording, which is what a
+// letter's order holds. The screens say "paragraph" for both, and so do the names of the saved
+// table and of the calls in paragraphs.stet.
 import ./facts
 
 // By wording. A paragraph that has just one wording isn't listed.

@@ -13,7 +13,8 @@ pub type Standing = not_counted | likely | holding_out
 
 pub data NewestVersion { number: Int, signature_count: Int, is_signed_by_me: Bool }
 
-// A letter as one neighbor sees it, in a list or at the top of its screens.
+// A letter as one neighbor sees it, in a list or at the top of its screens. `unanswered` has the
+// numbers of the wordings on offer that they haven't marked.
 pub data Overview {
   key id: Text,
   heading: Heading,
@@ -63,7 +64,7 @@ fn overview_of(db: State, user: User, id: Str, letter: Letter) -> Overview {
   everyone = access.unnamed_stances(db, user, id)
   mine = access.own_stance(db, user, id)
   kin = db.kinship(id)
-  numbers = access.paragraph_numbers(db, user, id)
+  numbers = access.numbers_on_offer(db, user, id)
   Overview {
     id,
     heading: letter.heading,

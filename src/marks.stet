@@ -1,4 +1,4 @@
-// A neighbor's marks on a letter's paragraphs.
+// A neighbor's marks on a letter's wordings.
 import calls
 import server/backend { User }
 import server/private_rows { Private }
@@ -22,7 +22,7 @@ export mutation set(user: User, edit db: State, id: Text, number: Int, mark: Mar
   }
 
   var stance = stance_to_change(db, user, id, [number])
-  if mark == :essential and access.paragraph(db, user, id, number).set_aside_by is not none {
+  if mark == :essential and access.wording(db, user, id, number).set_aside_by is not none {
     fail calls.invalid("That paragraph has been set aside, so it can't go in the letter.")
   }
 
@@ -36,7 +36,7 @@ export mutation accept_rest(user: User, edit db: State, id: Text, shown: List<In
   claim db.stances.differs_only_at((old db).stances, (id, user.id))
   claim succeeds
     == (facts.is_open(old db, id)
-      and shown.size <= quotas.paragraphs_on_offer
+      and shown.size <= quotas.wordings_on_offer
       and every number in shown { facts.is_proposed(old db, id, number) })
   claim if succeeds {
     every number: Int {
@@ -44,7 +44,7 @@ export mutation accept_rest(user: User, edit db: State, id: Text, shown: List<In
     }
   }
 
-  quotas.check_paragraph_count(shown.size)
+  quotas.check_wording_count(shown.size)
   var stance = stance_to_change(db, user, id, shown)
   if shown.is_empty() { return }
   kin = db.kinship(id)
@@ -85,6 +85,6 @@ export mutation clear(user: User, edit db: State, id: Text) {
 
 fn stance_to_change(db: State, user: User, id: Str, numbers: [Int]) -> Stance {
   _ = access.letter(db, user, id, :contribute)
-  for number in numbers { _ = access.paragraph(db, user, id, number) }
+  for number in numbers { _ = access.wording(db, user, id, number) }
   access.own_stance(db, user, id) else Stance {}
 }

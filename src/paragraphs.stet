@@ -1,4 +1,4 @@
-// The paragraphs that neighbors propose for a letter.
+// The wordings that neighbors propose for a letter, as new paragraphs or in place of others.
 import calls
 import server/backend { User }
 import ./access
@@ -7,12 +7,12 @@ import ./facts
 import ./kinship { Kinship }
 import ./quotas
 import ./stance { Mark, Obstacle, Stance }
-import ./state { Paragraph, State }
+import ./state { State, WordingRow }
 
 pub type Topic = state.Topic
 pub type Wording = state.Wording
 
-// How many neighbors feel strongly about a paragraph, and how many switching it would move.
+// How many neighbors feel strongly about a wording, and how many switching it would move.
 pub data Support { essential: Int, unacceptable: Int, gained: Int, lost: Int }
 
 spec fn Support.is_right(self, db: State, user: User, id: Str, number: Int) -> Bool {
@@ -74,20 +74,20 @@ export query list(user: User, db: State, id: Text) -> List<Proposal> {
   everyone = access.unnamed_stances(db, user, id)
   mine = access.own_stance(db, user, id) else Stance {}
   kin = db.kinship(id)
-  visible = access.paragraphs(db, user, id) + access.set_aside_paragraphs(db, user, id)
-  visible.map(((number, paragraph)) => Proposal {
+  visible = access.wordings_on_offer(db, user, id) + access.wordings_set_aside(db, user, id)
+  visible.map(((number, saved)) => Proposal {
     number,
     paragraph: kin.paragraph(number),
-    topic: paragraph.topic,
-    wording: paragraph.wording,
-    author: account.name_of(db, paragraph.author_id),
-    place: place_of(paragraph.set_aside_by is not none, letter.draft.has(number)),
+    topic: saved.topic,
+    wording: saved.wording,
+    author: account.name_of(db, saved.author_id),
+    place: place_of(saved.set_aside_by is not none, letter.draft.has(number)),
     support: support_for(everyone, kin, letter.draft, number),
     my_mark: mine.marks.get(number),
     awaits_me: mine.owes_answer(kin, number),
     my_obstacle: mine.obstacle(kin, letter.draft, number),
-    may_set_aside: access.may_set_aside(user, letter, paragraph),
-    may_bring_back: access.may_bring_back(user, letter, paragraph),
+    may_set_aside: access.may_set_aside(user, letter, saved),
+    may_bring_back: access.may_bring_back(user, letter, saved),
   })
 }
 
@@ -111,7 +111,7 @@ fn support_for(everyone: [Stance], kin: Kinship, draft: [Int], number: Int) -> S
   }
 }
 
-// Returns the new paragraph's number.
+// Starts a new paragraph, and returns the number of its first wording.
 export mutation propose(
   user: User,
   edit db: State,
@@ -149,7 +149,7 @@ export mutation reword(user: User, edit db: State, id: Text, source: Int, wordin
   claim identical(db.stances, (old db).stances) and identical(db.letters, (old db).letters)
 
   _ = access.letter(db, user, id, :contribute)
-  original = access.paragraph(db, user, id, source)
+  original = access.wording(db, user, id, source)
   if original.set_aside_by is not none {
     fail calls.invalid("¶{source} has been set aside, so it can't be reworded.")
   }
@@ -174,14 +174,14 @@ fn add_wording(edit db: State, user: User, id: Str, topic: Topic, wording: Wordi
   }
 
   number = db.paragraphs.count_under(id) + 1
-  db.paragraphs.insert((id, number), Paragraph { author_id: user.id, topic, wording })
+  db.paragraphs.insert((id, number), WordingRow { author_id: user.id, topic, wording })
   number
 }
 
 export mutation set_aside(user: User, edit db: State, id: Text, number: Int) {
   letter = access.letter(db, user, id, :contribute)
-  paragraph = access.paragraph(db, user, id, number)
-  if not access.may_set_aside(user, letter, paragraph) {
+  saved = access.wording(db, user, id, number)
+  if not access.may_set_aside(user, letter, saved) {
     fail calls.forbidden("Only its author or the editor can set a paragraph aside.")
   }
 
@@ -189,32 +189,32 @@ export mutation set_aside(user: User, edit db: State, id: Text, number: Int) {
     fail calls.invalid("That paragraph is in the draft. The editor has to cut it first.")
   }
 
-  if paragraph.set_aside_by is not none { return }
-  db.paragraphs.put((id, number), Paragraph { ..paragraph, set_aside_by: user.id })
+  if saved.set_aside_by is not none { return }
+  db.paragraphs.put((id, number), WordingRow { ..saved, set_aside_by: user.id })
 }
 
 export mutation bring_back(user: User, edit db: State, id: Text, number: Int) {
   letter = access.letter(db, user, id, :contribute)
-  paragraph = access.paragraph(db, user, id, number)
-  if paragraph.set_aside_by is none { fail calls.invalid("That paragraph isn't set aside.") }
-  if not access.may_bring_back(user, letter, paragraph) {
+  saved = access.wording(db, user, id, number)
+  if saved.set_aside_by is none { fail calls.invalid("That paragraph isn't set aside.") }
+  if not access.may_bring_back(user, letter, saved) {
     fail calls.forbidden("Only the person who set a paragraph aside can bring it back.")
   }
 
   check_room(db, user, id)
-  db.paragraphs.put((id, number), Paragraph { ..paragraph, set_aside_by: none })
+  db.paragraphs.put((id, number), WordingRow { ..saved, set_aside_by: none })
 }
 
 fn check_not_a_copy(db: State, user: User, id: Str, wording: Str) {
-  (number, original) = access.paragraph_saying(db, user, id, wording) else return
+  (number, original) = access.wording_saying(db, user, id, wording) else return
   aside = if original.set_aside_by is none { "" } else { ", and has been set aside" }
   fail calls.invalid("¶{number} already says exactly this{aside}.", field: "wording")
 }
 
 fn check_room(db: State, user: User, id: Str) {
-  if access.paragraphs(db, user, id).size >= quotas.paragraphs_on_offer {
+  if access.wordings_on_offer(db, user, id).size >= quotas.wordings_on_offer {
     fail calls.invalid(
-      "This letter already has {quotas.paragraphs_on_offer} paragraphs to choose from."
+      "This letter already has {quotas.wordings_on_offer} paragraphs to choose from."
     )
   }
 }

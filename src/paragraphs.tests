@@ -242,7 +242,7 @@ test "of copies that an earlier release saved, a refusal names one that's on off
   heading = Heading { title: "Elm Street", recipient: "the council" }
   db.letters.insert("elm", state.Letter { editor_id: ann.id, heading })
   for number in 1..=2 {
-    db.paragraphs.insert(("elm", number), Paragraph {
+    db.paragraphs.insert(("elm", number), WordingRow {
       author_id: ann.id,
       topic: "Speed",
       wording: "Slow down.",

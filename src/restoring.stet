@@ -62,7 +62,7 @@ fn outlook_on(db: State, user: User, id: Str, number: Int, wordings: [Int]) -> O
   }
 
   draft = access.letter(db, user, id, :shape).draft
-  offered = access.paragraph_numbers(db, user, id)
+  offered = access.numbers_on_offer(db, user, id)
   in_order = offered.filter(it => draft.has(it))
   prove every it: Int { offered.has(it) == facts.is_on_offer(db, id, it) }
   prove facts.is_in_order(db, id, offered)
@@ -165,9 +165,9 @@ fn wordings_of(db: State, user: User, id: Str, number: Int) -> List<Int> {
     panic("a version has one wording of each of its paragraphs")
   }
 
-  aside = wordings.filter(it => access.paragraph(db, user, id, it).set_aside_by is not none)
+  aside = wordings.filter(it => access.wording(db, user, id, it).set_aside_by is not none)
   if not aside.is_empty() {
-    names = aside.map(it => "¶{it} {isolated(access.paragraph(db, user, id, it).topic)}").join(", ")
+    names = aside.map(it => "¶{it} {isolated(access.wording(db, user, id, it).topic)}").join(", ")
     fail calls.invalid(
       "Version {number} has wording that's been set aside: {names}. Whoever set it aside has to bring it back first."
     )

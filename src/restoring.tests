@@ -16,7 +16,7 @@ import ./paragraphs
 import ./people { id_of }
 import ./published
 import ./signing { names_on }
-import ./state { Contents, Heading, Letter, Paragraph, Version }
+import ./state { Contents, Heading, Letter, WordingRow, Version }
 
 with scenarios
 
@@ -277,7 +277,7 @@ test "a version whose numbers the first release saved out of order comes back as
   (title, recipient, ann) = ("Elm Street", "the council", fake_user("ann"))
   db.letters.insert("elm", Letter { editor_id: ann.id, heading: Heading { title, recipient } })
   for at, wording in ["A", "B", "A", "C"] {
-    db.paragraphs.insert(("elm", at + 1), Paragraph { author_id: ann.id, topic: "Speed", wording })
+    db.paragraphs.insert(("elm", at + 1), WordingRow { author_id: ann.id, topic: "Speed", wording })
   }
 
   contents = Contents { title, recipient, paragraphs: ["C", "A", "B"] }

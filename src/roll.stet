@@ -9,7 +9,7 @@ import ./kinship { Kinship }
 import ./stance { Obstacle, Stance }
 import ./state { State }
 
-// `unanswered` counts only the paragraphs that are in the draft, and `has_signed` is about the
+// `unanswered` counts only the wordings that are in the draft, and `has_signed` is about the
 // newest version.
 pub data Entry {
   id: Text,
@@ -91,11 +91,11 @@ fn labels_of(db: State, user: User, id: Str) -> Map<Int, Text> {
   claim if succeeds { are_right(result, db, id) }
 
   var labels = Map<Int, Text>()
-  for (number, it) in access.paragraphs(db, user, id) {
+  for (number, it) in access.wordings_on_offer(db, user, id) {
     labels[number] = "¶{number} {isolated(it.topic)}"
   }
 
-  for (number, it) in access.set_aside_paragraphs(db, user, id) {
+  for (number, it) in access.wordings_set_aside(db, user, id) {
     labels[number] = "¶{number} {isolated(it.topic)} (set aside)"
   }
 

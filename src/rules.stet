@@ -18,28 +18,25 @@ pub fn only_own_letters(before: State, after: State, user_id: Str) -> Bool {
   })
 }
 
-pub fn paragraphs_keep_their_words(before: State, after: State, user_id: Str) -> Bool {
-  after.paragraphs.all_changes(
-    before.paragraphs,
-    ((letter_id, _), old_paragraph, new_paragraph) => {
-      paragraph = new_paragraph else return false
-      previous = old_paragraph else return paragraph.author_id == user_id
-      may_set_aside =
-        previous.author_id == user_id or before.letters.get(letter_id)?.editor_id == user_id
-      may_set_aside
-        and paragraph.author_id == previous.author_id
-        and paragraph.topic == previous.topic
-        and paragraph.wording == previous.wording
-    },
-  )
+pub fn wordings_keep_their_words(before: State, after: State, user_id: Str) -> Bool {
+  after.paragraphs.all_changes(before.paragraphs, ((letter_id, _), old_row, new_row) => {
+    row = new_row else return false
+    previous = old_row else return row.author_id == user_id
+    may_set_aside =
+      previous.author_id == user_id or before.letters.get(letter_id)?.editor_id == user_id
+    may_set_aside
+      and row.author_id == previous.author_id
+      and row.topic == previous.topic
+      and row.wording == previous.wording
+  })
 }
 
-// A mark goes by a paragraph's number, so a copy would shed the marks of the original. This tests
+// A mark goes by a wording's number, so a copy would shed the marks of the original. This tests
 // only new rows, since an earlier release may have saved copies.
-pub fn new_paragraphs_have_new_words(before: State, after: State) -> Bool {
+pub fn new_wordings_are_not_copies(before: State, after: State) -> Bool {
   after.paragraphs.all_changes(before.paragraphs, ((id, number), old_row, new_row) => {
-    (none, some(paragraph)) = (old_row, new_row) else return true
-    words = unicode.trim(paragraph.wording)
+    (none, some(row)) = (old_row, new_row) else return true
+    words = unicode.trim(row.wording)
     rows.under(after.paragraphs, id)
       .all(((key, other)) => { key.1 == number or unicode.trim(other.wording) != words })
   })
@@ -105,9 +102,9 @@ pub fn additions_are_within_quotas(before: State, after: State) -> Bool {
     after.letters.count_by(it => it.editor, letter.editor_id) <= quotas.letters_per_account
   })
 
-  paragraphs_fit = after.paragraphs.all_changes(before.paragraphs, ((id, _), old_row, new_row) => {
-    (none, some(paragraph)) = (old_row, new_row) else return true
-    after.paragraphs.count_by(it => it.letter_and_author, (id, paragraph.author_id))
+  wordings_fit = after.paragraphs.all_changes(before.paragraphs, ((id, _), old_row, new_row) => {
+    (none, some(row)) = (old_row, new_row) else return true
+    after.paragraphs.count_by(it => it.letter_and_author, (id, row.author_id))
       <= quotas.proposals_per_editor
   })
 
@@ -116,12 +113,12 @@ pub fn additions_are_within_quotas(before: State, after: State) -> Bool {
     ((_, number), _, _) => number <= quotas.versions_per_letter,
   )
 
-  letters_fit and paragraphs_fit and versions_fit
+  letters_fit and wordings_fit and versions_fit
 }
 
 // ## Invariants
 
-// The forecast counts every number in a draft, but only paragraphs on offer are shown and frozen.
+// The forecast counts every number in a draft, but only wordings on offer are shown and frozen.
 // These two keep those the same.
 pub fn additions_are_on_offer(before: State, after: State) -> Bool {
   after.letters.all_changes(before.letters, (id, old_letter, new_letter) => {
@@ -132,7 +129,7 @@ pub fn additions_are_on_offer(before: State, after: State) -> Bool {
   })
 }
 
-pub fn drafted_paragraphs_stay(before: State, after: State) -> Bool {
+pub fn drafted_wordings_stay(before: State, after: State) -> Bool {
   after.paragraphs.all_changes(before.paragraphs, ((id, number), _, _) => {
     is_on_offer(after, id, number) or after.letters.get(id)?.draft.has(number) != true
   })
@@ -161,5 +158,5 @@ fn has_one_wording_each(db: State, id: Str) -> Bool {
 }
 
 fn is_on_offer(db: State, letter_id: Str, number: Int) -> Bool {
-  db.paragraphs.get((letter_id, number)) is some(paragraph) and paragraph.set_aside_by is none
+  db.paragraphs.get((letter_id, number)) is some(row) and row.set_aside_by is none
 }

@@ -16,7 +16,7 @@ pub type Reason = rejected | missing | reworded
 
 pub data Objection { key number: Int, topic: Text, reason: Reason }
 
-// A paragraph of the version that they haven't marked, though they've marked the letter.
+// A wording in the version that they haven't marked, though they've marked the letter.
 pub data Unanswered { key number: Int, topic: Text }
 
 // `signed` has the numbers of the letter's versions that their name is on.
@@ -59,7 +59,7 @@ spec fn Position.warns_rightly(self, db: State, user: User, id: Str, number: Int
   }
 }
 
-// `order` has the numbers of the version's paragraphs.
+// `order` has the numbers of the version's wordings.
 spec fn Position.lists_unanswered(self, db: State, user: User, id: Str, order: [Int]) -> Bool {
   if not facts.has_any_mark(db, user, id) { return @unanswered.is_empty() }
   @unanswered.map(it => it.number) == order.filter(it => facts.own_mark(db, user, id, it) is none)
@@ -84,15 +84,15 @@ export query my_position(user: User?, db: State, id: Text, number: Int) -> Posit
     }
   }
 
-  // Someone who has marked the letter has accepted each paragraph that they aren't told of.
+  // Someone who has marked the letter has accepted each wording that they aren't told of.
   claim if succeeds
       and user is some(reader)
       and result is some(position)
       and facts.has_any_mark(db, reader, id) {
-    db.versions.row((id, number)) is some(frozen) and every paragraph in frozen.draft {
-      facts.own_mark(db, reader, id, paragraph) is some(:essential | :fine)
-        or position.objections.map(it => it.number).has(paragraph)
-        or position.unanswered.map(it => it.number).has(paragraph)
+    db.versions.row((id, number)) is some(frozen) and every wording in frozen.draft {
+      facts.own_mark(db, reader, id, wording) is some(:essential | :fine)
+        or position.objections.map(it => it.number).has(wording)
+        or position.unanswered.map(it => it.number).has(wording)
     }
   }
 
@@ -127,12 +127,12 @@ export query my_position(user: User?, db: State, id: Text, number: Int) -> Posit
     objections: objections_to(version.draft, mine, db.kinship(id))
       .map(((wording, reason)) => Objection {
         number: wording,
-        topic: access.paragraph(db, neighbor, id, wording).topic,
+        topic: access.wording(db, neighbor, id, wording).topic,
         reason,
       }),
     unanswered: unmarked.map(it => Unanswered {
       number: it,
-      topic: access.paragraph(db, neighbor, id, it).topic,
+      topic: access.wording(db, neighbor, id, it).topic,
     }),
     may_strike: access.may_strike(db, neighbor, id),
   }
@@ -213,7 +213,7 @@ pub fn reading_order(db: State, user: User, id: Str, version: Version) -> List<I
     invariant numbers == version.draft or not facts.line_up(version.draft, wordings, db, id)
 
     wording = version.contents.paragraphs[place]
-    ahead = numbers[place..].find_where(it => access.paragraph(db, user, id, it).wording == wording)
+    ahead = numbers[place..].find_where(it => access.wording(db, user, id, it).wording == wording)
       else panic("a version has the words of its paragraphs")
     numbers.swap(place, place + ahead)
   }

@@ -11,7 +11,7 @@ import ./marks
 import ./moderation
 import ./paragraphs
 import ./published
-import ./state { Contents, Heading, Letter, Paragraph }
+import ./state { Contents, Heading, Letter, WordingRow }
 
 with scenarios
 
@@ -226,7 +226,7 @@ fn unanswered_in(saved_numbers: [Int], wordings: List<Text>) -> List<Int> {
   db.names.insert(bo.id, "Bo")
   db.letters.insert("elm", Letter { editor_id: "ann", heading: Heading { title, recipient } })
   for at, wording in ["A", "B", "A", "C", "D"] {
-    db.paragraphs.insert(("elm", at + 1), Paragraph { author_id: "ann", topic: "Speed", wording })
+    db.paragraphs.insert(("elm", at + 1), WordingRow { author_id: "ann", topic: "Speed", wording })
   }
 
   contents = Contents { title, recipient, paragraphs: wordings }

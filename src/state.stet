@@ -51,6 +51,10 @@ pub type Wording = Text
 
 // One wording of a paragraph. `topic` is what neighbors call it, and only `wording` goes in the
 // letter. People's marks refer to it, so one that's unwanted is set aside instead of deleted.
+pub type WordingRow = Paragraph
+
+// These two and their table keep the names that they were first saved under, when a paragraph had
+// just one wording.
 pub data Paragraph { author_id: Text, topic: Topic, wording: Wording, set_aside_by: Text? = none }
 
 pub data ParagraphIndexes { letter_and_author: store.Index<(Text, Text)> }
@@ -64,7 +68,7 @@ pub ParagraphIndexes is store.Indexes<(Text, Int), Paragraph> {
 // All the words that a signer puts their name to.
 pub data Contents { title: Text, recipient: Text, paragraphs: List<Text> }
 
-// `draft` has the numbers of the paragraphs in `contents`, in the same order. The first release
+// `draft` has the numbers of the wordings in `contents`, in the same order. The first release
 // saved them in the order that they were switched in, so don't rely on the order in an older row.
 pub data Version { contents: Contents, draft: List<Int>, frozen_at: Moment }
 
@@ -78,7 +82,7 @@ pub type State {
   pub names: store.Table<Text, UserName> = store.Table(),
   pub letters: store.Table<Text, Letter, store.InMemory, LetterIndexes> = store.Table(),  // by id
 
-  // By letter and number. A letter's wordings are numbered from 1 as they're proposed.
+  // The wordings, by letter and number. A letter's are numbered from 1 as they're proposed.
   pub paragraphs: store.Table<(Text, Int), Paragraph, store.InMemory, ParagraphIndexes> =
     store.Table(),
 
@@ -175,17 +179,17 @@ pub State is saved_state.Stored {
     )
     proved require kept_letters
 
-    kept_paragraphs = tx.keeps_rule(
-      "a paragraph is its author's own, and its words never change",
-      rules.paragraphs_keep_their_words(before, after, tx.user_id),
-    )
-    proved require kept_paragraphs
-
     kept_wordings = tx.keeps_rule(
-      "a new paragraph doesn't have the words of another of its letter's",
-      rules.new_paragraphs_have_new_words(before, after),
+      "a wording is its author's own, and its words never change",
+      rules.wordings_keep_their_words(before, after, tx.user_id),
     )
     proved require kept_wordings
+
+    kept_copies_out = tx.keeps_rule(
+      "a new wording doesn't have the words of another of its letter's",
+      rules.new_wordings_are_not_copies(before, after),
+    )
+    proved require kept_copies_out
 
     kept_kinships = tx.keeps_rule(
       "a wording belongs to one paragraph for good",
@@ -224,7 +228,7 @@ pub State is saved_state.Stored {
     proved require kept_signatures
 
     kept_quotas = tx.keeps_rule(
-      "nobody adds letters, paragraphs or versions past their quota",
+      "nobody adds letters, wordings or versions past their quota",
       rules.additions_are_within_quotas(before, after),
     )
     proved require kept_quotas
@@ -247,14 +251,14 @@ pub State is saved_state.Stored {
   // These run after every change too, and a new release tests them on the rows that it starts with.
   fn invariants(before: State, after: State, edit checks: saved_state.Checks) {
     kept_additions = checks.keeps_rule(
-      "only a paragraph that's on offer goes in a draft",
+      "only a wording that's on offer goes in a draft",
       rules.additions_are_on_offer(before, after),
     )
     proved require kept_additions
 
     kept_drafts = checks.keeps_rule(
-      "a paragraph that's in a draft stays on offer",
-      rules.drafted_paragraphs_stay(before, after),
+      "a wording that's in a draft stays on offer",
+      rules.drafted_wordings_stay(before, after),
     )
     proved require kept_drafts
 

@@ -5,14 +5,14 @@ import ./stance { stance_of }
 
 pub fn empty_state() -> State { State {} }
 
-// Ann edits the letter "elm" and has frozen a version. Bo has proposed and marked its paragraph,
+// Ann edits the letter "elm" and has frozen a version. Bo has proposed and marked its wording,
 // and signed it.
 fn sample_state() -> State {
   var sample = State {}
   sample.names.insert("ann", "Ann")
   sample.names.insert("bo", "Bo")
   sample.letters.insert("elm", letter_by("ann"))
-  sample.paragraphs.insert(("elm", 1), paragraph_by("bo"))
+  sample.paragraphs.insert(("elm", 1), wording_by("bo"))
   sample.stances.insert(("elm", "bo"), Private("bo", stance_of(essential: [1])))
   sample.versions.insert(("elm", 1), version_saying("Slow down."))
   sample.signatures.insert(("elm", 1, "bo"), signed("Bo"))
@@ -23,8 +23,8 @@ fn letter_by(editor_id: Str, title: Title = "Elm Street") -> Letter {
   Letter { editor_id, heading: Heading { title, recipient: "the council" } }
 }
 
-fn paragraph_by(author_id: Str, wording: Wording = "Slow down.") -> Paragraph {
-  Paragraph { author_id, topic: "Speed", wording }
+fn wording_by(author_id: Str, wording: Wording = "Slow down.") -> WordingRow {
+  WordingRow { author_id, topic: "Speed", wording }
 }
 
 fn version_saying(wording: Text) -> Version {
@@ -62,22 +62,22 @@ test "only its editor starts or changes a letter" {
   expect not is_allowed("ann", db => db.letters.remove("elm"))
 }
 
-test "a paragraph is its author's own, and its words never change" {
-  expect is_allowed("cy", db => db.paragraphs.put(("elm", 2), paragraph_by("cy", "Hurry.")))
-  expect not is_allowed("ann", db => db.paragraphs.put(("elm", 2), paragraph_by("cy", "Hurry.")))
+test "a wording is its author's own, and its words never change" {
+  expect is_allowed("cy", db => db.paragraphs.put(("elm", 2), wording_by("cy", "Hurry.")))
+  expect not is_allowed("ann", db => db.paragraphs.put(("elm", 2), wording_by("cy", "Hurry.")))
 
   anyone = each("ann", "bo")
-  expect not is_allowed(anyone, db => db.paragraphs.put(("elm", 1), paragraph_by("bo", "Hurry.")))
-  expect not is_allowed(anyone, db => db.paragraphs.put(("elm", 1), paragraph_by("ann")))
+  expect not is_allowed(anyone, db => db.paragraphs.put(("elm", 1), wording_by("bo", "Hurry.")))
+  expect not is_allowed(anyone, db => db.paragraphs.put(("elm", 1), wording_by("ann")))
   expect not is_allowed(anyone, db => db.paragraphs.remove(("elm", 1)))
 }
 
-test "a new paragraph doesn't have the words of another of its letter's" {
+test "a new wording doesn't have the words of another of its letter's" {
   var before = sample_state()
-  original = paragraph_by("bo", each("Slow down.", "Slow down.\n"))
-  before.paragraphs.put(("elm", 1), Paragraph { ..original, set_aside_by: each(none, "bo") })
+  original = wording_by("bo", each("Slow down.", "Slow down.\n"))
+  before.paragraphs.put(("elm", 1), WordingRow { ..original, set_aside_by: each(none, "bo") })
   wording: Wording = each("Slow down.", " Slow down. ", "\u{a0}Slow down.\u{3000}")
-  again = Paragraph { author_id: "cy", topic: "Safety", wording }
+  again = WordingRow { author_id: "cy", topic: "Safety", wording }
   expect not is_allowed_from(before, "cy", :admin, db => db.paragraphs.put(("elm", 2), again))
   expect is_allowed_from(before, "cy", :member, db => db.paragraphs.put(("oak", 1), again))
   expect not is_allowed("cy", db => {
@@ -87,7 +87,7 @@ test "a new paragraph doesn't have the words of another of its letter's" {
 
 test "a copy that an earlier release saved can still be set aside and brought back" {
   var before = sample_state()
-  (offered, aside) = (paragraph_by("cy"), Paragraph { ..paragraph_by("cy"), set_aside_by: "cy" })
+  (offered, aside) = (wording_by("cy"), WordingRow { ..wording_by("cy"), set_aside_by: "cy" })
   before.paragraphs.put(("elm", 2), offered)
   expect is_allowed_from(before, "cy", :member, db => db.paragraphs.put(("elm", 2), aside))
   before.paragraphs.put(("elm", 2), aside)
@@ -96,11 +96,11 @@ test "a copy that an earlier release saved can still be set aside and brought ba
 
 test "a wording belongs to one paragraph for good" {
   var before = sample_state()
-  before.paragraphs.put(("elm", 2), paragraph_by("bo", "Hurry."))
-  before.paragraphs.put(("elm", 3), paragraph_by("bo", "Stop."))
+  before.paragraphs.put(("elm", 2), wording_by("bo", "Hurry."))
+  before.paragraphs.put(("elm", 3), wording_by("bo", "Stop."))
   before.kinships.put("elm", kinship_of([[1, 2]]))
   expect is_allowed_from(before, "cy", :member, db => {
-    db.paragraphs.put(("elm", 4), paragraph_by("cy", "Wait."))
+    db.paragraphs.put(("elm", 4), wording_by("cy", "Wait."))
     db.kinships.put("elm", kinship_of([[1, 2], [3, 4]]))
   })
 
@@ -110,9 +110,9 @@ test "a wording belongs to one paragraph for good" {
   expect not is_allowed_from(before, "ann", :admin, db => db.kinships.remove("elm"))
 }
 
-test "only its author or the editor sets a paragraph aside" {
+test "only its author or the editor sets a wording aside" {
   user_id = each("ann", "bo", "cy")
-  aside = Paragraph { ..paragraph_by("bo"), set_aside_by: user_id }
+  aside = WordingRow { ..wording_by("bo"), set_aside_by: user_id }
   expect is_allowed(user_id, db => db.paragraphs.put(("elm", 1), aside)) == (user_id != "cy")
 }
 
@@ -173,9 +173,9 @@ test "only staff take a letter down or leave a neighbor out of the count" {
   expect is_allowed("ann", role, db => db.disabled.put("bo", Moment.epoch())) == (role == :staff)
 }
 
-test "a draft never has a paragraph that's missing or set aside" {
+test "a draft never has a wording that's missing or set aside" {
   drafted = Letter { ..letter_by("ann"), draft: [1] }
-  aside = Paragraph { ..paragraph_by("bo"), set_aside_by: "ann" }
+  aside = WordingRow { ..wording_by("bo"), set_aside_by: "ann" }
   expect is_allowed("ann", db => db.letters.put("elm", drafted))
   expect not is_allowed("ann", db => db.letters.put("elm", Letter { ..drafted, draft: [1, 2] }))
 
@@ -188,7 +188,7 @@ test "a draft never has a paragraph that's missing or set aside" {
 
 test "a draft never has two wordings of one paragraph" {
   var before = sample_state()
-  before.paragraphs.put(("elm", 2), paragraph_by("bo", "Hurry."))
+  before.paragraphs.put(("elm", 2), wording_by("bo", "Hurry."))
   are_kin = each(false, true)
   if are_kin { before.kinships.put("elm", kinship_of([[1, 2]])) }
   (one, both) =
@@ -198,7 +198,7 @@ test "a draft never has two wordings of one paragraph" {
   expect is_allowed_from(before, "ann", :member, db => db.letters.put("elm", both)) != are_kin
 }
 
-test "nobody adds letters, paragraphs or versions past their quota" {
+test "nobody adds letters, wordings or versions past their quota" {
   extra = each(0, 1)
   expect is_allowed("bo", db => {
     for i in 0..50 + extra { db.letters.put("oak {i}", letter_by("bo")) }
@@ -206,7 +206,7 @@ test "nobody adds letters, paragraphs or versions past their quota" {
 
   expect is_allowed("ann", db => {
     for i in 0..200 + extra {
-      db.paragraphs.put(("elm", i + 2), paragraph_by("ann", "No. {i}"))
+      db.paragraphs.put(("elm", i + 2), wording_by("ann", "No. {i}"))
     }
   }) == (extra == 0)
 

@@ -151,7 +151,7 @@ export query advice(user: User, db: State, id: Text) -> Advice {
   }
 
   draft = access.letter(db, user, id, :oversee).draft
-  available = access.paragraph_numbers(db, user, id)
+  available = access.numbers_on_offer(db, user, id)
   stances = access.unnamed_stances(db, user, id)
   kin = db.kinship(id)
   finding = common_ground.find(stances, kin, draft, available)
@@ -222,7 +222,7 @@ fn suggestion_of(
 
   changes = switches.map(number => Change {
     number,
-    topic: access.paragraph(db, user, id, number).topic,
+    topic: access.wording(db, user, id, number).topic,
     is_addition: suggested.has(number),
     replaces: if draft.has(number) { none } else { kin.wording_in(draft, number) },
   })
@@ -249,7 +249,7 @@ export mutation adopt(user: User, edit db: State, id: Text, shown: Suggestion) {
     if facts.is_open(old db, id)
         and facts.is_editor(old db, user, id)
         and facts.drafts_are_sound(old db)
-        and shown.changes.size <= quotas.paragraphs_on_offer
+        and shown.changes.size <= quotas.wordings_on_offer
         and are_current(shown.changes, old db, id)
         and lead_to(shown.changes, facts.kinship(old db, id), facts.draft(old db, id), adopted)
         and not adopted.is_empty()
@@ -276,7 +276,7 @@ export mutation adopt(user: User, edit db: State, id: Text, shown: Suggestion) {
   claim if fails { identical(db, old db) }
 
   var letter = access.letter(db, user, id, :shape)
-  quotas.check_paragraph_count(shown.changes.size)
+  quotas.check_wording_count(shown.changes.size)
   letter.draft = with_changes(db, user, id, letter.draft, shown.changes)
   if not is_up_to_date(db, user, id, shown, letter.draft) {
     fail calls.invalid(
@@ -307,8 +307,8 @@ fn with_changes(db: State, user: User, id: Str, draft: [Int], changes: [Change])
     invariant every number in changed { draft.has(number) or facts.is_on_offer(db, id, number) }
     invariant if facts.has_one_wording_each(kin, draft) { facts.has_one_wording_each(kin, changed) }
 
-    paragraph = access.paragraph(db, user, id, change.number)
-    desk.set_switch(edit changed, kin, change.number, paragraph, change.is_addition)
+    saved = access.wording(db, user, id, change.number)
+    desk.set_switch(edit changed, kin, change.number, saved, change.is_addition)
   }
 
   changed
@@ -327,7 +327,7 @@ fn is_up_to_date(db: State, user: User, id: Str, shown: Suggestion, adopted: [In
   claim succeeds
   claim if succeeds and result { not adopted.is_empty() and shown.foretells(db, id, adopted) }
   claim every same: List<Int> {
-    if succeeds and is_possible(db, id, adopted) and have_same_paragraphs(same, adopted) {
+    if succeeds and is_possible(db, id, adopted) and have_same_wordings(same, adopted) {
       result == shown.still_holds(db, id, same)
     }
   }
@@ -354,7 +354,7 @@ fn a_switch_gains(db: State, user: User, id: Str, draft: [Int]) -> Bool {
     result != no_switch_beats(db, id, draft, likely(db, id, draft))
   }
 
-  available = access.paragraph_numbers(db, user, id)
+  available = access.numbers_on_offer(db, user, id)
   stances = access.unnamed_stances(db, user, id)
   proof switches_are_the_desks(stances, available, db, id, draft, likely(db, id, draft))
   common_ground.after_best_switch(stances, db.kinship(id), draft, available) is not none

@@ -268,10 +268,10 @@ test "a suggestion that one more swap would now improve is refused as out of dat
 
 // ## The desk's advice, against trying every draft
 
-// One neighbor's marks on paragraphs 1 to 4.
+// One neighbor's marks on wordings 1 to 4.
 type Marks = [Mark?; 4]
 
-// Paragraph 4 is set aside once they've marked it.
+// Wording 4 is set aside once they've marked it.
 const every_draft: List<List<Int>> = [[], [1], [2], [3], [1, 2], [1, 3], [2, 3], [1, 2, 3]]
 
 fn unmarked_letter(paragraph_count: Int, draft: [Int]) -> State {

@@ -16,8 +16,8 @@ view DraftScreen(id: Text) at "/letters/{id}" in LetterLayout {
   live proposals = await Server.paragraphs.list(id)
   var is_proposing = false
 
-  // The wording that the open form started from. It's kept here and not in a paragraph's card,
-  // which is drawn afresh whenever the editor switches that paragraph.
+  // The wording that the open form started from. It's kept here and not in that wording's card,
+  // which is drawn afresh whenever the editor switches it.
   var rewording: Proposal? = none
 
   <div class="with-sidebar">

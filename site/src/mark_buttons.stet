@@ -1,4 +1,4 @@
-// The three answers that a neighbor can give to a paragraph.
+// The three answers that a neighbor can give to a wording.
 import icons { Icon }
 import ../../src/marks
 import ../../src/paragraphs { Proposal }

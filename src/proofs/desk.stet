@@ -81,7 +81,13 @@ spec fn picked(everyone: [Named], test: fn(Stance) -> Bool) -> [Text] {
 }
 
 // This is `is_right`, in terms of the sorted list.
-spec fn Switch.fits(self, everyone: [Named], kin: Kinship, draft: [Int], saved: Paragraph) -> Bool {
+spec fn Switch.fits(
+  self,
+  everyone: [Named],
+  kin: Kinship,
+  draft: [Int],
+  saved: WordingRow,
+) -> Bool {
   @paragraph == facts.paragraph(kin, @number)
     and @topic == saved.topic
     and @wording == saved.wording
@@ -113,7 +119,7 @@ proof fn switch_is_right(
   id: Str,
   kin: Kinship,
   draft: [Int],
-  saved: Paragraph,
+  saved: WordingRow,
   shown: Switch,
 ) {
   require is_permutation(everyone, facts.named(db, id))

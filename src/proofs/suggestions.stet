@@ -18,12 +18,12 @@ proof fn switches_are_the_desks(
   }
 }
 
-spec fn have_same_paragraphs(draft: [Int], other: [Int]) -> Bool {
+spec fn have_same_wordings(draft: [Int], other: [Int]) -> Bool {
   every number: Int { draft.has(number) == other.has(number) }
 }
 
 proof fn signing_ignores_order(stance: Stance, kin: Kinship, draft: [Int], other: [Int]) {
-  require have_same_paragraphs(draft, other)
+  require have_same_wordings(draft, other)
   claim if facts.signs(stance, kin, draft) { facts.signs(stance, kin, other) }
 
   prove every number in draft { other.has(number) }
@@ -35,7 +35,7 @@ proof fn a_switch_ignores_order(db: State, id: Str, draft: [Int], other: [Int], 
   spec one = facts.with_switch(kin, draft, number)
   spec two = facts.with_switch(kin, other, number)
 
-  require have_same_paragraphs(draft, other)
+  require have_same_wordings(draft, other)
 
   claim likely(db, id, one) == likely(db, id, two) and one.is_empty() == two.is_empty()
 
@@ -59,12 +59,12 @@ proof fn a_switch_ignores_order(db: State, id: Str, draft: [Int], other: [Int], 
 }
 
 proof fn switches_ignore_order(db: State, id: Str, draft: [Int], other: [Int]) {
-  claim if have_same_paragraphs(draft, other)
+  claim if have_same_wordings(draft, other)
       and no_switch_beats(db, id, draft, likely(db, id, draft)) {
     no_switch_beats(db, id, other, likely(db, id, other))
   }
 
-  if not have_same_paragraphs(draft, other) { return }
+  if not have_same_wordings(draft, other) { return }
   kin = facts.kinship(db, id)
   prove every it in facts.stances(db, id) {
     facts.signs(it, kin, draft) == facts.signs(it, kin, other)
@@ -89,12 +89,12 @@ proof fn switches_ignore_order(db: State, id: Str, draft: [Int], other: [Int]) {
 }
 
 proof fn figures_ignore_order(shown: Suggestion, db: State, id: Str, draft: [Int], other: [Int]) {
-  claim if have_same_paragraphs(draft, other) {
+  claim if have_same_wordings(draft, other) {
     draft.is_empty() == other.is_empty()
       and shown.foretells(db, id, draft) == shown.foretells(db, id, other)
   }
 
-  if not have_same_paragraphs(draft, other) { return }
+  if not have_same_wordings(draft, other) { return }
   prove if draft.first() is some(first) { other.has(first) }
   prove if other.first() is some(first) { draft.has(first) }
   (kin, saved) = (facts.kinship(db, id), facts.draft(db, id))
@@ -122,13 +122,13 @@ proof fn figures_ignore_order(shown: Suggestion, db: State, id: Str, draft: [Int
 
 proof fn holding_ignores_order(shown: Suggestion, db: State, id: Str, draft: [Int]) {
   claim every other: List<Int> {
-    if have_same_paragraphs(other, draft) {
+    if have_same_wordings(other, draft) {
       shown.still_holds(db, id, other) == shown.still_holds(db, id, draft)
     }
   }
 
   prove every other: List<Int> {
-    if have_same_paragraphs(other, draft) {
+    if have_same_wordings(other, draft) {
       shown.still_holds(db, id, other) == shown.still_holds(db, id, draft)
     }
   } by {

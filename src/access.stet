@@ -1,10 +1,10 @@
 // Who may see and do what. Queries and mutations get their rows from these functions, and don't
 // test the user themselves.
 import calls
-import unicode
 import server/backend { User }
 import server/private_rows { Private }
 import ./facts
+import ./ordering
 import ./roles { Role }
 import ./rows
 import ./stance { Stance }
@@ -61,8 +61,7 @@ pub fn letter(db: State, user: User, id: Str, action: Action) -> Letter {
 
 // ## Wordings
 
-// The wordings that haven't been set aside, with their numbers, in the editor's order of their
-// paragraphs. Paragraphs that the editor hasn't placed yet come last.
+// The wordings that haven't been set aside, with their numbers, in the editor's order.
 pub fn wordings_on_offer(db: State, user: User, letter_id: Str) -> List<(Int, WordingRow)> {
   claim succeeds == facts.may_read(db, user, letter_id)
   claim if succeeds {
@@ -77,47 +76,24 @@ pub fn wordings_on_offer(db: State, user: User, letter_id: Str) -> List<(Int, Wo
 
   claim if succeeds { facts.is_in_order(db, letter_id, result.map(it => it.0)) }
 
-  order = letter(db, user, letter_id, :read).order
-  open = all_wordings(db, letter_id).filter(((_, it)) => it.set_aside_by is none)
-  kin = db.kinship(letter_id)
-  open.sorted_by(((number, _)) => {
-    first = kin.paragraph(number)
-    (order.find(first) else order.size, first)
-  })
+  numbers_on_offer(db, user, letter_id)
+    .map(number => (number, db.paragraphs.get((letter_id, number)) else panic("it's on offer")))
 }
 
-// Every paragraph by its first wording, in the editor's order. Those that are set aside have places
-// to keep too, so a new order has to start from this.
-pub fn paragraph_order(db: State, user: User, letter_id: Str) -> List<Int> {
+// The same, without their words.
+pub fn numbers_on_offer(db: State, user: User, letter_id: Str) -> List<Int> {
   claim succeeds == facts.may_read(db, user, letter_id)
-  claim if succeeds { result.all_distinct(it => it) }
-  claim if succeeds { facts.is_whole_order(result, db, letter_id) }
-
-  order = letter(db, user, letter_id, :read).order
-  kin = db.kinship(letter_id)
-  firsts = kin.paragraphs(all_wordings(db, letter_id).map(it => it.0))
-  prove every number: Int {
-    not facts.is_proposed(db, letter_id, number) or firsts.has(facts.paragraph(kin, number))
-  }
-
-  by_place(firsts, order)
-}
-
-// Those that the `order` lacks come last, earliest first.
-fn by_place(firsts: [Int], order: [Int]) -> List<Int> {
-  proved require firsts.all_distinct(it => it)
-  claim result.all_distinct(it => it)
-  claim every first in firsts { result.has(first) }
-  claim every a in firsts {
-    every b in firsts {
-      facts.is_ahead(result, a, b)
-        == (facts.is_ahead(order, a, b) or (not facts.is_ahead(order, b, a) and a < b))
+  claim if succeeds {
+    every number: Int {
+      result.has(number) == facts.is_on_offer(db, letter_id, number)
     }
   }
 
-  // Thousands may be set aside, so this looks up each place just once.
-  placed = firsts.map(first => (order.find(first) else order.size, first)).sorted()
-  placed.map(it => it.1)
+  claim if succeeds { facts.is_in_order(db, letter_id, result) }
+
+  parent = letter(db, user, letter_id, :read)
+  offered = db.wordings(letter_id).filter(((_, it)) => it.set_aside_by is none)
+  ordering.of_wordings(db, letter_id, parent, offered.map(it => it.0))
 }
 
 // One that's set aside is shown only to the editor, its author, and those who still insist on it.
@@ -135,41 +111,10 @@ pub fn wordings_set_aside(db: State, user: User, letter_id: Str) -> List<(Int, W
 
   parent = letter(db, user, letter_id, :read)
   mine = own_stance(db, user, letter_id) else Stance {}
-  all_wordings(db, letter_id).filter(((number, it)) => {
+  db.wordings(letter_id).filter(((number, it)) => {
     concerns_them = may_set_aside(user, parent, it) or mine.marks.get(number) == some(:essential)
     it.set_aside_by is not none and concerns_them
   })
-}
-
-// The wording that has these words, apart from the space at their ends, even if it's set aside. An
-// earlier release may have saved several, and then one that's on offer comes first.
-pub fn wording_saying(db: State, user: User, letter_id: Str, wording: Str) -> (Int, WordingRow)? {
-  claim succeeds == facts.may_read(db, user, letter_id)
-  claim if succeeds and result is some((number, it)) {
-    identical(db.paragraphs.row((letter_id, number)), some(it))
-      and facts.says(db, letter_id, number, wording)
-  }
-
-  claim if succeeds and result is none {
-    every number: Int { not facts.says(db, letter_id, number, wording) }
-  }
-
-  _ = letter(db, user, letter_id, :read)
-  words = unicode.trim(wording)
-  all_wordings(db, letter_id)
-    .filter(((_, it)) => unicode.trim(it.wording) == words)
-    .min_by(((_, it)) => it.set_aside_by is not none)
-}
-
-fn all_wordings(db: State, letter_id: Str) -> List<(Int, WordingRow)> {
-  claim every (number, it) in result { identical(db.paragraphs.row((letter_id, number)), some(it)) }
-  claim every number: Int {
-    db.paragraphs.row((letter_id, number)) is none or any it in result { it.0 == number }
-  }
-
-  claim result.strictly_sorted((a, b) => a.0 < b.0)
-
-  rows.under(db.paragraphs, letter_id).map(((key, saved)) => (key.1, saved))
 }
 
 pub fn may_set_aside(user: User, parent: Letter, saved: WordingRow) -> Bool {
@@ -179,10 +124,6 @@ pub fn may_set_aside(user: User, parent: Letter, saved: WordingRow) -> Bool {
 // So an author can't undo the editor's decision, and the editor can't undo an author's.
 pub fn may_bring_back(user: User, parent: Letter, saved: WordingRow) -> Bool {
   may_set_aside(user, parent, saved) and saved.set_aside_by == user.id
-}
-
-pub fn numbers_on_offer(db: State, user: User, letter_id: Str) -> List<Int> {
-  wordings_on_offer(db, user, letter_id).map(((number, _)) => number)
 }
 
 pub fn wording(db: State, user: User, letter_id: Str, number: Int) -> WordingRow {
@@ -268,7 +209,7 @@ pub fn signatures(db: State, letter_id: Str, number: Int) -> List<(Text, Signatu
   }
 
   _ = version(db, letter_id, number)
-  in_signing_order(db, letter_id, number)
+  ordering.of_signatures(db, letter_id, number)
 }
 
 // The same list, for someone who may remove a name from it.
@@ -279,23 +220,7 @@ pub fn signatures_to_strike(
   number: Int,
 ) -> List<(Text, Signature)> {
   check_may_strike(db, user, letter_id)
-  in_signing_order(db, letter_id, number)
-}
-
-fn in_signing_order(db: State, letter_id: Str, number: Int) -> List<(Text, Signature)> {
-  claim facts.is_signing_order(result, db, letter_id, number)
-  claim is_permutation(result.map(it => it.1), facts.signatures(db, letter_id, number))
-
-  found = rows.under(db.signatures, (letter_id, number))
-  prove identical(
-    found,
-    db.signatures.entries().filter(row => row.0.0 == letter_id and row.0.1 == number),
-  )
-
-  saved = found.map(row => (row.0.2, row.1))
-  prove identical(saved.map(it => it.1), facts.signatures(db, letter_id, number))
-  prove saved.strictly_sorted((a, b) => a.0 < b.0)
-  saved.sorted_by(it => it.1.signed_at)
+  ordering.of_signatures(db, letter_id, number)
 }
 
 // Names aren't verified, so someone has to be able to remove a false or abusive one.

@@ -10,6 +10,7 @@ import ./access
 import ./account
 import ./facts
 import ./kinship { Kinship }
+import ./ordering
 import ./stance { Effect, Stance }
 import ./state { State, WordingRow }
 
@@ -254,7 +255,7 @@ export mutation move(user: User, edit db: State, id: Text, number: Int, before: 
   var letter = access.letter(db, user, id, :shape)
   _ = access.wording(db, user, id, number)
   kin = db.kinship(id)
-  order = access.paragraph_order(db, user, id)
+  order = ordering.of_paragraphs(db, id, letter)
   letter.order = moved(order, kin.paragraph(number), before.map(it => kin.paragraph(it)))
   db.letters.put(id, letter)
 }

@@ -1,5 +1,6 @@
 // The wordings that neighbors propose for a letter, as new paragraphs or in place of others.
 import calls
+import unicode
 import server/backend { User }
 import ./access
 import ./account
@@ -206,13 +207,32 @@ export mutation bring_back(user: User, edit db: State, id: Text, number: Int) {
 }
 
 fn check_not_a_copy(db: State, user: User, id: Str, wording: Str) {
-  (number, original) = access.wording_saying(db, user, id, wording) else return
+  (number, original) = wording_saying(db, user, id, wording) else return
   aside = if original.set_aside_by is none { "" } else { ", and has been set aside" }
   fail calls.invalid("¶{number} already says exactly this{aside}.", field: "wording")
 }
 
+// The wording that has these words, apart from the space at their ends, even if it's set aside. An
+// earlier release may have saved several, and then one that's on offer comes first.
+fn wording_saying(db: State, user: User, id: Str, wording: Str) -> (Int, WordingRow)? {
+  claim succeeds == facts.may_read(db, user, id)
+  claim if succeeds and result is some((number, it)) {
+    identical(db.paragraphs.row((id, number)), some(it)) and facts.says(db, id, number, wording)
+  }
+
+  claim if succeeds and result is none {
+    every number: Int { not facts.says(db, id, number, wording) }
+  }
+
+  _ = access.letter(db, user, id, :read)
+  words = unicode.trim(wording)
+  db.wordings(id)
+    .filter(((_, it)) => unicode.trim(it.wording) == words)
+    .min_by(((_, it)) => it.set_aside_by is not none)
+}
+
 fn check_room(db: State, user: User, id: Str) {
-  if access.wordings_on_offer(db, user, id).size >= quotas.wordings_on_offer {
+  if access.numbers_on_offer(db, user, id).size >= quotas.wordings_on_offer {
     fail calls.invalid(
       "This letter already has {quotas.wordings_on_offer} paragraphs to choose from."
     )

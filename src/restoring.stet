@@ -7,7 +7,7 @@ import ../share/direction { isolated }
 import ./access
 import ./facts
 import ./figures { Figures }
-import ./signing
+import ./ordering
 import ./state { State }
 
 // What putting the draft back to version `number` would do, by today's marks.
@@ -101,44 +101,10 @@ export mutation restore(user: User, edit db: State, id: Text, seen: Seen<Outlook
 
   var letter = access.letter(db, user, id, :shape)
   kin = db.kinship(id)
-  order = access.paragraph_order(db, user, id)
-  letter.order = rearranged(order, wordings.map(it => kin.paragraph(it)))
+  order = ordering.of_paragraphs(db, id, letter)
+  letter.order = ordering.rearranged(order, wordings.map(it => kin.paragraph(it)))
   letter.draft = wordings
   db.letters.put(id, letter)
-}
-
-// The `chosen` paragraphs take that order, among the places that they hold.
-fn rearranged(order: [Int], chosen: [Int]) -> List<Int> {
-  proved require order.all_distinct(it => it) and chosen.all_distinct(it => it)
-  claim result.size == order.size
-  claim every place, it in order { chosen.has(it) or result[place] == it }
-  claim every j in 0..chosen.size {
-    every i in 0..j {
-      (result.find(chosen[i]) else result.size) < (result.find(chosen[j]) else result.size)
-    }
-  }
-
-  held = chosen.map(it => order.find(it) else panic("each paragraph has a place"))
-  prove every i, place in held { 0 <= place < order.size and order[place] == chosen[i] }
-  prove held.all_distinct(it => it)
-  prove every at, it in order { chosen.has(it) == held.has(at) }
-  places = held.sorted()
-  prove places.strictly_sorted((a, b) => a < b)
-  prove every at, it in order { chosen.has(it) == places.has(at) }
-  var changed: List<Int> = order
-  for i, place in places {
-    invariant changed.size == order.size
-    invariant every j in 0..i { changed[places[j]] == chosen[j] }
-    invariant every at in 0..order.size { places[..i].has(at) or changed[at] == order[at] }
-
-    changed[place] = chosen[i]
-  }
-
-  prove every i, it in chosen { changed.find(it) == some(places[i]) } by {
-    prove every at in 0..order.size { changed[at] != it or at == places[i] }
-  }
-
-  changed
 }
 
 // The version's wordings in its order, if the user may put them in the draft.
@@ -157,7 +123,7 @@ fn wordings_of(db: State, user: User, id: Str, number: Int) -> List<Int> {
   _ = access.letter(db, user, id, :shape)
   version =
     db.versions.get((id, number)) else fail calls.not_found("This letter has no version {number}.")
-  wordings = signing.reading_order(db, user, id, version)
+  wordings = ordering.of_version(db, id, version)
   prove every it in version.draft { wordings.has(it) }
   kin = db.kinship(id)
   has_no_repeats = kin.paragraphs(wordings) == wordings.map(it => kin.paragraph(it))

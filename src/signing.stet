@@ -5,8 +5,9 @@ import ./access
 import ./account { own_name }
 import ./facts
 import ./kinship { Kinship }
+import ./ordering
 import ./stance { Stance }
-import ./state { Signature, State, Version }
+import ./state { Signature, State }
 
 pub type SignerDetail = state.SignerDetail
 
@@ -119,7 +120,7 @@ export query my_position(user: User?, db: State, id: Text, number: Int) -> Posit
   neighbor = try user
   version = access.version(db, id, number)
   mine = access.own_stance(db, neighbor, id) else Stance {}
-  order = reading_order(db, neighbor, id, version)
+  order = ordering.of_version(db, id, version)
   unmarked = if mine.marks.is_empty() { [] } else { order.filter(it => not mine.marks.has(it)) }
   Position {
     name: own_name(db, neighbor),
@@ -195,30 +196,6 @@ table reason_of(has_wording: Bool, has_paragraph: Bool) -> Reason {
   true  | _     => :rejected
   false | true  => :reworded
   false | false => :missing
-}
-
-// The first release didn't save a version's numbers in order, so this goes by its words.
-pub fn reading_order(db: State, user: User, id: Str, version: Version) -> List<Int> {
-  spec wordings = version.contents.paragraphs
-  claim if succeeds { facts.is_reading_order(result, version, db, id) }
-  claim if facts.may_read(db, user, id)
-      and every it in version.draft { facts.is_proposed(db, id, it) } {
-    succeeds
-  }
-
-  var numbers = copy version.draft
-  for place in 0..numbers.size {
-    invariant is_permutation(numbers, version.draft)
-    invariant facts.line_up(numbers[..place], wordings, db, id)
-    invariant numbers == version.draft or not facts.line_up(version.draft, wordings, db, id)
-
-    wording = version.contents.paragraphs[place]
-    ahead = numbers[place..].find_where(it => access.wording(db, user, id, it).wording == wording)
-      else panic("a version has the words of its paragraphs")
-    numbers.swap(place, place + ahead)
-  }
-
-  numbers
 }
 
 fn signed_versions(db: State, id: Str, user_id: Str) -> List<Int> {

@@ -11,7 +11,7 @@ import ./marks
 import ./moderation
 import ./paragraphs
 import ./published
-import ./state { Contents, Heading, Letter, WordingRow }
+import ./state { Contents, Heading, Letter, Version, WordingRow }
 
 with scenarios
 

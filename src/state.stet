@@ -7,6 +7,7 @@ import server/store
 import ./facts
 import ./kinship { Kinship }
 import ./roles { Role }
+import ./rows
 import ./rules
 import ./stance { Stance }
 
@@ -108,6 +109,18 @@ pub State is store.Tables
 
 // This is 0 if none has been frozen.
 pub fn State.newest_version(self, letter_id: Str) -> Int { @versions.count_under(letter_id) }
+
+// All that were proposed for the letter, even those that are set aside, by number.
+pub fn State.wordings(self, letter_id: Str) -> List<(Int, WordingRow)> {
+  claim every (number, it) in result { identical(@paragraphs.row((letter_id, number)), some(it)) }
+  claim every number: Int {
+    @paragraphs.row((letter_id, number)) is none or any it in result { it.0 == number }
+  }
+
+  claim result.strictly_sorted((a, b) => a.0 < b.0)
+
+  rows.under(@paragraphs, letter_id).map(((key, saved)) => (key.1, saved))
+}
 
 pub fn State.kinship(self, letter_id: Str) -> Kinship {
   claim identical(result, facts.kinship(self, letter_id))

@@ -3,7 +3,7 @@ part proofs/restoring
 
 import calls { Seen }
 import server/backend { User }
-import ../share/direction { isolated }
+import ../share/label { label_of }
 import ./access
 import ./facts
 import ./figures { Figures }
@@ -133,7 +133,7 @@ fn wordings_of(db: State, user: User, id: Str, number: Int) -> List<Int> {
 
   aside = wordings.filter(it => access.wording(db, user, id, it).set_aside_by is not none)
   if not aside.is_empty() {
-    names = aside.map(it => "¶{it} {isolated(access.wording(db, user, id, it).topic)}").join(", ")
+    names = aside.map(it => label_of(it, access.wording(db, user, id, it).topic)).join(", ")
     fail calls.invalid(
       "Version {number} has wording that's been set aside: {names}. Whoever set it aside has to bring it back first."
     )

@@ -2,6 +2,7 @@
 import fields
 import server/backend { User }
 import ../share/direction { isolated }
+import ../share/label { label_of }
 import ./access { Neighbor }
 import ./account
 import ./facts
@@ -58,7 +59,9 @@ spec fn spelled_choice(db: State, id: Str, numbers: [Int], first: Int) -> [u8] {
     .join(" or ")
 }
 
+// This is spelled out apart from `label_of`, which it checks.
 spec fn label(db: State, id: Str, number: Int) -> Text {
+  // The proof of `choice` only needs the labels to match, and gets lost if it opens `isolated`.
   opaque
 
   saved = db.paragraphs.row((id, number)) else return ""
@@ -92,11 +95,11 @@ fn labels_of(db: State, user: User, id: Str) -> Map<Int, Text> {
 
   var labels = Map<Int, Text>()
   for (number, it) in access.wordings_on_offer(db, user, id) {
-    labels[number] = "¶{number} {isolated(it.topic)}"
+    labels[number] = label_of(number, it.topic)
   }
 
   for (number, it) in access.wordings_set_aside(db, user, id) {
-    labels[number] = "¶{number} {isolated(it.topic)} (set aside)"
+    labels[number] = "{label_of(number, it.topic)} (set aside)"
   }
 
   labels
@@ -120,29 +123,18 @@ fn entry_for(
     id: neighbor.id,
     name: account.name_of(db, neighbor.id),
     is_likely: obstacles.is_empty(),
-    to_add: listed(
-      obstacles.filter(it => stance.obstacle(kin, draft, it) == some(:to_add)),
-      kin,
-      labels,
-    ),
-    to_swap: listed(
-      obstacles.filter(it => stance.obstacle(kin, draft, it) == some(:to_swap)),
-      kin,
-      labels,
-    ),
-    to_cut: listed(
-      obstacles.filter(it => stance.obstacle(kin, draft, it) == some(:to_cut)),
-      kin,
-      labels,
-    ),
-    awaited: listed(
-      obstacles.filter(it => stance.obstacle(kin, draft, it) == some(:awaited)),
-      kin,
-      labels,
-    ),
+    to_add: listed(only(:to_add, obstacles, stance, kin, draft), kin, labels),
+    to_swap: listed(only(:to_swap, obstacles, stance, kin, draft), kin, labels),
+    to_cut: listed(only(:to_cut, obstacles, stance, kin, draft), kin, labels),
+    awaited: listed(only(:awaited, obstacles, stance, kin, draft), kin, labels),
     unanswered: draft.count(number => not stance.marks.has(number)),
     has_signed: db.signatures.has((id, db.newest_version(id), neighbor.id)),
   }
+}
+
+// The wordings that stand in the way for this reason.
+fn only(kind: Obstacle, obstacles: [Int], stance: Stance, kin: Kinship, draft: [Int]) -> List<Int> {
+  obstacles.filter(it => stance.obstacle(kin, draft, it) == some(kind))
 }
 
 fn listed(numbers: [Int], kin: Kinship, labels: Map<Int, Text>) -> Text {

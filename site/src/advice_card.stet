@@ -1,6 +1,6 @@
 // The switches that would, together, win the most signers.
 import icons { Icon }
-import ../../share/direction { isolated }
+import ../../share/label { label_of }
 import ../../src/suggestions { Advice, Suggestion }
 import ./tally { Movers }
 
@@ -36,7 +36,7 @@ view SuggestionCard(letter_id: Text, suggestion: Suggestion) {
           } else {
             <b>"Cut "</b>
           }
-          "¶{change.number} {isolated(change.topic)}"
+          {label_of(change.number, change.topic)}
         </li>
       }
     </ul>

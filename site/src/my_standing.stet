@@ -1,7 +1,7 @@
 // Tells a neighbor whether they count as a likely signer, and if not, why.
 import icons { Icon }
 import widgets/dialog
-import ../../share/direction { isolated }
+import ../../share/label { label_of }
 import ../../src/letters { Overview }
 import ../../src/marks
 import ../../src/paragraphs { Proposal }
@@ -99,7 +99,7 @@ view Unanswered(letter: Overview, proposals: [Proposal]) {
 }
 
 view Link(proposal: Proposal) {
-  <a href="#paragraph-{proposal.number}">"¶{proposal.number} {isolated(proposal.topic)}"</a>
+  <a href="#paragraph-{proposal.number}">{label_of(proposal.number, proposal.topic)}</a>
 }
 
 fn stop_counting(letter_id: Text) {

@@ -2,6 +2,7 @@
 import icons { Icon }
 import widgets/menus
 import ../../share/direction { direction_of, isolated }
+import ../../share/label { label_of }
 import ../../src/paragraphs { Place, Proposal }
 import ./mark_buttons { MarkButtons }
 import ./tally { SwingBar }
@@ -21,7 +22,7 @@ pub view ProposalCard(
 
   <li class="proposal" class.other={not leads} id="paragraph-{proposal.number}">
     <div class="row">
-      <h3 id="topic-{proposal.number}">"¶{proposal.number} {isolated(proposal.topic)}"</h3>
+      <h3 id="topic-{proposal.number}">{label_of(proposal.number, proposal.topic)}</h3>
       <small class="author">"by {isolated(proposal.author)}"</small>
       if not leads {
         <span class="badge">

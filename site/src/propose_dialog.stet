@@ -1,7 +1,7 @@
 // The forms for a new paragraph, and for another wording of one.
 import widgets/dialog
 import widgets/toasts
-import ../../share/direction { isolated }
+import ../../share/label { label_of }
 import ../../src/paragraphs { Proposal }
 import ./layout { Field }
 
@@ -46,7 +46,7 @@ pub view RewordDialog(letter_id: Text, source: Proposal, on.close) {
       }
     >
       <hgroup>
-        <h2>"Another wording of ¶{source.number} {isolated(source.topic)}"</h2>
+        <h2>"Another wording of {label_of(source.number, source.topic)}"</h2>
         <p>
           "The letter can have only one wording of a paragraph, so propose a new idea by itself. Yours starts with no marks, and can't be changed afterward."
         </p>

@@ -2,6 +2,7 @@
 import locale
 import extra/sortable { Sortable }
 import ../../share/direction { direction_of, isolated }
+import ../../share/label { label_of }
 import ../../share/order { moved }
 import ../../src/desk { Switch }
 import ./tally { Movers, SwingBar }
@@ -68,7 +69,7 @@ view SwitchRow(letter_id: Text, row: Switch, group: Together<Switch>, scale: Int
         checked={@is_on}
         on.change={Server.desk.switch(letter_id, row.number, checked)}
       />
-      "¶{row.number} {isolated(row.topic)}"
+      {label_of(row.number, row.topic)}
     </label>
     if leads {
       <p class="wording" dir={direction_of(row.wording)}>{row.wording}</p>

@@ -1,5 +1,5 @@
-// Which way typed text runs. Give the element that has a wording, a title or a background the `dir`
-// that's `direction_of` it, and draw any other typed text `isolated`.
+// Which way typed text runs. The views in site/src/typed_text.stet give a wording, a title or a
+// background the `dir` that's `direction_of` it. Draw any other typed text `isolated`.
 import unicode
 
 // Unicode keeps these blocks for the scripts that are written from the right. U+200F is an

@@ -5,6 +5,6 @@
   color: var(--muted-foreground);
   white-space: pre-line;
 }
-.editors-note [dir=rtl] { display: block }
+.editors-note :global([dir=rtl]) { display: block }
 .later { margin-top: 1.5rem }
 .left-out { border: 1px dashed var(--input); background: none; box-shadow: none }

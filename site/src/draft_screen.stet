@@ -1,6 +1,6 @@
 // Where every neighbor reads a letter's paragraphs and has their say.
 import icons { Icon }
-import ../../share/direction { direction_of, isolated }
+import ../../share/direction { isolated }
 import ../../src/letters
 import ../../src/paragraphs { Place, Proposal }
 import ./letter_layout { LetterLayout }
@@ -9,6 +9,7 @@ import ./proposal_card { ProposalCard }
 import ./propose_dialog { ProposeDialog, RewordDialog }
 import ./sharing { copy_link }
 import ./tally { Tally }
+import ./typed_text { Background }
 import ./wordings { Together, together }
 
 view DraftScreen(id: Text) at "/letters/{id}" in LetterLayout {
@@ -32,7 +33,7 @@ view DraftScreen(id: Text) at "/letters/{id}" in LetterLayout {
       if not @letter.heading.background.is_blank() {
         <p class="editors-note">
           <strong>"{isolated(@letter.editor)}: "</strong>
-          <span dir={direction_of(@letter.heading.background)}>{@letter.heading.background}</span>
+          <Background words={@letter.heading.background}/>
         </p>
       }
       <div class="row">

@@ -1,8 +1,9 @@
 // The front page, which anyone may read.
 import icons { Icon }
-import ../../share/direction { direction_of, isolated }
+import ../../share/direction { isolated }
 import ../../src/published { Listing }
 import ./layout { Layout }
+import ./typed_text { LinkedTitle, Passage }
 
 view HomeScreen() at "/" in Layout {
   live listings = await Server.published.list()
@@ -49,11 +50,9 @@ view Step(title: Str, children: view()) {
 
 view ListingCard(listing: Listing) {
   <li class="card letter-card">
-    <h2 dir={direction_of(listing.title)}>
-      <a href="/read/{listing.id}/{listing.number}">{listing.title}</a>
-    </h2>
+    <LinkedTitle title={listing.title} href="/read/{listing.id}/{listing.number}"/>
     <small>"To {isolated(listing.recipient)}"</small>
-    <p class="opening" dir={direction_of(listing.opening)}>{listing.opening}</p>
+    <Passage class="opening" words={listing.opening}/>
     <div class="row">
       <span class="badge primary">
         {listing.signature_count.with_noun("signature", "signatures")}

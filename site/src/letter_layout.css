@@ -2,4 +2,4 @@
 .screens a { padding-block: 0.5rem; color: var(--muted-foreground); font-weight: 500; text-decoration: none; white-space: nowrap }
 .screens a:hover { color: var(--foreground) }
 .screens a[aria-current] { color: var(--foreground); box-shadow: inset 0 -2px var(--primary-text) }
-h1 { width: fit-content }
+.title { width: fit-content }

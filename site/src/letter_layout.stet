@@ -1,11 +1,12 @@
 // What goes around each screen of a letter that's being written.
 import icons { Icon }
 import router
-import ../../share/direction { direction_of, isolated }
+import ../../share/direction { isolated }
 import ../../src/letters { NewestVersion }
 import ./editor_menu { EditorMenu }
 import ./layout { Layout }
 import ./moderating { TakeDownButton }
+import ./typed_text { Title }
 
 pub view LetterLayout(id: Text, children: view()) at "/letters/{id}" in Layout {
   live letter = await Server.letters.overview(id)
@@ -14,7 +15,7 @@ pub view LetterLayout(id: Text, children: view()) at "/letters/{id}" in Layout {
   <main class="flow">
     <header>
       <hgroup>
-        <h1 dir={direction_of(@letter.heading.title)}>{@letter.heading.title}</h1>
+        <Title class="title" title={@letter.heading.title}/>
         <p>
           "To {isolated(@letter.heading.recipient)} · "
           "Edited by {if @letter.is_editor { "you" } else { isolated(@letter.editor) }}"

@@ -1,15 +1,16 @@
 // A letter, set as it will be printed.
-import ../../share/direction { direction_of, isolated }
+import ../../share/direction { isolated }
 import ../../src/freezing { Contents }
+import ./typed_text { Title, Wording }
 
 // `dateline` goes at the top, and `children` after the last paragraph.
 pub view LetterSheet(contents: Contents, dateline: Str, children: view()) {
   <article class="paper letter-sheet">
     <p class="dateline">{dateline}</p>
-    <h1 dir={direction_of(contents.title)}>{contents.title}</h1>
+    <Title class="title" title={contents.title}/>
     <p class="wording">"To {isolated(contents.recipient)},"</p>
     for i, paragraph in contents.paragraphs key i {
-      <p class="wording" dir={direction_of(paragraph)}>{paragraph}</p>
+      <Wording words={paragraph}/>
     }
     children()
   </article>

@@ -3,9 +3,10 @@ import editing { Draft }
 import icons { Icon }
 import router
 import widgets/dialog
-import ../../share/direction { direction_of, isolated }
+import ../../share/direction { isolated }
 import ../../src/letters { Heading, Overview }
 import ./layout { Field, Layout }
+import ./typed_text { LinkedTitle }
 
 view LettersScreen() at "/letters" in Layout {
   live overviews = await Server.letters.list()
@@ -38,9 +39,7 @@ view LettersScreen() at "/letters" in Layout {
 
 view LetterCard(letter: Overview) {
   <li class="card letter-card">
-    <h2 dir={direction_of(letter.heading.title)}>
-      <a href="/letters/{letter.id}">{letter.heading.title}</a>
-    </h2>
+    <LinkedTitle title={letter.heading.title} href="/letters/{letter.id}"/>
     <p>"To {isolated(letter.heading.recipient)}"</p>
     <small class="editor">
       "Edited by {if letter.is_editor { "you" } else { isolated(letter.editor) }}"

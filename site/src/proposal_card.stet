@@ -1,12 +1,12 @@
 // One wording of a paragraph, as a neighbor sees it.
 import icons { Icon }
 import widgets/menus
-import ../../share/direction { direction_of, isolated }
+import ../../share/direction { isolated }
 import ../../share/label { label_of }
 import ../../src/paragraphs { Place, Proposal }
 import ./mark_buttons { MarkButtons }
-import ./tally { SwingBar }
-import ./wordings { Reworded }
+import ./tally { MarkCounts, SwingBar }
+import ./wordings { WordingInGroup }
 
 // `lead` is the wording that its paragraph is shown under, which may be this one.
 pub view ProposalCard(
@@ -34,16 +34,14 @@ pub view ProposalCard(
       } else if proposal.my_mark is none {
         <span class="badge warning">"Not answered"</span>
       }
-      <small class="end counts">
-        "Essential to {support.essential} · Unacceptable to {support.unacceptable}"
-      </small>
+      <MarkCounts
+        class="end counts"
+        essential={support.essential}
+        unacceptable={support.unacceptable}
+      />
       <ProposalMenu letter_id={letter_id} proposal={proposal} on.reword={on.reword()}/>
     </div>
-    if leads {
-      <p class="wording" dir={direction_of(proposal.wording)}>{proposal.wording}</p>
-    } else {
-      <Reworded lead={lead.wording} wording={proposal.wording}/>
-    }
+    <WordingInGroup wording={proposal.wording} lead={lead.wording} leads={leads}/>
     <div class="row">
       <MarkButtons letter_id={letter_id} proposal={proposal}/>
       if proposal.place != :set_aside {

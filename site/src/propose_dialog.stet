@@ -21,11 +21,7 @@ pub view ProposeDialog(letter_id: Text, on.close) {
         </p>
       </hgroup>
       <Field label="Short label" name="topic" placeholder="Raised crosswalk" required/>
-      <div>
-        <label>
-          "Paragraph" <textarea class="wording" dir="auto" name="wording" required></textarea>
-        </label>
-      </div>
+      <WordingField name="wording" required/>
       <footer>
         <button type="button" on.click={on.close()}>"Cancel"</button>
         <button class="primary">"Propose it"</button>
@@ -51,22 +47,15 @@ pub view RewordDialog(letter_id: Text, source: Proposal, on.close) {
           "The letter can have only one wording of a paragraph, so propose a new idea by itself. Yours starts with no marks, and can't be changed afterward."
         </p>
       </hgroup>
-      <div>
-        <label>
-          "Paragraph"
-          <textarea
-            class="wording"
-            dir="auto"
-            name="wording"
-            value={source.wording}
-            required
-          ></textarea>
-        </label>
-      </div>
+      <WordingField name="wording" value={source.wording} required/>
       <footer>
         <button type="button" on.click={on.close()}>"Cancel"</button>
         <button class="primary">"Propose it"</button>
       </footer>
     </form>
   </dialog.AlertDialog>
+}
+
+view WordingField(...textarea) {
+  <div><label>"Paragraph" <textarea class="wording" dir="auto" ...></textarea></label></div>
 }

@@ -1,12 +1,12 @@
 // A switch for each wording, beside who it would gain and lose.
 import locale
 import extra/sortable { Sortable }
-import ../../share/direction { direction_of, isolated }
+import ../../share/direction { isolated }
 import ../../share/label { label_of }
 import ../../share/order { moved }
 import ../../src/desk { Switch }
-import ./tally { Movers, SwingBar }
-import ./wordings { Reworded, Together, together }
+import ./tally { MarkCounts, Movers, SwingBar }
+import ./wordings { Together, WordingInGroup, together }
 
 pub view Switchboard(letter_id: Text, switches: List<Switch>) {
   live scale = switches.map(it => max(it.gained.size, it.lost.size)).max() else 0
@@ -71,14 +71,8 @@ view SwitchRow(letter_id: Text, row: Switch, group: Together<Switch>, scale: Int
       />
       {label_of(row.number, row.topic)}
     </label>
-    if leads {
-      <p class="wording" dir={direction_of(row.wording)}>{row.wording}</p>
-    } else {
-      <Reworded lead={lead.wording} wording={row.wording}/>
-    }
-    <small class="counts">
-      "Essential to {row.essential_to} · Unacceptable to {row.unacceptable_to}"
-    </small>
+    <WordingInGroup wording={row.wording} lead={lead.wording} leads={leads}/>
+    <MarkCounts class="counts" essential={row.essential_to} unacceptable={row.unacceptable_to}/>
     <Outcome row={row} lead={lead} scale={scale}/>
   </div>
 }

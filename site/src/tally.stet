@@ -22,6 +22,10 @@ pub view Tally(likely: Int, counted: Int) {
   </div>
 }
 
+pub view MarkCounts(essential: Int, unacceptable: Int, ...small) {
+  <small ...>"Essential to {essential} · Unacceptable to {unacceptable}"</small>
+}
+
 // Losses grow one way from the middle and gains the other. `scale` is the count that fills a side.
 pub view SwingBar(gained: Int, lost: Int, scale: Int) {
   <div class="swing" role="img" aria-label="Gains {gained} and loses {lost}">

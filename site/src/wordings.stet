@@ -1,6 +1,7 @@
 // Showing a paragraph's wordings together.
 import diff
 import ../../share/direction { direction_of, without_controls }
+import ./typed_text { Wording }
 
 // One paragraph's wordings. The one in the draft comes first, or else the earliest.
 pub data Together<T> { key paragraph: Int, wordings: List<T> }
@@ -19,8 +20,13 @@ pub fn together<T: Owned + Copy>(
   })
 }
 
-// A wording, with the words picked out in which it differs from its paragraph's `lead`.
-pub view Reworded(lead: Str, wording: Str) {
+// One of a paragraph's wordings. Unless it `leads`, the words are picked out in which it differs
+// from the `lead`.
+pub view WordingInGroup(wording: Str, lead: Str, leads: Bool) {
+  if leads { <Wording words={wording}/> } else { <Reworded lead={lead} wording={wording}/> }
+}
+
+view Reworded(lead: Str, wording: Str) {
   <div class="reworded">
     <p class="wording" dir={direction_of(wording)}>
       for i, piece in diff.words(lead, wording) key i {
@@ -34,7 +40,7 @@ pub view Reworded(lead: Str, wording: Str) {
     // This isn't a button, since a sent letter's are disabled.
     <details>
       <summary>"Read it plainly"</summary>
-      <p class="wording" dir={direction_of(wording)}>{wording}</p>
+      <Wording words={wording}/>
     </details>
   </div>
 }

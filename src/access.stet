@@ -204,9 +204,6 @@ pub fn version(db: State, letter_id: Str, number: Int) -> Version {
 pub fn signatures(db: State, letter_id: Str, number: Int) -> List<(Text, Signature)> {
   claim succeeds == facts.is_public(db, letter_id, number)
   claim if succeeds { facts.is_signing_order(result, db, letter_id, number) }
-  claim if succeeds {
-    is_permutation(result.map(it => it.1), facts.signatures(db, letter_id, number))
-  }
 
   _ = version(db, letter_id, number)
   ordering.of_signatures(db, letter_id, number)

@@ -335,10 +335,6 @@ pub spec fn is_public(db: State, id: Str, number: Int) -> Bool {
   db.versions.row((id, number)) is not none and db.taken_down.row(id) is none
 }
 
-pub spec fn signatures(db: State, id: Str, number: Int) -> [Signature] {
-  db.signatures.entries().filter(row => row.0.0 == id and row.0.1 == number).map(row => row.1)
-}
-
 // These are all of the version's signatures, earliest first, each with its owner's id. Ties go by
 // those ids, so there's only one such list.
 pub spec fn is_signing_order(listed: [(Text, Signature)], db: State, id: Str, number: Int) -> Bool {

@@ -100,13 +100,11 @@ pub fn of_version(db: State, id: Str, version: Version) -> List<Int> {
 // A version's signatures with their owners' ids, in the order that they were made.
 pub fn of_signatures(db: State, id: Str, number: Int) -> List<(Text, Signature)> {
   claim facts.is_signing_order(result, db, id, number)
-  claim is_permutation(result.map(it => it.1), facts.signatures(db, id, number))
 
   found = rows.under(db.signatures, (id, number))
   prove identical(found, db.signatures.entries().filter(row => row.0.0 == id and row.0.1 == number))
 
   saved = found.map(row => (row.0.2, row.1))
-  prove identical(saved.map(it => it.1), facts.signatures(db, id, number))
   prove saved.strictly_sorted((a, b) => a.0 < b.0)
   saved.sorted_by(it => it.1.signed_at)
 }

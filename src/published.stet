@@ -72,18 +72,14 @@ export query version(db: State, id: Text, number: Int) -> OpenLetter by anyone {
   }
 
   claim if succeeds {
-    is_permutation(result.signers, facts.signatures(db, id, number)
-      .map(it => Signer { name: it.name, detail: it.detail }))
-  }
-
-  claim if succeeds {
     any listed: List<(Text, Signature)> {
       facts.is_signing_order(listed, db, id, number)
         and result.signers == listed.map(it => Signer { name: it.1.name, detail: it.1.detail })
     }
   }
 
-  // No name is ever shown under words that its owner didn't sign.
+  // No name is ever shown under words that its owner didn't sign. This goes straight to the rows,
+  // so it would catch a slip in `is_signing_order`.
   claim if succeeds {
     every signer in result.signers {
       any user_id: Text {
@@ -114,8 +110,7 @@ export query version(db: State, id: Text, number: Int) -> OpenLetter by anyone {
     contents: frozen.contents,
     frozen_at: frozen.frozen_at,
     signers: access.signatures(db, id, number)
-      .map(it => it.1)
-      .map(it => Signer { name: it.name, detail: it.detail }),
+      .map(it => Signer { name: it.1.name, detail: it.1.detail }),
     newest,
     sent_at: if number == newest { db.letters.get(id)?.sent_at } else { none },
     history: newest_first.map(other => summary(db, id, other)),

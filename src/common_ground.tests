@@ -99,7 +99,7 @@ test "it does as well as trying every draft" (marks: List<Marks>, bits: u8) {
   }
 }
 
-// This is the ticket's rule, and calls none of the code that it checks.
+// This is the rule under "The forecast" in NOTES.md, and calls none of the code that it checks.
 fn would_sign(marks: Marks, paragraphs: [List<Int>], draft: [Int]) -> Bool {
   answers = [marks.0, marks.1, marks.2, marks.3, marks.4]
   paragraphs.all(wordings => {

@@ -245,14 +245,19 @@ test "a neighbor isn't offered the desk, and is told why if they go there" with 
   })
 }
 
+// Moves a row by the keyboard.
+fn drag(tab: BrowserTab, row: Str, keys: [Str]) {
+  tab.press_in(in_row(row, css("button")), "space")
+  for key in keys { tab.press(key) }
+  tab.press("space")
+}
+
 test "the editor reorders paragraphs, and one that's cut and put back keeps its place"
     with test_tabs {
   play(() => {
     Street { id, ann, bo, .. } = elm_street.drafted()
     tab = ann.open_tab("/letters/{id}/desk")
-    tab.press_in(in_row("¶2 Crosswalk", css("button")), "space")
-    tab.press("up")
-    tab.press("space")
+    drag(tab, "¶2 Crosswalk", ["up"])
     for _ in 0..2 { tab.click("¶2 Crosswalk") }
     _ = bo.send(Server.paragraphs.propose(id, "Trees", "Plant some trees."))
     expect bo.open_tab("/letters/{id}").texts(css(".proposal h3"))
@@ -283,12 +288,6 @@ test "a paragraph that's set aside keeps its place while others are dragged" wit
   })
 }
 
-fn drag(tab: BrowserTab, row: Str, keys: [Str]) {
-  tab.press_in(in_row(row, css("button")), "space")
-  for key in keys { tab.press(key) }
-  tab.press("space")
-}
-
 test "a paragraph is dragged with all of its wordings, even if its first is set aside"
     with test_tabs {
   play(() => {
@@ -297,9 +296,7 @@ test "a paragraph is dragged with all of its wordings, even if its first is set 
     ann.send(Server.desk.switch(id, 4, true))
     ann.send(Server.paragraphs.set_aside(id, 2))
     tab = ann.open_tab("/letters/{id}/desk")
-    tab.press_in(in_row("¶4 Humps", css("button")), "space")
-    tab.press("up")
-    tab.press("space")
+    drag(tab, "¶4 Humps", ["up"])
     tab.click("¶5 Humps")
     expect tab.texts(css(".switch-row label"))
       == ["¶5 Humps", "¶4 Humps", "¶1 Opening", "¶3 Parking"]

@@ -1,5 +1,6 @@
 // The neighborhood that most scenes take place in.
 import calls { Seen }
+import server/backend { fake_user }
 import server/scenarios { TestClient }
 import ./account { joined }
 import ./desk
@@ -8,6 +9,7 @@ import ./letters { Heading }
 import ./marks
 import ./paragraphs
 import ./signing
+import ./state { Contents, Letter, State, Version, WordingRow }
 
 // The numbers of the letter's first four wordings.
 pub const opening = 1
@@ -100,4 +102,33 @@ pub fn propose_more(author: TestClient, id: Str, serial: Int) -> ignorable Int {
 pub fn sign_as(signer: TestClient, id: Str, number: Int) {
   name = signer.send(Server.account.my_name()) else panic("they aren't signed in")
   signer.send(Server.signing.sign(id, number, name, ""))
+}
+
+// ## With no server
+
+// Ann's letter "elm", with a paragraph for each of these wordings. It writes the rows itself, so it
+// can have copies, as an earlier release could.
+pub fn saved_letter(wordings: [Str], draft: [Int] = []) -> State {
+  var db = state.empty_state()
+  editor_id = fake_user("ann").id
+  heading = Heading { title: "Elm Street", recipient: "the council" }
+  db.letters.insert("elm", Letter { editor_id, heading, draft })
+  for at, words in wordings {
+    wording = state.Wording.of(words) else panic("that's no wording")
+    db.paragraphs.insert(("elm", at + 1), WordingRow {
+      author_id: editor_id,
+      topic: "Speed",
+      wording,
+    })
+  }
+
+  db
+}
+
+// Gives that letter a version 1 which reads as the `paragraphs` do, whatever order the `numbers`
+// are in. Returns its contents.
+pub fn save_version(edit db: State, numbers: [Int], paragraphs: List<Text>) -> ignorable Contents {
+  contents = Contents { title: "Elm Street", recipient: "the council", paragraphs }
+  db.versions.insert(("elm", 1), Version { contents, draft: numbers, frozen_at: Moment.epoch() })
+  contents
 }

@@ -237,18 +237,8 @@ test "of those who propose the same words at the same moment, just one succeeds"
 }
 
 test "of copies that an earlier release saved, a refusal names one that's on offer" {
-  var db = state.empty_state()
+  var db = elm_street.saved_letter(["Slow down.", "Slow down."])
   ann = fake_user("ann")
-  heading = Heading { title: "Elm Street", recipient: "the council" }
-  db.letters.insert("elm", state.Letter { editor_id: ann.id, heading })
-  for number in 1..=2 {
-    db.paragraphs.insert(("elm", number), WordingRow {
-      author_id: ann.id,
-      topic: "Speed",
-      wording: "Slow down.",
-    })
-  }
-
   set_aside(ann, edit db, "elm", 1)
   expect propose(ann, edit db, "elm", "Safety", "Slow down.") fails calls.CallError(e)
     and e.message == "¶2 already says exactly this."

@@ -16,7 +16,7 @@ import ./paragraphs
 import ./people { id_of }
 import ./published
 import ./signing { names_on }
-import ./state { Contents, Heading, Letter, WordingRow, Version }
+import ./state { Heading }
 
 with scenarios
 
@@ -273,16 +273,9 @@ test "from any draft and order, going back does just what was said" (steps: Step
 }
 
 test "a version whose numbers the first release saved out of order comes back as it reads" {
-  var db = state.empty_state()
-  (title, recipient, ann) = ("Elm Street", "the council", fake_user("ann"))
-  db.letters.insert("elm", Letter { editor_id: ann.id, heading: Heading { title, recipient } })
-  for at, wording in ["A", "B", "A", "C"] {
-    db.paragraphs.insert(("elm", at + 1), WordingRow { author_id: ann.id, topic: "Speed", wording })
-  }
-
-  contents = Contents { title, recipient, paragraphs: ["C", "A", "B"] }
-  db.versions.insert(("elm", 1), Version { contents, draft: [2, 3, 4], frozen_at: Moment.epoch() })
-
+  var db = elm_street.saved_letter(["A", "B", "A", "C"])
+  contents = elm_street.save_version(edit db, [2, 3, 4], ["C", "A", "B"])
+  ann = fake_user("ann")
   restore(ann, edit db, "elm", Seen.of(outlook(ann, db, "elm", 1)))
   expect freezing.preview(ann, db, "elm").contents == contents
   expect db.letters.get("elm")?.order == [1, 4, 3, 2]

@@ -11,7 +11,6 @@ import ./marks
 import ./moderation
 import ./paragraphs
 import ./published
-import ./state { Contents, Heading, Letter, Version, WordingRow }
 
 with scenarios
 
@@ -221,21 +220,10 @@ test "someone who insists on several wordings is warned once, and only if it has
 // What Bo hasn't answered, of a version that an earlier release saved with these numbers and words.
 // ¶3 is a copy of ¶1, and he has marked only ¶5.
 fn unanswered_in(saved_numbers: [Int], wordings: List<Text>) -> List<Int> {
-  var db = state.empty_state()
-  (title, recipient, bo) = ("Elm Street", "the council", fake_user("bo"))
+  var db = elm_street.saved_letter(["A", "B", "A", "C", "D"])
+  elm_street.save_version(edit db, saved_numbers, wordings)
+  bo = fake_user("bo")
   db.names.insert(bo.id, "Bo")
-  db.letters.insert("elm", Letter { editor_id: "ann", heading: Heading { title, recipient } })
-  for at, wording in ["A", "B", "A", "C", "D"] {
-    db.paragraphs.insert(("elm", at + 1), WordingRow { author_id: "ann", topic: "Speed", wording })
-  }
-
-  contents = Contents { title, recipient, paragraphs: wordings }
-  db.versions.insert(("elm", 1), Version {
-    contents,
-    draft: saved_numbers,
-    frozen_at: Moment.epoch(),
-  })
-
   marks.set(bo, edit db, "elm", 5, :fine)
   position = my_position(bo, db, "elm", 1) else panic("he's signed in")
   position.unanswered.map(it => it.number)

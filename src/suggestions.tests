@@ -12,7 +12,6 @@ import ./main { play }
 import ./marks
 import ./paragraphs
 import ./stance { Mark }
-import ./state { Heading, Letter }
 
 with scenarios
 
@@ -54,6 +53,11 @@ test "when the only paragraph has to go, another is suggested in its place" with
   })
 }
 
+fn suggestion_in(given: Advice) -> Suggestion {
+  :consider(suggestion) = given else panic("it found nothing")
+  suggestion
+}
+
 // A card which says that these changes gain and lose nobody.
 pub fn card_for(changes: List<Change>, likely: Int = 0) -> Suggestion {
   Suggestion { changes, likely, gained: [], lost: [], may_be_beaten: false }
@@ -86,7 +90,7 @@ test "a suggestion that a new mark has left one switch short is refused, and the
     Street { id, ann, bo, cy, di } = elm_street.proposed()
     ann.send(Server.desk.switch(id, opening, true))
     bo.send(Server.marks.set(id, crosswalk, :essential))
-    :consider(stale) = ann.send(Server.suggestions.advice(id)) else panic("it found nothing")
+    stale = suggestion_in(ann.send(Server.suggestions.advice(id)))
     cy.send(Server.marks.set(id, humps, :essential))
     expect ann.send(Server.suggestions.adopt(id, stale)) fails e
       and e.message.contains("out of date")
@@ -94,7 +98,7 @@ test "a suggestion that a new mark has left one switch short is refused, and the
 
     // Di's first mark adds her to the count. Once she'd sign neither draft, the card is right
     // again.
-    :consider(fresh) = ann.send(Server.suggestions.advice(id)) else panic("it found nothing")
+    fresh = suggestion_in(ann.send(Server.suggestions.advice(id)))
     di.send(Server.marks.set(id, parking, :unacceptable))
     expect ann.send(Server.suggestions.adopt(id, fresh)) fails e and e.message == refusal
     di.send(Server.marks.set(id, parking, :essential))
@@ -153,7 +157,7 @@ test "a change of name is a reason to refuse only if the card shows that name" {
     ann.send(Server.desk.switch(id, 1, true))
     bo.send(Server.marks.set(id, 2, :essential))
     cy.send(Server.marks.set(id, 1, :fine))
-    :consider(card) = ann.send(Server.suggestions.advice(id)) else panic("it found nothing")
+    card = suggestion_in(ann.send(Server.suggestions.advice(id)))
     expect card.changes == [Change { number: 2, topic: "Humps", is_addition: true }]
     expect card.likely == 2 and card.gained == ["Bo"] and card.lost.is_empty()
 
@@ -191,7 +195,7 @@ test "a suggestion that would now leave a blank page is refused" with test_tabs 
 test "of two presses that race new marks, at most one is carried out, and in full" {
   play(() => {
     Street { id, ann, bo, cy, .. } = elm_street.drafted()
-    :consider(card) = ann.send(Server.suggestions.advice(id)) else panic("it found nothing")
+    card = suggestion_in(ann.send(Server.suggestions.advice(id)))
     callers = [copy ann, copy ann, cy, bo]
     requests = [
       Server.suggestions.adopt(id, card),
@@ -240,7 +244,7 @@ test "the suggestion chooses among wordings, and shows a swap as one change" wit
 test "adopting from an old tab never leaves two wordings of a paragraph in the draft" {
   play(() => {
     Street { id, ann, bo, .. } = three_wordings()
-    :consider(stale) = ann.send(Server.suggestions.advice(id)) else panic("it found nothing")
+    stale = suggestion_in(ann.send(Server.suggestions.advice(id)))
     ann.send(Server.desk.switch(id, 2, true))
 
     // The card didn't say that it would lose Bo.
@@ -258,7 +262,7 @@ test "adopting from an old tab never leaves two wordings of a paragraph in the d
 test "a suggestion that one more swap would now improve is refused as out of date" {
   play(() => {
     Street { id, ann, bo, cy, .. } = three_wordings()
-    :consider(stale) = ann.send(Server.suggestions.advice(id)) else panic("it found nothing")
+    stale = suggestion_in(ann.send(Server.suggestions.advice(id)))
     for who in [bo, cy] { who.send(Server.marks.set(id, 4, :essential)) }
     expect ann.send(Server.suggestions.adopt(id, stale)) fails e
       and e.message.contains("out of date")
@@ -275,12 +279,9 @@ type Marks = [Mark?; 4]
 const every_draft: List<List<Int>> = [[], [1], [2], [3], [1, 2], [1, 3], [2, 3], [1, 2, 3]]
 
 fn unmarked_letter(paragraph_count: Int, draft: [Int]) -> State {
-  var db = state.empty_state()
-  editor = fake_user("editor")
-  heading = Heading { title: "Elm Street", recipient: "the council" }
-  db.letters.insert("elm", Letter { editor_id: editor.id, heading, draft })
+  var db = elm_street.saved_letter([], draft)
   for number in 1..=paragraph_count {
-    _ = paragraphs.propose(editor, edit db, "elm", "Speed", "Slow down to {number}0.")
+    _ = paragraphs.propose(fake_user("ann"), edit db, "elm", "Speed", "Slow down to {number}0.")
   }
 
   db
@@ -295,7 +296,7 @@ fn letter_with(neighbors: [Marks], draft: [Int]) -> State {
     }
   }
 
-  paragraphs.set_aside(fake_user("editor"), edit db, "elm", 4)
+  paragraphs.set_aside(fake_user("ann"), edit db, "elm", 4)
   db
 }
 
@@ -312,7 +313,7 @@ fn signer_count(neighbors: [Marks], draft: [Int]) -> Int {
 
 fn expect_best_advice(neighbors: [Marks], draft: [Int]) {
   var db = letter_with(neighbors, draft)
-  editor = fake_user("editor")
+  editor = fake_user("ann")
   (now, if_blank) = (signer_count(neighbors, draft), signer_count(neighbors, []))
   most = every_draft[1..].map(other => signer_count(neighbors, other)).max() else 0
   match advice(editor, db, "elm") {
@@ -334,7 +335,7 @@ test "adopting the advice wins as many as any letter could" (neighbors: List<Mar
 }
 
 // Generated neighbors usually insist on something, which keeps the blank page from winning.
-test "that's so for any three neighbors who only reject paragraphs" {
+test "the advice wins as many as any letter could, of any three neighbors who only reject" {
   objectors: List<Marks> = every_draft.map(rejected => {
     var answers: Marks = [none, none, none, some(:fine)]
     for number in rejected { answers[number - 1] = :unacceptable }
@@ -366,7 +367,7 @@ fn movers(neighbors: [Marks], signing: [Int], but_not: [Int]) -> List<Text> {
 // Presses a card on a letter that has since come to have these marks and this draft.
 fn expect_as_shown_or_refused(card: Suggestion, neighbors: [Marks], draft: [Int]) {
   var db = letter_with(neighbors, draft)
-  editor = fake_user("editor")
+  editor = fake_user("ann")
   later = [1, 2, 3].filter(number => {
     card.changes.first_where(it => it.number == number)?.is_addition else draft.has(number)
   })
@@ -394,8 +395,7 @@ test "an old card does just what it showed, or nothing" (
   var remarked = copy neighbors
   for (who, number, mark) in meanwhile { remarked[who - 1][number - 1] = mark }
   for draft in every_draft {
-    :consider(card) =
-      advice(fake_user("editor"), letter_with(neighbors, draft), "elm") else continue
+    :consider(card) = advice(fake_user("ann"), letter_with(neighbors, draft), "elm") else continue
     for since in every_draft {
       expect_as_shown_or_refused(card, neighbors, since)
       expect_as_shown_or_refused(card, remarked, since)
@@ -416,7 +416,7 @@ fn tangled_letter(seed: u64) -> State {
 fn reworded_letter(seed: u64) -> State {
   var db = unmarked_letter(20, draft: List.filled_by(10, i => i + 1))
   for source in 1..=40 {
-    _ = paragraphs.reword(fake_user("editor"), edit db, "elm", source, "Go under {source}0.")
+    _ = paragraphs.reword(fake_user("ann"), edit db, "elm", source, "Go under {source}0.")
   }
 
   mark_at_random(edit db, seed)
@@ -436,8 +436,8 @@ fn mark_at_random(edit db: State, seed: u64) {
 
 test "with 300 neighbors, no row gains more than it loses once the suggestion is adopted" {
   var db = tangled_letter(each(1, 2, 3))
-  editor = fake_user("editor")
-  :consider(suggestion) = advice(editor, db, "elm") else panic("it found nothing")
+  editor = fake_user("ann")
+  suggestion = suggestion_in(advice(editor, db, "elm"))
   expect suggestion.may_be_beaten
   adopt(editor, edit db, "elm", suggestion)
   forecast = desk.forecast(editor, db, "elm")
@@ -445,12 +445,12 @@ test "with 300 neighbors, no row gains more than it loses once the suggestion is
   expect forecast.switches.count(row => row.gained.size > row.lost.size) == 0
 }
 
-test "that's so with three wordings of each paragraph too, and it wins those that it named" {
+test "with three wordings of each paragraph, a suggestion wins who it named, and no row gains more" {
   var db = reworded_letter(each(1, 2, 3))
-  editor = fake_user("editor")
+  editor = fake_user("ann")
   for who in 0..300 { db.names.insert("{who}", "Neighbor {who}") }
   before = desk.forecast(editor, db, "elm").signers
-  :consider(suggestion) = advice(editor, db, "elm") else panic("it found nothing")
+  suggestion = suggestion_in(advice(editor, db, "elm"))
   adopt(editor, edit db, "elm", suggestion)
 
   forecast = desk.forecast(editor, db, "elm")

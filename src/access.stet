@@ -76,24 +76,14 @@ pub fn wordings_on_offer(db: State, user: User, letter_id: Str) -> List<(Int, Wo
 
   claim if succeeds { facts.is_in_order(db, letter_id, result.map(it => it.0)) }
 
-  numbers_on_offer(db, user, letter_id)
-    .map(number => (number, db.paragraphs.get((letter_id, number)) else panic("it's on offer")))
-}
-
-// The same, without their words.
-pub fn numbers_on_offer(db: State, user: User, letter_id: Str) -> List<Int> {
-  claim succeeds == facts.may_read(db, user, letter_id)
-  claim if succeeds {
-    every number: Int {
-      result.has(number) == facts.is_on_offer(db, letter_id, number)
-    }
-  }
-
-  claim if succeeds { facts.is_in_order(db, letter_id, result) }
-
   parent = letter(db, user, letter_id, :read)
   offered = db.wordings(letter_id).filter(((_, it)) => it.set_aside_by is none)
   ordering.of_wordings(db, letter_id, parent, offered.map(it => it.0))
+    .map(number => offered.first_where(it => it.0 == number) else panic("sorting adds none"))
+}
+
+pub fn numbers_on_offer(db: State, user: User, letter_id: Str) -> List<Int> {
+  wordings_on_offer(db, user, letter_id).map(((number, _)) => number)
 }
 
 // One that's set aside is shown only to the editor, its author, and those who still insist on it.

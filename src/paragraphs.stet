@@ -232,7 +232,7 @@ fn wording_saying(db: State, user: User, id: Str, wording: Str) -> (Int, Wording
 }
 
 fn check_room(db: State, user: User, id: Str) {
-  if access.numbers_on_offer(db, user, id).size >= quotas.wordings_on_offer {
+  if access.wordings_on_offer(db, user, id).size >= quotas.wordings_on_offer {
     fail calls.invalid(
       "This letter already has {quotas.wordings_on_offer} paragraphs to choose from."
     )

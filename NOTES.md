@@ -47,7 +47,7 @@ There are none.
 ## Other rules
 
 ### Proposing
-- A letter takes up to 60 wordings of all its paragraphs together, not counting those set aside. One neighbor may propose 20 in all, and its editor 200. One account may start 50 letters, and a letter may have 50 versions.
+- A letter's limit of 60 wordings is for all its paragraphs together, and leaves out those that are set aside. A neighbor's share of 20 counts those too, and so does the editor's of 200.
 - A wording has up to 1,500 characters, and its label up to 40.
 - A proposal is a copy if its wording, without the space at its ends, is letter for letter that of another of the letter's wordings, whatever its paragraph or topic. The refusal gives that one's number, preferring one that's on offer, and says if it's set aside. It keeps what was typed, and uses no quota.
 - Any neighbor can propose another wording of a paragraph, from any wording of it that isn't set aside. It has the same topic, its own number and author, and no marks, and starts out of the draft.
@@ -73,7 +73,7 @@ There are none.
 - An empty draft can't be frozen, and nor can one whose title, recipient and paragraphs read the same as the newest version's, since that would only discard its signatures.
 
 ### Signing and sending
-- Only a letter's newest version takes signatures. Earlier ones stay public, each with its own.
+- A version that has been replaced is still public, with its own signatures.
 - A signature has the account's name as it was shown at signing, and is refused if that has changed meanwhile. Changing that name later changes no letter.
 - Whoever prints a version's public page gets the letter and its signatures, and nothing of the site's header, buttons or links. That's so even while a dialog is open over it.
 - Marking a letter as sent closes its proposals, marks, draft and signing until the editor reopens it. Its newest version tells visitors when it was sent. People can still clear their marks.

@@ -1,5 +1,7 @@
 // The order that wordings, paragraphs and signatures are listed in. Nothing here tests who is
 // asking, so get the letter or the version from access.stet first.
+part proofs/ordering
+
 import ./facts
 import ./rows
 import ./state { Letter, Signature, State, Version }
@@ -35,40 +37,6 @@ pub fn of_paragraphs(db: State, id: Str, letter: Letter) -> List<Int> {
   order = of_wordings(db, id, letter, paragraphs)
   proof first_wordings_stand_for_all(order, db, id)
   order
-}
-
-// Each paragraph goes by its first wording, and so has that one's place.
-proof fn first_wordings_stand_for_all(order: [Int], db: State, id: Str) {
-  spec kin = facts.kinship(db, id)
-
-  require facts.is_in_order(db, id, order)
-  require every number: Int {
-    not facts.is_proposed(db, id, number) or order.has(facts.paragraph(kin, number))
-  }
-
-  claim facts.is_whole_order(order, db, id)
-
-  prove every a in order {
-    every b in order {
-      facts.is_ahead(order, a, b) == facts.comes_before(db, id, a, b)
-    }
-  }
-
-  prove every a: Int {
-    every b: Int {
-      if facts.is_proposed(db, id, a)
-          and facts.is_proposed(db, id, b)
-          and not facts.are_kin(kin, a, b) {
-        facts.comes_before(db, id, a, b)
-          == facts.is_ahead(order, facts.paragraph(kin, a), facts.paragraph(kin, b))
-      }
-    }
-  } by {
-    (first, second) = (facts.paragraph(kin, a), facts.paragraph(kin, b))
-    prove facts.paragraph(kin, first) == first and facts.paragraph(kin, second) == second
-    prove order.has(first) and order.has(second)
-    prove facts.is_ahead(order, first, second) == facts.comes_before(db, id, first, second)
-  }
 }
 
 // The `chosen` paragraphs take that order, among the places that they hold.

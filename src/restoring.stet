@@ -1,6 +1,4 @@
 // Putting the draft back to a version that was frozen.
-part proofs/restoring
-
 import calls { Seen }
 import server/backend { User }
 import ../share/label { label_of }
@@ -68,7 +66,7 @@ fn outlook_on(db: State, user: User, id: Str, number: Int, wordings: [Int]) -> O
   prove facts.is_in_order(db, id, offered)
   prove facts.is_in_order(db, id, in_order)
   prove if facts.drafts_are_sound(db) { draft_reads(db, id, in_order) }
-  proof has_one_order(db, id, in_order, wordings)
+  proof ordering.has_one_order(db, id, in_order, wordings)
   Figures { likely, gained, lost } = figures.of_draft(db, user, id, wordings)
   Outlook { number, already_matches: in_order == wordings, likely, gained, lost }
 }
